@@ -1,0 +1,53 @@
+// Estimates how much of a rack's exhaust comes back to its inlet.
+//
+// If a share r of the inlet air is exhaust, and the rest is supply air, then
+//
+//   inlet - supply = r / (1 - r) * (exhaust - inlet)
+//
+// The left side is called the lift, the factor the gain, and exhaust - inlet the heat. The gain is
+// fitted by least squares, with an intercept, so that a sensor's offset doesn't count as a leak.
+//
+// Fitting the lift to exhaust - supply would give r directly, but anything that warms an inlet
+// warms its exhaust too, so that would find a leak where there's none.
+import ./passes { Sums }
+
+pub const gain_bits = 12
+pub const unit_gain = 1 << gain_bits
+
+// A steeper fit is taken as this one, a share of 90%, which can only understate what sealing does.
+const max_gain = 9 * unit_gain
+
+// A share under 2% isn't worth sealing.
+const min_gain = unit_gain.ceil_div(49)
+
+// A slope means little with fewer readings, or if the heat's standard deviation is less.
+const min_readings = 30
+const min_heat_deviation = 50
+
+pub type Gain = Int where 0 <= it <= max_gain
+
+pub type Leak =
+  | measured(Gain)
+  | negligible
+  | unknown  // The load was too steady to tell, or the readings don't follow the model.
+
+pub fn fit(sums: Sums) -> Leak {
+  // These variances and the covariance are all scaled by the square of the count.
+  count = i128(sums.count)
+  heat_variance = count * sums.heat_squared - i128(sums.heat) * sums.heat
+  lift_variance = count * sums.lift_squared - i128(sums.lift) * sums.lift
+  covariance = count * sums.heat_by_lift - i128(sums.heat) * sums.lift
+
+  min_variance = count * count * min_heat_deviation * min_heat_deviation
+  if count < min_readings or heat_variance < min_variance { return :unknown }
+
+  gain = covariance * unit_gain / heat_variance
+  if gain.abs() < min_gain { return :negligible }
+
+  // The heat has to explain at least a quarter of the lift's variance.
+  if gain < 0 or 4 * gain * covariance < lift_variance * unit_gain { return :unknown }
+  :measured(Int(min(gain, max_gain)))
+}
+
+// The share of the inlet air that's exhaust, to the nearest percent.
+pub fn share_percent(gain: Gain) -> Int { (200 * gain / (unit_gain + gain) + 1) / 2 }
