@@ -1,4 +1,5 @@
 // Each pass is compared with a plain version that takes one reading at a time, in Ints.
+import ./moments { Row, repeated, with_readings }
 
 fn plain_excess(readings: [Temperature], limit: Int) -> Int {
   var total = 0
@@ -23,20 +24,6 @@ test "the largest excess doesn't overflow a block" {
   expect total_excess(List.filled(size, Temperature(150_00)), -50_00) == size * 200_00
 }
 
-type Row { supply: Temperature, inlet: Temperature, exhaust: Temperature }
-
-fn with_readings(rows: [Row], check: fn(Readings)) {
-  supply = rows.map(row => row.supply)
-  inlet = rows.map(row => row.inlet)
-  exhaust = rows.map(row => row.exhaust)
-  check(Readings { supply, inlet, exhaust })
-}
-
-// Generated lists are short, so this repeats one until it fills a few vectors.
-fn repeated(rows: [Row], size: Size) -> List<Row> {
-  if rows.is_empty() { [] } else { List.filled_by(size, i => rows[i % rows.size]) }
-}
-
 fn plain_sums(rows: [Row]) -> Sums {
   heats = rows.map(row => Int(row.exhaust) - Int(row.inlet))
   lifts = rows.map(row => Int(row.inlet) - Int(row.supply))
@@ -52,7 +39,7 @@ fn plain_sums(rows: [Row]) -> Sums {
 
 test "the regression sums match the plain version" (pattern: List<Row>, size: u8) {
   rows = repeated(pattern, size)
-  with_readings(rows, readings => { expect regression_sums(readings) == plain_sums(rows) })
+  expect with_readings(rows, regression_sums) == plain_sums(rows)
 }
 
 test "the largest products of either sign don't overflow a block" {
@@ -61,5 +48,5 @@ test "the largest products of either sign don't overflow a block" {
     Row { supply: -50_00, inlet: 50_00, exhaust: 150_00 },
   )
   rows = repeated([row], narrow_block + 17)
-  with_readings(rows, readings => { expect regression_sums(readings) == plain_sums(rows) })
+  expect with_readings(rows, regression_sums) == plain_sums(rows)
 }
