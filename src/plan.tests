@@ -1,0 +1,60 @@
+fn rack(ceilings: Ceilings?, excess: Int = 0) -> Diagnosis {
+  Diagnosis {
+    excess,
+    cause: none,
+    leak: :unknown,
+    ceilings,
+    stuck_inlet: none,
+    stuck_exhaust: none,
+  }
+}
+
+fn settings_for(racks: [Diagnosis]) -> List<Int>? {
+  settings(ranking(racks).map(i => racks[i].ceilings))
+}
+
+test "three troublesome racks hold a hall down" {
+  racks = [(24, 24), (17, 25), (15, 26), (25, 26), (19, 24)].map(((now, sealed)) => rack(Ceilings {
+    now,
+    sealed,
+  }))
+
+  expect ranking(racks) == [2, 1, 4, 0, 3]
+  expect settings_for(racks) == [15, 17, 19, 24]
+}
+
+test "there's nothing to gain if the worst rack has no leak" {
+  racks = [rack(Ceilings { now: 18, sealed: 25 }), rack(Ceilings { now: 17, sealed: 17 })]
+  expect settings_for(racks) == [17]
+}
+
+test "ties go by overheating and then by position, and a rack with no ceiling is last" {
+  same = Ceilings { now: 18, sealed: 25 }
+  expect ranking([rack(none, 9), rack(same, 1), rack(same, 2), rack(same, 1)]) == [2, 1, 3, 0]
+}
+
+test "one rack with no ceiling leaves the hall with no setting" {
+  expect settings_for([rack(Ceilings { now: 18, sealed: 25 }), rack(none)]) is none
+}
+
+type Small = Int where 0 <= it <= 4
+
+test "no other choice of racks allows a warmer supply" (pairs: [(Small, Small); 5]) {
+  ceilings = pairs.map(((now, gained)) => Ceilings { now, sealed: now + gained })
+
+  // Try every set of racks, and keep the best setting for each number of them.
+  var best = List.filled(6, -1)
+  for chosen in 0..32 {
+    var setting = Int.max_value(), count = 0
+    for i, each_rack in ceilings {
+      is_sealed = (chosen >> i) % 2 == 1
+      count += Int(is_sealed)
+      setting = min(setting, if is_sealed { each_rack.sealed } else { each_rack.now })
+    }
+
+    best[count] = max(best[count], setting)
+  }
+
+  enough = best.find(best[5]) else panic("the last one is there")
+  expect settings_for(ceilings.map(each_rack => rack(each_rack))) == copy best[..enough + 1]
+}
