@@ -1,0 +1,99 @@
+// A whole log in memory, at two bytes a reading. Its rows are evenly spaced in time.
+import cores
+import io
+import streams
+import system
+import ./block { Block, Stamp }
+import ./passes
+import ./racks { Layout, Rack }
+import ./refusal { Refusal }
+import ./temperature { Temperature }
+
+pub type Log {
+  pub readonly layout: Layout,
+  pub readonly start: Moment,
+  pub readonly interval: Duration,
+  pub readonly rows: Size,
+  blocks: List<Block>,
+}
+
+pub fn Log.time_of(self, row: Size) -> Moment { @start + @interval * row }
+
+// All of one sensor's readings.
+pub fn Log.series(self, sensor: Size) -> List<Temperature> {
+  var readings = List<Temperature>()
+  readings.reserve(@rows)
+  for part in @blocks { readings.extend(part.column(sensor)) }
+  readings
+}
+
+// Reads a log of these racks. Each core parses about `batch_bytes` of it at a time.
+pub fn read(take input: io.Reader, listed: [Rack], batch_bytes: Size = 1 << 22) -> Log {
+  header = input.read_line() else fail Refusal { message: "the log is empty" }
+  header_text = header.utf8() else fail Refusal { line: 1, message: "the header isn't UTF-8" }
+  layout = racks.layout(header_text, listed)
+  (gathered, _) = cores.fold_stream(
+    Source { input, lines: streams.LineReader.new_batching(system.no_limit, batch_bytes) },
+    Source.next,
+    :in_order,
+    Gathered {},
+    batch => block.parse(batch.text, batch.first_line, layout.names),
+    Gathered.add,
+  )
+
+  (some(start), some(interval)) = (gathered.start, gathered.interval)
+    else fail Refusal { message: "the log needs at least two rows of readings" }
+
+  Log { layout, start, interval, rows: gathered.rows, blocks: take gathered.blocks }
+}
+
+type Source { input: io.Reader, lines: streams.LineReader }
+type Batch { text: List<u8>, first_line: Int }
+
+fn Source.next(edit self) -> Batch? {
+  first_line = @lines.number + 2  // The header was line 1.
+  has_more = @lines.next(() => @input.next()) catch streams.LineTooLong(_) {
+    panic("lines have no limit")
+  }
+
+  if has_more { Batch { text: @lines.take_line_with_ending(), first_line } } else { none }
+}
+
+// The part of a log that has been read so far.
+type Gathered {
+  start: Moment? = none,
+  interval: Duration? = none,
+  rows: Size = 0,
+  blocks: List<Block> = [],
+}
+
+fn Gathered.add(edit self, take part: Block) {
+  for stamp in part.stamps { @add_row(stamp) }
+  @blocks.push(part)
+}
+
+fn Gathered.add_row(edit self, stamp: Stamp) {
+  Stamp { time, line } = stamp
+  if @rows == passes.max_readings { fail Refusal { line, message: "there are too many rows" } }
+  match (@start, @interval) {
+    (none, _) => @start = time
+    (some(start), none) => {
+      if time <= start {
+        fail Refusal { line, message: "the time isn't after the row before" }
+      }
+
+      @interval = time - start
+    }
+    (some(start), some(interval)) => {
+      due = start + interval * @rows
+      if time != due {
+        fail Refusal { line, message: "expected {time_text(due)}, as rows are {interval} apart" }
+      }
+    }
+  }
+
+  @rows += 1
+}
+
+// Leaves out the fraction of a second if there's none.
+pub fn time_text(time: Moment) -> Text { "{time}".replace(".000Z", "Z") }

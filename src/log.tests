@@ -1,0 +1,42 @@
+import system { FakeDisk }
+
+with Fs, Disk, FileInfo, FileControl = FakeDisk.new()
+
+const header = "time,supply,A.inlet,A.exhaust\n"
+
+// A small batch puts each line in a block of its own.
+fn log_of(text: Str) -> Log {
+  io.save("log.csv", text)
+  read(io.reader("log.csv"), [Rack { name: "A", limit: 27_00 }], each(1, 40, 1 << 20))
+}
+
+fn refusal_of(text: Str) -> Text? {
+  _ = log_of(text) catch Refusal(e) { return "{e.line else 0}: {e.message}" }
+  none
+}
+
+test "a series runs through all the blocks" {
+  found = log_of("\u{feff}{header}60,18,21,31\n360,19,22,32\n\n660,20,23,33\n960,21,24,34\n")
+  expect found.rows == 4 and found.interval == 5m
+  expect time_text(found.time_of(3)) == "1970-01-01T00:16:00Z"
+  expect found.series(0) == [18_00, 19_00, 20_00, 21_00]
+  expect found.series(2) == [31_00, 32_00, 33_00, 34_00]
+}
+
+test "a row that's missing, repeated or out of order is refused" {
+  expect refusal_of("{header}0,1,2,3\n60,1,2,3\n\n{each(0, 60, 119, 180)},1,2,3\n")
+    == "5: expected 1970-01-01T00:02:00Z, as rows are 60s apart"
+  expect refusal_of("{header}60,1,2,3\n{each(0, 60)},1,2,3\n")
+    == "3: the time isn't after the row before"
+}
+
+test "a log needs two rows" {
+  expect refusal_of("") == "0: the log is empty"
+  expect refusal_of("{header}{each("", "\n", "0,1,2,3\n")}")
+    == "0: the log needs at least two rows of readings"
+}
+
+test "damage in a late batch refuses the whole log" {
+  expect refusal_of("{header}0,1,2,3\n60,1,2,3\n120,1,2,3\n180,1,2,3\n240,1,2,3")
+    == "6: the last line has no line ending, so it may be cut short"
+}
