@@ -1,19 +1,70 @@
 import cli
-import ./passes
-import ./temperature
+import io
+import system
+import ./hall { Choices }
+import ./log
+import ./predict { Percent }
+import ./racks
+import ./refusal { Refusal }
+import ./report
 
-// Totals the overheating in readings that were taken a minute apart.
-data Options { limit: Text, readings: List<Text> }
+type Degrees = Decimal(2)
+type MarginDegrees = Degrees where 0 <= it <= 150
+type Window = Duration where it > 0s, "has to be more than 0"
 
-Options is cli.Cli { limit as "LIMIT", readings as "READING" }
+// Totals overheating at rack inlets, finds its cause, and ranks the racks for sealing work.
+data Options {
+  racks: cli.File,  // a CSV file with the columns rack and limit
+  log: cli.FileOrDash,  // a CSV file with time, supply, and each RACK.inlet and RACK.exhaust
+  margin: MarginDegrees = 0.5,  // keep predicted inlets this far under their limits
+  sealing: Percent = 80,  // how much of a leak sealing stops
+  stuck_after: Window = 1h,  // a sensor that doesn't change for this long is stuck
+}
+
+Options is cli.Cli {
+  racks as "RACKS",
+  log as "LOG",
+  margin as "--margin DEGREES",
+  sealing as "--sealing PERCENT",
+  stuck_after as "--stuck-after TIME"
+}
+
+const exit_sensors_in_doubt: u8 = 1
+const exit_bad_input: u8 = 2
+const exit_output_lost: u8 = 3
+
+fn refuse(file: Str, refusal: Refusal) -> u8 {
+  place = if refusal.line is some(line) { "{file}:{line}" } else { "{file}" }
+  io.report(exit_bad_input, "hotrack: {system.unquoted_line("{place}: {refusal.message}")}")
+}
 
 fn main() -> u8 {
   options = cli.read<Options>("hotrack") catch e { return cli.report(e) }
-  readings = options.readings.filter_map(text => temperature.parse(text))
-  if temperature.parse(options.limit) is some(limit) and readings.size == options.readings.size {
-    Console.print(temperature.format(passes.total_excess(readings, limit)))
-    return 0
+  listed = racks.parse(io.read_text(options.racks.path())) catch e {
+    return match e {
+      Refusal(refusal) => refuse("{options.racks.path()}", refusal)
+      io.Error(error) => io.report(exit_bad_input, "hotrack: {error}")
+    }
   }
 
-  cli.report(cli.invalid("hotrack", "expected temperatures from -50 to 150"))
+  log_name = if options.log.path() is some(path) { "{path}" } else { "standard input" }
+  source = log.read(io.reader_or_stdin(options.log.path()), listed) catch e {
+    return match e {
+      Refusal(refusal) => refuse(log_name, refusal)
+      io.Error(error) => io.report(exit_bad_input, "hotrack: {error}")
+    }
+  }
+
+  choices = Choices {
+    stuck_after: options.stuck_after,
+    margin: options.margin.units,
+    sealed: options.sealing,
+  }
+
+  survey = hall.survey(source, listed, choices)
+  io.with_stdout(add => add(report.write(source, survey))) catch e {
+    return io.report(exit_output_lost, "hotrack: the report is incomplete: {e}")
+  }
+
+  if survey.is_sound() { 0 } else { exit_sensors_in_doubt }
 }

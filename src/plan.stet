@@ -36,6 +36,7 @@ pub fn settings(ranked: [Ceilings?]) -> List<Int>? {
     racks.push(try rack)
   }
 
+  // allow(slow-guard): checking the order takes one pass over the racks, once in a run.
   settings_of(racks)
 }
 

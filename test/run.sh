@@ -1,5 +1,10 @@
 #!/bin/sh
-# Tests the built program, $PROGRAM. It runs in an empty folder.
+# Runs the built program, $PROGRAM, on the example hall. It starts in an empty folder.
 set -e
+examples=$(dirname "$0")/../examples
 
-test "$("$PROGRAM" 27 26.5 27.25 29)" = 2.25
+"$PROGRAM" "$examples/racks.csv" "$examples/hall.csv" > from_file
+diff "$examples/report.txt" from_file
+
+cat "$examples/hall.csv" | "$PROGRAM" "$examples/racks.csv" - > from_pipe
+diff "$examples/report.txt" from_pipe

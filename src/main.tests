@@ -1,0 +1,139 @@
+// These tests run the real main on a simulated machine.
+import server/scenarios { CommandResult, run_command, start_command }
+
+const example_racks: Str = embed "../examples/racks.csv"
+const example_log: Str = embed "../examples/hall.csv"
+const example_report: Str = embed "../examples/report.txt"
+
+fn with_tool(scene: fn()) {
+  files = [
+    ("racks.csv", example_racks.bytes),
+    ("hall.csv", example_log.bytes),
+    ("two.csv", "rack,limit\nA,27\nB,27\n".bytes),
+  ]
+  scenarios.run(main, autostart: false, files: files, scene)
+}
+
+// Forty rows, a minute apart. Half of A's inlet air is exhaust, and B has no leak. From the tenth
+// row on, the sensor that's named reads 20.
+fn two_racks(stuck: Str = "") -> Text {
+  names = ["supply", "A.inlet", "A.exhaust", "B.inlet", "B.exhaust"]
+  var text = "time,{names.join(",")}\n"
+  for row in 0..40 {
+    supply = 18 + row % 2
+    heat = 8 + row % 4
+    text.add("{row * 60}")
+    for i, reading in [supply, supply + heat, supply + 2 * heat, supply + 1, supply + 1 + heat] {
+      text.add(",{if names[i] == stuck and row >= 10 { 20 } else { reading }}")
+    }
+
+    text.add("\n")
+  }
+
+  text
+}
+
+fn run_on(input: Str, options: Str = "") -> CommandResult {
+  run_command("two.csv - --stuck-after 10m {options}", input: input)
+}
+
+test "the example hall" with scenarios {
+  with_tool(() => {
+    expect run_command("racks.csv hall.csv") == CommandResult { stdout: example_report }
+  })
+}
+
+test "a report that was worked by hand" with scenarios {
+  // A's inlet cycles through 26, 28, 28 and 30. Its worst lift is 11, and sealing leaves 2.2.
+  expected = """
+    Log: 2 racks, every 60s from 1970-01-01T00:00:00Z to 1970-01-01T00:39:00Z
+    Supply air: 18.00 to 19.00 C
+    Overheating: 50.00 degree-minutes, at 1 rack
+
+    Work       Max supply   Rise
+    none            15.50  -3.50
+    1. seal A       24.30  +5.30
+
+    Each step includes those above it, and keeps every predicted inlet 0.50 C under its limit.
+    The rise is from the warmest logged supply. Sealing is taken to stop 80% of a leak.
+    A limits the last step.
+
+    Rank  Rack  Limit  Degree-min  Cause    Leak  Max supply  If sealed
+       1  A     27.00       50.00  exhaust   50%       15.50      24.30
+       -  B     27.00        0.00  -         <2%       25.50          -
+
+    """
+  with_tool(() => {
+    expect run_on(two_racks()) == CommandResult { stdout: expected }
+  })
+}
+
+test "the margin and the quality of sealing move the setting" with scenarios {
+  with_tool(() => {
+    output = run_on(two_racks(), "--margin 0 --sealing 100").stdout
+    expect output.contains("1. seal A       26.00  +7.00") and output.contains("B limits the last")
+    expect not run_on(two_racks(), "--sealing 0").stdout.contains("seal A")
+  })
+}
+
+test "each stuck sensor is reported, and none leads to warmer air" with scenarios {
+  sensor = each("supply", "A.inlet", "B.inlet", "A.exhaust")
+  with_tool(() => {
+    result = run_on(two_racks(sensor))
+    expect result.exit_code == 1 and result.stdout.count("Stuck: ") == 1
+    expect result.stdout.contains("Stuck: {sensor} stayed at 20.00 from 1970-01-01T00:")
+    expect not result.stdout.contains("+")
+    if sensor == "A.exhaust" {
+      expect result.stdout.contains("from 1970-01-01T00:10:00Z to 1970-01-01T00:39:00Z\n")
+      expect result.stdout.contains("none       15.50  -3.50\n\n")
+    } else {
+      expect result.stdout.contains("No supply setting is suggested: inlets can't be predicted")
+    }
+  })
+}
+
+test "a stuck inlet's total is marked as doubtful" with scenarios {
+  with_tool(() => {
+    expect run_on(two_racks("A.inlet")).stdout.contains(" 11.00?  unclear")
+  })
+}
+
+test "a log that's shorter than the stuck window gets no setting" with scenarios {
+  with_tool(() => {
+    result = run_command("two.csv -", input: two_racks())
+    expect result.exit_code == 1
+    expect result.stdout.contains("it takes 61 rows to rule out a stuck sensor, and the log has 40")
+  })
+}
+
+fn refused(message: Str) -> CommandResult {
+  CommandResult { exit_code: 2, stderr: "hotrack: {message}\n" }
+}
+
+test "bad input gets a message and no report" with scenarios {
+  with_tool(() => {
+    expect run_command("x hall.csv") == refused(`"x": no such file or folder`)
+    expect run_command("racks.csv x") == refused(`"x": no such file or folder`)
+    expect run_command("hall.csv racks.csv")
+      == refused("hall.csv:1: expected the columns rack and limit")
+    expect run_command("two.csv hall.csv") == refused("hall.csv:1: there's no column named A.inlet")
+    expect run_on("{two_racks()}2400,18,hot,30,19,30\n")
+      == refused("standard input:42: A.inlet isn't a temperature from -50 to 150")
+  })
+}
+
+test "options are checked" with scenarios {
+  option = each("--margin -1", "--margin 0.001", "--sealing 101", "--stuck-after 0s")
+  with_tool(() => {
+    result = run_command("racks.csv hall.csv {option}")
+    expect result.exit_code == 2 and result.stdout == ""
+  })
+}
+
+test "a reader that goes away ends the tool with 141" with scenarios {
+  with_tool(() => {
+    process = start_command("racks.csv hall.csv")
+    process.close_output()
+    expect process.wait_for_exit(1m) == 141
+  })
+}
