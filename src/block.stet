@@ -1,6 +1,7 @@
 // Parses a batch of a log's lines. Batches don't depend on each other, so each core can take one.
 import time
 import ./refusal { Refusal }
+import ./scanner { Scanner }
 import ./temperature { Temperature }
 
 // The end of the year 9999. A larger count is probably in milliseconds.
@@ -28,7 +29,7 @@ pub fn parse(text: [u8], first_line: Int, names: [Text]) -> Block {
     row = text[start..start + size].strip_suffix("\r") else text[start..start + size]
     if not row.is_empty() {
       // This keeps a batch of tiny lines from asking for a huge block.
-      if row.size < names.size { check_width(row, line, names) }
+      if row.size < names.size { fail wrong_width(row, line, names) }
       rows.push((line, row))
     }
 
@@ -37,24 +38,22 @@ pub fn parse(text: [u8], first_line: Int, names: [Text]) -> Block {
   }
 
   var readings = List.filled(rows.size * names.size, Temperature(0))
-  var stamps = List<Stamp>()
+  var stamps = List<Stamp>(), scanner = Scanner.new(names.size)
   for index, (number, row) in rows {
-    check_width(row, number, names)
-    cells = row.split(',').list()
-    stamps.push(Stamp { time: parse_time(cells[0], number), line: number })
-    for sensor, name in names {
-      readings[sensor * rows.size + index] = parse_reading(cells[sensor + 1], number, name)
+    if not scanner.scan(row) { fail wrong_width(row, number, names) }
+    stamps.push(Stamp { time: parse_time(scanner.cell(row, 0), number), line: number })
+    for sensor, quick in scanner.readings() {
+      readings[sensor * rows.size + index] = Temperature.of(quick)
+        else parse_reading(scanner.cell(row, sensor + 1), number, names[sensor])
     }
   }
 
   Block { stamps, readings }
 }
 
-fn check_width(row: [u8], line: Int, names: [Text]) {
+fn wrong_width(row: [u8], line: Int, names: [Text]) -> Refusal {
   cells = row.count(byte => byte == ',') + 1
-  if cells != names.size + 1 {
-    fail Refusal { line, message: "expected {names.size + 1} cells, but there are {cells}" }
-  }
+  Refusal { line, message: "expected {names.size + 1} cells, but there are {cells}" }
 }
 
 fn parse_time(cell: [u8], line: Int) -> Moment {

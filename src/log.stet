@@ -28,7 +28,7 @@ pub fn Log.series(self, sensor: Size) -> List<Temperature> {
 }
 
 // Reads a log of these racks. Each core parses about `batch_bytes` of it at a time.
-pub fn read(take input: io.Reader, listed: [Rack], batch_bytes: Size = 1 << 22) -> Log {
+pub fn read(take input: io.Reader, listed: [Rack], batch_bytes: Size = 1 << 21) -> Log {
   header = input.read_line() else fail Refusal { message: "the log is empty" }
   header_text = header.utf8() else fail Refusal { line: 1, message: "the header isn't UTF-8" }
   layout = racks.layout(header_text, listed)
