@@ -11,10 +11,30 @@ const max_unix_seconds = 253_402_300_799
 pub data Stamp { time: Moment, line: Int }
 
 // The readings are stored one sensor after another, which is the order that the passes want.
-pub type Block { pub readonly stamps: List<Stamp>, readings: List<Temperature> }
+pub type Block {
+  pub readonly stamps: List<Stamp>,
+  pub readonly empty_cells: Size,
+  readings: List<Temperature>,
+  leading_gaps: List<Size>,  // How many empty cells each sensor starts with, until they're filled.
+}
 
 pub fn Block.column(self, sensor: Size) -> [Temperature] {
   @readings[sensor * @stamps.size..(sensor + 1) * @stamps.size]
+}
+
+// An empty cell repeats the reading above it. For those at the top of a block, that's the last one
+// in the block before. `before` is none at the start of the log.
+pub fn Block.fill_gaps(edit self, before: read Block?, names: [Text]) {
+  for sensor, gap in replace(edit @leading_gaps, []) {
+    if gap == 0 { continue }
+    earlier = before else fail Refusal {
+      line: @stamps[0].line,
+      message: "{names[sensor]} is empty, and has no earlier reading",
+    }
+
+    start = sensor * @stamps.size
+    @readings[start..start + gap].fill(earlier.column(sensor)[earlier.stamps.size - 1])
+  }
 }
 
 // `names` are the log's sensors, and `first_line` is the number of the first line in `text`.
@@ -38,17 +58,33 @@ pub fn parse(text: [u8], first_line: Int, names: [Text]) -> Block {
   }
 
   var readings = List.filled(rows.size * names.size, Temperature(0))
+  var leading_gaps = List.filled(names.size, Size(0)), empty_cells: Size = 0
   var stamps = List<Stamp>(), scanner = Scanner.new(names.size)
   for index, (number, row) in rows {
     if not scanner.scan(row) { fail wrong_width(row, number, names) }
     stamps.push(Stamp { time: parse_time(scanner.cell(row, 0), number), line: number })
     for sensor, quick in scanner.readings() {
-      readings[sensor * rows.size + index] = Temperature.of(quick)
-        else parse_reading(scanner.cell(row, sensor + 1), number, names[sensor])
+      at = sensor * rows.size + index
+      if Temperature.of(quick) is some(reading) {
+        readings[at] = reading
+        continue
+      }
+
+      cell = bare(scanner.cell(row, sensor + 1))
+      if cell.is_empty() {
+        empty_cells += 1
+        if leading_gaps[sensor] == index {
+          leading_gaps[sensor] += 1
+        } else {
+          readings[at] = readings[at - 1]
+        }
+      } else {
+        readings[at] = parse_reading(cell, number, names[sensor])
+      }
     }
   }
 
-  Block { stamps, readings }
+  Block { stamps, empty_cells, readings, leading_gaps }
 }
 
 fn wrong_width(row: [u8], line: Int, names: [Text]) -> Refusal {
@@ -69,7 +105,7 @@ fn parse_time(cell: [u8], line: Int) -> Moment {
 }
 
 fn parse_reading(cell: [u8], line: Int, name: Str) -> Temperature {
-  temperature.parse(bare(cell))
+  temperature.parse(cell)
     else fail Refusal { line, message: "{name} isn't a temperature from -50 to 150" }
 }
 

@@ -19,6 +19,8 @@ pub type Log {
 
 pub fn Log.time_of(self, row: Size) -> Moment { @start + @interval * row }
 
+pub fn Log.empty_cells(self) -> Int { @blocks.sum(part => part.empty_cells) }
+
 // All of one sensor's readings.
 pub fn Log.series(self, sensor: Size) -> List<Temperature> {
   var readings = List<Temperature>()
@@ -38,7 +40,7 @@ pub fn read(take input: io.Reader, listed: [Rack], batch_bytes: Size = 1 << 21) 
     :in_order,
     Gathered {},
     batch => block.parse(batch.text, batch.first_line, layout.names),
-    Gathered.add,
+    (edit so_far, take part) => so_far.add(part, layout.names),
   )
 
   (some(start), some(interval)) = (gathered.start, gathered.interval)
@@ -67,7 +69,9 @@ type Gathered {
   blocks: List<Block> = [],
 }
 
-fn Gathered.add(edit self, take part: Block) {
+fn Gathered.add(edit self, take part: Block, names: [Text]) {
+  if part.stamps.is_empty() { return }
+  part.fill_gaps(@blocks.last(), names)
   for stamp in part.stamps { @add_row(stamp) }
   @blocks.push(part)
 }

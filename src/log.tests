@@ -40,3 +40,37 @@ test "damage in a late batch refuses the whole log" {
   expect refusal_of("{header}0,1,2,3\n60,1,2,3\n120,1,2,3\n180,1,2,3\n240,1,2,3")
     == "6: the last line has no line ending, so it may be cut short"
 }
+
+test "an empty cell repeats the reading above it, even from another block" {
+  found = log_of("{header}0,18,21,31\n60,,22,\n\n120,, ,33\n180,\"\",24,\n240,19,,\n")
+  expect found.series(0) == [18_00, 18_00, 18_00, 18_00, 19_00]
+  expect found.series(1) == [21_00, 22_00, 22_00, 24_00, 24_00]
+  expect found.series(2) == [31_00, 31_00, 33_00, 33_00, 33_00]
+  expect found.empty_cells() == 8
+}
+
+test "the first row can't have an empty cell" {
+  expect refusal_of("{header}\n0,18,,31\n60,18,21,31\n")
+    == "3: A.inlet is empty, and has no earlier reading"
+}
+
+test "any log reads back as it was written" (
+  first: [Temperature; 3],
+  rest: List<[Temperature?; 3]>,
+) {
+  if rest.is_empty() { return }
+  var text = "{header}0,{first.map(reading => temperature.format(reading)).join(",")}\n"
+  var expected = first.map(reading => List.filled(1, reading))
+  for row, cells in rest {
+    text.add("{row + 1}")
+    for sensor, cell in cells {
+      text.add(if cell is some(reading) { ",{temperature.format(reading)}" } else { "," })
+      expected[sensor].push(cell else expected[sensor][row])
+    }
+
+    text.add("\r\n")
+  }
+
+  found = log_of(text)
+  expect List.filled_by(3, sensor => found.series(sensor)) == expected
+}

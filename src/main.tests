@@ -98,6 +98,19 @@ test "a stuck inlet's total is marked as doubtful" with scenarios {
   })
 }
 
+test "a sensor that goes silent counts as stuck" with scenarios {
+  var input = two_racks()
+  for row in 40..50 {
+    input.add("{row * 60},{18 + row % 2},{row},{row + 9},,{row}\n")
+  }
+
+  with_tool(() => {
+    result = run_on(input)
+    expect result.exit_code == 1 and result.stdout.contains("Stuck: B.inlet stayed at 20.00")
+    expect result.stdout.contains("Empty cells: 10, each taken to repeat the reading above it\n\n")
+  })
+}
+
 test "a log that's shorter than the stuck window gets no setting" with scenarios {
   with_tool(() => {
     result = run_command("two.csv -", input: two_racks())

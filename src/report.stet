@@ -29,11 +29,18 @@ fn summary(source: Log, survey: Survey) -> Text {
   total =
     degree_minutes(survey.ranked.sum(finding => i128(finding.diagnosis.excess)), source.interval)
   hot_racks = survey.ranked.count(finding => finding.diagnosis.excess > 0)
+  empty_cells = source.empty_cells()
+  gaps = if empty_cells == 0 {
+    ""
+  } else {
+    "Empty cells: {empty_cells}, each taken to repeat the reading above it\n"
+  }
+
   """
     Log: {racks}, every {source.interval} from {period}
     Supply air: {format(survey.coldest_supply)} to {format(survey.warmest_supply)} C
     Overheating: {total} degree-minutes, at {hot_racks.with_noun("rack", "racks")}
-
+    {gaps}
     """
 }
 
