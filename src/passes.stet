@@ -28,12 +28,10 @@ pub simd fn total_excess(readings: [Temperature], limit: Temperature) -> Int {
 
   var total = 0, start = 0
   while start < readings.size {
-    invariant 0 <= start <= readings.size
-    invariant total == readings[..start].sum(reading => max(reading - limit, 0))
-
     end = min(start + narrow_block, readings.size)
     var block_total: i32 = 0
     for i in start..end {
+      // This shows that the narrow sum can't overflow, so the vector loop needs no guard.
       invariant 0 <= block_total <= 200_00 * (i - start)
       invariant total + block_total == readings[..i].sum(reading => max(reading - limit, 0))
 

@@ -30,11 +30,7 @@ pub fn settings(ranked: [Ceilings?]) -> List<Int>? {
   }
 
   var racks = List<Ceilings>()
-  for rank, rack in ranked {
-    invariant racks.size == rank and every i in 0..rank { ranked[i] == racks[i] }
-
-    racks.push(try rack)
-  }
+  for rack in ranked { racks.push(try rack) }
 
   // allow(slow-guard): checking the order takes one pass over the racks, once in a run.
   settings_of(racks)

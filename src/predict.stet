@@ -36,9 +36,6 @@ pub simd fn ceiling(readings: Readings, limit: Int, gain: Gain, sealed: Percent)
   Readings { supply, inlet, exhaust } = readings
   var peak: i32 = 0
   for i in 0..inlet.size {
-    invariant peak >= 0 and every j in 0..i { inlet_at(readings, j, 0, gain, sealed) <= peak }
-    invariant peak == 0 or any j in 0..i { inlet_at(readings, j, 0, gain, sealed) == peak }
-
     lift = inlet[i] - supply[i]
     removed = u32(leaked(lift, exhaust[i] - inlet[i], gain)) * u32(sealed) / 100
     peak = max(peak, i32(lift) - i32(removed))

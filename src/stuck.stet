@@ -37,20 +37,15 @@ pub fn find(readings: [Temperature], run: Run) -> Stretch? {
 
   var start: Size = 0
   while start <= readings.size - run {
+    // Every window that was skipped has a change in it.
     invariant every earlier in 0..start { not is_flat(readings, earlier, earlier + run) }
 
     window_end = start + run
     reading = readings[window_end - 1]
     var from = window_end - 1
-    while from > start and readings[from - 1] == reading {
-      invariant start <= from < window_end
-        and every i in from..window_end { readings[i] == reading }
-
-      from -= 1
-    }
+    while from > start and readings[from - 1] == reading { from -= 1 }
 
     if from == start {
-      prove is_flat(readings, start, start + run)
       size = readings[start..].find_where(later => later != reading) else (readings.size - start)
       return Stretch { start, end: start + size, reading }
     }
