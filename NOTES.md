@@ -9,6 +9,8 @@ SPEC.md is a brief, so these were decided here. The owner may want other answers
   hot that rack was.
 - **How well does sealing work?** No log can say. The default is that it removes 80% of the heat
   that leaks.
+- **Should a wild reading be thrown out?** None is. One glitch that widens the gap between an inlet
+  and the supply lowers the setting, which errs on the cold side.
 - **Can a hall have several supply sensors?** A run has one. Run each cooling zone on its own.
 
 ## Rules that must always hold
@@ -21,3 +23,25 @@ SPEC.md is a brief, so these were decided here. The owner may want other answers
 5. The racks that hold the supply temperature down the most are the first that I'm told to seal.
 6. A log that's damaged or misaligned, or that leaves out a rack, is refused. I never get advice
    from a part of it.
+
+## Other rules
+- Readings are rounded to hundredths of a degree, with halves going away from zero. A limit or a
+  margin with more decimal places is refused.
+- Each row stands for one whole interval, including the last.
+- Degree-minutes are printed rounded up to a hundredth. They're exact if the interval is a whole
+  number of minutes.
+- A time with no offset is taken as UTC, so a log in local time is refused where the clocks change.
+- A log needs two rows, and can have 2^34. Blank lines are skipped.
+- A log's first row can't have an empty cell, and its last line needs a line ending, since without
+  one it may have been cut short.
+- It takes at least five equal readings to make a sensor stuck, however sparse the log is. Repeats
+  from empty cells count, so a silent sensor is stuck too.
+- Only a sensor's first stuck stretch is reported, but it's distrusted for the whole log.
+- A leak is measured only from 30 rows or more, where `exhaust - inlet` has a standard deviation of
+  at least 0.5 degrees and explains a quarter of the variance of `inlet - supply`. A share under 2%
+  is no leak, and one over 90% is taken as 90%.
+- Overheating that's left once the leak is removed is blamed on the supply only as far as the supply
+  plus 2 degrees would cause it. With a stuck inlet or supply sensor, or a log too short to show
+  one, the cause is unclear.
+- Racks that need the same supply are ranked by their overheating, and then in the order listed.
+- The plan stops at the first step that reaches the warmest setting that sealing can allow.

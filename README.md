@@ -1,2 +1,97 @@
 # hotrack
-Totals overheating at server rack inlets. SPEC.md says what it will do when it's finished.
+Finds the few racks that make you chill a whole data hall. From a log of supply, inlet and exhaust
+temperatures, it totals each rack's overheating, tells recirculated exhaust from supply air that's
+too warm, ranks the racks for sealing, and says how warm the supply could then be.
+
+    stet build -o tmp/hotrack
+    tmp/hotrack examples/racks.csv examples/hall.csv
+
+```text
+Log: 8 racks, every 600s from 2027-01-05T00:00:00Z to 2027-01-05T23:50:00Z
+Supply air: 15.64 to 16.36 C
+Overheating: 451.40 degree-minutes, at 2 racks
+
+Work         Max supply   Rise
+none              13.88  -2.48
+1. seal A03       15.59  -0.77
+2. seal B01       19.05  +2.69
+3. seal B03       23.56  +7.20
+
+Each step includes those above it, and keeps every predicted inlet 0.50 C under its limit.
+The rise is from the warmest logged supply. Sealing is taken to stop 80% of a leak.
+A03 limits the last step.
+
+Rank  Rack  Limit  Degree-min  Cause    Leak  Max supply  If sealed
+   1  A03   27.00      450.20  exhaust   46%       13.88      23.56
+   2  B01   27.00        1.20  exhaust   41%       15.59      23.67
+   3  B03   27.00        0.00  -         33%       19.05      24.70
+   4  A02   27.00        0.00  -          8%       24.61      25.51
+   -  A04   27.00        0.00  -           ?       24.96          -
+   -  B04   27.00        0.00  -         <2%       25.16          -
+   -  A01   27.00        0.00  -         <2%       25.65          -
+   5  B02   32.00        0.00  -         20%       27.36      30.06
+```
+
+Here the supply would have to be 2.48 degrees colder today. With three racks sealed, it could be
+7.20 warmer. The example's data is simulated.
+
+| Option | Default | Meaning |
+|-|-|-|
+| `--margin DEGREES` | 0.5 | How far under its limit to keep each predicted inlet |
+| `--sealing PERCENT` | 80 | How much of the leaked heat sealing stops |
+| `--stuck-after TIME` | 1h | A sensor that doesn't change for this long is stuck |
+
+It exits with 0 after a report, or with 1 if that report has a stuck sensor or no setting. Bad input
+gives 2 and no report, and output that can't be written gives 3.
+
+## Input
+Both files are CSV, in degrees Celsius from -50 to 150. Give `-` as the log to read standard input.
+
+- **The racks** have the columns `rack` and `limit`.
+- **The log** starts with `time`, and then has `supply` and each rack's `NAME.inlet` and
+  `NAME.exhaust`, in any order, and nothing else. Times are RFC 3339 or Unix seconds, and have to be
+  evenly spaced. An empty cell repeats the reading above it.
+
+## Reading the report
+- **Degree-min** is the time above the limit, weighted by how far above. A `?` after it means that
+  the inlet's sensor was stuck.
+- **Leak** is the share of the inlet air that's the rack's exhaust. It comes from a regression of
+  `inlet - supply` on `exhaust - inlet`, so it needs a load that varies. A `?` means that the log
+  can't tell, and then sealing gets no credit.
+- **Cause** is whichever explains two thirds of the overheating: `exhaust`, `supply` or `both`. If
+  they don't, it's `unclear`, as with a steady load, or heat from a neighbor.
+- **Max supply** is the warmest supply that keeps the predicted inlet under its limit by the margin,
+  at every moment of the log. The racks that need the coldest air come first, and those with a
+  measured leak get a **Rank**.
+
+A prediction replays the log, and assumes that inlets follow the supply degree for degree. It knows
+nothing of heavier loads or other fan speeds, so raise the supply in steps, and log again.
+
+A stuck exhaust sensor takes away that rack's credit for sealing. With a stuck inlet or supply
+sensor, or a log too short to show one, no setting is suggested for the hall.
+
+## Speed
+On four cores, a month of 1,000 racks at a reading a minute (509 MB) takes 0.4 s and 180 MB of
+memory. A year (6.2 GB) takes 4.6 s and 2.1 GB. Most of that is parsing.
+
+## What's proved
+These hold for any readings that reach the analysis:
+- A rack's SIMD total of hundredths of a degree above its limit equals the plain sum.
+- An inlet or exhaust sensor is found stuck exactly when it has enough equal readings in a row.
+- A rack gets a maximum supply exactly when its inlet and the supply aren't stuck, and the log is
+  long enough to tell. With a stuck exhaust, or any leak that wasn't measured, sealing doesn't raise
+  that maximum.
+- At a rack's maximum supply, sealed or not, its predicted inlet is under its limit by at least the
+  margin at every moment. That maximum is never above the limit, and for an unsealed rack it's below
+  every supply temperature at which the rack really overheated.
+- No step of the hall's plan is above any rack's maximum, and there's no plan if a rack has none.
+  This relies on the racks being in order, which is checked on every run.
+
+## What's only tested
+- Reading the files, and handing each rack its own columns. The SIMD scanner is compared with the
+  plain parser on every reading that it handles.
+- The regression sums, which are compared with a plain version, and the leak and the cause.
+- That the model is right: the advice is followed in simulated halls, but hasn't met a real one.
+- That no other order of sealing would allow a warmer supply.
+- Turning times into counts of readings, and totals into degree-minutes, and all that's printed.
+  A script checks a month of 1,000 racks against plain Python.
