@@ -62,7 +62,7 @@ pub fn parse(text: [u8], first_line: Int, names: [Text]) -> Block {
   var stamps = List<Stamp>(), scanner = Scanner.new(names.size)
   for index, (number, row) in rows {
     if not scanner.scan(row) { fail wrong_width(row, number, names) }
-    stamps.push(Stamp { time: parse_time(scanner.cell(row, 0), number), line: number })
+    stamps.push(Stamp { time: parse_time(scanner.cell(0), number), line: number })
     for sensor, quick in scanner.readings() {
       at = sensor * rows.size + index
       if Temperature.of(quick) is some(reading) {
@@ -70,7 +70,7 @@ pub fn parse(text: [u8], first_line: Int, names: [Text]) -> Block {
         continue
       }
 
-      cell = bare(scanner.cell(row, sensor + 1))
+      cell = bare(scanner.cell(sensor + 1))
       if cell.is_empty() {
         empty_cells += 1
         if leading_gaps[sensor] == index {

@@ -38,8 +38,8 @@ pub fn Scanner.scan(edit self, row: [u8]) -> Bool {
 // Each sensor's reading in the row that was scanned, or `unusual`.
 pub fn Scanner.readings(self) -> [i16] { @values }
 
-pub fn Scanner.cell(self, row: [u8], index: Size) -> [u8] {
-  row[if index == 0 { 0 } else { @ends[index - 1] + 1 }..@ends[index]]
+pub fn Scanner.cell(self, index: Size) -> [u8] {
+  @padded[if index == 0 { 0 } else { @ends[index - 1] + 1 }..@ends[index]]
 }
 
 // Returns the number of commas in whole blocks of 64 bytes, or none if `ends` runs short of room.

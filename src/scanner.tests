@@ -10,9 +10,9 @@ fn plain_value(cell: [u8]) -> i16 {
 fn check_row(edit scanner: Scanner, cells: [List<u8>]) {
   row = concat(["time,", cells.join(",")])
   expect scanner.scan(row)
-  expect scanner.cell(row, 0) == "time".bytes
+  expect scanner.cell(0) == "time".bytes
   for i, cell in cells {
-    expect scanner.cell(row, i + 1) == cell and scanner.readings()[i] == plain_value(cell)
+    expect scanner.cell(i + 1) == cell and scanner.readings()[i] == plain_value(cell)
   }
 }
 
