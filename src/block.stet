@@ -92,7 +92,7 @@ fn wrong_width(row: [u8], line: Int, names: [Text]) -> Refusal {
   Refusal { line, message: "expected {names.size + 1} cells, but there are {cells}" }
 }
 
-fn parse_time(cell: [u8], line: Int) -> Moment {
+pub fn parse_time(cell: [u8], line: Int) -> Moment {
   text = bare(cell)
   if text.parse_digits(10) is some(seconds) and seconds <= max_unix_seconds {
     return Moment.from_seconds(Int(seconds))
@@ -110,7 +110,7 @@ fn parse_reading(cell: [u8], line: Int, name: Str) -> Temperature {
 }
 
 // A cell without the spaces or the quotes around it.
-fn bare(cell: [u8]) -> [u8] {
+pub fn bare(cell: [u8]) -> [u8] {
   text = cell.trim()
   if text.strip_prefix("\"") is some(rest) and rest.strip_suffix("\"") is some(inside) {
     return inside

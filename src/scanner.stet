@@ -77,7 +77,7 @@ simd fn convert(text: [u8], ends: [Size], edit words: [u64], edit values: [i16])
 }
 
 // Reads the cell at the start of eight bytes, with no branches.
-inline fn usual_value(word: u64) -> i16 {
+pub inline fn usual_value(word: u64) -> i16 {
   low = u32.wrap(word)
   high = u32.wrap(word >> 32)
   tens = (low & 0xff) -% '0'

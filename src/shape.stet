@@ -1,0 +1,201 @@
+// Reads a row's readings ten at a time, by expecting each cell to be as wide as it usually is.
+//
+// A sensor writes a fixed number of decimal places, so one shuffle can pick the digits of ten cells
+// out of 64 bytes. Every byte of those cells is checked, and if one isn't as expected, the group is
+// split at its commas instead.
+import arrays
+import hint
+import masks
+import cpu/simd512
+import ./block
+import ./scanner
+import ./temperature { Temperature }
+
+const group_cells = 10
+
+// Vectors may reach this far past the end of the text's last row, and of a row's readings.
+pub const spare_bytes = 80
+pub const spare_readings = 16
+
+// A shuffled group has four digits for each cell, and then each cell's point and comma.
+const digit_slots = 4 * group_cells
+const tens_and_ones: [i8; 64] = arrays.filled_by(slot => if slot % 2 == 0 { i8(10) } else { i8(1) })
+
+// Each slot takes the byte at `source`, less `lowest`. That has to leave a digit, or past
+// `digit_slots`, zero.
+type Group { source: [u8; 64], lowest: [u8; 64] }
+
+// The last sensor is in no group, since no comma follows it.
+pub type Shape { pub readonly sensors: Size, groups: List<Group>, group_bytes: List<u8> }
+  where sensors > 0 and groups.size == group_bytes.size
+
+// Says, for each sensor, whether to expect 21.53 or 21.5. That only affects the speed.
+pub fn Shape.new(has_hundredths: [Bool]) -> Shape {
+  require not has_hundredths.is_empty()
+
+  var groups = List<Group>(), group_bytes = List<u8>()
+  for cells in has_hundredths[..has_hundredths.size - 1].chunks(group_cells) {
+    groups.push(group_of(cells))
+    group_bytes.push(u8(cells.sum(cell_bytes)))
+  }
+
+  Shape { sensors: has_hundredths.size, groups, group_bytes }
+}
+
+fn cell_bytes(has_hundredths: Bool) -> Int {
+  if has_hundredths { 6 } else { 5 }
+}
+
+fn group_of(has_hundredths: [Bool]) -> Group {
+  // Slots that aren't needed check the first cell's point again.
+  var group = Group { source: [2; 64], lowest: ['.'; 64] }, at = 0
+  for cell, is_long in has_hundredths {
+    group.expect_byte(4 * cell, at, '0')
+    group.expect_byte(4 * cell + 1, at + 1, '0')
+    group.expect_byte(4 * cell + 2, at + 3, '0')
+
+    // With no hundredths, the point stands in for a zero.
+    if is_long {
+      group.expect_byte(4 * cell + 3, at + 4, '0')
+    } else {
+      group.expect_byte(4 * cell + 3, at + 2, '.')
+    }
+
+    group.expect_byte(digit_slots + 2 * cell, at + 2, '.')
+    at += cell_bytes(is_long)
+    group.expect_byte(digit_slots + 2 * cell + 1, at - 1, ',')
+  }
+
+  group
+}
+
+fn Group.expect_byte(edit self, slot: Size, source: Int, lowest: u8) {
+  @source[slot] = u8(source)
+  @lowest[slot] = lowest
+}
+
+// Reads the cells that begin at `start`, and returns where the next line does. Returns none unless
+// there's a reading or an empty cell for each sensor. The sensors whose cells are empty are added
+// to `empty`, and the caller has to fill those in.
+pub simd fn Shape.read(
+  self,
+  text: [u8],
+  start: Size,
+  edit readings: [Temperature],
+  edit empty: List<Size>,
+) -> Size? {
+  require readings.size >= @sensors + spare_readings
+
+  simd512.enable()
+  var at = start
+  for index, group in @groups {
+    first = index * group_cells
+    if read_group(group, text[at..at + 64], edit readings[first..first + 16]) {
+      at += @group_bytes[index]
+    } else {
+      hint.cold_path()
+      end = min(first + group_cells, @sensors - 1)
+      at = try read_cells(text, at, first, end, edit readings, edit empty)
+    }
+  }
+
+  read_cell(text, at, '\n', @sensors - 1, edit readings, edit empty)
+}
+
+inline fn read_group(group: Group, bytes: [u8], edit readings: [Temperature]) -> Bool {
+  require bytes.size == 64, readings.size == 16
+
+  var window = [u8(0); 64], slots = [u8(0); 64]
+  for k in 0..64 { window[k] = bytes[k] }
+  for k in 0..64 {
+    slots[k] = window[Int(group.source[k] & 63)] -% group.lowest[k]
+  }
+
+  if masks.bitmask_x64(k => slots[k] > if k < digit_slots { 9 } else { 0 }) != 0 { return false }
+
+  // The clamp never acts. It's what x86's instruction does, and lets the compiler choose that.
+  var pairs = [i16(0); 32], values = [i32(0); 16]
+  for k in 0..32 {
+    tens = i32(slots[2 * k]) * i32(tens_and_ones[2 * k])
+    ones = i32(slots[2 * k + 1]) * i32(tens_and_ones[2 * k + 1])
+    pairs[k] = i16((tens + ones).clamp(-32_768, 32_767))
+  }
+
+  for k in 0..16 { values[k] = i32(pairs[2 * k]) * 100 + i32(pairs[2 * k + 1]) }
+  for k in 0..16 { readings[k] = Temperature(values[k]) }
+  true
+}
+
+// Reads a group whose cells aren't as expected. Most of them are still likely to be usual ones.
+simd fn read_cells(
+  text: [u8],
+  start: Size,
+  first: Size,
+  end: Size,
+  edit readings: [Temperature],
+  edit empty: List<Size>,
+) -> Size? {
+  require first < end <= first + group_cells
+
+  simd512.enable()
+  bytes = text[start..start + spare_bytes]
+  var commas = masks.bitmask_x64(k => bytes[k] == ','), at: Size = 0
+  var starts = [Size(0); 16], words = [u64(0); 16], values = [i16(0); 16]
+  for k in 0..=group_cells {
+    starts[k] = at
+    words[k] = bytes.load_le64(at)
+    at = commas.trailing_zeros() + 1
+    commas = masks.clear_first_set_bit(commas)
+  }
+
+  for k in 0..16 { values[k] = scanner.usual_value(words[k]) }
+  edit group = readings[first..first + 16]
+  for k in 0..16 { group[k] = Temperature.of(values[k]) else 0 }
+
+  // Each zero that stands for an unusual cell is replaced, here or by the caller.
+  var others = u64(masks.bitmask_x16(k => values[k] == scanner.unusual))
+  while others.trailing_zeros() < end - first {
+    cell = others.trailing_zeros()
+    if bytes[starts[cell]] != ',' {
+      return read_singly(text, start + starts[cell], first + cell, end, edit readings, edit empty)
+    }
+
+    empty.push(first + cell)
+    others = masks.clear_first_set_bit(others)
+  }
+
+  start + starts[end - first]
+}
+
+// Reads cells of any form.
+fn read_singly(
+  text: [u8],
+  start: Size,
+  first: Size,
+  end: Size,
+  edit readings: [Temperature],
+  edit empty: List<Size>,
+) -> Size? {
+  var at = start
+  for sensor in first..end {
+    at = try read_cell(text, at, ',', sensor, edit readings, edit empty)
+  }
+
+  at
+}
+
+// `ending` has to follow the cell. Returns the position after that.
+fn read_cell(
+  text: [u8],
+  start: Size,
+  ending: u8,
+  sensor: Size,
+  edit readings: [Temperature],
+  edit empty: List<Size>,
+) -> Size? {
+  end = start + try text[start..].find_where(byte => byte == ',' or byte == '\n')
+  if text[end] != ending { return none }
+  cell = block.bare(text[start..end])
+  if cell.is_empty() { empty.push(sensor) } else { readings[sensor] = try temperature.parse(cell) }
+  end + 1
+}
