@@ -1,0 +1,192 @@
+// Reads any part of a log's file, a few rows at a time, so that the work stays in a core's cache.
+import io
+import ./block
+import ./shape { Shape }
+import ./temperature { Temperature }
+
+pub const tile_rows = 32
+
+// A vector may be loaded from any sensor's position in a row.
+pub const spare_readings = 64
+
+// The log breaks a rule. This reader doesn't count lines, so it leaves the details to `log.read`.
+pub data Damaged {}
+
+// The rows of a log are the bytes from `start` up to `end`, and a line ending comes before them.
+pub data Source {
+  file: read io.File,
+  start: Size,
+  end: Size,
+  first_time: Moment,
+  interval: Duration,
+  shape: Shape,
+  row_bytes: Size,  // This is typical, and not a limit.
+}
+
+const opening_rows = 8
+
+// Looks at the first rows, which `input` is at. Returns none if they're damaged, or too few.
+pub fn open(file: io.File, edit input: io.Reader, sensors: Size) -> Source? {
+  start = input.position()
+  var times = List<Moment>(), has_hundredths = List.filled(sensors, false), row_bytes: Size = 0
+  while times.size < opening_rows and input.read_line() is some(line) {
+    if line.is_empty() { continue }
+    cells = line.split(',').map(cell => block.bare(cell))
+    if cells.size != sensors + 1 { return none }
+    if times.is_empty() and cells.any(cell => cell.is_empty()) { return none }
+    times.push(block.parse_time(cells[0], 0) catch _ { return none })
+    for sensor, cell in cells[1..] { has_hundredths[sensor] |= cell.size > "21.5".size }
+    row_bytes = max(row_bytes, line.size + "\r\n".size)
+  }
+
+  [first_time, second_time, ..] = times else return none
+  if second_time <= first_time { return none }
+  Source {
+    file,
+    start,
+    end: try input.size(),
+    first_time,
+    interval: second_time - first_time,
+    shape: Shape.new(has_hundredths),
+    row_bytes,
+  }
+}
+
+// Consecutive rows of readings. Row 0 is the one above them, and they're numbered from 1.
+pub type Tile { pub readonly rows: Size = 0, stride: Size, readings: List<Temperature> }
+  where rows <= tile_rows and readings.size == (tile_rows + 1) * stride
+
+pub inline fn Tile.row(self, number: Size) -> [Temperature] {
+  require number <= tile_rows
+
+  @readings[number * @stride..(number + 1) * @stride]
+}
+
+// What a range of the file held. `silent` lists the sensors that had no reading in its rows.
+pub data Span {
+  first_time: Moment? = none,
+  rows: Size = 0,
+  empty_cells: Size = 0,
+  silent: List<Size> = [],
+}
+
+// One core's buffers. It remembers the last row that it read, since an empty cell repeats that.
+pub type Reader { sensors: Size, text: List<u8>, tile: Tile, empty: List<Size> = [] }
+
+// It reads about `read_bytes` at a time, or more if a row needs it.
+pub fn Reader.new(sensors: Size, read_bytes: Size) -> Reader {
+  stride = (sensors + spare_readings).round_up(32)
+  Reader {
+    sensors,
+    text: List.filled(read_bytes + shape.spare_bytes, u8(0)),
+    tile: Tile { stride, readings: List.filled((tile_rows + 1) * stride, Temperature(0)) },
+  }
+}
+
+pub fn Reader.last_row(self) -> [Temperature] { @tile.row(0)[..@sensors] }
+
+pub fn Reader.set_last_row(edit self, row: [Temperature]) {
+  @tile.readings[..@sensors].copy_from(row)
+}
+
+// Reads further and further back from `offset`, until it has a reading from each sensor or has
+// tried `max_rows`. So `last_row` is nearly always the true row above that offset, but the caller
+// has to check.
+pub fn Reader.look_back(edit self, source: Source, offset: Size, max_rows: Size) {
+  var rows = 2
+  while rows <= max_rows {
+    from = max(offset - rows * source.row_bytes, source.start)
+    span = @read(source, from, offset, _ => {})
+    if from == source.start or (span.rows > 0 and span.silent.is_empty()) { return }
+    rows *= 8
+  }
+}
+
+// Passes on the rows that begin from `from` up to `to`. It fails if one is damaged, or if they
+// aren't the log's interval apart.
+pub fn Reader.read(edit self, source: Source, from: Size, to: Size, use: fn(Tile)) -> Span {
+  require source.start <= from <= to <= source.end
+
+  var span = Span {}, at = from
+  while at < to {
+    Lines { offset, start, end } = @fetch(source, at, to)
+    var next = start
+    while next < end and offset + next < to {
+      next = @add_line(source, next, edit span)
+      if @tile.rows == tile_rows { @flush(use) }
+    }
+
+    at = offset + next
+  }
+
+  if @tile.rows > 0 { @flush(use) }
+  span
+}
+
+// The buffer has the file from `offset` on, with whole lines from `start` up to `end`.
+type Lines { offset: Size, start: Size, end: Size }
+
+// Reads the lines that begin at `at` or later. If it finds none, `start` is how far it has looked.
+fn Reader.fetch(edit self, source: Source, at: Size, to: Size) -> Lines {
+  // The byte before `at` shows whether a line begins there.
+  offset = at - 1
+  var wanted = min(to - offset + source.row_bytes, @text.size - shape.spare_bytes)
+  loop {
+    size = min(wanted, source.end - offset)
+    @text.grow_to(size + shape.spare_bytes, 0)
+    if source.file.read_at(offset, edit @text[..size]) < size { fail Damaged {} }
+    first = @text[..size].find('\n') else return Lines { offset, start: size + 1, end: 0 }
+    last = @text[..size].find_last('\n') else first
+    if last > 0 { return Lines { offset, start: first + 1, end: last + 1 } }
+
+    // A line begins at `at`, and didn't end.
+    if offset + size == source.end { fail Damaged {} }
+    wanted *= 2
+  }
+}
+
+// Returns where the next line begins.
+fn Reader.add_line(edit self, source: Source, start: Size, edit span: Span) -> Size {
+  if @text[start] == '\n' { return start + 1 }
+  if @text[start] == '\r' and @text[start + 1] == '\n' { return start + 2 }
+
+  comma = start + @text[start..].find_in_or_end(cell_ends)
+  if @text[comma] != ',' { fail Damaged {} }
+  time = block.parse_time(@text[start..comma], 0) catch _ { fail Damaged {} }
+  first_time = span.first_time else time
+  if time != first_time + source.interval * span.rows { fail Damaged {} }
+
+  row = (@tile.rows + 1) * @tile.stride
+  @empty.clear()
+  next = source.shape.read(@text, comma + 1, edit @tile.readings[row..], edit @empty)
+    else fail Damaged {}
+
+  for sensor in @empty {
+    @tile.readings[row + sensor] = @tile.readings[row - @tile.stride + sensor]
+  }
+
+  @tile.rows += 1
+  span.add_row(first_time, @empty)
+  next
+}
+
+const cell_ends = ascii_set(",\n")
+
+// `empty` is in order.
+fn Span.add_row(edit self, first_time: Moment, empty: [Size]) {
+  if @rows == 0 {
+    @first_time = first_time
+    @silent.extend(empty)
+  } else {
+    @silent.retain(sensor => empty.get(empty.partition_point(other => other < sensor)) == sensor)
+  }
+
+  @rows += 1
+  @empty_cells += empty.size
+}
+
+fn Reader.flush(edit self, use: fn(Tile)) {
+  use(@tile)
+  @tile.readings.copy_items(@tile.rows * @tile.stride, 0, @sensors)
+  @tile.rows = 0
+}
