@@ -1,0 +1,107 @@
+// Finds stuck sensors as the rows go by, for 32 sensors at once. It agrees with `stuck.find`.
+import masks
+import cpu/simd512
+import ./strips { Lane, RowCount, Strip, lanes }
+import ./stuck { Run, Stretch }
+import ./temperature { Temperature }
+
+// Stands for a change that hasn't happened.
+const no_change = -1
+
+// What the sensors did in a part of the log. A change is a row whose reading isn't the one above
+// it, and rows are counted from the start of the part.
+pub type Runs {
+  rows: Size = 0,
+  first_reading: [Temperature; lanes] = [0; lanes],  // This is from the row above the part.
+  last_reading: [Temperature; lanes] = [0; lanes],
+  first_change: [Int; lanes] = [no_change; lanes],
+  last_change: [Int; lanes] = [no_change; lanes],
+  found: List<(Lane, Stretch)> = [],  // Each lane's first long stretch between two changes.
+}
+
+// Makes ready for the parts of a whole log to be appended. A stretch can start at its first row.
+pub fn Runs.at_start() -> Runs { Runs { first_change: [0; lanes], last_change: [0; lanes] } }
+
+pub simd fn Runs.add(edit self, strip: Strip, rows: RowCount, run: Run) {
+  simd512.enable()
+  var repeats = [i16(0); lanes], most_repeats = [i16(0); lanes]
+  for number in 1..=rows {
+    invariant every k in 0..lanes { 0 <= repeats[k] < number }
+
+    for k in 0..lanes {
+      repeats[k] = if strip[number][k] == strip[number - 1][k] { repeats[k] + 1 } else { 0 }
+    }
+
+    for k in 0..lanes { most_repeats[k] = max(most_repeats[k], repeats[k]) }
+  }
+
+  // Only a lane's first change, or one that may end a long stretch, needs a closer look.
+  done = @rows
+  changed = masks.bitmask_x32(k => repeats[k] != rows)
+  is_first = masks.bitmask_x32(k => @last_change[k] == no_change)
+  may_be_long = masks.bitmask_x32(k => done - @last_change[k] + most_repeats[k] >= run)
+  var doubtful = u64(changed & (is_first | may_be_long))
+  while doubtful != 0 {
+    @follow(masks.first_set_bit(doubtful), strip, rows, run)
+    doubtful = masks.clear_first_set_bit(doubtful)
+  }
+
+  for k in 0..lanes {
+    @last_change[k] = if repeats[k] == rows {
+      @last_change[k]
+    } else {
+      done + rows - 1 - repeats[k]
+    }
+  }
+
+  if done == 0 { @first_reading = strip[0] }
+  @last_reading = strip[rows]
+  @rows += rows
+}
+
+fn Runs.follow(edit self, lane: Lane, strip: Strip, rows: RowCount, run: Run) {
+  for number in 1..=rows {
+    before = strip[number - 1][lane]
+    if strip[number][lane] != before { @change(lane, @rows + number - 1, before, run) }
+  }
+}
+
+fn Runs.change(edit self, lane: Lane, row: Size, before: Temperature, run: Run) {
+  start = @last_change[lane]
+  if start == no_change {
+    @first_change[lane] = row
+  } else if row - start >= run {
+    @note(lane, Stretch { start, end: row, reading: before })
+  }
+
+  @last_change[lane] = row
+}
+
+fn Runs.note(edit self, lane: Lane, stretch: Stretch) {
+  if not @found.any(entry => entry.0 == lane) { @found.push((lane, stretch)) }
+}
+
+// Adds the part of the log that comes next.
+pub fn Runs.append(edit self, later: Runs, run: Run) {
+  if later.rows == 0 { return }
+  for lane in 0..lanes {
+    if later.first_change[lane] == no_change { continue }
+    @change(lane, @rows + later.first_change[lane], later.first_reading[lane], run)
+    @last_change[lane] = @rows + later.last_change[lane]
+  }
+
+  for (lane, stretch) in later.found {
+    @note(lane, Stretch { ..stretch, start: @rows + stretch.start, end: @rows + stretch.end })
+  }
+
+  @last_reading = later.last_reading
+  @rows += later.rows
+}
+
+// The first stretch of at least `run` equal readings, once a whole log has been appended.
+pub fn Runs.stuck(self, lane: Lane, run: Run) -> Stretch? {
+  if @found.first_where(entry => entry.0 == lane) is some((_, stretch)) { return stretch }
+  start = @last_change[lane]
+  if @rows - start < run { return none }
+  Stretch { start, end: @rows, reading: @last_reading[lane] }
+}

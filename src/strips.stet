@@ -1,0 +1,76 @@
+// Puts the readings of 32 racks side by side, so that a vector has a lane for each rack.
+import cpu/simd512
+import ./racks { Sensors }
+import ./temperature { Temperature }
+import ./tiles { Tile, tile_rows }
+
+pub const lanes = 32
+
+pub type Lane = Int where 0 <= it < lanes
+pub type RowCount = Int where 1 <= it <= tile_rows
+
+// One reading for each lane, in each row of a tile. As there, row 0 is the one above the rest.
+pub type Strip = [[Temperature; lanes]; tile_rows + 1]
+
+// Every lane of `supply` is the same. A lane with no rack has any readings at all.
+pub data Strips {
+  rows: RowCount = 1,
+  supply: Strip = [[0; lanes]; tile_rows + 1],
+  inlet: Strip = [[0; lanes]; tile_rows + 1],
+  exhaust: Strip = [[0; lanes]; tile_rows + 1],
+}
+
+// Where a sensor of each rack is in a log's row. Most logs list them in a regular way.
+type Columns = adjacent(Size) | alternating(Size) | scattered([Size; lanes])
+
+pub type Wiring { inlets: Columns, exhausts: Columns }
+
+pub fn Wiring.new(racks: [Sensors]) -> Wiring {
+  require 1 <= racks.size <= lanes
+
+  Wiring {
+    inlets: columns_of(racks.map(rack => rack.inlet)),
+    exhausts: columns_of(racks.map(rack => rack.exhaust)),
+  }
+}
+
+fn columns_of(sensors: [Size]) -> Columns {
+  first = sensors[0]
+  if sensors == List.filled_by(sensors.size, k => Size(first + k)) { return :adjacent(first) }
+  if sensors == List.filled_by(sensors.size, k => Size(first + 2 * k)) {
+    return :alternating(first)
+  }
+
+  var all = [first; lanes]
+  all[..sensors.size].copy_from(sensors)
+  :scattered(all)
+}
+
+// Starts on a tile.
+pub simd fn Strips.load_supply(edit self, tile: Tile, sensor: Size) {
+  @rows = tile.rows
+  for number in 0..=@rows { @supply[number] = [tile.row(number)[sensor]; lanes] }
+}
+
+pub fn Strips.load_racks(edit self, tile: Tile, wiring: Wiring) {
+  load(tile, wiring.inlets, edit @inlet)
+  load(tile, wiring.exhausts, edit @exhaust)
+}
+
+simd fn load(tile: Tile, columns: Columns, edit strip: Strip) {
+  simd512.enable()
+  match columns {
+    :adjacent(first) => for number in 0..=tile.rows {
+      readings = tile.row(number)[first..first + lanes]
+      for k in 0..lanes { strip[number][k] = readings[k] }
+    }
+    :alternating(first) => for number in 0..=tile.rows {
+      readings = tile.row(number)[first..first + 2 * lanes]
+      for k in 0..lanes { strip[number][k] = readings[2 * k] }
+    }
+    :scattered(sensors) => for number in 0..=tile.rows {
+      readings = tile.row(number)
+      for k in 0..lanes { strip[number][k] = readings[sensors[k]] }
+    }
+  }
+}
