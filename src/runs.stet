@@ -19,6 +19,8 @@ pub type Runs {
   found: List<(Lane, Stretch)> = [],  // Each lane's first long stretch between two changes.
 }
 
+pub fn Runs.new() -> Runs { Runs {} }
+
 // Makes ready for the parts of a whole log to be appended. A stretch can start at its first row.
 pub fn Runs.at_start() -> Runs { Runs { first_change: [0; lanes], last_change: [0; lanes] } }
 

@@ -74,3 +74,23 @@ simd fn load(tile: Tile, columns: Columns, edit strip: Strip) {
     }
   }
 }
+
+pub type Half = Int where 0 <= it < 2
+
+// Puts each lane of `a` next to the same lane of `b`, for half of the lanes. As in x86's
+// instruction, one half has the first four of every eight lanes, and the other has the rest.
+pub inline fn paired(a: [i16; lanes], b: [i16; lanes], half: Half) -> [i16; lanes] {
+  var pairs = [i16(0); lanes]
+  for k in 0..lanes {
+    pairs[k] = if k % 2 == 0 { a[lane_of(half, k / 2)] } else { b[lane_of(half, k / 2)] }
+  }
+
+  pairs
+}
+
+// The lane that a pair came from.
+pub inline fn lane_of(half: Half, pair: Int) -> Lane {
+  require 0 <= pair < lanes / 2
+
+  pair / 4 * 8 + half * 4 + pair % 4
+}
