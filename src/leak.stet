@@ -49,5 +49,34 @@ pub fn fit(sums: Sums) -> Leak {
   :measured(Int(min(gain, max_gain)))
 }
 
+pub data Bracket { low: Gain, high: Gain } where low <= high
+
+pub fn Bracket.has(self, gain: Gain) -> Bool { @low <= gain <= @high }
+
+// How many standard errors a sample may be off by. It's generous, since one miss among a thousand
+// racks means reading the log again.
+const errors_allowed = 7.0
+
+// Guesses from a sample of a log's rows where `fit` will put the gain. Returns none if it will
+// probably measure no leak. A wrong guess costs time, and changes no answer.
+pub fn guess(sample: Sums) -> Bracket? {
+  if sample.count == 0 { return none }
+  count = F64(sample.count)
+  (heat, lift) = (F64(sample.heat) / count, F64(sample.lift) / count)
+  heat_variance = F64(sample.heat_squared) / count - heat * heat
+  lift_variance = F64(sample.lift_squared) / count - lift * lift
+  covariance = F64(sample.heat_by_lift) / count - heat * lift
+  if heat_variance < F64(min_heat_deviation * min_heat_deviation) / 2.0 { return none }
+
+  doubt = errors_allowed / count.sqrt()
+  if covariance < (0.5 - doubt) * (heat_variance * lift_variance).sqrt() { return none }
+
+  slope = covariance / heat_variance
+  error = doubt * max(lift_variance / heat_variance - slope * slope, 0.0).sqrt()
+  low = ((slope - error) * F64(unit_gain) - 1.0).to_int_clamped(0, max_gain)
+  high = ((slope + error) * F64(unit_gain) + 1.0).to_int_clamped(low, max_gain)
+  if high < min_gain { none } else { Bracket { low, high } }
+}
+
 // The share of the inlet air that's exhaust, to the nearest percent.
 pub fn share_percent(gain: Gain) -> Int { (200 * gain / (unit_gain + gain) + 1) / 2 }

@@ -1,12 +1,16 @@
 import ./passes { Readings }
 import ./temperature { Temperature }
 
-// Fits a rack whose heat and lift at each moment are given. The supply wanders by itself.
-fn fit_of(count: Size, heat: fn(Int) -> Int, lift: fn(Int) -> Int) -> Leak {
+// Sums a rack whose heat and lift at each moment are given. The supply wanders by itself.
+fn sums_of(count: Size, heat: fn(Int) -> Int, lift: fn(Int) -> Int) -> Sums {
   supply = List.filled_by(count, i => Temperature(18_00 + i * 37 % 300))
   inlet = List.filled_by(count, i => Temperature(supply[i] + lift(i)))
   exhaust = List.filled_by(count, i => Temperature(inlet[i] + heat(i)))
-  fit(passes.regression_sums(Readings { supply, inlet, exhaust }))
+  passes.regression_sums(Readings { supply, inlet, exhaust })
+}
+
+fn fit_of(count: Size, heat: fn(Int) -> Int, lift: fn(Int) -> Int) -> Leak {
+  fit(sums_of(count, heat, lift))
 }
 
 fn busy(i: Int) -> Int { 8_00 + i % 10 * 40 }
@@ -54,4 +58,18 @@ test "the sums of the longest, wildest log don't overflow" {
   squares = count * 200_00 * 200_00
   sums = Sums { count, heat_squared: squares, lift_squared: squares, heat_by_lift: squares }
   expect fit(sums) == :measured(unit_gain)
+}
+
+fn noisy_lift(i: Int, percent: Int) -> Int { busy(i) * percent / 100 + i * i % 23 }
+
+test "a sample brackets the whole log's gain closely" {
+  percent = each(8, 30, 150)
+  :measured(gain) = fit_of(20_000, busy, i => noisy_lift(i, percent)) else panic("it leaks")
+  bracket = guess(sums_of(1000, busy, i => noisy_lift(i, percent)))
+  expect bracket is some(found) and found.has(gain) and found.high - found.low < unit_gain / 25
+}
+
+test "no leak is expected from a steady load, or a lift that ignores the load" {
+  expect guess(sums_of(each(0, 1, 1000), _ => 10_00, busy)) is none
+  expect guess(sums_of(1000, busy, i => noisy_lift(i, 0))) is none
 }
