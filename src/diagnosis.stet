@@ -83,7 +83,7 @@ pub fn diagnose(readings: Readings, limit: Temperature, policy: Policy) -> Diagn
   Diagnosis { excess, cause, leak: found, ceilings, stuck_inlet, stuck_exhaust }
 }
 
-fn gain_of(found: Leak) -> Gain {
+pub fn gain_of(found: Leak) -> Gain {
   if found is :measured(gain) { gain } else { 0 }
 }
 
@@ -95,7 +95,7 @@ fn ceilings_of(readings: Readings, limit: Temperature, gain: Gain, policy: Polic
 }
 
 // Names whatever explains at least two thirds of the excess.
-fn cause_of(excess: Int, remainder: Remainder) -> Cause {
+pub fn cause_of(excess: Int, remainder: Remainder) -> Cause {
   from_exhaust = excess - remainder.excess
   if 3 * from_exhaust >= 2 * excess { return :exhaust }
   if 3 * remainder.from_supply >= 2 * excess { return :supply }

@@ -15,7 +15,7 @@ pub const gain_bits = 12
 pub const unit_gain = 1 << gain_bits
 
 // A steeper fit is taken as this one, a share of 90%, which can only understate what sealing does.
-const max_gain = 9 * unit_gain
+pub const max_gain = 9 * unit_gain
 
 // A share under 2% isn't worth sealing.
 const min_gain = unit_gain.ceil_div(49)

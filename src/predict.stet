@@ -10,7 +10,7 @@ import ./temperature { Temperature }
 pub type Percent = Int where 0 <= it <= 100
 
 // Supply air may warm up this much on its way to a rack, and still take the blame for it.
-const normal_lift = 2_00
+pub const normal_lift = 2_00
 
 // The inlet at moment `i`, if the supply were `setting` and `sealed` percent of the leak were gone.
 pub spec fn inlet_at(readings: Readings, i: Int, setting: Int, gain: Gain, sealed: Percent) -> Int {
@@ -22,7 +22,7 @@ pub spec fn inlet_at(readings: Readings, i: Int, setting: Int, gain: Gain, seale
 }
 
 // The part of a lift that's due to the leak.
-inline fn leaked(lift: i16, heat: i16, gain: Gain) -> i32 {
+pub inline fn leaked(lift: i16, heat: i16, gain: Gain) -> i32 {
   min((i32(max(heat, 0)) * i32(gain)) >> gain_bits, i32(max(lift, 0)))
 }
 
