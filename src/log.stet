@@ -17,9 +17,15 @@ pub type Log {
   blocks: List<Block>,
 }
 
-pub fn Log.time_of(self, row: Size) -> Moment { @start + @interval * row }
+// How much a log covers.
+pub data Extent { start: Moment, interval: Duration, rows: Size, empty_cells: Size }
 
-pub fn Log.empty_cells(self) -> Int { @blocks.sum(part => part.empty_cells) }
+pub fn Extent.time_of(self, row: Size) -> Moment { @start + @interval * row }
+
+pub fn Log.extent(self) -> Extent {
+  empty_cells = @blocks.sum(part => part.empty_cells)
+  Extent { start: @start, interval: @interval, rows: @rows, empty_cells }
+}
 
 // All of one sensor's readings.
 pub fn Log.series(self, sensor: Size) -> List<Temperature> {

@@ -62,7 +62,7 @@ fn main() -> u8 {
   }
 
   survey = hall.survey(source, listed, choices)
-  io.with_stdout(add => add(report.write(source, survey))) catch e {
+  io.with_stdout(add => add(report.write(survey))) catch e {
     return io.report(exit_output_lost, "hotrack: the report is incomplete: {e}")
   }
 

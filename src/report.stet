@@ -2,17 +2,12 @@
 import unicode
 import ./hall { Finding, Survey }
 import ./leak { Leak }
-import ./log { Log, time_text }
+import ./log { Extent, time_text }
 import ./stuck { Stretch }
 import ./temperature { format }
 
-pub fn write(source: Log, survey: Survey) -> Text {
-  sections = [
-    summary(source, survey),
-    stuck_sensors(source, survey),
-    advice(source, survey),
-    rack_table(source, survey),
-  ]
+pub fn write(survey: Survey) -> Text {
+  sections = [summary(survey), stuck_sensors(survey), advice(survey), rack_table(survey)]
   sections.filter(section => not section.is_empty()).join("\n")
 }
 
@@ -23,13 +18,14 @@ fn degree_minutes(excess: i128, interval: Duration) -> Text {
   "{hundredths / 100}.{Int(hundredths % 100).zero_pad(2)}"
 }
 
-fn summary(source: Log, survey: Survey) -> Text {
+fn summary(survey: Survey) -> Text {
+  extent = survey.extent
   racks = survey.ranked.size.with_noun("rack", "racks")
-  period = "{time_text(source.start)} to {time_text(source.time_of(source.rows - 1))}"
+  period = "{time_text(extent.start)} to {time_text(extent.time_of(extent.rows - 1))}"
   total =
-    degree_minutes(survey.ranked.sum(finding => i128(finding.diagnosis.excess)), source.interval)
+    degree_minutes(survey.ranked.sum(finding => i128(finding.diagnosis.excess)), extent.interval)
   hot_racks = survey.ranked.count(finding => finding.diagnosis.excess > 0)
-  empty_cells = source.empty_cells()
+  empty_cells = extent.empty_cells
   gaps = if empty_cells == 0 {
     ""
   } else {
@@ -37,35 +33,35 @@ fn summary(source: Log, survey: Survey) -> Text {
   }
 
   """
-    Log: {racks}, every {source.interval} from {period}
-    Supply air: {format(survey.coldest_supply)} to {format(survey.warmest_supply)} C
+    Log: {racks}, every {extent.interval} from {period}
+    Supply air: {format(survey.supply.coldest)} to {format(survey.supply.warmest)} C
     Overheating: {total} degree-minutes, at {hot_racks.with_noun("rack", "racks")}
     {gaps}
     """
 }
 
-fn stuck_sensors(source: Log, survey: Survey) -> Text {
-  var lines = stuck_line(source, "supply", survey.stuck_supply)
+fn stuck_sensors(survey: Survey) -> Text {
+  var lines = stuck_line(survey.extent, "supply", survey.supply.stuck)
   for Finding { rack, diagnosis } in survey.ranked {
-    lines += stuck_line(source, "{rack.name}.inlet", diagnosis.stuck_inlet)
-    lines += stuck_line(source, "{rack.name}.exhaust", diagnosis.stuck_exhaust)
+    lines += stuck_line(survey.extent, "{rack.name}.inlet", diagnosis.stuck_inlet)
+    lines += stuck_line(survey.extent, "{rack.name}.exhaust", diagnosis.stuck_exhaust)
   }
 
   lines
 }
 
-fn stuck_line(source: Log, sensor: Str, found: Stretch?) -> Text {
+fn stuck_line(extent: Extent, sensor: Str, found: Stretch?) -> Text {
   stretch = found else return ""
-  from = time_text(source.time_of(stretch.start))
-  to = time_text(source.time_of(stretch.end - 1))
+  from = time_text(extent.time_of(stretch.start))
+  to = time_text(extent.time_of(stretch.end - 1))
   "Stuck: {sensor} stayed at {format(stretch.reading)} from {from} to {to}\n"
 }
 
-fn advice(source: Log, survey: Survey) -> Text {
+fn advice(survey: Survey) -> Text {
   settings = survey.settings else {
     run = survey.policy.stuck_run
-    reason = if source.rows < run {
-      "it takes {run} rows to rule out a stuck sensor, and the log has {source.rows}"
+    reason = if survey.extent.rows < run {
+      "it takes {run} rows to rule out a stuck sensor, and the log has {survey.extent.rows}"
     } else {
       "inlets can't be predicted from a stuck supply or inlet sensor"
     }
@@ -76,7 +72,7 @@ fn advice(source: Log, survey: Survey) -> Text {
   var rows: List<List<Text>> = [["Work", "Max supply", "Rise"]]
   for count, setting in settings {
     work = if count == 0 { "none" } else { "{count}. seal {survey.ranked[count - 1].rack.name}" }
-    rise = setting - survey.warmest_supply
+    rise = setting - survey.supply.warmest
     rows.push([work, format(setting), "{if rise > 0 { "+" } else { "" }}{format(rise)}"])
   }
 
@@ -94,7 +90,7 @@ fn limiting_rank(survey: Survey, settings: [Int]) -> Int {
     else panic("the last setting is the lowest of the sealed ceilings")
 }
 
-fn rack_table(source: Log, survey: Survey) -> Text {
+fn rack_table(survey: Survey) -> Text {
   var rows: List<List<Text>> = [
     ["Rank", "Rack", "Limit", "Degree-min", "Cause", "Leak", "Max supply", "If sealed"],
   ]
@@ -107,7 +103,7 @@ fn rack_table(source: Log, survey: Survey) -> Text {
       if is_leaking { "{rank}" } else { "-" },
       rack.name,
       format(rack.limit),
-      "{degree_minutes(diagnosis.excess, source.interval)}{doubt}",
+      "{degree_minutes(diagnosis.excess, survey.extent.interval)}{doubt}",
       if diagnosis.cause is some(cause) { cause.name } else { "-" },
       leak_text(diagnosis.leak),
       if diagnosis.ceilings is some(ceilings) { format(ceilings.now) } else { "?" },

@@ -21,9 +21,6 @@ pub type Runs {
 
 pub fn Runs.new() -> Runs { Runs {} }
 
-// Makes ready for the parts of a whole log to be appended. A stretch can start at its first row.
-pub fn Runs.at_start() -> Runs { Runs { first_change: [0; lanes], last_change: [0; lanes] } }
-
 pub simd fn Runs.add(edit self, strip: Strip, rows: RowCount, run: Run) {
   simd512.enable()
   var repeats = [i16(0); lanes], most_repeats = [i16(0); lanes]
@@ -86,6 +83,7 @@ fn Runs.note(edit self, lane: Lane, stretch: Stretch) {
 // Adds the part of the log that comes next.
 pub fn Runs.append(edit self, later: Runs, run: Run) {
   if later.rows == 0 { return }
+  if @rows == 0 { @first_reading = later.first_reading }
   for lane in 0..lanes {
     if later.first_change[lane] == no_change { continue }
     @change(lane, @rows + later.first_change[lane], later.first_reading[lane], run)
@@ -100,10 +98,15 @@ pub fn Runs.append(edit self, later: Runs, run: Run) {
   @rows += later.rows
 }
 
-// The first stretch of at least `run` equal readings, once a whole log has been appended.
+// The first stretch of at least `run` equal readings, if this part is the whole log.
 pub fn Runs.stuck(self, lane: Lane, run: Run) -> Stretch? {
+  head_end = if @first_change[lane] == no_change { @rows } else { @first_change[lane] }
+  if head_end >= run {
+    return Stretch { start: 0, end: head_end, reading: @first_reading[lane] }
+  }
+
   if @found.first_where(entry => entry.0 == lane) is some((_, stretch)) { return stretch }
-  start = @last_change[lane]
-  if @rows - start < run { return none }
-  Stretch { start, end: @rows, reading: @last_reading[lane] }
+  tail_start = max(@last_change[lane], 0)
+  if @rows - tail_start < run { return none }
+  Stretch { start: tail_start, end: @rows, reading: @last_reading[lane] }
 }

@@ -36,7 +36,7 @@ test "it matches the plain version, wherever the log is cut" (seed: u64, size: u
   var rng = random.new(seed)
   run = 2 + rng.below(1 + rng.below(100))
   series = any_series(edit rng, size)
-  var whole = Runs.at_start(), from: Size = 0
+  var whole = Runs.new(), from: Size = 0
   for to in cuts.map(cut => Int(min(cut, size))).sorted() + [Int(size)] {
     whole.append(runs_of(series, from, to, run), run)
     from = to
@@ -52,7 +52,7 @@ test "a stretch that's just long enough is found at any place in a tile" {
     Temperature(if 32 + lane <= row < 32 + lane + size { 500 } else { row })
   }))
 
-  var whole = Runs.at_start()
+  var whole = Runs.new()
   whole.append(runs_of(series, 0, 128, run), run)
   for lane in 0..lanes { expect (whole.stuck(lane, run) is not none) == (size == run) }
 }
