@@ -37,9 +37,7 @@ pub fn Log.series(self, sensor: Size) -> List<Temperature> {
 
 // Reads a log of these racks. Each core parses about `batch_bytes` of it at a time.
 pub fn read(take input: io.Reader, listed: [Rack], batch_bytes: Size = 1 << 21) -> Log {
-  header = input.read_line() else fail Refusal { message: "the log is empty" }
-  header_text = header.utf8() else fail Refusal { line: 1, message: "the header isn't UTF-8" }
-  layout = racks.layout(header_text, listed)
+  layout = read_header(edit input, listed)
   (gathered, _) = cores.fold_stream(
     Source { input, lines: streams.LineReader.new_batching(system.no_limit, batch_bytes) },
     Source.next,
@@ -53,6 +51,12 @@ pub fn read(take input: io.Reader, listed: [Rack], batch_bytes: Size = 1 << 21) 
     else fail Refusal { message: "the log needs at least two rows of readings" }
 
   Log { layout, start, interval, rows: gathered.rows, blocks: take gathered.blocks }
+}
+
+pub fn read_header(edit input: io.Reader, listed: [Rack]) -> Layout {
+  header = input.read_line() else fail Refusal { message: "the log is empty" }
+  header_text = header.utf8() else fail Refusal { line: 1, message: "the header isn't UTF-8" }
+  racks.layout(header_text, listed)
 }
 
 type Source { input: io.Reader, lines: streams.LineReader }

@@ -1,12 +1,13 @@
 import cli
 import io
 import system
-import ./hall { Choices }
+import ./hall { Choices, Survey }
 import ./log
 import ./predict { Percent }
-import ./racks
+import ./racks { Rack }
 import ./refusal { Refusal }
 import ./report
+import ./sweep
 
 type Degrees = Decimal(2)
 type MarginDegrees = Degrees where 0 <= it <= 150
@@ -38,19 +39,25 @@ fn refuse(file: Str, refusal: Refusal) -> u8 {
   io.report(exit_bad_input, "hotrack: {system.unquoted_line("{place}: {refusal.message}")}")
 }
 
+// A smaller file is quickly read into memory.
+const min_sweep_bytes = 1 << 21
+
+// Reads standard input if there's no path.
+fn survey_log(path: Path?, listed: [Rack], choices: Choices) -> Survey {
+  file = (if path is some(named) { io.open(named) } else { io.open_stdin() })
+    else return hall.survey(log.read(io.stdin(), listed), listed, choices)
+
+  input = file.reader()
+  is_large_file = input.size() is some(size) and size >= min_sweep_bytes
+  if is_large_file and sweep.survey(file, listed, choices) is some(survey) { return survey }
+  hall.survey(log.read(input, listed), listed, choices)
+}
+
 fn main() -> u8 {
   options = cli.read<Options>("hotrack") catch e { return cli.report(e) }
   listed = racks.parse(io.read_text(options.racks.path())) catch e {
     return match e {
       Refusal(refusal) => refuse("{options.racks.path()}", refusal)
-      io.Error(error) => io.report(exit_bad_input, "hotrack: {error}")
-    }
-  }
-
-  log_name = if options.log.path() is some(path) { "{path}" } else { "standard input" }
-  source = log.read(io.reader_or_stdin(options.log.path()), listed) catch e {
-    return match e {
-      Refusal(refusal) => refuse(log_name, refusal)
       io.Error(error) => io.report(exit_bad_input, "hotrack: {error}")
     }
   }
@@ -61,7 +68,14 @@ fn main() -> u8 {
     sealed: options.sealing,
   }
 
-  survey = hall.survey(source, listed, choices)
+  log_name = if options.log.path() is some(path) { "{path}" } else { "standard input" }
+  survey = survey_log(options.log.path(), listed, choices) catch e {
+    return match e {
+      Refusal(refusal) => refuse(log_name, refusal)
+      io.Error(error) => io.report(exit_bad_input, "hotrack: {error}")
+    }
+  }
+
   io.with_stdout(add => add(report.write(survey))) catch e {
     return io.report(exit_output_lost, "hotrack: the report is incomplete: {e}")
   }

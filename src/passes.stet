@@ -21,6 +21,15 @@ pub data Sums {
   heat_by_lift: Int = 0,
 }
 
+pub fn Sums.add(edit self, other: Sums) {
+  @count += other.count
+  @heat += other.heat
+  @lift += other.lift
+  @heat_squared += other.heat_squared
+  @lift_squared += other.lift_squared
+  @heat_by_lift += other.heat_by_lift
+}
+
 // Adds up how far each reading is above the limit.
 pub simd fn total_excess(readings: [Temperature], limit: Temperature) -> Int {
   require readings.size <= max_readings

@@ -23,6 +23,8 @@ pub data Source {
   row_bytes: Size,  // This is typical, and not a limit.
 }
 
+pub fn Source.typical_rows(self) -> Size { (@end - @start) / @row_bytes }
+
 const opening_rows = 8
 
 // Looks at the first rows, which `input` is at. Returns none if they're damaged, or too few.

@@ -55,3 +55,34 @@ for row in table:
 
 ceilings = [float(row[6]) for row in table]
 assert ceilings == sorted(ceilings)
+
+
+def run(log, **options):
+    done = subprocess.run([os.environ["PROGRAM"], "racks.csv", log], capture_output=True, **options)
+    return done.returncode, done.stdout.decode(), done.stderr.decode()
+
+
+def run_on_pipe():
+    with subprocess.Popen(["cat", "log.csv"], stdout=subprocess.PIPE) as cat:
+        return run("-", stdin=cat.stdout)
+
+
+# A file is swept, and a pipe is read into memory. The two have to agree.
+assert run_on_pipe() == (0, report, "")
+with open("log.csv") as log:
+    assert run("-", stdin=log) == (0, report, "")
+
+# A sensor that falls silent makes the sweep read the file again.
+with open("log.csv", "a") as out:
+    for minute in range(days * MINUTES, (days + 3) * MINUTES):
+        out.write(f"{1_798_761_600 + 60 * minute},{day[minute % MINUTES].rpartition(',')[0]},\n")
+
+silent = run("log.csv")
+assert silent[0] == 1 and f"Stuck: R{racks - 1}.exhaust" in silent[1] and silent == run_on_pipe()
+
+with open("log.csv", "a") as out:
+    out.write("1,2,3")
+
+last_line = (days + 3) * MINUTES + 2
+message = "the last line has no line ending, so it may be cut short"
+assert run("log.csv") == (2, "", f"hotrack: log.csv:{last_line}: {message}\n")

@@ -1,0 +1,105 @@
+// These tests compare a sweep with the plain survey, which holds the whole log in memory.
+import random
+import system { FakeDisk }
+import ./halls { Sample, any_sample }
+import ./refusal { Refusal }
+
+const example_racks: Str = embed "../examples/racks.csv"
+const example_log: Str = embed "../examples/hall.csv"
+
+with Fs, Disk, FileInfo, FileControl = FakeDisk.new()
+
+// Returns the plain survey, or none if the log is refused.
+fn check_log(text: [u8], listed: [Rack], choices: Choices, sizes: Sizes) -> Survey? {
+  io.save("log.csv", text)
+  expected = hall.survey(log.read(io.reader("log.csv"), listed), listed, choices) catch Refusal(_) {
+    none
+  }
+
+  found = survey(io.open("log.csv"), listed, choices, sizes) catch Refusal(_) { none }
+  expect found == expected
+  expected
+}
+
+// These cut even a short log into many parts, and often don't look back far enough.
+fn small_sizes(seed: u64) -> Sizes {
+  var rng = random.new(seed)
+  Sizes {
+    read_bytes: 50 + rng.below(5000),
+    min_part_bytes: 10 + rng.below(3000),
+    min_part_rows: 0,
+    max_rows_back: rng.below(20),
+  }
+}
+
+test "the example hall" {
+  listed = racks.parse(example_racks)
+  choices = Choices { stuck_after: 1h, margin: 50, sealed: each(0, 80, 100) }
+  sizes = each(Sizes {}, small_sizes(1))
+  expect check_log(example_log, listed, choices, sizes) is not none
+}
+
+test "a small hall" (seed: u64, size: u8) {
+  Sample { listed, log: text, choices } = any_sample(seed, 1 + size % 6, 2 + size)
+  expect check_log(text, listed, choices, small_sizes(seed)) is not none
+}
+
+test "a hall that fills more than one vector" {
+  seed = each(u64(1), 2, 3, 4, 5, 6)
+  Sample { listed, log: text, choices } = any_sample(seed, 31 + 7 * Int(seed), 100)
+  expect check_log(text, listed, choices, small_sizes(seed)) is not none
+}
+
+table Damage | replacement: Str {
+  cut        | ""
+  comma      | ","
+  line       | "\n"
+  digit      | "7"
+  letter     | "x"
+  space      | " "
+  minus      | "-"
+}
+
+test "it gives up on just those logs that are refused" (seed: u64, place: u16, damage: Damage) {
+  Sample { listed, log: text, choices } = any_sample(seed, 2, 40)
+  at = text.size - 1 - place % text.size
+  _ = check_log(
+    concat([text[..at], damage.replacement, text[at + 1..]]),
+    listed,
+    choices,
+    small_sizes(seed),
+  )
+}
+
+test "a row that's missing or repeated is noticed, even between two parts" {
+  Sample { listed, log: text, choices } = any_sample(1, 1, 20)
+  var lines = text.lines().filter(line => not line.is_empty())
+  row = each(2..20)
+  if each(true, false) { _ = lines.remove(row) } else { lines.insert(row, lines[row]) }
+  sizes = Sizes { min_part_bytes: 1, min_part_rows: 0 }
+  expect check_log("{lines.join("\n")}\n", listed, choices, sizes) is none
+}
+
+test "an ordinary log takes one pass" {
+  listed: List<Rack> = [Rack { name: "A", limit: 27_00 }]
+  var rng = random.new(1), text = "time,supply,A.inlet,A.exhaust\n"
+  for row in 0..3000 {
+    heat = 8_00 + (row % 200 - 100).abs() * 5
+    inlet = 18_00 + heat * 4 / 5 + rng.below(30)
+    cells = [18_00 + row % 7, inlet, inlet + heat].map(reading => temperature.format(reading))
+    text.add("{row * 60},{cells[0]},{if row % 3 == 1 { "" } else { cells[1] }},{cells[2]}\n")
+  }
+
+  choices = Choices { stuck_after: 1h, margin: 50, sealed: 80 }
+  sizes = Sizes { min_part_bytes: 1000, min_part_rows: 0 }
+  expect check_log(text, listed, choices, sizes)?.ranked[0].diagnosis.cause == :exhaust
+
+  file = io.open("log.csv")
+  var input = file.reader()
+  layout = log.read_header(edit input, listed)
+  source = tiles.open(file, edit input, 3) else panic("the log is sound")
+  brackets = sample.brackets(source, layout)
+  setup = Setup { layout, listed, policy: choices.policy(1m), brackets }
+  pass = read_parts(source, setup, parts_of(source, sizes), sizes)
+  expect pass.is_seamless and pass.tally.diagnoses(setup) is not none
+}
