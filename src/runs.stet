@@ -8,6 +8,8 @@ import ./temperature { Temperature }
 // Stands for a change that hasn't happened.
 const no_change = -1
 
+const rows_per_look = 8
+
 // What the sensors did in a part of the log. A change is a row whose reading isn't the one above
 // it, and rows are counted from the start of the part.
 pub type Runs {
@@ -16,12 +18,50 @@ pub type Runs {
   last_reading: [Temperature; lanes] = [0; lanes],
   first_change: [Int; lanes] = [no_change; lanes],
   last_change: [Int; lanes] = [no_change; lanes],
-  found: List<(Lane, Stretch)> = [],  // Each lane's first long stretch between two changes.
+  all_changed_since: Int = no_change,  // No last change is earlier than this.
+  found: List<(Lane, Stretch)> = [],   // Each lane's first long stretch between two changes.
 }
 
 pub fn Runs.new() -> Runs { Runs {} }
 
 pub simd fn Runs.add(edit self, strip: Strip, rows: RowCount, run: Run) {
+  simd512.enable()
+  done = @rows
+  if @all_changed_since == no_change or done + rows - @all_changed_since >= run {
+    @look_for_stretches(strip, rows, run)
+  }
+
+  // Go back until each lane has changed, which in a healthy one is only a few rows.
+  var latest = [i16(no_change); lanes], end: Int = rows
+  while end > 0 {
+    for back in 1..=rows_per_look {
+      row = max(end - back, 0)
+      for k in 0..lanes {
+        latest[k] = if strip[row][k] == strip[rows][k] {
+          latest[k]
+        } else {
+          max(latest[k], i16(row))
+        }
+      }
+    }
+
+    end = max(end - rows_per_look, 0)
+    if masks.bitmask_x32(k => latest[k] == no_change) == 0 {
+      @all_changed_since = done + end
+      break
+    }
+  }
+
+  for k in 0..lanes {
+    @last_change[k] = if latest[k] == no_change { @last_change[k] } else { done + latest[k] }
+  }
+
+  if done == 0 { @first_reading = strip[0] }
+  @last_reading = strip[rows]
+  @rows += rows
+}
+
+simd fn Runs.look_for_stretches(edit self, strip: Strip, rows: RowCount, run: Run) {
   simd512.enable()
   var repeats = [i16(0); lanes], most_repeats = [i16(0); lanes]
   for number in 1..=rows {
@@ -44,18 +84,6 @@ pub simd fn Runs.add(edit self, strip: Strip, rows: RowCount, run: Run) {
     @follow(masks.first_set_bit(doubtful), strip, rows, run)
     doubtful = masks.clear_first_set_bit(doubtful)
   }
-
-  for k in 0..lanes {
-    @last_change[k] = if repeats[k] == rows {
-      @last_change[k]
-    } else {
-      done + rows - 1 - repeats[k]
-    }
-  }
-
-  if done == 0 { @first_reading = strip[0] }
-  @last_reading = strip[rows]
-  @rows += rows
 }
 
 fn Runs.follow(edit self, lane: Lane, strip: Strip, rows: RowCount, run: Run) {

@@ -45,6 +45,18 @@ test "it matches the plain version, wherever the log is cut" (seed: u64, size: u
   for lane, readings in series { expect whole.stuck(lane, run) == stuck.find(readings, run) }
 }
 
+test "so does one sensor that sticks now and then, among healthy ones" (seed: u64, lane: Lane) {
+  var rng = random.new(seed)
+  run = 30 + rng.below(40)
+  var series = List.filled(lanes, List.filled_by(256, row => Temperature(row)))
+  for _ in 0..3 {
+    start = rng.below(256)
+    series[lane][start..min(start + run - 3 + rng.below(5), 256)].fill(Temperature(-start))
+  }
+
+  expect runs_of(series, 0, 256, run).stuck(lane, run) == stuck.find(series[lane], run)
+}
+
 test "a stretch that's just long enough is found at any place in a tile" {
   run = each(2, 5, 31, 32, 33, 61)
   size = run - each(0, 1)

@@ -57,21 +57,38 @@ pub fn Strips.load_racks(edit self, tile: Tile, wiring: Wiring) {
   load(tile, wiring.exhausts, edit @exhaust)
 }
 
-simd fn load(tile: Tile, columns: Columns, edit strip: Strip) {
-  simd512.enable()
+fn load(tile: Tile, columns: Columns, edit strip: Strip) {
   match columns {
-    :adjacent(first) => for number in 0..=tile.rows {
-      readings = tile.row(number)[first..first + lanes]
-      for k in 0..lanes { strip[number][k] = readings[k] }
-    }
-    :alternating(first) => for number in 0..=tile.rows {
-      readings = tile.row(number)[first..first + 2 * lanes]
-      for k in 0..lanes { strip[number][k] = readings[2 * k] }
-    }
+    :adjacent(first) => load_adjacent(tile, first, edit strip)
+    :alternating(first) => load_alternating(tile, first, edit strip)
     :scattered(sensors) => for number in 0..=tile.rows {
       readings = tile.row(number)
-      for k in 0..lanes { strip[number][k] = readings[sensors[k]] }
+      for k, sensor in sensors { strip[number][k] = readings[sensor] }
     }
+  }
+}
+
+simd fn load_adjacent(tile: Tile, first: Size, edit strip: Strip) {
+  require first + lanes <= tile.stride
+
+  simd512.enable()
+  for number in 0..=tile.rows {
+    readings = tile.row(number)[first..first + lanes]
+    var vector = [Temperature(0); lanes]
+    for k in 0..lanes { vector[k] = readings[k] }
+    strip[number] = vector
+  }
+}
+
+simd fn load_alternating(tile: Tile, first: Size, edit strip: Strip) {
+  require first + 2 * lanes <= tile.stride
+
+  simd512.enable()
+  for number in 0..=tile.rows {
+    readings = tile.row(number)[first..first + 2 * lanes]
+    var vector = [Temperature(0); lanes]
+    for k in 0..lanes { vector[k] = readings[2 * k] }
+    strip[number] = vector
   }
 }
 

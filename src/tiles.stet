@@ -55,8 +55,11 @@ pub fn open(file: io.File, edit input: io.Reader, sensors: Size) -> Source? {
 }
 
 // Consecutive rows of readings. Row 0 is the one above them, and they're numbered from 1.
-pub type Tile { pub readonly rows: Size = 0, stride: Size, readings: List<Temperature> }
-  where rows <= tile_rows and readings.size == (tile_rows + 1) * stride
+pub type Tile {
+  pub readonly rows: Size = 0,
+  pub readonly stride: Size,
+  readings: List<Temperature>,
+} where rows <= tile_rows and readings.size == (tile_rows + 1) * stride
 
 pub inline fn Tile.row(self, number: Size) -> [Temperature] {
   require number <= tile_rows
