@@ -4,7 +4,6 @@
 // out of 64 bytes. Every byte of those cells is checked, and if one isn't as expected, the group is
 // split at its commas instead.
 import arrays
-import hint
 import masks
 import cpu/simd512
 import ./block
@@ -13,8 +12,14 @@ import ./temperature { Temperature }
 
 const group_cells = 10
 
+// This many groups in a row share their bounds checks.
+const stride = 8
+
+// The kernel leaves the text in the second-level cache.
+const prefetch_bytes = 1024
+
 // Vectors may reach this far past the end of the text's last row, and of a row's readings.
-pub const spare_bytes = 80
+pub const spare_bytes = stride * 64
 pub const spare_readings = 16
 
 // A shuffled group has four digits for each cell, and then each cell's point and comma.
@@ -25,18 +30,20 @@ const tens_and_ones: [i8; 64] = arrays.filled_by(slot => if slot % 2 == 0 { i8(1
 // `digit_slots`, zero.
 type Group { source: [u8; 64], lowest: [u8; 64] }
 
+type GroupBytes = u8 where it <= 6 * group_cells
+
 // The last sensor is in no group, since no comma follows it.
-pub type Shape { pub readonly sensors: Size, groups: List<Group>, group_bytes: List<u8> }
+pub type Shape { pub readonly sensors: Size, groups: List<Group>, group_bytes: List<GroupBytes> }
   where sensors > 0 and groups.size == group_bytes.size
 
 // Says, for each sensor, whether to expect 21.53 or 21.5. That only affects the speed.
 pub fn Shape.new(has_hundredths: [Bool]) -> Shape {
   require not has_hundredths.is_empty()
 
-  var groups = List<Group>(), group_bytes = List<u8>()
+  var groups = List<Group>(), group_bytes = List<GroupBytes>()
   for cells in has_hundredths[..has_hundredths.size - 1].chunks(group_cells) {
     groups.push(group_of(cells))
-    group_bytes.push(u8(cells.sum(cell_bytes)))
+    group_bytes.push(GroupBytes(cells.sum(cell_bytes)))
   }
 
   Shape { sensors: has_hundredths.size, groups, group_bytes }
@@ -87,31 +94,102 @@ pub simd fn Shape.read(
   require readings.size >= @sensors + spare_readings
 
   simd512.enable()
-  var at = start
-  for index, group in @groups {
-    first = index * group_cells
-    if read_group(group, text[at..at + 64], edit readings[first..first + 16]) {
-      at += @group_bytes[index]
-    } else {
-      hint.cold_path()
-      end = min(first + group_cells, @sensors - 1)
-      at = try read_cells(text, at, first, end, edit readings, edit empty)
+  var at = start, index: Size = 0
+  while index < @groups.size {
+    if index + stride <= @groups.size {
+      (groups, sizes) = (@groups[index..index + stride], @group_bytes[index..index + stride])
+      bytes = text[at..at + spare_bytes]
+      first = index * group_cells
+      edit out = readings[first..first + (stride - 1) * group_cells + 16]
+      var done: Size = 0, used: Size = 0
+      for i in 0..stride {
+        invariant used <= 64 * i
+
+        text.prefetch(at + prefetch_bytes + 64 * i)
+        slots = groups[i].shuffle(bytes[used..used + 64], 0)
+        if faults(slots) != 0 { break }
+        convert(slots, edit out[i * group_cells..i * group_cells + 16])
+        used += sizes[i]
+        done = i + 1
+      }
+
+      (at, index) = (at + used, index + done)
+      if done == stride { continue }
     }
+
+    at = try @read_group(index, text, at, edit readings, edit empty)
+    index += 1
   }
 
   read_cell(text, at, '\n', @sensors - 1, edit readings, edit empty)
 }
 
-inline fn read_group(group: Group, bytes: [u8], edit readings: [Temperature]) -> Bool {
-  require bytes.size == 64, readings.size == 16
+// Reads a group that may not be as expected, and returns where the next one begins.
+inline fn Shape.read_group(
+  self,
+  index: Size,
+  text: [u8],
+  start: Size,
+  edit readings: [Temperature],
+  edit empty: List<Size>,
+) -> Size? {
+  group = @groups[index]
+  first = index * group_cells
+  end = min(first + group_cells, @sensors - 1)
+  bytes = text[start..start + 64]
+  var slots = group.shuffle(bytes, 0), size: Size = @group_bytes[index]
+
+  // The likeliest surprise is one empty cell, which moves the cells after it.
+  cell = faults(slots).trailing_zeros() / 4
+  var is_cell_empty = false
+  if cell < end - first {
+    (from, comma) = (group.source[4 * cell], group.source[digit_slots + 2 * cell + 1])
+    is_cell_empty = bytes[from] == ','
+    if is_cell_empty {
+      moved = group.shuffle(bytes, comma - from)
+      for k in 0..64 {
+        slots[k] = if group.source[k] < from {
+          slots[k]
+        } else if group.source[k] > comma {
+          moved[k]
+        } else {
+          0
+        }
+      }
+
+      size -= comma - from
+    }
+  }
+
+  if faults(slots) != 0 {
+    return read_cells(text, start, first, end, edit readings, edit empty)
+  }
+
+  convert(slots, edit readings[first..first + 16])
+  if is_cell_empty { empty.push(first + cell) }
+  start + size
+}
+
+// Takes each byte from `earlier` places before the one where it's expected.
+inline fn Group.shuffle(self, bytes: [u8], earlier: u8) -> [u8; 64] {
+  require bytes.size == 64
 
   var window = [u8(0); 64], slots = [u8(0); 64]
   for k in 0..64 { window[k] = bytes[k] }
   for k in 0..64 {
-    slots[k] = window[Int(group.source[k] & 63)] -% group.lowest[k]
+    slots[k] = window[Int((@source[k] -% earlier) & 63)] -% @lowest[k]
   }
 
-  if masks.bitmask_x64(k => slots[k] > if k < digit_slots { 9 } else { 0 }) != 0 { return false }
+  slots
+}
+
+// Has a bit for each slot that isn't as expected.
+inline fn faults(slots: [u8; 64]) -> u64 {
+  masks.bitmask_x64(k => slots[k] > if k < digit_slots { 9 } else { 0 })
+}
+
+inline fn convert(slots: [u8; 64], edit readings: [Temperature]) {
+  require readings.size == 16
 
   // The clamp never acts. It's what x86's instruction does, and lets the compiler choose that.
   var pairs = [i16(0); 32], values = [i32(0); 16]
@@ -123,7 +201,6 @@ inline fn read_group(group: Group, bytes: [u8], edit readings: [Temperature]) ->
 
   for k in 0..16 { values[k] = i32(pairs[2 * k]) * 100 + i32(pairs[2 * k + 1]) }
   for k in 0..16 { readings[k] = Temperature(values[k]) }
-  true
 }
 
 // Reads a group whose cells aren't as expected. Most of them are still likely to be usual ones.
@@ -138,7 +215,7 @@ simd fn read_cells(
   require first < end <= first + group_cells
 
   simd512.enable()
-  bytes = text[start..start + spare_bytes]
+  bytes = text[start..start + 64 + 16]
   var commas = masks.bitmask_x64(k => bytes[k] == ','), at: Size = 0
   var starts = [Size(0); 16], words = [u64(0); 16], values = [i16(0); 16]
   for k in 0..=group_cells {

@@ -13,7 +13,7 @@ fn plain_read(row: [u8], sensors: Size) -> Cells? {
 
 // What follows the row looks like more cells, which mustn't be taken for its own.
 fn check_row(shape: Shape, row: [u8]) {
-  text = concat(["time,", row, "\n", "21.5,".repeat(spare_bytes / 5)])
+  text = concat(["time,", row, "\n", "21.5,".repeat(spare_bytes / 5 + 1)])
   var readings = List.filled(shape.sensors + spare_readings, Temperature(0)), empty = List<Size>()
   next = shape.read(text, 5, edit readings, edit empty)
   expected = plain_read(row, shape.sensors) else {
@@ -39,20 +39,35 @@ test "every expected reading is read exactly, by the shuffle" {
     })
 
     var readings = [Temperature(0); 16]
-    expect read_group(group, cells.join("").pad_end(64), edit readings)
+    slots = group.shuffle(cells.join("").pad_end(64), 0)
+    expect faults(slots) == 0
+    convert(slots, edit readings)
     expect readings[..group_cells] == expected
   }
 }
 
-test "any one wrong byte is noticed" {
-  row = "21.53,18.5,30.07,44.9,19.25,20.00,21.1,35.5,27.75,26.0,15.12,16.3,17.4"
-  shape = Shape.new(row.split(',').map(cell => cell.size == 5))
+const usual_row: Str = "21.53,18.5,30.07,44.9,19.25,20.00,21.1,35.5,27.75,26.0,15.12,16.3,17.4"
+
+test "any one wrong byte is noticed, even beside an empty cell" {
+  row = usual_row.replace(each("x", "21.53", "44.9", "26.0", "15.12"), "")
+  shape = Shape.new(usual_row.split(',').map(cell => cell.size == 5))
   for position in 0..row.size {
     for byte in "\n\r \"+,-./09:\u{7f}".bytes + [0, 0xac, 0xae, 0xb1] {
       var changed = copy row.bytes
       changed[position] = byte
       check_row(shape, changed)
     }
+  }
+}
+
+test "any cell of a long row may be empty or damaged" {
+  cells = List.filled(7, usual_row).join(",").split(',').list()
+  shape = Shape.new(cells.map(cell => cell.size == 5))
+  replacement = each("", "2x.5", "21,5")
+  for place in 0..cells.size {
+    var changed = copy cells
+    changed[place] = replacement
+    check_row(shape, changed.join(","))
   }
 }
 
@@ -71,13 +86,13 @@ table Cell | text: Str {
 
 // Most cells are as expected, so that both ways of reading a group meet in one row.
 test "a row matches the plain version, whatever was expected" (
-  has_hundredths: [Bool; 35],
+  has_hundredths: [Bool; 200],
   size: u8,
   surprises: List<(u8, Cell)>,
 ) {
-  expected = has_hundredths[..1 + size % 35]
+  expected = has_hundredths[..1 + size % 200]
   var cells = List.filled_by(expected.size, i => {
-    if expected[i] { "{10 + i}.{99 - i}" } else { "{10 + i}.{i % 10}" }
+    if expected[i] { "{10 + i % 90}.{99 - i % 90}" } else { "{10 + i % 90}.{i % 10}" }
   })
 
   for (place, cell) in surprises { cells[place % cells.size] = cell.text }

@@ -17,7 +17,7 @@ import ./tiles { Damaged, Reader, Source, Span }
 
 // These only affect the speed and the memory.
 pub data Sizes {
-  read_bytes: Size where it > 0 = 1 << 17,
+  read_bytes: Size where it > 0 = 1 << 18,
   min_part_bytes: Size where it > 0 = 1 << 20,
   min_part_rows: Size = 512,
   max_rows_back: Size = 128,
