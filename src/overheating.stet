@@ -51,27 +51,36 @@ pub simd fn Overheating.add(edit self, strips: Strips) {
     for k in 0..lanes { hottest[k] = max(hottest[k], strips.inlet[row][k]) }
   }
 
-  if masks.bitmask_x32(k => hottest[k] > @limits[k]) == 0 { return }
-  for edit trial in @trials { trial.add(strips, @limits) }
+  hot = masks.bitmask_x32(k => hottest[k] > @limits[k])
+  for half in 0..2 {
+    if u16.wrap(hot >> (half * half_lanes)) == 0 { continue }
+    for edit trial in @trials { trial.add(strips, @limits, half * half_lanes) }
+  }
 }
 
-simd fn Trial.add(edit self, strips: Strips, limits: [Temperature; lanes]) {
-  simd512.enable()
-  var excess = [i32(0); lanes], from_supply = [i32(0); lanes]
-  for row in 1..=strips.rows {
-    invariant every k in 0..lanes { 0 <= excess[k] <= 200_00 * (row - 1) }
-    invariant every k in 0..lanes { 0 <= from_supply[k] <= 200_00 * (row - 1) }
+// A vector holds this many of the sums.
+const half_lanes = lanes / 2
 
-    for k in 0..lanes {
-      (supply, inlet) = (strips.supply[row][k], strips.inlet[row][k])
-      cooled = i32(inlet) - leaked(inlet - supply, strips.exhaust[row][k] - inlet, @gains[k])
-      excess[k] += max(cooled - limits[k], 0)
-      from_supply[k] += max(min(cooled, i32(supply) + normal_lift) - limits[k], 0)
+simd fn Trial.add(edit self, strips: Strips, limits: [Temperature; lanes], first: Size) {
+  require first <= half_lanes
+
+  simd512.enable()
+  var excess = [i32(0); half_lanes], from_supply = [i32(0); half_lanes]
+  for row in 1..=strips.rows {
+    invariant every k in 0..half_lanes { 0 <= excess[k] <= 200_00 * (row - 1) }
+    invariant every k in 0..half_lanes { 0 <= from_supply[k] <= 200_00 * (row - 1) }
+
+    for k in 0..half_lanes {
+      lane = first + k
+      (supply, inlet) = (strips.supply[row][lane], strips.inlet[row][lane])
+      cooled = i32(inlet) - leaked(inlet - supply, strips.exhaust[row][lane] - inlet, @gains[lane])
+      excess[k] += max(cooled - limits[lane], 0)
+      from_supply[k] += max(min(cooled, i32(supply) + normal_lift) - limits[lane], 0)
     }
   }
 
-  for k in 0..lanes { @excess[k] += excess[k] }
-  for k in 0..lanes { @from_supply[k] += from_supply[k] }
+  for k in 0..half_lanes { @excess[first + k] += excess[k] }
+  for k in 0..half_lanes { @from_supply[first + k] += from_supply[k] }
 }
 
 // Adds another part of the log, which had the same limits and brackets.

@@ -5,8 +5,8 @@ import cpu/simd512
 import ./passes { Sums }
 import ./strips { Half, Lane, Strips, lanes, paired }
 
-// An i32 can add up a tile's products of heats and lifts that are no larger than this.
-const narrow_limit = 8191
+// An i32 can add up a tile's products of heats and lifts, if every reading is from zero to this.
+const narrow_limit: i16 = (1 << 13) - 1
 
 pub type Regression {
   count: Size = 0,
@@ -58,7 +58,7 @@ simd fn Regression.add_narrow(edit self, strips: Strips) -> Bool {
   simd512.enable()
   var heats = Narrow {}, lifts = Narrow {}
   var heat_squares = Narrow {}, lift_squares = Narrow {}, products = Narrow {}
-  var peak_lift = [i16(0); lanes], peak_heat = [i16(0); lanes], lowest = [i16(0); lanes]
+  var peak_lift = [i16(0); lanes], bits = [i16(0); lanes]
   for pair in 0..strips.rows / 2 {
     var heat = [[i16(0); lanes]; 2], lift = [[i16(0); lanes]; 2]
     for i in 0..2 {
@@ -66,8 +66,9 @@ simd fn Regression.add_narrow(edit self, strips: Strips) -> Bool {
       for k in 0..lanes { heat[i][k] = strips.exhaust[row][k] - strips.inlet[row][k] }
       for k in 0..lanes { lift[i][k] = strips.inlet[row][k] - strips.supply[row][k] }
       for k in 0..lanes { peak_lift[k] = max(peak_lift[k], lift[i][k]) }
-      for k in 0..lanes { peak_heat[k] = max(peak_heat[k], heat[i][k]) }
-      for k in 0..lanes { lowest[k] = min(lowest[k], min(heat[i][k], lift[i][k])) }
+      for k in 0..lanes {
+        bits[k] |= strips.supply[row][k] | strips.inlet[row][k] | strips.exhaust[row][k]
+      }
     }
 
     for half in 0..2 {
@@ -81,9 +82,7 @@ simd fn Regression.add_narrow(edit self, strips: Strips) -> Bool {
     }
   }
 
-  if masks.bitmask_x32(k => max(max(peak_lift[k], peak_heat[k]), -lowest[k]) > narrow_limit) != 0 {
-    return false
-  }
+  if masks.bitmask_x32(k => (bits[k] & ~narrow_limit) != 0) != 0 { return false }
 
   heats.add_to(edit @heat)
   lifts.add_to(edit @lift)

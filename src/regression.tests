@@ -10,28 +10,24 @@ fn check_rows(rows: [Row], cut: Size, lane: Lane) {
   expect first.peak_lift[lane] == max(rows.map(row => row.inlet - row.supply).max() else 0, 0)
 }
 
+fn narrowed(row: Row) -> Row {
+  Row {
+    supply: (row.supply + 50_00) / 3,
+    inlet: (row.inlet + 50_00) / 3,
+    exhaust: (row.exhaust + 50_00) / 3,
+  }
+}
+
 test "the sums match the plain version" (pattern: List<Row>, size: u8, cut: u8, lane: Lane) {
-  // Readings that are close together keep to the narrow sums.
-  scale = each(i16(1), 3)
-  scaled = pattern.map(row => Row {
-    supply: row.supply / scale,
-    inlet: row.inlet / scale,
-    exhaust: row.exhaust / scale,
-  })
+  is_narrow = each(true, false)
+  scaled = pattern.map(row => if is_narrow { narrowed(row) } else { row })
 
   rows = repeated(scaled, size)
   check_rows(rows, min(cut, rows.size), lane)
 }
 
 test "products on either side of the narrow limit don't overflow" {
-  far = narrow_limit + each(0, 1)
-  (lift, heat) = each((far, -far), (-far, far), (far, 0), (-far, 0), (0, far), (0, -far))
-  inlet = 50_00
-  row = Row {
-    supply: Temperature(inlet - lift),
-    inlet: Temperature(inlet),
-    exhaust: Temperature(inlet + heat),
-  }
-
+  (low, high) = (Temperature(each(0, -1)), Temperature(narrow_limit + each(i16(0), 1)))
+  row = Row { supply: each(low, high), inlet: each(low, high), exhaust: each(low, high) }
   check_rows(repeated([row], 64), 32, 31)
 }

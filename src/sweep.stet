@@ -65,7 +65,7 @@ fn parts_of(source: Source, sizes: Sizes) -> List<Part> {
   min_bytes = max(sizes.min_part_bytes, sizes.min_part_rows * source.row_bytes)
   var parts = List<Part>(), from = source.start
   while from < source.end {
-    to = min(from + max((source.end - from) / (2 * cores.count()), min_bytes), source.end)
+    to = min(from + max((source.end - from) * 2 / (3 * cores.count()), min_bytes), source.end)
     parts.push(Part { from, to })
     from = to
   }
