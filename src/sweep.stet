@@ -11,7 +11,7 @@ import ./passes
 import ./racks { Layout, Rack }
 import ./sample
 import ./strips { Strips }
-import ./tally { Setup, Tally }
+import ./tally { Changes, Setup, Tally }
 import ./temperature { Temperature }
 import ./tiles { Damaged, Reader, Source, Span }
 
@@ -45,12 +45,13 @@ fn sweep(
   var brackets = sample.brackets(source, layout), parts = parts_of(source, sizes)
   for _ in 0..max_passes {
     setup = Setup { layout, listed, policy, brackets }
-    pass = read_parts(source, setup, parts, sizes)
-    if pass.is_seamless and pass.tally.diagnoses(setup) is some(diagnoses) {
-      return Survey.new(pass.extent, policy, pass.tally.supply_air(setup), listed, diagnoses)
+    (pass, totals) = read_parts(source, setup, parts, sizes)
+    if pass.is_seamless and totals.diagnoses(setup, pass.changes) is some(diagnoses) {
+      supply = totals.supply_air(setup, pass.changes)
+      return Survey.new(pass.extent, policy, supply, listed, diagnoses)
     }
 
-    brackets = pass.tally.exact_brackets(setup)
+    brackets = totals.exact_brackets(setup)
     for i, edit part in parts { part.above = pass.rows_above[i] }
   }
 
@@ -73,59 +74,91 @@ fn parts_of(source: Source, sizes: Sizes) -> List<Part> {
   parts
 }
 
+// A core carries these from part to part.
+type Worker { reader: Reader, tally: Tally }
+
+// The workers that no core is using.
+type Bench { workers: List<Worker> = [] }
+
+fn Bench.borrow(edit self) -> Worker? { @workers.pop() }
+
+fn Bench.give_back(edit self, take worker: Worker) { @workers.push(worker) }
+
+locked port Idle = Bench { borrow, give_back }
+
 // What a part held, if `above` really was the row above it.
-type Findings { above: List<Temperature>, last_row: List<Temperature>, span: Span, tally: Tally }
-
-fn read_part(source: Source, setup: Setup, part: Part, sizes: Sizes) -> Findings {
-  var reader = Reader.new(setup.layout.names.size, sizes.read_bytes)
-  if part.above is some(row) {
-    reader.set_last_row(row)
-  } else {
-    reader.look_back(source, part.from, sizes.max_rows_back)
-  }
-
-  above = copy reader.last_row()
-  var tally = Tally.new(setup), strips = Strips {}
-  span = reader.read(source, part.from, part.to, tile => tally.add(setup, tile, edit strips))
-  Findings { above, last_row: copy reader.last_row(), span, tally }
+type Findings {
+  above: List<Temperature>,
+  last_row: List<Temperature>,
+  span: Span,
+  changes: Changes,
 }
 
-// The parts so far. The tally only counts if each was seamless with the one before, but the rows
-// are the true ones either way.
+fn read_part(source: Source, setup: Setup, part: Part, sizes: Sizes) -> Findings {
+  var worker = Idle.borrow() else Worker {
+    reader: Reader.new(setup.layout.names.size, sizes.read_bytes),
+    tally: Tally.new(setup),
+  }
+
+  if part.above is some(row) {
+    worker.reader.set_last_row(row)
+  } else {
+    worker.reader.look_back(source, part.from, sizes.max_rows_back)
+  }
+
+  above = copy worker.reader.last_row()
+  var changes = Changes.new(setup), strips = Strips {}
+  span = worker.reader.read(source, part.from, part.to, tile => {
+    worker.tally.add(setup, tile, edit changes, edit strips)
+  })
+
+  last_row = copy worker.reader.last_row()
+  Idle.give_back(worker)
+  Findings { above, last_row, span, changes }
+}
+
+// The parts so far. What was tallied only counts if each was seamless with the one before, but the
+// rows are the true ones either way.
 type Pass {
   extent: Extent,
-  tally: Tally,
+  changes: Changes,
   is_seamless: Bool = true,
   rows_above: List<List<Temperature>> = [],
   last_row: List<Temperature>,
 }
 
-fn read_parts(source: Source, setup: Setup, parts: [Part], sizes: Sizes) -> Pass {
+fn read_parts(source: Source, setup: Setup, parts: [Part], sizes: Sizes) -> (Pass, Tally) {
   start = Pass {
     extent: Extent { start: source.first_time, interval: source.interval, rows: 0, empty_cells: 0 },
-    tally: Tally.new(setup),
+    changes: Changes.new(setup),
     last_row: List.filled(setup.layout.names.size, Temperature(0)),
   }
 
-  cores.fold(
-    parts,
-    :in_order,
-    start,
-    part => read_part(source, setup, part, sizes),
-    (edit pass, take found) => pass.append(setup, found),
-  )
+  with Idle = Bench {} {
+    pass = cores.fold(
+      parts,
+      :in_order,
+      start,
+      part => read_part(source, setup, part, sizes),
+      (edit so_far, take found) => so_far.append(setup, found),
+    )
+
+    var first = Idle.borrow() else panic("a log has a part")
+    while Idle.borrow() is some(worker) { first.tally.merge(worker.tally) }
+    (pass, first.tally)
+  }
 }
 
 fn Pass.append(edit self, setup: Setup, take found: Findings) {
   @rows_above.push(@last_row)
   first_time = found.span.first_time else return
   if first_time != @extent.time_of(@extent.rows) { fail Damaged {} }
+  if @extent.rows > 0 and found.above != @last_row { @is_seamless = false }
   @extent.rows += found.span.rows
   if @extent.rows > passes.max_readings { fail Damaged {} }
   @extent.empty_cells += found.span.empty_cells
 
-  if found.above != @last_row { @is_seamless = false }
   for sensor in found.span.silent { found.last_row[sensor] = @last_row[sensor] }
   @last_row = found.last_row
-  @tally.append(setup, found.tally)
+  @changes.append(setup, found.changes)
 }

@@ -100,6 +100,6 @@ test "an ordinary log takes one pass" {
   source = tiles.open(file, edit input, 3) else panic("the log is sound")
   brackets = sample.brackets(source, layout)
   setup = Setup { layout, listed, policy: choices.policy(1m), brackets }
-  pass = read_parts(source, setup, parts_of(source, sizes), sizes)
-  expect pass.is_seamless and pass.tally.diagnoses(setup) is not none
+  (pass, totals) = read_parts(source, setup, parts_of(source, sizes), sizes)
+  expect pass.is_seamless and totals.diagnoses(setup, pass.changes) is not none
 }

@@ -1,4 +1,7 @@
-// All that a hall's survey needs from a part of its log. Its size doesn't grow with the rows.
+// All that a hall's survey needs from its log. Its size doesn't grow with the rows.
+//
+// A `Tally` takes rows in any order, so a core keeps one for all that it reads. `Changes` needs
+// them in order, so each part of the log has its own.
 import ./contenders { Contenders }
 import ./diagnosis { Cause, Ceilings, Diagnosis, Policy, gain_of }
 import ./hall { Supply }
@@ -7,7 +10,7 @@ import ./overheating { Overheating }
 import ./racks { Layout, Rack }
 import ./regression { Regression }
 import ./runs { Runs }
-import ./strips { Lane, Strips, Wiring, lanes }
+import ./strips { Strips, Wiring, lanes }
 import ./temperature { Temperature }
 import ./tiles { Tile }
 
@@ -21,15 +24,11 @@ type Bank {
   regression: Regression = Regression.new(),
   contenders: Contenders,
   overheating: Overheating,
-  inlets: Runs = Runs.new(),
-  exhausts: Runs = Runs.new(),
 }
 
 pub type Tally {
-  rows: Size = 0,
   coldest_supply: Temperature = temperature.hottest,
   warmest_supply: Temperature = temperature.coldest,
-  supply: Runs = Runs.new(),
   banks: List<Bank>,
 }
 
@@ -47,60 +46,72 @@ pub fn Tally.new(setup: Setup) -> Tally {
   Tally { banks }
 }
 
+type BankRuns { inlets: Runs = Runs.new(), exhausts: Runs = Runs.new() }
+
+pub type Changes { rows: Size = 0, supply: Runs = Runs.new(), banks: List<BankRuns> }
+
+pub fn Changes.new(setup: Setup) -> Changes {
+  Changes { banks: List.filled(setup.listed.size.ceil_div(lanes), BankRuns {}) }
+}
+
 // `strips` is scratch space.
-pub fn Tally.add(edit self, setup: Setup, tile: Tile, edit strips: Strips) {
+pub fn Tally.add(edit self, setup: Setup, tile: Tile, edit changes: Changes, edit strips: Strips) {
   run = setup.policy.stuck_run
   strips.load_supply(tile, setup.layout.supply)
-  @rows += strips.rows
-  @supply.add(strips.supply, strips.rows, run)
+  changes.rows += strips.rows
+  changes.supply.add(strips.supply, strips.rows, run)
   for row in 1..=strips.rows {
     @coldest_supply = min(@coldest_supply, strips.supply[row][0])
     @warmest_supply = max(@warmest_supply, strips.supply[row][0])
   }
 
-  for edit bank in @banks {
+  for i, edit bank in @banks {
     strips.load_racks(tile, bank.wiring)
     bank.regression.add(strips)
     bank.contenders.add(strips)
     bank.overheating.add(strips)
-    bank.inlets.add(strips.inlet, strips.rows, run)
-    bank.exhausts.add(strips.exhaust, strips.rows, run)
+    changes.banks[i].inlets.add(strips.inlet, strips.rows, run)
+    changes.banks[i].exhausts.add(strips.exhaust, strips.rows, run)
+  }
+}
+
+pub fn Tally.merge(edit self, other: Tally) {
+  @coldest_supply = min(@coldest_supply, other.coldest_supply)
+  @warmest_supply = max(@warmest_supply, other.warmest_supply)
+  for i, edit bank in @banks {
+    bank.regression.append(other.banks[i].regression)
+    bank.contenders.append(other.banks[i].contenders)
+    bank.overheating.append(other.banks[i].overheating)
   }
 }
 
 // Adds the part of the log that comes next.
-pub fn Tally.append(edit self, setup: Setup, later: Tally) {
+pub fn Changes.append(edit self, setup: Setup, later: Changes) {
   run = setup.policy.stuck_run
   @rows += later.rows
-  @coldest_supply = min(@coldest_supply, later.coldest_supply)
-  @warmest_supply = max(@warmest_supply, later.warmest_supply)
   @supply.append(later.supply, run)
   for i, edit bank in @banks {
-    bank.regression.append(later.banks[i].regression)
-    bank.contenders.append(later.banks[i].contenders)
-    bank.overheating.append(later.banks[i].overheating)
     bank.inlets.append(later.banks[i].inlets, run)
     bank.exhausts.append(later.banks[i].exhausts, run)
   }
 }
 
-// The rest is for the tally of a whole log.
+// The rest is for the tally and the changes of a whole log.
 
-pub fn Tally.supply_air(self, setup: Setup) -> Supply {
-  stuck = @supply.stuck(0, setup.policy.stuck_run)
+pub fn Tally.supply_air(self, setup: Setup, changes: Changes) -> Supply {
+  stuck = changes.supply.stuck(0, setup.policy.stuck_run)
   Supply { coldest: @coldest_supply, warmest: @warmest_supply, stuck }
 }
 
 // Returns what `diagnosis.diagnose` would for each rack, or none if the brackets don't settle that.
-pub fn Tally.diagnoses(self, setup: Setup) -> List<Diagnosis>? {
-  trusts_supply = @rows >= setup.policy.stuck_run and @supply_air(setup).stuck is none
+pub fn Tally.diagnoses(self, setup: Setup, changes: Changes) -> List<Diagnosis>? {
+  run = setup.policy.stuck_run
+  trusts_supply = changes.rows >= run and changes.supply.stuck(0, run) is none
   var diagnoses = List<Diagnosis>()
   diagnoses.reserve(setup.listed.size)
-  for i, rack in setup.listed {
-    bank = @banks[i / lanes]
-    diagnoses.push(
-      try bank.diagnose(i % lanes, rack.limit, setup.brackets[i], setup.policy, trusts_supply)
-    )
+  for rack in 0..setup.listed.size {
+    (bank, runs) = (@banks[rack / lanes], changes.banks[rack / lanes])
+    diagnoses.push(try bank.diagnose(setup, rack, runs, trusts_supply))
   }
 
   diagnoses
@@ -116,20 +127,20 @@ pub fn Tally.exact_brackets(self, setup: Setup) -> List<Bracket?> {
 
 fn Bank.diagnose(
   self,
-  lane: Lane,
-  limit: Temperature,
-  bracket: Bracket?,
-  policy: Policy,
+  setup: Setup,
+  rack: Size,
+  runs: BankRuns,
   trusts_supply: Bool,
 ) -> Diagnosis? {
-  stuck_inlet = @inlets.stuck(lane, policy.stuck_run)
-  stuck_exhaust = @exhausts.stuck(lane, policy.stuck_run)
+  (lane, policy) = (rack % lanes, setup.policy)
+  stuck_inlet = runs.inlets.stuck(lane, policy.stuck_run)
+  stuck_exhaust = runs.exhausts.stuck(lane, policy.stuck_run)
   can_predict = trusts_supply and stuck_inlet is none
   can_fit = can_predict and stuck_exhaust is none
 
   found: Leak = if can_fit { leak.fit(@regression.sums(lane)) } else { :unknown }
   gain = gain_of(found)
-  if gain != 0 and not (try bracket).has(gain) { return none }
+  if gain != 0 and not (try setup.brackets[rack]).has(gain) { return none }
 
   excess = @overheating.excess(lane)
   cause: Cause? = if excess == 0 {
@@ -140,7 +151,7 @@ fn Bank.diagnose(
     :unclear
   }
 
-  target = limit - policy.margin
+  target = setup.listed[rack].limit - policy.margin
   peak = Int(@regression.peak_lift[lane])
   left = if gain == 0 { peak } else { @contenders.peak_left(lane, peak, gain, policy.sealed) }
   ceilings = if can_predict { Ceilings { now: target - peak, sealed: target - left } } else { none }
