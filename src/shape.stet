@@ -217,6 +217,7 @@ simd fn read_cells(
   simd512.enable()
   bytes = text[start..start + 64 + 16]
   var commas = masks.bitmask_x64(k => bytes[k] == ','), at: Size = 0
+  count = min(end - first, commas.count_ones())
   var starts = [Size(0); 16], words = [u64(0); 16], values = [i16(0); 16]
   for k in 0..=group_cells {
     starts[k] = at
@@ -231,34 +232,27 @@ simd fn read_cells(
 
   // Each zero that stands for an unusual cell is replaced, here or by the caller.
   var others = u64(masks.bitmask_x16(k => values[k] == scanner.unusual))
-  while others.trailing_zeros() < end - first {
+  while others.trailing_zeros() < count {
     cell = others.trailing_zeros()
-    if bytes[starts[cell]] != ',' {
-      return read_singly(text, start + starts[cell], first + cell, end, edit readings, edit empty)
+    if not store(
+      bytes[starts[cell]..starts[cell + 1] - 1],
+      first + cell,
+      edit readings,
+      edit empty,
+    ) {
+      return none
     }
 
-    empty.push(first + cell)
     others = masks.clear_first_set_bit(others)
   }
 
-  start + starts[end - first]
-}
-
-// Reads cells of any form.
-fn read_singly(
-  text: [u8],
-  start: Size,
-  first: Size,
-  end: Size,
-  edit readings: [Temperature],
-  edit empty: List<Size>,
-) -> Size? {
-  var at = start
-  for sensor in first..end {
-    at = try read_cell(text, at, ',', sensor, edit readings, edit empty)
+  // Long cells may have pushed the last ones out of the 64 bytes.
+  var next = start + starts[count]
+  for sensor in first + count..end {
+    next = try read_cell(text, next, ',', sensor, edit readings, edit empty)
   }
 
-  at
+  next
 }
 
 // `ending` has to follow the cell. Returns the position after that.
@@ -271,8 +265,32 @@ fn read_cell(
   edit empty: List<Size>,
 ) -> Size? {
   end = start + try text[start..].find_where(byte => byte == ',' or byte == '\n')
-  if text[end] != ending { return none }
-  cell = block.bare(text[start..end])
-  if cell.is_empty() { empty.push(sensor) } else { readings[sensor] = try temperature.parse(cell) }
+  if text[end] != ending or not store(text[start..end], sensor, edit readings, edit empty) {
+    return none
+  }
+
   end + 1
+}
+
+// Reads a cell of any form. Returns false if it's neither a reading nor empty, or runs past its
+// line.
+inline fn store(
+  cell: [u8],
+  sensor: Size,
+  edit readings: [Temperature],
+  edit empty: List<Size>,
+) -> Bool {
+  if cell.is_empty() {
+    empty.push(sensor)
+  } else if temperature.parse(cell) is some(reading) {
+    readings[sensor] = reading
+  } else if cell.has('\n') {
+    return false
+  } else if block.bare(cell).is_empty() {
+    empty.push(sensor)
+  } else {
+    readings[sensor] = temperature.parse(block.bare(cell)) else return false
+  }
+
+  true
 }

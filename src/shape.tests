@@ -78,6 +78,7 @@ table Cell | text: Str {
   whole    | "21"
   tenths   | "18.5"
   full     | "34.56"
+  precise  | "21.531"
   hot      | "121.5"
   long     | "21.53125000000000000000000000000000000000000000000000000000000000000000000"
   negative | "-3.5"
@@ -97,6 +98,10 @@ test "a row matches the plain version, whatever was expected" (
 
   for (place, cell) in surprises { cells[place % cells.size] = cell.text }
   check_row(Shape.new(expected), "{cells.join(",")}{each("", "\r")}")
+}
+
+test "a cell doesn't run on into the next line" {
+  check_row(Shape.new([false; 3]), "21.5,{each("", " ", "21.5")}\n{each("", "21.5")},21.5")
 }
 
 test "a row has to have exactly the right number of cells" {

@@ -63,7 +63,8 @@ type Part { from: Size, to: Size, above: List<Temperature>? = none }
 
 // The parts get smaller, so that there are few of them and yet the cores finish together.
 fn parts_of(source: Source, sizes: Sizes) -> List<Part> {
-  min_bytes = max(sizes.min_part_bytes, sizes.min_part_rows * source.row_bytes)
+  even_share = (source.end - source.start).ceil_div(cores.count())
+  min_bytes = max(sizes.min_part_bytes, min(sizes.min_part_rows * source.row_bytes, even_share))
   var parts = List<Part>(), from = source.start
   while from < source.end {
     to = min(from + max((source.end - from) * 2 / (3 * cores.count()), min_bytes), source.end)
