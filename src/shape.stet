@@ -3,7 +3,6 @@
 // A sensor writes a fixed number of decimal places, so one shuffle can pick the digits of ten cells
 // out of 64 bytes. Every byte of those cells is checked, and if one isn't as expected, the group is
 // split at its commas instead.
-import arrays
 import masks
 import cpu/simd512
 import ./block
@@ -24,7 +23,13 @@ pub const spare_readings = 16
 
 // A shuffled group has four digits for each cell, and then each cell's point and comma.
 const digit_slots = 4 * group_cells
-const tens_and_ones: [i8; 64] = arrays.filled_by(slot => if slot % 2 == 0 { i8(10) } else { i8(1) })
+const tens_and_ones = place_values()
+
+fn place_values() -> [i8; 64] {
+  var values = [i8(1); 64]
+  for slot in 0..64 by 2 { values[slot] = 10 }
+  values
+}
 
 // Each slot takes the byte at `source`, less `lowest`. That has to leave a digit, or past
 // `digit_slots`, zero.

@@ -50,6 +50,16 @@ test "a hall that fills more than one vector" {
   expect check_log(text, listed, choices, small_sizes(seed)) is not none
 }
 
+test "cores that take turns in any order, on a failing disk, give that answer or an error" {
+  Sample { listed, log: text, choices } = any_sample(2, 2, 60)
+  sizes = Sizes { read_bytes: 500, min_part_bytes: 300, min_part_rows: 0 }
+  expected = check_log(text, listed, choices, sizes)
+  simulate(() => {
+    found = survey(io.open("log.csv"), listed, choices, sizes) catch io.Error(_) { return }
+    expect found == expected
+  })
+}
+
 table Damage | replacement: Str {
   cut        | ""
   comma      | ","

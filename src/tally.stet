@@ -132,6 +132,18 @@ fn Bank.diagnose(
   runs: BankRuns,
   trusts_supply: Bool,
 ) -> Diagnosis? {
+  // A sensor that's found stuck earns nothing.
+  claim if result is some(given) {
+    (given.ceilings is not none) == (trusts_supply and given.stuck_inlet is none)
+  }
+
+  claim if result is some(given) and given.stuck_exhaust is not none { given.leak == :unknown }
+  claim if result is some(given)
+      and given.ceilings is some(ceilings)
+      and given.leak is not :measured(_) {
+    ceilings.sealed == ceilings.now
+  }
+
   (lane, policy) = (rack % lanes, setup.policy)
   stuck_inlet = runs.inlets.stuck(lane, policy.stuck_run)
   stuck_exhaust = runs.exhausts.stuck(lane, policy.stuck_run)

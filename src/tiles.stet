@@ -42,11 +42,12 @@ pub fn open(file: io.File, edit input: io.Reader, sensors: Size) -> Source? {
   }
 
   [first_time, second_time, ..] = times else return none
-  if second_time <= first_time { return none }
+  end = file.size()
+  if second_time <= first_time or end < input.position() { return none }
   Source {
     file,
     start,
-    end: try input.size(),
+    end,
     first_time,
     interval: second_time - first_time,
     shape: Shape.new(has_hundredths),
