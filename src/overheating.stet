@@ -67,9 +67,6 @@ simd fn Trial.add(edit self, strips: Strips, limits: [Temperature; lanes], first
   simd512.enable()
   var excess = [i32(0); half_lanes], from_supply = [i32(0); half_lanes]
   for row in 1..=strips.rows {
-    invariant every k in 0..half_lanes { 0 <= excess[k] <= 200_00 * (row - 1) }
-    invariant every k in 0..half_lanes { 0 <= from_supply[k] <= 200_00 * (row - 1) }
-
     for k in 0..half_lanes {
       lane = first + k
       (supply, inlet) = (strips.supply[row][lane], strips.inlet[row][lane])

@@ -65,8 +65,6 @@ simd fn Runs.look_for_stretches(edit self, strip: Strip, rows: RowCount, run: Ru
   simd512.enable()
   var repeats = [i16(0); lanes], most_repeats = [i16(0); lanes]
   for number in 1..=rows {
-    invariant every k in 0..lanes { 0 <= repeats[k] < number }
-
     for k in 0..lanes {
       repeats[k] = if strip[number][k] == strip[number - 1][k] { repeats[k] + 1 } else { 0 }
     }

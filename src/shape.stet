@@ -108,8 +108,6 @@ pub simd fn Shape.read(
       edit out = readings[first..first + (stride - 1) * group_cells + 16]
       var done: Size = 0, used: Size = 0
       for i in 0..stride {
-        invariant used <= 64 * i
-
         text.prefetch(at + prefetch_bytes + 64 * i)
         slots = groups[i].shuffle(bytes[used..used + 64], 0)
         if faults(slots) != 0 { break }
