@@ -71,11 +71,37 @@ A stuck exhaust sensor takes away that rack's credit for sealing. With a stuck i
 sensor, or a log too short to show one, no setting is suggested for the hall.
 
 ## Speed
-On four cores, a month of 1,000 racks at a reading a minute (509 MB) takes 0.4 s and 180 MB of
-memory. A year (6.2 GB) takes 4.6 s and 2.1 GB. Most of that is parsing.
+A log is read in one of two ways, which give the same report.
+
+- **A file of 2 MB or more is swept,** and so is `- < file`. Each core reads its own parts and keeps
+  only totals, so the memory doesn't grow with the rows.
+- **A pipe or a smaller file is read into memory,** at two bytes a reading. So is a file that the
+  sweep finds damaged, to say what's wrong with it.
+
+These times are for 1,000 racks at a reading a minute, on four cores with AVX-512, with the file in
+the system's cache. Half of a sweep's time goes to copying the file out of that cache.
+
+| Log | Time | Memory |
+|-|-|-|
+| A year (5.8 GB), swept | 0.45 s, or 0.8 s with only AVX2 | 7 MB |
+| A month, swept | 0.06 s | 7 MB |
+| A year from a pipe | 5 s | 2.1 GB |
+
+A sweep is fastest when each sensor always writes two digits and the same one or two decimal places.
+It takes two or three times as long if trailing zeros are dropped or many cells are empty, and 15
+times if every reading has three places.
+
+It guesses each rack's leak from a sample of the rows, and checks the guess at the end. A wrong one
+never changes the report, but the file is read again. That also happens if a sensor is silent for
+hours, or a rack's cause is a close call.
 
 ## What's proved
-These hold for any readings that reach the analysis:
+**For a log that's swept,** only this is proved: once a sensor has been found stuck, it earns nothing.
+A rack gets a maximum supply only if its inlet wasn't found stuck and the supply is trusted. With an
+exhaust that was found stuck, or any leak that wasn't measured, sealing doesn't raise that maximum.
+The last point below holds too. The rest is only tested.
+
+**For a log that's read into memory,** these hold for any readings that reach the analysis:
 - A rack's SIMD total of hundredths of a degree above its limit equals the plain sum.
 - An inlet or exhaust sensor is found stuck exactly when it has enough equal readings in a row.
 - A rack gets a maximum supply exactly when its inlet and the supply aren't stuck, and the log is
@@ -88,10 +114,13 @@ These hold for any readings that reach the analysis:
   This relies on the racks being in order, which is checked on every run.
 
 ## What's only tested
+- That a sweep gives the same totals, stuck sensors, leaks, causes and maximum supplies as reading the
+  log into memory, and refuses the same logs. The two are compared on generated halls and damaged
+  logs, and each of the sweep's SIMD passes is compared with a plain version.
 - Reading the files, and handing each rack its own columns. The SIMD scanner is compared with the
   plain parser on every reading that it handles.
 - The regression sums, which are compared with a plain version, and the leak and the cause.
 - That the model is right: the advice is followed in simulated halls, but hasn't met a real one.
 - That no other order of sealing would allow a warmer supply.
 - Turning times into counts of readings, and totals into degree-minutes, and all that's printed.
-  A script checks a month of 1,000 racks against plain Python.
+  A script checks a swept month of 1,000 racks against plain Python.

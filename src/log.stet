@@ -1,4 +1,5 @@
 // A whole log in memory, at two bytes a reading. Its rows are evenly spaced in time.
+// A large file is swept instead (sweep.stet), which has to refuse the same logs.
 import cores
 import io
 import streams
