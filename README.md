@@ -96,10 +96,10 @@ never changes the report, but the file is read again. That also happens if a sen
 hours, or a rack's cause is a close call.
 
 ## What's proved
-**For a log that's swept,** only this is proved: once a sensor has been found stuck, it earns nothing.
-A rack gets a maximum supply only if its inlet wasn't found stuck and the supply is trusted. With an
-exhaust that was found stuck, or any leak that wasn't measured, sealing doesn't raise that maximum.
-The last point below holds too. The rest is only tested.
+**For a log that's swept,** little is proved so far. A rack whose inlet was found stuck gets no
+maximum supply. With an exhaust that was found stuck, or any leak that wasn't measured, sealing
+doesn't raise that maximum. The last point below holds too. The rest is only tested, including
+finding stuck sensors, and that a stuck supply withholds every maximum.
 
 **For a log that's read into memory,** these hold for any readings that reach the analysis:
 - A rack's SIMD total of hundredths of a degree above its limit equals the plain sum.
