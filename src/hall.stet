@@ -1,6 +1,6 @@
 // Diagnoses every rack in a log, and plans the hall's sealing work.
 import parallel
-import ./diagnosis { Diagnosis, Margin, Policy }
+import ./diagnosis { Ceilings, Diagnosis, Margin, Policy }
 import ./log { Extent, Log }
 import ./passes { Readings }
 import ./plan
@@ -55,10 +55,42 @@ pub fn Survey.new(
   diagnoses: [Diagnosis],
 ) -> Survey {
   require listed.size == diagnoses.size
+  claim is_ranked(result.ranked) and is_advice(result.settings, result.ranked)
 
   ranked = plan.ranking(diagnoses).map(i => Finding { rack: listed[i], diagnosis: diagnoses[i] })
-  settings = plan.settings(ranked.map(finding => finding.diagnosis.ceilings))
-  Survey { extent, policy, supply, ranked, settings }
+  Survey { extent, policy, supply, ranked, settings: settings_for(ranked) }
+}
+
+// Returns none unless every rack has a ceiling.
+fn settings_for(ranked: [Finding]) -> List<Int>? {
+  proved require is_ranked(ranked)
+  claim is_advice(result, ranked)
+
+  var racks = List<Ceilings>()
+  for rank, finding in ranked {
+    invariant racks.size == rank and every i in 0..rank { ranked[i].diagnosis.ceilings == racks[i] }
+
+    racks.push(try finding.diagnosis.ceilings)
+  }
+
+  prove racks == ceilings_in(ranked)
+  plan.settings(racks)
+}
+
+spec fn is_ranked(ranked: [Finding]) -> Bool {
+  every j in 0..ranked.size {
+    every i in 0..j { plan.may_precede(ranked[i].diagnosis, ranked[j].diagnosis) }
+  }
+}
+
+spec fn ceilings_in(ranked: [Finding]) -> [Ceilings] {
+  ranked.map(finding => finding.diagnosis.ceilings else Ceilings { now: 0, sealed: 0 })
+}
+
+// There's a plan exactly when every rack has a ceiling.
+spec fn is_advice(settings: List<Int>?, ranked: [Finding]) -> Bool {
+  (settings is none) == (any finding in ranked { finding.diagnosis.ceilings is none })
+    and if settings is some(steps) { plan.is_plan(steps, ceilings_in(ranked)) }
 }
 
 // Whether the log was long enough to check the sensors, and none of them was stuck.

@@ -1,3 +1,8 @@
+import ./diagnosis { Policy }
+import ./hall { Supply, Survey }
+import ./log { Extent }
+import ./racks { Rack }
+
 fn rack(ceilings: Ceilings?, excess: Int = 0) -> Diagnosis {
   Diagnosis {
     excess,
@@ -10,7 +15,11 @@ fn rack(ceilings: Ceilings?, excess: Int = 0) -> Diagnosis {
 }
 
 fn settings_for(racks: [Diagnosis]) -> List<Int>? {
-  settings(ranking(racks).map(i => racks[i].ceilings))
+  listed = racks.map(_ => Rack { name: "A", limit: 27_00 })
+  extent = Extent { start: Moment.epoch(), interval: 1m, rows: 10, empty_cells: 0 }
+  policy = Policy { stuck_run: 5, margin: 0, sealed: 80 }
+  supply = Supply { coldest: 0, warmest: 0, stuck: none }
+  Survey.new(extent, policy, supply, listed, racks).settings
 }
 
 test "three troublesome racks hold a hall down" {
