@@ -1,4 +1,7 @@
 // The SIMD passes. Each runs along one rack's readings, 16 moments at a time.
+part proofs/passes
+
+import ./air { Air }
 import ./temperature { Temperature }
 
 // A sum of this many products of temperature differences still fits in an Int.
@@ -11,6 +14,8 @@ const narrow_block = 1 << 16
 pub data Readings { supply: [Temperature], inlet: [Temperature], exhaust: [Temperature] }
   where supply.size == inlet.size == exhaust.size and inlet.size <= max_readings
 
+pub spec fn Readings.moments(self) -> [Air] { air.of(@supply, @inlet, @exhaust) }
+
 // The sums for a regression of the lift (inlet - supply) on the heat (exhaust - inlet).
 pub data Sums {
   count: Size = 0,
@@ -20,6 +25,18 @@ pub data Sums {
   lift_squared: Int = 0,
   heat_by_lift: Int = 0,
 }
+
+// These are the sums in `before`, with each of the moments added.
+pub spec fn Sums.extends(self, before: Sums, moments: [Air]) -> Bool {
+  @count == before.count + moments.size
+    and @heat == before.heat + moments.sum(at => at.heat())
+    and @lift == before.lift + moments.sum(at => at.lift())
+    and @heat_squared == before.heat_squared + moments.sum(at => at.heat() * at.heat())
+    and @lift_squared == before.lift_squared + moments.sum(at => at.lift() * at.lift())
+    and @heat_by_lift == before.heat_by_lift + moments.sum(at => at.heat() * at.lift())
+}
+
+pub spec fn Sums.are_of(self, moments: [Air]) -> Bool { @extends(Sums {}, moments) }
 
 pub fn Sums.add(edit self, other: Sums) {
   @count += other.count
@@ -56,17 +73,29 @@ pub simd fn total_excess(readings: [Temperature], limit: Temperature) -> Int {
 }
 
 pub fn regression_sums(readings: Readings) -> Sums {
+  claim result.are_of(readings.moments())
+
   Readings { supply, inlet, exhaust } = readings
-  var sums = Sums { count: inlet.size }
+  spec moments = readings.moments()
+  var sums = Sums {}, start: Size = 0
   vectors_end = inlet.size - inlet.size % 16
-  for start in 0..vectors_end by narrow_block {
+  while start < vectors_end {
+    invariant start <= vectors_end and start % 16 == 0 and sums.are_of(moments[..start])
+
     end = min(start + narrow_block, vectors_end)
+    prove air.of(supply[start..end], inlet[start..end], exhaust[start..end]) == moments[start..end]
+    prove moments[..end] == moments[..start] + moments[start..end]
     sums.add_vectors(supply[start..end], inlet[start..end], exhaust[start..end])
+    start = end
   }
 
   for i in vectors_end..inlet.size {
+    invariant sums.are_of(moments[..i])
+
     heat = Int(exhaust[i] - inlet[i])
     lift = Int(inlet[i] - supply[i])
+    prove heat == moments[i].heat() and lift == moments[i].lift()
+    sums.count += 1
     sums.heat += heat
     sums.lift += lift
     sums.heat_squared += heat * heat
@@ -85,15 +114,38 @@ simd fn Sums.add_vectors(
 ) {
   require supply.size == inlet.size == exhaust.size
   require inlet.size <= narrow_block, inlet.size % 16 == 0
+  claim @extends(old self, air.of(supply, inlet, exhaust))
 
+  spec moments = air.of(supply, inlet, exhaust)
   var heats = LaneTotals {}, lifts = LaneTotals {}
   var heat_squares = LaneTotals {}, lift_squares = LaneTotals {}, products = LaneTotals {}
   ones = [i16(1); 16]
   for vector in 0..inlet.size / 16 {
-    at = vector * 16
+    spec done = moments[..vector * 16]
+
+    invariant heats.has(vector, done.sum(at => at.heat()))
+    invariant lifts.has(vector, done.sum(at => at.lift()))
+    invariant heat_squares.has(vector, done.sum(at => at.heat() * at.heat()))
+    invariant lift_squares.has(vector, done.sum(at => at.lift() * at.lift()))
+    invariant products.has(vector, done.sum(at => at.heat() * at.lift()))
+
+    first = vector * 16
     var heat = [i16(0); 16], lift = [i16(0); 16]
-    for k in 0..16 { heat[k] = exhaust[at + k] - inlet[at + k] }
-    for k in 0..16 { lift[k] = inlet[at + k] - supply[at + k] }
+    for k in 0..16 { heat[k] = exhaust[first + k] - inlet[first + k] }
+    for k in 0..16 { lift[k] = inlet[first + k] - supply[first + k] }
+
+    spec next = moments[first..first + 16]
+    prove moments[..first + 16] == done + next
+    prove every k in 0..16 { heat[k] == next[k].heat() and lift[k] == next[k].lift() }
+    prove are_differences(heat) and are_differences(lift) and are_differences(ones)
+    proof {
+      dot_is_sum(heat, ones, 16, next, at => at.heat())
+      dot_is_sum(lift, ones, 16, next, at => at.lift())
+      dot_is_sum(heat, heat, 16, next, at => at.heat() * at.heat())
+      dot_is_sum(lift, lift, 16, next, at => at.lift() * at.lift())
+      dot_is_sum(heat, lift, 16, next, at => at.heat() * at.lift())
+    }
+
     heats.add_products(heat, ones)
     lifts.add_products(lift, ones)
     heat_squares.add_products(heat, heat)
@@ -101,6 +153,7 @@ simd fn Sums.add_vectors(
     products.add_products(heat, lift)
   }
 
+  @count += inlet.size
   @heat += heats.total()
   @lift += lifts.total()
   @heat_squared += heat_squares.total()
@@ -111,20 +164,74 @@ simd fn Sums.add_vectors(
 // Totals that are too large for 32-bit lanes, kept without widening them. `wrapped` has each
 // total's low 32 bits, and `high` adds up the terms without their low 16 bits. A block has 4,096
 // terms for each lane, so `high` can't overflow, and the bits that it drops add up to under 2^28.
-type LaneTotals { wrapped: [i32; 8] = [0; 8], high: [i32; 8] = [0; 8] }
+type LaneTotals {
+  wrapped: [i32; 8] = [0; 8],
+  high: [i32; 8] = [0; 8],
+  terms: ProofOnly<Int> = proof_only(0),
+}
 
-// Each lane takes two neighboring products, which x86 multiplies and adds in one instruction.
-inline fn LaneTotals.add_products(edit self, a: [i16; 16], b: [i16; 16]) {
-  for k in 0..8 {
-    pair = i32(a[2 * k]) * i32(b[2 * k]) +% i32(a[2 * k + 1]) * i32(b[2 * k + 1])
-    @wrapped[k] +%= pair
-    @high[k] +%= pair >> 16
+spec fn LaneTotals.has(self, terms: Int, total: Int) -> Bool {
+  @terms == terms and @fits() and @sum(8) == total
+}
+
+spec fn LaneTotals.fits(self) -> Bool {
+  opaque
+  every k in 0..8 { lane_fits(@wrapped[k], @high[k], @terms) }
+}
+
+// The total of the first `count` lanes.
+spec fn LaneTotals.sum(self, count: Int) -> Int {
+  require count <= 8
+
+  if count <= 0 {
+    0
+  } else {
+    @sum(count - 1) + lane_total(@wrapped[count - 1], @high[count - 1])
   }
 }
 
+// Each lane takes two neighboring products, which x86 multiplies and adds in one instruction.
+inline fn LaneTotals.add_products(edit self, a: [i16; 16], b: [i16; 16]) {
+  proved require @fits() and 0 <= @terms < narrow_block / 16
+  proved require are_differences(a) and are_differences(b)
+  claim @has(old @terms + 1, (old self).sum(8) + dot(a, b, 16))
+
+  spec before = self
+  for k in 0..8 {
+    invariant @terms == before.terms
+    invariant every j in k..8 {
+      @wrapped[j] == before.wrapped[j] and @high[j] == before.high[j]
+    }
+
+    invariant every j in 0..k {
+      lane_fits(@wrapped[j], @high[j], @terms + 1)
+        and lane_total(@wrapped[j], @high[j])
+          == lane_total(before.wrapped[j], before.high[j]) + dot(a, b, 2 * j + 2) - dot(a, b, 2 * j)
+    }
+
+    pair = i32(a[2 * k]) * i32(b[2 * k]) +% i32(a[2 * k + 1]) * i32(b[2 * k + 1])
+    proof {
+      product_is_bounded(a[2 * k], b[2 * k])
+      product_is_bounded(a[2 * k + 1], b[2 * k + 1])
+      prove pair == dot(a, b, 2 * k + 2) - dot(a, b, 2 * k)
+      lane_adds_exactly(@wrapped[k], @high[k], @terms, pair)
+    }
+
+    @wrapped[k] +%= pair
+    @high[k] +%= pair >> 16
+  }
+
+  @terms = proof_only(@terms + 1)
+  prove every k in 0..=8 { @sum(k) == before.sum(k) + dot(a, b, 2 * k) }
+}
+
 inline fn LaneTotals.total(self) -> Int {
+  claim result == @sum(8)
+
   var total = 0
   for k in 0..8 {
+    invariant total == @sum(k)
+
     dropped = @wrapped[k] -% (@high[k] <<% 16)
     total += Int(@high[k]) * 65_536 + dropped
   }

@@ -1,0 +1,24 @@
+// A rack's readings, one moment at a time. The claims on both ways of reading a log use these
+// terms.
+import ./temperature { Temperature }
+
+pub data Air { supply: Temperature, inlet: Temperature, exhaust: Temperature }
+
+pub spec fn Air.lift(self) -> Int { @inlet - @supply }
+
+pub spec fn Air.heat(self) -> Int { @exhaust - @inlet }
+
+// How far the inlet is above the limit.
+pub spec fn Air.excess(self, limit: Int) -> Int { max(@inlet - limit, 0) }
+
+// Puts three sensors' readings side by side.
+pub spec fn of(supply: [Temperature], inlet: [Temperature], exhaust: [Temperature]) -> [Air] {
+  claim result.size == min(supply.size, min(inlet.size, exhaust.size))
+  claim every i in 0..result.size {
+    result[i] == Air { supply: supply[i], inlet: inlet[i], exhaust: exhaust[i] }
+  }
+
+  range_list(0, min(supply.size, min(inlet.size, exhaust.size))).map(i => {
+    Air { supply: supply[i], inlet: inlet[i], exhaust: exhaust[i] }
+  })
+}

@@ -1,0 +1,46 @@
+// Why lanes that wrap still give exact regression sums.
+part of passes
+
+spec fn are_differences(values: [i16; 16]) -> Bool {
+  every k in 0..16 { -200_00 <= values[k] <= 200_00 }
+}
+
+// The sum of the first `count` products.
+spec fn dot(a: [i16; 16], b: [i16; 16], count: Int) -> Int {
+  require count <= 16
+
+  if count <= 0 { 0 } else { dot(a, b, count - 1) + a[count - 1] * b[count - 1] }
+}
+
+proof fn dot_is_sum(a: [i16; 16], b: [i16; 16], count: Int, moments: [Air], term: fn(Air) -> Int) {
+  require 0 <= count <= 16, moments.size == 16
+  require every k in 0..16 { a[k] * b[k] == term(moments[k]) }
+  claim dot(a, b, count) == moments[..count].sum(term)
+
+  if count > 0 { dot_is_sum(a, b, count - 1, moments, term) }
+}
+
+proof fn product_is_bounded(a: Int, b: Int) {
+  require -200_00 <= a <= 200_00, -200_00 <= b <= 200_00
+  claim -400_000_000 <= a * b <= 400_000_000
+}
+
+spec fn lane_total(wrapped: i32, high: i32) -> Int {
+  opaque
+  high * 65_536 + (wrapped -% (high <<% 16))
+}
+
+spec fn lane_fits(wrapped: i32, high: i32, terms: Int) -> Bool {
+  opaque
+  -32_768 * terms <= high <= 32_768 * terms and 0 <= wrapped -% (high <<% 16) <= 65_535 * terms
+}
+
+proof fn lane_adds_exactly(wrapped: i32, high: i32, terms: Int, term: i32) {
+  require lane_fits(wrapped, high, terms), 0 <= terms < narrow_block / 16
+  claim lane_fits(wrapped +% term, high +% (term >> 16), terms + 1)
+  claim lane_total(wrapped +% term, high +% (term >> 16)) == lane_total(wrapped, high) + term
+
+  prove (wrapped +% term) -% ((high +% (term >> 16)) <<% 16)
+    == (wrapped -% (high <<% 16)) +% (term & 0xffff) by bits
+  prove term == (term >> 16) * 65_536 + (term & 0xffff)
+}
