@@ -1,5 +1,4 @@
-// A rack's readings, one moment at a time. The claims on both ways of reading a log use these
-// terms.
+// A rack's readings, one moment at a time, as the claims see them.
 import ./temperature { Temperature }
 
 pub data Air { supply: Temperature, inlet: Temperature, exhaust: Temperature }
@@ -22,3 +21,9 @@ pub spec fn of(supply: [Temperature], inlet: [Temperature], exhaust: [Temperatur
     Air { supply: supply[i], inlet: inlet[i], exhaust: exhaust[i] }
   })
 }
+
+pub spec fn supplies(moments: [Air]) -> [Temperature] { moments.map(at => at.supply) }
+
+pub spec fn inlets(moments: [Air]) -> [Temperature] { moments.map(at => at.inlet) }
+
+pub spec fn exhausts(moments: [Air]) -> [Temperature] { moments.map(at => at.exhaust) }

@@ -18,7 +18,16 @@ pub type Block {
   leading_gaps: List<Size>,  // How many empty cells each sensor starts with, until they're filled.
 }
 
+// What `column` returns.
+pub spec fn Block.readings_of(self, sensor: Int) -> [Temperature] {
+  claim result.size == @stamps.size
+
+  range_list(0, @stamps.size).map(row => @readings.get(sensor * @stamps.size + row) else 0)
+}
+
 pub fn Block.column(self, sensor: Size) -> [Temperature] {
+  claim result == @readings_of(sensor)
+
   @readings[sensor * @stamps.size..(sensor + 1) * @stamps.size]
 }
 

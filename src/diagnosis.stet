@@ -1,8 +1,10 @@
 // Puts the passes together for one rack, and decides which of their answers can be trusted.
+import ./air
 import ./leak { Gain, Leak }
 import ./passes { Readings }
-import ./predict { Percent, Remainder, inlet_at }
-import ./stuck { Run, Stretch, is_stuck }
+import ./predict { Percent, Remainder }
+import ./rules
+import ./stuck { Run, Stretch }
 import ./temperature { Temperature }
 
 // Hundredths of a degree to keep between a predicted inlet and its limit.
@@ -24,43 +26,16 @@ pub data Diagnosis {
   stuck_exhaust: Stretch?,
 }
 
-// A log that's too short to show a stuck sensor can't show that one works, either.
-spec fn is_trusted(sensor: [Temperature], run: Int) -> Bool {
-  sensor.size >= run and not is_stuck(sensor, run)
+pub spec fn Diagnosis.gain(self) -> Gain {
+  if @leak is :measured(gain) { gain } else { 0 }
 }
 
 pub fn diagnose(readings: Readings, limit: Temperature, policy: Policy) -> Diagnosis {
-  claim result.excess == readings.inlet.sum(reading => max(reading - limit, 0))
+  claim rules.is_diagnosis(result, readings.moments(), limit, policy)
 
-  // Stuck sensors are found, and earn nothing.
-  claim (result.stuck_inlet is not none) == is_stuck(readings.inlet, policy.stuck_run)
-  claim (result.stuck_exhaust is not none) == is_stuck(readings.exhaust, policy.stuck_run)
-  claim (result.ceilings is not none)
-    == (is_trusted(readings.supply, policy.stuck_run)
-      and is_trusted(readings.inlet, policy.stuck_run))
-  claim if is_stuck(readings.exhaust, policy.stuck_run) { result.leak == :unknown }
-  claim if result.ceilings is some(ceilings) and result.leak is not :measured(_) {
-    ceilings.sealed == ceilings.now
-  }
-
-  // No predicted inlet is over the limit.
-  claim if result.ceilings is some(ceilings) {
-    every i in 0..readings.inlet.size {
-      inlet_at(readings, i, ceilings.now, 0, 0) + policy.margin <= limit
-        and inlet_at(readings, i, ceilings.sealed, gain_of(result.leak), policy.sealed)
-            + policy.margin
-          <= limit
-    }
-  }
-
-  // Whatever the model says, the supply is never over the limit, and an unsealed rack is never told
-  // that it can take a supply at which it really overheated.
-  claim if result.ceilings is some(ceilings) {
-    ceilings.sealed <= limit and every i in 0..readings.inlet.size {
-      if readings.inlet[i] > limit { ceilings.now < readings.supply[i] }
-    }
-  }
-
+  spec moments = readings.moments()
+  prove air.supplies(moments) == readings.supply and air.inlets(moments) == readings.inlet
+  prove air.exhausts(moments) == readings.exhaust
   stuck_inlet = stuck.find(readings.inlet, policy.stuck_run)
   stuck_exhaust = stuck.find(readings.exhaust, policy.stuck_run)
   can_predict = readings.inlet.size >= policy.stuck_run
@@ -71,6 +46,8 @@ pub fn diagnose(readings: Readings, limit: Temperature, policy: Policy) -> Diagn
   found: Leak = if can_fit { leak.fit(passes.regression_sums(readings)) } else { :unknown }
   gain = gain_of(found)
   excess = passes.total_excess(readings.inlet, limit)
+  prove excess == moments.sum(at => at.excess(limit))
+  prove if can_fit { rules.is_fit(found, moments) }
   cause: Cause? = if excess == 0 {
     none
   } else if can_predict {
@@ -94,8 +71,17 @@ fn ceilings_of(readings: Readings, limit: Temperature, gain: Gain, policy: Polic
   Ceilings { now, sealed }
 }
 
-// Names whatever explains at least two thirds of the excess.
+// The cause is whatever explains at least two thirds of the excess. With no leak, `left` of it
+// would remain, and the supply explains `from_supply` of that.
+pub spec fn cause_for(excess: Int, left: Int, from_supply: Int) -> Cause {
+  if 3 * left <= excess { return :exhaust }
+  if 3 * (excess - from_supply) <= excess { return :supply }
+  if 3 * (left - from_supply) <= excess { :both } else { :unclear }
+}
+
 pub fn cause_of(excess: Int, remainder: Remainder) -> Cause {
+  claim result == cause_for(excess, remainder.excess, remainder.from_supply)
+
   from_exhaust = excess - remainder.excess
   if 3 * from_exhaust >= 2 * excess { return :exhaust }
   if 3 * remainder.from_supply >= 2 * excess { return :supply }

@@ -6,6 +6,7 @@ import ./passes { Readings }
 import ./plan
 import ./predict { Percent }
 import ./racks { Rack }
+import ./rules { ceilings_in, is_advice, is_ranked }
 import ./stuck { Stretch }
 import ./temperature { Temperature }
 
@@ -24,12 +25,18 @@ pub data Survey {
 }
 
 pub fn Choices.policy(self, interval: Duration) -> Policy {
+  claim rules.is_policy(result, self, interval)
+
   Policy { stuck_run: stuck.run_for(@stuck_after, interval), margin: @margin, sealed: @sealed }
 }
 
 pub fn survey(source: Log, listed: [Rack], choices: Choices) -> Survey {
   require listed.size == source.layout.racks.size
+  proved require source.layout.is_for(listed)
+  claim rules.is_survey(result, source.table(), listed, choices)
 
+  spec log = source.table()
+  proof rules.layout_finds_columns(log, source.rows, source.layout, listed)
   policy = choices.policy(source.interval)
   readings = source.series(source.layout.supply)
   diagnoses = parallel.filled_by(listed.size, i => {
@@ -38,13 +45,16 @@ pub fn survey(source: Log, listed: [Rack], choices: Choices) -> Survey {
     diagnosis.diagnose(Readings { supply: readings, inlet, exhaust }, listed[i].limit, policy)
   })
 
+  prove rules.are_diagnoses(diagnoses, log, listed, policy)
   supply = Supply {
     coldest: readings.min() else panic("a log has rows"),
     warmest: readings.max() else panic("a log has rows"),
     stuck: stuck.find(readings, policy.stuck_run),
   }
 
-  Survey.new(source.extent(), policy, supply, listed, diagnoses)
+  surveyed = Survey.new(source.extent(), policy, supply, listed, diagnoses)
+  proof rules.parts_make_a_survey(surveyed, diagnoses, log, listed, choices)
+  surveyed
 }
 
 pub fn Survey.new(
@@ -55,9 +65,15 @@ pub fn Survey.new(
   diagnoses: [Diagnosis],
 ) -> Survey {
   require listed.size == diagnoses.size
+  claim result.extent == extent and result.policy == policy and result.supply == supply
+  claim is_permutation(result.ranked, rules.findings(listed, diagnoses))
   claim is_ranked(result.ranked) and is_advice(result.settings, result.ranked)
 
-  ranked = plan.ranking(diagnoses).map(i => Finding { rack: listed[i], diagnosis: diagnoses[i] })
+  findings = List.filled_by(listed.size, i => Finding { rack: listed[i], diagnosis: diagnoses[i] })
+  order = plan.ranking(diagnoses)
+  ranked = order.map(i => findings[i])
+  prove findings == rules.findings(listed, diagnoses)
+  proof rules.reordering_is_permutation(ranked, findings, order)
   Survey { extent, policy, supply, ranked, settings: settings_for(ranked) }
 }
 
@@ -77,23 +93,9 @@ fn settings_for(ranked: [Finding]) -> List<Int>? {
   plan.settings(racks)
 }
 
-spec fn is_ranked(ranked: [Finding]) -> Bool {
-  every j in 0..ranked.size {
-    every i in 0..j { plan.may_precede(ranked[i].diagnosis, ranked[j].diagnosis) }
-  }
-}
-
-spec fn ceilings_in(ranked: [Finding]) -> [Ceilings] {
-  ranked.map(finding => finding.diagnosis.ceilings else Ceilings { now: 0, sealed: 0 })
-}
-
-// There's a plan exactly when every rack has a ceiling.
-spec fn is_advice(settings: List<Int>?, ranked: [Finding]) -> Bool {
-  (settings is none) == (any finding in ranked { finding.diagnosis.ceilings is none })
-    and if settings is some(steps) { plan.is_plan(steps, ceilings_in(ranked)) }
-}
-
 // Whether the log was long enough to check the sensors, and none of them was stuck.
 pub fn Survey.is_sound(self) -> Bool {
+  claim result == rules.is_all_clear(self)
+
   @settings is not none and @ranked.all(finding => finding.diagnosis.stuck_exhaust is none)
 }

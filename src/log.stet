@@ -8,6 +8,7 @@ import ./block { Block, Stamp }
 import ./passes
 import ./racks { Layout, Rack }
 import ./refusal { Refusal }
+import ./rules { Table }
 import ./temperature { Temperature }
 
 pub type Log {
@@ -16,6 +17,23 @@ pub type Log {
   pub readonly interval: Duration,
   pub readonly rows: Size,
   blocks: List<Block>,
+}
+  claim @rows == @blocks.sum(part => part.stamps.size)
+
+spec fn readings_in(blocks: [Block], sensor: Int) -> [Temperature] {
+  claim result.size == blocks.sum(part => part.stamps.size)
+
+  last = blocks.last() else return []
+  readings_in(blocks[..blocks.size - 1], sensor) + last.readings_of(sensor)
+}
+
+pub spec fn Log.table(self) -> Table {
+  claim result.names == @layout.names and result.is_whole(@rows)
+
+  Table {
+    names: @layout.names,
+    columns: range_list(0, @layout.names.size).map(sensor => readings_in(@blocks, sensor)),
+  }
 }
 
 // How much a log covers.
@@ -30,14 +48,23 @@ pub fn Log.extent(self) -> Extent {
 
 // All of one sensor's readings.
 pub fn Log.series(self, sensor: Size) -> List<Temperature> {
+  claim if sensor < @layout.names.size { result == @table().columns[sensor] }
+
   var readings = List<Temperature>()
   readings.reserve(@rows)
-  for part in @blocks { readings.extend(part.column(sensor)) }
+  for done, part in @blocks {
+    invariant readings == readings_in(@blocks[..done], sensor)
+
+    readings.extend(part.column(sensor))
+  }
+
   readings
 }
 
 // Reads a log of these racks. Each core parses about `batch_bytes` of it at a time.
 pub fn read(take input: io.Reader, listed: [Rack], batch_bytes: Size = 1 << 21) -> Log {
+  claim if succeeds { result.layout.is_for(listed) }
+
   layout = read_header(edit input, listed)
   (gathered, _) = cores.fold_stream(
     Source { input, lines: streams.LineReader.new_batching(system.no_limit, batch_bytes) },
@@ -48,13 +75,15 @@ pub fn read(take input: io.Reader, listed: [Rack], batch_bytes: Size = 1 << 21) 
     (edit so_far, take part) => so_far.add(part, layout.names),
   )
 
-  (some(start), some(interval)) = (gathered.start, gathered.interval)
+  (some(start), some(interval)) = (gathered.times.start, gathered.times.interval)
     else fail Refusal { message: "the log needs at least two rows of readings" }
 
-  Log { layout, start, interval, rows: gathered.rows, blocks: take gathered.blocks }
+  Log { layout, start, interval, rows: gathered.times.rows, blocks: take gathered.blocks }
 }
 
 pub fn read_header(edit input: io.Reader, listed: [Rack]) -> Layout {
+  claim if succeeds { result.is_for(listed) }
+
   header = input.read_line() else fail Refusal { message: "the log is empty" }
   header_text = header.utf8() else fail Refusal { line: 1, message: "the header isn't UTF-8" }
   racks.layout(header_text, listed)
@@ -73,21 +102,21 @@ fn Source.next(edit self) -> Batch? {
 }
 
 // The part of a log that has been read so far.
-type Gathered {
-  start: Moment? = none,
-  interval: Duration? = none,
-  rows: Size = 0,
-  blocks: List<Block> = [],
-}
+type Gathered { times: Times = Times {}, blocks: List<Block> = [] }
+  claim @times.rows == @blocks.sum(part => part.stamps.size)
+
+type Times { start: Moment? = none, interval: Duration? = none, rows: Size = 0 }
 
 fn Gathered.add(edit self, take part: Block, names: [Text]) {
   if part.stamps.is_empty() { return }
   part.fill_gaps(@blocks.last(), names)
-  for stamp in part.stamps { @add_row(stamp) }
+  var times = @times
+  for stamp in part.stamps { times.add_row(stamp) }
+  @times = times
   @blocks.push(part)
 }
 
-fn Gathered.add_row(edit self, stamp: Stamp) {
+fn Times.add_row(edit self, stamp: Stamp) {
   Stamp { time, line } = stamp
   if @rows == passes.max_readings { fail Refusal { line, message: "there are too many rows" } }
   match (@start, @interval) {

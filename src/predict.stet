@@ -3,6 +3,7 @@
 // The prediction replays the log. At each moment the inlet is as far above the supply as it really
 // was, less the part of that which sealing removes. So a hot spell that the fit doesn't explain
 // stays in the prediction.
+import ./air { Air }
 import ./leak { Gain, gain_bits, unit_gain }
 import ./passes { Readings }
 import ./temperature { Temperature }
@@ -12,13 +13,31 @@ pub type Percent = Int where 0 <= it <= 100
 // Supply air may warm up this much on its way to a rack, and still take the blame for it.
 pub const normal_lift = 2_00
 
-// The inlet at moment `i`, if the supply were `setting` and `sealed` percent of the leak were gone.
-pub spec fn inlet_at(readings: Readings, i: Int, setting: Int, gain: Gain, sealed: Percent) -> Int {
-  require 0 <= i < readings.inlet.size
+// The part of a moment's lift that's due to the leak.
+pub spec fn leak_at(at: Air, gain: Gain) -> Int {
+  claim 0 <= result <= max(at.lift(), 0)
 
-  lift = max(readings.inlet[i] - readings.supply[i], 0)
-  heat = max(readings.exhaust[i] - readings.inlet[i], 0)
-  setting + lift - min(heat * gain / unit_gain, lift) * sealed / 100
+  min(max(at.heat(), 0) * gain / unit_gain, max(at.lift(), 0))
+}
+
+// The inlet at a moment, if the supply were `setting` and `sealed` percent of the leak were gone.
+pub spec fn inlet_at(at: Air, setting: Int, gain: Gain, sealed: Percent) -> Int {
+  // Sealing can't make an inlet colder than the supply air.
+  claim result >= setting
+
+  setting + max(at.lift(), 0) - leak_at(at, gain) * sealed / 100
+}
+
+// No predicted inlet is over the limit at this setting, and one would be if it were any warmer.
+pub spec fn is_ceiling(
+  setting: Int,
+  moments: [Air],
+  limit: Int,
+  gain: Gain,
+  sealed: Percent,
+) -> Bool {
+  (every at in moments { inlet_at(at, setting, gain, sealed) <= limit })
+    and (any at in moments { inlet_at(at, setting, gain, sealed) == limit })
 }
 
 // The part of a lift that's due to the leak.
@@ -28,16 +47,23 @@ pub inline fn leaked(lift: i16, heat: i16, gain: Gain) -> i32 {
 
 // Returns the warmest supply that keeps the predicted inlet within the limit at every moment.
 pub simd fn ceiling(readings: Readings, limit: Int, gain: Gain, sealed: Percent) -> Int {
-  claim every i in 0..readings.inlet.size { inlet_at(readings, i, result, gain, sealed) <= limit }
   claim result <= limit
-  claim result == limit
-    or any i in 0..readings.inlet.size { inlet_at(readings, i, result, gain, sealed) == limit }
+  claim if readings.inlet.size > 0 { is_ceiling(result, readings.moments(), limit, gain, sealed) }
 
+  spec moments = readings.moments()
   Readings { supply, inlet, exhaust } = readings
   var peak: i32 = 0
   for i in 0..inlet.size {
+    invariant peak >= 0 and every j in 0..i { inlet_at(moments[j], 0, gain, sealed) <= peak }
+    invariant if i == 0 {
+      peak == 0
+    } else {
+      any j in 0..i { inlet_at(moments[j], 0, gain, sealed) == peak }
+    }
+
     lift = inlet[i] - supply[i]
     removed = u32(leaked(lift, exhaust[i] - inlet[i], gain)) * u32(sealed) / 100
+    prove max(lift - removed, 0) == inlet_at(moments[i], 0, gain, sealed)
     peak = max(peak, i32(lift) - i32(removed))
   }
 
@@ -48,11 +74,27 @@ pub simd fn ceiling(readings: Readings, limit: Int, gain: Gain, sealed: Percent)
 // supply air explains.
 pub data Remainder { excess: Int, from_supply: Int }
 
+pub spec fn excess_without_leak(at: Air, limit: Int, gain: Gain) -> Int {
+  max(at.inlet - leak_at(at, gain) - limit, 0)
+}
+
+pub spec fn excess_from_supply(at: Air, limit: Int, gain: Gain) -> Int {
+  max(min(at.inlet - leak_at(at, gain), at.supply + normal_lift) - limit, 0)
+}
+
 pub simd fn without_leak(readings: Readings, limit: Temperature, gain: Gain) -> Remainder {
+  spec moments = readings.moments()
+  claim result.excess == moments.sum(at => excess_without_leak(at, limit, gain))
+  claim result.from_supply == moments.sum(at => excess_from_supply(at, limit, gain))
+
   Readings { supply, inlet, exhaust } = readings
   var excess = 0, from_supply = 0
   for i in 0..inlet.size {
+    invariant excess == moments[..i].sum(at => excess_without_leak(at, limit, gain))
+    invariant from_supply == moments[..i].sum(at => excess_from_supply(at, limit, gain))
+
     cooled = i32(inlet[i]) - leaked(inlet[i] - supply[i], exhaust[i] - inlet[i], gain)
+    prove cooled == moments[i].inlet - leak_at(moments[i], gain)
     excess += max(cooled - limit, 0)
     from_supply += max(min(cooled, i32(supply[i]) + normal_lift) - limit, 0)
   }

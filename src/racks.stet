@@ -11,6 +11,28 @@ pub data Sensors { inlet: Size, exhaust: Size }
 // A log's columns. `racks` is in the order of the list of racks.
 pub data Layout { names: List<Text>, supply: Size, racks: List<Sensors> }
 
+pub spec fn Rack.inlet_name(self) -> [u8] { "{@name}.inlet" }
+
+pub spec fn Rack.exhaust_name(self) -> [u8] { "{@name}.exhaust" }
+
+// This column has the name, and no other does.
+pub spec fn is_column(names: [Text], sensor: Int, name: [u8]) -> Bool {
+  0 <= sensor < names.size and every i in 0..names.size { (names[i] == name) == (i == sensor) }
+}
+
+// Each sensor is the column that has its name.
+pub spec fn Layout.is_for(self, listed: [Rack]) -> Bool {
+  is_column(@names, @supply, "supply") and @racks.size == listed.size and every i, rack in listed {
+    is_column(@names, @racks[i].inlet, rack.inlet_name())
+      and is_column(@names, @racks[i].exhaust, rack.exhaust_name())
+  }
+}
+
+spec fn is_sensor(name: [u8], listed: [Rack]) -> Bool {
+  name == "supply"
+    or any rack in listed { name == rack.inlet_name() or name == rack.exhaust_name() }
+}
+
 type Degrees = Decimal(2)
 
 // Reads a CSV file that has the columns `rack` and `limit`.
@@ -61,6 +83,11 @@ fn parse_rack(reader: csv.Reader) -> Rack {
 // Matches a log's header with the racks. Every sensor has to be there, and no others, since a rack
 // that's left out could be the hottest one.
 pub fn layout(header: Str, racks: [Rack]) -> Layout {
+  claim if succeeds { result.is_for(racks) }
+  claim if succeeds {
+    every name in result.names { is_sensor(name, racks) }
+  }
+
   rows = csv.rows(header, ',') catch e { fail bad_header("{e.kind.message()}") }
   if rows.size != 1 or rows[0][0].trim() != "time" {
     fail bad_header("expected a header that starts with time")
@@ -69,13 +96,23 @@ pub fn layout(header: Str, racks: [Rack]) -> Layout {
   names: List<Text> = rows[0][1..].map(name => name.trim())
   var unclaimed = Map<Text, Size>()
   for sensor, name in names {
+    invariant every i in 0..sensor { unclaimed.get(names[i]) == i }
+    invariant every key, i in unclaimed { i < sensor and names[i] == key }
+
     if unclaimed.has(name) { fail bad_header("there are two columns named {name}") }
     unclaimed[name] = sensor
   }
 
   supply = claim_column(edit unclaimed, "supply")
   var sensors = List<Sensors>()
-  for rack in racks {
+  for done, rack in racks {
+    invariant every key, i in unclaimed { is_column(names, i, key) }
+    invariant every name in names { unclaimed.has(name) or is_sensor(name, racks) }
+    invariant sensors.size == done and every i in 0..done {
+      is_column(names, sensors[i].inlet, racks[i].inlet_name())
+        and is_column(names, sensors[i].exhaust, racks[i].exhaust_name())
+    }
+
     inlet = claim_column(edit unclaimed, "{rack.name}.inlet")
     exhaust = claim_column(edit unclaimed, "{rack.name}.exhaust")
     sensors.push(Sensors { inlet, exhaust })
