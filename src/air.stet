@@ -27,3 +27,14 @@ pub spec fn supplies(moments: [Air]) -> [Temperature] { moments.map(at => at.sup
 pub spec fn inlets(moments: [Air]) -> [Temperature] { moments.map(at => at.inlet) }
 
 pub spec fn exhausts(moments: [Air]) -> [Temperature] { moments.map(at => at.exhaust) }
+
+// The most that `value` is at any moment, or zero if that's more.
+pub spec fn peak(moments: [Air], value: fn(Air) -> Int) -> Int {
+  claim result >= 0 and every at in moments { value(at) <= result }
+  claim result == 0 or any at in moments { value(at) == result }
+
+  last = moments.last() else return 0
+  max(peak(moments[..moments.size - 1], value), value(last))
+}
+
+pub spec fn peak_lift(moments: [Air]) -> Int { peak(moments, at => at.lift()) }

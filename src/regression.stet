@@ -1,12 +1,18 @@
 // Gathers the regression sums of 32 racks as the rows go by. It agrees with
 // `passes.regression_sums`.
+part proofs/regression
+
 import masks
 import cpu/simd512
+import ./air { Air }
 import ./passes { Sums }
-import ./strips { Half, Lane, Strips, lanes, paired }
+import ./strips { Half, Lane, RowCount, Strips, half_of, lanes, pair_of, paired }
+import ./tiles { tile_rows }
 
 // An i32 can add up a tile's products of heats and lifts, if every reading is from zero to this.
 const narrow_limit: i16 = (1 << 13) - 1
+
+type Peak = i16 where it >= 0
 
 pub type Regression {
   count: Size = 0,
@@ -15,10 +21,29 @@ pub type Regression {
   heat_squared: [Int; lanes] = [0; lanes],
   lift_squared: [Int; lanes] = [0; lanes],
   heat_by_lift: [Int; lanes] = [0; lanes],
-  pub readonly peak_lift: [i16; lanes] = [0; lanes],  // This is zero if no lift is more.
+  pub readonly peak_lift: [Peak; lanes] = [0; lanes],  // This is zero if no lift is more.
 }
 
-pub fn Regression.new() -> Regression { Regression {} }
+// The lane has the sums and the peak of these moments.
+pub spec fn Regression.covers(self, lane: Lane, moments: [Air]) -> Bool {
+  @sums(lane).are_of(moments) and @peak_lift[lane] == air.peak_lift(moments)
+}
+
+// The lane has what it had in `before`, with these moments added.
+pub spec fn Regression.extends(self, before: Regression, lane: Lane, moments: [Air]) -> Bool {
+  @heat[lane] == before.heat[lane] + moments.sum(at => at.heat())
+    and @lift[lane] == before.lift[lane] + moments.sum(at => at.lift())
+    and @heat_squared[lane] == before.heat_squared[lane] + moments.sum(at => at.heat() * at.heat())
+    and @lift_squared[lane] == before.lift_squared[lane] + moments.sum(at => at.lift() * at.lift())
+    and @heat_by_lift[lane] == before.heat_by_lift[lane] + moments.sum(at => at.heat() * at.lift())
+    and @peak_lift[lane] == max(before.peak_lift[lane], air.peak_lift(moments))
+}
+
+pub fn Regression.new() -> Regression {
+  claim every lane in 0..lanes { result.covers(lane, []) }
+
+  Regression {}
+}
 
 pub fn Regression.sums(self, lane: Lane) -> Sums {
   Sums {
@@ -32,14 +57,25 @@ pub fn Regression.sums(self, lane: Lane) -> Sums {
 }
 
 pub fn Regression.add(edit self, strips: Strips) {
+  claim @count == old @count + strips.rows
+  claim every lane in 0..lanes { @extends(old self, lane, strips.moments(lane)) }
+
   if strips.rows % 2 == 1 or not @add_narrow(strips) { @add_wide(strips) }
   @count += strips.rows
 }
 
 simd fn Regression.add_wide(edit self, strips: Strips) {
+  claim @count == old @count
+  claim every lane in 0..lanes { @extends(old self, lane, strips.moments(lane)) }
+
   simd512.enable()
-  for row in 1..=strips.rows {
+  for row in 1..strips.rows + 1 {
+    invariant every lane in 0..lanes { @extends(old self, lane, strips.first(row - 1, lane)) }
+
     for k in 0..lanes {
+      invariant every lane in 0..k { @extends(old self, lane, strips.first(row, lane)) }
+      invariant every lane in k..lanes { @extends(old self, lane, strips.first(row - 1, lane)) }
+
       heat = Int(strips.exhaust[row][k] - strips.inlet[row][k])
       lift = strips.inlet[row][k] - strips.supply[row][k]
       @heat[k] += heat
@@ -55,23 +91,62 @@ simd fn Regression.add_wide(edit self, strips: Strips) {
 // Takes two rows at a time, since x86 multiplies and adds a pair in one instruction. Returns false,
 // and changes nothing, if a reading is so far out that the sums may have wrapped.
 simd fn Regression.add_narrow(edit self, strips: Strips) -> Bool {
+  proved require strips.rows % 2 == 0
+  claim @count == old @count
+  claim if result {
+    every lane in 0..lanes { @extends(old self, lane, strips.moments(lane)) }
+  } else {
+    self == old self
+  }
+
   simd512.enable()
   var heats = Narrow {}, lifts = Narrow {}
   var heat_squares = Narrow {}, lift_squares = Narrow {}, products = Narrow {}
   var peak_lift = [i16(0); lanes], bits = [i16(0); lanes]
   for pair in 0..strips.rows / 2 {
+    invariant every k in 0..lanes { peak_lift[k] == air.peak_lift(strips.first(2 * pair, k)) }
+    invariant every k in 0..lanes {
+      if is_narrow(bits[k]) {
+        totals_in(k, heats, lifts, heat_squares, lift_squares, products)
+          .are_of(strips.first(2 * pair, k))
+      }
+    }
+
+    spec (top, bits_before) = (1 + 2 * pair, bits)
+    spec (a, b, c, d, e) = (heats, lifts, heat_squares, lift_squares, products)
     var heat = [[i16(0); lanes]; 2], lift = [[i16(0); lanes]; 2]
     for i in 0..2 {
       row = 1 + 2 * pair + i
-      for k in 0..lanes { heat[i][k] = strips.exhaust[row][k] - strips.inlet[row][k] }
-      for k in 0..lanes { lift[i][k] = strips.inlet[row][k] - strips.supply[row][k] }
-      for k in 0..lanes { peak_lift[k] = max(peak_lift[k], lift[i][k]) }
-      for k in 0..lanes {
-        bits[k] |= strips.supply[row][k] | strips.inlet[row][k] | strips.exhaust[row][k]
+      take_row(strips, row, edit heat[i], edit lift[i], edit peak_lift, edit bits)
+    }
+
+    prove every k in 0..lanes {
+      heat[0][k] == strips.at(top, k).heat()
+        and heat[1][k] == strips.at(top + 1, k).heat()
+        and lift[0][k] == strips.at(top, k).lift()
+        and lift[1][k] == strips.at(top + 1, k).lift()
+    }
+
+    prove every k in 0..lanes { peak_lift[k] == air.peak_lift(strips.first(top + 1, k)) }
+    prove every k in 0..lanes {
+      if is_narrow(bits[k]) {
+        is_narrow(bits_before[k])
+          and is_narrow_air(strips.at(top, k))
+          and is_narrow_air(strips.at(top + 1, k))
       }
     }
 
     for half in 0..2 {
+      invariant every k in 0..lanes {
+        before = totals_in(k, a, b, c, d, e)
+        totals_in(k, heats, lifts, heat_squares, lift_squares, products)
+          == if half_of(k) < half {
+            before.with_pair(strips.at(top, k), strips.at(top + 1, k))
+          } else {
+            before
+          }
+      }
+
       heat_pairs = paired(heat[0], heat[1], half)
       lift_pairs = paired(lift[0], lift[1], half)
       heats.add_products(half, heat_pairs, [1; lanes])
@@ -80,9 +155,27 @@ simd fn Regression.add_narrow(edit self, strips: Strips) -> Bool {
       lift_squares.add_products(half, lift_pairs, lift_pairs)
       products.add_products(half, heat_pairs, lift_pairs)
     }
+
+    prove every k in 0..lanes {
+      if is_narrow(bits[k]) {
+        totals_in(k, heats, lifts, heat_squares, lift_squares, products)
+          .are_of(strips.first(top + 1, k))
+      }
+    } by {
+      narrow_pair_is_exact(
+        totals_in(k, a, b, c, d, e),
+        strips.first(top - 1, k),
+        strips.at(top, k),
+        strips.at(top + 1, k),
+      )
+    }
   }
 
   if masks.bitmask_x32(k => (bits[k] & ~narrow_limit) != 0) != 0 { return false }
+  prove every k in 0..lanes { is_narrow(bits[k]) }
+  prove every k in 0..lanes {
+    totals_in(k, heats, lifts, heat_squares, lift_squares, products).are_of(strips.moments(k))
+  }
 
   heats.add_to(edit @heat)
   lifts.add_to(edit @lift)
@@ -93,17 +186,64 @@ simd fn Regression.add_narrow(edit self, strips: Strips) -> Bool {
   true
 }
 
+// Works out a row's heats and lifts, and adds it to the peaks and to the bits that have been seen.
+inline fn take_row(
+  strips: Strips,
+  row: RowCount,
+  edit heat: [i16; lanes],
+  edit lift: [i16; lanes],
+  edit peak_lift: [i16; lanes],
+  edit bits: [i16; lanes],
+) {
+  claim every k in 0..lanes {
+    heat[k] == strips.at(row, k).heat()
+      and lift[k] == strips.at(row, k).lift()
+      and peak_lift[k] == max((old peak_lift)[k], lift[k])
+  }
+
+  claim every k in 0..lanes {
+    if is_narrow(bits[k]) {
+      is_narrow((old bits)[k]) and is_narrow_air(strips.at(row, k))
+    }
+  } by {
+    narrow_bits((old bits)[k], strips.supply[row][k], strips.inlet[row][k], strips.exhaust[row][k])
+  }
+
+  for k in 0..lanes { heat[k] = strips.exhaust[row][k] - strips.inlet[row][k] }
+  for k in 0..lanes { lift[k] = strips.inlet[row][k] - strips.supply[row][k] }
+  for k in 0..lanes { peak_lift[k] = max(peak_lift[k], lift[k]) }
+  for k in 0..lanes {
+    bits[k] |= strips.supply[row][k] | strips.inlet[row][k] | strips.exhaust[row][k]
+  }
+}
+
 // A total for each lane, in the order that `paired` leaves them.
 type Narrow { halves: [[i32; lanes / 2]; 2] = [[0; lanes / 2]; 2] }
 
 inline fn Narrow.add_products(edit self, half: Half, a: [i16; lanes], b: [i16; lanes]) {
+  claim every lane in 0..lanes {
+    (before, at) = ((old self).total(lane), 2 * pair_of(lane))
+    @total(lane)
+      == if half_of(lane) == half {
+        wrapped_sum(before, a[at], b[at], a[at + 1], b[at + 1])
+      } else {
+        before
+      }
+  }
+
   for k in 0..lanes / 2 {
     @halves[half][k] +%= i32(a[2 * k]) * i32(b[2 * k]) +% i32(a[2 * k + 1]) * i32(b[2 * k + 1])
   }
 }
 
 inline fn Narrow.add_to(self, edit totals: [Int; lanes]) {
+  claim every lane in 0..lanes { totals[lane] == (old totals)[lane] + @total(lane) }
+
   for part in 0..4 {
+    invariant every lane in 0..lanes {
+      totals[lane] == (old totals)[lane] + if lane < part * 8 { @total(lane) } else { 0 }
+    }
+
     var wide = [0; 8]
     for k in 0..8 {
       wide[k] = if k < 4 {
@@ -113,11 +253,24 @@ inline fn Narrow.add_to(self, edit totals: [Int; lanes]) {
       }
     }
 
+    prove every k in 0..8 { wide[k] == @total(part * 8 + k) }
     for k in 0..8 { totals[part * 8 + k] += wide[k] }
   }
 }
 
+pub spec fn Regression.joins(self, a: Regression, b: Regression, lane: Lane) -> Bool {
+  @count == a.count + b.count
+    and @heat[lane] == a.heat[lane] + b.heat[lane]
+    and @lift[lane] == a.lift[lane] + b.lift[lane]
+    and @heat_squared[lane] == a.heat_squared[lane] + b.heat_squared[lane]
+    and @lift_squared[lane] == a.lift_squared[lane] + b.lift_squared[lane]
+    and @heat_by_lift[lane] == a.heat_by_lift[lane] + b.heat_by_lift[lane]
+    and @peak_lift[lane] == max(a.peak_lift[lane], b.peak_lift[lane])
+}
+
 pub fn Regression.append(edit self, later: Regression) {
+  claim every lane in 0..lanes { @joins(old self, later, lane) }
+
   @count += later.count
   for k in 0..lanes {
     @heat[k] += later.heat[k]

@@ -1,5 +1,6 @@
 // Puts the readings of 32 racks side by side, so that a vector has a lane for each rack.
 import cpu/simd512
+import ./air { Air }
 import ./racks { Sensors }
 import ./temperature { Temperature }
 import ./tiles { Tile, tile_rows }
@@ -19,6 +20,22 @@ pub data Strips {
   inlet: Strip = [[0; lanes]; tile_rows + 1],
   exhaust: Strip = [[0; lanes]; tile_rows + 1],
 }
+
+pub spec fn Strips.at(self, row: Int, lane: Lane) -> Air {
+  require 0 <= row <= tile_rows
+
+  Air { supply: @supply[row][lane], inlet: @inlet[row][lane], exhaust: @exhaust[row][lane] }
+}
+
+// A lane's first `count` moments.
+pub spec fn Strips.first(self, count: Int, lane: Lane) -> [Air] {
+  require count <= tile_rows
+  claim result.size == max(count, 0) and every i in 0..count { result[i] == @at(i + 1, lane) }
+
+  if count <= 0 { [] } else { @first(count - 1, lane) + [@at(count, lane)] }
+}
+
+pub spec fn Strips.moments(self, lane: Lane) -> [Air] { @first(@rows, lane) }
 
 // Where a sensor of each rack is in a log's row. Most logs list them in a regular way.
 type Columns = adjacent(Size) | alternating(Size) | scattered([Size; lanes])
@@ -97,6 +114,10 @@ pub type Half = Int where 0 <= it < 2
 // Puts each lane of `a` next to the same lane of `b`, for half of the lanes. As in x86's
 // instruction, one half has the first four of every eight lanes, and the other has the rest.
 pub inline fn paired(a: [i16; lanes], b: [i16; lanes], half: Half) -> [i16; lanes] {
+  claim every pair in 0..lanes / 2 {
+    result[2 * pair] == a[lane_of(half, pair)] and result[2 * pair + 1] == b[lane_of(half, pair)]
+  }
+
   var pairs = [i16(0); lanes]
   for k in 0..lanes {
     pairs[k] = if k % 2 == 0 { a[lane_of(half, k / 2)] } else { b[lane_of(half, k / 2)] }
@@ -110,4 +131,13 @@ pub inline fn lane_of(half: Half, pair: Int) -> Lane {
   require 0 <= pair < lanes / 2
 
   pair / 4 * 8 + half * 4 + pair % 4
+}
+
+// These undo `lane_of`.
+pub spec fn half_of(lane: Lane) -> Half { lane / 4 % 2 }
+
+pub spec fn pair_of(lane: Lane) -> Int {
+  claim 0 <= result < lanes / 2 and lane_of(half_of(lane), result) == lane
+
+  lane / 8 * 4 + lane % 4
 }
