@@ -134,9 +134,9 @@ pub inline fn lane_of(half: Half, pair: Int) -> Lane {
 }
 
 // These undo `lane_of`.
-pub spec fn half_of(lane: Lane) -> Half { lane / 4 % 2 }
+pub fn half_of(lane: Lane) -> Half { lane / 4 % 2 }
 
-pub spec fn pair_of(lane: Lane) -> Int {
+pub fn pair_of(lane: Lane) -> Int {
   claim 0 <= result < lanes / 2 and lane_of(half_of(lane), result) == lane
 
   lane / 8 * 4 + lane % 4
