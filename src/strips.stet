@@ -13,6 +13,14 @@ pub type RowCount = Int where 1 <= it <= tile_rows
 // One reading for each lane, in each row of a tile. As there, row 0 is the one above the rest.
 pub type Strip = [[Temperature; lanes]; tile_rows + 1]
 
+// A lane's first `count` readings, without the one above them.
+pub spec fn readings_in(strip: Strip, lane: Lane, count: Int) -> [Temperature] {
+  require count <= tile_rows
+  claim result.size == max(count, 0) and every i in 0..count { result[i] == strip[i + 1][lane] }
+
+  range_list(0, count).map(i => strip[i + 1][lane])
+}
+
 // Every lane of `supply` is the same. A lane with no rack has any readings at all.
 pub data Strips {
   rows: RowCount = 1,

@@ -47,8 +47,10 @@ pub fn Tally.new(setup: Setup) -> Tally {
 }
 
 type BankRuns { inlets: Runs = Runs.new(), exhausts: Runs = Runs.new() }
+  claim @inlets.is_valid() and @exhausts.is_valid()
 
 pub type Changes { rows: Size = 0, supply: Runs = Runs.new(), banks: List<BankRuns> }
+  claim @supply.is_valid()
 
 pub fn Changes.new(setup: Setup) -> Changes {
   Changes { banks: List.filled(setup.listed.size.ceil_div(lanes), BankRuns {}) }
