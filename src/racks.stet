@@ -10,6 +10,8 @@ pub data Sensors { inlet: Size, exhaust: Size }
 
 // A log's columns. `racks` is in the order of the list of racks.
 pub data Layout { names: List<Text>, supply: Size, racks: List<Sensors> }
+  where supply < names.size
+    and every rack in racks { rack.inlet < names.size and rack.exhaust < names.size }
 
 pub spec fn Rack.inlet_name(self) -> [u8] { "{@name}.inlet" }
 

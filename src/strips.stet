@@ -48,10 +48,28 @@ pub spec fn Strips.moments(self, lane: Lane) -> [Air] { @first(@rows, lane) }
 // Where a sensor of each rack is in a log's row. Most logs list them in a regular way.
 type Columns = adjacent(Size) | alternating(Size) | scattered([Size; lanes])
 
+spec fn Columns.sensor(self, lane: Lane) -> Int {
+  match self {
+    :adjacent(first) => first + lane
+    :alternating(first) => first + 2 * lane
+    :scattered(sensors) => sensors[lane]
+  }
+}
+
 pub type Wiring { inlets: Columns, exhausts: Columns }
+
+pub spec fn Wiring.connects(self, lane: Lane, rack: Sensors) -> Bool {
+  @inlets.sensor(lane) == rack.inlet and @exhausts.sensor(lane) == rack.exhaust
+}
+
+// The lane has this sensor's readings, from the row above the tile to its last.
+pub spec fn is_loaded(strip: Strip, lane: Lane, tile: Tile, sensor: Int) -> Bool {
+  every number in 0..tile.rows + 1 { strip[number][lane] == tile.at(number, sensor) }
+}
 
 pub fn Wiring.new(racks: [Sensors]) -> Wiring {
   require 1 <= racks.size <= lanes
+  claim every lane, rack in racks { result.connects(lane, rack) }
 
   Wiring {
     inlets: columns_of(racks.map(rack => rack.inlet)),
@@ -60,6 +78,9 @@ pub fn Wiring.new(racks: [Sensors]) -> Wiring {
 }
 
 fn columns_of(sensors: [Size]) -> Columns {
+  require sensors.size <= lanes
+  claim every lane, sensor in sensors { result.sensor(lane) == sensor }
+
   first = sensors[0]
   if sensors == List.filled_by(sensors.size, k => Size(first + k)) { return :adjacent(first) }
   if sensors == List.filled_by(sensors.size, k => Size(first + 2 * k)) {
@@ -73,28 +94,57 @@ fn columns_of(sensors: [Size]) -> Columns {
 
 // Starts on a tile.
 pub simd fn Strips.load_supply(edit self, tile: Tile, sensor: Size) {
+  claim @rows == tile.rows and every lane in 0..lanes { is_loaded(@supply, lane, tile, sensor) }
+
   @rows = tile.rows
   for number in 0..=@rows { @supply[number] = [tile.row(number)[sensor]; lanes] }
 }
 
 pub fn Strips.load_racks(edit self, tile: Tile, wiring: Wiring) {
+  claim @rows == old @rows and @supply == old @supply
+  claim every lane in 0..lanes {
+    every rack: Sensors {
+      if wiring.connects(lane, rack) {
+        is_loaded(@inlet, lane, tile, rack.inlet) and is_loaded(@exhaust, lane, tile, rack.exhaust)
+      }
+    }
+  }
+
   load(tile, wiring.inlets, edit @inlet)
   load(tile, wiring.exhausts, edit @exhaust)
 }
 
 fn load(tile: Tile, columns: Columns, edit strip: Strip) {
+  claim every lane in 0..lanes { is_loaded(strip, lane, tile, columns.sensor(lane)) }
+
   match columns {
     :adjacent(first) => load_adjacent(tile, first, edit strip)
     :alternating(first) => load_alternating(tile, first, edit strip)
-    :scattered(sensors) => for number in 0..=tile.rows {
-      readings = tile.row(number)
-      for k, sensor in sensors { strip[number][k] = readings[sensor] }
+    :scattered(sensors) => load_scattered(tile, sensors, edit strip)
+  }
+}
+
+fn load_scattered(tile: Tile, sensors: [Size; lanes], edit strip: Strip) {
+  claim every lane in 0..lanes { is_loaded(strip, lane, tile, sensors[lane]) }
+
+  for number in 0..tile.rows + 1 {
+    invariant every above in 0..number {
+      every lane in 0..lanes { strip[above][lane] == tile.at(above, sensors[lane]) }
+    }
+
+    readings = tile.row(number)
+    edit vector = strip[number]
+    for k, sensor in sensors {
+      invariant every lane in 0..k { vector[lane] == tile.at(number, sensors[lane]) }
+
+      vector[k] = readings[sensor]
     }
   }
 }
 
 simd fn load_adjacent(tile: Tile, first: Size, edit strip: Strip) {
   require first + lanes <= tile.stride
+  claim every lane in 0..lanes { is_loaded(strip, lane, tile, first + lane) }
 
   simd512.enable()
   for number in 0..=tile.rows {
@@ -107,6 +157,7 @@ simd fn load_adjacent(tile: Tile, first: Size, edit strip: Strip) {
 
 simd fn load_alternating(tile: Tile, first: Size, edit strip: Strip) {
   require first + 2 * lanes <= tile.stride
+  claim every lane in 0..lanes { is_loaded(strip, lane, tile, first + 2 * lane) }
 
   simd512.enable()
   for number in 0..=tile.rows {

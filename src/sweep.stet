@@ -145,7 +145,7 @@ fn read_parts(source: Source, setup: Setup, parts: [Part], sizes: Sizes) -> (Pas
     )
 
     var first = Idle.borrow() else panic("a log has a part")
-    while Idle.borrow() is some(worker) { first.tally.merge(worker.tally) }
+    while Idle.borrow() is some(worker) { first.tally.merge(setup, worker.tally) }
     (pass, first.tally)
   }
 }

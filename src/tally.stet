@@ -2,15 +2,20 @@
 //
 // A `Tally` takes rows in any order, so a core keeps one for all that it reads. `Changes` needs
 // them in order, so each part of the log has its own.
-import ./contenders { Contenders }
+part proofs/tally
+
+import ./air { Air }
+import ./contenders { Contenders, Sealing }
 import ./diagnosis { Cause, Ceilings, Diagnosis, Policy, gain_of }
+import ./excerpt { Excerpt, Row, air_in, column, moments_in, reading }
 import ./hall { Supply }
 import ./leak { Bracket, Leak }
 import ./overheating { Overheating }
 import ./racks { Layout, Rack }
 import ./regression { Regression }
 import ./runs { Runs }
-import ./strips { Strips, Wiring, lanes }
+import ./strips { Lane, RowCount, Strip, Strips, Wiring, is_loaded, lanes, readings_in }
+import ./stuck { Run }
 import ./temperature { Temperature }
 import ./tiles { Tile }
 
@@ -30,72 +35,299 @@ pub type Tally {
   coldest_supply: Temperature = temperature.hottest,
   warmest_supply: Temperature = temperature.coldest,
   banks: List<Bank>,
+  pub readonly seen: ProofOnly<List<Row>> = proof_only([]),
+}
+
+// It has the totals of these rows, for each rack.
+pub spec fn Tally.covers(self, setup: Setup, rows: [Row]) -> Bool {
+  are_extremes(@coldest_supply, @warmest_supply, column(rows, setup.layout.supply))
+    and @banks.size == setup.listed.size.ceil_div(lanes)
+    and every rack in 0..setup.listed.size {
+      @banks[rack / lanes].covers(setup, rack, setup.moments(rack, rows))
+    }
 }
 
 pub fn Tally.new(setup: Setup) -> Tally {
-  banks = List.filled_by(setup.listed.size.ceil_div(lanes), index => {
-    (from, to) = (index * lanes, min((index + 1) * lanes, setup.listed.size))
-    brackets = setup.brackets[from..to]
-    Bank {
-      wiring: Wiring.new(setup.layout.racks[from..to]),
-      contenders: Contenders.new(brackets, setup.policy.sealed),
-      overheating: Overheating.new(setup.listed[from..to].map(rack => rack.limit), brackets),
-    }
-  })
+  claim result.seen.size == 0 and result.covers(setup, [])
 
-  Tally { banks }
+  Tally {
+    banks: List.filled_by(setup.listed.size.ceil_div(lanes), index => Bank.new(setup, index)),
+  }
+}
+
+fn Bank.new(setup: Setup, index: Size) -> Bank {
+  claim every rack in 0..setup.listed.size {
+    if rack / lanes == index { result.covers(setup, rack, []) }
+  }
+
+  (from, to) = (index * lanes, min((index + 1) * lanes, setup.listed.size))
+  brackets = setup.brackets[from..to]
+  Bank {
+    wiring: Wiring.new(setup.layout.racks[from..to]),
+    contenders: Contenders.new(brackets, setup.policy.sealed),
+    overheating: Overheating.new(setup.listed[from..to].map(rack => rack.limit), brackets),
+  }
 }
 
 type BankRuns { inlets: Runs = Runs.new(), exhausts: Runs = Runs.new() }
   claim @inlets.is_valid() and @exhausts.is_valid()
 
-pub type Changes { rows: Size = 0, supply: Runs = Runs.new(), banks: List<BankRuns> }
-  claim @supply.is_valid()
+pub type Changes {
+  rows: Size = 0,
+  supply: Runs = Runs.new(),
+  banks: List<BankRuns>,
+  pub readonly seen: ProofOnly<Excerpt> = proof_only(Excerpt {}),
+}
+  claim @supply.is_valid() and @rows == @seen.rows.size
+
+// It has followed each sensor through all the rows that it has seen.
+pub spec fn Changes.follow(self, setup: Setup) -> Bool {
+  tracks(@supply, 0, setup.layout.supply, @seen, setup.policy.stuck_run)
+    and @banks.size == setup.listed.size.ceil_div(lanes)
+    and every rack in 0..setup.listed.size { @banks[rack / lanes].track(setup, rack, @seen) }
+}
 
 pub fn Changes.new(setup: Setup) -> Changes {
+  claim result.seen.rows.size == 0 and result.follow(setup)
+
   Changes { banks: List.filled(setup.listed.size.ceil_div(lanes), BankRuns {}) }
 }
 
 // `strips` is scratch space.
 pub fn Tally.add(edit self, setup: Setup, tile: Tile, edit changes: Changes, edit strips: Strips) {
+  spec next = tile.excerpt(setup.layout.names.size)
+  proved require @covers(setup, @seen) and changes.follow(setup) and changes.seen.leads_to(next)
+  claim @seen == old @seen + next.rows and @covers(setup, @seen)
+  claim changes.seen == (old changes.seen).then(next) and changes.follow(setup)
+
   run = setup.policy.stuck_run
   strips.load_supply(tile, setup.layout.supply)
-  changes.rows += strips.rows
+  proof loaded_lane_shows(
+    strips.supply,
+    strips.rows,
+    0,
+    tile,
+    setup.layout.supply,
+    setup.layout.names.size,
+  )
   changes.supply.add(strips.supply, strips.rows, run)
-  for row in 1..=strips.rows {
-    @coldest_supply = min(@coldest_supply, strips.supply[row][0])
-    @warmest_supply = max(@warmest_supply, strips.supply[row][0])
+  proof adding_tracks(
+    old changes.supply,
+    changes.supply,
+    0,
+    setup.layout.supply,
+    changes.seen,
+    next,
+    strips.supply,
+    strips.rows,
+    run,
+  )
+
+  (coldest, warmest) = supply_extremes(strips)
+  proof extremes_join(
+    @coldest_supply, @warmest_supply, @seen, coldest, warmest, next.rows, setup.layout.supply,
+  )
+  @coldest_supply = min(@coldest_supply, coldest)
+  @warmest_supply = max(@warmest_supply, warmest)
+
+  spec loaded = strips
+  for i in 0..@banks.size {
+    invariant strips.rows == loaded.rows and strips.supply == loaded.supply
+    invariant every rack in 0..setup.listed.size {
+      @banks[rack / lanes].covers(
+        setup,
+        rack,
+        setup.moments(rack, if rack / lanes < i { @seen + next.rows } else { @seen }),
+      )
+    }
+
+    invariant every rack in 0..setup.listed.size {
+      changes.banks[rack / lanes].track(
+        setup,
+        rack,
+        if rack / lanes < i { changes.seen.then(next) } else { changes.seen },
+      )
+    }
+
+    edit bank = @banks[i]
+    edit runs = changes.banks[i]
+    spec (bank_before, runs_before) = (bank, runs)
+    strips.load_racks(tile, bank.wiring)
+    bank.add(strips)
+    runs.add(strips, run)
+    prove every rack in 0..setup.listed.size {
+      if rack / lanes == i {
+        bank.covers(setup, rack, setup.moments(rack, @seen + next.rows))
+          and runs.track(setup, rack, changes.seen.then(next))
+      }
+    } by {
+      prove bank_before.wiring.connects(rack % lanes, setup.layout.racks[rack])
+      loaded_rack_shows(strips, setup, rack, tile)
+      adding_covers(bank_before, bank, setup, rack, @seen, next.rows)
+      adding_tracks(
+        runs_before.inlets,
+        runs.inlets,
+        rack % lanes,
+        setup.layout.racks[rack].inlet,
+        changes.seen,
+        next,
+        strips.inlet,
+        strips.rows,
+        run,
+      )
+      adding_tracks(
+        runs_before.exhausts,
+        runs.exhausts,
+        rack % lanes,
+        setup.layout.racks[rack].exhaust,
+        changes.seen,
+        next,
+        strips.exhaust,
+        strips.rows,
+        run,
+      )
+    }
   }
 
-  for i, edit bank in @banks {
-    strips.load_racks(tile, bank.wiring)
-    bank.regression.add(strips)
-    bank.contenders.add(strips)
-    bank.overheating.add(strips)
-    changes.banks[i].inlets.add(strips.inlet, strips.rows, run)
-    changes.banks[i].exhausts.add(strips.exhaust, strips.rows, run)
-  }
+  changes.rows += strips.rows
+  changes.seen = proof_only(changes.seen.then(next))
+  @seen = proof_only(@seen + next.rows)
 }
 
-pub fn Tally.merge(edit self, other: Tally) {
+fn supply_extremes(strips: Strips) -> (Temperature, Temperature) {
+  claim are_extremes(result.0, result.1, readings_in(strips.supply, 0, strips.rows))
+
+  spec readings = readings_in(strips.supply, 0, strips.rows)
+  var coldest: Temperature = temperature.hottest, warmest: Temperature = temperature.coldest
+  for row in 1..strips.rows + 1 {
+    invariant are_extremes(coldest, warmest, readings[..row - 1])
+
+    prove readings[..row] == readings[..row - 1] + [strips.supply[row][0]]
+    coldest = min(coldest, strips.supply[row][0])
+    warmest = max(warmest, strips.supply[row][0])
+  }
+
+  (coldest, warmest)
+}
+
+fn Bank.add(edit self, strips: Strips) {
+  claim every lane in 0..lanes { @extends(old self, lane, strips.moments(lane)) }
+
+  @regression.add(strips)
+  @contenders.add(strips)
+  @overheating.add(strips)
+}
+
+fn BankRuns.add(edit self, strips: Strips, run: Run) {
+  claim every lane in 0..lanes {
+    @inlets.extends(old @inlets, lane, strips.inlet, strips.rows, run)
+      and @exhausts.extends(old @exhausts, lane, strips.exhaust, strips.rows, run)
+  }
+
+  @inlets.add(strips.inlet, strips.rows, run)
+  @exhausts.add(strips.exhaust, strips.rows, run)
+}
+
+pub fn Tally.merge(edit self, setup: Setup, other: Tally) {
+  proved require @covers(setup, @seen) and other.covers(setup, other.seen)
+  claim @seen == old @seen + other.seen and @covers(setup, @seen)
+
+  proof extremes_join(
+    @coldest_supply, @warmest_supply, @seen, other.coldest_supply, other.warmest_supply, other.seen,
+    setup.layout.supply,
+  )
   @coldest_supply = min(@coldest_supply, other.coldest_supply)
   @warmest_supply = max(@warmest_supply, other.warmest_supply)
-  for i, edit bank in @banks {
-    bank.regression.append(other.banks[i].regression)
-    bank.contenders.append(other.banks[i].contenders)
-    bank.overheating.append(other.banks[i].overheating)
+  for i in 0..setup.listed.size.ceil_div(lanes) {
+    invariant every rack in 0..setup.listed.size {
+      @banks[rack / lanes].covers(
+        setup,
+        rack,
+        setup.moments(rack, if rack / lanes < i { @seen + other.seen } else { @seen }),
+      )
+    }
+
+    spec before = @banks[i]
+    @banks[i].merge(other.banks[i])
+    prove every rack in 0..setup.listed.size {
+      if rack / lanes == i {
+        @banks[i].covers(setup, rack, setup.moments(rack, @seen + other.seen))
+      }
+    } by {
+      merging_covers(before, other.banks[i], @banks[i], setup, rack, @seen, other.seen)
+    }
   }
+
+  @seen = proof_only(@seen + other.seen)
+}
+
+fn Bank.merge(edit self, other: Bank) {
+  claim every lane in 0..lanes { @joins(old self, other, lane) }
+
+  @regression.append(other.regression)
+  @contenders.append(other.contenders)
+  @overheating.append(other.overheating)
 }
 
 // Adds the part of the log that comes next.
 pub fn Changes.append(edit self, setup: Setup, later: Changes) {
+  proved require @follow(setup) and later.follow(setup) and @seen.leads_to(later.seen)
+  claim @seen == (old @seen).then(later.seen) and @follow(setup)
+
   run = setup.policy.stuck_run
-  @rows += later.rows
   @supply.append(later.supply, run)
-  for i, edit bank in @banks {
+  proof appending_tracks(
+    old @supply,
+    later.supply,
+    @supply,
+    0,
+    setup.layout.supply,
+    @seen,
+    later.seen,
+    run,
+  )
+  for i in 0..@banks.size {
+    invariant every rack in 0..setup.listed.size {
+      @banks[rack / lanes].track(
+        setup,
+        rack,
+        if rack / lanes < i { @seen.then(later.seen) } else { @seen },
+      )
+    }
+
+    edit bank = @banks[i]
+    spec before = bank
     bank.inlets.append(later.banks[i].inlets, run)
     bank.exhausts.append(later.banks[i].exhausts, run)
+    prove every rack in 0..setup.listed.size {
+      if rack / lanes == i { bank.track(setup, rack, @seen.then(later.seen)) }
+    } by {
+      (lane, sensors) = (rack % lanes, setup.layout.racks[rack])
+      appending_tracks(
+        before.inlets,
+        later.banks[i].inlets,
+        bank.inlets,
+        lane,
+        sensors.inlet,
+        @seen,
+        later.seen,
+        run,
+      )
+      appending_tracks(
+        before.exhausts,
+        later.banks[i].exhausts,
+        bank.exhausts,
+        lane,
+        sensors.exhaust,
+        @seen,
+        later.seen,
+        run,
+      )
+    }
   }
+
+  @rows += later.rows
+  @seen = proof_only(@seen.then(later.seen))
 }
 
 // The rest is for the tally and the changes of a whole log.

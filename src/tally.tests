@@ -20,7 +20,7 @@ fn tally_of(setup: Setup) -> (Tally, Changes) {
   for (from, to) in [(source.start, middle), (middle, source.end)] {
     var part = Tally.new(setup), later = Changes.new(setup)
     _ = reader.read(source, from, to, tile => part.add(setup, tile, edit later, edit strips))
-    whole.merge(part)
+    whole.merge(setup, part)
     changes.append(setup, later)
   }
 

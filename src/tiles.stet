@@ -1,6 +1,7 @@
 // Reads any part of a log's file, a few rows at a time, so that the work stays in a core's cache.
 import io
 import ./block
+import ./excerpt { Excerpt, Row }
 import ./shape { Shape }
 import ./temperature { Temperature }
 
@@ -62,8 +63,29 @@ pub type Tile {
   readings: List<Temperature>,
 } where rows <= tile_rows and readings.size == (tile_rows + 1) * stride
 
+pub spec fn Tile.at(self, number: Int, sensor: Int) -> Temperature {
+  @readings.get(number * @stride + sensor) else 0
+}
+
+// A row's first `sensors` readings. The rest of it is padding.
+pub spec fn Tile.cells(self, number: Int, sensors: Size) -> Row {
+  claim result.size == sensors
+    and every sensor in 0..sensors { result[sensor] == @at(number, sensor) }
+
+  range_list(0, sensors).map(sensor => @at(number, sensor))
+}
+
+pub spec fn Tile.excerpt(self, sensors: Size) -> Excerpt {
+  Excerpt {
+    above: @cells(0, sensors),
+    rows: range_list(1, @rows + 1).map(number => @cells(number, sensors)),
+  }
+}
+
 pub inline fn Tile.row(self, number: Size) -> [Temperature] {
   require number <= tile_rows
+  claim result.size == @stride
+    and every sensor in 0..@stride { result[sensor] == @at(number, sensor) }
 
   @readings[number * @stride..(number + 1) * @stride]
 }

@@ -272,6 +272,8 @@ pub proof fn appending_follows(
   require after.joins(before, later, lane, run)
   require first.size == 0 or second.size == 0 or first.last() == later.above(lane)
   claim after.follows(lane, first + second, run)
+  claim first.size + second.size == 0
+    or after.above(lane) == if first.size == 0 { later.above(lane) } else { before.above(lane) }
 
   start = track_below(after.above(lane))
   joining_is_reading_on(start.after(first, run), second, run)
