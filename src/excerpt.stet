@@ -1,6 +1,7 @@
 // A log's readings row by row, as the claims on a sweep see them. Nothing here runs.
 import ./air { Air }
 import ./racks { Sensors }
+import ./rules { Table }
 import ./temperature { Temperature }
 
 // A reading from each sensor.
@@ -33,4 +34,11 @@ pub spec fn air_in(row: [Temperature], supply: Int, rack: Sensors) -> Air {
 
 pub spec fn moments_in(rows: [Row], supply: Int, rack: Sensors) -> [Air] {
   rows.map(row => air_in(row, supply, rack))
+}
+
+// The same readings, column by column.
+pub spec fn table_of(names: [Text], rows: [Row]) -> Table {
+  claim result.names == names and result.is_whole(rows.size)
+
+  Table { names, columns: range_list(0, names.size).map(sensor => column(rows, sensor)) }
 }

@@ -7,15 +7,16 @@ part proofs/tally
 import ./air { Air }
 import ./contenders { Contenders, Sealing }
 import ./diagnosis { Cause, Ceilings, Diagnosis, Policy, gain_of }
-import ./excerpt { Excerpt, Row, air_in, column, moments_in, reading }
+import ./excerpt { Excerpt, Row, air_in, column, moments_in, reading, table_of }
 import ./hall { Supply }
 import ./leak { Bracket, Leak }
 import ./overheating { Overheating }
 import ./racks { Layout, Rack }
 import ./regression { Regression }
+import ./rules { Table }
 import ./runs { Runs }
 import ./strips { Lane, RowCount, Strip, Strips, Wiring, is_loaded, lanes, readings_in }
-import ./stuck { Run }
+import ./stuck { Run, is_verdict }
 import ./temperature { Temperature }
 import ./tiles { Tile }
 
@@ -332,20 +333,61 @@ pub fn Changes.append(edit self, setup: Setup, later: Changes) {
 
 // The rest is for the tally and the changes of a whole log.
 
+pub spec fn Changes.table(self, setup: Setup) -> Table { table_of(setup.layout.names, @seen.rows) }
+
+// The tally and the changes are of the same rows, and the layout is that of the listed racks.
+pub spec fn Tally.matches(self, setup: Setup, changes: Changes) -> Bool {
+  setup.layout.is_for(setup.listed) and changes.follow(setup) and @covers(setup, changes.seen.rows)
+}
+
 pub fn Tally.supply_air(self, setup: Setup, changes: Changes) -> Supply {
+  spec log = changes.table(setup)
+  proved require @matches(setup, changes) and changes.seen.rows.size > 0
+  claim rules.is_supply(result, log.series("supply"), setup.policy.stuck_run)
+
   stuck = changes.supply.stuck(0, setup.policy.stuck_run)
+  proof {
+    readings = column(changes.seen.rows, setup.layout.supply)
+    rules.layout_finds_columns(log, changes.seen.rows.size, setup.layout, setup.listed)
+    prove log.series("supply") == readings
+    runs.findings_are_right(changes.supply, 0, readings, setup.policy.stuck_run, stuck)
+    prove @coldest_supply <= readings[0] <= @warmest_supply
+  }
+
   Supply { coldest: @coldest_supply, warmest: @warmest_supply, stuck }
 }
 
 // Returns what `diagnosis.diagnose` would for each rack, or none if the brackets don't settle that.
 pub fn Tally.diagnoses(self, setup: Setup, changes: Changes) -> List<Diagnosis>? {
+  spec log = changes.table(setup)
+  proved require @matches(setup, changes)
+  claim if result is some(all) { rules.are_diagnoses(all, log, setup.listed, setup.policy) }
+
   run = setup.policy.stuck_run
-  trusts_supply = changes.rows >= run and changes.supply.stuck(0, run) is none
+  stuck_supply = changes.supply.stuck(0, run)
+  proof runs.findings_are_right(
+    changes.supply,
+    0,
+    column(changes.seen.rows, setup.layout.supply),
+    run,
+    stuck_supply,
+  )
+  trusts_supply = changes.rows >= run and stuck_supply is none
   var diagnoses = List<Diagnosis>()
   diagnoses.reserve(setup.listed.size)
   for rack in 0..setup.listed.size {
-    (bank, runs) = (@banks[rack / lanes], changes.banks[rack / lanes])
-    diagnoses.push(try bank.diagnose(setup, rack, runs, trusts_supply))
+    invariant diagnoses.size == rack and every i in 0..rack {
+      rules.is_diagnosis(
+        diagnoses[i],
+        log.moments(setup.listed[i]),
+        setup.listed[i].limit,
+        setup.policy,
+      )
+    }
+
+    (bank, bank_runs) = (@banks[rack / lanes], changes.banks[rack / lanes])
+    proof table_has_the_moments(setup, changes.seen.rows, rack)
+    diagnoses.push(try bank.diagnose(setup, rack, bank_runs, trusts_supply, changes.seen))
   }
 
   diagnoses
@@ -363,31 +405,59 @@ fn Bank.diagnose(
   self,
   setup: Setup,
   rack: Size,
-  runs: BankRuns,
+  changes: BankRuns,
   trusts_supply: Bool,
+  seen: ProofOnly<Excerpt>,
 ) -> Diagnosis? {
-  // A sensor that's found stuck earns nothing.
+  require rack < setup.listed.size
+  spec moments = setup.moments(rack, seen.rows)
+  proved require @covers(setup, rack, moments) and changes.track(setup, rack, seen)
+  proved require trusts_supply
+    == rules.is_trusted(column(seen.rows, setup.layout.supply), setup.policy.stuck_run)
   claim if result is some(given) {
-    (given.ceilings is not none) == (trusts_supply and given.stuck_inlet is none)
-  }
-
-  claim if result is some(given) and given.stuck_exhaust is not none { given.leak == :unknown }
-  claim if result is some(given)
-      and given.ceilings is some(ceilings)
-      and given.leak is not :measured(_) {
-    ceilings.sealed == ceilings.now
+    rules.is_diagnosis(given, moments, setup.listed[rack].limit, setup.policy)
   }
 
   (lane, policy) = (rack % lanes, setup.policy)
-  stuck_inlet = runs.inlets.stuck(lane, policy.stuck_run)
-  stuck_exhaust = runs.exhausts.stuck(lane, policy.stuck_run)
+  stuck_inlet = changes.inlets.stuck(lane, policy.stuck_run)
+  stuck_exhaust = changes.exhausts.stuck(lane, policy.stuck_run)
+  proof {
+    sensors = setup.layout.racks[rack]
+    prove air.supplies(moments) == column(seen.rows, setup.layout.supply)
+    prove air.inlets(moments) == column(seen.rows, sensors.inlet)
+    prove air.exhausts(moments) == column(seen.rows, sensors.exhaust)
+    runs.findings_are_right(
+      changes.inlets,
+      lane,
+      air.inlets(moments),
+      policy.stuck_run,
+      stuck_inlet,
+    )
+    runs.findings_are_right(
+      changes.exhausts,
+      lane,
+      air.exhausts(moments),
+      policy.stuck_run,
+      stuck_exhaust,
+    )
+  }
+
   can_predict = trusts_supply and stuck_inlet is none
   can_fit = can_predict and stuck_exhaust is none
 
   found: Leak = if can_fit { leak.fit(@regression.sums(lane)) } else { :unknown }
+  prove if can_fit { rules.is_fit(found, moments) }
   gain = gain_of(found)
   if gain != 0 and not (try setup.brackets[rack]).has(gain) { return none }
 
+  proof overheating.totals_are_right(
+    @overheating,
+    lane,
+    moments,
+    setup.listed[rack].limit,
+    setup.brackets[rack],
+    gain,
+  )
   excess = @overheating.excess(lane)
   cause: Cause? = if excess == 0 {
     none
@@ -400,6 +470,11 @@ fn Bank.diagnose(
   target = setup.listed[rack].limit - policy.margin
   peak = Int(@regression.peak_lift[lane])
   left = if gain == 0 { peak } else { @contenders.peak_left(lane, peak, gain, policy.sealed) }
+  proof if can_predict {
+    contenders.peak_lift_gives_the_ceiling(moments, target, policy.sealed)
+    contenders.peaks_give_the_ceiling(moments, target, Sealing { gain, sealed: policy.sealed })
+  }
+
   ceilings = if can_predict { Ceilings { now: target - peak, sealed: target - left } } else { none }
   Diagnosis { excess, cause, leak: found, ceilings, stuck_inlet, stuck_exhaust }
 }

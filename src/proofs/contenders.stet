@@ -188,6 +188,15 @@ pub proof fn peaks_give_the_ceiling(moments: [Air], limit: Int, sealing: Sealing
   prove any at in moments { inlet_at(at, 0, sealing.gain, sealing.sealed) == left }
 }
 
+// With no gain or no sealing, nothing comes off the peak.
+pub proof fn peak_lift_gives_the_ceiling(moments: [Air], limit: Int, sealed: Percent) {
+  require moments.size > 0
+  claim is_ceiling(limit - air.peak_lift(moments), moments, limit, 0, 0)
+  claim is_ceiling(limit - air.peak_lift(moments), moments, limit, 0, sealed)
+
+  prove air.peak_lift(moments) > 0 or max(moments[0].lift(), 0) == air.peak_lift(moments)
+}
+
 // What `add` works out for a moment, with a lane's weights for one end of its bracket.
 spec fn Contenders.vector_score(self, end: Half, lane: Lane, at: Air) -> Int {
   weights = @weights[end][half_of(lane)]

@@ -249,3 +249,14 @@ proof fn loaded_rack_shows(loaded: Strips, setup: Setup, rack: Int, tile: Tile) 
     loaded.exhaust, loaded.rows, lane, tile, sensors.exhaust, setup.layout.names.size,
   )
 }
+
+proof fn table_has_the_moments(setup: Setup, rows: [Row], rack: Int) {
+  require setup.layout.is_for(setup.listed), 0 <= rack < setup.listed.size
+  claim table_of(setup.layout.names, rows).moments(setup.listed[rack]) == setup.moments(rack, rows)
+
+  (log, sensors) = (table_of(setup.layout.names, rows), setup.layout.racks[rack])
+  rules.layout_finds_columns(log, rows.size, setup.layout, setup.listed)
+  prove log.series("supply") == column(rows, setup.layout.supply)
+  prove log.series(setup.listed[rack].inlet_name()) == column(rows, sensors.inlet)
+  prove log.series(setup.listed[rack].exhaust_name()) == column(rows, sensors.exhaust)
+}
