@@ -99,10 +99,18 @@ pub data Span {
 }
 
 // One core's buffers. It remembers the last row that it read, since an empty cell repeats that.
-pub type Reader { sensors: Size, text: List<u8>, tile: Tile, empty: List<Size> = [] }
+pub type Reader {
+  pub readonly sensors: Size,
+  pub readonly tile: Tile,
+  text: List<u8>,
+  empty: List<Size> = [],
+}
+  claim @sensors <= @tile.stride
 
 // It reads about `read_bytes` at a time, or more if a row needs it.
 pub fn Reader.new(sensors: Size, read_bytes: Size) -> Reader {
+  claim result.sensors == sensors
+
   stride = (sensors + spare_readings).round_up(32)
   Reader {
     sensors,
@@ -111,16 +119,27 @@ pub fn Reader.new(sensors: Size, read_bytes: Size) -> Reader {
   }
 }
 
-pub fn Reader.last_row(self) -> [Temperature] { @tile.row(0)[..@sensors] }
+pub spec fn Reader.latest(self) -> Row { @tile.cells(@tile.rows, @sensors) }
+
+pub fn Reader.last_row(self) -> [Temperature] {
+  claim result == @latest()
+
+  @tile.row(@tile.rows)[..@sensors]
+}
 
 pub fn Reader.set_last_row(edit self, row: [Temperature]) {
+  claim @sensors == old @sensors
+
   @tile.readings[..@sensors].copy_from(row)
+  @tile.rows = 0
 }
 
 // Reads further and further back from `offset`, until it has a reading from each sensor or has
 // tried `max_rows`. So `last_row` is nearly always the true row above that offset, but the caller
 // has to check.
 pub fn Reader.look_back(edit self, source: Source, offset: Size, max_rows: Size) {
+  claim @sensors == old @sensors
+
   var rows = 2
   while rows <= max_rows {
     from = max(offset - rows * source.row_bytes, source.start)
@@ -130,25 +149,55 @@ pub fn Reader.look_back(edit self, source: Source, offset: Size, max_rows: Size)
   }
 }
 
-// Passes on the rows that begin from `from` up to `to`. It fails if one is damaged, or if they
-// aren't the log's interval apart.
+// Passes on the rows that begin from `from` up to `to`.
 pub fn Reader.read(edit self, source: Source, from: Size, to: Size, use: fn(Tile)) -> Span {
+  var cursor = Cursor.new(source, from, to)
+  while @next_tile(source, edit cursor) { use(@tile) }
+  take cursor.span
+}
+
+// How far a reader has got with the rows that begin before `to`. It refers to that reader's buffer.
+pub type Cursor { to: Size, lines: Lines, pub readonly span: Span = Span {} }
+  claim @span.is_dated()
+
+pub spec fn Span.is_dated(self) -> Bool { (@first_time is none) == (@rows == 0) }
+
+pub fn Cursor.new(source: Source, from: Size, to: Size) -> Cursor {
   require source.start <= from <= to <= source.end
+  claim result.span.rows == 0
 
-  var span = Span {}, at = from
-  while at < to {
-    Lines { offset, start, end } = @fetch(source, at, to)
-    var next = start
-    while next < end and offset + next < to {
-      next = @add_line(source, next, edit span)
-      if @tile.rows == tile_rows { @flush(use) }
-    }
+  Cursor { to, lines: Lines { offset: from, start: 0, end: 0 } }
+}
 
-    at = offset + next
+// Puts the next rows in `tile`, or returns false if there are no more. It fails if one is damaged,
+// or if they aren't the log's interval apart.
+pub fn Reader.next_tile(edit self, source: Source, edit cursor: Cursor) -> Bool {
+  claim @sensors == old @sensors
+
+  // Each row that's read is in one tile, and each tile has the row above it.
+  claim if succeeds {
+    result == (@tile.rows > 0)
+      and cursor.span.rows == old cursor.span.rows + @tile.rows
+      and @tile.cells(0, @sensors) == (old self).latest()
   }
 
-  if @tile.rows > 0 { @flush(use) }
-  span
+  spec above = @latest()
+  @tile.readings.copy_items(@tile.rows * @tile.stride, 0, @sensors)
+  @tile.rows = 0
+  while @tile.rows < tile_rows {
+    invariant @sensors == old @sensors and @tile.cells(0, @sensors) == above
+    invariant cursor.span.rows == old cursor.span.rows + @tile.rows and cursor.span.is_dated()
+
+    Lines { offset, start, end } = cursor.lines
+    if offset + start >= cursor.to { break }
+    if start < end {
+      cursor.lines.start = @add_line(source, start, edit cursor.span)
+    } else {
+      cursor.lines = @fetch(source, offset + start, cursor.to)
+    }
+  }
+
+  @tile.rows > 0
 }
 
 // The buffer has the file from `offset` on, with whole lines from `start` up to `end`.
@@ -156,6 +205,8 @@ type Lines { offset: Size, start: Size, end: Size }
 
 // Reads the lines that begin at `at` or later. If it finds none, `start` is how far it has looked.
 fn Reader.fetch(edit self, source: Source, at: Size, to: Size) -> Lines {
+  claim @sensors == old @sensors and @tile == old @tile
+
   // The byte before `at` shows whether a line begins there.
   offset = at - 1
   var wanted = min(to - offset + source.row_bytes, @text.size - shape.spare_bytes)
@@ -175,6 +226,12 @@ fn Reader.fetch(edit self, source: Source, at: Size, to: Size) -> Lines {
 
 // Returns where the next line begins.
 fn Reader.add_line(edit self, source: Source, start: Size, edit span: Span) -> Size {
+  claim @sensors == old @sensors and if (old span).is_dated() { span.is_dated() }
+  claim if succeeds {
+    @tile.rows - old @tile.rows == span.rows - old span.rows
+      and @tile.cells(0, @sensors) == (old @tile).cells(0, @sensors)
+  }
+
   if @text[start] == '\n' { return start + 1 }
   if @text[start] == '\r' and @text[start + 1] == '\n' { return start + 2 }
 
@@ -185,6 +242,7 @@ fn Reader.add_line(edit self, source: Source, start: Size, edit span: Span) -> S
   if time != first_time + source.interval * span.rows { fail Damaged {} }
 
   row = (@tile.rows + 1) * @tile.stride
+  prove row >= @sensors
   @empty.clear()
   next = source.shape.read(@text, comma + 1, edit @tile.readings[row..], edit @empty)
     else fail Damaged {}
@@ -211,10 +269,4 @@ fn Span.add_row(edit self, first_time: Moment, empty: [Size]) {
 
   @rows += 1
   @empty_cells += empty.size
-}
-
-fn Reader.flush(edit self, use: fn(Tile)) {
-  use(@tile)
-  @tile.readings.copy_items(@tile.rows * @tile.stride, 0, @sensors)
-  @tile.rows = 0
 }
