@@ -6,7 +6,7 @@ import ./passes { Readings }
 import ./plan
 import ./predict { Percent }
 import ./racks { Rack }
-import ./rules { ceilings_in, is_advice, is_ranked }
+import ./rules { Table, ceilings_in, is_advice, is_ranked }
 import ./stuck { Stretch }
 import ./temperature { Temperature }
 
@@ -22,6 +22,13 @@ pub data Survey {
   supply: Supply,
   ranked: List<Finding>,
   settings: List<Int>?,  // The setting at position n is for when the first n racks are sealed.
+}
+
+// A survey, and for proofs, the readings that it was made from.
+pub data Surveyed { survey: Survey, log: ProofOnly<Table> }
+
+pub spec fn Surveyed.keeps_the_rules(self, listed: [Rack], choices: Choices) -> Bool {
+  rules.is_survey(@survey, @log, listed, choices)
 }
 
 pub fn Choices.policy(self, interval: Duration) -> Policy {

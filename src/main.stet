@@ -49,7 +49,7 @@ fn survey_log(path: Path?, listed: [Rack], choices: Choices) -> Survey {
 
   input = file.reader()
   is_large_file = input.size() is some(size) and size >= min_sweep_bytes
-  if is_large_file and sweep.survey(file, listed, choices) is some(survey) { return survey }
+  if is_large_file and sweep.survey(file, listed, choices) is some(found) { return found.survey }
   hall.survey(log.read(input, listed), listed, choices)
 }
 

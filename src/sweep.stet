@@ -3,17 +3,21 @@
 // That takes two kinds of guess: where each rack's gain will be, and the readings just above each
 // part of the file. Both are checked once the pass is over. If one was wrong, the pass has found
 // the right answer, and the file is read again with that.
+part proofs/sweep
+
 import cores
 import io
-import ./hall { Choices, Survey }
+import ./excerpt { Row }
+import ./hall { Choices, Survey, Surveyed }
 import ./log { Extent }
 import ./passes
 import ./racks { Layout, Rack }
+import ./rules
 import ./sample
 import ./strips { Strips }
 import ./tally { Changes, Setup, Tally }
 import ./temperature { Temperature }
-import ./tiles { Damaged, Reader, Source, Span }
+import ./tiles { Cursor, Damaged, Reader, Source, Span }
 
 // These only affect the speed and the memory.
 pub data Sizes {
@@ -27,7 +31,14 @@ pub data Sizes {
 const max_passes = 3
 
 // Returns what `hall.survey` would. Returns none if the log is damaged, or keeps being rewritten.
-pub fn survey(file: io.File, listed: [Rack], choices: Choices, sizes: Sizes = Sizes {}) -> Survey? {
+pub fn survey(
+  file: io.File,
+  listed: [Rack],
+  choices: Choices,
+  sizes: Sizes = Sizes {},
+) -> Surveyed? {
+  claim if succeeds and result is some(found) { found.keeps_the_rules(listed, choices) }
+
   var input = file.reader()
   layout = log.read_header(edit input, listed)
   source = try tiles.open(file, edit input, layout.names.size)
@@ -40,7 +51,10 @@ fn sweep(
   listed: [Rack],
   choices: Choices,
   sizes: Sizes,
-) -> Survey? {
+) -> Surveyed? {
+  proved require layout.is_for(listed)
+  claim if succeeds and result is some(found) { found.keeps_the_rules(listed, choices) }
+
   policy = choices.policy(source.interval)
   var brackets = sample.brackets(source, layout), parts = parts_of(source, sizes)
   for _ in 0..max_passes {
@@ -48,7 +62,14 @@ fn sweep(
     (pass, totals) = read_parts(source, setup, parts, sizes)
     if pass.is_seamless and totals.diagnoses(setup, pass.changes) is some(diagnoses) {
       supply = totals.supply_air(setup, pass.changes)
-      return Survey.new(pass.extent, policy, supply, listed, diagnoses)
+      surveyed = Survey.new(pass.extent, policy, supply, listed, diagnoses)
+      spec readings = pass.changes.table(setup)
+      proof {
+        rules.layout_finds_columns(readings, pass.extent.rows, layout, listed)
+        rules.parts_make_a_survey(surveyed, diagnoses, readings, listed, choices)
+      }
+
+      return Surveyed { survey: surveyed, log: proof_only(readings) }
     }
 
     brackets = totals.exact_brackets(setup)
@@ -75,47 +96,77 @@ fn parts_of(source: Source, sizes: Sizes) -> List<Part> {
   parts
 }
 
-// A core carries these from part to part.
-type Worker { reader: Reader, tally: Tally }
+// Numbers the parts for the cores, each of which takes the next as soon as it's free.
+type Counter { next: Size = 0 }
 
-// The workers that no core is using.
-type Bench { workers: List<Worker> = [] }
-
-fn Bench.borrow(edit self) -> Worker? { @workers.pop() }
-
-fn Bench.give_back(edit self, take worker: Worker) { @workers.push(worker) }
-
-locked port Idle = Bench { borrow, give_back }
-
-// What a part held, if `above` really was the row above it.
-type Findings {
-  above: List<Temperature>,
-  last_row: List<Temperature>,
-  span: Span,
-  changes: Changes,
+fn Counter.draw(edit self) -> Size {
+  @next += 1
+  @next - 1
 }
 
-fn read_part(source: Source, setup: Setup, part: Part, sizes: Sizes) -> Findings {
-  var worker = Idle.borrow() else Worker {
-    reader: Reader.new(setup.layout.names.size, sizes.read_bytes),
-    tally: Tally.new(setup),
+locked port Unread = Counter { draw }
+
+// What a part held, if `above` really was the row above it.
+type Findings { index: Size, above: Row, last_row: Row, span: Span, changes: Changes }
+
+// The parts that a core read, and one tally of them all.
+type Share { tally: Tally, parts: List<Findings> = [] }
+
+// A core carries its buffers and its tally from part to part.
+fn read_share(source: Source, setup: Setup, parts: [Part], sizes: Sizes) -> Share {
+  claim if succeeds { result.is_sound(setup) }
+
+  var reader = Reader.new(setup.layout.names.size, sizes.read_bytes)
+  var share = Share { tally: Tally.new(setup) }
+  loop {
+    invariant reader.sensors == setup.layout.names.size and share.is_sound(setup)
+
+    index = Unread.draw()
+    part = parts.get(index) else return share
+    if part.above is some(row) {
+      reader.set_last_row(row)
+    } else {
+      reader.look_back(source, part.from, sizes.max_rows_back)
+    }
+
+    found = read_part(source, setup, part, index, edit reader, edit share.tally)
+    share.parts.push(found)
+  }
+}
+
+// `reader` has to have the row that's taken to be above the part.
+fn read_part(
+  source: Source,
+  setup: Setup,
+  part: Part,
+  index: Size,
+  edit reader: Reader,
+  edit totals: Tally,
+) -> Findings {
+  proved require reader.sensors == setup.layout.names.size and totals.covers(setup, totals.seen)
+  claim reader.sensors == old reader.sensors
+  claim if succeeds {
+    result.index == index
+      and result.are_sound(setup)
+      and totals.seen == old totals.seen + result.changes.seen.rows
+      and totals.covers(setup, totals.seen)
   }
 
-  if part.above is some(row) {
-    worker.reader.set_last_row(row)
-  } else {
-    worker.reader.look_back(source, part.from, sizes.max_rows_back)
-  }
-
-  above = copy worker.reader.last_row()
+  above = copy reader.last_row()
+  var cursor = Cursor.new(source, part.from, part.to)
   var changes = Changes.new(setup), strips = Strips {}
-  span = worker.reader.read(source, part.from, part.to, tile => {
-    worker.tally.add(setup, tile, edit changes, edit strips)
-  })
+  while reader.next_tile(source, edit cursor) {
+    invariant reader.sensors == setup.layout.names.size and changes.follow(setup)
+    invariant totals.seen == old totals.seen + changes.seen.rows
+      and totals.covers(setup, totals.seen)
+    invariant cursor.span.rows == changes.seen.rows.size
+    invariant reader.latest() == (changes.seen.rows.last() else above)
+    invariant changes.seen.rows.size == 0 or changes.seen.above == above
 
-  last_row = copy worker.reader.last_row()
-  Idle.give_back(worker)
-  Findings { above, last_row, span, changes }
+    totals.add(setup, reader.tile, edit changes, edit strips)
+  }
+
+  Findings { index, above, last_row: copy reader.last_row(), span: cursor.span, changes }
 }
 
 // The parts so far. What was tallied only counts if each was seamless with the one before, but the
@@ -124,42 +175,98 @@ type Pass {
   extent: Extent,
   changes: Changes,
   is_seamless: Bool = true,
-  rows_above: List<List<Temperature>> = [],
-  last_row: List<Temperature>,
+  rows_above: List<Row> = [],
+  last_row: Row,
 }
 
 fn read_parts(source: Source, setup: Setup, parts: [Part], sizes: Sizes) -> (Pass, Tally) {
-  start = Pass {
+  claim if succeeds {
+    (pass, totals) = result
+    pass.extent.interval == source.interval
+      and pass.extent.rows >= 2
+      and if pass.is_seamless {
+        pass.has(setup, pass.changes.seen.rows) and totals.covers(setup, pass.changes.seen.rows)
+      }
+  }
+
+  shares = with Unread = Counter {} {
+    cores.map(parts.first_items(cores.count()), _ => read_share(source, setup, parts, sizes))
+  }
+
+  Share { tally: totals, parts: found } = merged(setup, shares)
+  spec unsorted = found
+  var in_order = take found
+  in_order.sort_by(part => part.index)
+  if in_order.size != parts.size { panic("each part is drawn once") }
+
+  pass = joined(source, setup, in_order)
+  proof {
+    sorting_keeps_the_rows(unsorted, in_order)
+    tally.order_is_ignored(totals, setup, rows_in(unsorted), rows_in(in_order))
+  }
+
+  (pass, totals)
+}
+
+fn merged(setup: Setup, take shares: List<Share>) -> Share {
+  proved require every share in shares { share.is_sound(setup) }
+  claim result.is_sound(setup)
+
+  var whole = shares.pop() else panic("a log has a part")
+  while shares.pop() is some(share) {
+    invariant whole.is_sound(setup) and every left in shares { left.is_sound(setup) }
+
+    whole.tally.merge(setup, share.tally)
+    whole.parts.append(share.parts)
+  }
+
+  whole
+}
+
+fn joined(source: Source, setup: Setup, parts: [Findings]) -> Pass {
+  require every i, found in parts { found.index == i }
+  proved require every found in parts { found.are_sound(setup) }
+  claim if succeeds {
+    result.has(setup, rows_in(parts))
+      and result.extent.interval == source.interval
+      and result.extent.rows >= 2
+  }
+
+  var pass = Pass {
     extent: Extent { start: source.first_time, interval: source.interval, rows: 0, empty_cells: 0 },
     changes: Changes.new(setup),
     last_row: List.filled(setup.layout.names.size, Temperature(0)),
   }
 
-  with Idle = Bench {} {
-    pass = cores.fold(
-      parts,
-      :in_order,
-      start,
-      part => read_part(source, setup, part, sizes),
-      (edit so_far, take found) => so_far.append(setup, found),
-    )
+  for done, found in parts {
+    invariant pass.has(setup, rows_in(parts[..done])) and pass.extent.interval == source.interval
 
-    var first = Idle.borrow() else panic("a log has a part")
-    while Idle.borrow() is some(worker) { first.tally.merge(setup, worker.tally) }
-    (pass, first.tally)
+    pass.append(setup, found, proof_only(rows_in(parts[..done])))
   }
+
+  // There were two when the file was opened, but it may have been rewritten since.
+  if pass.extent.rows < 2 { fail Damaged {} }
+  pass
 }
 
-fn Pass.append(edit self, setup: Setup, take found: Findings) {
+fn Pass.append(edit self, setup: Setup, found: Findings, earlier: ProofOnly<List<Row>>) {
+  proved require @has(setup, earlier) and found.are_sound(setup)
+  claim @extent.interval == old @extent.interval
+  claim if succeeds { @has(setup, earlier + found.changes.seen.rows) }
+
   @rows_above.push(@last_row)
   first_time = found.span.first_time else return
   if first_time != @extent.time_of(@extent.rows) { fail Damaged {} }
-  if @extent.rows > 0 and found.above != @last_row { @is_seamless = false }
+
+  var last_row = copy found.last_row
+  if @extent.rows > 0 and found.above != @last_row {
+    @is_seamless = false
+    for sensor in found.span.silent { last_row[sensor] = @last_row[sensor] }
+  }
+
+  @last_row = last_row
   @extent.rows += found.span.rows
   if @extent.rows > passes.max_readings { fail Damaged {} }
   @extent.empty_cells += found.span.empty_cells
-
-  for sensor in found.span.silent { found.last_row[sensor] = @last_row[sensor] }
-  @last_row = found.last_row
-  @changes.append(setup, found.changes)
+  if @is_seamless { @changes.append(setup, found.changes) }
 }

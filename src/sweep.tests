@@ -16,7 +16,7 @@ fn check_log(text: [u8], listed: [Rack], choices: Choices, sizes: Sizes) -> Surv
     none
   }
 
-  found = survey(io.open("log.csv"), listed, choices, sizes) catch Refusal(_) { none }
+  found = survey(io.open("log.csv"), listed, choices, sizes)?.survey catch Refusal(_) { none }
   expect found == expected
   expected
 }
@@ -56,7 +56,7 @@ test "cores that take turns in any order, on a failing disk, give that answer or
   expected = check_log(text, listed, choices, sizes)
   simulate(() => {
     found = survey(io.open("log.csv"), listed, choices, sizes) catch io.Error(_) { return }
-    expect found == expected
+    expect found?.survey == expected
   })
 }
 
