@@ -1,12 +1,13 @@
 import cli
 import io
 import system
-import ./hall { Choices, Survey }
+import ./hall { Choices, Surveyed }
 import ./log
 import ./predict { Percent }
 import ./racks { Rack }
 import ./refusal { Refusal }
 import ./report
+import ./rules
 import ./sweep
 
 type Degrees = Decimal(2)
@@ -30,6 +31,10 @@ Options is cli.Cli {
   stuck_after as "--stuck-after TIME"
 }
 
+fn Options.choices(self) -> Choices {
+  Choices { stuck_after: @stuck_after, margin: @margin.units, sealed: @sealing }
+}
+
 const exit_sensors_in_doubt: u8 = 1
 const exit_bad_input: u8 = 2
 const exit_output_lost: u8 = 3
@@ -43,18 +48,52 @@ fn refuse(file: Str, refusal: Refusal) -> u8 {
 const min_sweep_bytes = 1 << 21
 
 // Reads standard input if there's no path.
-fn survey_log(path: Path?, listed: [Rack], choices: Choices) -> Survey {
+fn survey_log(path: Path?, listed: [Rack], choices: Choices) -> Surveyed {
+  claim if succeeds { result.keeps_the_rules(listed, choices) }
+
   file = (if path is some(named) { io.open(named) } else { io.open_stdin() })
-    else return hall.survey(log.read(io.stdin(), listed), listed, choices)
+    else return survey_in_memory(io.stdin(), listed, choices)
 
   input = file.reader()
   is_large_file = input.size() is some(size) and size >= min_sweep_bytes
-  if is_large_file and sweep.survey(file, listed, choices) is some(found) { return found.survey }
-  hall.survey(log.read(input, listed), listed, choices)
+  if is_large_file and sweep.survey(file, listed, choices) is some(found) { return found }
+  survey_in_memory(input, listed, choices)
+}
+
+fn survey_in_memory(take input: io.Reader, listed: [Rack], choices: Choices) -> Surveyed {
+  source = log.read(input, listed)
+  Surveyed { survey: hall.survey(source, listed, choices), log: proof_only(source.table()) }
+}
+
+// Whatever is reported keeps the rules, for the racks that were listed and the options given.
+claim before report.write(survey) {
+  any cli.read<Options>(_, _, _, _, _) returned options {
+    any racks.parse(_) returned listed {
+      any survey_log(_, _, _) returned found {
+        rules.is_survey(survey, found.log, listed, options.choices())
+      }
+    }
+  }
 }
 
 fn main() -> u8 {
   options = cli.read<Options>("hotrack") catch e { return cli.report(e) }
+  run(options)
+}
+
+fn run(options: Options) -> u8 {
+  // Codes 0 and 1 come with a whole report, and 0 means just that no sensor was in doubt.
+  claim if result == 0 or result == exit_sensors_in_doubt {
+    any survey_log(_, listed, _) returned found {
+      io.printed() == report.write(found.survey)
+        and (result == 0)
+          == rules.has_working_sensors(found.log, listed, found.survey.policy.stuck_run)
+    }
+  }
+
+  // A log that's refused gets no report.
+  claim if result == exit_bad_input { report.write never called }
+
   listed = racks.parse(io.read_text(options.racks.path())) catch e {
     return match e {
       Refusal(refusal) => refuse("{options.racks.path()}", refusal)
@@ -62,20 +101,17 @@ fn main() -> u8 {
     }
   }
 
-  choices = Choices {
-    stuck_after: options.stuck_after,
-    margin: options.margin.units,
-    sealed: options.sealing,
-  }
-
+  choices = options.choices()
   log_name = if options.log.path() is some(path) { "{path}" } else { "standard input" }
-  survey = survey_log(options.log.path(), listed, choices) catch e {
+  found = survey_log(options.log.path(), listed, choices) catch e {
     return match e {
       Refusal(refusal) => refuse(log_name, refusal)
       io.Error(error) => io.report(exit_bad_input, "hotrack: {error}")
     }
   }
 
+  survey = found.survey
+  proof rules.all_clear_means_working_sensors(survey, found.log, listed, choices)
   io.with_stdout(add => add(report.write(survey))) catch e {
     return io.report(exit_output_lost, "hotrack: the report is incomplete: {e}")
   }
