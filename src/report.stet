@@ -1,4 +1,6 @@
 // Writes a survey for a cooling engineer: the summary and the advice first, and then every rack.
+part proofs/report
+
 import unicode
 import ./hall { Finding, Survey }
 import ./leak { Leak }
@@ -7,8 +9,31 @@ import ./stuck { Stretch }
 import ./temperature { format }
 
 pub fn write(survey: Survey) -> Text {
-  sections = [summary(survey), stuck_sensors(survey), advice(survey), rack_table(survey)]
-  sections.filter(section => not section.is_empty()).join("\n")
+  claim names_stuck_sensors(result, survey)
+
+  stuck = stuck_sensors(survey)
+  (before, gap) = (summary(survey), if stuck.is_empty() { "" } else { "\n" })
+  after = "\n{advice(survey)}\n{rack_table(survey)}"
+  proof framing_keeps_the_names(before + gap, stuck, after, survey)
+  before + gap + stuck + after
+}
+
+// The text has a line for each sensor that the survey found stuck.
+spec fn names_stuck_sensors(text: [u8], survey: Survey) -> Bool {
+  names(text, "supply", survey.supply.stuck)
+    and every finding in survey.ranked { names_for(text, finding) }
+}
+
+spec fn names_for(text: [u8], finding: Finding) -> Bool {
+  names(text, finding.rack.inlet_name(), finding.diagnosis.stuck_inlet)
+    and names(text, finding.rack.exhaust_name(), finding.diagnosis.stuck_exhaust)
+}
+
+spec fn stuck_words(sensor: [u8]) -> [u8] { "Stuck: ".bytes + sensor + " stayed at ".bytes }
+
+spec fn names(text: [u8], sensor: [u8], found: Stretch?) -> Bool {
+  opaque
+  found is none or any at in 0..text.size { appears_at(text, stuck_words(sensor), at) }
 }
 
 // Each reading stands for one interval. This rounds up, so that no overheating is shown as 0.00.
@@ -41,16 +66,41 @@ fn summary(survey: Survey) -> Text {
 }
 
 fn stuck_sensors(survey: Survey) -> Text {
+  claim names_stuck_sensors(result, survey)
+
   var lines = stuck_line(survey.extent, "supply", survey.supply.stuck)
-  for Finding { rack, diagnosis } in survey.ranked {
-    lines += stuck_line(survey.extent, "{rack.name}.inlet", diagnosis.stuck_inlet)
-    lines += stuck_line(survey.extent, "{rack.name}.exhaust", diagnosis.stuck_exhaust)
+  for done, Finding { rack, diagnosis } in survey.ranked {
+    invariant names(lines, "supply", survey.supply.stuck)
+    invariant every i in 0..done { names_for(lines, survey.ranked[i]) }
+
+    inlet = stuck_line(survey.extent, "{rack.name}.inlet", diagnosis.stuck_inlet)
+    exhaust = stuck_line(survey.extent, "{rack.name}.exhaust", diagnosis.stuck_exhaust)
+    spec earlier = lines
+    lines += inlet + exhaust
+    proof {
+      framing_keeps_a_name([], earlier, inlet + exhaust, "supply", survey.supply.stuck)
+      framing_keeps_a_name(earlier, inlet, exhaust, rack.inlet_name(), diagnosis.stuck_inlet)
+      framing_keeps_a_name(
+        earlier + inlet,
+        exhaust,
+        [],
+        rack.exhaust_name(),
+        diagnosis.stuck_exhaust,
+      )
+      prove every i in 0..done { names_for(lines, survey.ranked[i]) } by {
+        framing_keeps_a_rack([], earlier, inlet + exhaust, survey.ranked[i])
+      }
+    }
   }
 
   lines
 }
 
 fn stuck_line(extent: Extent, sensor: Str, found: Stretch?) -> Text {
+  claim names(result, sensor, found) by {
+    prove found is none or appears_at(result, stuck_words(sensor), 0)
+  }
+
   stretch = found else return ""
   from = time_text(extent.time_of(stretch.start))
   to = time_text(extent.time_of(stretch.end - 1))
