@@ -38,6 +38,7 @@ test "sensors may be in any order" {
 
 test "a header has to have each sensor once, and no others" {
   expect header_refusal(each("", "supply,time")) == "expected a header that starts with time"
+  expect header_refusal(`time,supply,A1.inlet,"A1.exhaust`) is not none
   expect header_refusal("time,A1.inlet,A1.exhaust") == "there's no column named supply"
   expect header_refusal("time,supply,A1.inlet") == "there's no column named A1.exhaust"
   expect header_refusal("time,supply,supply") == "there are two columns named supply"

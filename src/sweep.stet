@@ -107,7 +107,7 @@ fn Counter.draw(edit self) -> Size {
 locked port Unread = Counter { draw }
 
 // What a part held, if `above` really was the row above it.
-type Findings { index: Size, above: Row, last_row: Row, span: Span, changes: Changes }
+type Findings { from: Size, to: Size, above: Row, last_row: Row, span: Span, changes: Changes }
 
 // The parts that a core read, and one tally of them all.
 type Share { tally: Tally, parts: List<Findings> = [] }
@@ -121,15 +121,14 @@ fn read_share(source: Source, setup: Setup, parts: [Part], sizes: Sizes) -> Shar
   loop {
     invariant reader.sensors == setup.layout.names.size and share.is_sound(setup)
 
-    index = Unread.draw()
-    part = parts.get(index) else return share
+    part = parts.get(Unread.draw()) else return share
     if part.above is some(row) {
       reader.set_last_row(row)
     } else {
       reader.look_back(source, part.from, sizes.max_rows_back)
     }
 
-    found = read_part(source, setup, part, index, edit reader, edit share.tally)
+    found = read_part(source, setup, part, edit reader, edit share.tally)
     share.parts.push(found)
   }
 }
@@ -139,15 +138,13 @@ fn read_part(
   source: Source,
   setup: Setup,
   part: Part,
-  index: Size,
   edit reader: Reader,
   edit totals: Tally,
 ) -> Findings {
   proved require reader.sensors == setup.layout.names.size and totals.covers(setup, totals.seen)
   claim reader.sensors == old reader.sensors
   claim if succeeds {
-    result.index == index
-      and result.are_sound(setup)
+    result.are_sound(setup)
       and totals.seen == old totals.seen + result.changes.seen.rows
       and totals.covers(setup, totals.seen)
   }
@@ -166,7 +163,8 @@ fn read_part(
     totals.add(setup, reader.tile, edit changes, edit strips)
   }
 
-  Findings { index, above, last_row: copy reader.last_row(), span: cursor.span, changes }
+  last_row = copy reader.last_row()
+  Findings { from: part.from, to: part.to, above, last_row, span: cursor.span, changes }
 }
 
 // The parts so far. What was tallied only counts if each was seamless with the one before, but the
@@ -189,16 +187,15 @@ fn read_parts(source: Source, setup: Setup, parts: [Part], sizes: Sizes) -> (Pas
       }
   }
 
+  busy_cores = List.filled_by(min(cores.count(), parts.size), core => core)
   shares = with Unread = Counter {} {
-    cores.map(parts.first_items(cores.count()), _ => read_share(source, setup, parts, sizes))
+    cores.map(busy_cores, _ => read_share(source, setup, parts, sizes))
   }
 
   Share { tally: totals, parts: found } = merged(setup, shares)
   spec unsorted = found
   var in_order = take found
-  in_order.sort_by(part => part.index)
-  if in_order.size != parts.size { panic("each part is drawn once") }
-
+  in_order.sort_by(part => part.from)
   pass = joined(source, setup, in_order)
   proof {
     sorting_keeps_the_rows(unsorted, in_order)
@@ -223,8 +220,16 @@ fn merged(setup: Setup, take shares: List<Share>) -> Share {
   whole
 }
 
+// Each byte of the file's rows is in just one part. A proof can't see what the lock hands out, so
+// this is checked on every run.
+fn are_whole(source: Source, parts: [Findings]) -> Bool {
+  parts.first()?.from == source.start
+    and parts.last()?.to == source.end
+    and every i in 1..parts.size { parts[i].from == parts[i - 1].to }
+}
+
 fn joined(source: Source, setup: Setup, parts: [Findings]) -> Pass {
-  require every i, found in parts { found.index == i }
+  require are_whole(source, parts)
   proved require every found in parts { found.are_sound(setup) }
   claim if succeeds {
     result.has(setup, rows_in(parts))

@@ -113,3 +113,21 @@ test "an ordinary log takes one pass" {
   (pass, totals) = read_parts(source, setup, parts_of(source, sizes), sizes)
   expect pass.is_seamless and totals.diagnoses(setup, pass.changes) is not none
 }
+
+test "it gives up on a file that's cut short or blanked once it's open" {
+  Sample { listed, log: text, choices } = any_sample(1, 1, 40)
+  io.save("log.csv", text)
+  file = io.open("log.csv")
+  var input = file.reader()
+  layout = log.read_header(edit input, listed)
+  source = tiles.open(file, edit input, 3) else panic("the log is sound")
+
+  writer = io.open_to_write("log.csv")
+  if each(true, false) {
+    writer.resize(text.size - text.lines()[39].size)
+  } else {
+    writer.write_at(source.start, "\n".repeat(source.end - source.start))
+  }
+
+  expect sweep(source, layout, listed, choices, small_sizes(1)) fails Damaged {}
+}
