@@ -37,9 +37,16 @@ spec fn names(text: [u8], sensor: [u8], found: Stretch?) -> Bool {
 }
 
 // Each reading stands for one interval. This rounds up, so that no overheating is shown as 0.00.
-fn degree_minutes(excess: i128, interval: Duration) -> Text {
+fn hundredths_of_degree_minutes(excess: i128, interval: Duration) -> i128 {
+  spec exact = excess * interval.micros()
+  claim if exact >= 0 { (result - 1) * 60_000_000 < exact <= result * 60_000_000 }
+
   minute = 1m.micros()
-  hundredths = (excess * interval.micros() + minute - 1) / minute
+  (excess * interval.micros() + minute - 1) / minute
+}
+
+fn degree_minutes(excess: i128, interval: Duration) -> Text {
+  hundredths = hundredths_of_degree_minutes(excess, interval)
   "{hundredths / 100}.{Int(hundredths % 100).zero_pad(2)}"
 }
 
