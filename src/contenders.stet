@@ -38,8 +38,6 @@ const lead = scale
 fn slopes_of(bracket: Bracket, sealed: Percent) -> [Slope; 2] {
   claim every sealing: Sealing {
     if bracket.has(sealing.gain) and sealing.sealed == sealed { suits(result, sealing) }
-  } by {
-    bracket_suits(result, bracket, sealing)
   }
 
   divisor = 100 * unit_gain / scale
@@ -75,7 +73,6 @@ inline fn Frontier.offer(edit self, point: Point) {
     }
   }
 
-  prove @is_beaten(point) == is_under(point, @slopes, @bars[0], @bars[1])
   if not @is_beaten(point) { @add(point) }
 }
 
@@ -105,12 +102,10 @@ fn Frontier.add(edit self, point: Point) {
     if i < start { before[i].heat <= point.heat } else { before[i].heat >= point.heat }
   }
 
-  prove every i in start..end { before[i].lift <= point.lift }
   @points.remove_range(start, end)
   @points.insert(start, point)
 
   spec added = @points
-  prove added[start] == point
   prove every j in 0..added.size {
     every i in 0..j { added[i].heat <= added[j].heat }
   }
@@ -126,10 +121,6 @@ fn Frontier.add(edit self, point: Point) {
     @bars = bars
     slopes = @slopes
     @points.retain(other => other.score(slopes[0]) > bars[0] or other.score(slopes[1]) > bars[1])
-    prove every other in @points { added.has(other) }
-    prove every other in added {
-      is_under(other, slopes, bars[0], bars[1]) or @points.has(other)
-    }
 
     prove every sealing: Sealing {
       if suits(slopes, sealing) {
@@ -201,9 +192,7 @@ pub fn Contenders.new(brackets: [Bracket?], sealed: Percent) -> Contenders {
     }),
   }
 
-  spec frontiers = contenders.frontiers
   for lane, bracket in brackets {
-    invariant contenders.frontiers == frontiers
     invariant every k in 0..lane {
       brackets[k] is none
         or (contenders.is_weighted(k)
@@ -269,13 +258,6 @@ pub simd fn Contenders.add(edit self, strips: Strips) {
   var pending = u64(over[0]) | (u64(over[1]) << 16)
   prove every k in 0..16 { has_bit(pending, k) == has_bit(over[0], k) } by bits
   prove every k in 0..16 { has_bit(pending, 16 + k) == has_bit(over[1], k) } by bits
-  prove every lane in 0..lanes {
-    if not has_bit(pending, bit_of(lane)) { @extends(self, lane, strips.moments(lane)) }
-  } by {
-    prove best[0][half_of(lane)][pair_of(lane)] <= @bar(0, lane)
-      and best[1][half_of(lane)][pair_of(lane)] <= @bar(1, lane)
-    low_scores_add_nothing(self, lane, strips.moments(lane))
-  }
 
   while pending != 0 {
     invariant every lane in 0..lanes {
@@ -311,11 +293,9 @@ fn Contenders.look_closer(edit self, strips: Strips, half: Half, pair: Size) {
   claim every other in 0..lanes { other == lane_of(half, pair) or @leaves(old self, other) }
 
   lane = lane_of(half, pair)
-  prove half_of(lane) == half and pair_of(lane) == pair
   edit frontier = @frontiers[lane]
   spec before = frontier
   for row in 1..strips.rows + 1 {
-    invariant frontier.slopes == before.slopes
     invariant every sealing: Sealing {
       if suits(before.slopes, sealing) {
         worst_of(frontier.points, sealing)
@@ -329,7 +309,6 @@ fn Contenders.look_closer(edit self, strips: Strips, half: Half, pair: Size) {
       lift: inlet - strips.supply[row][lane],
     }
 
-    prove point == point_of(strips.at(row, lane))
     frontier.offer(point)
   }
 
@@ -366,17 +345,7 @@ fn Frontier.append(edit self, points: [Point]) {
     }
   }
 
-  for done, point in points {
-    invariant @slopes == old @slopes
-    invariant every sealing: Sealing {
-      if suits(@slopes, sealing) {
-        worst_of(@points, sealing)
-          == max(worst_of(old @points, sealing), worst_of(points[..done], sealing))
-      }
-    }
-
-    @offer(point)
-  }
+  for point in points { @offer(point) }
 }
 
 // The most lift that sealing leaves at any moment, for a gain in the rack's bracket. `peak_lift` is
@@ -389,11 +358,7 @@ pub fn Contenders.peak_left(self, lane: Lane, peak_lift: Int, gain: Gain, sealed
   // No moment loses more than this share of its lift, however large its leak.
   var peak = peak_lift - peak_lift * sealed / 100
   points = @frontiers[lane].points
-  for done, point in points {
-    invariant peak == max(peak_lift - peak_lift * sealed / 100, worst_of(points[..done], sealing))
-
-    peak = max(peak, point.left(gain, sealed))
-  }
+  for point in points { peak = max(peak, point.left(gain, sealed)) }
 
   peak
 }

@@ -52,7 +52,6 @@ pub fn survey(source: Log, listed: [Rack], choices: Choices) -> Survey {
     diagnosis.diagnose(Readings { supply: readings, inlet, exhaust }, listed[i].limit, policy)
   })
 
-  prove rules.are_diagnoses(diagnoses, log, listed, policy)
   supply = Supply {
     coldest: readings.min() else panic("a log has rows"),
     warmest: readings.max() else panic("a log has rows"),
@@ -90,13 +89,8 @@ fn settings_for(ranked: [Finding]) -> List<Int>? {
   claim is_advice(result, ranked)
 
   var racks = List<Ceilings>()
-  for rank, finding in ranked {
-    invariant racks.size == rank and every i in 0..rank { ranked[i].diagnosis.ceilings == racks[i] }
+  for finding in ranked { racks.push(try finding.diagnosis.ceilings) }
 
-    racks.push(try finding.diagnosis.ceilings)
-  }
-
-  prove racks == ceilings_in(ranked)
   plan.settings(racks)
 }
 

@@ -91,7 +91,7 @@ fn run(options: Options) -> u8 {
     }
   }
 
-  // A log that's refused gets no report.
+  // Code 2 comes with no report.
   claim if result == exit_bad_input { report.write never called }
 
   listed = racks.parse(io.read_text(options.racks.path())) catch e {

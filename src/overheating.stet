@@ -71,9 +71,6 @@ pub fn Overheating.new(limits: [Temperature], brackets: [Bracket?]) -> Overheati
   overheating.limits[..limits.size].copy_from(limits)
   for lane, bracket in brackets {
     invariant every k in 0..lane { overheating.is_for(k, limits[k], brackets[k]) }
-    invariant every k in 0..lanes {
-      overheating.covers(k, []) and overheating.trials[no_leak].gains[k] == 0
-    }
 
     overheating.trials[low_end].gains[lane] = NarrowGain(bracket?.low else 0)
     overheating.trials[high_end].gains[lane] = NarrowGain(bracket?.high else 0)
@@ -156,16 +153,6 @@ simd fn Trial.add(edit self, strips: Strips, limits: [Temperature; lanes], first
     }
 
     for k in 0..half_lanes {
-      invariant every j in 0..half_lanes {
-        are_totals(
-          excess[j],
-          from_supply[j],
-          strips.first(if j < k { row } else { row - 1 }, first + j),
-          limits[first + j],
-          @gains[first + j],
-        )
-      }
-
       lane = first + k
       (supply, inlet) = (strips.supply[row][lane], strips.inlet[row][lane])
       cooled = i32(inlet) - leaked(inlet - supply, strips.exhaust[row][lane] - inlet, @gains[lane])

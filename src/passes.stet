@@ -94,7 +94,6 @@ pub fn regression_sums(readings: Readings) -> Sums {
 
     heat = Int(exhaust[i] - inlet[i])
     lift = Int(inlet[i] - supply[i])
-    prove heat == moments[i].heat() and lift == moments[i].lift()
     sums.count += 1
     sums.heat += heat
     sums.lift += lift
@@ -135,9 +134,7 @@ simd fn Sums.add_vectors(
     for k in 0..16 { lift[k] = inlet[first + k] - supply[first + k] }
 
     spec next = moments[first..first + 16]
-    prove moments[..first + 16] == done + next
     prove every k in 0..16 { heat[k] == next[k].heat() and lift[k] == next[k].lift() }
-    prove are_differences(heat) and are_differences(lift) and are_differences(ones)
     proof {
       dot_is_sum(heat, ones, 16, next, at => at.heat())
       dot_is_sum(lift, ones, 16, next, at => at.lift())
@@ -198,11 +195,6 @@ inline fn LaneTotals.add_products(edit self, a: [i16; 16], b: [i16; 16]) {
 
   spec before = self
   for k in 0..8 {
-    invariant @terms == before.terms
-    invariant every j in k..8 {
-      @wrapped[j] == before.wrapped[j] and @high[j] == before.high[j]
-    }
-
     invariant every j in 0..k {
       lane_fits(@wrapped[j], @high[j], @terms + 1)
         and lane_total(@wrapped[j], @high[j])
@@ -210,19 +202,13 @@ inline fn LaneTotals.add_products(edit self, a: [i16; 16], b: [i16; 16]) {
     }
 
     pair = i32(a[2 * k]) * i32(b[2 * k]) +% i32(a[2 * k + 1]) * i32(b[2 * k + 1])
-    proof {
-      product_is_bounded(a[2 * k], b[2 * k])
-      product_is_bounded(a[2 * k + 1], b[2 * k + 1])
-      prove pair == dot(a, b, 2 * k + 2) - dot(a, b, 2 * k)
-      lane_adds_exactly(@wrapped[k], @high[k], @terms, pair)
-    }
+    proof { lane_adds_exactly(@wrapped[k], @high[k], @terms, pair) }
 
     @wrapped[k] +%= pair
     @high[k] +%= pair >> 16
   }
 
   @terms = proof_only(@terms + 1)
-  prove every k in 0..=8 { @sum(k) == before.sum(k) + dot(a, b, 2 * k) }
 }
 
 inline fn LaneTotals.total(self) -> Int {
@@ -230,8 +216,6 @@ inline fn LaneTotals.total(self) -> Int {
 
   var total = 0
   for k in 0..8 {
-    invariant total == @sum(k)
-
     dropped = @wrapped[k] -% (@high[k] <<% 16)
     total += Int(@high[k]) * 65_536 + dropped
   }

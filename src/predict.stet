@@ -63,7 +63,6 @@ pub simd fn ceiling(readings: Readings, limit: Int, gain: Gain, sealed: Percent)
 
     lift = inlet[i] - supply[i]
     removed = u32(leaked(lift, exhaust[i] - inlet[i], gain)) * u32(sealed) / 100
-    prove max(lift - removed, 0) == inlet_at(moments[i], 0, gain, sealed)
     peak = max(peak, i32(lift) - i32(removed))
   }
 
@@ -94,7 +93,6 @@ pub simd fn without_leak(readings: Readings, limit: Temperature, gain: Gain) -> 
     invariant from_supply == moments[..i].sum(at => excess_from_supply(at, limit, gain))
 
     cooled = i32(inlet[i]) - leaked(inlet[i] - supply[i], exhaust[i] - inlet[i], gain)
-    prove cooled == moments[i].inlet - leak_at(moments[i], gain)
     excess += max(cooled - limit, 0)
     from_supply += max(min(cooled, i32(supply[i]) + normal_lift) - limit, 0)
   }

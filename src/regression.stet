@@ -205,8 +205,6 @@ inline fn take_row(
     if is_narrow(bits[k]) {
       is_narrow((old bits)[k]) and is_narrow_air(strips.at(row, k))
     }
-  } by {
-    narrow_bits((old bits)[k], strips.supply[row][k], strips.inlet[row][k], strips.exhaust[row][k])
   }
 
   for k in 0..lanes { heat[k] = strips.exhaust[row][k] - strips.inlet[row][k] }
@@ -240,10 +238,6 @@ inline fn Narrow.add_to(self, edit totals: [Int; lanes]) {
   claim every lane in 0..lanes { totals[lane] == (old totals)[lane] + @total(lane) }
 
   for part in 0..4 {
-    invariant every lane in 0..lanes {
-      totals[lane] == (old totals)[lane] + if lane < part * 8 { @total(lane) } else { 0 }
-    }
-
     var wide = [0; 8]
     for k in 0..8 {
       wide[k] = if k < 4 {
@@ -253,7 +247,6 @@ inline fn Narrow.add_to(self, edit totals: [Int; lanes]) {
       }
     }
 
-    prove every k in 0..8 { wide[k] == @total(part * 8 + k) }
     for k in 0..8 { totals[part * 8 + k] += wide[k] }
   }
 }

@@ -77,16 +77,12 @@ fn stuck_sensors(survey: Survey) -> Text {
 
   var lines = stuck_line(survey.extent, "supply", survey.supply.stuck)
   for done, Finding { rack, diagnosis } in survey.ranked {
-    invariant names(lines, "supply", survey.supply.stuck)
-    invariant every i in 0..done { names_for(lines, survey.ranked[i]) }
-
     inlet = stuck_line(survey.extent, "{rack.name}.inlet", diagnosis.stuck_inlet)
     exhaust = stuck_line(survey.extent, "{rack.name}.exhaust", diagnosis.stuck_exhaust)
     spec earlier = lines
     lines += inlet + exhaust
     proof {
       framing_keeps_a_name([], earlier, inlet + exhaust, "supply", survey.supply.stuck)
-      framing_keeps_a_name(earlier, inlet, exhaust, rack.inlet_name(), diagnosis.stuck_inlet)
       framing_keeps_a_name(
         earlier + inlet,
         exhaust,

@@ -83,18 +83,9 @@ pub simd fn Runs.add(edit self, strip: Strip, rows: RowCount, run: Run) {
     }
   }
 
-  spec looked = self
-  prove every k in 0..lanes {
-    looked.marks(k)
-      .are_nearly((old self).marks(k).through(done, strip, k, rows, run), (old @last_change)[k])
-  }
-
   // Go back until each lane has changed, which in a healthy one is only a few rows.
   var latest = [i16(no_change); lanes], end: Int = rows
   while end > 0 {
-    invariant 0 <= end <= rows and has_changes_from(latest, strip, rows, end)
-    invariant self == looked
-
     for back in 1..rows_per_look + 1 {
       invariant has_changes_from(latest, strip, rows, max(end - back + 1, 0))
 
@@ -110,7 +101,6 @@ pub simd fn Runs.add(edit self, strip: Strip, rows: RowCount, run: Run) {
 
     end = max(end - rows_per_look, 0)
     if masks.bitmask_x32(k => latest[k] == no_change) == 0 {
-      prove every k in 0..lanes { latest[k] != no_change }
       @all_changed_since = done + end
       break
     }
@@ -119,10 +109,6 @@ pub simd fn Runs.add(edit self, strip: Strip, rows: RowCount, run: Run) {
   prove every k in 0..lanes { latest[k] == latest_change(strip, k, rows) }
   for k in 0..lanes {
     @last_change[k] = if latest[k] == no_change { @last_change[k] } else { done + latest[k] }
-  }
-
-  prove every k in 0..lanes {
-    @marks(k) == (old self).marks(k).through(done, strip, k, rows, run)
   }
 
   if done == 0 { @first_reading = strip[0] }
@@ -162,10 +148,6 @@ simd fn Runs.look_for_stretches(edit self, strip: Strip, rows: RowCount, run: Ru
   is_first = masks.bitmask_x32(k => @last_change[k] == no_change)
   may_be_long = masks.bitmask_x32(k => done - @last_change[k] + most_repeats[k] >= run)
   var doubtful = u64(changed & (is_first | may_be_long))
-  prove every k in 0..32 {
-    has_bit(doubtful, k)
-      == (has_bit(changed, k) and (has_bit(is_first, k) or has_bit(may_be_long, k)))
-  } by bits
 
   prove every k in 0..lanes {
     has_bit(doubtful, k)
@@ -177,7 +159,6 @@ simd fn Runs.look_for_stretches(edit self, strip: Strip, rows: RowCount, run: Ru
   }
 
   while doubtful != 0 {
-    invariant @keeps_the_rest(old self)
     invariant every k in 0..lanes {
       was = (old self).marks(k)
       if has_bit(doubtful, k) {
@@ -197,9 +178,6 @@ fn Runs.follow(edit self, lane: Lane, strip: Strip, rows: RowCount, run: Run) {
   claim @marks(lane) == (old self).marks(lane).through(@rows, strip, lane, rows, run)
 
   for number in 1..rows + 1 {
-    invariant @only_marked(old self, lane)
-    invariant @marks(lane) == (old self).marks(lane).through(@rows, strip, lane, number - 1, run)
-
     before = strip[number - 1][lane]
     if strip[number][lane] != before { @change(lane, @rows + number - 1, before, run) }
   }
@@ -244,7 +222,6 @@ pub fn Runs.append(edit self, later: Runs, run: Run) {
   if @rows == 0 { @first_reading = later.first_reading }
   spec start = self
   for lane in 0..lanes {
-    invariant @keeps_the_rest(start)
     invariant every k in 0..lanes {
       @marks(k)
         == if k < lane { start.track(k).bridged(later.track(k), run) } else { start.marks(k) }
@@ -257,7 +234,6 @@ pub fn Runs.append(edit self, later: Runs, run: Run) {
 
   spec bridged = self
   for done, (lane, stretch) in later.found {
-    invariant @keeps_the_rest(start)
     invariant every k in 0..lanes {
       was = bridged.marks(k)
       @marks(k)
@@ -285,10 +261,7 @@ pub fn Runs.stuck(self, lane: Lane, run: Run) -> Stretch? {
     return Stretch { start: 0, end: head_end, reading: @first_reading[lane] }
   }
 
-  if @found.find_where(entry => entry.0 == lane) is some(at) {
-    proof found_is_the_first(@found, lane, at)
-    return @found[at].1
-  }
+  if @found.find_where(entry => entry.0 == lane) is some(at) { return @found[at].1 }
 
   tail_start = max(@last_change[lane], 0)
   if @rows - tail_start < run { return none }

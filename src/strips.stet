@@ -128,17 +128,9 @@ fn load_scattered(tile: Tile, sensors: [Size; lanes], edit strip: Strip) {
   claim every lane in 0..lanes { is_loaded(strip, lane, tile, sensors[lane]) }
 
   for number in 0..tile.rows + 1 {
-    invariant every above in 0..number {
-      every lane in 0..lanes { strip[above][lane] == tile.at(above, sensors[lane]) }
-    }
-
     readings = tile.row(number)
     edit vector = strip[number]
-    for k, sensor in sensors {
-      invariant every lane in 0..k { vector[lane] == tile.at(number, sensors[lane]) }
-
-      vector[k] = readings[sensor]
-    }
+    for k, sensor in sensors { vector[k] = readings[sensor] }
   }
 }
 

@@ -119,8 +119,6 @@ fn read_share(source: Source, setup: Setup, parts: [Part], sizes: Sizes) -> Shar
   var reader = Reader.new(setup.layout.names.size, sizes.read_bytes)
   var share = Share { tally: Tally.new(setup) }
   loop {
-    invariant reader.sensors == setup.layout.names.size and share.is_sound(setup)
-
     part = parts.get(Unread.draw()) else return share
     if part.above is some(row) {
       reader.set_last_row(row)
@@ -153,12 +151,7 @@ fn read_part(
   var cursor = Cursor.new(source, part.from, part.to)
   var changes = Changes.new(setup), strips = Strips {}
   while reader.next_tile(source, edit cursor) {
-    invariant reader.sensors == setup.layout.names.size and changes.follow(setup)
-    invariant totals.seen == old totals.seen + changes.seen.rows
-      and totals.covers(setup, totals.seen)
-    invariant cursor.span.rows == changes.seen.rows.size
     invariant reader.latest() == (changes.seen.rows.last() else above)
-    invariant changes.seen.rows.size == 0 or changes.seen.above == above
 
     totals.add(setup, reader.tile, edit changes, edit strips)
   }
@@ -211,8 +204,6 @@ fn merged(setup: Setup, take shares: List<Share>) -> Share {
 
   var whole = shares.pop() else panic("a log has a part")
   while shares.pop() is some(share) {
-    invariant whole.is_sound(setup) and every left in shares { left.is_sound(setup) }
-
     whole.tally.merge(setup, share.tally)
     whole.parts.append(share.parts)
   }
@@ -244,8 +235,6 @@ fn joined(source: Source, setup: Setup, parts: [Findings]) -> Pass {
   }
 
   for done, found in parts {
-    invariant pass.has(setup, rows_in(parts[..done])) and pass.extent.interval == source.interval
-
     pass.append(setup, found, proof_only(rows_in(parts[..done])))
   }
 

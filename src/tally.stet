@@ -131,9 +131,7 @@ pub fn Tally.add(edit self, setup: Setup, tile: Tile, edit changes: Changes, edi
   @coldest_supply = min(@coldest_supply, coldest)
   @warmest_supply = max(@warmest_supply, warmest)
 
-  spec loaded = strips
   for i in 0..@banks.size {
-    invariant strips.rows == loaded.rows and strips.supply == loaded.supply
     invariant every rack in 0..setup.listed.size {
       @banks[rack / lanes].covers(
         setup,
@@ -198,12 +196,8 @@ pub fn Tally.add(edit self, setup: Setup, tile: Tile, edit changes: Changes, edi
 fn supply_extremes(strips: Strips) -> (Temperature, Temperature) {
   claim are_extremes(result.0, result.1, readings_in(strips.supply, 0, strips.rows))
 
-  spec readings = readings_in(strips.supply, 0, strips.rows)
   var coldest: Temperature = temperature.hottest, warmest: Temperature = temperature.coldest
   for row in 1..strips.rows + 1 {
-    invariant are_extremes(coldest, warmest, readings[..row - 1])
-
-    prove readings[..row] == readings[..row - 1] + [strips.supply[row][0]]
     coldest = min(coldest, strips.supply[row][0])
     warmest = max(warmest, strips.supply[row][0])
   }
@@ -240,14 +234,6 @@ pub fn Tally.merge(edit self, setup: Setup, other: Tally) {
   @coldest_supply = min(@coldest_supply, other.coldest_supply)
   @warmest_supply = max(@warmest_supply, other.warmest_supply)
   for i in 0..setup.listed.size.ceil_div(lanes) {
-    invariant every rack in 0..setup.listed.size {
-      @banks[rack / lanes].covers(
-        setup,
-        rack,
-        setup.moments(rack, if rack / lanes < i { @seen + other.seen } else { @seen }),
-      )
-    }
-
     spec before = @banks[i]
     @banks[i].merge(other.banks[i])
     prove every rack in 0..setup.listed.size {
@@ -349,9 +335,7 @@ pub fn Tally.supply_air(self, setup: Setup, changes: Changes) -> Supply {
   proof {
     readings = column(changes.seen.rows, setup.layout.supply)
     rules.layout_finds_columns(log, changes.seen.rows.size, setup.layout, setup.listed)
-    prove log.series("supply") == readings
     runs.findings_are_right(changes.supply, 0, readings, setup.policy.stuck_run, stuck)
-    prove @coldest_supply <= readings[0] <= @warmest_supply
   }
 
   Supply { coldest: @coldest_supply, warmest: @warmest_supply, stuck }
@@ -376,15 +360,6 @@ pub fn Tally.diagnoses(self, setup: Setup, changes: Changes) -> List<Diagnosis>?
   var diagnoses = List<Diagnosis>()
   diagnoses.reserve(setup.listed.size)
   for rack in 0..setup.listed.size {
-    invariant diagnoses.size == rack and every i in 0..rack {
-      rules.is_diagnosis(
-        diagnoses[i],
-        log.moments(setup.listed[i]),
-        setup.listed[i].limit,
-        setup.policy,
-      )
-    }
-
     (bank, bank_runs) = (@banks[rack / lanes], changes.banks[rack / lanes])
     proof table_has_the_moments(setup, changes.seen.rows, rack)
     diagnoses.push(try bank.diagnose(setup, rack, bank_runs, trusts_supply, changes.seen))

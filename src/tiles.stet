@@ -181,13 +181,9 @@ pub fn Reader.next_tile(edit self, source: Source, edit cursor: Cursor) -> Bool 
       and @tile.cells(0, @sensors) == (old self).latest()
   }
 
-  spec above = @latest()
   @tile.readings.copy_items(@tile.rows * @tile.stride, 0, @sensors)
   @tile.rows = 0
   while @tile.rows < tile_rows {
-    invariant @sensors == old @sensors and @tile.cells(0, @sensors) == above
-    invariant cursor.span.rows == old cursor.span.rows + @tile.rows and cursor.span.is_dated()
-
     Lines { offset, start, end } = cursor.lines
     if offset + start >= cursor.to { break }
     if start < end {
@@ -242,7 +238,6 @@ fn Reader.add_line(edit self, source: Source, start: Size, edit span: Span) -> S
   if time != first_time + source.interval * span.rows { fail Damaged {} }
 
   row = (@tile.rows + 1) * @tile.stride
-  prove row >= @sensors
   @empty.clear()
   next = source.shape.read(@text, comma + 1, edit @tile.readings[row..], edit @empty)
     else fail Damaged {}

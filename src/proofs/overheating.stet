@@ -7,12 +7,6 @@ proof fn more_gain_leaves_less(moments: [Air], limit: Int, low: Gain, high: Gain
     <= moments.sum(at => excess_without_leak(at, limit, low))
   claim moments.sum(at => excess_from_supply(at, limit, high))
     <= moments.sum(at => excess_from_supply(at, limit, low))
-
-  prove every at in moments { predict.leak_at(at, low) <= predict.leak_at(at, high) }
-}
-
-proof fn no_leak_leaves_the_excess(moments: [Air], limit: Int) {
-  claim moments.sum(at => excess_without_leak(at, limit, 0)) == moments.sum(at => at.excess(limit))
 }
 
 proof fn cool_moments_add_nothing(moments: [Air], limit: Int, gain: Gain) {
@@ -40,7 +34,6 @@ pub proof fn totals_are_right(
     moments.sum(at => excess_from_supply(at, limit, gain)),
   )
 
-  no_leak_leaves_the_excess(moments, limit)
   if gain != 0 and bracket is some(range) {
     more_gain_leaves_less(moments, limit, range.low, gain)
     more_gain_leaves_less(moments, limit, gain, range.high)

@@ -20,11 +20,6 @@ proof fn dot_is_sum(a: [i16; 16], b: [i16; 16], count: Int, moments: [Air], term
   if count > 0 { dot_is_sum(a, b, count - 1, moments, term) }
 }
 
-proof fn product_is_bounded(a: Int, b: Int) {
-  require -200_00 <= a <= 200_00, -200_00 <= b <= 200_00
-  claim -400_000_000 <= a * b <= 400_000_000
-}
-
 spec fn lane_total(wrapped: i32, high: i32) -> Int {
   opaque
   high * 65_536 + (wrapped -% (high <<% 16))
@@ -39,8 +34,4 @@ proof fn lane_adds_exactly(wrapped: i32, high: i32, terms: Int, term: i32) {
   require lane_fits(wrapped, high, terms), 0 <= terms < narrow_block / 16
   claim lane_fits(wrapped +% term, high +% (term >> 16), terms + 1)
   claim lane_total(wrapped +% term, high +% (term >> 16)) == lane_total(wrapped, high) + term
-
-  prove (wrapped +% term) -% ((high +% (term >> 16)) <<% 16)
-    == (wrapped -% (high <<% 16)) +% (term & 0xffff) by bits
-  prove term == (term >> 16) * 65_536 + (term & 0xffff)
 }

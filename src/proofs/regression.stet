@@ -10,14 +10,6 @@ spec fn is_narrow_air(at: Air) -> Bool {
     and 0 <= at.exhaust <= narrow_limit
 }
 
-proof fn narrow_bits(bits: i16, supply: i16, inlet: i16, exhaust: i16) {
-  require is_narrow(bits | (supply | inlet | exhaust))
-  claim is_narrow(bits)
-    and 0 <= supply <= narrow_limit
-    and 0 <= inlet <= narrow_limit
-    and 0 <= exhaust <= narrow_limit by bits
-}
-
 // Where a lane's total is kept.
 spec fn Narrow.total(self, lane: Lane) -> i32 { @halves[half_of(lane)][pair_of(lane)] }
 
@@ -39,9 +31,6 @@ proof fn narrow_sum_is_exact(total: i32, terms: Int, a: i16, b: i16, c: i16, d: 
   require -narrow_limit <= a <= narrow_limit, -narrow_limit <= b <= narrow_limit
   require -narrow_limit <= c <= narrow_limit, -narrow_limit <= d <= narrow_limit
   claim is_exact(wrapped_sum(total, a, b, c, d), total + a * b + c * d, terms + 2)
-
-  prove -max_product <= a * b <= max_product
-  prove -max_product <= c * d <= max_product
 }
 
 // One lane's totals.

@@ -45,9 +45,6 @@ pub proof fn layout_finds_columns(log: Table, rows: Int, layout: Layout, listed:
 proof fn name_finds_column(log: Table, sensor: Int, name: [u8]) {
   require log.columns.size == log.names.size, racks.is_column(log.names, sensor, name)
   claim log.series(name) == log.columns[sensor]
-
-  prove log.names[sensor] == name
-  prove log.names.find_where(each => each == name) == sensor
 }
 
 proof fn moments_have_the_series(log: Table, rack: Rack, rows: Int) {
@@ -63,7 +60,6 @@ pub proof fn reordering_is_permutation(reordered: [Finding], items: [Finding], o
   claim is_permutation(reordered, items)
 
   if items.first() is some(first) {
-    permutation_map(order, range_list(0, items.size), i => items.get(i) else first)
     prove order.map(i => items.get(i) else first) == reordered
     prove range_list(0, items.size).map(i => items.get(i) else first) == items
   }
@@ -84,7 +80,5 @@ pub proof fn parts_make_a_survey(
   require is_ranked(given.ranked), is_advice(given.settings, given.ranked)
   claim is_survey(given, log, listed, choices)
 
-  permutation_has_same_items(given.ranked, findings(listed, diagnoses))
-  permutation_map(given.ranked, findings(listed, diagnoses), finding => finding.rack)
   prove findings(listed, diagnoses).map(finding => finding.rack) == listed
 }

@@ -63,13 +63,6 @@ spec fn found_in(entries: [(Lane, Stretch)], lane: Int) -> Found? {
   as_found(stretch)
 }
 
-proof fn found_is_the_first(entries: [(Lane, Stretch)], lane: Int, at: Int) {
-  require 0 <= at < entries.size, entries[at].0 == lane, every i in 0..at { entries[i].0 != lane }
-  claim found_in(entries, lane) == as_found(entries[at].1)
-
-  if at < entries.size - 1 { found_is_the_first(entries[..entries.size - 1], lane, at) }
-}
-
 spec fn Runs.marks(self, lane: Lane) -> Marks {
   Marks {
     first_change: @first_change[lane],
@@ -196,7 +189,6 @@ proof fn readings_add_up(track: Track, first: [Temperature], second: [Temperatur
 
   if second.size > 0 {
     readings_add_up(track, first, second[..second.size - 1], run)
-    prove (first + second)[..first.size + second.size - 1] == first + second[..second.size - 1]
   }
 }
 
@@ -217,7 +209,6 @@ pub proof fn adding_follows(
 
   start = track_below(after.above(lane))
   a_strip_is_its_readings(start.after(readings, run), before.rows, strip, lane, rows, run)
-  readings_add_up(start, readings, readings_in(strip, lane, rows), run)
 }
 
 // Joining two parts.
@@ -316,27 +307,11 @@ spec fn Track.describes(self, readings: [Temperature], run: Int) -> Bool {
     }
 }
 
-proof fn a_step_keeps_it_right(track: Track, readings: [Temperature], run: Int) {
-  require track.describes(readings, run), 0 <= track.rows < readings.size, run >= 2
-  claim track.step(readings[track.rows], run).describes(readings, run)
-
-  (row, tail) = (track.rows, track.tail_start())
-  if readings[row] != track.last_reading and row - tail < run {
-    prove every start in tail..row { not is_flat(readings, start, start + run) } by {
-      prove readings[start] != readings[row]
-    }
-  }
-}
-
 proof fn the_model_is_right(above: Temperature, readings: [Temperature], count: Int, run: Int) {
   require 0 <= count <= readings.size, run >= 2
   claim track_below(above).after(readings[..count], run).describes(readings, run)
 
-  if count > 0 {
-    the_model_is_right(above, readings, count - 1, run)
-    prove readings[..count][..count - 1] == readings[..count - 1]
-    a_step_keeps_it_right(track_below(above).after(readings[..count - 1], run), readings, run)
-  }
+  if count > 0 { the_model_is_right(above, readings, count - 1, run) }
 }
 
 pub proof fn findings_are_right(
@@ -350,10 +325,5 @@ pub proof fn findings_are_right(
   claim is_verdict(found, readings, run)
 
   the_model_is_right(runs.above(lane), readings, readings.size, run)
-  prove readings[..readings.size] == readings
-  prove runs.track(lane).describes(readings, run)
-  if found is some(stretch) {
-    prove is_flat(readings, stretch.start, stretch.end)
-    prove is_flat(readings, stretch.start, stretch.start + run)
-  }
+  if found is some(stretch) { prove is_flat(readings, stretch.start, stretch.end) }
 }

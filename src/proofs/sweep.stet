@@ -39,6 +39,7 @@ proof fn sorting_keeps_the_rows(a: [Findings], b: [Findings]) {
   require is_permutation(a, b)
   claim is_permutation(rows_in(a), rows_in(b))
 
+  // A count of any row is a sum over the parts, and a sum ignores their order.
   prove every row in rows_in(a) + rows_in(b) {
     rows_in(a).count_of(row) == rows_in(b).count_of(row)
   } by {

@@ -101,7 +101,6 @@ proof fn a_bank_ignores_order(bank: Bank, setup: Setup, rack: Int, a: [Air], b: 
     contenders.peak_of(a, sealing) == contenders.peak_of(b, sealing)
   }
 
-  prove bank.regression.covers(rack % lanes, b)
   prove bank.overheating.covers(rack % lanes, b)
 }
 
@@ -109,12 +108,9 @@ pub proof fn order_is_ignored(totals: Tally, setup: Setup, a: [Row], b: [Row]) {
   require totals.covers(setup, a), is_permutation(a, b)
   claim totals.covers(setup, b)
 
-  permutation_map(a, b, row => reading(row, setup.layout.supply))
-  permutation_has_same_items(column(a, setup.layout.supply), column(b, setup.layout.supply))
   prove every rack in 0..setup.listed.size {
     totals.banks[rack / lanes].covers(setup, rack, setup.moments(rack, b))
   } by {
-    permutation_map(a, b, row => air_in(row, setup.layout.supply, setup.layout.racks[rack]))
     a_bank_ignores_order(
       totals.banks[rack / lanes],
       setup,
@@ -143,8 +139,6 @@ proof fn extremes_join(
 ) {
   require are_extremes(a, b, column(first, sensor)), are_extremes(c, d, column(second, sensor))
   claim are_extremes(min(a, c), max(b, d), column(first + second, sensor))
-
-  prove column(first + second, sensor) == column(first, sensor) + column(second, sensor)
 }
 
 // The lane follows this sensor through the excerpt.
@@ -183,9 +177,6 @@ proof fn adding_tracks(
   require seen.leads_to(next), shows(strip, rows, lane, sensor, next)
   claim tracks(after, lane, sensor, seen.then(next), run)
 
-  prove column(seen.rows + next.rows, sensor)
-    == column(seen.rows, sensor) + column(next.rows, sensor)
-
   runs.adding_follows(before, after, lane, column(seen.rows, sensor), strip, rows, run)
 }
 
@@ -202,9 +193,6 @@ proof fn appending_tracks(
   require tracks(before, lane, sensor, seen, run), tracks(later, lane, sensor, next, run)
   require after.joins(before, later, lane, run), seen.leads_to(next)
   claim tracks(after, lane, sensor, seen.then(next), run)
-
-  prove column(seen.rows + next.rows, sensor)
-    == column(seen.rows, sensor) + column(next.rows, sensor)
 
   runs.appending_follows(
     before,
@@ -256,7 +244,4 @@ proof fn table_has_the_moments(setup: Setup, rows: [Row], rack: Int) {
 
   (log, sensors) = (table_of(setup.layout.names, rows), setup.layout.racks[rack])
   rules.layout_finds_columns(log, rows.size, setup.layout, setup.listed)
-  prove log.series("supply") == column(rows, setup.layout.supply)
-  prove log.series(setup.listed[rack].inlet_name()) == column(rows, sensors.inlet)
-  prove log.series(setup.listed[rack].exhaust_name()) == column(rows, sensors.exhaust)
 }
