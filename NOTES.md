@@ -17,12 +17,14 @@ SPEC.md is a brief, so these were decided here. The owner may want other answers
 1. A rack's degree-minutes are exactly what I'd get by adding up its readings one at a time.
 2. A stuck sensor is reported, and is never the reason that I'm told to use warmer air.
 3. At a suggested supply temperature, no rack's predicted inlet is above its limit, at any moment of
-   the log.
+   the log. Nor is the supply any colder than that and the margin need.
 4. Sealing is never credited with more than it could do: it can't make an inlet colder than the
    supply air, and it does nothing for a rack whose leak wasn't measured.
 5. The racks that hold the supply temperature down the most are the first that I'm told to seal.
 6. A log that's damaged or misaligned, or that leaves out a rack, is refused. I never get advice
    from a part of it.
+7. Each rack is judged by its own sensors and its own limit.
+8. If a report comes with exit code 0, no sensor was stuck.
 
 ## Other rules
 - Readings are rounded to hundredths of a degree, with halves going away from zero. A limit or a

@@ -74,7 +74,7 @@ sensor, or a log too short to show one, no setting is suggested for the hall.
 A log is read in one of two ways, which give the same report.
 
 - **A file of 2 MB or more is swept,** and so is `- < file`. Each core reads its own parts and keeps
-  only totals, so the memory doesn't grow with the rows.
+  only totals, so the memory hardly grows with the rows.
 - **A pipe or a smaller file is read into memory,** at two bytes a reading. So is a file that the
   sweep finds damaged, to say what's wrong with it.
 
@@ -83,7 +83,7 @@ the system's cache. Half of a sweep's time goes to copying the file out of that 
 
 | Log | Time | Memory |
 |-|-|-|
-| A year (5.8 GB), swept | 0.45 s, or 0.8 s with only AVX2 | 7 MB |
+| A year (5.8 GB), swept | 0.45 s, or 0.8 s with only AVX2 | 8 MB |
 | A month, swept | 0.06 s | 7 MB |
 | A year from a pipe | 5 s | 2.1 GB |
 
@@ -96,31 +96,49 @@ never changes the report, but the file is read again. That also happens if a sen
 hours, or a rack's cause is a close call.
 
 ## What's proved
-**For a log that's swept,** little is proved so far. A rack whose inlet was found stuck gets no
-maximum supply. With an exhaust that was found stuck, or any leak that wasn't measured, sealing
-doesn't raise that maximum. The last point below holds too. The rest is only tested, including
-finding stuck sensors, and that a stuck supply withholds every maximum.
+These hold whether a log is swept or read into memory, for any readings. src/rules.stet states most
+of them, and main is proved to report nothing that breaks them.
 
-**For a log that's read into memory,** these hold for any readings that reach the analysis:
-- A rack's SIMD total of hundredths of a degree above its limit equals the plain sum.
-- An inlet or exhaust sensor is found stuck exactly when it has enough equal readings in a row.
-- A rack gets a maximum supply exactly when its inlet and the supply aren't stuck, and the log is
-  long enough to tell. With a stuck exhaust, or any leak that wasn't measured, sealing doesn't raise
-  that maximum.
-- At a rack's maximum supply, sealed or not, its predicted inlet is under its limit by at least the
-  margin at every moment. That maximum is never above the limit, and for an unsealed rack it's below
-  every supply temperature at which the rack really overheated.
-- No step of the hall's plan is above any rack's maximum, and there's no plan if a rack has none.
-  This relies on the racks being in order, which is checked on every run.
+- **Racks.** Each listed rack is in the survey once, and is judged by its own limit and by the
+  columns that have its name. A header is refused if one of those is missing, or if it has any other
+  sensor.
+- **Totals.** A rack's total of hundredths of a degree above its limit equals the plain sum. Turning
+  that into degree-minutes rounds up, by less than a hundredth.
+- **Stuck sensors.** The supply, an inlet or an exhaust is found stuck exactly when it has enough
+  equal readings in a row, and the stretch that's found is such a run. The report has a `Stuck:`
+  line that names each one.
+- **Stuck sensors earn nothing.** A rack gets a maximum supply exactly when its inlet and the supply
+  aren't stuck, and the log is long enough to tell. There's a plan exactly when every rack has one.
+  With a stuck exhaust, or any leak that wasn't measured, sealing doesn't raise that maximum.
+- **Maximum supplies.** At a rack's maximum, sealed or not, its predicted inlet is under its limit
+  by the margin at every moment, and a hundredth of a degree more would break that. The maximum is
+  never above the limit, and for an unsealed rack it's below every supply temperature at which the
+  rack really overheated. No predicted inlet is colder than the supply.
+- **The plan.** The racks are in order of the supply that they need, and then of their overheating.
+  Each step keeps every predicted inlet under its limit by the margin. Sealing as many other racks
+  couldn't allow a warmer supply, and the plan ends at the first step that more sealing can't
+  improve.
+- **Leaks and causes.** The regression sums that a leak is fitted to are exact, though their lanes
+  wrap. Given that leak, the cause follows the rule of two thirds.
+- **Exit codes.** Apart from `--help`, 0 and 1 come only once the whole report is printed. It's 0
+  exactly when no sensor was stuck, and the log was long enough to tell.
+
+### Where the proofs stop
+They start from the readings that a parser hands over, and end at the survey's numbers. For a sweep,
+that takes in loading the tiles, every SIMD pass, the guesses, and joining the parts and the cores'
+tallies. They're about runs that give a report, so they don't say that a sound log gets one. They
+assume that Stet's maps and folds over cores give what a plain loop would.
+
+**Checked on every run:** that a sweep's parts cover the file, each once.
 
 ## What's only tested
-- That a sweep gives the same totals, stuck sensors, leaks, causes and maximum supplies as reading the
-  log into memory, and refuses the same logs. The two are compared on generated halls and damaged
-  logs, and each of the sweep's SIMD passes is compared with a plain version.
-- Reading the files, and handing each rack its own columns. The SIMD scanner is compared with the
-  plain parser on every reading that it handles.
-- The regression sums, which are compared with a plain version, and the leak and the cause.
+- Turning text into readings, which includes empty cells, finding where a part's lines begin, and
+  refusing a log that's damaged or unevenly spaced. The SIMD scanners are compared with the plain
+  parser, and a sweep with a log in memory, on generated halls and damaged logs.
+- That a sound log gets a report, and that an ordinary one is swept in one pass.
+- The formula that fits a leak to its sums, and its thresholds. The claims call the same function.
 - That the model is right: the advice is followed in simulated halls, but hasn't met a real one.
-- That no other order of sealing would allow a warmer supply.
-- Turning times into counts of readings, and totals into degree-minutes, and all that's printed.
+- That a stuck stretch which is reported is the whole of the first one, and that racks which tie
+  stay in the order listed.
+- Reading the options and the list of racks, and all that's printed but the names of stuck sensors.
   A script checks a swept month of 1,000 racks against plain Python.
