@@ -125,7 +125,7 @@ of them, and main is proved to report nothing that breaks them.
 
 ### Where the proofs stop
 They start from the readings that a parser hands over, and end at the survey's numbers. For a sweep,
-that takes in loading the tiles, every SIMD pass, the guesses, and joining the parts and the cores'
+that takes in the SIMD passes over each tile, the guesses, and joining the parts and the cores'
 tallies. They're about runs that give a report, so they don't say that a sound log gets one. They
 assume that Stet's maps and folds over cores give what a plain loop would.
 
