@@ -152,7 +152,12 @@ simd fn load_alternating(tile: Tile, first: Size, edit strip: Strip) {
   claim every lane in 0..lanes { is_loaded(strip, lane, tile, first + 2 * lane) }
 
   simd512.enable()
-  for number in 0..=tile.rows {
+  for number in 0..tile.rows + 1 {
+    // The rows above are loaded.
+    invariant every above in 0..number {
+      every lane in 0..lanes { strip[above][lane] == tile.at(above, first + 2 * lane) }
+    }
+
     readings = tile.row(number)[first..first + 2 * lanes]
     var vector = [Temperature(0); lanes]
     for k in 0..lanes { vector[k] = readings[2 * k] }
