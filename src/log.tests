@@ -23,6 +23,13 @@ test "a series runs through all the blocks" {
   expect found.series(2) == [31_00, 32_00, 33_00, 34_00]
 }
 
+test "blank lines above the header are skipped, and counted" {
+  expect log_of("\u{feff}\n\r\n{header}0,18,21,31\n60,19,22,32\n").series(0) == [18_00, 19_00]
+  expect refusal_of("\n\ntime,supply\n") == "3: there's no column named A.inlet"
+  expect refusal_of("\n\n{header}0,1,2,3\n0,1,2,3\n") == "5: the time isn't after the row before"
+  expect refusal_of("\n\n") == "0: the log is empty"
+}
+
 test "a row that's missing, repeated or out of order is refused" {
   expect refusal_of("{header}0,1,2,3\n60,1,2,3\n\n{each(0, 60, 119, 180)},1,2,3\n")
     == "5: expected 1970-01-01T00:02:00Z, as rows are 60s apart"

@@ -25,6 +25,11 @@ test "a bad list of racks is refused" {
     == Refusal { line: 3, message: "rack A is listed twice" }
 }
 
+test "a bad header is refused with its line" {
+  expect racks_refusal("\n\nrack,max\nA,27\n")
+    == Refusal { line: 3, message: "expected the columns rack and limit" }
+}
+
 test "a bad row is refused with its line" {
   row = each("A", "A,27,1", "A,", "A,hot", "A,150.01", "A,26.995", ",27", "\u{1b}[2J,27", "\"A,27")
   expect racks_refusal("rack,limit\n{row}\n") is some(Refusal { line: some(2), .. })
