@@ -1,5 +1,5 @@
 // These tests run the real main on a simulated machine.
-import server/scenarios { CommandResult, run_command, start_command }
+import server/scenarios { CommandResult, run_command, start_command, write_file }
 
 const example_racks: Str = embed "../examples/racks.csv"
 const example_log: Str = embed "../examples/hall.csv"
@@ -132,6 +132,43 @@ test "bad input gets a message and no report" with scenarios {
     expect run_command("two.csv hall.csv") == refused("hall.csv:1: there's no column named A.inlet")
     expect run_on("{two_racks()}2400,18,hot,30,19,30\n")
       == refused("standard input:42: A.inlet isn't a temperature from -50 to 150")
+  })
+}
+
+type FewLines = Int where 0 <= it <= 2
+
+// Runs on files that have `blanks[i]` blank lines above their line i, counting from 0.
+fn run_spaced(files: [List<Str>], blanks: [FewLines], ending: Str) -> CommandResult {
+  for file, name in ["r.csv", "l.csv"] {
+    var text = ""
+    for i, line in files[file] {
+      text.add("{ending.repeat(blanks.get(i) else 0)}{line}{ending}")
+    }
+
+    write_file(name, text)
+  }
+
+  run_command("r.csv l.csv --stuck-after 10m")
+}
+
+test "blank lines change only the line numbers in a refusal" (blanks: [FewLines; 3], is_crlf: Bool)
+    with scenarios {
+  ending = if is_crlf { "\r\n" } else { "\n" }
+  log_text = two_racks()
+  sound: List<List<Str>> = ["rack,limit\nA,27\nB,27".lines(), log_text.lines()]
+  with_tool(() => {
+    expect run_spaced(sound, blanks, ending) == run_on(log_text)
+    for file, name in ["r.csv", "l.csv"] {
+      for line in 0..blanks.size {
+        var damaged = copy sound
+        damaged[file][line] = "x"
+        number = line + 1 + blanks[..line + 1].sum()
+        plain = run_spaced(damaged, [], ending)
+        message =
+          plain.stderr.strip_prefix("hotrack: {name}:{line + 1}: ") else panic("it's refused")
+        expect run_spaced(damaged, blanks, ending) == refused("{name}:{number}: {message.trim()}")
+      }
+    }
   })
 }
 

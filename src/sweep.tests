@@ -81,6 +81,14 @@ test "it gives up on just those logs that are refused" (seed: u64, place: u16, d
   )
 }
 
+test "blank lines anywhere leave the survey as it was" (seed: u64, line: u8) {
+  Sample { listed, log: text, choices } = any_sample(seed, 2, 20)
+  var lines = text.lines()
+  lines.insert(line % (lines.size + 1), each("", "\r", "\n\n"))
+  expected = check_log(text, listed, choices, Sizes {})
+  expect check_log("{lines.join("\n")}\n", listed, choices, small_sizes(seed)) == expected
+}
+
 test "a row that's missing or repeated is noticed, even between two parts" {
   Sample { listed, log: text, choices } = any_sample(1, 1, 20)
   var lines = text.lines().filter(line => not line.is_empty())
