@@ -65,9 +65,10 @@ pub fn Log.series(self, sensor: Size) -> List<Temperature> {
 pub fn read(take input: io.Reader, listed: [Rack], batch_bytes: Size = 1 << 21) -> Log {
   claim if succeeds { result.layout.is_for(listed) }
 
-  layout = read_header(edit input, listed)
+  Header { layout, line: header_line } = read_header(edit input, listed)
+  lines = streams.LineReader.new_batching(system.no_limit, batch_bytes)
   (gathered, _) = cores.fold_stream(
-    Source { input, lines: streams.LineReader.new_batching(system.no_limit, batch_bytes) },
+    Source { input, header_line, lines },
     Source.next,
     :in_order,
     Gathered {},
@@ -81,19 +82,29 @@ pub fn read(take input: io.Reader, listed: [Rack], batch_bytes: Size = 1 << 21) 
   Log { layout, start, interval, rows: gathered.times.rows, blocks: take gathered.blocks }
 }
 
-pub fn read_header(edit input: io.Reader, listed: [Rack]) -> Layout {
-  claim if succeeds { result.is_for(listed) }
+pub data Header { layout: Layout, line: Int }
 
-  header = input.read_line() else fail Refusal { message: "the log is empty" }
-  header_text = header.utf8() else fail Refusal { line: 1, message: "the header isn't UTF-8" }
-  racks.layout(header_text, listed)
+// The header is the first line that isn't blank.
+pub fn read_header(edit input: io.Reader, listed: [Rack]) -> Header {
+  claim if succeeds { result.layout.is_for(listed) }
+
+  var line = 0
+  while input.read_line() is some(header) {
+    line += 1
+    if header.is_empty() { continue }
+    header_text = header.utf8() else fail Refusal { line, message: "the header isn't UTF-8" }
+    layout = racks.layout(header_text, listed) catch e { fail Refusal { line, message: e.message } }
+    return Header { layout, line }
+  }
+
+  fail Refusal { message: "the log is empty" }
 }
 
-type Source { input: io.Reader, lines: streams.LineReader }
+type Source { input: io.Reader, header_line: Int, lines: streams.LineReader }
 type Batch { text: List<u8>, first_line: Int }
 
 fn Source.next(edit self) -> Batch? {
-  first_line = @lines.number + 2  // The header was line 1.
+  first_line = @header_line + @lines.number + 1
   has_more = @lines.next(() => @input.next()) catch streams.LineTooLong(_) {
     panic("lines have no limit")
   }

@@ -44,7 +44,7 @@ pub fn parse(text: Str) -> List<Rack> {
     var reader = csv.named_reader(text, ',')
     reader.rename_columns(name => name.trim())
     if not reader.names.has("rack") or not reader.names.has("limit") {
-      fail Refusal { line: 1, message: "expected the columns rack and limit" }
+      fail Refusal { line: reader.line, message: "expected the columns rack and limit" }
     }
 
     while reader.next() {
@@ -131,4 +131,5 @@ fn claim_column(edit unclaimed: Map<Text, Size>, name: Str) -> Size {
   unclaimed.swap_remove(name) else fail bad_header("there's no column named {name}")
 }
 
-fn bad_header(message: Str) -> Refusal { Refusal { line: 1, message } }
+// The caller knows which line the header is on.
+fn bad_header(message: Str) -> Refusal { Refusal { message } }

@@ -40,7 +40,7 @@ pub fn survey(
   claim if succeeds and result is some(found) { found.keeps_the_rules(listed, choices) }
 
   var input = file.reader()
-  layout = log.read_header(edit input, listed)
+  layout = log.read_header(edit input, listed).layout
   source = try tiles.open(file, edit input, layout.names.size)
   sweep(source, layout, listed, choices, sizes) catch Damaged(_) { none }
 }

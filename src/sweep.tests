@@ -114,7 +114,7 @@ test "an ordinary log takes one pass" {
 
   file = io.open("log.csv")
   var input = file.reader()
-  layout = log.read_header(edit input, listed)
+  layout = log.read_header(edit input, listed).layout
   source = tiles.open(file, edit input, 3) else panic("the log is sound")
   brackets = sample.brackets(source, layout)
   setup = Setup { layout, listed, policy: choices.policy(1m), brackets }
@@ -127,7 +127,7 @@ test "it gives up on a file that's cut short or blanked once it's open" {
   io.save("log.csv", text)
   file = io.open("log.csv")
   var input = file.reader()
-  layout = log.read_header(edit input, listed)
+  layout = log.read_header(edit input, listed).layout
   source = tiles.open(file, edit input, 3) else panic("the log is sound")
 
   writer = io.open_to_write("log.csv")
