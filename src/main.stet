@@ -77,6 +77,10 @@ claim before report.write(survey) {
 }
 
 fn main() -> u8 {
+  // Once the options are read, the exit code and the output are those of `run`.
+  claim cli.read<Options>(_, _, _, _, _) never returned _ or run(_) returned result
+  claim never uses Stdout except [run, cli.read, cli.report]
+
   options = cli.read<Options>("hotrack") catch e { return cli.report(e) }
   run(options)
 }
