@@ -129,7 +129,8 @@ that takes in the SIMD passes over each tile, the guesses, and joining the parts
 tallies. They're about runs that give a report, so they don't say that a sound log gets one. They
 assume that Stet's maps and folds over cores give what a plain loop would.
 
-**Checked on every run:** that a sweep's parts cover the file, each once.
+**Checked on every run:** that a sweep's parts cover the file, each once. It's proved that each part
+is then read to its end.
 
 ## What's only tested
 - Turning text into readings, which includes empty cells, finding where a part's lines begin, and

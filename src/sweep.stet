@@ -141,6 +141,10 @@ fn read_part(
 ) -> Findings {
   proved require reader.sensors == setup.layout.names.size and totals.covers(setup, totals.seen)
   claim reader.sensors == old reader.sensors
+
+  // It reads the range that it reports, until there are no more rows.
+  claim if succeeds { Cursor.new(_, result.from, result.to) called }
+  claim if succeeds { last Reader.next_tile returned false }
   claim if succeeds {
     result.are_sound(setup)
       and totals.seen == old totals.seen + result.changes.seen.rows

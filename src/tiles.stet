@@ -164,7 +164,7 @@ pub spec fn Span.is_dated(self) -> Bool { (@first_time is none) == (@rows == 0) 
 
 pub fn Cursor.new(source: Source, from: Size, to: Size) -> Cursor {
   require source.start <= from <= to <= source.end
-  claim result.span.rows == 0
+  claim result.span.rows == 0 and result.to == to
 
   Cursor { to, lines: Lines { offset: from, start: 0, end: 0 } }
 }
@@ -180,6 +180,10 @@ pub fn Reader.next_tile(edit self, source: Source, edit cursor: Cursor) -> Bool 
       and cursor.span.rows == old cursor.span.rows + @tile.rows
       and @tile.cells(0, @sensors) == (old self).latest()
   }
+
+  // It says that there are no more only once it has got to the end of the range.
+  claim cursor.to == old cursor.to
+  claim if succeeds and not result { cursor.lines.offset + cursor.lines.start >= cursor.to }
 
   @tile.readings.copy_items(@tile.rows * @tile.stride, 0, @sensors)
   @tile.rows = 0
