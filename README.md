@@ -142,4 +142,5 @@ is then read to its end.
 - That a stuck stretch which is reported is the whole of the first one, and that racks which tie
   stay in the order listed.
 - Reading the options and the list of racks, and all that's printed but the names of stuck sensors.
-  A script checks a swept month of 1,000 racks against plain Python.
+  Scripts check whole reports against a slow model in Python, on generated halls, and the totals,
+  causes, leaks and maximums of a swept month of 1,000 racks.

@@ -1,0 +1,201 @@
+#!/usr/bin/env python3
+"""Checks every word of the report against a slow model of README.md and NOTES.md, on made-up halls.
+
+The proofs end at the survey's numbers, and take a leak's fit as given. This goes from the text that
+is read to the text that is printed. `model.py HALLS` tries more halls.
+"""
+import itertools
+import math
+import os
+import random
+import subprocess
+import sys
+import time
+from collections import namedtuple
+from fractions import Fraction
+
+START = 1_798_761_600
+UNIT_GAIN = 4096
+SWEPT_BYTES = 3 << 20
+
+# Temperatures are in hundredths of a degree, and times in seconds.
+Hall = namedtuple("Hall", "limits sensors interval margin sealing stuck_after")
+Rack = namedtuple("Rack", "name excess cause leak now sealed")
+
+
+def any_hall(rng):
+    rows = rng.choice([4, 29, 30, 100, 100, 200])
+    base, step = rng.choice([-10_00, 18_00, 18_00, 26_00]), rng.choice([1, 1, 10])
+    supply = [base + rng.randrange(2_00) for _ in range(rows)]
+    limits, sensors = {}, {"supply": supply}
+    for name in (f"R{rack}" for rack in range(rng.choice([1, 3, 8, 40]))):
+        # Some racks are copies of the one before, so that they tie.
+        if not limits or rng.random() < 0.8:
+            gain, offset = rng.choice([0, 0.02, 0.1, 0.5, 1, 3, 10]), rng.randrange(-2_00, 4_00)
+            noise, swing = rng.choice([1, 20, 3_00]), rng.choice([10, 1_75, 6_00])
+            heat = [3_00 + rng.randrange(swing) for _ in supply]
+            lift = [offset + int(gain * h) + rng.randrange(noise) for h in heat]
+            inlet = [s + each for s, each in zip(supply, lift)]
+            limit = rng.choice([20_00, 27_00, 32_50])
+
+        limits[name] = limit
+        sensors[f"{name}.inlet"] = inlet
+        sensors[f"{name}.exhaust"] = [i + h for i, h in zip(inlet, heat)]
+
+    sensors = {name: [each // step * step for each in series] for name, series in sensors.items()}
+    for _ in range(rng.choice([0, 0, 1, 4])):
+        series, start = rng.choice(list(sensors.values())), rng.randrange(rows)
+        end = min(start + rng.randrange(40), rows)
+        series[start:end] = [series[start]] * (end - start)
+
+    interval = rng.choice([7, 60, 600])
+    stuck_after = interval * rng.randrange(1, 30) + rng.randrange(2)
+    sealing = rng.choice([0, 33, 80, 80, 100])
+    return Hall(limits, sensors, interval, rng.randrange(1_00), sealing, stuck_after)
+
+
+def degrees(hundredths):
+    return f"{hundredths / 100:.2f}"
+
+
+def time_of(hall, row):
+    return time.strftime("%Y-%m-%dT%H:%M:%SZ", time.gmtime(START + hall.interval * row))
+
+
+def stuck_run(hall):
+    return max(math.ceil(hall.stuck_after / hall.interval) + 1, 5)
+
+
+def stuck_rows(hall, sensor):
+    series = hall.sensors[sensor]
+    runs = (list(rows) for _, rows in itertools.groupby(range(len(series)), series.__getitem__))
+    return next((rows for rows in runs if len(rows) >= stuck_run(hall)), None)
+
+
+def covariance(xs, ys):
+    mean_x, mean_y = Fraction(sum(xs), len(xs)), Fraction(sum(ys), len(ys))
+    return Fraction(sum(x * y for x, y in zip(xs, ys)), len(xs)) - mean_x * mean_y
+
+
+def fit(heats, lifts):
+    """Returns the gain, which is rounded toward zero, and how the leak is printed."""
+    if len(heats) < 30 or covariance(heats, heats) < 50**2:
+        return 0, "?"
+    gain = Fraction(int(covariance(heats, lifts) / covariance(heats, heats) * UNIT_GAIN), UNIT_GAIN)
+    if abs(gain) / (1 + abs(gain)) < Fraction(2, 100):
+        return 0, "<2%"
+    if gain < 0 or gain * covariance(heats, lifts) < covariance(lifts, lifts) / 4:
+        return 0, "?"
+    gain = min(gain, Fraction(9))
+    return gain, f"{math.floor(100 * gain / (1 + gain) + Fraction(1, 2))}%"
+
+
+def diagnose(hall, name):
+    limit, sensors = hall.limits[name], ["supply", f"{name}.inlet", f"{name}.exhaust"]
+    supply, inlet, exhaust = (hall.sensors[sensor] for sensor in sensors)
+    excess = sum(max(i - limit, 0) for i in inlet)
+    if len(supply) < stuck_run(hall) or any(stuck_rows(hall, sensor) for sensor in sensors[:2]):
+        return Rack(name, excess, "unclear" if excess else "-", "?", math.inf, math.inf)
+
+    heats, lifts = [e - i for e, i in zip(exhaust, inlet)], [i - s for i, s in zip(inlet, supply)]
+    gain, leak = (0, "?") if stuck_rows(hall, sensors[2]) else fit(heats, lifts)
+    leaked = [max(min(int(gain * heat), lift), 0) for heat, lift in zip(heats, lifts)]
+    cooled = [i - part for i, part in zip(inlet, leaked)]
+    by_exhaust = excess - sum(max(i - limit, 0) for i in cooled)
+    by_supply = sum(max(min(i, s + 2_00) - limit, 0) for i, s in zip(cooled, supply))
+    shares = {"exhaust": by_exhaust, "supply": by_supply, "both": by_exhaust + by_supply}
+    cause = next((cause for cause, share in shares.items() if 3 * share >= 2 * excess), "unclear")
+
+    def ceiling(sealing):
+        worst = max(max(lift, 0) - part * sealing // 100 for lift, part in zip(lifts, leaked))
+        return limit - hall.margin - worst
+
+    return Rack(name, excess, cause if excess else "-", leak, ceiling(0), ceiling(hall.sealing))
+
+
+def plan(hall, racks):
+    settings = [
+        min(rack.sealed if rank < count else rack.now for rank, rack in enumerate(racks))
+        for count in range(len(racks) + 1)
+    ]
+    yield "Work Max supply Rise"
+    for count, setting in enumerate(settings[: settings.index(settings[-1]) + 1]):
+        work = f"{count}. seal {racks[count - 1].name}" if count else "none"
+        rise = setting - max(hall.sensors["supply"])
+        yield f"{work} {degrees(setting)} {'+' if rise > 0 else ''}{degrees(rise)}"
+
+    yield "Each step includes those above it, and keeps every predicted inlet"
+    yield f"{degrees(hall.margin)} C under its limit. The rise is from the warmest logged supply."
+    yield f"Sealing is taken to stop {hall.sealing}% of a leak."
+    yield f"{min(racks, key=lambda rack: rack.sealed).name} limits the last step."
+
+
+def report(hall):
+    def counted(count):
+        return f"{count} rack{'' if count == 1 else 's'}"
+
+    def degree_minutes(excess):
+        return degrees(math.ceil(Fraction(excess * hall.interval, 60)))
+
+    supply = hall.sensors["supply"]
+    racks = [diagnose(hall, name) for name in hall.limits]
+    racks.sort(key=lambda rack: (rack.now, -rack.excess))
+    yield f"Log: {counted(len(racks))}, every {hall.interval}s"
+    yield f"from {time_of(hall, 0)} to {time_of(hall, len(supply) - 1)}"
+    yield f"Supply air: {degrees(min(supply))} to {degrees(max(supply))} C"
+    yield f"Overheating: {degree_minutes(sum(rack.excess for rack in racks))} degree-minutes,"
+    yield f"at {counted(sum(rack.excess > 0 for rack in racks))}"
+
+    sensors = [f"{rack.name}.{end}" for rack in racks for end in ("inlet", "exhaust")]
+    for sensor in ["supply"] + sensors:
+        if rows := stuck_rows(hall, sensor):
+            yield f"Stuck: {sensor} stayed at {degrees(hall.sensors[sensor][rows[0]])}"
+            yield f"from {time_of(hall, rows[0])} to {time_of(hall, rows[-1])}"
+
+    if len(supply) < stuck_run(hall):
+        yield f"No supply setting is suggested: it takes {stuck_run(hall)} rows"
+        yield f"to rule out a stuck sensor, and the log has {len(supply)}."
+    elif racks[-1].now == math.inf:
+        yield "No supply setting is suggested:"
+        yield "inlets can't be predicted from a stuck supply or inlet sensor."
+    else:
+        yield from plan(hall, racks)
+
+    yield "Rank Rack Limit Degree-min Cause Leak Max supply If sealed"
+    ranks = itertools.count(1)
+    for rack in racks:
+        is_leaking = rack.leak not in ("?", "<2%")
+        yield f"{next(ranks) if is_leaking else '-'} {rack.name} {degrees(hall.limits[rack.name])}"
+        yield degree_minutes(rack.excess) + ("?" if stuck_rows(hall, f"{rack.name}.inlet") else "")
+        yield f"{rack.cause} {rack.leak} {'?' if rack.now == math.inf else degrees(rack.now)}"
+        yield degrees(rack.sealed) if is_leaking else "-"
+
+
+def check(seed):
+    rng = random.Random(seed)
+    hall = any_hall(rng)
+    names = rng.sample(list(hall.sensors), len(hall.sensors))
+    lines = [",".join(["time"] + names)] + [
+        ",".join([time_of(hall, row)] + [degrees(reading) for reading in readings])
+        for row, readings in enumerate(zip(*(hall.sensors[name] for name in names)))
+    ]
+    with open("racks.csv", "w") as out:
+        out.write("rack,limit\n")
+        out.writelines(f"{name},{degrees(limit)}\n" for name, limit in hall.limits.items())
+
+    expected = " ".join(report(hall))
+    exit_code = int("Stuck:" in expected or "No supply setting" in expected)
+    command = [os.environ["PROGRAM"], "racks.csv", "log.csv", "--margin", degrees(hall.margin)]
+    command += ["--sealing", str(hall.sealing), "--stuck-after", f"{hall.stuck_after}s"]
+
+    # Blank lines make the same log large enough to be swept, in several parts.
+    for ending in ("\n", "\n" * (SWEPT_BYTES // len(lines))):
+        with open("log.csv", "w") as out:
+            out.writelines(line + ending for line in lines)
+        done = subprocess.run(command, capture_output=True, text=True)
+        printed = " ".join(done.stdout.split())
+        assert (done.returncode, printed) == (exit_code, expected), (seed, done, expected)
+
+
+for seed in range(int(sys.argv[1]) if sys.argv[1:] else 200):
+    check(seed)
