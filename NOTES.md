@@ -1,16 +1,27 @@
 # Notes
 
 ## Open questions
-SPEC.md is a brief, so these were decided here. The owner may want other answers.
+SPEC.md is a brief, so these were decided here. The owner may want other answers. **The first three
+let a faulty sensor lead to air that's too warm, with exit code 0.**
 
 - **When is a sensor stuck?** When it gives exactly the same reading for an hour, or for the time
-  that the user chooses. One that's frozen but flickers in its last digit isn't caught.
+  that the user chooses. One that's frozen but flickers in its last digit isn't caught: a rack that
+  needs air 3.8 degrees colder is allowed 5.9 warmer if its inlet reads 20.00 and 20.01 all day. A
+  tolerance would catch that, but also a healthy, steady sensor that reads in tenths, and one of
+  those stops the advice for the hall.
+- **Should a wild reading be thrown out?** None is. One that widens the gap between an inlet and the
+  supply lowers the setting. But a logger that writes 0 for an inlet and its exhaust can invent a
+  leak: three such rows in 1,440 gave a steady rack with no leak a share of 66%, and 6.5 degrees of
+  credit for sealing. The alternatives are to take an exact 0 as an empty cell, or to distrust a
+  sensor that jumps by more than some limit between rows.
+- **What if a sensor is silent or frozen for less than an hour?** It's trusted, so a hot spell in
+  that time is missed. A gap of 59 minutes hid all of a rack's overheating, and raised its maximum
+  supply by 3.4 degrees. The report only counts the empty cells. It could instead name each sensor's
+  longest gap, or allow less time for silence than for a repeated reading.
 - **Should one stuck inlet sensor stop the advice for a whole hall?** It does, since nobody knows how
   hot that rack was.
 - **How well does sealing work?** No log can say. The default is that it removes 80% of the heat
   that leaks.
-- **Should a wild reading be thrown out?** None is. One glitch that widens the gap between an inlet
-  and the supply lowers the setting, which errs on the cold side.
 - **Can a hall have several supply sensors?** A run has one. Run each cooling zone on its own.
 
 ## Rules that must always hold

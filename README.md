@@ -42,7 +42,7 @@ Here the supply would have to be 2.48 degrees colder today. With three racks sea
 | `--stuck-after TIME` | 1h | A sensor that doesn't change for this long is stuck |
 
 It exits with 0 after a report, or with 1 if that report has a stuck sensor or no setting. Bad input
-gives 2 and no report, and output that can't be written gives 3.
+gives 2 and no report. Output that can't be written gives 3, or 141 if a pipe's reader has gone.
 
 ## Input
 Both files are CSV, in degrees Celsius from -50 to 150. Give `-` as the log to read standard input.
@@ -69,6 +69,12 @@ nothing of heavier loads or other fan speeds, so raise the supply in steps, and 
 
 A stuck exhaust sensor takes away that rack's credit for sealing. With a stuck inlet or supply
 sensor, or a log too short to show one, no setting is suggested for the hall.
+
+Every other reading is believed, so these faults can lead to a setting that's too warm:
+
+- A frozen sensor that flickers in its last digit isn't found stuck.
+- Zeros that a logger writes during an outage can look like a leak. Make those cells empty.
+- A sensor that's silent or frozen for less than `--stuck-after` can hide a hot spell.
 
 ## Speed
 A log is read in one of two ways, which give the same report.
@@ -136,8 +142,11 @@ is then read to its end.
 - Turning text into readings, which includes empty cells, finding where a part's lines begin, and
   refusing a log that's damaged or unevenly spaced. The SIMD scanners are compared with the plain
   parser, and a sweep with a log in memory, on generated halls and damaged logs.
+- That a log in memory has every row of its text.
 - That a sound log gets a report, and that an ordinary one is swept in one pass.
 - The formula that fits a leak to its sums, and its thresholds. The claims call the same function.
+  They also share the five readings that it takes to be stuck, and the 2 degrees by which supply air
+  may warm on its way to a rack.
 - That the model is right: the advice is followed in simulated halls, but hasn't met a real one.
 - That a stuck stretch which is reported is the whole of the first one, and that racks which tie
   stay in the order listed.
