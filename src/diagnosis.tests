@@ -5,7 +5,7 @@ const policy = Policy { stuck_run: 5, margin: 50, sealed: 80 }
 // A rack that adds 8 to 12 degrees to its air. `leak_percent` of that is added to its inlet.
 fn rack(supply: Int, offset: Int, leak_percent: Int) -> List<Row> {
   List.filled_by(60, i => {
-    air = supply - i % 2 * 10
+    air = supply - i % 2 * 20
     heat = 8_00 + i % 5 * 1_00
     inlet = air + offset + heat * leak_percent / 100
     Row { supply: Temperature(air), inlet: Temperature(inlet), exhaust: Temperature(inlet + heat) }
@@ -19,7 +19,7 @@ fn diagnosis_of(rows: [Row]) -> Diagnosis {
 test "a leaking rack, worked by hand" {
   // Its worst lift is 12.00, and sealing leaves 2.40 of that.
   expect diagnosis_of(rack(18_00, 0, 100)) == Diagnosis {
-    excess: 12 * (95 + 1_95 + 2_95),
+    excess: 12 * (90 + 1_90 + 2_90),
     cause: :exhaust,
     leak: :measured(leak.unit_gain),
     ceilings: Ceilings { now: 14_50, sealed: 24_10 },

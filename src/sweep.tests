@@ -104,7 +104,7 @@ test "an ordinary log takes one pass" {
   for row in 0..3000 {
     heat = 8_00 + (row % 200 - 100).abs() * 5
     inlet = 18_00 + heat * 4 / 5 + rng.below(30)
-    cells = [18_00 + row % 7, inlet, inlet + heat].map(reading => temperature.format(reading))
+    cells = [18_00 + row % 13, inlet, inlet + heat].map(reading => temperature.format(reading))
     text.add("{row * 60},{cells[0]},{if row % 3 == 1 { "" } else { cells[1] }},{cells[2]}\n")
   }
 

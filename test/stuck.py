@@ -16,7 +16,7 @@ with open("racks.csv", "w") as out:
 
 
 def readings(row):
-    supply, heat = 18 + row % 2 / 10, 8 + row % 5
+    supply, heat = 18 + row % 2 / 5, 8 + row % 5
     return [supply] + [supply + heat / 2, supply + heat * 3 / 2] * RACKS
 
 
