@@ -172,6 +172,41 @@ pub proof fn stuck_sensors_withhold_advice(
   moments_have_the_series(log, finding.rack, given.extent.rows)
 }
 
+// The log is long enough to judge the sensor, and no two of its readings are over 0.10 apart. This
+// doesn't go by the definition of a stuck sensor, so a slip in that can't make it say less.
+spec fn stays_within_a_tenth(sensor: [Temperature], run: Int) -> Bool {
+  sensor.size >= run and every a in sensor {
+    every b in sensor { a - b <= 10 }
+  }
+}
+
+// Such a sensor is reported, and never leads to warmer air.
+pub proof fn flickering_sensors_earn_nothing(
+  given: Survey,
+  log: Table,
+  listed: [Rack],
+  choices: Choices,
+  rank: Int,
+) {
+  require is_survey(given, log, listed, choices), 0 <= rank < given.ranked.size
+
+  spec (rack, found) = (given.ranked[rank].rack, given.ranked[rank].diagnosis)
+  spec run = given.policy.stuck_run
+  claim if stays_within_a_tenth(log.series("supply"), run) {
+    given.supply.stuck is not none and found.ceilings is none and given.settings is none
+  }
+
+  claim if stays_within_a_tenth(log.series(rack.inlet_name()), run) {
+    found.stuck_inlet is not none and found.ceilings is none and given.settings is none
+  }
+
+  claim if stays_within_a_tenth(log.series(rack.exhaust_name()), run) {
+    found.stuck_exhaust is not none and found.ceilings?.sealed == found.ceilings?.now
+  }
+
+  moments_have_the_series(log, rack, given.extent.rows)
+}
+
 // The log is long enough to show a stuck sensor, and has none.
 pub spec fn has_working_sensors(log: Table, listed: [Rack], run: Int) -> Bool {
   every rack in listed {

@@ -43,6 +43,12 @@ def any_hall(rng):
         sensors[f"{name}.exhaust"] = [i + h for i, h in zip(inlet, heat)]
 
     sensors = {name: [each // step * step for each in series] for name, series in sensors.items()}
+    for _ in range(rng.choice([0, 0, 1, 2])):
+        # A sensor flickers, more or less widely. One reading, in any row, may stray further.
+        series, width = rng.choice(list(sensors.values())), rng.choice([1, 9, 10, 10, 11])
+        series[:] = [series[0] + rng.choice([0, width, rng.randrange(width)]) for _ in series]
+        series[rng.choice([0, rows - 1, rng.randrange(rows)])] += rng.choice([0, 0, -11, 11])
+
     for _ in range(rng.choice([0, 0, 1, 4])):
         series, start = rng.choice(list(sensors.values())), rng.randrange(rows)
         end = min(start + rng.randrange(40), rows)
@@ -66,10 +72,15 @@ def stuck_run(hall):
     return max(math.ceil(hall.stuck_after / hall.interval) + 1, 5)
 
 
-def stuck_rows(hall, sensor):
+def stuck(hall, sensor):
+    """Returns where a stuck sensor stayed and for which rows, or None."""
     series = hall.sensors[sensor]
-    runs = (list(rows) for _, rows in itertools.groupby(range(len(series)), series.__getitem__))
-    return next((rows for rows in runs if len(rows) >= stuck_run(hall)), None)
+    for reading, group in itertools.groupby(range(len(series)), series.__getitem__):
+        if len(rows := list(group)) >= stuck_run(hall):
+            return f"at {degrees(reading)}", rows
+    if len(series) >= stuck_run(hall) and max(series) - min(series) <= 10:
+        return f"between {degrees(min(series))} and {degrees(max(series))}", range(len(series))
+    return None
 
 
 def covariance(xs, ys):
@@ -94,11 +105,11 @@ def diagnose(hall, name):
     limit, sensors = hall.limits[name], ["supply", f"{name}.inlet", f"{name}.exhaust"]
     supply, inlet, exhaust = (hall.sensors[sensor] for sensor in sensors)
     excess = sum(max(i - limit, 0) for i in inlet)
-    if len(supply) < stuck_run(hall) or any(stuck_rows(hall, sensor) for sensor in sensors[:2]):
+    if len(supply) < stuck_run(hall) or any(stuck(hall, sensor) for sensor in sensors[:2]):
         return Rack(name, excess, "unclear" if excess else "-", "?", math.inf, math.inf)
 
     heats, lifts = [e - i for e, i in zip(exhaust, inlet)], [i - s for i, s in zip(inlet, supply)]
-    gain, leak = (0, "?") if stuck_rows(hall, sensors[2]) else fit(heats, lifts)
+    gain, leak = (0, "?") if stuck(hall, sensors[2]) else fit(heats, lifts)
     leaked = [max(min(int(gain * heat), lift), 0) for heat, lift in zip(heats, lifts)]
     cooled = [i - part for i, part in zip(inlet, leaked)]
     by_exhaust = excess - sum(max(i - limit, 0) for i in cooled)
@@ -148,8 +159,9 @@ def report(hall):
 
     sensors = [f"{rack.name}.{end}" for rack in racks for end in ("inlet", "exhaust")]
     for sensor in ["supply"] + sensors:
-        if rows := stuck_rows(hall, sensor):
-            yield f"Stuck: {sensor} stayed at {degrees(hall.sensors[sensor][rows[0]])}"
+        if found := stuck(hall, sensor):
+            where, rows = found
+            yield f"Stuck: {sensor} stayed {where}"
             yield f"from {time_of(hall, rows[0])} to {time_of(hall, rows[-1])}"
 
     if len(supply) < stuck_run(hall):
@@ -166,7 +178,7 @@ def report(hall):
     for rack in racks:
         is_leaking = rack.leak not in ("?", "<2%")
         yield f"{next(ranks) if is_leaking else '-'} {rack.name} {degrees(hall.limits[rack.name])}"
-        yield degree_minutes(rack.excess) + ("?" if stuck_rows(hall, f"{rack.name}.inlet") else "")
+        yield degree_minutes(rack.excess) + ("?" if stuck(hall, f"{rack.name}.inlet") else "")
         yield f"{rack.cause} {rack.leak} {'?' if rack.now == math.inf else degrees(rack.now)}"
         yield degrees(rack.sealed) if is_leaking else "-"
 
