@@ -1,14 +1,9 @@
 # Notes
 
 ## Open questions
-SPEC.md is a brief, so these were decided here. The owner may want other answers. **The first three
+SPEC.md is a brief, so these were decided here. The owner may want other answers. **The first two
 let a faulty sensor lead to air that's too warm, with exit code 0.**
 
-- **When is a sensor stuck?** When it gives exactly the same reading for an hour, or for the time
-  that the user chooses. One that's frozen but flickers in its last digit isn't caught: a rack that
-  needs air 3.8 degrees colder is allowed 5.9 warmer if its inlet reads 20.00 and 20.01 all day. A
-  tolerance would catch that, but also a healthy, steady sensor that reads in tenths, and one of
-  those stops the advice for the hall.
 - **Should a wild reading be thrown out?** None is. One that widens the gap between an inlet and the
   supply lowers the setting. But a logger that writes 0 for an inlet and its exhaust can invent a
   leak: three such rows in 1,440 gave a steady rack with no leak a share of 66%, and 6.5 degrees of
@@ -36,6 +31,8 @@ let a faulty sensor lead to air that's too warm, with exit code 0.**
    from a part of it.
 7. Each rack is judged by its own sensors and its own limit.
 8. If a report comes with exit code 0, no sensor was stuck.
+9. A sensor that stays within a tenth of a degree for the whole of a long enough log is reported,
+   and is never the reason that I'm told to use warmer air.
 
 ## Other rules
 - Readings are rounded to hundredths of a degree, with halves going away from zero. A limit or a
@@ -47,9 +44,11 @@ let a faulty sensor lead to air that's too warm, with exit code 0.**
 - A log needs two rows, and can have 2^34. Blank lines are skipped.
 - A log's first row can't have an empty cell, and its last line needs a line ending, since without
   one it may have been cut short.
-- It takes at least five equal readings to make a sensor stuck, however sparse the log is. Repeats
-  from empty cells count, so a silent sensor is stuck too.
-- Only a sensor's first stuck stretch is reported, but it's distrusted for the whole log.
+- A frozen stretch takes at least five equal readings, however sparse the log is. Repeats from empty
+  cells count, so a silent sensor is stuck too. A log is long enough to judge its sensors if it has
+  as many rows as such a stretch.
+- A stuck sensor gets one line: for its first frozen stretch if it has one, and otherwise for its
+  flickering. Either way, it's distrusted for the whole log.
 - A leak is measured only from 30 rows or more, where `exhaust - inlet` has a standard deviation of
   at least 0.5 degrees and explains a quarter of the variance of `inlet - supply`. A share under 2%
   is no leak, and one over 90% is taken as 90%.

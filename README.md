@@ -67,12 +67,17 @@ Both files are CSV, in degrees Celsius from -50 to 150. Give `-` as the log to r
 A prediction replays the log, and assumes that inlets follow the supply degree for degree. It knows
 nothing of heavier loads or other fan speeds, so raise the supply in steps, and log again.
 
+The supply, an inlet or an exhaust is **stuck** if it's frozen, giving the same reading for as long
+as `--stuck-after`. In a log with enough rows to show that, it's also stuck if it only flickers: its
+highest and lowest readings in the whole log are 0.10 degrees apart or less. So a healthy sensor
+that never moves by more than 0.10 is called stuck too.
+
 A stuck exhaust sensor takes away that rack's credit for sealing. With a stuck inlet or supply
 sensor, or a log too short to show one, no setting is suggested for the hall.
 
 Every other reading is believed, so these faults can lead to a setting that's too warm:
 
-- A frozen sensor that flickers in its last digit isn't found stuck.
+- A dead sensor that flickers by more than 0.10, or for only part of the log, isn't found stuck.
 - Zeros that a logger writes during an outage can look like a leak. Make those cells empty.
 - A sensor that's silent or frozen for less than `--stuck-after` can hide a hot spell.
 
@@ -111,8 +116,9 @@ of them, and main is proved to report nothing that breaks them.
 - **Totals.** A rack's total of hundredths of a degree above its limit equals the plain sum. Turning
   that into degree-minutes rounds up, by less than a hundredth.
 - **Stuck sensors.** The supply, an inlet or an exhaust is found stuck exactly when it has enough
-  equal readings in a row, and the stretch that's found is such a run. The report has a `Stuck:`
-  line that names each one.
+  equal readings in a row, or stays within 0.10 for the whole of a long enough log. In the first
+  case, the stretch that's found is such a run. Otherwise, the range that's found is its lowest and
+  its highest reading. The report has a `Stuck:` line that names each one.
 - **Stuck sensors earn nothing.** A rack gets a maximum supply exactly when its inlet and the supply
   aren't stuck, and the log is long enough to tell. There's a plan exactly when every rack has one.
   With a stuck exhaust, or any leak that wasn't measured, sealing doesn't raise that maximum.

@@ -4,7 +4,7 @@ import ./leak { Gain, Leak }
 import ./passes { Readings }
 import ./predict { Percent, Remainder }
 import ./rules
-import ./stuck { Run, Stretch }
+import ./stuck { Fault, Run }
 import ./temperature { Temperature }
 
 // Hundredths of a degree to keep between a predicted inlet and its limit.
@@ -22,8 +22,8 @@ pub data Diagnosis {
   cause: Cause?,  // This is none if there's no excess.
   leak: Leak,
   ceilings: Ceilings?,
-  stuck_inlet: Stretch?,
-  stuck_exhaust: Stretch?,
+  stuck_inlet: Fault?,
+  stuck_exhaust: Fault?,
 }
 
 pub spec fn Diagnosis.gain(self) -> Gain {

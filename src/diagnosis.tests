@@ -61,7 +61,7 @@ test "a stuck exhaust earns nothing for sealing, whatever it reads" (reading: Te
   var rows = rack(18_00, 0, 100)
   for edit row in rows[..5] { row.exhaust = reading }
   found = diagnosis_of(rows)
-  expect found.stuck_exhaust is some(stretch) and stretch.start == 0
+  expect found.stuck_exhaust is :frozen(stretch) and stretch.start == 0
   expect found.leak == :unknown and found.ceilings == Ceilings { now: 14_50, sealed: 14_50 }
 }
 

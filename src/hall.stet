@@ -7,14 +7,14 @@ import ./plan
 import ./predict { Percent }
 import ./racks { Rack }
 import ./rules { Table, ceilings_in, is_advice, is_ranked }
-import ./stuck { Stretch }
+import ./stuck { Fault }
 import ./temperature { Temperature }
 
 pub data Choices { stuck_after: Duration, margin: Margin, sealed: Percent }
 
 pub data Finding { rack: Rack, diagnosis: Diagnosis }
 
-pub data Supply { coldest: Temperature, warmest: Temperature, stuck: Stretch? }
+pub data Supply { coldest: Temperature, warmest: Temperature, stuck: Fault? }
 
 pub data Survey {
   extent: Extent,

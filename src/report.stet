@@ -5,7 +5,7 @@ import unicode
 import ./hall { Finding, Survey }
 import ./leak { Leak }
 import ./log { Extent, time_text }
-import ./stuck { Stretch }
+import ./stuck { Fault, Stretch }
 import ./temperature { format }
 
 pub fn write(survey: Survey) -> Text {
@@ -29,11 +29,15 @@ spec fn names_for(text: [u8], finding: Finding) -> Bool {
     and names(text, finding.rack.exhaust_name(), finding.diagnosis.stuck_exhaust)
 }
 
-spec fn stuck_words(sensor: [u8]) -> [u8] { "Stuck: ".bytes + sensor + " stayed at ".bytes }
+spec fn stuck_words(sensor: [u8], found: Fault?) -> [u8] {
+  "Stuck: ".bytes
+    + sensor
+    + if found is :frozen(_) { " stayed at ".bytes } else { " stayed between ".bytes }
+}
 
-spec fn names(text: [u8], sensor: [u8], found: Stretch?) -> Bool {
+spec fn names(text: [u8], sensor: [u8], found: Fault?) -> Bool {
   opaque
-  found is none or any at in 0..text.size { appears_at(text, stuck_words(sensor), at) }
+  found is none or any at in 0..text.size { appears_at(text, stuck_words(sensor, found), at) }
 }
 
 // Each reading stands for one interval. This rounds up, so that no overheating is shown as 0.00.
@@ -53,7 +57,6 @@ fn degree_minutes(excess: i128, interval: Duration) -> Text {
 fn summary(survey: Survey) -> Text {
   extent = survey.extent
   racks = survey.ranked.size.with_noun("rack", "racks")
-  period = "{time_text(extent.start)} to {time_text(extent.time_of(extent.rows - 1))}"
   total =
     degree_minutes(survey.ranked.sum(finding => i128(finding.diagnosis.excess)), extent.interval)
   hot_racks = survey.ranked.count(finding => finding.diagnosis.excess > 0)
@@ -65,7 +68,7 @@ fn summary(survey: Survey) -> Text {
   }
 
   """
-    Log: {racks}, every {extent.interval} from {period}
+    Log: {racks}, every {extent.interval} {period(extent, 0, extent.rows)}
     Supply air: {format(survey.supply.coldest)} to {format(survey.supply.warmest)} C
     Overheating: {total} degree-minutes, at {hot_racks.with_noun("rack", "racks")}
     {gaps}
@@ -99,15 +102,25 @@ fn stuck_sensors(survey: Survey) -> Text {
   lines
 }
 
-fn stuck_line(extent: Extent, sensor: Str, found: Stretch?) -> Text {
+fn stuck_line(extent: Extent, sensor: Str, found: Fault?) -> Text {
   claim names(result, sensor, found) by {
-    prove found is none or appears_at(result, stuck_words(sensor), 0)
+    prove found is none or appears_at(result, stuck_words(sensor, found), 0)
   }
 
-  stretch = found else return ""
-  from = time_text(extent.time_of(stretch.start))
-  to = time_text(extent.time_of(stretch.end - 1))
-  "Stuck: {sensor} stayed at {format(stretch.reading)} from {from} to {to}\n"
+  fault = found else return ""
+  match fault {
+    :frozen(Stretch { start, end, reading }) =>
+      "Stuck: {sensor} stayed at {format(reading)} {period(extent, start, end)}\n"
+    :flickering(lowest, highest) => {
+      range = "{format(lowest)} and {format(highest)}"
+      "Stuck: {sensor} stayed between {range} {period(extent, 0, extent.rows)}\n"
+    }
+  }
+}
+
+// The times of the rows from `start` up to `end`.
+fn period(extent: Extent, start: Size, end: Size) -> Text {
+  "from {time_text(extent.time_of(start))} to {time_text(extent.time_of(end - 1))}"
 }
 
 fn advice(survey: Survey) -> Text {

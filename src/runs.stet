@@ -4,8 +4,8 @@ part proofs/runs
 import masks
 import cpu/simd512
 import ./strips { Lane, RowCount, Strip, lanes, readings_in }
-import ./stuck { Run, Stretch, is_flat, is_verdict }
-import ./temperature { Temperature }
+import ./stuck { Fault, Run, Stretch, Summary, is_flat, is_verdict }
+import ./temperature { Temperature, are_extremes }
 import ./tiles { tile_rows }
 
 // Stands for a change that hasn't happened.
@@ -19,6 +19,8 @@ pub type Runs {
   rows: Size = 0,
   first_reading: [Temperature; lanes] = [0; lanes],  // This is from the row above the part.
   last_reading: [Temperature; lanes] = [0; lanes],
+  lowest: [Temperature; lanes] = [temperature.hottest; lanes],
+  highest: [Temperature; lanes] = [temperature.coldest; lanes],
   first_change: [Int; lanes] = [no_change; lanes],
   last_change: [Int; lanes] = [no_change; lanes],
   all_changed_since: Int = no_change,  // No last change is earlier than this.
@@ -38,6 +40,7 @@ pub spec fn Runs.above(self, lane: Lane) -> Temperature { @first_reading[lane] }
 pub spec fn Runs.follows(self, lane: Lane, readings: [Temperature], run: Int) -> Bool {
   opaque
   @track(lane) == track_below(@above(lane)).after(readings, run)
+    and are_extremes(@lowest[lane], @highest[lane], readings)
 }
 
 pub fn Runs.new() -> Runs {
@@ -64,7 +67,7 @@ pub spec fn Runs.extends(
     first_reading: if before.rows == 0 { strip[0][lane] } else { before.first_reading[lane] },
     last_reading: strip[rows][lane],
     marks: before.marks(lane).through(before.rows, strip, lane, rows, run),
-  }
+  } and @widens(before, lane, readings_in(strip, lane, rows))
 }
 
 pub simd fn Runs.add(edit self, strip: Strip, rows: RowCount, run: Run) {
@@ -111,9 +114,23 @@ pub simd fn Runs.add(edit self, strip: Strip, rows: RowCount, run: Run) {
     @last_change[k] = if latest[k] == no_change { @last_change[k] } else { done + latest[k] }
   }
 
+  @widen_ranges(strip, rows)
   if done == 0 { @first_reading = strip[0] }
   @last_reading = strip[rows]
   @rows += rows
+}
+
+inline fn Runs.widen_ranges(edit self, strip: Strip, rows: RowCount) {
+  claim self == Runs { ..old self, lowest: @lowest, highest: @highest }
+  claim every k in 0..lanes { @widens(old self, k, readings_in(strip, k, rows)) }
+
+  var lowest = copy @lowest, highest = copy @highest
+  for row in 1..rows + 1 {
+    for k in 0..lanes { lowest[k] = min(lowest[k], strip[row][k]) }
+    for k in 0..lanes { highest[k] = max(highest[k], strip[row][k]) }
+  }
+
+  (@lowest, @highest) = (lowest, highest)
 }
 
 simd fn Runs.look_for_stretches(edit self, strip: Strip, rows: RowCount, run: Run) {
@@ -208,9 +225,14 @@ fn Runs.note(edit self, lane: Lane, stretch: Stretch) {
 // The lane has what it had in `before`, and then what it has in `later`.
 pub spec fn Runs.joins(self, before: Runs, later: Runs, lane: Lane, run: Int) -> Bool {
   opaque
-  if later.rows == 0 { return @track(lane) == before.track(lane) }
+  if later.rows == 0 {
+    return @track(lane) == before.track(lane) and @widens(before, lane, [])
+  }
+
   first_reading = if before.rows == 0 { later.above(lane) } else { before.above(lane) }
   @track(lane) == Track { ..before.track(lane).joined(later.track(lane), run), first_reading }
+    and @lowest[lane] == min(before.lowest[lane], later.lowest[lane])
+    and @highest[lane] == max(before.highest[lane], later.highest[lane])
 }
 
 // Adds the part of the log that comes next.
@@ -243,18 +265,36 @@ pub fn Runs.append(edit self, later: Runs, run: Run) {
     @note(lane, Stretch { ..stretch, start: @rows + stretch.start, end: @rows + stretch.end })
   }
 
+  for k in 0..lanes { @lowest[k] = min(@lowest[k], later.lowest[k]) }
+  for k in 0..lanes { @highest[k] = max(@highest[k], later.highest[k]) }
   @last_reading = later.last_reading
   @rows += later.rows
 }
 
-pub spec fn Runs.finds(self, lane: Lane, run: Int, found: Stretch?) -> Bool {
+pub spec fn Runs.finds(self, lane: Lane, run: Run, found: Fault?) -> Bool {
   opaque
-  @track(lane).stuck(run) == found.map(stretch => as_found(stretch))
+  found == @summary(lane, run).fault(run)
 }
 
-// The first stretch of at least `run` equal readings, if this part is the whole log.
-pub fn Runs.stuck(self, lane: Lane, run: Run) -> Stretch? {
+// How the sensor is stuck, if this part is the whole log.
+pub fn Runs.stuck(self, lane: Lane, run: Run) -> Fault? {
   claim @finds(lane, run, result)
+
+  @summary(lane, run).fault(run)
+}
+
+fn Runs.summary(self, lane: Lane, run: Run) -> Summary {
+  Summary {
+    rows: @rows,
+    stretch: @first_stretch(lane, run),
+    lowest: @lowest[lane],
+    highest: @highest[lane],
+  }
+}
+
+// The first stretch of at least `run` equal readings.
+fn Runs.first_stretch(self, lane: Lane, run: Run) -> Stretch? {
+  claim @track(lane).stuck(run) == if result is some(stretch) { as_found(stretch) } else { none }
 
   head_end = if @first_change[lane] == no_change { @rows } else { @first_change[lane] }
   if head_end >= run {

@@ -2,13 +2,14 @@ import random
 import ./stuck
 import ./tiles { tile_rows }
 
-// The lanes repeat their readings more and more often, and the last one never changes.
+// The lanes repeat their readings more and more often, and the last one never changes. Half of them
+// may move just far enough not to flicker.
 fn any_series(edit rng: random.Rng, size: Size) -> List<List<Temperature>> {
   List.filled_by(lanes, lane => {
     var reading = Temperature(0)
     List.filled_by(size, _ => {
       if lane < lanes - 1 and rng.below(1 + lane * lane / 8) == 0 {
-        reading = Temperature(rng.below(3))
+        reading = Temperature(rng.below(3) * 11 / (2 + lane % 2))
       }
 
       reading

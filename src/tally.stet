@@ -11,13 +11,14 @@ import ./excerpt { Excerpt, Row, air_in, column, moments_in, reading, table_of }
 import ./hall { Supply }
 import ./leak { Bracket, Leak }
 import ./overheating { Overheating }
+import ./predict
 import ./racks { Layout, Rack }
 import ./regression { Regression }
 import ./rules { Table }
 import ./runs { Runs }
 import ./strips { Lane, RowCount, Strip, Strips, Wiring, is_loaded, lanes, readings_in }
 import ./stuck { Run, is_verdict }
-import ./temperature { Temperature }
+import ./temperature { Temperature, are_extremes }
 import ./tiles { Tile }
 
 // `brackets` says where each rack's gain is expected to be, or none if it should have no leak.
@@ -419,6 +420,10 @@ fn Bank.diagnose(
 
   can_predict = trusts_supply and stuck_inlet is none
   can_fit = can_predict and stuck_exhaust is none
+  prove can_predict
+    == (rules.is_trusted(air.supplies(moments), policy.stuck_run)
+      and rules.is_trusted(air.inlets(moments), policy.stuck_run))
+  prove can_fit == (can_predict and not stuck.is_stuck(air.exhausts(moments), policy.stuck_run))
 
   found: Leak = if can_fit { leak.fit(@regression.sums(lane)) } else { :unknown }
   prove if can_fit { rules.is_fit(found, moments) }
@@ -451,5 +456,10 @@ fn Bank.diagnose(
   }
 
   ceilings = if can_predict { Ceilings { now: target - peak, sealed: target - left } } else { none }
+  prove if ceilings is some(given) {
+    predict.is_ceiling(given.now, moments, target, 0, 0)
+      and predict.is_ceiling(given.sealed, moments, target, gain, policy.sealed)
+  }
+
   Diagnosis { excess, cause, leak: found, ceilings, stuck_inlet, stuck_exhaust }
 }

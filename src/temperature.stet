@@ -6,6 +6,17 @@ pub const hottest = 150_00
 // The difference between any two temperatures fits in 16 bits too, so a vector holds 16 of either.
 pub type Temperature = i16 where coldest <= it <= hottest
 
+// The lowest and the highest of the readings. With no readings, they're `hottest` and `coldest`.
+pub spec fn are_extremes(
+  lowest: Temperature,
+  highest: Temperature,
+  readings: [Temperature],
+) -> Bool {
+  (every each in readings { lowest <= each <= highest })
+    and (lowest == hottest or readings.has(lowest))
+    and (highest == coldest or readings.has(highest))
+}
+
 // Reads degrees such as 21, 21.5 or -3.25. A third decimal place rounds, with halves going away
 // from zero. Returns none for anything else, or for a temperature that's out of range.
 pub fn parse(text: [u8]) -> Temperature? {

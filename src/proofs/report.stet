@@ -1,19 +1,13 @@
 // Text that names a stuck sensor still does once more is put around it.
 part of report
 
-proof fn framing_keeps_a_name(
-  before: [u8],
-  text: [u8],
-  after: [u8],
-  sensor: [u8],
-  found: Stretch?,
-) {
+proof fn framing_keeps_a_name(before: [u8], text: [u8], after: [u8], sensor: [u8], found: Fault?) {
   require names(text, sensor, found)
   claim names(before + text + after, sensor, found)
 
   prove every at in 0..text.size {
-    if appears_at(text, stuck_words(sensor), at) {
-      appears_at(before + text + after, stuck_words(sensor), before.size + at)
+    if appears_at(text, stuck_words(sensor, found), at) {
+      appears_at(before + text + after, stuck_words(sensor, found), before.size + at)
     }
   }
 }

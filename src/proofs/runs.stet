@@ -90,10 +90,21 @@ spec fn Runs.keeps_the_rest(self, before: Runs) -> Bool {
   @rows == before.rows
     and @first_reading == before.first_reading
     and @last_reading == before.last_reading
+    and @lowest == before.lowest
+    and @highest == before.highest
     and @all_changed_since == before.all_changed_since
 }
 
 // Adding a tile.
+
+// The lane's range is the one in `before`, widened just enough to take in these readings.
+spec fn Runs.widens(self, before: Runs, lane: Lane, readings: [Temperature]) -> Bool {
+  (lowest, highest) = (@lowest[lane], @highest[lane])
+  (lowest <= before.lowest[lane] and before.highest[lane] <= highest)
+    and (every each in readings { lowest <= each <= highest })
+    and (lowest == before.lowest[lane] or readings.has(lowest))
+    and (highest == before.highest[lane] or readings.has(highest))
+}
 
 // The last change in a strip's first `count` rows, counted from zero.
 spec fn latest_change(strip: Strip, lane: Lane, count: Int) -> Int {
@@ -279,7 +290,7 @@ spec fn Track.head_end(self) -> Int {
 
 spec fn Track.tail_start(self) -> Int { max(@marks.last_change, 0) }
 
-// What `Runs.stuck` returns.
+// What `Runs.first_stretch` returns.
 spec fn Track.stuck(self, run: Int) -> Found? {
   if @head_end() >= run {
     return Found { start: 0, end: @head_end(), reading: @first_reading }
@@ -319,11 +330,13 @@ pub proof fn findings_are_right(
   lane: Lane,
   readings: [Temperature],
   run: Run,
-  found: Stretch?,
+  found: Fault?,
 ) {
   require runs.follows(lane, readings, run), runs.finds(lane, run, found)
   claim is_verdict(found, readings, run)
 
   the_model_is_right(runs.above(lane), readings, readings.size, run)
-  if found is some(stretch) { prove is_flat(readings, stretch.start, stretch.end) }
+  summary = runs.summary(lane, run)
+  if summary.stretch is some(stretch) { prove is_flat(readings, stretch.start, stretch.end) }
+  stuck.a_summary_is_enough(summary, readings, run)
 }

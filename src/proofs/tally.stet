@@ -121,13 +121,6 @@ pub proof fn order_is_ignored(totals: Tally, setup: Setup, a: [Row], b: [Row]) {
   }
 }
 
-// The coldest and the warmest of the readings, or their starting values.
-spec fn are_extremes(coldest: Temperature, warmest: Temperature, readings: [Temperature]) -> Bool {
-  (every each in readings { coldest <= each <= warmest })
-    and (coldest == temperature.hottest or readings.has(coldest))
-    and (warmest == temperature.coldest or readings.has(warmest))
-}
-
 proof fn extremes_join(
   a: Temperature,
   b: Temperature,
