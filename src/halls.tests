@@ -32,6 +32,22 @@ fn Sensor.cell(edit self, edit rng: random.Rng, row: Int, reading: Int, oddness:
   }
 }
 
+// Some of these are as wide as a usual reading, and so take the quickest way through a parser.
+pub const zeros: List<Text> = [
+  "0",
+  "0.0",
+  "0.00",
+  "-0",
+  "-0.00",
+  "0.004",
+  "-0.0049",
+  "00",
+  "00.0",
+  "00.00",
+  " 0 ",
+  `"0.0"`,
+]
+
 // The load follows a wave, and half of the racks leak.
 pub fn any_sample(seed: u64, racks: Size, rows: Size) -> Sample {
   var rng = random.new(seed)

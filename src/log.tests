@@ -61,7 +61,7 @@ test "the first row can't have an empty cell" {
     == "3: A.inlet is empty, and has no earlier reading"
 }
 
-test "any log reads back as it was written" (
+test "any log reads back as it was written, but for its empty cells and zeros" (
   first: [Temperature; 3],
   rest: List<[Temperature?; 3]>,
 ) {
@@ -72,10 +72,17 @@ test "any log reads back as it was written" (
     text.add("{row + 1}")
     for sensor, cell in cells {
       text.add(if cell is some(reading) { ",{temperature.format(reading)}" } else { "," })
-      expected[sensor].push(cell else expected[sensor][row])
+      expected[sensor].push(
+        if cell is some(reading) and reading != 0 { reading } else { expected[sensor][row] }
+      )
     }
 
     text.add("\r\n")
+  }
+
+  if first.has(0) {
+    expect log_of(text) fails Refusal { line: 2, .. }
+    return
   }
 
   found = log_of(text)

@@ -1,7 +1,7 @@
 // These tests compare a sweep with the plain survey, which holds the whole log in memory.
 import random
 import system { FakeDisk }
-import ./halls { Sample, any_sample }
+import ./halls { Sample, any_sample, zeros }
 import ./refusal { Refusal }
 
 const example_racks: Str = embed "../examples/racks.csv"
@@ -87,6 +87,35 @@ test "blank lines anywhere leave the survey as it was" (seed: u64, line: u8) {
   lines.insert(line % (lines.size + 1), each("", "\r", "\n\n"))
   expected = check_log(text, listed, choices, Sizes {})
   expect check_log("{lines.join("\n")}\n", listed, choices, small_sizes(seed)) == expected
+}
+
+// An outage takes some neighboring sensors for some rows, which may include the first.
+data Outage { row: u8, rows: u8, sensor: u8, sensors: u8 }
+
+fn with_outages(text: Str, outages: [Outage], mark: fn() -> Text) -> Text {
+  var lines: List<List<Text>> = text.lines()
+    .filter(line => not line.is_empty())
+    .map(line => line.split(',').map(cell => "{cell}"))
+  for outage in outages {
+    (row, sensor) = (1 + outage.row % (lines.size - 1), 1 + outage.sensor % (lines[0].size - 1))
+    for edit cells in lines[row..min(row + 1 + outage.rows % 20, lines.size)] {
+      for edit cell in cells[sensor..min(sensor + 1 + outage.sensors, cells.size)] { cell = mark() }
+    }
+  }
+
+  lines.map(cells => "{cells.join(",")}\n").join("")
+}
+
+test "zeros give what empty cells do, however they're written" (
+  seed: u64,
+  racks: u8,
+  outages: [Outage; 2],
+) {
+  Sample { listed, log: text, choices } = any_sample(seed, 1 + racks % 20, 40)
+  var rng = random.new(seed)
+  expected = check_log(with_outages(text, outages, () => ""), listed, choices, Sizes {})
+  zeroed = with_outages(text, outages, () => zeros[rng.below(zeros.size)])
+  expect check_log(zeroed, listed, choices, small_sizes(seed)) == expected
 }
 
 test "a row that's missing or repeated is noticed, even between two parts" {

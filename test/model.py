@@ -17,6 +17,7 @@ from fractions import Fraction
 START = 1_798_761_600
 UNIT_GAIN = 4096
 SWEPT_BYTES = 3 << 20
+GAPS = ["", "0", "0.0", "-0.00", "0.004", "00.00"]
 
 # Temperatures are in hundredths of a degree, and times in seconds.
 Hall = namedtuple("Hall", "limits sensors interval margin sealing stuck_after")
@@ -58,6 +59,20 @@ def any_hall(rng):
     stuck_after = interval * rng.randrange(1, 30) + rng.randrange(2)
     sealing = rng.choice([0, 33, 80, 80, 100])
     return Hall(limits, sensors, interval, rng.randrange(1_00), sealing, stuck_after)
+
+
+def with_outages(rng, hall):
+    """Returns the hall as it's logged, with 0 for a gap in any row but the first."""
+    sensors = {name: [series[0] or 1] + series[1:] for name, series in hall.sensors.items()}
+    for _ in range(rng.choice([0, 1, 3])):
+        start, size = rng.randrange(1, len(sensors["supply"])), rng.choice([1, 3, 12])
+        for series in rng.sample(list(sensors.values()), rng.choice([1, 2, len(sensors)])):
+            series[start : start + size] = [0] * len(series[start : start + size])
+    return hall._replace(sensors=sensors)
+
+
+def filled(series):
+    return list(itertools.accumulate(series, lambda above, reading: reading or above))
 
 
 def degrees(hundredths):
@@ -141,7 +156,9 @@ def plan(hall, racks):
     yield f"{min(racks, key=lambda rack: rack.sealed).name} limits the last step."
 
 
-def report(hall):
+def report(logged):
+    hall = logged._replace(sensors={name: filled(each) for name, each in logged.sensors.items()})
+
     def counted(count):
         return f"{count} rack{'' if count == 1 else 's'}"
 
@@ -156,6 +173,8 @@ def report(hall):
     yield f"Supply air: {degrees(min(supply))} to {degrees(max(supply))} C"
     yield f"Overheating: {degree_minutes(sum(rack.excess for rack in racks))} degree-minutes,"
     yield f"at {counted(sum(rack.excess > 0 for rack in racks))}"
+    if gaps := sum(series.count(0) for series in logged.sensors.values()):
+        yield f"Empty or zero cells: {gaps}, each taken to repeat the reading above it"
 
     sensors = [f"{rack.name}.{end}" for rack in racks for end in ("inlet", "exhaust")]
     for sensor in ["supply"] + sensors:
@@ -185,10 +204,10 @@ def report(hall):
 
 def check(seed):
     rng = random.Random(seed)
-    hall = any_hall(rng)
+    hall = with_outages(rng, any_hall(rng))
     names = rng.sample(list(hall.sensors), len(hall.sensors))
     lines = [",".join(["time"] + names)] + [
-        ",".join([time_of(hall, row)] + [degrees(reading) for reading in readings])
+        ",".join([time_of(hall, row)] + [degrees(r) if r else rng.choice(GAPS) for r in readings])
         for row, readings in enumerate(zip(*(hall.sensors[name] for name in names)))
     ]
     with open("racks.csv", "w") as out:
