@@ -50,7 +50,10 @@ Both files are CSV, in degrees Celsius from -50 to 150. Give `-` as the log to r
 - **The racks** have the columns `rack` and `limit`.
 - **The log** starts with `time`, and then has `supply` and each rack's `NAME.inlet` and
   `NAME.exhaust`, in any order, and nothing else. Times are RFC 3339 or Unix seconds, and have to be
-  evenly spaced. An empty cell repeats the reading above it.
+  evenly spaced. It has one supply sensor, so run each cooling zone on its own.
+- **An empty cell repeats the reading above it, and so does a zero,** which is any reading that
+  rounds to 0.00. Loggers write those during an outage, so a true 0.00 is lost. The report counts
+  both together, and the first row can have neither.
 
 ## Reading the report
 - **Degree-min** is the time above the limit, weighted by how far above. A `?` after it means that
@@ -78,7 +81,7 @@ sensor, or a log too short to show one, no setting is suggested for the hall.
 Every other reading is believed, so these faults can lead to a setting that's too warm:
 
 - A dead sensor that flickers by more than 0.10, or for only part of the log, isn't found stuck.
-- Zeros that a logger writes during an outage can look like a leak. Make those cells empty.
+- Any wild reading but a zero is taken as true, and can look like a leak.
 - A sensor that's silent or frozen for less than `--stuck-after` can hide a hot spell.
 
 ## Speed
@@ -99,8 +102,8 @@ the system's cache. Half of a sweep's time goes to copying the file out of that 
 | A year from a pipe | 5 s | 2.1 GB |
 
 A sweep is fastest when each sensor always writes two digits and the same one or two decimal places.
-It takes two or three times as long if trailing zeros are dropped or many cells are empty, and 15
-times if every reading has three places.
+It takes two or three times as long if trailing zeros are dropped or many cells are empty or zero,
+and 15 times if every reading has three places.
 
 It guesses each rack's leak from a sample of the rows, and checks the guess at the end. A wrong one
 never changes the report, but the file is read again. That also happens if a sensor is silent for
@@ -145,9 +148,10 @@ assume that Stet's maps and folds over cores give what a plain loop would.
 is then read to its end.
 
 ## What's only tested
-- Turning text into readings, which includes empty cells, finding where a part's lines begin, and
-  refusing a log that's damaged or unevenly spaced. The SIMD scanners are compared with the plain
-  parser, and a sweep with a log in memory, on generated halls and damaged logs.
+- Turning text into readings, which includes empty cells and zeros, finding where a part's lines
+  begin, and refusing a log that's damaged or unevenly spaced. The SIMD scanners are compared with
+  the plain parser, and a sweep with a log in memory, on generated halls and damaged logs. So are
+  logs that mark the same outages with zeros and with empty cells.
 - That a log in memory has every row of its text.
 - That a sound log gets a report, and that an ordinary one is swept in one pass.
 - The formula that fits a leak to its sums, and its thresholds. The claims call the same function.

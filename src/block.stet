@@ -7,6 +7,10 @@ import ./temperature { Temperature }
 // The end of the year 9999. A larger count is probably in milliseconds.
 const max_unix_seconds = 253_402_300_799
 
+// No air in a hall is at 0 C, so that's a logger's mark for an outage. An empty cell is read as
+// this too, so no later code can treat the two differently. It calls both of them empty.
+pub const no_reading: Temperature = 0
+
 // A row's time, and its line in the file.
 pub data Stamp { time: Moment, line: Int }
 
@@ -38,7 +42,7 @@ pub fn Block.fill_gaps(edit self, before: read Block?, names: [Text]) {
     if gap == 0 { continue }
     earlier = before else fail Refusal {
       line: @stamps[0].line,
-      message: "{names[sensor]} is empty, and has no earlier reading",
+      message: "{names[sensor]} is empty or zero, and has no earlier reading",
     }
 
     start = sensor * @stamps.size
@@ -74,21 +78,21 @@ pub fn parse(text: [u8], first_line: Int, names: [Text]) -> Block {
     stamps.push(Stamp { time: parse_time(scanner.cell(0), number), line: number })
     for sensor, quick in scanner.readings() {
       at = sensor * rows.size + index
-      if Temperature.of(quick) is some(reading) {
+      reading = Temperature.of(quick) else parse_cell(scanner.cell(sensor + 1)) else fail Refusal {
+        line: number,
+        message: "{names[sensor]} isn't a temperature from -50 to 150",
+      }
+
+      if reading != no_reading {
         readings[at] = reading
         continue
       }
 
-      cell = bare(scanner.cell(sensor + 1))
-      if cell.is_empty() {
-        empty_cells += 1
-        if leading_gaps[sensor] == index {
-          leading_gaps[sensor] += 1
-        } else {
-          readings[at] = readings[at - 1]
-        }
+      empty_cells += 1
+      if leading_gaps[sensor] == index {
+        leading_gaps[sensor] += 1
       } else {
-        readings[at] = parse_reading(cell, number, names[sensor])
+        readings[at] = readings[at - 1]
       }
     }
   }
@@ -113,9 +117,10 @@ pub fn parse_time(cell: [u8], line: Int) -> Moment {
   }
 }
 
-fn parse_reading(cell: [u8], line: Int, name: Str) -> Temperature {
-  temperature.parse(cell)
-    else fail Refusal { line, message: "{name} isn't a temperature from -50 to 150" }
+// Returns `no_reading` for an empty cell, and none for one that isn't a temperature.
+pub fn parse_cell(cell: [u8]) -> Temperature? {
+  text = bare(cell)
+  if text.is_empty() { no_reading } else { temperature.parse(text) }
 }
 
 // A cell without the spaces or the quotes around it.

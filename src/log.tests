@@ -56,9 +56,9 @@ test "an empty cell repeats the reading above it, even from another block" {
   expect found.extent().empty_cells == 8
 }
 
-test "the first row can't have an empty cell" {
-  expect refusal_of("{header}\n0,18,,31\n60,18,21,31\n")
-    == "3: A.inlet is empty, and has no earlier reading"
+test "the first row can't have an empty cell or a zero" {
+  expect refusal_of("{header}\n0,18,{each("", "0", "00.00", "-0.004")},31\n60,18,21,31\n")
+    == "3: A.inlet is empty or zero, and has no earlier reading"
 }
 
 test "any log reads back as it was written, but for its empty cells and zeros" (

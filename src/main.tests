@@ -108,7 +108,9 @@ test "a sensor that goes silent counts as stuck" with scenarios {
   with_tool(() => {
     result = run_on(input)
     expect result.exit_code == 1 and result.stdout.contains("Stuck: B.inlet stayed at 20.00")
-    expect result.stdout.contains("Empty cells: 10, each taken to repeat the reading above it\n\n")
+    expect result.stdout.contains(
+      "Empty or zero cells: 10, each taken to repeat the reading above it\n\n"
+    )
   })
 }
 

@@ -64,7 +64,7 @@ fn summary(survey: Survey) -> Text {
   gaps = if empty_cells == 0 {
     ""
   } else {
-    "Empty cells: {empty_cells}, each taken to repeat the reading above it\n"
+    "Empty or zero cells: {empty_cells}, each taken to repeat the reading above it\n"
   }
 
   """

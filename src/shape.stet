@@ -5,7 +5,7 @@
 // split at its commas instead.
 import masks
 import cpu/simd512
-import ./block
+import ./block { no_reading }
 import ./scanner
 import ./temperature { Temperature }
 
@@ -87,15 +87,9 @@ fn Group.expect_byte(edit self, slot: Size, source: Int, lowest: u8) {
 }
 
 // Reads the cells that begin at `start`, and returns where the next line does. Returns none unless
-// there's a reading or an empty cell for each sensor. The sensors whose cells are empty are added
-// to `empty`, and the caller has to fill those in.
-pub simd fn Shape.read(
-  self,
-  text: [u8],
-  start: Size,
-  edit readings: [Temperature],
-  edit empty: List<Size>,
-) -> Size? {
+// there's a reading or an empty cell for each sensor. An empty cell is read as `no_reading`, which
+// the caller has to fill in.
+pub simd fn Shape.read(self, text: [u8], start: Size, edit readings: [Temperature]) -> Size? {
   require readings.size >= @sensors + spare_readings
 
   simd512.enable()
@@ -120,11 +114,11 @@ pub simd fn Shape.read(
       if done == stride { continue }
     }
 
-    at = try @read_group(index, text, at, edit readings, edit empty)
+    at = try @read_group(index, text, at, edit readings)
     index += 1
   }
 
-  read_cell(text, at, '\n', @sensors - 1, edit readings, edit empty)
+  read_cell(text, at, '\n', @sensors - 1, edit readings)
 }
 
 // Reads a group that may not be as expected, and returns where the next one begins.
@@ -134,7 +128,6 @@ inline fn Shape.read_group(
   text: [u8],
   start: Size,
   edit readings: [Temperature],
-  edit empty: List<Size>,
 ) -> Size? {
   group = @groups[index]
   first = index * group_cells
@@ -142,13 +135,11 @@ inline fn Shape.read_group(
   bytes = text[start..start + 64]
   var slots = group.shuffle(bytes, 0), size: Size = @group_bytes[index]
 
-  // The likeliest surprise is one empty cell, which moves the cells after it.
+  // The likeliest surprise is one empty cell, which moves the cells after it. It gets digits of 0.
   cell = faults(slots).trailing_zeros() / 4
-  var is_cell_empty = false
   if cell < end - first {
     (from, comma) = (group.source[4 * cell], group.source[digit_slots + 2 * cell + 1])
-    is_cell_empty = bytes[from] == ','
-    if is_cell_empty {
+    if bytes[from] == ',' {
       moved = group.shuffle(bytes, comma - from)
       for k in 0..64 {
         slots[k] = if group.source[k] < from {
@@ -164,12 +155,9 @@ inline fn Shape.read_group(
     }
   }
 
-  if faults(slots) != 0 {
-    return read_cells(text, start, first, end, edit readings, edit empty)
-  }
+  if faults(slots) != 0 { return read_cells(text, start, first, end, edit readings) }
 
   convert(slots, edit readings[first..first + 16])
-  if is_cell_empty { empty.push(first + cell) }
   start + size
 }
 
@@ -213,7 +201,6 @@ simd fn read_cells(
   first: Size,
   end: Size,
   edit readings: [Temperature],
-  edit empty: List<Size>,
 ) -> Size? {
   require first < end <= first + group_cells
 
@@ -233,16 +220,11 @@ simd fn read_cells(
   edit group = readings[first..first + 16]
   for k in 0..16 { group[k] = Temperature.of(values[k]) else 0 }
 
-  // Each zero that stands for an unusual cell is replaced, here or by the caller.
+  // Each zero that stands for an unusual cell is replaced, here or by a later group.
   var others = u64(masks.bitmask_x16(k => values[k] == scanner.unusual))
   while others.trailing_zeros() < count {
     cell = others.trailing_zeros()
-    if not store(
-      bytes[starts[cell]..starts[cell + 1] - 1],
-      first + cell,
-      edit readings,
-      edit empty,
-    ) {
+    if not store(bytes[starts[cell]..starts[cell + 1] - 1], first + cell, edit readings) {
       return none
     }
 
@@ -251,9 +233,7 @@ simd fn read_cells(
 
   // Long cells may have pushed the last ones out of the 64 bytes.
   var next = start + starts[count]
-  for sensor in first + count..end {
-    next = try read_cell(text, next, ',', sensor, edit readings, edit empty)
-  }
+  for sensor in first + count..end { next = try read_cell(text, next, ',', sensor, edit readings) }
 
   next
 }
@@ -265,34 +245,24 @@ fn read_cell(
   ending: u8,
   sensor: Size,
   edit readings: [Temperature],
-  edit empty: List<Size>,
 ) -> Size? {
   end = start + try text[start..].find_where(byte => byte == ',' or byte == '\n')
-  if text[end] != ending or not store(text[start..end], sensor, edit readings, edit empty) {
-    return none
-  }
+  if text[end] != ending or not store(text[start..end], sensor, edit readings) { return none }
 
   end + 1
 }
 
 // Reads a cell of any form. Returns false if it's neither a reading nor empty, or runs past its
 // line.
-inline fn store(
-  cell: [u8],
-  sensor: Size,
-  edit readings: [Temperature],
-  edit empty: List<Size>,
-) -> Bool {
+inline fn store(cell: [u8], sensor: Size, edit readings: [Temperature]) -> Bool {
   if cell.is_empty() {
-    empty.push(sensor)
+    readings[sensor] = no_reading
   } else if temperature.parse(cell) is some(reading) {
     readings[sensor] = reading
   } else if cell.has('\n') {
     return false
-  } else if block.bare(cell).is_empty() {
-    empty.push(sensor)
   } else {
-    readings[sensor] = temperature.parse(block.bare(cell)) else return false
+    readings[sensor] = block.parse_cell(cell) else return false
   }
 
   true

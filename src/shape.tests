@@ -14,18 +14,15 @@ fn plain_read(row: [u8], sensors: Size) -> Cells? {
 // What follows the row looks like more cells, which mustn't be taken for its own.
 fn check_row(shape: Shape, row: [u8]) {
   text = concat(["time,", row, "\n", "21.5,".repeat(spare_bytes / 5 + 1)])
-  var readings = List.filled(shape.sensors + spare_readings, Temperature(0)), empty = List<Size>()
-  next = shape.read(text, 5, edit readings, edit empty)
+  var readings = List.filled(shape.sensors + spare_readings, Temperature(-1))
+  next = shape.read(text, 5, edit readings)
   expected = plain_read(row, shape.sensors) else {
     expect next is none
     return
   }
 
   expect next == 5 + row.find_or_end('\n') + 1
-  expect empty.size == expected.count(cell => cell is none)
-  for sensor, cell in expected {
-    expect if cell is some(reading) { readings[sensor] == reading } else { empty.has(sensor) }
-  }
+  for sensor, cell in expected { expect readings[sensor] == (cell else no_reading) }
 }
 
 test "every expected reading is read exactly, by the shuffle" {

@@ -127,14 +127,16 @@ test "a row that's missing or repeated is noticed, even between two parts" {
   expect check_log("{lines.join("\n")}\n", listed, choices, sizes) is none
 }
 
-test "an ordinary log takes one pass" {
+test "an ordinary log takes one pass, even with short outages" {
   listed: List<Rack> = [Rack { name: "A", limit: 27_00 }]
+  has_outages = each(false, true)
   var rng = random.new(1), text = "time,supply,A.inlet,A.exhaust\n"
   for row in 0..3000 {
     heat = 8_00 + (row % 200 - 100).abs() * 5
     inlet = 18_00 + heat * 4 / 5 + rng.below(30)
     cells = [18_00 + row % 13, inlet, inlet + heat].map(reading => temperature.format(reading))
-    text.add("{row * 60},{cells[0]},{if row % 3 == 1 { "" } else { cells[1] }},{cells[2]}\n")
+    usual = "{cells[0]},{if row % 3 == 1 { "" } else { cells[1] }},{cells[2]}"
+    text.add("{row * 60},{if has_outages and row % 500 >= 460 { "0,0,0" } else { usual }}\n")
   }
 
   choices = Choices { stuck_after: 1h, margin: 50, sealed: 80 }

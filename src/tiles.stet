@@ -1,6 +1,8 @@
 // Reads any part of a log's file, a few rows at a time, so that the work stays in a core's cache.
 import io
-import ./block
+import masks
+import cpu/simd512
+import ./block { no_reading }
 import ./excerpt { Excerpt, Row }
 import ./shape { Shape }
 import ./temperature { Temperature }
@@ -36,9 +38,16 @@ pub fn open(file: io.File, edit input: io.Reader, sensors: Size) -> Source? {
     if line.is_empty() { continue }
     cells = line.split(',').map(cell => block.bare(cell))
     if cells.size != sensors + 1 { return none }
-    if times.is_empty() and cells.any(cell => cell.is_empty()) { return none }
+    for sensor, cell in cells[1..] {
+      // A logger's zero needn't be as wide as the sensor's readings.
+      if block.parse_cell(cell) != no_reading {
+        has_hundredths[sensor] |= cell.size > "21.5".size
+      } else if times.is_empty() {
+        return none
+      }
+    }
+
     times.push(block.parse_time(cells[0], 0) catch _ { return none })
-    for sensor, cell in cells[1..] { has_hundredths[sensor] |= cell.size > "21.5".size }
     row_bytes = max(row_bytes, line.size + "\r\n".size)
   }
 
@@ -242,10 +251,8 @@ fn Reader.add_line(edit self, source: Source, start: Size, edit span: Span) -> S
   if time != first_time + source.interval * span.rows { fail Damaged {} }
 
   row = (@tile.rows + 1) * @tile.stride
-  @empty.clear()
-  next = source.shape.read(@text, comma + 1, edit @tile.readings[row..], edit @empty)
-    else fail Damaged {}
-
+  next = source.shape.read(@text, comma + 1, edit @tile.readings[row..]) else fail Damaged {}
+  find_empty(@tile.readings[row..], @sensors, edit @empty)
   for sensor in @empty {
     @tile.readings[row + sensor] = @tile.readings[row - @tile.stride + sensor]
   }
@@ -256,6 +263,37 @@ fn Reader.add_line(edit self, source: Source, start: Size, edit span: Span) -> S
 }
 
 const cell_ends = ascii_set(",\n")
+
+// Lists the sensors that have no reading in a row, in order. Padding follows the row.
+simd fn find_empty(row: [Temperature], sensors: Size, edit empty: List<Size>) {
+  require row.size >= sensors + spare_readings
+  claim every sensor in 0..sensors { empty.has(sensor) == (row[sensor] == no_reading) }
+
+  simd512.enable()
+  empty.clear()
+  for vector in 0..sensors.ceil_div(64) {
+    invariant every sensor in 0..sensors {
+      empty.has(sensor) == (sensor < vector * 64 and row[sensor] == no_reading)
+    }
+
+    first = vector * 64
+    readings = row[first..first + 64]
+    var found = masks.bitmask_x64(k => readings[k] == no_reading)
+    while found != 0 and first + masks.first_set_bit(found) < sensors {
+      invariant every k in 0..64 {
+        if has_bit(found, k) { readings[k] == no_reading }
+      }
+
+      invariant every sensor in 0..sensors {
+        is_done = sensor < first or (sensor < first + 64 and not has_bit(found, sensor - first))
+        empty.has(sensor) == (is_done and row[sensor] == no_reading)
+      }
+
+      empty.push(first + masks.first_set_bit(found))
+      found = masks.clear_first_set_bit(found)
+    }
+  }
+}
 
 // `empty` is in order.
 fn Span.add_row(edit self, first_time: Moment, empty: [Size]) {

@@ -41,15 +41,30 @@ test "each row is read once, wherever the file is cut and however little is read
 }
 
 test "an empty cell repeats the reading in the tile before, and a silent sensor is listed" {
-  rows = List.filled_by(100, i => "{i + 1},{i},{if i == 10 { "7" } else { "" }},\n")
+  rows = List.filled_by(100, i => "{i + 1},{i + 1},{if i == 10 { "7" } else { "" }},\n")
   with_source("0,1,2,3\n{rows.join("")}", found => {
     source = found else panic("the log is sound")
     var reader = Reader.new(3, 100)
     reader.set_last_row([1_00, 2_00, 3_00])
     expect reader.read(source, source.start + 1, source.end, _ => {})
       == Span { first_time: Moment.from_seconds(1), rows: 100, empty_cells: 199, silent: [2] }
-    expect reader.last_row() == [99_00, 7_00, 3_00]
+    expect reader.last_row() == [100_00, 7_00, 3_00]
   })
+}
+
+test "zeros in the first rows don't change how wide the cells are expected to be" {
+  with_source("0,18.5,21.5,31.25\n1,-0.00,0.000,0\n", found => {
+    expect found?.shape == Shape.new([false, false, true])
+  })
+}
+
+test "every sensor with no reading is found, and none of the padding" (places: List<u8>, size: u8) {
+  var row = List.filled(256 + spare_readings, Temperature(1)), empty: List<Size> = [7]
+  for place in places { row[place] = no_reading }
+  row[size..].fill(no_reading)
+  find_empty(row, size, edit empty)
+  expect empty
+    == List.filled_by(size, sensor => Size(sensor)).filter(sensor => row[sensor] == no_reading)
 }
 
 test "a damaged or uneven row is noticed" {
@@ -63,6 +78,13 @@ test "a damaged or uneven row is noticed" {
 }
 
 test "a log that starts badly isn't opened" {
-  rows = each("", "0,1,2,3\n", "0,1,,3\n1,1,2,3\n", "1,1,2,3\n1,1,2,3\n", "0,1,2\n1,1,2\n")
+  rows = each(
+    "",
+    "0,1,2,3\n",
+    "0,1,,3\n1,1,2,3\n",
+    "0,1,2,0.0\n1,1,2,3\n",
+    "1,1,2,3\n1,1,2,3\n",
+    "0,1,2\n1,1,2\n",
+  )
   with_source(rows, found => { expect found is none })
 }

@@ -1,8 +1,9 @@
 #!/usr/bin/env python3
 """Checks that a file, which is swept, gives the same report as a pipe, which is read into memory.
 
-Each sensor writes a fixed number of decimal places, and a few cells are empty. The defaults are
-1,000 racks for 7 days, and `fixed_width.py 1000 365` is the year that README.md times.
+Each sensor writes a fixed number of decimal places, and a few cells are empty. Every tenth day has
+half an hour of zeros. The defaults are 1,000 racks for 7 days, and `fixed_width.py 1000 365` is the
+year that README.md times.
 """
 import math
 import os
@@ -39,11 +40,13 @@ with open("racks.csv", "w") as out:
     out.write("rack,limit\n" + "".join(f"R{rack},27\n" for rack in range(racks)))
 
 day = [cells(minute) for minute in range(MINUTES)]
+outage = ",".join("0" for _ in places)
 with open("log.csv", "w") as out:
     out.write("time,supply" + "".join(f",R{i}.inlet,R{i}.exhaust" for i in range(racks)) + "\n")
     for minute in range(days * MINUTES):
         moment = time.strftime("%Y-%m-%dT%H:%M:%SZ", time.gmtime(1_798_761_600 + 60 * minute))
-        out.write(f"{moment},{day[minute % MINUTES]}\n")
+        is_outage = 600 <= minute % (10 * MINUTES) < 630
+        out.write(f"{moment},{outage if is_outage else day[minute % MINUTES]}\n")
 
 command = [os.environ["PROGRAM"], "racks.csv"]
 start = time.monotonic()
