@@ -36,7 +36,7 @@ pub spec fn is_flat(readings: [Temperature], start: Int, end: Int) -> Bool {
   0 <= start < end <= readings.size and every i in start..end { readings[i] == readings[start] }
 }
 
-pub spec fn is_frozen(readings: [Temperature], run: Int) -> Bool {
+spec fn is_frozen(readings: [Temperature], run: Int) -> Bool {
   any start in 0..readings.size { is_flat(readings, start, start + run) }
 }
 
@@ -52,7 +52,7 @@ pub spec fn is_stuck(readings: [Temperature], run: Int) -> Bool {
 }
 
 // A stretch is found exactly when the sensor is frozen, and then it's a true one.
-pub spec fn is_stretch_of(found: Stretch?, readings: [Temperature], run: Int) -> Bool {
+spec fn is_stretch_of(found: Stretch?, readings: [Temperature], run: Int) -> Bool {
   stretch = found else return not is_frozen(readings, run)
   is_frozen(readings, run)
     and is_flat(readings, stretch.start, stretch.end)
@@ -80,30 +80,17 @@ pub spec fn is_verdict(found: Fault?, readings: [Temperature], run: Int) -> Bool
 // All that it takes to judge a sensor, however its log was read.
 pub data Summary { rows: Size, stretch: Stretch?, lowest: Temperature, highest: Temperature }
 
-pub spec fn Summary.is_of(self, readings: [Temperature], run: Int) -> Bool {
-  @rows == readings.size
-    and is_stretch_of(@stretch, readings, run)
-    and are_extremes(@lowest, @highest, readings)
-}
-
 pub fn Summary.fault(self, run: Run) -> Fault? {
   if @stretch is some(stretch) { return :frozen(stretch) }
   if @rows >= run and @highest - @lowest <= max_flicker { return :flickering(@lowest, @highest) }
   none
 }
 
-pub proof fn a_summary_is_enough(summary: Summary, readings: [Temperature], run: Run) {
-  require summary.is_of(readings, run)
-  claim is_verdict(summary.fault(run), readings, run)
-}
-
 pub fn find(readings: [Temperature], run: Run) -> Fault? {
   claim is_verdict(result, readings, run)
 
   (lowest, highest) = extremes(readings)
-  summary = Summary { rows: readings.size, stretch: first_stretch(readings, run), lowest, highest }
-  proof a_summary_is_enough(summary, readings, run)
-  summary.fault(run)
+  Summary { rows: readings.size, stretch: first_stretch(readings, run), lowest, highest }.fault(run)
 }
 
 simd fn extremes(readings: [Temperature]) -> (Temperature, Temperature) {

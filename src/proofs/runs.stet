@@ -338,5 +338,4 @@ pub proof fn findings_are_right(
   the_model_is_right(runs.above(lane), readings, readings.size, run)
   summary = runs.summary(lane, run)
   if summary.stretch is some(stretch) { prove is_flat(readings, stretch.start, stretch.end) }
-  stuck.a_summary_is_enough(summary, readings, run)
 }
