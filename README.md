@@ -97,13 +97,14 @@ the system's cache. Half of a sweep's time goes to copying the file out of that 
 
 | Log | Time | Memory |
 |-|-|-|
-| A year (5.8 GB), swept | 0.45 s, or 0.8 s with only AVX2 | 8 MB |
+| A year (5.8 GB), swept | 0.5 s, or 0.8 s with only AVX2 | 9 MB |
 | A month, swept | 0.06 s | 7 MB |
 | A year from a pipe | 5 s | 2.1 GB |
 
 A sweep is fastest when each sensor always writes two digits and the same one or two decimal places.
-It takes two or three times as long if trailing zeros are dropped or many cells are empty or zero,
-and 15 times if every reading has three places.
+It takes two or three times as long if trailing zeros are dropped or many cells are empty, five
+times if a tenth of them are zeros, and 15 times if every reading has three places. A few short
+outages make no difference.
 
 It guesses each rack's leak from a sample of the rows, and checks the guess at the end. A wrong one
 never changes the report, but the file is read again. That also happens if a sensor is silent for
