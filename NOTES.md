@@ -4,6 +4,8 @@
 None.
 
 ## Rules that must always hold
+With `--skip`, the log in rules 1 to 10 is its kept rows.
+
 1. A rack's degree-minutes are exactly what I'd get by adding up its readings one at a time.
 2. A stuck sensor is reported, and is never the reason that I'm told to use warmer air.
 3. At a suggested supply temperature, no rack's predicted inlet is above its limit, at any moment of
@@ -18,16 +20,24 @@ None.
 9. A sensor that stays within a tenth of a degree for the whole of a long enough log is reported,
    and is never the reason that I'm told to use warmer air.
 10. I get the same report whether my logger marks an outage with zeros or with empty cells.
+11. Whatever the rows that I set aside hold, and whether or not they're there, I get the same report.
+12. A row outside my periods is never left out: it counts, or the log is refused.
+13. `Worst at` is a moment when the rack really needs its `Max supply`.
 
 ## Other rules
 - Readings are rounded to hundredths of a degree, with halves going away from zero. A limit or a
   margin with more decimal places is refused.
-- Each row stands for one whole interval, including the last.
+- Each kept row stands for one whole interval, including the last.
 - Degree-minutes are printed rounded up to a hundredth. They're exact if the interval is a whole
   number of minutes.
 - A time with no offset is taken as UTC, so a log in local time is refused where the clocks change.
-- A log needs two rows, and can have 2^34. Blank lines are skipped.
-- A log's last line needs a line ending, since without one it may have been cut short.
+- A log needs two kept rows, and can have 2^34. Blank lines are skipped.
+- A log's last line needs a line ending, since without one it may have been cut short. That goes
+  for a row that's set aside too.
+- A row's time is whatever comes before its first comma, or the whole line if it has none.
+- Any period between the first two kept rows gets the log refused, even one that covers no row.
+- Each line of the `--skip` file needs as many cells as its header, since a stray comma could move
+  the times. Only `from` and `to` have to be named just once.
 - A frozen stretch takes at least five equal readings, however sparse the log is. Repeats from empty
   cells and zeros count, so a silent sensor is stuck too. A log is long enough to judge its sensors
   if it has as many rows as such a stretch.
