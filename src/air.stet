@@ -38,3 +38,17 @@ pub spec fn peak(moments: [Air], value: fn(Air) -> Int) -> Int {
 }
 
 pub spec fn peak_lift(moments: [Air]) -> Int { peak(moments, at => at.lift()) }
+
+// `lift` is the highest, and `row` is the first moment that has it. A lift below zero counts as
+// zero.
+pub spec fn is_peak(lift: Int, row: Int, moments: [Air]) -> Bool {
+  (every at in moments { at.lift() <= lift })
+    and if lift == 0 {
+      row == 0
+    } else {
+      lift > 0
+        and 0 <= row < moments.size
+        and moments[row].lift() == lift
+        and every earlier in 0..row { moments[earlier].lift() < lift }
+    }
+}

@@ -12,8 +12,6 @@ import ./tiles { tile_rows }
 // An i32 can add up a tile's products of heats and lifts, if every reading is from zero to this.
 const narrow_limit: i16 = (1 << 13) - 1
 
-type Peak = i16 where it >= 0
-
 pub type Regression {
   count: Size = 0,
   heat: [Int; lanes] = [0; lanes],
@@ -21,12 +19,11 @@ pub type Regression {
   heat_squared: [Int; lanes] = [0; lanes],
   lift_squared: [Int; lanes] = [0; lanes],
   heat_by_lift: [Int; lanes] = [0; lanes],
-  pub readonly peak_lift: [Peak; lanes] = [0; lanes],  // This is zero if no lift is more.
 }
 
-// The lane has the sums and the peak of these moments.
+// The lane has the sums of these moments.
 pub spec fn Regression.covers(self, lane: Lane, moments: [Air]) -> Bool {
-  @sums(lane).are_of(moments) and @peak_lift[lane] == air.peak_lift(moments)
+  @sums(lane).are_of(moments)
 }
 
 // The lane has what it had in `before`, with these moments added.
@@ -36,7 +33,6 @@ pub spec fn Regression.extends(self, before: Regression, lane: Lane, moments: [A
     and @heat_squared[lane] == before.heat_squared[lane] + moments.sum(at => at.heat() * at.heat())
     and @lift_squared[lane] == before.lift_squared[lane] + moments.sum(at => at.lift() * at.lift())
     and @heat_by_lift[lane] == before.heat_by_lift[lane] + moments.sum(at => at.heat() * at.lift())
-    and @peak_lift[lane] == max(before.peak_lift[lane], air.peak_lift(moments))
 }
 
 pub fn Regression.new() -> Regression {
@@ -83,7 +79,6 @@ simd fn Regression.add_wide(edit self, strips: Strips) {
       @heat_squared[k] += heat * heat
       @lift_squared[k] += Int(lift) * lift
       @heat_by_lift[k] += heat * lift
-      @peak_lift[k] = max(@peak_lift[k], lift)
     }
   }
 }
@@ -102,9 +97,8 @@ simd fn Regression.add_narrow(edit self, strips: Strips) -> Bool {
   simd512.enable()
   var heats = Narrow {}, lifts = Narrow {}
   var heat_squares = Narrow {}, lift_squares = Narrow {}, products = Narrow {}
-  var peak_lift = [i16(0); lanes], bits = [i16(0); lanes]
+  var bits = [i16(0); lanes]
   for pair in 0..strips.rows / 2 {
-    invariant every k in 0..lanes { peak_lift[k] == air.peak_lift(strips.first(2 * pair, k)) }
     invariant every k in 0..lanes {
       if is_narrow(bits[k]) {
         totals_in(k, heats, lifts, heat_squares, lift_squares, products)
@@ -117,7 +111,7 @@ simd fn Regression.add_narrow(edit self, strips: Strips) -> Bool {
     var heat = [[i16(0); lanes]; 2], lift = [[i16(0); lanes]; 2]
     for i in 0..2 {
       row = 1 + 2 * pair + i
-      take_row(strips, row, edit heat[i], edit lift[i], edit peak_lift, edit bits)
+      take_row(strips, row, edit heat[i], edit lift[i], edit bits)
     }
 
     prove every k in 0..lanes {
@@ -127,7 +121,6 @@ simd fn Regression.add_narrow(edit self, strips: Strips) -> Bool {
         and lift[1][k] == strips.at(top + 1, k).lift()
     }
 
-    prove every k in 0..lanes { peak_lift[k] == air.peak_lift(strips.first(top + 1, k)) }
     prove every k in 0..lanes {
       if is_narrow(bits[k]) {
         is_narrow(bits_before[k])
@@ -182,23 +175,19 @@ simd fn Regression.add_narrow(edit self, strips: Strips) -> Bool {
   heat_squares.add_to(edit @heat_squared)
   lift_squares.add_to(edit @lift_squared)
   products.add_to(edit @heat_by_lift)
-  for k in 0..lanes { @peak_lift[k] = max(@peak_lift[k], peak_lift[k]) }
   true
 }
 
-// Works out a row's heats and lifts, and adds it to the peaks and to the bits that have been seen.
+// Works out a row's heats and lifts, and adds it to the bits that have been seen.
 inline fn take_row(
   strips: Strips,
   row: RowCount,
   edit heat: [i16; lanes],
   edit lift: [i16; lanes],
-  edit peak_lift: [i16; lanes],
   edit bits: [i16; lanes],
 ) {
   claim every k in 0..lanes {
-    heat[k] == strips.at(row, k).heat()
-      and lift[k] == strips.at(row, k).lift()
-      and peak_lift[k] == max((old peak_lift)[k], lift[k])
+    heat[k] == strips.at(row, k).heat() and lift[k] == strips.at(row, k).lift()
   }
 
   claim every k in 0..lanes {
@@ -209,7 +198,6 @@ inline fn take_row(
 
   for k in 0..lanes { heat[k] = strips.exhaust[row][k] - strips.inlet[row][k] }
   for k in 0..lanes { lift[k] = strips.inlet[row][k] - strips.supply[row][k] }
-  for k in 0..lanes { peak_lift[k] = max(peak_lift[k], lift[k]) }
   for k in 0..lanes {
     bits[k] |= strips.supply[row][k] | strips.inlet[row][k] | strips.exhaust[row][k]
   }
@@ -258,7 +246,6 @@ pub spec fn Regression.joins(self, a: Regression, b: Regression, lane: Lane) -> 
     and @heat_squared[lane] == a.heat_squared[lane] + b.heat_squared[lane]
     and @lift_squared[lane] == a.lift_squared[lane] + b.lift_squared[lane]
     and @heat_by_lift[lane] == a.heat_by_lift[lane] + b.heat_by_lift[lane]
-    and @peak_lift[lane] == max(a.peak_lift[lane], b.peak_lift[lane])
 }
 
 pub fn Regression.append(edit self, later: Regression) {
@@ -271,6 +258,5 @@ pub fn Regression.append(edit self, later: Regression) {
     @heat_squared[k] += later.heat_squared[k]
     @lift_squared[k] += later.lift_squared[k]
     @heat_by_lift[k] += later.heat_by_lift[k]
-    @peak_lift[k] = max(@peak_lift[k], later.peak_lift[k])
   }
 }

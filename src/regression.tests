@@ -7,7 +7,6 @@ fn check_rows(rows: [Row], cut: Size, lane: Lane) {
   for_each_tile(rows[cut..], lane, strips => second.add(strips))
   first.append(second)
   expect first.sums(lane) == with_readings(rows, passes.regression_sums)
-  expect first.peak_lift[lane] == max(rows.map(row => row.inlet - row.supply).max() else 0, 0)
 }
 
 fn narrowed(row: Row) -> Row {

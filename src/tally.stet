@@ -11,6 +11,7 @@ import ./excerpt { Excerpt, Row, air_in, column, moments_in, reading, table_of }
 import ./hall { Supply }
 import ./leak { Bracket, Leak }
 import ./overheating { Overheating }
+import ./peaks { Peaks }
 import ./predict
 import ./racks { Layout, Rack }
 import ./regression { Regression }
@@ -71,13 +72,17 @@ fn Bank.new(setup: Setup, index: Size) -> Bank {
   }
 }
 
-type BankRuns { inlets: Runs = Runs.new(), exhausts: Runs = Runs.new() }
+type BankChanges {
+  inlets: Runs = Runs.new(),
+  exhausts: Runs = Runs.new(),
+  peaks: Peaks = Peaks.new(),
+}
   claim @inlets.is_valid() and @exhausts.is_valid()
 
 pub type Changes {
   rows: Size = 0,
   supply: Runs = Runs.new(),
-  banks: List<BankRuns>,
+  banks: List<BankChanges>,
   pub readonly seen: ProofOnly<Excerpt> = proof_only(Excerpt {}),
 }
   claim @supply.is_valid() and @rows == @seen.rows.size
@@ -92,7 +97,7 @@ pub spec fn Changes.follow(self, setup: Setup) -> Bool {
 pub fn Changes.new(setup: Setup) -> Changes {
   claim result.seen.rows.size == 0 and result.follow(setup)
 
-  Changes { banks: List.filled(setup.listed.size.ceil_div(lanes), BankRuns {}) }
+  Changes { banks: List.filled(setup.listed.size.ceil_div(lanes), BankChanges {}) }
 }
 
 // `strips` is scratch space.
@@ -155,6 +160,8 @@ pub fn Tally.add(edit self, setup: Setup, tile: Tile, edit changes: Changes, edi
     strips.load_racks(tile, bank.wiring)
     bank.add(strips)
     runs.add(strips, run)
+    tile_peaks = Peaks.of(strips)
+    runs.peaks.append(tile_peaks)
     prove every rack in 0..setup.listed.size {
       if rack / lanes == i {
         bank.covers(setup, rack, setup.moments(rack, @seen + next.rows))
@@ -164,6 +171,7 @@ pub fn Tally.add(edit self, setup: Setup, tile: Tile, edit changes: Changes, edi
       prove bank_before.wiring.connects(rack % lanes, setup.layout.racks[rack])
       loaded_rack_shows(strips, setup, rack, tile)
       adding_covers(bank_before, bank, setup, rack, @seen, next.rows)
+      peaks_follow(runs_before.peaks, tile_peaks, runs.peaks, setup, rack, changes.seen, next)
       adding_tracks(
         runs_before.inlets,
         runs.inlets,
@@ -214,7 +222,8 @@ fn Bank.add(edit self, strips: Strips) {
   @overheating.add(strips)
 }
 
-fn BankRuns.add(edit self, strips: Strips, run: Run) {
+fn BankChanges.add(edit self, strips: Strips, run: Run) {
+  claim @peaks == old @peaks
   claim every lane in 0..lanes {
     @inlets.extends(old @inlets, lane, strips.inlet, strips.rows, run)
       and @exhausts.extends(old @exhausts, lane, strips.exhaust, strips.rows, run)
@@ -287,10 +296,12 @@ pub fn Changes.append(edit self, setup: Setup, later: Changes) {
     spec before = bank
     bank.inlets.append(later.banks[i].inlets, run)
     bank.exhausts.append(later.banks[i].exhausts, run)
+    bank.peaks.append(later.banks[i].peaks)
     prove every rack in 0..setup.listed.size {
       if rack / lanes == i { bank.track(setup, rack, @seen.then(later.seen)) }
     } by {
       (lane, sensors) = (rack % lanes, setup.layout.racks[rack])
+      peaks_follow(before.peaks, later.banks[i].peaks, bank.peaks, setup, rack, @seen, later.seen)
       appending_tracks(
         before.inlets,
         later.banks[i].inlets,
@@ -381,7 +392,7 @@ fn Bank.diagnose(
   self,
   setup: Setup,
   rack: Size,
-  changes: BankRuns,
+  changes: BankChanges,
   trusts_supply: Bool,
   seen: ProofOnly<Excerpt>,
 ) -> Diagnosis? {
@@ -448,7 +459,7 @@ fn Bank.diagnose(
   }
 
   target = setup.listed[rack].limit - policy.margin
-  peak = Int(@regression.peak_lift[lane])
+  peak = Int(changes.peaks.lift[lane])
   left = if gain == 0 { peak } else { @contenders.peak_left(lane, peak, gain, policy.sealed) }
   proof if can_predict {
     contenders.peak_lift_gives_the_ceiling(moments, target, policy.sealed)

@@ -46,7 +46,6 @@ spec fn Bank.joins(self, a: Bank, b: Bank, lane: Lane) -> Bool {
 }
 
 proof fn peaks_join(first: [Air], second: [Air]) {
-  claim air.peak_lift(first + second) == max(air.peak_lift(first), air.peak_lift(second))
   claim every sealing: Sealing {
     contenders.peak_of(first + second, sealing)
       == max(contenders.peak_of(first, sealing), contenders.peak_of(second, sealing))
@@ -96,7 +95,6 @@ proof fn a_bank_ignores_order(bank: Bank, setup: Setup, rack: Int, a: [Air], b: 
   claim bank.covers(setup, rack, b)
 
   permutation_has_same_items(a, b)
-  prove air.peak_lift(a) == air.peak_lift(b)
   prove every sealing: Sealing {
     contenders.peak_of(a, sealing) == contenders.peak_of(b, sealing)
   }
@@ -141,12 +139,35 @@ spec fn tracks(runs: Runs, lane: Lane, sensor: Int, seen: Excerpt, run: Int) -> 
     and (seen.rows.size == 0 or runs.above(lane) == reading(seen.above, sensor))
 }
 
-spec fn BankRuns.track(self, setup: Setup, rack: Int, seen: Excerpt) -> Bool {
+spec fn BankChanges.track(self, setup: Setup, rack: Int, seen: Excerpt) -> Bool {
   require 0 <= rack < setup.listed.size
 
   (sensors, run) = (setup.layout.racks[rack], setup.policy.stuck_run)
   tracks(@inlets, rack % lanes, sensors.inlet, seen, run)
     and tracks(@exhausts, rack % lanes, sensors.exhaust, seen, run)
+    and @peaks.follows(rack % lanes, setup.moments(rack, seen.rows))
+}
+
+proof fn peaks_follow(
+  before: Peaks,
+  later: Peaks,
+  after: Peaks,
+  setup: Setup,
+  rack: Int,
+  seen: Excerpt,
+  next: Excerpt,
+) {
+  require 0 <= rack < setup.listed.size
+
+  spec (first, second) = (setup.moments(rack, seen.rows), setup.moments(rack, next.rows))
+
+  require before.follows(rack % lanes, first), later.follows(rack % lanes, second)
+  require after.joins(before, later, rack % lanes)
+
+  claim after.follows(rack % lanes, setup.moments(rack, seen.then(next).rows))
+
+  prove setup.moments(rack, seen.then(next).rows) == first + second
+  peaks.appending_follows(before, later, after, rack % lanes, first, second)
 }
 
 // The lane of the strip holds this sensor's part of the excerpt.
