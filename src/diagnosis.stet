@@ -22,6 +22,7 @@ pub data Diagnosis {
   cause: Cause?,  // This is none if there's no excess.
   leak: Leak,
   ceilings: Ceilings?,
+  worst_row: Size?,  // The row that sets `ceilings.now`.
   stuck_inlet: Fault?,
   stuck_exhaust: Fault?,
 }
@@ -57,7 +58,8 @@ pub fn diagnose(readings: Readings, limit: Temperature, policy: Policy) -> Diagn
   }
 
   ceilings = if can_predict { ceilings_of(readings, limit, gain, policy) } else { none }
-  Diagnosis { excess, cause, leak: found, ceilings, stuck_inlet, stuck_exhaust }
+  worst_row = if can_predict { predict.worst_row(readings) } else { none }
+  Diagnosis { excess, cause, leak: found, ceilings, worst_row, stuck_inlet, stuck_exhaust }
 }
 
 pub fn gain_of(found: Leak) -> Gain {

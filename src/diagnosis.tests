@@ -23,6 +23,7 @@ test "a leaking rack, worked by hand" {
     cause: :exhaust,
     leak: :measured(leak.unit_gain),
     ceilings: Ceilings { now: 14_50, sealed: 24_10 },
+    worst_row: 4,
     stuck_inlet: none,
     stuck_exhaust: none,
   }
@@ -54,6 +55,7 @@ test "a stuck inlet or supply gives no ceiling and no leak" {
 
   found = diagnosis_of(rows)
   expect found.ceilings is none and found.leak == :unknown and found.cause == :unclear
+  expect found.worst_row is none
   expect (found.stuck_inlet is not none) == is_inlet
 }
 

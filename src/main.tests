@@ -59,9 +59,9 @@ test "a report that was worked by hand" with scenarios {
     The rise is from the warmest logged supply. Sealing is taken to stop 80% of a leak.
     A limits the last step.
 
-    Rank  Rack  Limit  Degree-min  Cause    Leak  Max supply  If sealed
-       1  A     27.00       50.00  exhaust   50%       15.50      24.30
-       -  B     27.00        0.00  -         <2%       25.50          -
+    Rank  Rack  Limit  Degree-min  Cause    Leak  Max supply  If sealed              Worst at
+       1  A     27.00       50.00  exhaust   50%       15.50      24.30  1970-01-01T00:03:00Z
+       -  B     27.00        0.00  -         <2%       25.50          -  1970-01-01T00:00:00Z
 
     """
   with_tool(() => {
@@ -143,9 +143,9 @@ test "an inlet that only flickers is stuck" with scenarios {
 
     No supply setting is suggested: inlets can't be predicted from a stuck supply or inlet sensor.
 
-    Rank  Rack  Limit  Degree-min  Cause  Leak  Max supply  If sealed
-       -  B     27.00        0.00  -         ?       24.00          -
-       -  A     27.00       0.00?  -         ?           ?          -
+    Rank  Rack  Limit  Degree-min  Cause  Leak  Max supply  If sealed              Worst at
+       -  B     27.00        0.00  -         ?       24.00          -  2027-01-05T00:40:00Z
+       -  A     27.00       0.00?  -         ?           ?          -                     ?
 
     """
   with_tool(() => {
@@ -179,9 +179,9 @@ test "a sensor that moves by 0.10 is stuck, and one that moves by 0.11 isn't" wi
     The rise is from the warmest logged supply. Sealing is taken to stop 80% of a leak.
     B limits the last step.
 
-    Rank  Rack  Limit  Degree-min  Cause  Leak  Max supply  If sealed
-       -  B     27.00        0.00  -         ?       24.00          -
-       -  A     27.00        0.00  -         ?       25.40          -
+    Rank  Rack  Limit  Degree-min  Cause  Leak  Max supply  If sealed              Worst at
+       -  B     27.00        0.00  -         ?       24.00          -  2027-01-05T00:40:00Z
+       -  A     27.00        0.00  -         ?       25.40          -  2027-01-05T00:30:00Z
 
     """
   with_tool(() => {
@@ -213,8 +213,8 @@ test "a sensor that's stuck in both ways gets only the line for its stretch" wit
 
     No supply setting is suggested: inlets can't be predicted from a stuck supply or inlet sensor.
 
-    Rank  Rack  Limit  Degree-min  Cause  Leak  Max supply  If sealed
-       -  A     27.00       0.00?  -         ?           ?          -
+    Rank  Rack  Limit  Degree-min  Cause  Leak  Max supply  If sealed  Worst at
+       -  A     27.00       0.00?  -         ?           ?          -         ?
 
     """
   with_tool(() => {
@@ -240,8 +240,8 @@ test "a short log can't show that a sensor only flickers" with scenarios {
 
     No supply setting is suggested: it takes 7 rows to rule out a stuck sensor, and the log has 6.
 
-    Rank  Rack  Limit  Degree-min  Cause  Leak  Max supply  If sealed
-       -  A     27.00        0.00  -         ?           ?          -
+    Rank  Rack  Limit  Degree-min  Cause  Leak  Max supply  If sealed  Worst at
+       -  A     27.00        0.00  -         ?           ?          -         ?
 
     """
   with_tool(() => {
@@ -330,8 +330,8 @@ test "zeros from an outage don't invent a leak" with scenarios {
     The rise is from the warmest logged supply. Sealing is taken to stop 80% of a leak.
     A limits the last step.
 
-    Rank  Rack  Limit  Degree-min  Cause  Leak  Max supply  If sealed
-       -  A     27.00        0.00  -         ?       18.20          -
+    Rank  Rack  Limit  Degree-min  Cause  Leak  Max supply  If sealed              Worst at
+       -  A     27.00        0.00  -         ?       18.20          -  2027-01-05T00:30:00Z
 
     """
   with_tool(() => {
@@ -364,8 +364,8 @@ test "a zero repeats the reading above it in the totals, and 0.01 is a reading" 
     The rise is from the warmest logged supply. Sealing is taken to stop 80% of a leak.
     A limits the last step.
 
-    Rank  Rack  Limit  Degree-min  Cause    Leak  Max supply  If sealed
-       -  A     27.00       30.00  unclear     ?       14.40          -
+    Rank  Rack  Limit  Degree-min  Cause    Leak  Max supply  If sealed              Worst at
+       -  A     27.00       30.00  unclear     ?       14.40          -  2027-01-05T00:30:00Z
 
     """
   with_tool(() => {
@@ -396,8 +396,8 @@ test "a long outage of zeros and empty cells is a stuck sensor" with scenarios {
 
     No supply setting is suggested: inlets can't be predicted from a stuck supply or inlet sensor.
 
-    Rank  Rack  Limit  Degree-min  Cause  Leak  Max supply  If sealed
-       -  A     27.00       0.00?  -         ?           ?          -
+    Rank  Rack  Limit  Degree-min  Cause  Leak  Max supply  If sealed  Worst at
+       -  A     27.00       0.00?  -         ?           ?          -         ?
 
     """
   with_tool(() => {

@@ -9,6 +9,7 @@ fn rack(ceilings: Ceilings?, excess: Int = 0) -> Diagnosis {
     cause: none,
     leak: :unknown,
     ceilings,
+    worst_row: ceilings.map(_ => Size(0)),
     stuck_inlet: none,
     stuck_exhaust: none,
   }

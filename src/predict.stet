@@ -69,6 +69,33 @@ pub simd fn ceiling(readings: Readings, limit: Int, gain: Gain, sealed: Percent)
   limit - peak
 }
 
+// The inlet is furthest above the supply in this row, and isn't as far above it in an earlier one.
+// An inlet that's below the supply counts as level with it.
+pub spec fn is_worst(row: Int, moments: [Air]) -> Bool {
+  0 <= row < moments.size
+    and (every at in moments { at.lift() <= max(moments[row].lift(), 0) })
+    and every earlier in 0..row { max(moments[earlier].lift(), 0) < moments[row].lift() }
+}
+
+pub simd fn worst_row(readings: Readings) -> Size {
+  require readings.inlet.size > 0
+  claim is_worst(result, readings.moments())
+
+  Readings { supply, inlet, .. } = readings
+  var peak: i16 = 0
+  for i in 0..inlet.size {
+    invariant peak >= 0 and every j in 0..i { inlet[j] - supply[j] <= peak }
+    invariant peak == 0 or any j in 0..i { inlet[j] - supply[j] == peak }
+
+    peak = max(peak, inlet[i] - supply[i])
+  }
+
+  var row: Size = 0
+  while max(inlet[row] - supply[row], 0) < peak { row += 1 }
+
+  row
+}
+
 // The excess over a limit that would be left with no leak at all, and the part of that which the
 // supply air explains.
 pub data Remainder { excess: Int, from_supply: Int }

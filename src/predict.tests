@@ -27,6 +27,16 @@ test "an inlet that reads below the supply can't put the supply above the limit"
   expect ceiling_of([Row { supply: 18_00, inlet: 15_00, exhaust: 30_00 }], unit_gain, 80) == 27_00
 }
 
+fn worst_of(lifts: [Int]) -> Size {
+  rows = lifts.map(lift => Row { supply: 18_00, inlet: Temperature(18_00 + lift), exhaust: 30_00 })
+  with_readings(rows, worst_row)
+}
+
+test "the worst row is the earliest of a tie, and an inlet below the supply is level with it" {
+  expect worst_of([1, 5, 2, 5]) == 1 and worst_of([-1, 0, 1]) == 2
+  expect worst_of([-3, -1, -2]) == 0 and worst_of([-3, 0]) == 0
+}
+
 fn plain_remainder(rows: [Row], limit: Int, gain: Int) -> Remainder {
   var excess = 0, from_supply = 0
   for row in rows {

@@ -158,7 +158,7 @@ fn limiting_rank(survey: Survey, settings: [Int]) -> Int {
 
 fn rack_table(survey: Survey) -> Text {
   var rows: List<List<Text>> = [
-    ["Rank", "Rack", "Limit", "Degree-min", "Cause", "Leak", "Max supply", "If sealed"],
+    ["Rank", "Rack", "Limit", "Degree-min", "Cause", "Leak", "Max supply", "If sealed", "Worst at"],
   ]
   var rank = 0
   for Finding { rack, diagnosis } in survey.ranked {
@@ -178,10 +178,11 @@ fn rack_table(survey: Survey) -> Text {
       } else {
         "-"
       },
+      if diagnosis.worst_row is some(row) { time_text(survey.extent.time_of(row)) } else { "?" },
     ])
   }
 
-  unicode.format_table(rows, [:right, :left, :right, :right, :left, :right, :right, :right])
+  unicode.format_table(rows, [:right, :left, :right, :right, :left, :right, :right, :right, :right])
 }
 
 fn leak_text(found: Leak) -> Text {

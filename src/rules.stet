@@ -102,12 +102,14 @@ pub spec fn is_diagnosis(given: Diagnosis, moments: [Air], limit: Int, policy: P
     and is_verdict(given.stuck_inlet, air.inlets(moments), run)
     and is_verdict(given.stuck_exhaust, air.exhausts(moments), run)
     and (given.ceilings is not none) == can_predict
+    and (given.worst_row is not none) == can_predict
     and (if can_fit { is_fit(given.leak, moments) } else { given.leak == :unknown })
     // Each maximum supply is the warmest that keeps the margin.
     and (if given.ceilings is some(ceilings) {
       is_ceiling(ceilings.now, moments, limit - policy.margin, 0, 0)
         and is_ceiling(ceilings.sealed, moments, limit - policy.margin, gain, policy.sealed)
     })
+    and (if given.worst_row is some(row) { predict.is_worst(row, moments) })
     and (if given.excess == 0 {
       given.cause is none
     } else if can_predict {
@@ -253,6 +255,23 @@ pub proof fn ceilings_do_no_harm(given: Diagnosis, moments: [Air], limit: Int, p
   claim if given.ceilings is some(ceilings) {
     ceilings.sealed <= limit and every at in moments {
       if at.inlet > limit { ceilings.now < at.supply }
+    }
+  }
+}
+
+// Each maximum supply comes with a moment that really needs it: air that's any warmer would break
+// the margin then. No earlier moment needs it. This doesn't go by how that moment is chosen.
+pub proof fn the_worst_moment_needs_the_maximum(
+  given: Diagnosis,
+  moments: [Air],
+  limit: Int,
+  policy: Policy,
+) {
+  require is_diagnosis(given, moments, limit, policy)
+  claim (given.worst_row is none) == (given.ceilings is none)
+  claim if given.ceilings is some(ceilings) and given.worst_row is some(worst) {
+    worst < moments.size and every row in 0..worst + 1 {
+      (inlet_at(moments[row], ceilings.now + 1, 0, 0) + policy.margin > limit) == (row == worst)
     }
   }
 }

@@ -472,5 +472,6 @@ fn Bank.diagnose(
       and predict.is_ceiling(given.sealed, moments, target, gain, policy.sealed)
   }
 
-  Diagnosis { excess, cause, leak: found, ceilings, stuck_inlet, stuck_exhaust }
+  worst_row = if can_predict { changes.peaks.row[lane] } else { none }
+  Diagnosis { excess, cause, leak: found, ceilings, worst_row, stuck_inlet, stuck_exhaust }
 }

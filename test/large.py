@@ -23,14 +23,16 @@ def degrees(hundredths):
 rng = random.Random(1)
 supply = [rng.randrange(1700, 1800) for _ in range(MINUTES)]
 columns = [supply]
-expected = {}
+expected, worst_at = {}, {}
 for rack in range(racks):
     percent = rng.choice([0, 0, 10, 30, 45, 60])
     heat = [rng.randrange(800, 1400) for _ in supply]
     inlet = [s + rng.randrange(20) + h * percent // (100 - percent) for s, h in zip(supply, heat)]
     columns += [inlet, [i + h for i, h in zip(inlet, heat)]]
     excess = days * sum(max(i - LIMIT, 0) for i in inlet)
-    ceiling = LIMIT - MARGIN - max(i - s for i, s in zip(inlet, supply))
+    lifts = [i - s for i, s in zip(inlet, supply)]
+    ceiling = LIMIT - MARGIN - max(lifts)
+    worst_at[f"R{rack}"] = "2027-01-01T%02d:%02d:00Z" % divmod(lifts.index(max(lifts)), 60)
     leak = f"{percent}%" if percent else "<2%"
     expected[f"R{rack}"] = [degrees(excess), "exhaust" if excess else "-", leak, degrees(ceiling)]
 
@@ -52,6 +54,7 @@ table = [line.split() for line in report.split("\n\n")[-1].splitlines()[1:]]
 assert len(table) == racks
 for row in table:
     assert row[3:7] == expected[row[1]], (row, expected[row[1]])
+    assert row[8] == worst_at[row[1]], (row, worst_at[row[1]])
 
 ceilings = [float(row[6]) for row in table]
 assert ceilings == sorted(ceilings)

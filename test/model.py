@@ -21,7 +21,7 @@ GAPS = ["", "0", "0.0", "-0.00", "0.004", "00.00"]
 
 # Temperatures are in hundredths of a degree, and times in seconds.
 Hall = namedtuple("Hall", "limits sensors interval margin sealing stuck_after")
-Rack = namedtuple("Rack", "name excess cause leak now sealed")
+Rack = namedtuple("Rack", "name excess cause leak now sealed worst")
 
 
 def any_hall(rng):
@@ -121,7 +121,7 @@ def diagnose(hall, name):
     supply, inlet, exhaust = (hall.sensors[sensor] for sensor in sensors)
     excess = sum(max(i - limit, 0) for i in inlet)
     if len(supply) < stuck_run(hall) or any(stuck(hall, sensor) for sensor in sensors[:2]):
-        return Rack(name, excess, "unclear" if excess else "-", "?", math.inf, math.inf)
+        return Rack(name, excess, "unclear" if excess else "-", "?", math.inf, math.inf, "?")
 
     heats, lifts = [e - i for e, i in zip(exhaust, inlet)], [i - s for i, s in zip(inlet, supply)]
     gain, leak = (0, "?") if stuck(hall, sensors[2]) else fit(heats, lifts)
@@ -136,7 +136,9 @@ def diagnose(hall, name):
         worst = max(max(lift, 0) - part * sealing // 100 for lift, part in zip(lifts, leaked))
         return limit - hall.margin - worst
 
-    return Rack(name, excess, cause if excess else "-", leak, ceiling(0), ceiling(hall.sealing))
+    worst = time_of(hall, max(range(len(lifts)), key=lambda row: (max(lifts[row], 0), -row)))
+    ceilings = ceiling(0), ceiling(hall.sealing)
+    return Rack(name, excess, cause if excess else "-", leak, *ceilings, worst)
 
 
 def plan(hall, racks):
@@ -192,7 +194,7 @@ def report(logged):
     else:
         yield from plan(hall, racks)
 
-    yield "Rank Rack Limit Degree-min Cause Leak Max supply If sealed"
+    yield "Rank Rack Limit Degree-min Cause Leak Max supply If sealed Worst at"
     ranks = itertools.count(1)
     for rack in racks:
         is_leaking = rack.leak not in ("?", "<2%")
@@ -200,6 +202,7 @@ def report(logged):
         yield degree_minutes(rack.excess) + ("?" if stuck(hall, f"{rack.name}.inlet") else "")
         yield f"{rack.cause} {rack.leak} {'?' if rack.now == math.inf else degrees(rack.now)}"
         yield degrees(rack.sealed) if is_leaking else "-"
+        yield rack.worst
 
 
 def check(seed):
