@@ -1,0 +1,43 @@
+fn seconds(from: Int, to: Int) -> Period {
+  Period { from: Moment.from_seconds(from), to: Moment.from_seconds(to) }
+}
+
+fn refusal_of(text: Str) -> Text? {
+  _ = parse(text) catch e { return "{e.line else 0}: {e.message}" }
+  none
+}
+
+test "periods are read as a spreadsheet saves them, whatever the other columns are" {
+  text = "\u{feff}note, to,note,from,\r\n\"a,\nb\", 90 ,,1970-01-01 00:01:00,x\r\n\r\n,5,,5,"
+  expect parse(text) == Periods.new([seconds(60, 90), seconds(5, 5)])
+}
+
+test "there may be none, which isn't the same as no list" {
+  expect parse("from,to\n").count == 0 and no_list.count is none
+}
+
+test "a bad header is refused with its line" {
+  expect refusal_of(each("", "from\n1\n", "start,to\n", "1,2\n", "from,to,to\n"))
+    == "1: expected the columns from and to, once each"
+  expect refusal_of("\n\nfrom,until\n") == "3: expected the columns from and to, once each"
+}
+
+test "a bad period is refused with its line" {
+  expect refusal_of("from,to\n1,2\n\n{each("x,2", "1,", "1,1799310600000")}\n")
+    == "4: expected a time such as 2027-01-07T08:30:00Z, or in Unix seconds"
+  expect refusal_of("from,to\n2,1\n") == "2: to is before from"
+  expect refusal_of("rack,from,to\n1,2,3,4\n") == "2: expected 3 cells, but there are 4"
+  expect refusal_of("rack,from,to\n1,2\n") == "2: expected 3 cells, but there are 2"
+  expect refusal_of("from,to\n\"1,2\n") is some(message) and message.starts_with("2: ")
+}
+
+type Second = Int where 0 <= it <= 30
+
+test "a time is set aside just if a listed period has it" (ends: List<(Second, Second)>) {
+  periods = Periods.new(ends.map(((a, b)) => seconds(min(a, b), max(a, b))))
+  expect periods.count == ends.size
+  for halves in -1..=61 {
+    expect periods.has(Moment.from_ms(500 * halves))
+      == ends.any(((a, b)) => 2 * min(a, b) <= halves <= 2 * max(a, b))
+  }
+}
