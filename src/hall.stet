@@ -44,7 +44,7 @@ pub fn survey(source: Log, listed: [Rack], choices: Choices) -> Survey {
 
   spec log = source.table()
   proof rules.layout_finds_columns(log, source.rows, source.layout, listed)
-  policy = choices.policy(source.interval)
+  policy = choices.policy(source.schedule.interval)
   readings = source.series(source.layout.supply)
   diagnoses = parallel.filled_by(listed.size, i => {
     inlet = source.series(source.layout.racks[i].inlet)

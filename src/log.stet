@@ -6,15 +6,16 @@ import streams
 import system
 import ./block { Block, Stamp }
 import ./passes
+import ./periods
 import ./racks { Layout, Rack }
 import ./refusal { Refusal }
 import ./rules { Table }
+import ./schedule { Schedule }
 import ./temperature { Temperature }
 
 pub type Log {
   pub readonly layout: Layout,
-  pub readonly start: Moment,
-  pub readonly interval: Duration,
+  pub readonly schedule: Schedule,
   pub readonly rows: Size,
   blocks: List<Block>,
 }
@@ -37,13 +38,11 @@ pub spec fn Log.table(self) -> Table {
 }
 
 // How much a log covers.
-pub data Extent { start: Moment, interval: Duration, rows: Size, empty_cells: Size }
-
-pub fn Extent.time_of(self, row: Size) -> Moment { @start + @interval * row }
+pub data Extent { schedule: Schedule, rows: Size, empty_cells: Size }
 
 pub fn Log.extent(self) -> Extent {
   empty_cells = @blocks.sum(part => part.empty_cells)
-  Extent { start: @start, interval: @interval, rows: @rows, empty_cells }
+  Extent { schedule: @schedule, rows: @rows, empty_cells }
 }
 
 // All of one sensor's readings.
@@ -76,10 +75,10 @@ pub fn read(take input: io.Reader, listed: [Rack], batch_bytes: Size = 1 << 21) 
     (edit so_far, take part) => so_far.add(part, layout.names),
   )
 
-  (some(start), some(interval)) = (gathered.times.start, gathered.times.interval)
+  schedule = gathered.times.schedule
     else fail Refusal { message: "the log needs at least two rows of readings" }
 
-  Log { layout, start, interval, rows: gathered.times.rows, blocks: take gathered.blocks }
+  Log { layout, schedule, rows: gathered.times.rows, blocks: take gathered.blocks }
 }
 
 pub data Header { layout: Layout, line: Int }
@@ -116,7 +115,7 @@ fn Source.next(edit self) -> Batch? {
 type Gathered { times: Times = Times {}, blocks: List<Block> = [] }
   claim @times.rows == @blocks.sum(part => part.stamps.size)
 
-type Times { start: Moment? = none, interval: Duration? = none, rows: Size = 0 }
+type Times { start: Moment? = none, schedule: Schedule? = none, rows: Size = 0 }
 
 fn Gathered.add(edit self, take part: Block, names: [Text]) {
   if part.stamps.is_empty() { return }
@@ -130,17 +129,15 @@ fn Gathered.add(edit self, take part: Block, names: [Text]) {
 fn Times.add_row(edit self, stamp: Stamp) {
   Stamp { time, line } = stamp
   if @rows == passes.max_readings { fail Refusal { line, message: "there are too many rows" } }
-  match (@start, @interval) {
+  match (@start, @schedule) {
     (none, _) => @start = time
     (some(start), none) => {
-      if time <= start {
-        fail Refusal { line, message: "the time isn't after the row before" }
+      @schedule = Schedule.new(start, time, periods.no_list) catch e {
+        fail Refusal { line, message: e.message }
       }
-
-      @interval = time - start
     }
-    (some(start), some(interval)) => {
-      due = start + interval * @rows
+    (_, some(schedule)) => {
+      (due, interval) = (schedule.time_of(@rows), schedule.interval)
       if time != due {
         fail Refusal { line, message: "expected {time_text(due)}, as rows are {interval} apart" }
       }

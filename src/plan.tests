@@ -1,7 +1,9 @@
 import ./diagnosis { Policy }
 import ./hall { Supply, Survey }
 import ./log { Extent }
+import ./periods
 import ./racks { Rack }
+import ./schedule { Schedule }
 
 fn rack(ceilings: Ceilings?, excess: Int = 0) -> Diagnosis {
   Diagnosis {
@@ -17,7 +19,8 @@ fn rack(ceilings: Ceilings?, excess: Int = 0) -> Diagnosis {
 
 fn settings_for(racks: [Diagnosis]) -> List<Int>? {
   listed = racks.map(_ => Rack { name: "A", limit: 27_00 })
-  extent = Extent { start: Moment.epoch(), interval: 1m, rows: 10, empty_cells: 0 }
+  schedule = Schedule.new(Moment.epoch(), Moment.epoch() + 1m, periods.no_list)
+  extent = Extent { schedule, rows: 10, empty_cells: 0 }
   policy = Policy { stuck_run: 5, margin: 0, sealed: 80 }
   supply = Supply { coldest: 0, warmest: 0, stuck: none }
   Survey.new(extent, policy, supply, listed, racks).settings

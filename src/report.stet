@@ -57,8 +57,10 @@ fn degree_minutes(excess: i128, interval: Duration) -> Text {
 fn summary(survey: Survey) -> Text {
   extent = survey.extent
   racks = survey.ranked.size.with_noun("rack", "racks")
-  total =
-    degree_minutes(survey.ranked.sum(finding => i128(finding.diagnosis.excess)), extent.interval)
+  total = degree_minutes(
+    survey.ranked.sum(finding => i128(finding.diagnosis.excess)),
+    extent.schedule.interval,
+  )
   hot_racks = survey.ranked.count(finding => finding.diagnosis.excess > 0)
   empty_cells = extent.empty_cells
   gaps = if empty_cells == 0 {
@@ -68,7 +70,7 @@ fn summary(survey: Survey) -> Text {
   }
 
   """
-    Log: {racks}, every {extent.interval} {period(extent, 0, extent.rows)}
+    Log: {racks}, every {extent.schedule.interval} {period(extent, 0, extent.rows)}
     Supply air: {format(survey.supply.coldest)} to {format(survey.supply.warmest)} C
     Overheating: {total} degree-minutes, at {hot_racks.with_noun("rack", "racks")}
     {gaps}
@@ -120,8 +122,10 @@ fn stuck_line(extent: Extent, sensor: Str, found: Fault?) -> Text {
 
 // The times of the rows from `start` up to `end`.
 fn period(extent: Extent, start: Size, end: Size) -> Text {
-  "from {time_text(extent.time_of(start))} to {time_text(extent.time_of(end - 1))}"
+  "from {row_time(extent, start)} to {row_time(extent, end - 1)}"
 }
+
+fn row_time(extent: Extent, row: Size) -> Text { time_text(extent.schedule.time_of(row)) }
 
 fn advice(survey: Survey) -> Text {
   settings = survey.settings else {
@@ -169,7 +173,7 @@ fn rack_table(survey: Survey) -> Text {
       if is_leaking { "{rank}" } else { "-" },
       rack.name,
       format(rack.limit),
-      "{degree_minutes(diagnosis.excess, survey.extent.interval)}{doubt}",
+      "{degree_minutes(diagnosis.excess, survey.extent.schedule.interval)}{doubt}",
       if diagnosis.cause is some(cause) { cause.name } else { "-" },
       leak_text(diagnosis.leak),
       if diagnosis.ceilings is some(ceilings) { format(ceilings.now) } else { "?" },
@@ -178,7 +182,7 @@ fn rack_table(survey: Survey) -> Text {
       } else {
         "-"
       },
-      if diagnosis.worst_row is some(row) { time_text(survey.extent.time_of(row)) } else { "?" },
+      if diagnosis.worst_row is some(row) { row_time(survey.extent, row) } else { "?" },
     ])
   }
 

@@ -32,7 +32,7 @@ pub spec fn Table.moments(self, rack: Rack) -> [Air] {
 
 pub spec fn is_survey(given: Survey, log: Table, listed: [Rack], choices: Choices) -> Bool {
   opaque
-  is_policy(given.policy, choices, given.extent.interval)
+  is_policy(given.policy, choices, given.extent.schedule.interval)
     and is_supply(given.supply, log.series("supply"), given.policy.stuck_run)
     // Each rack is there once, and is judged by all of its own columns and by its own limit.
     and is_permutation(given.ranked.map(finding => finding.rack), listed)

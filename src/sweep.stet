@@ -55,7 +55,7 @@ fn sweep(
   proved require layout.is_for(listed)
   claim if succeeds and result is some(found) { found.keeps_the_rules(listed, choices) }
 
-  policy = choices.policy(source.interval)
+  policy = choices.policy(source.schedule.interval)
   var brackets = sample.brackets(source, layout), parts = parts_of(source, sizes)
   for _ in 0..max_passes {
     setup = Setup { layout, listed, policy, brackets }
@@ -177,7 +177,7 @@ type Pass {
 fn read_parts(source: Source, setup: Setup, parts: [Part], sizes: Sizes) -> (Pass, Tally) {
   claim if succeeds {
     (pass, totals) = result
-    pass.extent.interval == source.interval
+    pass.extent.schedule == source.schedule
       and pass.extent.rows >= 2
       and if pass.is_seamless {
         pass.has(setup, pass.changes.seen.rows) and totals.covers(setup, pass.changes.seen.rows)
@@ -228,12 +228,12 @@ fn joined(source: Source, setup: Setup, parts: [Findings]) -> Pass {
   proved require every found in parts { found.are_sound(setup) }
   claim if succeeds {
     result.has(setup, rows_in(parts))
-      and result.extent.interval == source.interval
+      and result.extent.schedule == source.schedule
       and result.extent.rows >= 2
   }
 
   var pass = Pass {
-    extent: Extent { start: source.first_time, interval: source.interval, rows: 0, empty_cells: 0 },
+    extent: Extent { schedule: source.schedule, rows: 0, empty_cells: 0 },
     changes: Changes.new(setup),
     last_row: List.filled(setup.layout.names.size, Temperature(0)),
   }
@@ -249,12 +249,12 @@ fn joined(source: Source, setup: Setup, parts: [Findings]) -> Pass {
 
 fn Pass.append(edit self, setup: Setup, found: Findings, earlier: ProofOnly<List<Row>>) {
   proved require @has(setup, earlier) and found.are_sound(setup)
-  claim @extent.interval == old @extent.interval
+  claim @extent.schedule == old @extent.schedule
   claim if succeeds { @has(setup, earlier + found.changes.seen.rows) }
 
   @rows_above.push(@last_row)
-  first_time = found.span.first_time else return
-  if first_time != @extent.time_of(@extent.rows) { fail Damaged {} }
+  first_row = found.span.first_row else return
+  if first_row != @extent.rows { fail Damaged {} }
 
   var last_row = copy found.last_row
   if @extent.rows > 0 and found.above != @last_row {

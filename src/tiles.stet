@@ -4,6 +4,8 @@ import masks
 import cpu/simd512
 import ./block { no_reading }
 import ./excerpt { Excerpt, Row }
+import ./periods
+import ./schedule { Schedule }
 import ./shape { Shape }
 import ./temperature { Temperature }
 
@@ -20,8 +22,7 @@ pub data Source {
   file: read io.File,
   start: Size,
   end: Size,
-  first_time: Moment,
-  interval: Duration,
+  schedule: Schedule,
   shape: Shape,
   row_bytes: Size,  // This is typical, and not a limit.
 }
@@ -53,13 +54,12 @@ pub fn open(file: io.File, edit input: io.Reader, sensors: Size) -> Source? {
 
   [first_time, second_time, ..] = times else return none
   end = file.size()
-  if second_time <= first_time or end < input.position() { return none }
+  if end < input.position() { return none }
   Source {
     file,
     start,
     end,
-    first_time,
-    interval: second_time - first_time,
+    schedule: Schedule.new(first_time, second_time, periods.no_list) catch _ { return none },
     shape: Shape.new(has_hundredths),
     row_bytes,
   }
@@ -101,7 +101,7 @@ pub inline fn Tile.row(self, number: Size) -> [Temperature] {
 
 // What a range of the file held. `silent` lists the sensors that had no reading in its rows.
 pub data Span {
-  first_time: Moment? = none,
+  first_row: Int? = none,
   rows: Size = 0,
   empty_cells: Size = 0,
   silent: List<Size> = [],
@@ -169,7 +169,7 @@ pub fn Reader.read(edit self, source: Source, from: Size, to: Size, use: fn(Tile
 pub type Cursor { to: Size, lines: Lines, pub readonly span: Span = Span {} }
   claim @span.is_dated()
 
-pub spec fn Span.is_dated(self) -> Bool { (@first_time is none) == (@rows == 0) }
+pub spec fn Span.is_dated(self) -> Bool { (@first_row is none) == (@rows == 0) }
 
 pub fn Cursor.new(source: Source, from: Size, to: Size) -> Cursor {
   require source.start <= from <= to <= source.end
@@ -179,7 +179,7 @@ pub fn Cursor.new(source: Source, from: Size, to: Size) -> Cursor {
 }
 
 // Puts the next rows in `tile`, or returns false if there are no more. It fails if one is damaged,
-// or if they aren't the log's interval apart.
+// or isn't the next that's due.
 pub fn Reader.next_tile(edit self, source: Source, edit cursor: Cursor) -> Bool {
   claim @sensors == old @sensors
 
@@ -247,8 +247,8 @@ fn Reader.add_line(edit self, source: Source, start: Size, edit span: Span) -> S
   comma = start + @text[start..].find_in_or_end(cell_ends)
   if @text[comma] != ',' { fail Damaged {} }
   time = block.parse_time(@text[start..comma], 0) catch _ { fail Damaged {} }
-  first_time = span.first_time else time
-  if time != first_time + source.interval * span.rows { fail Damaged {} }
+  first_row = span.first_row else source.schedule.row_at(time) else fail Damaged {}
+  if time != source.schedule.time_of(first_row + span.rows) { fail Damaged {} }
 
   row = (@tile.rows + 1) * @tile.stride
   next = source.shape.read(@text, comma + 1, edit @tile.readings[row..]) else fail Damaged {}
@@ -258,7 +258,7 @@ fn Reader.add_line(edit self, source: Source, start: Size, edit span: Span) -> S
   }
 
   @tile.rows += 1
-  span.add_row(first_time, @empty)
+  span.add_row(first_row, @empty)
   next
 }
 
@@ -296,9 +296,9 @@ simd fn find_empty(row: [Temperature], sensors: Size, edit empty: List<Size>) {
 }
 
 // `empty` is in order.
-fn Span.add_row(edit self, first_time: Moment, empty: [Size]) {
+fn Span.add_row(edit self, first_row: Int, empty: [Size]) {
   if @rows == 0 {
-    @first_time = first_time
+    @first_row = first_row
     @silent.extend(empty)
   } else {
     @silent.retain(sensor => empty.get(empty.partition_point(other => other < sensor)) == sensor)

@@ -47,7 +47,7 @@ test "an empty cell repeats the reading in the tile before, and a silent sensor 
     var reader = Reader.new(3, 100)
     reader.set_last_row([1_00, 2_00, 3_00])
     expect reader.read(source, source.start + 1, source.end, _ => {})
-      == Span { first_time: Moment.from_seconds(1), rows: 100, empty_cells: 199, silent: [2] }
+      == Span { first_row: 1, rows: 100, empty_cells: 199, silent: [2] }
     expect reader.last_row() == [100_00, 7_00, 3_00]
   })
 }

@@ -72,7 +72,7 @@ pub proof fn parts_make_a_survey(
   listed: [Rack],
   choices: Choices,
 ) {
-  require is_policy(given.policy, choices, given.extent.interval)
+  require is_policy(given.policy, choices, given.extent.schedule.interval)
   require is_supply(given.supply, log.series("supply"), given.policy.stuck_run)
   require has_all_rows(log, listed, given.extent.rows)
   require are_diagnoses(diagnoses, log, listed, given.policy)
