@@ -1,5 +1,6 @@
 // Parses a batch of a log's lines. Batches don't depend on each other, so each core can take one.
 import time
+import ./periods { Periods }
 import ./refusal { Refusal }
 import ./scanner { Scanner }
 import ./temperature { Temperature }
@@ -51,8 +52,9 @@ pub fn Block.fill_gaps(edit self, before: read Block?, names: [Text]) {
 }
 
 // `names` are the log's sensors, and `first_line` is the number of the first line in `text`.
-pub fn parse(text: [u8], first_line: Int, names: [Text]) -> Block {
-  var rows = List<(Int, [u8])>(), line = first_line, start: Size = 0
+// The block has only the rows that are kept.
+pub fn parse(text: [u8], first_line: Int, names: [Text], skip: Periods) -> Block {
+  var rows = List<(Int, Moment?, [u8])>(), line = first_line, start: Size = 0
   while start < text.size {
     size = text[start..].find('\n') else fail Refusal {
       line,
@@ -61,9 +63,12 @@ pub fn parse(text: [u8], first_line: Int, names: [Text]) -> Block {
 
     row = text[start..start + size].strip_suffix("\r") else text[start..start + size]
     if not row.is_empty() {
-      // This keeps a batch of tiny lines from asking for a huge block.
-      if row.size < names.size { fail wrong_width(row, line, names) }
-      rows.push((line, row))
+      time = time_in(row)
+      if not (time is some(known) and skip.has(known)) {
+        // This keeps a batch of tiny lines from asking for a huge block.
+        if row.size < names.size { fail wrong_width(row, line, names) }
+        rows.push((line, time, row))
+      }
     }
 
     start += size + 1
@@ -73,9 +78,9 @@ pub fn parse(text: [u8], first_line: Int, names: [Text]) -> Block {
   var readings = List.filled(rows.size * names.size, Temperature(0))
   var leading_gaps = List.filled(names.size, Size(0)), empty_cells: Size = 0
   var stamps = List<Stamp>(), scanner = Scanner.new(names.size)
-  for index, (number, row) in rows {
+  for index, (number, time, row) in rows {
     if not scanner.scan(row) { fail wrong_width(row, number, names) }
-    stamps.push(Stamp { time: parse_time(scanner.cell(0), number), line: number })
+    stamps.push(Stamp { time: time else fail bad_time(number), line: number })
     for sensor, quick in scanner.readings() {
       at = sensor * rows.size + index
       reading = Temperature.of(quick) else parse_cell(scanner.cell(sensor + 1)) else fail Refusal {
@@ -105,16 +110,20 @@ fn wrong_width(row: [u8], line: Int, names: [Text]) -> Refusal {
   Refusal { line, message: "expected {names.size + 1} cells, but there are {cells}" }
 }
 
-pub fn parse_time(cell: [u8], line: Int) -> Moment {
+// Reads the time that a row starts with, whatever else it holds.
+pub fn time_in(row: [u8]) -> Moment? { parse_time(row[..row.find_or_end(',')]) }
+
+pub fn parse_time(cell: [u8]) -> Moment? {
   text = bare(cell)
   if text.parse_digits(10) is some(seconds) and seconds <= max_unix_seconds {
     return Moment.from_seconds(Int(seconds))
   }
 
-  time.parse(text) else time.parse(concat([text, "Z"])) else fail Refusal {
-    line,
-    message: "expected a time such as 2027-01-07T08:30:00Z, or in Unix seconds",
-  }
+  time.parse(text) else time.parse(concat([text, "Z"]))
+}
+
+pub fn bad_time(line: Int) -> Refusal {
+  Refusal { line, message: "expected a time such as 2027-01-07T08:30:00Z, or in Unix seconds" }
 }
 
 // Returns `no_reading` for an empty cell, and none for one that isn't a temperature.

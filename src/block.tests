@@ -1,19 +1,22 @@
 const sensor_names: List<Text> = ["supply", "A.inlet"]
 
 fn refusal_of(text: Str) -> Text? {
-  _ = parse(text, 2, sensor_names) catch e { return "{e.line else 0}: {e.message}" }
+  _ = parse(text, 2, sensor_names, periods.no_list) catch e {
+    return "{e.line else 0}: {e.message}"
+  }
+
   none
 }
 
 test "rows become columns" {
-  block = parse("0,18,24.5\r\n\n\"60\", 18.25 ,\"-3\"\n", 2, sensor_names)
+  block = parse("0,18,24.5\r\n\n\"60\", 18.25 ,\"-3\"\n", 2, sensor_names, periods.no_list)
   expect block.column(0) == [18_00, 18_25] and block.column(1) == [24_50, -3_00]
   expect block.stamps.map(stamp => (stamp.time.seconds(), stamp.line)) == [(0, 2), (60, 4)]
 }
 
 test "a time may be written in several ways" {
   cell = each("86400", "1970-01-02T00:00:00Z", "1970-01-02 00:00:00", "1970-01-02T01:00:00+01:00")
-  expect parse_time(cell, 2) == Moment.from_seconds(86_400)
+  expect parse_time(cell) == Moment.from_seconds(86_400)
 }
 
 test "a time in milliseconds or in an unknown form is refused" {

@@ -4,6 +4,7 @@ import io
 import random
 import system { FakeDisk }
 import ./leak
+import ./periods
 
 with Fs, Disk, FileInfo, FileControl = FakeDisk.new()
 
@@ -42,7 +43,7 @@ fn survey_of(truth: [TrueRack], edit rng: random.Rng) -> Survey {
   }
 
   io.save("log.csv", text)
-  source = log.read(io.reader("log.csv"), listed, 2000)
+  source = log.read(io.reader("log.csv"), listed, periods.no_list, 2000)
   survey(source, listed, Choices { stuck_after: 1h, margin: 50, sealed: 80 })
 }
 

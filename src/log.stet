@@ -1,4 +1,4 @@
-// A whole log in memory, at two bytes a reading. Its rows are evenly spaced in time.
+// All of a log's kept rows in memory, at two bytes a reading.
 // A large file is swept instead (sweep.stet), which has to refuse the same logs.
 import cores
 import io
@@ -6,7 +6,7 @@ import streams
 import system
 import ./block { Block, Stamp }
 import ./passes
-import ./periods
+import ./periods { Periods }
 import ./racks { Layout, Rack }
 import ./refusal { Refusal }
 import ./rules { Table }
@@ -17,6 +17,7 @@ pub type Log {
   pub readonly layout: Layout,
   pub readonly schedule: Schedule,
   pub readonly rows: Size,
+  periods: Size?,
   blocks: List<Block>,
 }
   claim @rows == @blocks.sum(part => part.stamps.size)
@@ -37,12 +38,12 @@ pub spec fn Log.table(self) -> Table {
   }
 }
 
-// How much a log covers.
-pub data Extent { schedule: Schedule, rows: Size, empty_cells: Size }
+// How much a log's kept rows cover. `periods` is how many were listed, if there was a list.
+pub data Extent { schedule: Schedule, rows: Size, empty_cells: Size, periods: Size? }
 
 pub fn Log.extent(self) -> Extent {
   empty_cells = @blocks.sum(part => part.empty_cells)
-  Extent { schedule: @schedule, rows: @rows, empty_cells }
+  Extent { schedule: @schedule, rows: @rows, empty_cells, periods: @periods }
 }
 
 // All of one sensor's readings.
@@ -61,7 +62,12 @@ pub fn Log.series(self, sensor: Size) -> List<Temperature> {
 }
 
 // Reads a log of these racks. Each core parses about `batch_bytes` of it at a time.
-pub fn read(take input: io.Reader, listed: [Rack], batch_bytes: Size = 1 << 21) -> Log {
+pub fn read(
+  take input: io.Reader,
+  listed: [Rack],
+  skip: Periods,
+  batch_bytes: Size = 1 << 21,
+) -> Log {
   claim if succeeds { result.layout.is_for(listed) }
 
   Header { layout, line: header_line } = read_header(edit input, listed)
@@ -71,14 +77,22 @@ pub fn read(take input: io.Reader, listed: [Rack], batch_bytes: Size = 1 << 21) 
     Source.next,
     :in_order,
     Gathered {},
-    batch => block.parse(batch.text, batch.first_line, layout.names),
-    (edit so_far, take part) => so_far.add(part, layout.names),
+    batch => block.parse(batch.text, batch.first_line, layout.names, skip),
+    (edit so_far, take part) => so_far.add(part, layout.names, skip),
   )
 
-  schedule = gathered.times.schedule
-    else fail Refusal { message: "the log needs at least two rows of readings" }
+  schedule = gathered.times.schedule else {
+    which = if skip.merged.is_empty() { "" } else { " outside the periods" }
+    fail Refusal { message: "the log needs at least two rows of readings{which}" }
+  }
 
-  Log { layout, schedule, rows: gathered.times.rows, blocks: take gathered.blocks }
+  Log {
+    layout,
+    schedule,
+    rows: gathered.times.rows,
+    periods: skip.count,
+    blocks: take gathered.blocks,
+  }
 }
 
 pub data Header { layout: Layout, line: Int }
@@ -117,22 +131,22 @@ type Gathered { times: Times = Times {}, blocks: List<Block> = [] }
 
 type Times { start: Moment? = none, schedule: Schedule? = none, rows: Size = 0 }
 
-fn Gathered.add(edit self, take part: Block, names: [Text]) {
+fn Gathered.add(edit self, take part: Block, names: [Text], skip: Periods) {
   if part.stamps.is_empty() { return }
   part.fill_gaps(@blocks.last(), names)
   var times = @times
-  for stamp in part.stamps { times.add_row(stamp) }
+  for stamp in part.stamps { times.add_row(stamp, skip) }
   @times = times
   @blocks.push(part)
 }
 
-fn Times.add_row(edit self, stamp: Stamp) {
+fn Times.add_row(edit self, stamp: Stamp, skip: Periods) {
   Stamp { time, line } = stamp
   if @rows == passes.max_readings { fail Refusal { line, message: "there are too many rows" } }
   match (@start, @schedule) {
     (none, _) => @start = time
     (some(start), none) => {
-      @schedule = Schedule.new(start, time, periods.no_list) catch e {
+      @schedule = Schedule.new(start, time, skip) catch e {
         fail Refusal { line, message: e.message }
       }
     }

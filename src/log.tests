@@ -5,13 +5,13 @@ with Fs, Disk, FileInfo, FileControl = FakeDisk.new()
 const header = "time,supply,A.inlet,A.exhaust\n"
 
 // A small batch puts each line in a block of its own.
-fn log_of(text: Str) -> Log {
+fn log_of(text: Str, skip: Periods = periods.no_list) -> Log {
   io.save("log.csv", text)
-  read(io.reader("log.csv"), [Rack { name: "A", limit: 27_00 }], each(1, 40, 1 << 20))
+  read(io.reader("log.csv"), [Rack { name: "A", limit: 27_00 }], skip, each(1, 40, 1 << 20))
 }
 
-fn refusal_of(text: Str) -> Text? {
-  _ = log_of(text) catch Refusal(e) { return "{e.line else 0}: {e.message}" }
+fn refusal_of(text: Str, skip: Periods = periods.no_list) -> Text? {
+  _ = log_of(text, skip) catch Refusal(e) { return "{e.line else 0}: {e.message}" }
   none
 }
 
@@ -87,4 +87,35 @@ test "any log reads back as it was written, but for its empty cells and zeros" (
 
   found = log_of(text)
   expect List.filled_by(3, sensor => found.series(sensor)) == expected
+}
+
+fn outages() -> Periods { periods.parse("from,to\n0,60\n240,300\n420,420\n") }
+
+test "only the time is read from a row that's set aside, wherever it stands" {
+  kept = ["120,18,21,31\n", "180,19,22,32\n", "360,,0,33\n", "480,20,23,34\n"]
+  aside = each("", "240\n", "\"0\"\r\n", "300,NaN,\"\n300,1,2,3,4\n", "420,99,99,99\n")
+  place = each(0..=4)
+  found = log_of("{header}{kept[..place].join("")}{aside}{kept[place..].join("")}", outages())
+  expect found.series(0) == [18_00, 19_00, 19_00, 20_00]
+  expect found.series(1) == [21_00, 22_00, 22_00, 23_00]
+  expect found.extent().empty_cells == 2 and found.schedule.time_of(3).seconds() == 480
+}
+
+test "kept rows are checked as strictly as ever" {
+  start = "{header}120,1,2,3\n180,1,2,3\n240,x\n"
+  expect refusal_of("{start}{each(180, 301, 480)},1,2,3\n", outages())
+    == "5: expected 1970-01-01T00:06:00Z, as rows are 60s apart"
+  expect refusal_of("{start}360,1,2\n", outages()) == "5: expected 4 cells, but there are 3"
+  expect refusal_of("{header}60,1,2,3\n120,1,,3\n180,1,2,3\n", outages())
+    == "3: A.inlet is empty or zero, and has no earlier reading"
+  expect refusal_of("{header}60,1,2,3\n120,1,2,3\n240,1,2,3\n", outages())
+    == "0: the log needs at least two rows of readings outside the periods"
+}
+
+test "a bad time or a missing line ending is refused even in a period" {
+  start = "{header}120,1,2,3\n180,1,2,3\n240,x\n"
+  expect refusal_of("{start}24o,1,2,3\n300,x\n", outages())
+    == "5: expected a time such as 2027-01-07T08:30:00Z, or in Unix seconds"
+  expect refusal_of("{start}300,1,2,3", outages())
+    == "5: the last line has no line ending, so it may be cut short"
 }

@@ -3,6 +3,7 @@ import io
 import system
 import ./hall { Choices, Surveyed }
 import ./log
+import ./periods { Periods }
 import ./predict { Percent }
 import ./racks { Rack }
 import ./refusal { Refusal }
@@ -21,6 +22,7 @@ data Options {
   margin: MarginDegrees = 0.5,  // keep predicted inlets this far under their limits
   sealing: Percent = 80,  // how much of a leak sealing stops
   stuck_after: Window = 1h,  // a sensor that doesn't change for this long is stuck
+  skip: cli.File?,  // a CSV file with the columns from and to, of periods to set aside
 }
 
 Options is cli.Cli {
@@ -28,7 +30,8 @@ Options is cli.Cli {
   log as "LOG",
   margin as "--margin DEGREES",
   sealing as "--sealing PERCENT",
-  stuck_after as "--stuck-after TIME"
+  stuck_after as "--stuck-after TIME",
+  skip as "--skip FILE"
 }
 
 fn Options.choices(self) -> Choices {
@@ -48,20 +51,28 @@ fn refuse(file: Str, refusal: Refusal) -> u8 {
 const min_sweep_bytes = 1 << 21
 
 // Reads standard input if there's no path.
-fn survey_log(path: Path?, listed: [Rack], choices: Choices) -> Surveyed {
+fn survey_log(path: Path?, listed: [Rack], skip: Periods, choices: Choices) -> Surveyed {
   claim if succeeds { result.keeps_the_rules(listed, choices) }
 
   file = (if path is some(named) { io.open(named) } else { io.open_stdin() })
-    else return survey_in_memory(io.stdin(), listed, choices)
+    else return survey_in_memory(io.stdin(), listed, skip, choices)
 
   input = file.reader()
   is_large_file = input.size() is some(size) and size >= min_sweep_bytes
-  if is_large_file and sweep.survey(file, listed, choices) is some(found) { return found }
-  survey_in_memory(input, listed, choices)
+  if is_large_file and skip.count is none and sweep.survey(file, listed, choices) is some(found) {
+    return found
+  }
+
+  survey_in_memory(input, listed, skip, choices)
 }
 
-fn survey_in_memory(take input: io.Reader, listed: [Rack], choices: Choices) -> Surveyed {
-  source = log.read(input, listed)
+fn survey_in_memory(
+  take input: io.Reader,
+  listed: [Rack],
+  skip: Periods,
+  choices: Choices,
+) -> Surveyed {
+  source = log.read(input, listed, skip)
   Surveyed { survey: hall.survey(source, listed, choices), log: proof_only(source.table()) }
 }
 
@@ -69,7 +80,7 @@ fn survey_in_memory(take input: io.Reader, listed: [Rack], choices: Choices) -> 
 claim before report.write(survey) {
   any cli.read<Options>(_, _, _, _, _) returned options {
     any racks.parse(_) returned listed {
-      any survey_log(_, _, _) returned found {
+      any survey_log(_, _, _, _) returned found {
         rules.is_survey(survey, found.log, listed, options.choices())
       }
     }
@@ -88,7 +99,7 @@ fn main() -> u8 {
 fn run(options: Options) -> u8 {
   // Codes 0 and 1 come with a whole report, and 0 means just that no sensor was in doubt.
   claim if result == 0 or result == exit_sensors_in_doubt {
-    any survey_log(_, listed, _) returned found {
+    any survey_log(_, listed, _, _) returned found {
       io.printed() == report.write(found.survey)
         and (result == 0)
           == rules.has_working_sensors(found.log, listed, found.survey.policy.stuck_run)
@@ -105,9 +116,19 @@ fn run(options: Options) -> u8 {
     }
   }
 
+  var skip = periods.no_list
+  if options.skip is some(file) {
+    skip = periods.parse(io.read_text(file.path())) catch e {
+      return match e {
+        Refusal(refusal) => refuse("{file.path()}", refusal)
+        io.Error(error) => io.report(exit_bad_input, "hotrack: {error}")
+      }
+    }
+  }
+
   choices = options.choices()
   log_name = if options.log.path() is some(path) { "{path}" } else { "standard input" }
-  found = survey_log(options.log.path(), listed, choices) catch e {
+  found = survey_log(options.log.path(), listed, skip, choices) catch e {
     return match e {
       Refusal(refusal) => refuse(log_name, refusal)
       io.Error(error) => io.report(exit_bad_input, "hotrack: {error}")

@@ -80,7 +80,8 @@ fn column(names: [Text], name: Str) -> Size? {
 }
 
 fn parse_period(from_cell: Str, to_cell: Str, line: Int) -> Period {
-  (from, to) = (block.parse_time(from_cell, line), block.parse_time(to_cell, line))
+  from = block.parse_time(from_cell) else fail block.bad_time(line)
+  to = block.parse_time(to_cell) else fail block.bad_time(line)
   if to < from { fail Refusal { line, message: "to is before from" } }
   Period { from, to }
 }

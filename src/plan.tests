@@ -20,7 +20,7 @@ fn rack(ceilings: Ceilings?, excess: Int = 0) -> Diagnosis {
 fn settings_for(racks: [Diagnosis]) -> List<Int>? {
   listed = racks.map(_ => Rack { name: "A", limit: 27_00 })
   schedule = Schedule.new(Moment.epoch(), Moment.epoch() + 1m, periods.no_list)
-  extent = Extent { schedule, rows: 10, empty_cells: 0 }
+  extent = Extent { schedule, rows: 10, empty_cells: 0, periods: none }
   policy = Policy { stuck_run: 5, margin: 0, sealed: 80 }
   supply = Supply { coldest: 0, warmest: 0, stuck: none }
   Survey.new(extent, policy, supply, listed, racks).settings

@@ -62,6 +62,13 @@ fn summary(survey: Survey) -> Text {
     extent.schedule.interval,
   )
   hot_racks = survey.ranked.count(finding => finding.diagnosis.excess > 0)
+  set_aside = if extent.periods is some(count) {
+    periods = count.with_noun("period", "periods")
+    "Set aside: {periods}. This report covers only the other {extent.rows.with_commas()} rows.\n"
+  } else {
+    ""
+  }
+
   empty_cells = extent.empty_cells
   gaps = if empty_cells == 0 {
     ""
@@ -73,7 +80,7 @@ fn summary(survey: Survey) -> Text {
     Log: {racks}, every {extent.schedule.interval} {period(extent, 0, extent.rows)}
     Supply air: {format(survey.supply.coldest)} to {format(survey.supply.warmest)} C
     Overheating: {total} degree-minutes, at {hot_racks.with_noun("rack", "racks")}
-    {gaps}
+    {set_aside}{gaps}
     """
 }
 

@@ -233,7 +233,7 @@ fn joined(source: Source, setup: Setup, parts: [Findings]) -> Pass {
   }
 
   var pass = Pass {
-    extent: Extent { schedule: source.schedule, rows: 0, empty_cells: 0 },
+    extent: Extent { schedule: source.schedule, rows: 0, empty_cells: 0, periods: none },
     changes: Changes.new(setup),
     last_row: List.filled(setup.layout.names.size, Temperature(0)),
   }

@@ -2,6 +2,7 @@
 import random
 import system { FakeDisk }
 import ./halls { Sample, any_sample, zeros }
+import ./periods
 import ./refusal { Refusal }
 
 const example_racks: Str = embed "../examples/racks.csv"
@@ -12,7 +13,11 @@ with Fs, Disk, FileInfo, FileControl = FakeDisk.new()
 // Returns the plain survey, or none if the log is refused.
 fn check_log(text: [u8], listed: [Rack], choices: Choices, sizes: Sizes) -> Survey? {
   io.save("log.csv", text)
-  expected = hall.survey(log.read(io.reader("log.csv"), listed), listed, choices) catch Refusal(_) {
+  expected = hall.survey(
+    log.read(io.reader("log.csv"), listed, periods.no_list),
+    listed,
+    choices,
+  ) catch Refusal(_) {
     none
   }
 

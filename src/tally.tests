@@ -3,6 +3,7 @@ import system { FakeDisk }
 import ./hall { Survey }
 import ./halls { Sample, any_sample }
 import ./log
+import ./periods
 import ./tiles { Reader }
 
 with Fs, Disk, FileInfo, FileControl = FakeDisk.new()
@@ -30,7 +31,7 @@ fn tally_of(setup: Setup) -> (Tally, Changes) {
 test "wrong brackets give the plain answer or none, and exact ones give it" (seed: u64, size: u8) {
   Sample { listed, log: text, choices } = any_sample(seed, 1 + size % 3, 2 + size)
   io.save("log.csv", text)
-  source = log.read(io.reader("log.csv"), listed)
+  source = log.read(io.reader("log.csv"), listed, periods.no_list)
   expected = hall.survey(source, listed, choices)
 
   guess: Bracket? =

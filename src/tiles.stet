@@ -48,7 +48,7 @@ pub fn open(file: io.File, edit input: io.Reader, sensors: Size) -> Source? {
       }
     }
 
-    times.push(block.parse_time(cells[0], 0) catch _ { return none })
+    times.push(try block.parse_time(cells[0]))
     row_bytes = max(row_bytes, line.size + "\r\n".size)
   }
 
@@ -246,7 +246,7 @@ fn Reader.add_line(edit self, source: Source, start: Size, edit span: Span) -> S
 
   comma = start + @text[start..].find_in_or_end(cell_ends)
   if @text[comma] != ',' { fail Damaged {} }
-  time = block.parse_time(@text[start..comma], 0) catch _ { fail Damaged {} }
+  time = block.parse_time(@text[start..comma]) else fail Damaged {}
   first_row = span.first_row else source.schedule.row_at(time) else fail Damaged {}
   if time != source.schedule.time_of(first_row + span.rows) { fail Damaged {} }
 
