@@ -1,6 +1,7 @@
 // Makes up halls and their logs, with every quirk that a sound log may have.
 import random
 import ./hall { Choices }
+import ./periods { Period, Periods }
 import ./racks { Rack }
 import ./temperature
 
@@ -93,4 +94,43 @@ pub fn any_sample(seed: u64, racks: Size, rows: Size) -> Sample {
   }
 
   Sample { listed, log, choices }
+}
+
+// `times` are those of the kept rows.
+pub data Interrupted { log: Text, skip: Periods, times: List<Moment> }
+
+// Spreads a sample's rows out in time, with periods between them. The rows in those are missing,
+// damaged, repeated or out of place.
+pub fn interrupted(text: Str, seed: u64) -> Interrupted {
+  var rng = random.new(seed), listed = List<Period>(), times = List<Moment>()
+  sound = text.lines().filter(line => not line.is_empty())
+  var lines = List<Text>(), next = Moment.from_seconds(1_798_761_600)
+  odds = 2 + rng.below(30)
+  for row, line in sound[1..] {
+    cells = line[line.find_or_end(',')..]
+    while row != 1 and rng.below(if row == 0 { 3 } else { odds }) == 0 {
+      last = next + 1m * rng.below(1 + rng.below(40))
+      listed.push(Period { from: next - 1s * rng.below(60), to: last + 1s * rng.below(60) })
+      while next <= last {
+        rest = ["", "\r", ",", ",NaN,\"", cells, cells.repeat(3), cells.replace("1", "9")]
+        for _ in 0..rng.below(3) {
+          at = if rng.below(20) == 0 { rng.below(lines.size + 1) } else { lines.size }
+          lines.insert(at, "{next}{rest[rng.below(rest.size)]}")
+        }
+
+        next += 1m
+      }
+    }
+
+    lines.push("{next}{cells}")
+    times.push(next)
+    next += 1m
+  }
+
+  // The logger's clock may be reset at the end.
+  listed.push(Period { from: Moment.epoch(), to: Moment.epoch() + 1h })
+  for second in 0..rng.below(2) * rng.below(100) { lines.push("{second},0") }
+
+  rng.shuffle(edit listed)
+  Interrupted { log: "{sound[0]}\n{lines.join("\n")}\n", skip: Periods.new(listed), times }
 }

@@ -59,9 +59,7 @@ fn survey_log(path: Path?, listed: [Rack], skip: Periods, choices: Choices) -> S
 
   input = file.reader()
   is_large_file = input.size() is some(size) and size >= min_sweep_bytes
-  if is_large_file and skip.count is none and sweep.survey(file, listed, choices) is some(found) {
-    return found
-  }
+  if is_large_file and sweep.survey(file, listed, skip, choices) is some(found) { return found }
 
   survey_in_memory(input, listed, skip, choices)
 }

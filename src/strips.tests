@@ -1,5 +1,6 @@
 import io
 import system { FakeDisk }
+import ./periods
 import ./tiles { Reader }
 
 with Fs, Disk, FileInfo, FileControl = FakeDisk.new()
@@ -15,7 +16,7 @@ fn with_tile(use: fn(Tile)) {
   io.save("log.csv", "\n{rows.join("")}")
   file = io.open("log.csv")
   var input = file.reader(at: 1), reader = Reader.new(sensors, 1000)
-  source = tiles.open(file, edit input, sensors) else panic("the log is sound")
+  source = tiles.open(file, edit input, sensors, periods.no_list) else panic("the log is sound")
   reader.set_last_row(List.filled_by(sensors, sensor => Temperature(100 * sensor)))
   _ = reader.read(source, source.start, source.end, use)
 }

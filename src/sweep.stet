@@ -11,6 +11,7 @@ import ./excerpt { Row }
 import ./hall { Choices, Survey, Surveyed }
 import ./log { Extent }
 import ./passes
+import ./periods { Periods }
 import ./racks { Layout, Rack }
 import ./rules
 import ./sample
@@ -34,6 +35,7 @@ const max_passes = 3
 pub fn survey(
   file: io.File,
   listed: [Rack],
+  skip: Periods,
   choices: Choices,
   sizes: Sizes = Sizes {},
 ) -> Surveyed? {
@@ -41,7 +43,7 @@ pub fn survey(
 
   var input = file.reader()
   layout = log.read_header(edit input, listed).layout
-  source = try tiles.open(file, edit input, layout.names.size)
+  source = try tiles.open(file, edit input, layout.names.size, skip)
   sweep(source, layout, listed, choices, sizes) catch Damaged(_) { none }
 }
 
@@ -233,7 +235,12 @@ fn joined(source: Source, setup: Setup, parts: [Findings]) -> Pass {
   }
 
   var pass = Pass {
-    extent: Extent { schedule: source.schedule, rows: 0, empty_cells: 0, periods: none },
+    extent: Extent {
+      schedule: source.schedule,
+      rows: 0,
+      empty_cells: 0,
+      periods: source.skip.count,
+    },
     changes: Changes.new(setup),
     last_row: List.filled(setup.layout.names.size, Temperature(0)),
   }

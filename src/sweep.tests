@@ -1,8 +1,7 @@
 // These tests compare a sweep with the plain survey, which holds the whole log in memory.
 import random
 import system { FakeDisk }
-import ./halls { Sample, any_sample, zeros }
-import ./periods
+import ./halls { Interrupted, Sample, any_sample, interrupted, zeros }
 import ./refusal { Refusal }
 
 const example_racks: Str = embed "../examples/racks.csv"
@@ -11,17 +10,23 @@ const example_log: Str = embed "../examples/hall.csv"
 with Fs, Disk, FileInfo, FileControl = FakeDisk.new()
 
 // Returns the plain survey, or none if the log is refused.
-fn check_log(text: [u8], listed: [Rack], choices: Choices, sizes: Sizes) -> Survey? {
+fn check_log(
+  text: [u8],
+  listed: [Rack],
+  choices: Choices,
+  sizes: Sizes,
+  skip: Periods = periods.no_list,
+) -> Survey? {
   io.save("log.csv", text)
   expected = hall.survey(
-    log.read(io.reader("log.csv"), listed, periods.no_list),
+    log.read(io.reader("log.csv"), listed, skip),
     listed,
     choices,
   ) catch Refusal(_) {
     none
   }
 
-  found = survey(io.open("log.csv"), listed, choices, sizes)?.survey catch Refusal(_) { none }
+  found = survey(io.open("log.csv"), listed, skip, choices, sizes)?.survey catch Refusal(_) { none }
   expect found == expected
   expected
 }
@@ -60,7 +65,10 @@ test "cores that take turns in any order, on a failing disk, give that answer or
   sizes = Sizes { read_bytes: 500, min_part_bytes: 300, min_part_rows: 0 }
   expected = check_log(text, listed, choices, sizes)
   simulate(() => {
-    found = survey(io.open("log.csv"), listed, choices, sizes) catch io.Error(_) { return }
+    found = survey(io.open("log.csv"), listed, periods.no_list, choices, sizes) catch io.Error(_) {
+      return
+    }
+
     expect found?.survey == expected
   })
 }
@@ -123,6 +131,42 @@ test "zeros give what empty cells do, however they're written" (
   expect check_log(zeroed, listed, choices, small_sizes(seed)) == expected
 }
 
+test "the kept rows give what they would if they followed one another" (seed: u64, size: u8) {
+  Sample { listed, log: text, choices } = any_sample(seed, 1 + size % 3, 2 + size / 2)
+  Interrupted { log: broken, skip, times } = interrupted(text, seed)
+  expected = check_log(text, listed, choices, Sizes {}) else panic("the log is sound")
+  found = check_log(broken, listed, choices, small_sizes(seed), skip) else panic("so is this one")
+  extent = Extent { ..expected.extent, schedule: found.extent.schedule, periods: skip.count }
+  expect found == Survey { ..expected, extent }
+  expect List.filled_by(extent.rows, row => extent.schedule.time_of(row)) == times
+}
+
+test "with periods, it gives up on just those logs that are refused" (
+  seed: u64,
+  place: u16,
+  damage: Damage,
+) {
+  Sample { listed, log: text, choices } = any_sample(seed, 1, 20)
+  Interrupted { log: broken, skip, .. } = interrupted(text, seed)
+  at = broken.size - 1 - place % broken.size
+  damaged = concat([broken[..at], damage.replacement, broken[at + 1..]])
+  _ = check_log(damaged, listed, choices, small_sizes(seed), skip)
+}
+
+test "a kept row that's missing or repeated is noticed, even beside a period" (seed: u64, row: u8) {
+  Sample { listed, log: text, choices } = any_sample(seed, 1, 20)
+  Interrupted { log: broken, skip, times } = interrupted(text, seed)
+  var lines = broken.lines()
+  at = lines.find_where(line => line.starts_with("{times[1 + row % 18]}")) else panic("it's kept")
+  if each(true, false) {
+    _ = lines.remove(at)
+  } else {
+    lines.insert(each(1, at, lines.size), lines[at])
+  }
+
+  expect check_log("{lines.join("\n")}\n", listed, choices, small_sizes(seed), skip) is none
+}
+
 test "a row that's missing or repeated is noticed, even between two parts" {
   Sample { listed, log: text, choices } = any_sample(1, 1, 20)
   var lines = text.lines().filter(line => not line.is_empty())
@@ -151,7 +195,7 @@ test "an ordinary log takes one pass, even with short outages" {
   file = io.open("log.csv")
   var input = file.reader()
   layout = log.read_header(edit input, listed).layout
-  source = tiles.open(file, edit input, 3) else panic("the log is sound")
+  source = tiles.open(file, edit input, 3, periods.no_list) else panic("the log is sound")
   brackets = sample.brackets(source, layout)
   setup = Setup { layout, listed, policy: choices.policy(1m), brackets }
   (pass, totals) = read_parts(source, setup, parts_of(source, sizes), sizes)
@@ -164,7 +208,7 @@ test "it gives up on a file that's cut short or blanked once it's open" {
   file = io.open("log.csv")
   var input = file.reader()
   layout = log.read_header(edit input, listed).layout
-  source = tiles.open(file, edit input, 3) else panic("the log is sound")
+  source = tiles.open(file, edit input, 3, periods.no_list) else panic("the log is sound")
 
   writer = io.open_to_write("log.csv")
   if each(true, false) {

@@ -13,7 +13,8 @@ fn tally_of(setup: Setup) -> (Tally, Changes) {
   file = io.open("log.csv")
   var input = file.reader()
   _ = input.read_line()
-  source = tiles.open(file, edit input, setup.layout.names.size) else panic("the log is sound")
+  source = tiles.open(file, edit input, setup.layout.names.size, periods.no_list)
+    else panic("the log is sound")
   var whole = Tally.new(setup), changes = Changes.new(setup)
   var reader = Reader.new(setup.layout.names.size, 4000)
   var strips = Strips {}

@@ -1,10 +1,11 @@
 // Reads any part of a log's file, a few rows at a time, so that the work stays in a core's cache.
+// It steps over the rows that are set aside, as it does over blank lines.
 import io
 import masks
 import cpu/simd512
 import ./block { no_reading }
 import ./excerpt { Excerpt, Row }
-import ./periods
+import ./periods { Periods }
 import ./schedule { Schedule }
 import ./shape { Shape }
 import ./temperature { Temperature }
@@ -22,6 +23,7 @@ pub data Source {
   file: read io.File,
   start: Size,
   end: Size,
+  skip: read Periods,
   schedule: Schedule,
   shape: Shape,
   row_bytes: Size,  // This is typical, and not a limit.
@@ -31,12 +33,20 @@ pub fn Source.typical_rows(self) -> Size { (@end - @start) / @row_bytes }
 
 const opening_rows = 8
 
-// Looks at the first rows, which `input` is at. Returns none if they're damaged, or too few.
-pub fn open(file: io.File, edit input: io.Reader, sensors: Size) -> Source? {
+// Looks at the first kept rows. `input` is just past the header. Returns none if they're damaged,
+// or too few.
+pub fn open(file: io.File, edit input: io.Reader, sensors: Size, skip: Periods) -> Source? {
   start = input.position()
   var times = List<Moment>(), has_hundredths = List.filled(sensors, false), row_bytes: Size = 0
   while times.size < opening_rows and input.read_line() is some(line) {
     if line.is_empty() { continue }
+    time = try block.time_in(line)
+    if skip.has(time) {
+      // Two rows are enough, and the period may be long.
+      if times.size >= 2 { break }
+      continue
+    }
+
     cells = line.split(',').map(cell => block.bare(cell))
     if cells.size != sensors + 1 { return none }
     for sensor, cell in cells[1..] {
@@ -48,7 +58,7 @@ pub fn open(file: io.File, edit input: io.Reader, sensors: Size) -> Source? {
       }
     }
 
-    times.push(try block.parse_time(cells[0]))
+    times.push(time)
     row_bytes = max(row_bytes, line.size + "\r\n".size)
   }
 
@@ -59,7 +69,8 @@ pub fn open(file: io.File, edit input: io.Reader, sensors: Size) -> Source? {
     file,
     start,
     end,
-    schedule: Schedule.new(first_time, second_time, periods.no_list) catch _ { return none },
+    skip,
+    schedule: Schedule.new(first_time, second_time, skip) catch _ { return none },
     shape: Shape.new(has_hundredths),
     row_bytes,
   }
@@ -245,8 +256,10 @@ fn Reader.add_line(edit self, source: Source, start: Size, edit span: Span) -> S
   if @text[start] == '\r' and @text[start + 1] == '\n' { return start + 2 }
 
   comma = start + @text[start..].find_in_or_end(cell_ends)
-  if @text[comma] != ',' { fail Damaged {} }
   time = block.parse_time(@text[start..comma]) else fail Damaged {}
+  if source.skip.has(time) { return comma + @text[comma..].find_or_end('\n') + 1 }
+
+  if @text[comma] != ',' { fail Damaged {} }
   first_row = span.first_row else source.schedule.row_at(time) else fail Damaged {}
   if time != source.schedule.time_of(first_row + span.rows) { fail Damaged {} }
 

@@ -8,7 +8,7 @@ fn with_source(rows: Str, use: fn(Source?)) {
   file = io.open("log.csv")
   var input = file.reader()
   _ = input.read_line()
-  use(open(file, edit input, 3))
+  use(open(file, edit input, 3, periods.no_list))
 }
 
 fn rows_in(source: Source, edit reader: Reader, from: Size, to: Size) -> List<List<Temperature>> {
