@@ -9,6 +9,7 @@ import cores
 import io
 import ./excerpt { Row }
 import ./hall { Choices, Survey, Surveyed }
+import ./kept
 import ./log { Extent }
 import ./passes
 import ./periods { Periods }
@@ -43,7 +44,8 @@ pub fn survey(
 
   var input = file.reader()
   layout = log.read_header(edit input, listed).layout
-  source = try tiles.open(file, edit input, layout.names.size, skip)
+  var rows = file.reader(try kept.first(file, input.position(), skip, sizes.min_part_bytes))
+  source = try tiles.open(file, edit rows, layout.names.size, skip)
   sweep(source, layout, listed, choices, sizes) catch Damaged(_) { none }
 }
 

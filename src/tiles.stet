@@ -18,7 +18,7 @@ pub const spare_readings = 64
 // The log breaks a rule. This reader doesn't count lines, so it leaves the details to `log.read`.
 pub data Damaged {}
 
-// The rows of a log are the bytes from `start` up to `end`, and a line ending comes before them.
+// A log's kept rows are in the bytes from `start` up to `end`, and a line ending comes before them.
 pub data Source {
   file: read io.File,
   start: Size,
@@ -33,8 +33,7 @@ pub fn Source.typical_rows(self) -> Size { (@end - @start) / @row_bytes }
 
 const opening_rows = 8
 
-// Looks at the first kept rows. `input` is just past the header. Returns none if they're damaged,
-// or too few.
+// Looks at the first kept rows, which `input` is at. Returns none if they're damaged, or too few.
 pub fn open(file: io.File, edit input: io.Reader, sensors: Size, skip: Periods) -> Source? {
   start = input.position()
   var times = List<Moment>(), has_hundredths = List.filled(sensors, false), row_bytes: Size = 0
