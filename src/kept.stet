@@ -7,6 +7,7 @@ import ./block
 import ./periods { Periods }
 
 const steps_per_core = 16
+const long_step_bytes = 1 << 20
 
 // Returns where the first kept row begins. A line ending has to come before `start`. Rows can be
 // out of place, so every line is looked at, by cores that each take `step_bytes` at a time.
@@ -30,6 +31,24 @@ pub fn first(file: io.File, start: Size, skip: Periods, step_bytes: Size) -> Siz
   }
 
   none
+}
+
+// Returns where the last kept row begins, of those that begin from `from` up to `to`. It goes back
+// in steps, which grow from `step_bytes`.
+pub fn last(file: io.File, from: Size, to: Size, skip: Periods, step_bytes: Size) -> Size? {
+  require step_bytes > 0
+
+  var end = to, step = step_bytes, found: Size? = none
+  while found is none and end > from {
+    start = max(end - step, from)
+    var lines = Lines.new(file, start, end)
+    while lines.next_kept(skip) is some(at) { found = at }
+
+    end = start
+    if step < long_step_bytes { step *= 2 }
+  }
+
+  found
 }
 
 // The lines that begin before `to`.

@@ -35,3 +35,11 @@ test "the first kept row is found, however the search is split" (lines: List<Lin
   starts = save_log(List.filled(each(0, 30), Line.damaged) + lines)
   expect first(io.open("log.csv"), header.size, outage(), step) == starts.first()
 }
+
+test "the last kept row in a range is found" (lines: List<Line>, step: Step, a: u8, b: u8) {
+  starts = save_log(lines + List.filled(each(0, 30), Line.damaged))
+  file = io.open("log.csv")
+  size = file.size() - header.size + 1
+  (from, to) = (header.size + a % size, each(header.size + b % size, file.size()))
+  expect last(file, from, to, outage(), step) == starts.filter(at => from <= at < to).last()
+}

@@ -83,18 +83,30 @@ fn sweep(
   none
 }
 
-// The rows that begin from `from` up to `to`, and the row above them if that's known.
-type Part { from: Size, to: Size, above: List<Temperature>? = none }
+// The rows that begin from `from` up to `to`, and the kept row above them if that's known. No kept
+// row begins between `look_back_from` and `from`.
+type Part { from: Size, to: Size, look_back_from: Size, above: List<Temperature>? = none }
 
 // The parts get smaller, so that there are few of them and yet the cores finish together.
 fn parts_of(source: Source, sizes: Sizes) -> List<Part> {
   even_share = (source.end - source.start).ceil_div(cores.count())
   min_bytes = max(sizes.min_part_bytes, min(sizes.min_part_rows * source.row_bytes, even_share))
-  var parts = List<Part>(), from = source.start
+  var ranges = List<(Size, Size)>(), from = source.start
   while from < source.end {
     to = min(from + max((source.end - from) * 2 / (3 * cores.count()), min_bytes), source.end)
-    parts.push(Part { from, to })
+    ranges.push((from, to))
     from = to
+  }
+
+  // A period may span many parts, so each core searches just one for its last kept row.
+  last_rows = cores.map(ranges, range => {
+    kept.last(source.file, range.0, range.1, source.skip, source.row_bytes)
+  })
+
+  var parts = List<Part>(), look_back_from = source.start
+  for i, range in ranges {
+    parts.push(Part { from: range.0, to: range.1, look_back_from })
+    if last_rows[i] is some(at) { look_back_from = at + 1 }
   }
 
   parts
@@ -127,7 +139,7 @@ fn read_share(source: Source, setup: Setup, parts: [Part], sizes: Sizes) -> Shar
     if part.above is some(row) {
       reader.set_last_row(row)
     } else {
-      reader.look_back(source, part.from, sizes.max_rows_back)
+      reader.look_back(source, part.look_back_from, sizes.max_rows_back)
     }
 
     found = read_part(source, setup, part, edit reader, edit share.tally)

@@ -61,13 +61,13 @@ test "a hall that fills more than one vector" {
 }
 
 test "cores that take turns in any order, on a failing disk, give that answer or an error" {
-  Sample { listed, log: text, choices } = any_sample(2, 2, 60)
+  Sample { listed, log: sound, choices } = any_sample(2, 2, 60)
+  Interrupted { log: text, skip, .. } =
+    each(Interrupted { log: sound, skip: periods.no_list, times: [] }, interrupted(sound, 2))
   sizes = Sizes { read_bytes: 500, min_part_bytes: 300, min_part_rows: 0 }
-  expected = check_log(text, listed, choices, sizes)
+  expected = check_log(text, listed, choices, sizes, skip)
   simulate(() => {
-    found = survey(io.open("log.csv"), listed, periods.no_list, choices, sizes) catch io.Error(_) {
-      return
-    }
+    found = survey(io.open("log.csv"), listed, skip, choices, sizes) catch io.Error(_) { return }
 
     expect found?.survey == expected
   })
@@ -176,9 +176,10 @@ test "a row that's missing or repeated is noticed, even between two parts" {
   expect check_log("{lines.join("\n")}\n", listed, choices, sizes) is none
 }
 
-test "an ordinary log takes one pass, even with short outages" {
+test "an ordinary log takes one pass, even with short outages, or long ones that are set aside" {
   listed: List<Rack> = [Rack { name: "A", limit: 27_00 }]
-  has_outages = each(false, true)
+  (has_outages, has_periods) = each((false, false), (true, false), (true, true))
+  skip = periods.parse("from,to\n{if has_periods { "6000,17999\n60000,119999\n" } else { "" }}")
   var rng = random.new(1), text = "time,supply,A.inlet,A.exhaust\n"
   for row in 0..3000 {
     heat = 8_00 + (row % 200 - 100).abs() * 5
@@ -190,12 +191,12 @@ test "an ordinary log takes one pass, even with short outages" {
 
   choices = Choices { stuck_after: 1h, margin: 50, sealed: 80 }
   sizes = Sizes { min_part_bytes: 1000, min_part_rows: 0 }
-  expect check_log(text, listed, choices, sizes)?.ranked[0].diagnosis.cause == :exhaust
+  expect check_log(text, listed, choices, sizes, skip)?.ranked[0].diagnosis.cause == :exhaust
 
   file = io.open("log.csv")
   var input = file.reader()
   layout = log.read_header(edit input, listed).layout
-  source = tiles.open(file, edit input, 3, periods.no_list) else panic("the log is sound")
+  source = tiles.open(file, edit input, 3, skip) else panic("the log is sound")
   brackets = sample.brackets(source, layout)
   setup = Setup { layout, listed, policy: choices.policy(1m), brackets }
   (pass, totals) = read_parts(source, setup, parts_of(source, sizes), sizes)
