@@ -20,7 +20,7 @@ SWEPT_BYTES = 3 << 20
 GAPS = ["", "0", "0.0", "-0.00", "0.004", "00.00"]
 
 # Temperatures are in hundredths of a degree, and times in seconds.
-Hall = namedtuple("Hall", "limits sensors interval margin sealing stuck_after")
+Hall = namedtuple("Hall", "limits sensors interval margin sealing stuck_after times periods")
 Rack = namedtuple("Rack", "name excess cause leak now sealed worst")
 
 
@@ -58,7 +58,38 @@ def any_hall(rng):
     interval = rng.choice([7, 60, 600])
     stuck_after = interval * rng.randrange(1, 30) + rng.randrange(2)
     sealing = rng.choice([0, 33, 80, 80, 100])
-    return Hall(limits, sensors, interval, rng.randrange(1_00), sealing, stuck_after)
+    times = [START + interval * row for row in range(rows)]
+    return Hall(limits, sensors, interval, rng.randrange(1_00), sealing, stuck_after, times, None)
+
+
+def is_set_aside(periods, moment):
+    return any(start <= moment <= end for start, end in periods)
+
+
+def with_periods(rng, hall):
+    """Returns the hall with its rows put off by some periods, none of which is in the first gap."""
+    periods, rows = [], len(hall.times)
+    for _ in range(rng.choice([0, 1, 3, 10])):
+        start = START + rng.choice([1, hall.interval]) * rng.randrange(-rows, 2 * rows)
+        end = start + rng.choice([0, hall.interval, rng.randrange(50 * hall.interval)])
+        if end < START or start > START + hall.interval:
+            periods.append((start, end))
+
+    due = (at for at in itertools.count(START, hall.interval) if not is_set_aside(periods, at))
+    return hall._replace(times=list(itertools.islice(due, rows)), periods=periods)
+
+
+def with_rows_set_aside(rng, hall, kept):
+    """Returns the kept lines with others among them, which are mostly where they belong."""
+    lines = list(kept)
+    for start, end in hall.periods or []:
+        for _ in range(rng.choice([0, 1, 20])):
+            moment = rng.choice([start, end, rng.randint(start, end)])
+            rest = rng.choice(["", ",NaN", ',"', ",99" * len(hall.sensors), "," * len(hall.sensors)])
+            place = sum(line < time_text(moment) for line in lines)
+            place = rng.randint(0, len(lines)) if rng.random() < 0.1 else place
+            lines.insert(place, time_text(moment) + rest)
+    return lines
 
 
 def with_outages(rng, hall):
@@ -79,8 +110,12 @@ def degrees(hundredths):
     return f"{hundredths / 100:.2f}"
 
 
+def time_text(moment):
+    return time.strftime("%Y-%m-%dT%H:%M:%SZ", time.gmtime(moment))
+
+
 def time_of(hall, row):
-    return time.strftime("%Y-%m-%dT%H:%M:%SZ", time.gmtime(START + hall.interval * row))
+    return time_text(hall.times[row])
 
 
 def stuck_run(hall):
@@ -161,8 +196,8 @@ def plan(hall, racks):
 def report(logged):
     hall = logged._replace(sensors={name: filled(each) for name, each in logged.sensors.items()})
 
-    def counted(count):
-        return f"{count} rack{'' if count == 1 else 's'}"
+    def counted(count, noun="rack"):
+        return f"{count} {noun}{'' if count == 1 else 's'}"
 
     def degree_minutes(excess):
         return degrees(math.ceil(Fraction(excess * hall.interval, 60)))
@@ -175,6 +210,9 @@ def report(logged):
     yield f"Supply air: {degrees(min(supply))} to {degrees(max(supply))} C"
     yield f"Overheating: {degree_minutes(sum(rack.excess for rack in racks))} degree-minutes,"
     yield f"at {counted(sum(rack.excess > 0 for rack in racks))}"
+    if hall.periods is not None:
+        yield f"Set aside: {counted(len(hall.periods), 'period')}."
+        yield f"This report covers only the other {len(supply):,} rows."
     if gaps := sum(series.count(0) for series in logged.sensors.values()):
         yield f"Empty or zero cells: {gaps}, each taken to repeat the reading above it"
 
@@ -205,14 +243,16 @@ def report(logged):
         yield rack.worst
 
 
-def check(seed):
+def check(seed, has_periods):
     rng = random.Random(seed)
     hall = with_outages(rng, any_hall(rng))
+    hall = with_periods(rng, hall) if has_periods else hall
     names = rng.sample(list(hall.sensors), len(hall.sensors))
-    lines = [",".join(["time"] + names)] + [
+    kept = [
         ",".join([time_of(hall, row)] + [degrees(r) if r else rng.choice(GAPS) for r in readings])
         for row, readings in enumerate(zip(*(hall.sensors[name] for name in names)))
     ]
+    lines = [",".join(["time"] + names)] + with_rows_set_aside(rng, hall, kept)
     with open("racks.csv", "w") as out:
         out.write("rack,limit\n")
         out.writelines(f"{name},{degrees(limit)}\n" for name, limit in hall.limits.items())
@@ -221,6 +261,11 @@ def check(seed):
     exit_code = int("Stuck:" in expected or "No supply setting" in expected)
     command = [os.environ["PROGRAM"], "racks.csv", "log.csv", "--margin", degrees(hall.margin)]
     command += ["--sealing", str(hall.sealing), "--stuck-after", f"{hall.stuck_after}s"]
+    if has_periods:
+        with open("skip.csv", "w") as out:
+            out.write("from,to\n")
+            out.writelines(f"{start},{time_text(end)}\n" for start, end in hall.periods)
+        command += ["--skip", "skip.csv"]
 
     # Blank lines make the same log large enough to be swept, in several parts.
     for ending in ("\n", "\n" * (SWEPT_BYTES // len(lines))):
@@ -232,4 +277,5 @@ def check(seed):
 
 
 for seed in range(int(sys.argv[1]) if sys.argv[1:] else 200):
-    check(seed)
+    check(seed, has_periods=False)
+    check(seed, has_periods=True)
