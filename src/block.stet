@@ -54,7 +54,7 @@ pub fn Block.fill_gaps(edit self, before: read Block?, names: [Text]) {
 // `names` are the log's sensors, and `first_line` is the number of the first line in `text`.
 // The block has only the rows that are kept.
 pub fn parse(text: [u8], first_line: Int, names: [Text], skip: Periods) -> Block {
-  var rows = List<(Int, Moment?, [u8])>(), line = first_line, start: Size = 0
+  var rows = List<(Int, [u8])>(), line = first_line, start: Size = 0
   while start < text.size {
     size = text[start..].find('\n') else fail Refusal {
       line,
@@ -62,13 +62,10 @@ pub fn parse(text: [u8], first_line: Int, names: [Text], skip: Periods) -> Block
     }
 
     row = text[start..start + size].strip_suffix("\r") else text[start..start + size]
-    if not row.is_empty() {
-      time = time_in(row)
-      if not (time is some(known) and skip.has(known)) {
-        // This keeps a batch of tiny lines from asking for a huge block.
-        if row.size < names.size { fail wrong_width(row, line, names) }
-        rows.push((line, time, row))
-      }
+    if not row.is_empty() and not skip.sets_aside(row) {
+      // This keeps a batch of tiny lines from asking for a huge block.
+      if row.size < names.size { fail wrong_width(row, line, names) }
+      rows.push((line, row))
     }
 
     start += size + 1
@@ -78,9 +75,10 @@ pub fn parse(text: [u8], first_line: Int, names: [Text], skip: Periods) -> Block
   var readings = List.filled(rows.size * names.size, Temperature(0))
   var leading_gaps = List.filled(names.size, Size(0)), empty_cells: Size = 0
   var stamps = List<Stamp>(), scanner = Scanner.new(names.size)
-  for index, (number, time, row) in rows {
+  for index, (number, row) in rows {
     if not scanner.scan(row) { fail wrong_width(row, number, names) }
-    stamps.push(Stamp { time: time else fail bad_time(number), line: number })
+    time = parse_time(scanner.cell(0)) else fail bad_time(number)
+    stamps.push(Stamp { time, line: number })
     for sensor, quick in scanner.readings() {
       at = sensor * rows.size + index
       reading = Temperature.of(quick) else parse_cell(scanner.cell(sensor + 1)) else fail Refusal {
@@ -109,9 +107,6 @@ fn wrong_width(row: [u8], line: Int, names: [Text]) -> Refusal {
   cells = row.count(byte => byte == ',') + 1
   Refusal { line, message: "expected {names.size + 1} cells, but there are {cells}" }
 }
-
-// Reads the time that a row starts with, whatever else it holds.
-pub fn time_in(row: [u8]) -> Moment? { parse_time(row[..row.find_or_end(',')]) }
 
 pub fn parse_time(cell: [u8]) -> Moment? {
   text = bare(cell)

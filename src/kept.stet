@@ -3,7 +3,6 @@
 // It reads only times. A line with a bad one counts as kept, so that the sweep will notice it.
 import cores
 import io
-import ./block
 import ./periods { Periods }
 
 const steps_per_core = 16
@@ -66,11 +65,7 @@ fn Lines.next_kept(edit self, skip: Periods) -> Size? {
   while @input.position() < @to {
     at = @input.position()
     line = try @input.read_until('\n')
-    if not line.is_empty()
-        and line != "\r"
-        and not (block.time_in(line) is some(time) and skip.has(time)) {
-      return at
-    }
+    if not line.is_empty() and line != "\r" and not skip.sets_aside(line) { return at }
   }
 
   none

@@ -50,6 +50,11 @@ pub fn Periods.has(self, time: Moment) -> Bool {
     and next.from <= time
 }
 
+// Whether a line of a log starts with a time that's in a period, whatever else it holds.
+pub fn Periods.sets_aside(self, line: [u8]) -> Bool {
+  not @merged.is_empty() and block.parse_time(line.cut(',').0) is some(time) and @has(time)
+}
+
 // Reads a CSV file that has the columns `from` and `to`. The others may have any names at all.
 pub fn parse(text: Str) -> Periods {
   var reader = csv.reader(text, ','), listed = List<Period>()

@@ -39,8 +39,7 @@ pub fn open(file: io.File, edit input: io.Reader, sensors: Size, skip: Periods) 
   var times = List<Moment>(), has_hundredths = List.filled(sensors, false), row_bytes: Size = 0
   while times.size < opening_rows and input.read_line() is some(line) {
     if line.is_empty() { continue }
-    time = try block.time_in(line)
-    if skip.has(time) {
+    if skip.sets_aside(line) {
       // Two rows are enough, and the period may be long.
       if times.size >= 2 { break }
       continue
@@ -57,7 +56,7 @@ pub fn open(file: io.File, edit input: io.Reader, sensors: Size, skip: Periods) 
       }
     }
 
-    times.push(time)
+    times.push(try block.parse_time(cells[0]))
     row_bytes = max(row_bytes, line.size + "\r\n".size)
   }
 
