@@ -32,15 +32,35 @@ pub fn Periods.new(listed: [Period]) -> Periods {
 
   in_order = listed.sorted_by(period => period.from)
   var merged = List<Period>()
-  for period in in_order {
+  proof permutation_has_same_items(in_order, listed)
+  for done, period in in_order {
+    invariant every time: Int { is_in(merged, time) == is_in(in_order[..done], time) }
+
     if merged.last() is some(last) and period.from <= last.to {
+      spec before = merged
       merged[merged.size - 1] = Period { from: last.from, to: max(last.to, period.to) }
+      proof widening_adds_the_period(before, merged, period)
     } else {
       merged.push(period)
     }
   }
 
   Periods { count: listed.size, merged }
+}
+
+proof fn widening_adds_the_period(before: [Period], after: [Period], period: Period) {
+  require before.size > 0
+
+  spec (kept, last) = (before[..before.size - 1], before[before.size - 1])
+
+  require last.from <= period.from <= last.to
+  require after == kept + [Period { from: last.from, to: max(last.to, period.to) }]
+
+  claim every time: Int {
+    is_in(after, time) == (is_in(before, time) or is_in([period], time))
+  }
+
+  prove before == kept + [last]
 }
 
 pub fn Periods.has(self, time: Moment) -> Bool {
