@@ -70,15 +70,3 @@ pub fn Peaks.append(edit self, later: Peaks) {
 
   @rows += later.rows
 }
-
-pub proof fn appending_follows(
-  before: Peaks,
-  later: Peaks,
-  after: Peaks,
-  lane: Lane,
-  first: [Air],
-  second: [Air],
-) {
-  require before.follows(lane, first), later.follows(lane, second), after.joins(before, later, lane)
-  claim after.follows(lane, first + second)
-}

@@ -32,7 +32,6 @@ pub fn Periods.new(listed: [Period]) -> Periods {
 
   in_order = listed.sorted_by(period => period.from)
   var merged = List<Period>()
-  proof permutation_has_same_items(in_order, listed)
   for done, period in in_order {
     invariant every time: Int { is_in(merged, time) == is_in(in_order[..done], time) }
 
@@ -59,8 +58,6 @@ proof fn widening_adds_the_period(before: [Period], after: [Period], period: Per
   claim every time: Int {
     is_in(after, time) == (is_in(before, time) or is_in([period], time))
   }
-
-  prove before == kept + [last]
 }
 
 pub fn Periods.has(self, time: Moment) -> Bool {

@@ -45,10 +45,6 @@ pub fn Schedule.new(start: Moment, second: Moment, skip: Periods) -> Schedule {
     // The period has the ticks from `first` up to `end`.
     first = (period.from - start).micros().ceil_div(interval.micros())
     end = (period.to - start).micros().floor_div(interval.micros()) + 1
-    prove every tick: Int {
-      (first <= tick < end) == (period.from.micros() <= ticks.time(tick) <= period.to.micros())
-    }
-
     if end <= max(first, 0) { continue }
 
     leg = legs[legs.size - 1]

@@ -48,10 +48,6 @@ proof fn gaps_are_between_rows(legs: [Leg], row: Int) {
   spec (tick, next) = (tick_of(legs, row), tick_of(legs, row + 1))
   claim 0 <= tick < next
     and every later in tick + 1..next + 1 { is_in_gap(legs, later) == (later < next) }
-
-  (i, j) = (leg_of(legs, row), leg_of(legs, row + 1))
-  prove i >= 0 and (j == i or (j == i + 1 and legs[j].row == row + 1))
-  prove not is_in_gap(legs, next)
 }
 
 // The tick is between two legs.

@@ -165,9 +165,6 @@ proof fn peaks_follow(
   require after.joins(before, later, rack % lanes)
 
   claim after.follows(rack % lanes, setup.moments(rack, seen.then(next).rows))
-
-  prove setup.moments(rack, seen.then(next).rows) == first + second
-  peaks.appending_follows(before, later, after, rack % lanes, first, second)
 }
 
 // The lane of the strip holds this sensor's part of the excerpt.
