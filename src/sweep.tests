@@ -60,17 +60,26 @@ test "a hall that fills more than one vector" {
   expect check_log(text, listed, choices, small_sizes(seed)) is not none
 }
 
-test "cores that take turns in any order, on a failing disk, give that answer or an error" {
-  Sample { listed, log: sound, choices } = any_sample(2, 2, 60)
-  Interrupted { log: text, skip, .. } =
-    each(Interrupted { log: sound, skip: periods.no_list, times: [] }, interrupted(sound, 2))
-  sizes = Sizes { read_bytes: 500, min_part_bytes: 300, min_part_rows: 0 }
+fn check_on_failing_disk(made_up: Sample, skip: Periods, sizes: Sizes) {
+  Sample { listed, log: text, choices } = made_up
   expected = check_log(text, listed, choices, sizes, skip)
+  expect expected is not none
   simulate(() => {
     found = survey(io.open("log.csv"), listed, skip, choices, sizes) catch io.Error(_) { return }
-
     expect found?.survey == expected
   })
+}
+
+test "cores that take turns in any order, on a failing disk, give that answer or an error" {
+  sizes = Sizes { read_bytes: 500, min_part_bytes: 300, min_part_rows: 0 }
+  check_on_failing_disk(any_sample(2, 2, 60), periods.no_list, sizes)
+}
+
+test "so do cores that search for the kept rows" {
+  // These have the first 3 rows, and 4 in the middle.
+  skip = periods.parse("from,to\n0,1798761720\n1798761960,1798762140\n")
+  sizes = Sizes { read_bytes: 500, min_part_bytes: 110, min_part_rows: 0 }
+  check_on_failing_disk(any_sample(2, 1, 12), skip, sizes)
 }
 
 table Damage | replacement: Str {
