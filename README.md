@@ -40,17 +40,19 @@ Here the supply would have to be 2.48 degrees colder today. With three racks sea
 | `--margin DEGREES` | 0.5 | How far under its limit to keep each predicted inlet |
 | `--sealing PERCENT` | 80 | How much of the leaked heat sealing stops |
 | `--stuck-after TIME` | 1h | A sensor that doesn't change for this long is stuck |
+| `--skip FILE` | | Periods whose rows are [set aside](#setting-aside-a-glitch-or-an-outage) |
 
 It exits with 0 after a report, or with 1 if that report has a stuck sensor or no setting. Bad input
 gives 2 and no report. Output that can't be written gives 3, or 141 if a pipe's reader has gone.
 
 ## Input
-Both files are CSV, in degrees Celsius from -50 to 150. Give `-` as the log to read standard input.
+The files are CSV, in degrees Celsius from -50 to 150. Give `-` as the log to read standard input.
 
 - **The racks** have the columns `rack` and `limit`.
 - **The log** starts with `time`, and then has `supply` and each rack's `NAME.inlet` and
   `NAME.exhaust`, in any order, and nothing else. Times are RFC 3339 or Unix seconds, and have to be
-  evenly spaced. It has one supply sensor, so run each cooling zone on its own.
+  evenly spaced, apart from periods that are set aside. It has one supply sensor, so run each
+  cooling zone on its own.
 - **An empty cell repeats the reading above it, and so does a zero,** which is any reading that
   rounds to 0.00. Loggers write those during an outage, so a true 0.00 is lost. The report counts
   both together, and the first row can have neither.
@@ -86,6 +88,54 @@ Every other reading is believed, so these faults can lead to a setting that's to
 - Any wild reading but a zero is taken as true, and can look like a leak.
 - A sensor that's silent or frozen for less than `--stuck-after` can hide a hot spell.
 
+## Setting aside a glitch or an outage
+One bad row can set the supply for the whole hall. This gives the example a glitch at one inlet:
+
+    awk -F, -v OFS=, '/T09:10/ { $3 = 45 } 1' examples/hall.csv > tmp/glitch.csv
+    tmp/hotrack examples/racks.csv tmp/glitch.csv
+
+```text
+Rank  Rack  Limit  Degree-min  Cause    Leak  Max supply  If sealed              Worst at
+   -  A01   27.00      180.00  unclear     ?       -2.67          -  2027-01-05T09:10:00Z
+   1  A03   27.00      450.20  exhaust   46%       13.88      23.56  2027-01-05T17:20:00Z
+```
+
+A01 now needs far colder air than any other rack, and **Worst at** says when. Look at the rows
+around that time, as with `grep 2027-01-05T09: tmp/glitch.csv`, and find out what happened. If it
+was a glitch, list it in a file such as examples/skip.csv:
+
+```text
+from,to,reason
+2027-01-05T09:10:00Z,2027-01-05T09:10:00Z,a heat gun at A01
+```
+
+    tmp/hotrack examples/racks.csv tmp/glitch.csv --skip examples/skip.csv
+
+The plan runs from 13.88 to 23.56 again, and the report says what it left out:
+
+```text
+Set aside: 1 period. This report covers only the other 143 rows.
+```
+
+If **Worst at** only moves to the row beside a period, the glitch may be longer than you listed. For
+an outage, a `Stuck:` line gives the times, starting from the last reading that the sensor gave.
+
+**Setting aside a real hot spell, or part of a frozen stretch, can lead to air that's too warm.**
+The advice knows nothing of the rows that are set aside, and what's left of a stretch may be too
+short to show that its sensor is stuck.
+
+- **The periods** have the columns `from` and `to`, with times as in the log. Other columns are
+  ignored. A period includes both ends. They can come in any order, overlap or cover no row.
+- **A row whose time is in a period is set aside,** wherever it stands. Only its time is read, so it
+  can be damaged, repeated or missing. It still needs a readable time and a line ending.
+- **The report and the exit code come from the kept rows alone,** as if they followed one another.
+  Each stands for one interval, and the printed times are their true ones. An empty cell repeats the
+  last kept reading, so the first kept row can't have one. A frozen stretch carries on across a
+  period.
+- **The first two kept rows give the interval,** so no period can lie between them. Each later one
+  is due a whole number of intervals after the one before, at the first such time that's in no
+  period. Otherwise the log is refused.
+
 ## Speed
 A log is read in one of two ways, which give the same report.
 
@@ -100,21 +150,22 @@ the system's cache. Half of a sweep's time goes to copying the file out of that 
 | Log | Time | Memory |
 |-|-|-|
 | A year (5.8 GB), swept | 0.5 s, or 0.8 s with only AVX2 | 9 MB |
+| The same with 200 periods, or its first half, set aside | 0.5 s | 10 MB |
 | A month, swept | 0.06 s | 7 MB |
 | A year from a pipe | 5 s | 2.1 GB |
 
 A sweep is fastest when each sensor always writes two digits and the same one or two decimal places.
 It takes two or three times as long if trailing zeros are dropped or many cells are empty, five
 times if a tenth of them are zeros, and 15 times if every reading has three places. A few short
-outages make no difference.
+outages make no difference. A period of months in the middle or at the end can add half to the time.
 
 It guesses each rack's leak from a sample of the rows, and checks the guess at the end. A wrong one
 never changes the report, but the file is read again. That also happens if a sensor is silent for
 hours, or a rack's cause is a close call.
 
 ## What's proved
-These hold whether a log is swept or read into memory, for any readings. src/rules.stet states most
-of them, and main is proved to report nothing that breaks them.
+These hold whether a log is swept or read into memory, for any readings in its kept rows.
+src/rules.stet states most of them, and main is proved to report nothing that breaks them.
 
 - **Racks.** Each listed rack is in the survey once, and is judged by its own limit and by the
   columns that have its name. A header is refused if one of those is missing, or if it has any other
@@ -132,6 +183,9 @@ of them, and main is proved to report nothing that breaks them.
   by the margin at every moment, and a hundredth of a degree more would break that. The maximum is
   never above the limit, and for an unsealed rack it's below every supply temperature at which the
   rack really overheated. No predicted inlet is colder than the supply.
+- **Worst moments.** A rack has a worst row exactly when it has a maximum supply. It's the row whose
+  inlet is furthest above the supply. A hundredth of a degree over the unsealed maximum would break
+  the margin in that row, and in no earlier one. Turning the row into a time is only tested.
 - **The plan.** The racks are in order of the supply that they need, and then of their overheating.
   Each step keeps every predicted inlet under its limit by the margin. Sealing as many other racks
   couldn't allow a warmer supply, and the plan ends at the first step that more sealing can't
@@ -141,21 +195,32 @@ of them, and main is proved to report nothing that breaks them.
 - **Exit codes.** Apart from `--help`, 0 and 1 come only once the whole report is printed. It's 0
   exactly when no sensor was stuck, and the log was long enough to tell.
 
+Two rules for periods are proved on their own. That the readers apply them to each line is only
+tested.
+
+- A time is set aside exactly when a listed period has it, in any order and with any overlap.
+- Given the first two kept times, each later row is due at the first time that's a whole number of
+  intervals after the row before, and in no period. The first two are refused exactly when they're
+  out of order, or have a period between them.
+
 ### Where the proofs stop
 They start from the readings that a parser hands over, and end at the survey's numbers. For a sweep,
 that takes in the SIMD passes over each tile, the guesses, and joining the parts and the cores'
 tallies. They're about runs that give a report, so they don't say that a sound log gets one. They
 assume that Stet's maps and folds over cores give what a plain loop would.
 
-**Checked on every run:** that a sweep's parts cover the file, each once. It's proved that each part
-is then read to its end.
+**Checked on every run:** that a sweep's parts cover the file from its first kept row on, each once.
+It's proved that each part is then read to its end.
 
 ## What's only tested
 - Turning text into readings, which includes empty cells and zeros, finding where a part's lines
   begin, and refusing a log that's damaged or unevenly spaced. The SIMD scanners are compared with
   the plain parser, and a sweep with a log in memory, on generated halls and damaged logs. So are
   logs that mark the same outages with zeros and with empty cells.
-- That a log in memory has every row of its text.
+- That a log in memory has every kept row of its text, and that a sweep finds the first one.
+- That rows which are set aside make no difference, and that each printed time is a kept row's true
+  time. Generated logs with periods, whose rows are damaged, repeated, misplaced or missing, are
+  compared with the same kept rows in an unbroken log, and with the slow model.
 - That a sound log gets a report, and that an ordinary one is swept in one pass.
 - The formula that fits a leak to its sums, and its thresholds. The claims call the same function.
   They also share the five readings that it takes to be stuck, and the 2 degrees by which supply air
@@ -163,6 +228,6 @@ is then read to its end.
 - That the model is right: the advice is followed in simulated halls, but hasn't met a real one.
 - That a stuck stretch which is reported is the whole of the first one, and that racks which tie
   stay in the order listed.
-- Reading the options and the list of racks, and all that's printed but the names of stuck sensors.
-  Scripts check whole reports against a slow model in Python, on generated halls, and the totals,
-  causes, leaks and maximums of a swept month of 1,000 racks.
+- Reading the options, the racks and the periods, and all that's printed but the names of stuck
+  sensors. Scripts check whole reports against a slow model in Python, on generated halls, and the
+  totals, causes, leaks, maximums and worst times of a swept month of 1,000 racks.

@@ -8,3 +8,13 @@ diff "$examples/report.txt" from_file
 
 cat "$examples/hall.csv" | "$PROGRAM" "$examples/racks.csv" - > from_pipe
 diff "$examples/report.txt" from_pipe
+
+# This is the glitch that README.md finds and sets aside.
+awk -F, -v OFS=, '/T09:10/ { $3 = 45 } 1' "$examples/hall.csv" > glitch.csv
+"$PROGRAM" "$examples/racks.csv" glitch.csv > spoiled
+grep -q ' A01 .* -2.67  .*2027-01-05T09:10:00Z$' spoiled
+
+"$PROGRAM" "$examples/racks.csv" glitch.csv --skip "$examples/skip.csv" > mended
+grep -qx 'Set aside: 1 period. This report covers only the other 143 rows.' mended
+grep -q '^none  *13.88 ' mended
+grep -q '^3. seal B03  *23.56 ' mended
