@@ -91,25 +91,28 @@ type Part { from: Size, to: Size, look_back_from: Size, above: List<Temperature>
 fn parts_of(source: Source, sizes: Sizes) -> List<Part> {
   even_share = (source.end - source.start).ceil_div(cores.count())
   min_bytes = max(sizes.min_part_bytes, min(sizes.min_part_rows * source.row_bytes, even_share))
-  var ranges = List<(Size, Size)>(), from = source.start
+  var parts = List<Part>(), from = source.start
   while from < source.end {
     to = min(from + max((source.end - from) * 2 / (3 * cores.count()), min_bytes), source.end)
-    ranges.push((from, to))
+    parts.push(Part { from, to, look_back_from: from })
     from = to
   }
 
-  // A period may span many parts, so each core searches just one for its last kept row.
-  last_rows = cores.map(ranges, range => {
-    kept.last(source.file, range.0, range.1, source.skip, source.row_bytes)
+  if not source.skip.merged.is_empty() { look_past_periods(source, edit parts) }
+  parts
+}
+
+// A period may span many parts, so each core searches just one at a time for its last kept row.
+fn look_past_periods(source: Source, edit parts: [Part]) {
+  last_rows = cores.map(parts, part => {
+    kept.last(source.file, part.from, part.to, source.skip, source.row_bytes)
   })
 
-  var parts = List<Part>(), look_back_from = source.start
-  for i, range in ranges {
-    parts.push(Part { from: range.0, to: range.1, look_back_from })
+  var look_back_from = source.start
+  for i, edit part in parts {
+    part.look_back_from = look_back_from
     if last_rows[i] is some(at) { look_back_from = at + 1 }
   }
-
-  parts
 }
 
 // Numbers the parts for the cores, each of which takes the next as soon as it's free.
