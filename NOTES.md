@@ -1,7 +1,11 @@
 # Notes
 
 ## Open questions
-None.
+- What should the plan say when it needs colder air than the dial's LOWEST? The ticket for `--dial`
+  doesn't say. Rounding up to LOWEST would break rule 3, and a colder number would break rule 14. So
+  for now such a step stays, with `-` for its setting and its rise, and a line says why. If no
+  sealing would reach LOWEST, no setting is suggested, and the exit code is 1, as for any other
+  report with no setting.
 
 ## Rules that must always hold
 With `--skip`, the log in rules 1 to 10 is its kept rows.
@@ -9,7 +13,7 @@ With `--skip`, the log in rules 1 to 10 is its kept rows.
 1. A rack's degree-minutes are exactly what I'd get by adding up its readings one at a time.
 2. A stuck sensor is reported, and is never the reason that I'm told to use warmer air.
 3. At a suggested supply temperature, no rack's predicted inlet is above its limit, at any moment of
-   the log. Nor is the supply any colder than that and the margin need.
+   the log. Nor is the supply any colder than that, the margin and my dial need.
 4. Sealing is never credited with more than it could do: it can't make an inlet colder than the
    supply air, and it does nothing for a rack whose leak wasn't measured.
 5. The racks that hold the supply temperature down the most are the first that I'm told to seal.
@@ -23,6 +27,9 @@ With `--skip`, the log in rules 1 to 10 is its kept rows.
 11. Whatever the rows that I set aside hold, and whether or not they're there, I get the same report.
 12. A row outside my periods is never left out: it counts, or the log is refused.
 13. `Worst at` is a moment when the rack really needs its `Max supply`.
+14. Every setting in the plan is one that my dial has.
+15. The plan never goes on sealing racks once my dial can gain nothing more from it.
+16. Without `--dial`, the plan isn't rounded, and the report doesn't mention a dial.
 
 ## Other rules
 - Readings are rounded to hundredths of a degree, with halves going away from zero. A limit or a
@@ -50,4 +57,6 @@ With `--skip`, the log in rules 1 to 10 is its kept rows.
   plus 2 degrees would cause it. With a stuck inlet or supply sensor, or a log too short to show
   one, the cause is unclear.
 - Racks that need the same supply are ranked by their overheating, and then in the order listed.
-- The plan stops at the first step that reaches the warmest setting that sealing can allow.
+- The plan stops at the first step that reaches the warmest setting that sealing, and the
+  dial if there is one, can allow.
+- A setting is rounded down to the dial, even if the one above it is nearer.
