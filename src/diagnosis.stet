@@ -1,5 +1,6 @@
 // Puts the passes together for one rack, and decides which of their answers can be trusted.
 import ./air
+import ./dial { Dial }
 import ./leak { Gain, Leak }
 import ./passes { Readings }
 import ./predict { Percent, Remainder }
@@ -10,7 +11,7 @@ import ./temperature { Temperature }
 // Hundredths of a degree to keep between a predicted inlet and its limit.
 pub type Margin = Int where 0 <= it <= temperature.hottest
 
-pub data Policy { stuck_run: Run, margin: Margin, sealed: Percent }
+pub data Policy { stuck_run: Run, margin: Margin, sealed: Percent, dial: Dial? = none }
 
 // The warmest supply that a rack can take as it is, and once it's sealed.
 pub data Ceilings { now: Int, sealed: Int } where now <= sealed

@@ -1,6 +1,7 @@
 // Diagnoses every rack in a log, and plans the hall's sealing work.
 import parallel
 import ./diagnosis { Ceilings, Diagnosis, Margin, Policy }
+import ./dial { Dial }
 import ./log { Extent, Log }
 import ./passes { Readings }
 import ./plan
@@ -10,7 +11,7 @@ import ./rules { Table, ceilings_in, is_advice, is_ranked }
 import ./stuck { Fault }
 import ./temperature { Temperature }
 
-pub data Choices { stuck_after: Duration, margin: Margin, sealed: Percent }
+pub data Choices { stuck_after: Duration, margin: Margin, sealed: Percent, dial: Dial? = none }
 
 pub data Finding { rack: Rack, diagnosis: Diagnosis }
 
@@ -21,7 +22,9 @@ pub data Survey {
   policy: Policy,
   supply: Supply,
   ranked: List<Finding>,
-  settings: List<Int>?,  // The setting at position n is for when the first n racks are sealed.
+  // The setting at position n is for when the first n racks are sealed. It's none if the dial has
+  // none that's cold enough.
+  settings: List<Int?>?,
 }
 
 // A survey, and for proofs, the readings that it was made from.
@@ -34,7 +37,12 @@ pub spec fn Surveyed.keeps_the_rules(self, listed: [Rack], choices: Choices) -> 
 pub fn Choices.policy(self, interval: Duration) -> Policy {
   claim rules.is_policy(result, self, interval)
 
-  Policy { stuck_run: stuck.run_for(@stuck_after, interval), margin: @margin, sealed: @sealed }
+  Policy {
+    stuck_run: stuck.run_for(@stuck_after, interval),
+    margin: @margin,
+    sealed: @sealed,
+    dial: @dial,
+  }
 }
 
 pub fn survey(source: Log, listed: [Rack], choices: Choices) -> Survey {
@@ -73,30 +81,32 @@ pub fn Survey.new(
   require listed.size == diagnoses.size
   claim result.extent == extent and result.policy == policy and result.supply == supply
   claim is_permutation(result.ranked, rules.findings(listed, diagnoses))
-  claim is_ranked(result.ranked) and is_advice(result.settings, result.ranked)
+  claim is_ranked(result.ranked) and is_advice(result.settings, result.ranked, policy.dial)
 
   findings = List.filled_by(listed.size, i => Finding { rack: listed[i], diagnosis: diagnoses[i] })
   order = plan.ranking(diagnoses)
   ranked = order.map(i => findings[i])
   prove findings == rules.findings(listed, diagnoses)
   proof rules.reordering_is_permutation(ranked, findings, order)
-  Survey { extent, policy, supply, ranked, settings: settings_for(ranked) }
+  Survey { extent, policy, supply, ranked, settings: settings_for(ranked, policy.dial) }
 }
 
 // Returns none unless every rack has a ceiling.
-fn settings_for(ranked: [Finding]) -> List<Int>? {
+fn settings_for(ranked: [Finding], dial: Dial?) -> List<Int?>? {
   proved require is_ranked(ranked)
-  claim is_advice(result, ranked)
+  claim is_advice(result, ranked, dial)
 
   var racks = List<Ceilings>()
   for finding in ranked { racks.push(try finding.diagnosis.ceilings) }
 
-  plan.settings(racks)
+  plan.settings(racks, dial)
 }
 
-// Whether the log was long enough to check the sensors, and none of them was stuck.
+// Whether a setting is suggested, and no sensor was stuck.
 pub fn Survey.is_sound(self) -> Bool {
   claim result == rules.is_all_clear(self)
 
-  @settings is not none and @ranked.all(finding => finding.diagnosis.stuck_exhaust is none)
+  @settings is some(steps)
+    and steps.last() is some(some(_))
+    and @ranked.all(finding => finding.diagnosis.stuck_exhaust is none)
 }

@@ -54,7 +54,8 @@ test "each step keeps every real inlet within its limit, and leaves little to sp
   truth = any_hall(edit rng)
   found = survey_of(truth, edit rng)
   settings = found.settings else panic("no sensor is stuck")
-  for count, setting in settings {
+  for count, step in settings {
+    setting = step else panic("there's no dial")
     var hottest = 0.0
     for rank, finding in found.ranked {
       rack = truth[position(finding)]

@@ -1,6 +1,7 @@
 import cli
 import io
 import system
+import ./dial { Dial }
 import ./hall { Choices, Surveyed }
 import ./log
 import ./periods { Periods }
@@ -23,6 +24,7 @@ data Options {
   sealing: Percent = 80,  // how much of a leak sealing stops
   stuck_after: Window = 1h,  // a sensor that doesn't change for this long is stuck
   skip: cli.File?,  // a CSV file with the columns from and to, of periods to set aside
+  dial: Dial?,  // give the plan in the settings that the cooling unit has, as in 12:22:0.5
 }
 
 Options is cli.Cli {
@@ -31,14 +33,15 @@ Options is cli.Cli {
   margin as "--margin DEGREES",
   sealing as "--sealing PERCENT",
   stuck_after as "--stuck-after TIME",
-  skip as "--skip FILE"
+  skip as "--skip FILE",
+  dial as "--dial LOWEST:HIGHEST:STEP"
 }
 
 fn Options.choices(self) -> Choices {
-  Choices { stuck_after: @stuck_after, margin: @margin.units, sealed: @sealing }
+  Choices { stuck_after: @stuck_after, margin: @margin.units, sealed: @sealing, dial: @dial }
 }
 
-const exit_sensors_in_doubt: u8 = 1
+const exit_stuck_or_no_setting: u8 = 1
 const exit_bad_input: u8 = 2
 const exit_output_lost: u8 = 3
 
@@ -95,12 +98,14 @@ fn main() -> u8 {
 }
 
 fn run(options: Options) -> u8 {
-  // Codes 0 and 1 come with a whole report, and 0 means just that no sensor was in doubt.
-  claim if result == 0 or result == exit_sensors_in_doubt {
+  // Codes 0 and 1 come with a whole report, and 0 means just that no sensor was in doubt, and that
+  // the dial goes low enough.
+  claim if result == 0 or result == exit_stuck_or_no_setting {
     any survey_log(_, listed, _, _) returned found {
       io.printed() == report.write(found.survey)
         and (result == 0)
-          == rules.has_working_sensors(found.log, listed, found.survey.policy.stuck_run)
+          == (rules.has_working_sensors(found.log, listed, found.survey.policy.stuck_run)
+            and rules.is_within_reach(found.survey.ranked, options.dial))
     }
   }
 
@@ -139,5 +144,5 @@ fn run(options: Options) -> u8 {
     return io.report(exit_output_lost, "hotrack: the report is incomplete: {e}")
   }
 
-  if survey.is_sound() { 0 } else { exit_sensors_in_doubt }
+  if survey.is_sound() { 0 } else { exit_stuck_or_no_setting }
 }

@@ -1,5 +1,6 @@
 // Ranks a hall's racks, and works out what sealing them in that order would allow.
 import ./diagnosis { Ceilings, Diagnosis }
+import ./dial { Dial }
 
 // The racks that need the coldest supply come first. Ties go to the one that overheated more, and
 // racks with no ceiling come last.
@@ -26,18 +27,41 @@ pub spec fn allowed(ceilings: Ceilings, rank: Int, count: Int) -> Int {
   if rank < count { ceilings.sealed } else { ceilings.now }
 }
 
-pub spec fn is_plan(steps: [Int], racks: [Ceilings]) -> Bool {
+// With no dial, the supply can be set to any hundredth of a degree.
+pub spec fn can_set(dial: Dial?, setting: Int) -> Bool {
+  if dial is some(given) { given.has(setting) }
+}
+
+// A step has no setting if all of the dial's are too warm, so any setting is warmer than none.
+pub spec fn is_warmer(setting: Int, step: Int?) -> Bool {
+  if step is some(other) { setting > other }
+}
+
+// The step has the warmest setting that isn't above the ceiling, if there's any.
+pub spec fn is_warmest(step: Int?, ceiling: Int, dial: Dial?) -> Bool {
+  (if step is some(setting) { can_set(dial, setting) and setting <= ceiling })
+    and every other: Int {
+      if can_set(dial, other) and is_warmer(other, step) { other > ceiling }
+    }
+}
+
+pub spec fn is_plan(steps: [Int?], racks: [Ceilings], dial: Dial?) -> Bool {
   1 <= steps.size <= racks.size + 1
     // Every rack can take every setting.
-    and (every count in 0..steps.size {
-      every rank in 0..racks.size { steps[count] <= allowed(racks[rank], rank, count) }
+    and (every count, step in steps {
+      if step is some(setting) {
+        every rank in 0..racks.size { setting <= allowed(racks[rank], rank, count) }
+      }
     })
-    // Each step but the last is as warm as the next rack to seal can take, so it's worth going on.
+    // Each step but the last is as warm as the next rack to seal can take, and the last is warmer,
+    // so it's worth going on.
     and (every count in 0..steps.size - 1 {
-      steps[count] == racks[count].now and steps[count] < steps[steps.size - 1]
+      is_warmest(steps[count], racks[count].now, dial)
+        and steps[steps.size - 1] is some(last)
+        and is_warmer(last, steps[count])
     })
     // The last is as warm as one of the racks could take, even if it were sealed.
-    and (any rack in racks { rack.sealed == steps[steps.size - 1] })
+    and (any rack in racks { is_warmest(steps[steps.size - 1], rack.sealed, dial) })
 }
 
 pub spec fn is_in_order(racks: [Ceilings]) -> Bool {
@@ -47,31 +71,49 @@ pub spec fn is_in_order(racks: [Ceilings]) -> Bool {
 }
 
 // Returns the hall's supply setting with no rack sealed, then with the first one, the first two and
-// so on, until more sealing wouldn't raise it.
-pub fn settings(racks: [Ceilings]) -> List<Int> {
+// so on, until more sealing wouldn't raise it. A step that needs colder air than the dial can give
+// has none.
+pub fn settings(racks: [Ceilings], dial: Dial?) -> List<Int?> {
   require not racks.is_empty()
   proved require is_in_order(racks)
-  claim is_plan(result, racks)
+  claim is_plan(result, racks, dial)
 
-  best = racks.map(rack => rack.sealed).min() else panic("there's a rack")
-  var steps = List<Int>()
+  ceiling = racks.map(rack => rack.sealed).min() else panic("there's a rack")
+  best = setting_under(ceiling, dial) else return [none]
+  var steps = List<Int?>()
   for count, rack in racks {
-    invariant steps.size == count and every i in 0..count { steps[i] == racks[i].now < best }
+    invariant steps.size == count and every i in 0..count {
+      is_warmest(steps[i], racks[i].now, dial) and racks[i].now < best
+    }
 
     if rack.now >= best { break }
-    steps.push(rack.now)
+    steps.push(setting_under(rack.now, dial))
   }
 
   steps.push(best)
   steps
 }
 
+fn setting_under(ceiling: Int, dial: Dial?) -> Int? {
+  claim is_warmest(result, ceiling, dial)
+
+  if dial is some(given) { given.round_down(ceiling) } else { ceiling }
+}
+
 // No setting is needlessly cold. Whichever racks are sealed in place of a step's, and no more of
-// them, some rack can't take a supply that's any warmer.
-pub proof fn no_choice_is_warmer(steps: [Int], racks: [Ceilings], count: Int, chosen: [Int]) {
-  require is_in_order(racks), is_plan(steps, racks), chosen.size <= count < steps.size
+// them, some rack can't take a setting that's any warmer.
+pub proof fn no_choice_is_warmer(
+  steps: [Int?],
+  racks: [Ceilings],
+  dial: Dial?,
+  count: Int,
+  chosen: [Int],
+  other: Int,
+) {
+  require is_in_order(racks), is_plan(steps, racks, dial), chosen.size <= count < steps.size
+  require can_set(dial, other), is_warmer(other, steps[count])
   claim any rank in 0..racks.size {
-    steps[count] >= if chosen.has(rank) { racks[rank].sealed } else { racks[rank].now }
+    other > if chosen.has(rank) { racks[rank].sealed } else { racks[rank].now }
   }
 
   if count < steps.size - 1 and every rank in 0..count + 1 { chosen.has(rank) } {

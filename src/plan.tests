@@ -17,7 +17,7 @@ fn rack(ceilings: Ceilings?, excess: Int = 0) -> Diagnosis {
   }
 }
 
-fn settings_for(racks: [Diagnosis]) -> List<Int>? {
+fn settings_for(racks: [Diagnosis]) -> List<Int?>? {
   listed = racks.map(_ => Rack { name: "A", limit: 27_00 })
   schedule = Schedule.new(Moment.epoch(), Moment.epoch() + 1m, periods.no_list)
   extent = Extent { schedule, rows: 10, empty_cells: 0, periods: none }
@@ -69,5 +69,6 @@ test "no other choice of racks allows a warmer supply" (pairs: [(Small, Small); 
   }
 
   enough = best.find(best[5]) else panic("the last one is there")
-  expect settings_for(ceilings.map(each_rack => rack(each_rack))) == copy best[..enough + 1]
+  expect settings_for(ceilings.map(each_rack => rack(each_rack)))
+    == best[..enough + 1].map(setting => some(setting))
 }

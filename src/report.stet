@@ -2,6 +2,7 @@
 part proofs/report
 
 import unicode
+import ./dial { Dial }
 import ./hall { Finding, Survey }
 import ./leak { Leak }
 import ./log { Extent, time_text }
@@ -146,25 +147,49 @@ fn advice(survey: Survey) -> Text {
     return "No supply setting is suggested: {reason}.\n"
   }
 
+  limiting = limiting_rack(survey)
+  some(some(last)) = settings.last() else {
+    reason = "even with sealing, {limiting} needs colder air than the dial can give"
+    return "No supply setting is suggested: {reason}.\n"
+  }
+
   var rows: List<List<Text>> = [["Work", "Max supply", "Rise"]]
-  for count, setting in settings {
+  for count, step in settings {
     work = if count == 0 { "none" } else { "{count}. seal {survey.ranked[count - 1].rack.name}" }
-    rise = setting - survey.supply.warmest
-    rows.push([work, format(setting), "{if rise > 0 { "+" } else { "" }}{format(rise)}"])
+    if step is some(setting) {
+      rise = setting - survey.supply.warmest
+      rows.push([work, format(setting), "{if rise > 0 { "+" } else { "" }}{format(rise)}"])
+    } else {
+      rows.push([work, "-", "-"])
+    }
   }
 
   """
     {unicode.format_table(rows, [:left, :right, :right])}
-    Each step includes those above it, and keeps every predicted inlet {format(survey.policy.margin)} C under its limit.
+    {dial_lines(survey.policy.dial, settings)}Each step includes those above it, and keeps every predicted inlet {format(survey.policy.margin)} C under its limit.
     The rise is from the warmest logged supply. Sealing is taken to stop {survey.policy.sealed}% of a leak.
-    {survey.ranked[limiting_rank(survey, settings)].rack.name} limits the last step.
+    {if survey.policy.dial?.highest == last { "The dial" } else { limiting }} limits the last step.
 
     """
 }
 
-fn limiting_rank(survey: Survey, settings: [Int]) -> Int {
-  survey.ranked.find_where(finding => finding.diagnosis.ceilings?.sealed == settings.last())
-    else panic("the last setting is the lowest of the sealed ceilings")
+// The first of the racks that need the coldest air once they're sealed.
+fn limiting_rack(survey: Survey) -> Str {
+  finding = survey.ranked.min_by(
+    each => each.diagnosis.ceilings?.sealed else panic("there's a plan")
+  ) else panic("there's a rack")
+  finding.rack.name
+}
+
+fn dial_lines(dial: Dial?, settings: [Int?]) -> Text {
+  Dial { lowest, highest, step } = dial else return ""
+  warning = if settings.has(none) {
+    "A step marked - has no safe setting: it needs colder air than the dial can give.\n"
+  } else {
+    ""
+  }
+
+  "{warning}The dial runs from {format(lowest)} to {format(highest)} C, in steps of {format(step)}.\n"
 }
 
 fn rack_table(survey: Survey) -> Text {

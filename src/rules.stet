@@ -4,6 +4,7 @@ part proofs/rules
 
 import ./air { Air }
 import ./diagnosis { Ceilings, Diagnosis, Policy, cause_for }
+import ./dial { Dial }
 import ./hall { Choices, Finding, Supply, Survey }
 import ./leak { Leak }
 import ./passes { Sums }
@@ -46,12 +47,13 @@ pub spec fn is_survey(given: Survey, log: Table, listed: [Rack], choices: Choice
         )
     })
     and is_ranked(given.ranked)
-    and is_advice(given.settings, given.ranked)
+    and is_advice(given.settings, given.ranked, given.policy.dial)
 }
 
 pub spec fn is_policy(policy: Policy, choices: Choices, interval: Duration) -> Bool {
   policy.margin == choices.margin
     and policy.sealed == choices.sealed
+    and policy.dial == choices.dial
     and stuck.is_run_for(policy.stuck_run, choices.stuck_after, interval)
 }
 
@@ -79,9 +81,9 @@ pub spec fn ceilings_in(ranked: [Finding]) -> [Ceilings] {
 }
 
 // There's a plan exactly when every rack has a ceiling.
-pub spec fn is_advice(settings: List<Int>?, ranked: [Finding]) -> Bool {
+pub spec fn is_advice(settings: List<Int?>?, ranked: [Finding], dial: Dial?) -> Bool {
   (settings is none) == (any finding in ranked { finding.diagnosis.ceilings is none })
-    and if settings is some(steps) { plan.is_plan(steps, ceilings_in(ranked)) }
+    and if settings is some(steps) { plan.is_plan(steps, ceilings_in(ranked), dial) }
 }
 
 // A log that's too short to show a stuck sensor can't show that one works, either.
@@ -142,11 +144,13 @@ pub proof fn every_setting_is_safe(
   rank: Int,
 ) {
   require is_survey(given, log, listed, choices), 0 <= rank < given.ranked.size
-  claim if given.settings is some(steps) and 0 <= count < steps.size {
+  claim if given.settings is some(steps)
+      and 0 <= count < steps.size
+      and steps[count] is some(setting) {
     Finding { rack, diagnosis } = given.ranked[rank]
     sealed: Percent = if rank < count { choices.sealed } else { 0 }
     every at in log.moments(rack) {
-      inlet_at(at, steps[count], diagnosis.gain(), sealed) + choices.margin <= rack.limit
+      inlet_at(at, setting, diagnosis.gain(), sealed) + choices.margin <= rack.limit
     }
   }
 }
@@ -218,8 +222,16 @@ pub spec fn has_working_sensors(log: Table, listed: [Rack], run: Int) -> Bool {
   }
 }
 
+// Every rack could take the dial's lowest setting, at least once it's sealed.
+pub spec fn is_within_reach(ranked: [Finding], dial: Dial?) -> Bool {
+  if dial is some(Dial { lowest, .. }) {
+    every rack in ceilings_in(ranked) { lowest <= rack.sealed }
+  }
+}
+
 pub spec fn is_all_clear(given: Survey) -> Bool {
-  given.settings is not none
+  given.settings is some(steps)
+    and steps.last() is some(some(_))
     and every finding in given.ranked { finding.diagnosis.stuck_exhaust is none }
 }
 
@@ -230,7 +242,9 @@ pub proof fn all_clear_means_working_sensors(
   choices: Choices,
 ) {
   require is_survey(given, log, listed, choices)
-  claim is_all_clear(given) == has_working_sensors(log, listed, given.policy.stuck_run)
+  claim is_all_clear(given)
+    == (has_working_sensors(log, listed, given.policy.stuck_run)
+      and is_within_reach(given.ranked, choices.dial))
 
   run = given.policy.stuck_run
   racks = given.ranked.map(finding => finding.rack)
@@ -245,7 +259,8 @@ pub proof fn all_clear_means_working_sensors(
     moments_have_the_series(log, finding.rack, given.extent.rows)
   }
 
-  prove is_all_clear(given) == has_working_sensors(log, racks, run)
+  prove is_all_clear(given)
+    == (has_working_sensors(log, racks, run) and is_within_reach(given.ranked, choices.dial))
 }
 
 // Whatever the model says, the supply is never over the limit, and an unsealed rack is never told

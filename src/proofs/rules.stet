@@ -77,7 +77,7 @@ pub proof fn parts_make_a_survey(
   require has_all_rows(log, listed, given.extent.rows)
   require are_diagnoses(diagnoses, log, listed, given.policy)
   require is_permutation(given.ranked, findings(listed, diagnoses))
-  require is_ranked(given.ranked), is_advice(given.settings, given.ranked)
+  require is_ranked(given.ranked), is_advice(given.settings, given.ranked, given.policy.dial)
   claim is_survey(given, log, listed, choices)
 
   prove findings(listed, diagnoses).map(finding => finding.rack) == listed
