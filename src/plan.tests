@@ -17,11 +17,11 @@ fn rack(ceilings: Ceilings?, excess: Int = 0) -> Diagnosis {
   }
 }
 
-fn settings_for(racks: [Diagnosis]) -> List<Int?>? {
+fn settings_for(racks: [Diagnosis], dial: Dial? = none) -> List<Int?>? {
   listed = racks.map(_ => Rack { name: "A", limit: 27_00 })
   schedule = Schedule.new(Moment.epoch(), Moment.epoch() + 1m, periods.no_list)
   extent = Extent { schedule, rows: 10, empty_cells: 0, periods: none }
-  policy = Policy { stuck_run: 5, margin: 0, sealed: 80 }
+  policy = Policy { stuck_run: 5, margin: 0, sealed: 80, dial }
   supply = Supply { coldest: 0, warmest: 0, stuck: none }
   Survey.new(extent, policy, supply, listed, racks).settings
 }
@@ -52,12 +52,10 @@ test "one rack with no ceiling leaves the hall with no setting" {
 
 type Small = Int where 0 <= it <= 4
 
-test "no other choice of racks allows a warmer supply" (pairs: [(Small, Small); 5]) {
-  ceilings = pairs.map(((now, gained)) => Ceilings { now, sealed: now + gained })
-
-  // Try every set of racks, and keep the best setting for each number of them.
-  var best = List.filled(6, -1)
-  for chosen in 0..32 {
+// Tries every set of racks, and returns the warmest supply for each number of them.
+fn best_by_count(ceilings: [Ceilings]) -> List<Int> {
+  var best = List.filled(ceilings.size + 1, -1)
+  for chosen in 0..1 << ceilings.size {
     var setting = Int.max_value(), count = 0
     for i, each_rack in ceilings {
       is_sealed = (chosen >> i) % 2 == 1
@@ -68,7 +66,23 @@ test "no other choice of racks allows a warmer supply" (pairs: [(Small, Small); 
     best[count] = max(best[count], setting)
   }
 
+  best
+}
+
+test "no other choice of racks allows a warmer supply" (pairs: [(Small, Small); 5]) {
+  ceilings = pairs.map(((now, gained)) => Ceilings { now, sealed: now + gained })
+  best = best_by_count(ceilings)
   enough = best.find(best[5]) else panic("the last one is there")
   expect settings_for(ceilings.map(each_rack => rack(each_rack)))
     == best[..enough + 1].map(setting => some(setting))
+}
+
+test "nor a warmer setting on a dial" (pairs: [(Small, Small); 5], lowest: Small, steps: Small) {
+  step = each(1, 2, 3)
+  marks = List.filled_by(steps + 1, i => lowest + i * step)
+  dial = Dial { lowest, highest: marks[steps], step }
+  ceilings = pairs.map(((now, gained)) => Ceilings { now, sealed: now + gained })
+  best = best_by_count(ceilings).map(ceiling => marks.filter(mark => mark <= ceiling).max())
+  enough = best.find(best[5]) else panic("the last one is there")
+  expect settings_for(ceilings.map(each_rack => rack(each_rack)), dial) == copy best[..enough + 1]
 }

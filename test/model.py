@@ -20,7 +20,7 @@ SWEPT_BYTES = 3 << 20
 GAPS = ["", "0", "0.0", "-0.00", "0.004", "00.00"]
 
 # Temperatures are in hundredths of a degree, and times in seconds.
-Hall = namedtuple("Hall", "limits sensors interval margin sealing stuck_after times periods")
+Hall = namedtuple("Hall", "limits sensors interval margin sealing stuck_after times periods dial")
 Rack = namedtuple("Rack", "name excess cause leak now sealed worst")
 
 
@@ -59,7 +59,8 @@ def any_hall(rng):
     stuck_after = interval * rng.randrange(1, 30) + rng.randrange(2)
     sealing = rng.choice([0, 33, 80, 80, 100])
     times = [START + interval * row for row in range(rows)]
-    return Hall(limits, sensors, interval, rng.randrange(1_00), sealing, stuck_after, times, None)
+    margin = rng.randrange(1_00)
+    return Hall(limits, sensors, interval, margin, sealing, stuck_after, times, None, None)
 
 
 def is_set_aside(periods, moment):
@@ -176,21 +177,51 @@ def diagnose(hall, name):
     return Rack(name, excess, cause if excess else "-", leak, *ceilings, worst)
 
 
+def with_dial(rng, logged):
+    """Returns the hall with a range of settings, which often ends at or beside one that it needs."""
+    hall = logged._replace(sensors={name: filled(each) for name, each in logged.sensors.items()})
+    racks = [diagnose(hall, name) for name in hall.limits]
+    best = min(rack.sealed for rack in racks)
+    needs = [best, rng.randrange(20_00)] + [rack.now for rack in racks if 0 <= rack.now < best] * 3
+    end = min(max(rng.choice(needs) + rng.choice([-1, 0, 0, 1]), 0), 50_00)
+    step = rng.choice([1, 10, 50, 75, 3_00])
+    below, above = rng.choice([0, end // step]), rng.choice([0, 3, 30])
+    return logged._replace(dial=range(end - below * step, end + above * step + 1, step))
+
+
 def plan(hall, racks):
     settings = [
         min(rack.sealed if rank < count else rack.now for rank, rack in enumerate(racks))
         for count in range(len(racks) + 1)
     ]
+    limiting = min(racks, key=lambda rack: rack.sealed).name
+    if hall.dial:
+        settings = [max((s for s in hall.dial if s <= most), default=None) for most in settings]
+    if settings[-1] is None:
+        yield "No supply setting is suggested:"
+        yield f"even with sealing, {limiting} needs colder air than the dial can give."
+        return
+
     yield "Work Max supply Rise"
     for count, setting in enumerate(settings[: settings.index(settings[-1]) + 1]):
         work = f"{count}. seal {racks[count - 1].name}" if count else "none"
+        if setting is None:
+            yield f"{work} - -"
+            continue
         rise = setting - max(hall.sensors["supply"])
         yield f"{work} {degrees(setting)} {'+' if rise > 0 else ''}{degrees(rise)}"
+
+    if None in settings:
+        yield "A step marked - has no safe setting: it needs colder air than the dial can give."
+    if hall.dial:
+        yield f"The dial runs from {degrees(hall.dial[0])} to {degrees(hall.dial[-1])} C,"
+        yield f"in steps of {degrees(hall.dial.step)}."
+        limiting = "The dial" if settings[-1] == hall.dial[-1] else limiting
 
     yield "Each step includes those above it, and keeps every predicted inlet"
     yield f"{degrees(hall.margin)} C under its limit. The rise is from the warmest logged supply."
     yield f"Sealing is taken to stop {hall.sealing}% of a leak."
-    yield f"{min(racks, key=lambda rack: rack.sealed).name} limits the last step."
+    yield f"{limiting} limits the last step."
 
 
 def report(logged):
@@ -243,10 +274,11 @@ def report(logged):
         yield rack.worst
 
 
-def check(seed, has_periods):
+def check(seed, has_periods, has_dial):
     rng = random.Random(seed)
     hall = with_outages(rng, any_hall(rng))
     hall = with_periods(rng, hall) if has_periods else hall
+    hall = with_dial(rng, hall) if has_dial else hall
     names = rng.sample(list(hall.sensors), len(hall.sensors))
     kept = [
         ",".join([time_of(hall, row)] + [degrees(r) if r else rng.choice(GAPS) for r in readings])
@@ -266,6 +298,8 @@ def check(seed, has_periods):
             out.write("from,to\n")
             out.writelines(f"{start},{time_text(end)}\n" for start, end in hall.periods)
         command += ["--skip", "skip.csv"]
+    if has_dial:
+        command += ["--dial", ":".join(map(degrees, [hall.dial[0], hall.dial[-1], hall.dial.step]))]
 
     # Blank lines make the same log large enough to be swept, in several parts.
     for ending in ("\n", "\n" * (SWEPT_BYTES // len(lines))):
@@ -277,5 +311,6 @@ def check(seed, has_periods):
 
 
 for seed in range(int(sys.argv[1]) if sys.argv[1:] else 200):
-    check(seed, has_periods=False)
-    check(seed, has_periods=True)
+    check(seed, has_periods=False, has_dial=False)
+    check(seed, has_periods=True, has_dial=False)
+    check(seed, has_periods=seed % 2 == 1, has_dial=True)
