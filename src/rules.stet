@@ -155,6 +155,29 @@ pub proof fn every_setting_is_safe(
   }
 }
 
+// The dial has each setting of the plan, and the last rack to be sealed always raises the setting.
+// This doesn't go by the definition of a dial's settings, so a slip in that can't make it say less.
+pub proof fn the_plan_suits_the_dial(
+  given: Survey,
+  log: Table,
+  listed: [Rack],
+  choices: Choices,
+  dial: Dial,
+  steps: List<Int?>,
+) {
+  require is_survey(given, log, listed, choices), choices.dial == dial, given.settings == steps
+  claim every step in steps {
+    if step is some(setting) {
+      setting <= dial.highest
+        and any clicks: Int { clicks >= 0 and setting == dial.lowest + clicks * dial.step }
+    }
+  }
+
+  claim every count in 0..steps.size - 1 {
+    steps[steps.size - 1] is some(last) and if steps[count] is some(earlier) { earlier < last }
+  }
+}
+
 // A stuck supply is reported, and withholds the plan and every maximum. A stuck inlet is reported,
 // and withholds the plan.
 pub proof fn stuck_sensors_withhold_advice(
@@ -249,6 +272,7 @@ pub proof fn all_clear_means_working_sensors(
   run = given.policy.stuck_run
   racks = given.ranked.map(finding => finding.rack)
   permutation_has_same_items(racks, listed)
+  if given.settings is some(steps) { last_step_is_within_reach(steps, given.ranked, choices.dial) }
   prove every i, finding in given.ranked {
     racks[i] == finding.rack
       and (finding.diagnosis.ceilings is not none and finding.diagnosis.stuck_exhaust is none)

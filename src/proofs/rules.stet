@@ -82,3 +82,10 @@ pub proof fn parts_make_a_survey(
 
   prove findings(listed, diagnoses).map(finding => finding.rack) == listed
 }
+
+proof fn last_step_is_within_reach(steps: [Int?], ranked: [Finding], dial: Dial?) {
+  require plan.is_plan(steps, ceilings_in(ranked), dial)
+  claim (steps[steps.size - 1] is not none) == is_within_reach(ranked, dial)
+
+  prove every rack in ceilings_in(ranked) { plan.can_set(dial, dial?.lowest else rack.sealed) }
+}
