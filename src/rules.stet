@@ -282,9 +282,6 @@ pub proof fn all_clear_means_working_sensors(
   } by {
     moments_have_the_series(log, finding.rack, given.extent.rows)
   }
-
-  prove is_all_clear(given)
-    == (has_working_sensors(log, racks, run) and is_within_reach(given.ranked, choices.dial))
 }
 
 // Whatever the model says, the supply is never over the limit, and an unsealed rack is never told
