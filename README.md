@@ -41,6 +41,7 @@ Here the supply would have to be 2.48 degrees colder today. With three racks sea
 | `--sealing PERCENT` | 80 | How much of the leaked heat sealing stops |
 | `--stuck-after TIME` | 1h | A sensor that doesn't change for this long is stuck |
 | `--skip FILE` | | Periods whose rows are [set aside](#setting-aside-a-glitch-or-an-outage) |
+| `--dial LOWEST:HIGHEST:STEP` | | The [settings that your cooling unit has](#planning-for-your-dial) |
 
 It exits with 0 after a report, or with 1 if that report has a stuck sensor or no setting. Bad input
 gives 2 and no report. Output that can't be written gives 3, or 141 if a pipe's reader has gone.
@@ -87,6 +88,34 @@ Every other reading is believed, so these faults can lead to a setting that's to
 - A dead sensor that flickers by more than 0.10, or for only part of the log, isn't found stuck.
 - Any wild reading but a zero is taken as true, and can look like a leak.
 - A sensor that's silent or frozen for less than `--stuck-after` can hide a hot spell.
+
+## Planning for your dial
+If your cooling unit can be set from 12 to 22 in half degrees, say so:
+
+    tmp/hotrack examples/racks.csv examples/hall.csv --dial 12:22:0.5
+
+```text
+Work         Max supply   Rise
+none              13.50  -2.86
+1. seal A03       15.50  -0.86
+2. seal B01       19.00  +2.64
+3. seal B03       22.00  +5.64
+
+The dial runs from 12.00 to 22.00 C, in steps of 0.50.
+Each step includes those above it, and keeps every predicted inlet 0.50 C under its limit.
+The rise is from the warmest logged supply. Sealing is taken to stop 80% of a leak.
+The dial limits the last step.
+```
+
+- **The settings** are LOWEST, LOWEST plus STEP, and so on up to HIGHEST, which has to be one of
+  them. Each number is from 0 to 150, with two decimal places at most, and STEP is more than 0.
+- **The plan is rounded down to them,** and ends as soon as it reaches its last setting. Earlier
+  steps all stay, even if two have the same setting. The rack table keeps its exact numbers and its
+  ranks.
+- **The closing line** names the dial if the last setting is HIGHEST, and otherwise the same rack as
+  with no dial.
+- **A step that needs colder air than LOWEST** has `-` for its setting, since none is safe until
+  more racks are sealed. If no sealing would be enough, there's no plan, and the exit code is 1.
 
 ## Setting aside a glitch or an outage
 One bad row can set the supply for the whole hall. This gives the example a glitch at one inlet:
@@ -177,7 +206,7 @@ src/rules.stet states most of them, and main is proved to report nothing that br
   case, the stretch that's found is such a run. Otherwise, the range that's found is its lowest and
   its highest reading. The report has a `Stuck:` line that names each one.
 - **Stuck sensors earn nothing.** A rack gets a maximum supply exactly when its inlet and the supply
-  aren't stuck, and the log is long enough to tell. There's a plan exactly when every rack has one.
+  aren't stuck, and the log is long enough to tell. There's a plan only if every rack has one.
   With a stuck exhaust, or any leak that wasn't measured, sealing doesn't raise that maximum.
 - **Maximum supplies.** At a rack's maximum, sealed or not, its predicted inlet is under its limit
   by the margin at every moment, and a hundredth of a degree more would break that. The maximum is
@@ -187,13 +216,17 @@ src/rules.stet states most of them, and main is proved to report nothing that br
   inlet is furthest above the supply. A hundredth of a degree over the unsealed maximum would break
   the margin in that row, and in no earlier one. Turning the row into a time is only tested.
 - **The plan.** The racks are in order of the supply that they need, and then of their overheating.
-  Each step keeps every predicted inlet under its limit by the margin. Sealing as many other racks
-  couldn't allow a warmer supply, and the plan ends at the first step that more sealing can't
-  improve.
+  Each setting keeps every predicted inlet under its limit by the margin. Sealing as many other
+  racks couldn't allow a warmer one, and the plan ends at the first step that more sealing can't
+  improve. If every rack has a maximum supply, there's a plan, unless one of them would need colder
+  air than the dial can give even when it's sealed.
+- **The dial.** Every setting in the plan is one that the dial has, and "warmer" and "improve" above
+  go by those settings. A step has no setting only if none of them is safe.
 - **Leaks and causes.** The regression sums that a leak is fitted to are exact, though their lanes
   wrap. Given that leak, the cause follows the rule of two thirds.
 - **Exit codes.** Apart from `--help`, 0 and 1 come only once the whole report is printed. It's 0
-  exactly when no sensor was stuck, and the log was long enough to tell.
+  exactly when no sensor was stuck, the log was long enough to tell, and every rack could take the
+  dial's lowest setting once it's sealed, if there's a dial.
 
 Two rules for periods are proved on their own. That the readers apply them to each line is only
 tested.
@@ -228,6 +261,7 @@ It's proved that each part is then read to its end.
 - That the model is right: the advice is followed in simulated halls, but hasn't met a real one.
 - That a stuck stretch which is reported is the whole of the first one, and that racks which tie
   stay in the order listed.
-- Reading the options, the racks and the periods, and all that's printed but the names of stuck
-  sensors. Scripts check whole reports against a slow model in Python, on generated halls, and the
-  totals, causes, leaks, maximums and worst times of a swept month of 1,000 racks.
+- Reading the options, the dial, the racks and the periods, and all that's printed but the names of
+  stuck sensors, such as each rise and what limits the last step. Scripts check whole reports
+  against a slow model in Python, on generated halls with and without dials, and the totals, causes,
+  leaks, maximums and worst times of a swept month of 1,000 racks.

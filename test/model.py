@@ -178,7 +178,7 @@ def diagnose(hall, name):
 
 
 def with_dial(rng, logged):
-    """Returns the hall with a range of settings, which often ends at or beside one that it needs."""
+    """Returns the hall with a dial, which often ends at or beside a setting that it needs."""
     hall = logged._replace(sensors={name: filled(each) for name, each in logged.sensors.items()})
     racks = [diagnose(hall, name) for name in hall.limits]
     best = min(rack.sealed for rack in racks)

@@ -18,3 +18,9 @@ grep -q ' A01 .* -2.67  .*2027-01-05T09:10:00Z$' spoiled
 grep -qx 'Set aside: 1 period. This report covers only the other 143 rows.' mended
 grep -q '^none  *13.88 ' mended
 grep -q '^3. seal B03  *23.56 ' mended
+
+# This is the dial that README.md plans for.
+"$PROGRAM" "$examples/racks.csv" "$examples/hall.csv" --dial 12:22:0.5 > dialed
+grep -q '^none  *13.50 ' dialed
+grep -q '^3. seal B03  *22.00 ' dialed
+grep -qx 'The dial limits the last step.' dialed
