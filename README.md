@@ -76,9 +76,9 @@ A prediction replays the log, and assumes that inlets follow the supply degree f
 nothing of heavier loads or other fan speeds, so raise the supply in steps, and log again.
 
 The supply, an inlet or an exhaust is **stuck** if it's frozen, giving the same reading for as long
-as `--stuck-after`. In a log with enough rows to show that, it's also stuck if it only flickers: its
-highest and lowest readings in the whole log are 0.10 degrees apart or less. So a healthy sensor
-that never moves by more than 0.10 is called stuck too.
+as `--stuck-after`, and in five rows at least. In a log with enough rows to show that, it's also
+stuck if it only flickers: its highest and lowest readings in the whole log are 0.10 degrees apart
+or less. So a healthy sensor that never moves by more than 0.10 is called stuck too.
 
 A stuck exhaust sensor takes away that rack's credit for sealing. With a stuck inlet or supply
 sensor, or a log too short to show one, no setting is suggested for the hall.
@@ -87,7 +87,8 @@ Every other reading is believed, so these faults can lead to a setting that's to
 
 - A dead sensor that flickers by more than 0.10, or for only part of the log, isn't found stuck.
 - Any wild reading but a zero is taken as true, and can look like a leak.
-- A sensor that's silent or frozen for less than `--stuck-after` can hide a hot spell.
+- A sensor that's silent or frozen for less than `--stuck-after`, or in fewer than five rows, can
+  hide a hot spell.
 
 ## Planning for your dial
 If your cooling unit can be set from 12 to 22 in half degrees, say so:
@@ -193,18 +194,21 @@ never changes the report, but the file is read again. That also happens if a sen
 hours, or a rack's cause is a close call.
 
 ## What's proved
-These hold whether a log is swept or read into memory, for any readings in its kept rows.
-src/rules.stet states most of them, and main is proved to report nothing that breaks them.
+The proofs start from the log's readings, once they've been read from its text, and end at the
+numbers that the report is printed from. Reading and printing are
+[only tested](#whats-only-tested), except where a rule says otherwise. The rules hold for any
+readings in the kept rows, whether the log is swept or read into memory. src/rules.stet states most
+of them.
 
-- **Racks.** Each listed rack is in the survey once, and is judged by its own limit and by the
-  columns that have its name. A header is refused if one of those is missing, or if it has any other
-  sensor.
-- **Totals.** A rack's total of hundredths of a degree above its limit equals the plain sum. Turning
-  that into degree-minutes rounds up, by less than a hundredth.
-- **Stuck sensors.** The supply, an inlet or an exhaust is found stuck exactly when it has enough
-  equal readings in a row, or stays within 0.10 for the whole of a long enough log. In the first
-  case, the stretch that's found is such a run. Otherwise, the range that's found is its lowest and
-  its highest reading. The report has a `Stuck:` line that names each one.
+- **Racks.** Each listed rack is judged once, by its own limit and by the columns that have its
+  name. A header is refused if one of those is missing, or if it has any other sensor.
+- **Totals.** A rack's overheating equals the plain sum of how far each reading is above its limit.
+  Turning that into degree-minutes rounds up, by less than a hundredth.
+- **Stuck sensors.** A sensor is found stuck exactly when it's frozen or it only flickers. Frozen
+  means the same reading for as long as `--stuck-after`, and in five rows at least. Flickering means
+  staying within 0.10 for the whole log, if the log is long enough to show a frozen sensor. The
+  stretch or the range that's found is a true one, and the printed report has a `Stuck:` line for
+  each such sensor.
 - **Stuck sensors earn nothing.** A rack gets a maximum supply exactly when its inlet and the supply
   aren't stuck, and the log is long enough to tell. There's a plan only if every rack has one.
   With a stuck exhaust, or any leak that wasn't measured, sealing doesn't raise that maximum.
@@ -212,56 +216,54 @@ src/rules.stet states most of them, and main is proved to report nothing that br
   by the margin at every moment, and a hundredth of a degree more would break that. The maximum is
   never above the limit, and for an unsealed rack it's below every supply temperature at which the
   rack really overheated. No predicted inlet is colder than the supply.
-- **Worst moments.** A rack has a worst row exactly when it has a maximum supply. It's the row whose
-  inlet is furthest above the supply. A hundredth of a degree over the unsealed maximum would break
-  the margin in that row, and in no earlier one. Turning the row into a time is only tested.
+- **Worst moments.** Each rack that has a maximum supply has a worst row. It's the first row that
+  would break the margin if the supply were a hundredth of a degree over the unsealed maximum.
 - **The plan.** The racks are in order of the supply that they need, and then of their overheating.
-  Each setting keeps every predicted inlet under its limit by the margin. Sealing as many other
-  racks couldn't allow a warmer one, and the plan ends at the first step that more sealing can't
-  improve. If every rack has a maximum supply, there's a plan, unless one of them would need colder
-  air than the dial can give even when it's sealed.
-- **The dial.** Every setting in the plan is one that the dial has, and "warmer" and "improve" above
-  go by those settings. A step has no setting only if none of them is safe.
-- **Leaks and causes.** The regression sums that a leak is fitted to are exact, though their lanes
-  wrap. Given that leak, the cause follows the rule of two thirds.
-- **Exit codes.** Apart from `--help`, 0 and 1 come only once the whole report is printed. It's 0
-  exactly when no sensor was stuck, the log was long enough to tell, and every rack could take the
-  dial's lowest setting once it's sealed, if there's a dial.
+  Once a step's racks are sealed, its setting keeps every predicted inlet under its limit by the
+  margin. No other choice of as many racks would allow a warmer setting, and the plan ends at the
+  first step that more sealing can't improve. If every rack has a maximum supply, there's a plan,
+  unless one of them would need colder air than the dial can give even when it's sealed.
+- **The dial.** Every setting in the plan is one that the dial has, and only those count as warmer
+  in the rule above. A step has no setting only if none of them is safe.
+- **Leaks and causes.** The sums that a leak is estimated from are exact. Given that leak, the cause
+  follows the rule of two thirds, or is `unclear` if the rack has no maximum supply. **The estimate
+  itself is only tested,** and every setting after sealing relies on it.
+- **Exit codes.** Once the options are accepted, 0 and 1 come only after the whole report is
+  printed. Of the two, it's 0 exactly when no sensor was stuck, the log was long enough to tell, and
+  the dial, if there is one, goes low enough for every rack once it's sealed.
 
-Two rules for periods are proved on their own. That the readers apply them to each line is only
+Two rules for periods are proved on their own. That they're applied to each line of the log is only
 tested.
 
 - A time is set aside exactly when a listed period has it, in any order and with any overlap.
 - Given the first two kept times, each later row is due at the first time that's a whole number of
-  intervals after the row before, and in no period. The first two are refused exactly when they're
-  out of order, or have a period between them.
+  intervals after the row before, and in no period. The first two are refused exactly when the
+  second isn't later than the first, or a period lies between them.
 
-### Where the proofs stop
-They start from the readings that a parser hands over, and end at the survey's numbers. For a sweep,
-that takes in the SIMD passes over each tile, the guesses, and joining the parts and the cores'
-tallies. They're about runs that give a report, so they don't say that a sound log gets one. They
-assume that Stet's maps and folds over cores give what a plain loop would.
+The proofs assume that Stet's way of sharing work among cores gives what a plain loop would.
 
-**Checked on every run:** that a sweep's parts cover the file from its first kept row on, each once.
-It's proved that each part is then read to its end.
+**Checked on every run:** that the parts of a sweep cover the file from its first kept row on, each
+once. It's proved that the sweep then gets to the end of each part.
 
 ## What's only tested
-- Turning text into readings, which includes empty cells and zeros, finding where a part's lines
-  begin, and refusing a log that's damaged or unevenly spaced. The SIMD scanners are compared with
-  the plain parser, and a sweep with a log in memory, on generated halls and damaged logs. So are
-  logs that mark the same outages with zeros and with empty cells.
-- That a log in memory has every kept row of its text, and that a sweep finds the first one.
+- Turning text into readings, which includes empty cells and zeros, and refusing a log that's
+  damaged or unevenly spaced. The SIMD scanners are compared with the plain parser, and a sweep with
+  a log in memory, on generated halls and damaged logs. So are logs that mark the same outages with
+  zeros and with empty cells.
+- That every kept row of the text is counted, whether the log is swept or read into memory.
 - That rows which are set aside make no difference, and that each printed time is a kept row's true
   time. Generated logs with periods, whose rows are damaged, repeated, misplaced or missing, are
   compared with the same kept rows in an unbroken log, and with the slow model.
 - That a sound log gets a report, and that an ordinary one is swept in one pass.
-- The formula that fits a leak to its sums, and its thresholds. The claims call the same function.
-  They also share the five readings that it takes to be stuck, and the 2 degrees by which supply air
-  may warm on its way to a rack.
-- That the model is right: the advice is followed in simulated halls, but hasn't met a real one.
+- The formula that estimates a leak from its sums, and its thresholds.
+- Two numbers that the proofs take from the code: the five rows that it takes to be frozen, and the
+  2 degrees by which supply air may warm on its way to a rack.
+- That the predictions are right: the advice is followed in simulated halls, but hasn't met a real
+  one.
 - That a stuck stretch which is reported is the whole of the first one, and that racks which tie
   stay in the order listed.
-- Reading the options, the dial, the racks and the periods, and all that's printed but the names of
-  stuck sensors, such as each rise and what limits the last step. Scripts check whole reports
-  against a slow model in Python, on generated halls with and without dials, and the totals, causes,
-  leaks, maximums and worst times of a swept month of 1,000 racks.
+- Reading the options, the dial, the racks and the periods, and that bad input gives exit code 2.
+- All that's printed but the names of stuck sensors. That includes each setting and rise, the racks
+  to seal, and what limits the last step. Scripts check whole reports against a slow model in
+  Python, on generated halls with and without dials, and the totals, causes, leaks, maximums and
+  worst times of a swept month of 1,000 racks.
