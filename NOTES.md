@@ -1,11 +1,7 @@
 # Notes
 
 ## Open questions
-- What should the plan say when it needs colder air than the dial's LOWEST? The ticket for `--dial`
-  doesn't say. Rounding up to LOWEST would break rule 3, and a colder number would break rule 14. So
-  for now such a step stays, with `-` for its setting and its rise, and a line says why. If no
-  sealing would reach LOWEST, no setting is suggested, and the exit code is 1, as for any other
-  report with no setting.
+None.
 
 ## Rules that must always hold
 With `--skip`, the log in rules 1 to 10 is its kept rows.

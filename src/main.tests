@@ -1005,3 +1005,46 @@ test "there's no plan unless sealing can reach the dial's lowest setting" with s
     expect just_enough.stdout.contains("4. seal D       23.65  +7.25\n\n")
   })
 }
+
+// A log with a row every ten minutes. `readings` gives each row's, in hundredths of a degree.
+fn log_of(names: Str, rows: Size, readings: fn(Int) -> List<Int>) -> Text {
+  var text = "time,{names}\n"
+  for row in 0..rows {
+    time = Moment.from_seconds(1_799_107_200) + 10m * row
+    text.add("{time},{readings(row).map(reading => format(reading)).join(",")}\n")
+  }
+
+  text
+}
+
+test "a plan that reaches the dial only after sealing exits with 0" with scenarios {
+  input = log_of("supply,A.inlet,A.exhaust,B.inlet,B.exhaust", 32, row => {
+    (supply, heat) = (15_90 + row % 2 * 20, 8_00 + row / 2 % 2 * 4_00)
+    leaky = supply + 3_00 + heat / 2
+    [supply, leaky, leaky + heat, supply + 50, supply + 50 + heat]
+  })
+
+  stdout = """
+    Log: 2 racks, every 600s from 2027-01-05T00:00:00Z to 2027-01-05T05:10:00Z
+    Supply air: 15.90 to 16.10 C
+    Overheating: 0.00 degree-minutes, at 0 racks
+
+    Work       Max supply   Rise
+    none                -      -
+    1. seal A       22.00  +5.90
+
+    A step marked - has no safe setting: it needs colder air than the dial can give.
+    The dial runs from 18.00 to 24.00 C, in steps of 0.50.
+    Each step includes those above it, and keeps every predicted inlet 0.50 C under its limit.
+    The rise is from the warmest logged supply. Sealing is taken to stop 80% of a leak.
+    A limits the last step.
+
+    Rank  Rack  Limit  Degree-min  Cause  Leak  Max supply  If sealed              Worst at
+       1  A     27.00        0.00  -       33%       17.50      22.30  2027-01-05T00:20:00Z
+       -  B     27.00        0.00  -       <2%       26.00          -  2027-01-05T00:00:00Z
+
+    """
+  with_tool(() => {
+    expect run_command("two.csv - --dial 18:24:0.5", input: input) == CommandResult { stdout }
+  })
+}
