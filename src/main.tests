@@ -1048,3 +1048,35 @@ test "a plan that reaches the dial only after sealing exits with 0" with scenari
     expect run_command("two.csv - --dial 18:24:0.5", input: input) == CommandResult { stdout }
   })
 }
+
+test "a supply that cycles isn't blamed on a leak" with scenarios {
+  // The rack has no leak and a steady load, and takes a few minutes to follow the supply.
+  var input = "time,supply,A.inlet,A.exhaust\n", inlet = 26.0, exhaust = 38.0
+  for minute in 0..120 {
+    supply = if minute / 15 % 2 == 0 { 27.0 } else { 23.0 }
+    inlet += (supply + 1.5 - inlet) / 3.0
+    exhaust += (inlet + 12.0 - exhaust) / 5.0
+    cells = [supply, inlet, exhaust].map(reading => reading.to_fixed(2))
+    input.add("{Moment.from_seconds(1_799_107_200) + 1m * minute},{cells.join(",")}\n")
+  }
+
+  stdout = """
+    Log: 1 rack, every 60s from 2027-01-05T00:00:00Z to 2027-01-05T01:59:00Z
+    Supply air: 23.00 to 27.00 C
+    Overheating: 66.22 degree-minutes, at 1 rack
+
+    Work  Max supply   Rise
+    none       22.34  -4.66
+
+    Each step includes those above it, and keeps every predicted inlet 0.50 C under its limit.
+    The rise is from the warmest logged supply. Sealing is taken to stop 80% of a leak.
+    A limits the last step.
+
+    Rank  Rack  Limit  Degree-min  Cause   Leak  Max supply  If sealed              Worst at
+       -  A     27.00       66.22  supply     ?       22.34          -  2027-01-05T00:15:00Z
+
+    """
+  with_tool(() => {
+    expect run_command("one.csv -", input: input) == CommandResult { stdout }
+  })
+}
