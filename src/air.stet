@@ -28,6 +28,11 @@ pub spec fn inlets(moments: [Air]) -> [Temperature] { moments.map(at => at.inlet
 
 pub spec fn exhausts(moments: [Air]) -> [Temperature] { moments.map(at => at.exhaust) }
 
+// The variance of `value`, scaled by the square of the number of moments.
+pub spec fn variance(moments: [Air], value: fn(Air) -> Int) -> Int {
+  moments.size * moments.sum(at => value(at) * value(at)) - moments.sum(value) * moments.sum(value)
+}
+
 // The most that `value` is at any moment, or zero if that's more.
 pub spec fn peak(moments: [Air], value: fn(Air) -> Int) -> Int {
   claim result >= 0 and every at in moments { value(at) <= result }

@@ -42,6 +42,10 @@ fn survey_of(truth: [TrueRack], edit rng: random.Rng) -> Survey {
     text.add("{minute * 60},{cells.join(",")}\n")
   }
 
+  survey_of_text(text, listed)
+}
+
+fn survey_of_text(text: Str, listed: [Rack]) -> Survey {
   io.save("log.csv", text)
   source = log.read(io.reader("log.csv"), listed, periods.no_list, 2000)
   survey(source, listed, Choices { stuck_after: 1h, margin: 50, sealed: 80 })
@@ -82,4 +86,23 @@ test "each rack's share of exhaust is found to within a point" (seed: u64) {
       expect share == 0.0 and finding.diagnosis.leak == :negligible
     }
   }
+}
+
+test "a rack with no leak that lags behind a cycling supply is never to be sealed" (seed: u64) {
+  var rng = random.new(seed)
+  (middle, swing, half_cycle) = (14.0 + 12.0 * rng.float(), 4.0 * rng.float(), 5 + rng.below(20))
+  (offset, heat) = (10.0 * rng.float(), 6.0 + 8.0 * rng.float())
+  (inlet_lag, exhaust_lag) = (1.0 + 5.0 * rng.float(), 1.0 + 9.0 * rng.float())
+  var text = "time,supply,A.inlet,A.exhaust\n", inlet = middle + offset, exhaust = inlet + heat
+  for minute in 0..minutes {
+    supply = middle + if minute / half_cycle % 2 == 0 { swing } else { -swing }
+    inlet += (supply + offset - inlet) / inlet_lag
+    exhaust += (inlet + heat - exhaust) / exhaust_lag
+    cells = [supply, inlet, exhaust].map(reading => reading.to_fixed(2))
+    text.add("{minute * 60},{cells.join(",")}\n")
+  }
+
+  found = survey_of_text(text, [Rack { name: "A", limit: 27_00 }]).ranked[0].diagnosis
+  expect found.leak is not :measured(_) and found.cause is not some(:exhaust | :both)
+  expect found.ceilings?.sealed == found.ceilings?.now
 }

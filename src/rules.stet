@@ -325,3 +325,17 @@ pub proof fn only_a_measured_leak_earns(
     ceilings.sealed == ceilings.now
   }
 }
+
+// Sealing earns nothing for a rack whose heat varies less than the supply does. This doesn't go by
+// how a leak is fitted.
+pub proof fn a_moving_supply_earns_nothing(
+  given: Diagnosis,
+  moments: [Air],
+  limit: Int,
+  policy: Policy,
+) {
+  require is_diagnosis(given, moments, limit, policy)
+  claim if air.variance(moments, at => at.heat()) < air.variance(moments, at => at.supply) {
+    given.leak == :unknown and given.ceilings?.sealed == given.ceilings?.now
+  }
+}
