@@ -4,7 +4,7 @@
 None.
 
 ## Rules that must always hold
-With `--skip`, the log in rules 1 to 10 is its kept rows.
+With `--skip`, the log in rules 1 to 10 and 17 is its kept rows.
 
 1. A rack's degree-minutes are exactly what I'd get by adding up its readings one at a time.
 2. A stuck sensor is reported, and is never the reason that I'm told to use warmer air.
@@ -26,6 +26,7 @@ With `--skip`, the log in rules 1 to 10 is its kept rows.
 14. Every setting in the plan is one that my dial has.
 15. The plan never goes on sealing racks once my dial can gain nothing more from it.
 16. Without `--dial`, the plan isn't rounded, and the report doesn't mention a dial.
+17. Sealing earns nothing for a rack whose `exhaust - inlet` varies less than the supply does.
 
 ## Other rules
 - Readings are rounded to hundredths of a degree, with halves going away from zero. A limit or a
@@ -47,8 +48,8 @@ With `--skip`, the log in rules 1 to 10 is its kept rows.
 - A stuck sensor gets one line: for its first frozen stretch if it has one, and otherwise for its
   flickering. Either way, it's distrusted for the whole log.
 - A leak is measured only from 30 rows or more, where `exhaust - inlet` has a standard deviation of
-  at least 0.5 degrees and explains a quarter of the variance of `inlet - supply`. A share under 2%
-  is no leak, and one over 90% is taken as 90%.
+  at least 0.5 degrees and at least the supply's, and explains a quarter of the variance of
+  `inlet - supply`. A share under 2% is no leak, and one over 90% is taken as 90%.
 - Overheating that's left once the leak is removed is blamed on the supply only as far as the supply
   plus 2 degrees would cause it. With a stuck inlet or supply sensor, or a log too short to show
   one, the cause is unclear.

@@ -62,8 +62,9 @@ The files are CSV, in degrees Celsius from -50 to 150. Give `-` as the log to re
 - **Degree-min** is the time above the limit, weighted by how far above. A `?` after it means that
   the inlet's sensor was stuck.
 - **Leak** is the share of the inlet air that's the rack's exhaust. It comes from a regression of
-  `inlet - supply` on `exhaust - inlet`, so it needs a load that varies. A `?` means that the log
-  can't tell, and then sealing gets no credit.
+  `inlet - supply` on `exhaust - inlet`, so it needs a load that varies: the standard deviation of
+  `exhaust - inlet` has to be at least 0.5 degrees, and at least the supply's. A `?` means that the
+  log can't tell, and then sealing gets no credit.
 - **Cause** is whichever explains two thirds of the overheating: `exhaust`, `supply` or `both`. If
   they don't, it's `unclear`, as with a steady load, or heat from a neighbor.
 - **Max supply** is the warmest supply that keeps the predicted inlet under its limit by the margin,
@@ -74,6 +75,9 @@ The files are CSV, in degrees Celsius from -50 to 150. Give `-` as the log to re
 
 A prediction replays the log, and assumes that inlets follow the supply degree for degree. It knows
 nothing of heavier loads or other fan speeds, so raise the supply in steps, and log again.
+
+**Log with a steady supply.** A real leak gets `?` when the supply moves more than the load, as
+after a large change of setting. A moving supply can still distort a leak that's measured.
 
 The supply, an inlet or an exhaust is **stuck** if it's frozen, giving the same reading for as long
 as `--stuck-after`, and in five rows at least. In a log with enough rows to show that, it's also
@@ -228,6 +232,8 @@ of them.
 - **Leaks and causes.** The sums that a leak is estimated from are exact. Given that leak, the cause
   follows the rule of two thirds, or is `unclear` if the rack has no maximum supply. **The estimate
   itself is only tested,** and every setting after sealing relies on it.
+- **A moving supply earns nothing.** If a rack's `exhaust - inlet` varies less than the supply does,
+  its leak is unknown, and sealing doesn't raise its maximum supply.
 - **Exit codes.** Once the options are accepted, 0 and 1 come only after the whole report is
   printed. Of the two, it's 0 exactly when no sensor was stuck, the log was long enough to tell, and
   the dial, if there is one, goes low enough for every rack once it's sealed.
@@ -255,7 +261,8 @@ once. It's proved that the sweep then gets to the end of each part.
   time. Generated logs with periods, whose rows are damaged, repeated, misplaced or missing, are
   compared with the same kept rows in an unbroken log, and with the slow model.
 - That a sound log gets a report, and that an ordinary one is swept in one pass.
-- The formula that estimates a leak from its sums, and its thresholds.
+- The formula that estimates a leak from its sums, and its other thresholds. That includes
+  measuring one where `exhaust - inlet` varies just as much as the supply.
 - Two numbers that the proofs take from the code: the five rows that it takes to be frozen, and the
   2 degrees by which supply air may warm on its way to a rack.
 - That the predictions are right: the advice is followed in simulated halls, but hasn't met a real

@@ -9,6 +9,9 @@
 //
 // Fitting the lift to exhaust - supply would give r directly, but anything that warms an inlet
 // warms its exhaust too, so that would find a leak where there's none.
+//
+// So would a supply that moves more than the load. The inlet lags behind it, and the exhaust behind
+// the inlet, which makes the lift and the heat rise and fall together.
 import ./passes { Sums }
 
 pub const gain_bits = 12
@@ -32,13 +35,19 @@ pub type Leak =
   | unknown  // The load was too steady to tell, or the readings don't follow the model.
 
 pub fn fit(sums: Sums) -> Leak {
+  claim if sums.count * sums.heat_squared - sums.heat * sums.heat
+      < sums.count * sums.supply_squared - sums.supply * sums.supply {
+    result == :unknown
+  }
+
   // These variances and the covariance are all scaled by the square of the count.
   count = i128(sums.count)
   heat_variance = count * sums.heat_squared - i128(sums.heat) * sums.heat
   lift_variance = count * sums.lift_squared - i128(sums.lift) * sums.lift
+  supply_variance = count * sums.supply_squared - i128(sums.supply) * sums.supply
   covariance = count * sums.heat_by_lift - i128(sums.heat) * sums.lift
 
-  min_variance = count * count * min_heat_deviation * min_heat_deviation
+  min_variance = max(count * count * min_heat_deviation * min_heat_deviation, supply_variance)
   if count < min_readings or heat_variance < min_variance { return :unknown }
 
   gain = covariance * unit_gain / heat_variance

@@ -1080,3 +1080,39 @@ test "a supply that cycles isn't blamed on a leak" with scenarios {
     expect run_command("one.csv -", input: input) == CommandResult { stdout }
   })
 }
+
+test "a leak is measured if the heat varies just as much as the supply, and not if less"
+    with scenarios {
+  names = ["A", "B", "C", "D"].map(rack => ",{rack}.inlet,{rack}.exhaust").join("")
+  input = log_of("supply{names}", 32, row => {
+    (supply, busy) = (15_00 + row % 2 * 2_00, row / 2 % 2)
+    (equal, less) = (9_00 + busy * 2_00, 9_01 + busy * 1_98)
+    (a, b, tight) = (supply + 6_00 + busy * 1_00, supply + 5_00 + busy * 99, supply + 50)
+    [supply, a, a + equal, b, b + less, tight, tight + equal, tight, tight + less]
+  })
+
+  stdout = """
+    Log: 4 racks, every 600s from 2027-01-05T00:00:00Z to 2027-01-05T05:10:00Z
+    Supply air: 15.00 to 17.00 C
+    Overheating: 0.00 degree-minutes, at 0 racks
+
+    Work       Max supply   Rise
+    none            19.50  +2.50
+    1. seal A       20.51  +3.51
+
+    Each step includes those above it, and keeps every predicted inlet 0.50 C under its limit.
+    The rise is from the warmest logged supply. Sealing is taken to stop 80% of a leak.
+    B limits the last step.
+
+    Rank  Rack  Limit  Degree-min  Cause  Leak  Max supply  If sealed              Worst at
+       1  A     27.00        0.00  -       33%       19.50      23.90  2027-01-05T00:20:00Z
+       -  B     27.00        0.00  -         ?       20.51          -  2027-01-05T00:20:00Z
+       -  C     27.00        0.00  -       <2%       26.00          -  2027-01-05T00:00:00Z
+       -  D     27.00        0.00  -         ?       26.00          -  2027-01-05T00:00:00Z
+
+    """
+  with_tool(() => {
+    write_file("four.csv", "rack,limit\nA,27\nB,27\nC,27\nD,27\n")
+    expect run_command("four.csv -", input: input) == CommandResult { stdout }
+  })
+}

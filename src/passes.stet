@@ -16,7 +16,8 @@ pub data Readings { supply: [Temperature], inlet: [Temperature], exhaust: [Tempe
 
 pub spec fn Readings.moments(self) -> [Air] { air.of(@supply, @inlet, @exhaust) }
 
-// The sums for a regression of the lift (inlet - supply) on the heat (exhaust - inlet).
+// The sums for a regression of the lift (inlet - supply) on the heat (exhaust - inlet), and for
+// the supply's variance.
 pub data Sums {
   count: Size = 0,
   heat: Int = 0,
@@ -24,6 +25,8 @@ pub data Sums {
   heat_squared: Int = 0,
   lift_squared: Int = 0,
   heat_by_lift: Int = 0,
+  supply: Int = 0,
+  supply_squared: Int = 0,
 }
 
 // These are the sums in `before`, with each of the moments added.
@@ -34,6 +37,8 @@ pub spec fn Sums.extends(self, before: Sums, moments: [Air]) -> Bool {
     and @heat_squared == before.heat_squared + moments.sum(at => at.heat() * at.heat())
     and @lift_squared == before.lift_squared + moments.sum(at => at.lift() * at.lift())
     and @heat_by_lift == before.heat_by_lift + moments.sum(at => at.heat() * at.lift())
+    and @supply == before.supply + moments.sum(at => at.supply)
+    and @supply_squared == before.supply_squared + moments.sum(at => at.supply * at.supply)
 }
 
 pub spec fn Sums.are_of(self, moments: [Air]) -> Bool { @extends(Sums {}, moments) }
@@ -45,6 +50,8 @@ pub fn Sums.add(edit self, other: Sums) {
   @heat_squared += other.heat_squared
   @lift_squared += other.lift_squared
   @heat_by_lift += other.heat_by_lift
+  @supply += other.supply
+  @supply_squared += other.supply_squared
 }
 
 // Adds up how far each reading is above the limit.
@@ -100,6 +107,8 @@ pub fn regression_sums(readings: Readings) -> Sums {
     sums.heat_squared += heat * heat
     sums.lift_squared += lift * lift
     sums.heat_by_lift += heat * lift
+    sums.supply += supply[i]
+    sums.supply_squared += Int(supply[i]) * supply[i]
   }
 
   sums
@@ -118,6 +127,7 @@ simd fn Sums.add_vectors(
   spec moments = air.of(supply, inlet, exhaust)
   var heats = LaneTotals {}, lifts = LaneTotals {}
   var heat_squares = LaneTotals {}, lift_squares = LaneTotals {}, products = LaneTotals {}
+  var supplies = LaneTotals {}, supply_squares = LaneTotals {}
   ones = [i16(1); 16]
   for vector in 0..inlet.size / 16 {
     spec done = moments[..vector * 16]
@@ -127,11 +137,14 @@ simd fn Sums.add_vectors(
     invariant heat_squares.has(vector, done.sum(at => at.heat() * at.heat()))
     invariant lift_squares.has(vector, done.sum(at => at.lift() * at.lift()))
     invariant products.has(vector, done.sum(at => at.heat() * at.lift()))
+    invariant supplies.has(vector, done.sum(at => at.supply))
+    invariant supply_squares.has(vector, done.sum(at => at.supply * at.supply))
 
     first = vector * 16
-    var heat = [i16(0); 16], lift = [i16(0); 16]
+    var heat = [i16(0); 16], lift = [i16(0); 16], supplied = [i16(0); 16]
     for k in 0..16 { heat[k] = exhaust[first + k] - inlet[first + k] }
     for k in 0..16 { lift[k] = inlet[first + k] - supply[first + k] }
+    for k in 0..16 { supplied[k] = supply[first + k] }
 
     spec next = moments[first..first + 16]
     prove every k in 0..16 { heat[k] == next[k].heat() and lift[k] == next[k].lift() }
@@ -141,6 +154,8 @@ simd fn Sums.add_vectors(
       dot_is_sum(heat, heat, 16, next, at => at.heat() * at.heat())
       dot_is_sum(lift, lift, 16, next, at => at.lift() * at.lift())
       dot_is_sum(heat, lift, 16, next, at => at.heat() * at.lift())
+      dot_is_sum(supplied, ones, 16, next, at => at.supply)
+      dot_is_sum(supplied, supplied, 16, next, at => at.supply * at.supply)
     }
 
     heats.add_products(heat, ones)
@@ -148,6 +163,8 @@ simd fn Sums.add_vectors(
     heat_squares.add_products(heat, heat)
     lift_squares.add_products(lift, lift)
     products.add_products(heat, lift)
+    supplies.add_products(supplied, ones)
+    supply_squares.add_products(supplied, supplied)
   }
 
   @count += inlet.size
@@ -156,6 +173,8 @@ simd fn Sums.add_vectors(
   @heat_squared += heat_squares.total()
   @lift_squared += lift_squares.total()
   @heat_by_lift += products.total()
+  @supply += supplies.total()
+  @supply_squared += supply_squares.total()
 }
 
 // Totals that are too large for 32-bit lanes, kept without widening them. `wrapped` has each

@@ -34,6 +34,8 @@ fn plain_sums(rows: [Row]) -> Sums {
     heat_squared: heats.sum(heat => heat * heat),
     lift_squared: lifts.sum(lift => lift * lift),
     heat_by_lift: List.filled_by(rows.size, i => heats[i] * lifts[i]).sum(),
+    supply: rows.sum(row => Int(row.supply)),
+    supply_squared: rows.sum(row => Int(row.supply) * row.supply),
   }
 }
 

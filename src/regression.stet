@@ -9,7 +9,7 @@ import ./passes { Sums }
 import ./strips { Half, Lane, RowCount, Strips, half_of, lanes, pair_of, paired }
 import ./tiles { tile_rows }
 
-// An i32 can add up a tile's products of heats and lifts, if every reading is from zero to this.
+// An i32 can add up a tile's products, if every reading is from zero to this.
 const narrow_limit: i16 = (1 << 13) - 1
 
 pub type Regression {
@@ -19,6 +19,8 @@ pub type Regression {
   heat_squared: [Int; lanes] = [0; lanes],
   lift_squared: [Int; lanes] = [0; lanes],
   heat_by_lift: [Int; lanes] = [0; lanes],
+  supply: [Int; lanes] = [0; lanes],
+  supply_squared: [Int; lanes] = [0; lanes],
 }
 
 // The lane has the sums of these moments.
@@ -33,6 +35,9 @@ pub spec fn Regression.extends(self, before: Regression, lane: Lane, moments: [A
     and @heat_squared[lane] == before.heat_squared[lane] + moments.sum(at => at.heat() * at.heat())
     and @lift_squared[lane] == before.lift_squared[lane] + moments.sum(at => at.lift() * at.lift())
     and @heat_by_lift[lane] == before.heat_by_lift[lane] + moments.sum(at => at.heat() * at.lift())
+    and @supply[lane] == before.supply[lane] + moments.sum(at => at.supply)
+    and @supply_squared[lane]
+      == before.supply_squared[lane] + moments.sum(at => at.supply * at.supply)
 }
 
 pub fn Regression.new() -> Regression {
@@ -49,6 +54,8 @@ pub fn Regression.sums(self, lane: Lane) -> Sums {
     heat_squared: @heat_squared[lane],
     lift_squared: @lift_squared[lane],
     heat_by_lift: @heat_by_lift[lane],
+    supply: @supply[lane],
+    supply_squared: @supply_squared[lane],
   }
 }
 
@@ -79,6 +86,8 @@ simd fn Regression.add_wide(edit self, strips: Strips) {
       @heat_squared[k] += heat * heat
       @lift_squared[k] += Int(lift) * lift
       @heat_by_lift[k] += heat * lift
+      @supply[k] += strips.supply[row][k]
+      @supply_squared[k] += Int(strips.supply[row][k]) * strips.supply[row][k]
     }
   }
 }
@@ -97,21 +106,23 @@ simd fn Regression.add_narrow(edit self, strips: Strips) -> Bool {
   simd512.enable()
   var heats = Narrow {}, lifts = Narrow {}
   var heat_squares = Narrow {}, lift_squares = Narrow {}, products = Narrow {}
+  var supplies = Narrow {}, supply_squares = Narrow {}
   var bits = [i16(0); lanes]
   for pair in 0..strips.rows / 2 {
     invariant every k in 0..lanes {
       if is_narrow(bits[k]) {
-        totals_in(k, heats, lifts, heat_squares, lift_squares, products)
+        totals_in(k, heats, lifts, heat_squares, lift_squares, products, supplies, supply_squares)
           .are_of(strips.first(2 * pair, k))
       }
     }
 
     spec (top, bits_before) = (1 + 2 * pair, bits)
     spec (a, b, c, d, e) = (heats, lifts, heat_squares, lift_squares, products)
-    var heat = [[i16(0); lanes]; 2], lift = [[i16(0); lanes]; 2]
+    spec (f, g) = (supplies, supply_squares)
+    var heat = [[i16(0); lanes]; 2], lift = [[i16(0); lanes]; 2], supply = [[i16(0); lanes]; 2]
     for i in 0..2 {
       row = 1 + 2 * pair + i
-      take_row(strips, row, edit heat[i], edit lift[i], edit bits)
+      take_row(strips, row, edit heat[i], edit lift[i], edit supply[i], edit bits)
     }
 
     prove every k in 0..lanes {
@@ -119,6 +130,8 @@ simd fn Regression.add_narrow(edit self, strips: Strips) -> Bool {
         and heat[1][k] == strips.at(top + 1, k).heat()
         and lift[0][k] == strips.at(top, k).lift()
         and lift[1][k] == strips.at(top + 1, k).lift()
+        and supply[0][k] == strips.at(top, k).supply
+        and supply[1][k] == strips.at(top + 1, k).supply
     }
 
     prove every k in 0..lanes {
@@ -131,8 +144,8 @@ simd fn Regression.add_narrow(edit self, strips: Strips) -> Bool {
 
     for half in 0..2 {
       invariant every k in 0..lanes {
-        before = totals_in(k, a, b, c, d, e)
-        totals_in(k, heats, lifts, heat_squares, lift_squares, products)
+        before = totals_in(k, a, b, c, d, e, f, g)
+        totals_in(k, heats, lifts, heat_squares, lift_squares, products, supplies, supply_squares)
           == if half_of(k) < half {
             before.with_pair(strips.at(top, k), strips.at(top + 1, k))
           } else {
@@ -142,21 +155,24 @@ simd fn Regression.add_narrow(edit self, strips: Strips) -> Bool {
 
       heat_pairs = paired(heat[0], heat[1], half)
       lift_pairs = paired(lift[0], lift[1], half)
+      supply_pairs = paired(supply[0], supply[1], half)
       heats.add_products(half, heat_pairs, [1; lanes])
       lifts.add_products(half, lift_pairs, [1; lanes])
       heat_squares.add_products(half, heat_pairs, heat_pairs)
       lift_squares.add_products(half, lift_pairs, lift_pairs)
       products.add_products(half, heat_pairs, lift_pairs)
+      supplies.add_products(half, supply_pairs, [1; lanes])
+      supply_squares.add_products(half, supply_pairs, supply_pairs)
     }
 
     prove every k in 0..lanes {
       if is_narrow(bits[k]) {
-        totals_in(k, heats, lifts, heat_squares, lift_squares, products)
+        totals_in(k, heats, lifts, heat_squares, lift_squares, products, supplies, supply_squares)
           .are_of(strips.first(top + 1, k))
       }
     } by {
       narrow_pair_is_exact(
-        totals_in(k, a, b, c, d, e),
+        totals_in(k, a, b, c, d, e, f, g),
         strips.first(top - 1, k),
         strips.at(top, k),
         strips.at(top + 1, k),
@@ -167,7 +183,8 @@ simd fn Regression.add_narrow(edit self, strips: Strips) -> Bool {
   if masks.bitmask_x32(k => (bits[k] & ~narrow_limit) != 0) != 0 { return false }
   prove every k in 0..lanes { is_narrow(bits[k]) }
   prove every k in 0..lanes {
-    totals_in(k, heats, lifts, heat_squares, lift_squares, products).are_of(strips.moments(k))
+    totals_in(k, heats, lifts, heat_squares, lift_squares, products, supplies, supply_squares)
+      .are_of(strips.moments(k))
   }
 
   heats.add_to(edit @heat)
@@ -175,19 +192,24 @@ simd fn Regression.add_narrow(edit self, strips: Strips) -> Bool {
   heat_squares.add_to(edit @heat_squared)
   lift_squares.add_to(edit @lift_squared)
   products.add_to(edit @heat_by_lift)
+  supplies.add_to(edit @supply)
+  supply_squares.add_to(edit @supply_squared)
   true
 }
 
-// Works out a row's heats and lifts, and adds it to the bits that have been seen.
+// Gets a row's heats, lifts and supplies, and adds it to the bits that have been seen.
 inline fn take_row(
   strips: Strips,
   row: RowCount,
   edit heat: [i16; lanes],
   edit lift: [i16; lanes],
+  edit supply: [i16; lanes],
   edit bits: [i16; lanes],
 ) {
   claim every k in 0..lanes {
-    heat[k] == strips.at(row, k).heat() and lift[k] == strips.at(row, k).lift()
+    heat[k] == strips.at(row, k).heat()
+      and lift[k] == strips.at(row, k).lift()
+      and supply[k] == strips.at(row, k).supply
   }
 
   claim every k in 0..lanes {
@@ -198,6 +220,7 @@ inline fn take_row(
 
   for k in 0..lanes { heat[k] = strips.exhaust[row][k] - strips.inlet[row][k] }
   for k in 0..lanes { lift[k] = strips.inlet[row][k] - strips.supply[row][k] }
+  for k in 0..lanes { supply[k] = strips.supply[row][k] }
   for k in 0..lanes {
     bits[k] |= strips.supply[row][k] | strips.inlet[row][k] | strips.exhaust[row][k]
   }
@@ -246,6 +269,8 @@ pub spec fn Regression.joins(self, a: Regression, b: Regression, lane: Lane) -> 
     and @heat_squared[lane] == a.heat_squared[lane] + b.heat_squared[lane]
     and @lift_squared[lane] == a.lift_squared[lane] + b.lift_squared[lane]
     and @heat_by_lift[lane] == a.heat_by_lift[lane] + b.heat_by_lift[lane]
+    and @supply[lane] == a.supply[lane] + b.supply[lane]
+    and @supply_squared[lane] == a.supply_squared[lane] + b.supply_squared[lane]
 }
 
 pub fn Regression.append(edit self, later: Regression) {
@@ -258,5 +283,7 @@ pub fn Regression.append(edit self, later: Regression) {
     @heat_squared[k] += later.heat_squared[k]
     @lift_squared[k] += later.lift_squared[k]
     @heat_by_lift[k] += later.heat_by_lift[k]
+    @supply[k] += later.supply[k]
+    @supply_squared[k] += later.supply_squared[k]
   }
 }

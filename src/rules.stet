@@ -338,4 +338,6 @@ pub proof fn a_moving_supply_earns_nothing(
   claim if air.variance(moments, at => at.heat()) < air.variance(moments, at => at.supply) {
     given.leak == :unknown and given.ceilings?.sealed == given.ceilings?.now
   }
+
+  only_a_measured_leak_earns(given, moments, limit, policy)
 }

@@ -53,9 +53,10 @@ fn sums_at(source: Source, layout: Layout, share: [Int], spots: Size) -> List<Su
 }
 
 fn add_row(edit racks: [Sums], layout: Layout, row: [Temperature]) {
+  supply = Int(row[layout.supply])
   for i, sensors in layout.racks {
     heat = Int(row[sensors.exhaust] - row[sensors.inlet])
-    lift = Int(row[sensors.inlet] - row[layout.supply])
+    lift = row[sensors.inlet] - supply
     racks[i].add(Sums {
       count: 1,
       heat,
@@ -63,6 +64,8 @@ fn add_row(edit racks: [Sums], layout: Layout, row: [Temperature]) {
       heat_squared: heat * heat,
       lift_squared: lift * lift,
       heat_by_lift: heat * lift,
+      supply,
+      supply_squared: supply * supply,
     })
   }
 }

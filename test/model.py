@@ -27,7 +27,8 @@ Rack = namedtuple("Rack", "name excess cause leak now sealed worst")
 def any_hall(rng):
     rows = rng.choice([4, 29, 30, 100, 100, 200])
     base, step = rng.choice([-10_00, 18_00, 18_00, 26_00]), rng.choice([1, 1, 10])
-    supply = [base + rng.randrange(2_00) for _ in range(rows)]
+    wander = rng.choice([1_00, 2_00, 2_00, 6_00])
+    supply = [base + rng.randrange(wander) for _ in range(rows)]
     limits, sensors = {}, {"supply": supply}
     for name in (f"R{rack}" for rack in range(rng.choice([1, 3, 8, 40]))):
         # Some racks are copies of the one before, so that they tie.
@@ -35,6 +36,10 @@ def any_hall(rng):
             gain, offset = rng.choice([0, 0.02, 0.1, 0.5, 1, 3, 10]), rng.randrange(-2_00, 4_00)
             noise, swing = rng.choice([1, 20, 3_00]), rng.choice([10, 1_75, 6_00])
             heat = [3_00 + rng.randrange(swing) for _ in supply]
+            if rng.random() < 0.2:
+                # The heat varies just as much as the supply, or one reading tips the balance.
+                heat = [3_00 + s - base for s in rng.sample(supply, rows)]
+                heat[rng.randrange(rows)] += rng.choice([-1, 0, 1])
             lift = [offset + int(gain * h) + rng.randrange(noise) for h in heat]
             inlet = [s + each for s, each in zip(supply, lift)]
             limit = rng.choice([20_00, 27_00, 32_50])
@@ -139,9 +144,11 @@ def covariance(xs, ys):
     return Fraction(sum(x * y for x, y in zip(xs, ys)), len(xs)) - mean_x * mean_y
 
 
-def fit(heats, lifts):
+def fit(supply, heats, lifts):
     """Returns the gain, which is rounded toward zero, and how the leak is printed."""
     if len(heats) < 30 or covariance(heats, heats) < 50**2:
+        return 0, "?"
+    if covariance(heats, heats) < covariance(supply, supply):
         return 0, "?"
     gain = Fraction(int(covariance(heats, lifts) / covariance(heats, heats) * UNIT_GAIN), UNIT_GAIN)
     if abs(gain) / (1 + abs(gain)) < Fraction(2, 100):
@@ -160,7 +167,7 @@ def diagnose(hall, name):
         return Rack(name, excess, "unclear" if excess else "-", "?", math.inf, math.inf, "?")
 
     heats, lifts = [e - i for e, i in zip(exhaust, inlet)], [i - s for i, s in zip(inlet, supply)]
-    gain, leak = (0, "?") if stuck(hall, sensors[2]) else fit(heats, lifts)
+    gain, leak = (0, "?") if stuck(hall, sensors[2]) else fit(supply, heats, lifts)
     leaked = [max(min(int(gain * heat), lift), 0) for heat, lift in zip(heats, lifts)]
     cooled = [i - part for i, part in zip(inlet, leaked)]
     by_exhaust = excess - sum(max(i - limit, 0) for i in cooled)

@@ -34,7 +34,15 @@ proof fn narrow_sum_is_exact(total: i32, terms: Int, a: i16, b: i16, c: i16, d: 
 }
 
 // One lane's totals.
-spec data Totals { heat: i32, lift: i32, heat_squared: i32, lift_squared: i32, heat_by_lift: i32 }
+spec data Totals {
+  heat: i32,
+  lift: i32,
+  heat_squared: i32,
+  lift_squared: i32,
+  heat_by_lift: i32,
+  supply: i32,
+  supply_squared: i32,
+}
 
 spec fn totals_in(
   lane: Lane,
@@ -43,6 +51,8 @@ spec fn totals_in(
   heat_squares: Narrow,
   lift_squares: Narrow,
   products: Narrow,
+  supplies: Narrow,
+  supply_squares: Narrow,
 ) -> Totals {
   Totals {
     heat: heats.total(lane),
@@ -50,6 +60,8 @@ spec fn totals_in(
     heat_squared: heat_squares.total(lane),
     lift_squared: lift_squares.total(lane),
     heat_by_lift: products.total(lane),
+    supply: supplies.total(lane),
+    supply_squared: supply_squares.total(lane),
   }
 }
 
@@ -60,6 +72,8 @@ spec fn Totals.are_of(self, moments: [Air]) -> Bool {
     and is_exact(@heat_squared, moments.sum(at => at.heat() * at.heat()), moments.size)
     and is_exact(@lift_squared, moments.sum(at => at.lift() * at.lift()), moments.size)
     and is_exact(@heat_by_lift, moments.sum(at => at.heat() * at.lift()), moments.size)
+    and is_exact(@supply, moments.sum(at => at.supply), moments.size)
+    and is_exact(@supply_squared, moments.sum(at => at.supply * at.supply), moments.size)
 }
 
 spec fn Totals.with_pair(self, a: Air, b: Air) -> Totals {
@@ -70,6 +84,8 @@ spec fn Totals.with_pair(self, a: Air, b: Air) -> Totals {
     heat_squared: wrapped_sum(@heat_squared, a_heat, a_heat, b_heat, b_heat),
     lift_squared: wrapped_sum(@lift_squared, a_lift, a_lift, b_lift, b_lift),
     heat_by_lift: wrapped_sum(@heat_by_lift, a_heat, a_lift, b_heat, b_lift),
+    supply: wrapped_sum(@supply, a.supply, 1, b.supply, 1),
+    supply_squared: wrapped_sum(@supply_squared, a.supply, a.supply, b.supply, b.supply),
   }
 }
 
@@ -83,4 +99,6 @@ proof fn narrow_pair_is_exact(totals: Totals, moments: [Air], a: Air, b: Air) {
   narrow_sum_is_exact(totals.heat_squared, moments.size, a_heat, a_heat, b_heat, b_heat)
   narrow_sum_is_exact(totals.lift_squared, moments.size, a_lift, a_lift, b_lift, b_lift)
   narrow_sum_is_exact(totals.heat_by_lift, moments.size, a_heat, a_lift, b_heat, b_lift)
+  narrow_sum_is_exact(totals.supply, moments.size, a.supply, 1, b.supply, 1)
+  narrow_sum_is_exact(totals.supply_squared, moments.size, a.supply, a.supply, b.supply, b.supply)
 }
