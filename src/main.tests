@@ -1116,3 +1116,22 @@ test "a leak is measured if the heat varies just as much as the supply, and not 
     expect run_command("four.csv -", input: input) == CommandResult { stdout }
   })
 }
+
+const no_plan_for_suspects =
+  "\nNo supply setting is suggested: check the supply sensor and each suspect inlet.\n"
+
+test "the example gets no plan from a supply that reads high or an inlet that reads low"
+    with scenarios {
+  (sensor, error, suspect) = each(("supply", 10_00, "A01"), ("A03.inlet", -20_00, "A03"))
+  input = example_with(sensor, (_, cell) => {
+    format((temperature.parse(cell) else panic("it's a reading")) + error)
+  })
+
+  with_tool(() => {
+    result = run_command("racks.csv -", input: input)
+    expect result.exit_code == 1 and result.stdout.contains(no_plan_for_suspects)
+    expect result.stdout.contains(
+      "\nSuspect: {suspect}.inlet averages more than 2.00 C below the supply\n"
+    )
+  })
+}
