@@ -236,6 +236,23 @@ pub proof fn flickering_sensors_earn_nothing(
   moments_have_the_series(log, rack, given.extent.rows)
 }
 
+// An inlet whose mean is more than 2.00 below the supply's never leads to warmer air. This doesn't
+// go by how such an inlet is found.
+pub proof fn cold_inlets_earn_nothing(
+  given: Survey,
+  log: Table,
+  listed: [Rack],
+  choices: Choices,
+  rank: Int,
+) {
+  require is_survey(given, log, listed, choices), 0 <= rank < given.ranked.size
+
+  spec (moments, found) = (log.moments(given.ranked[rank].rack), given.ranked[rank].diagnosis)
+  claim if moments.sum(at => at.inlet) < moments.sum(at => at.supply) - 2_00 * moments.size {
+    found.ceilings is none and found.leak == :unknown and given.settings is none
+  }
+}
+
 // The log is long enough to show a stuck sensor, and has none.
 pub spec fn has_working_sensors(log: Table, listed: [Rack], run: Int) -> Bool {
   every rack in listed {
