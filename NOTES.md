@@ -4,7 +4,7 @@
 None.
 
 ## Rules that must always hold
-With `--skip`, the log in rules 1 to 10 and 17 is its kept rows.
+With `--skip`, the log in rules 1 to 10, 17 and 18 is its kept rows.
 
 1. A rack's degree-minutes are exactly what I'd get by adding up its readings one at a time.
 2. A stuck sensor is reported, and is never the reason that I'm told to use warmer air.
@@ -16,7 +16,7 @@ With `--skip`, the log in rules 1 to 10 and 17 is its kept rows.
 6. A log that's damaged or misaligned, or that leaves out a rack, is refused. I never get advice
    from a part of it.
 7. Each rack is judged by its own sensors and its own limit.
-8. If a report comes with exit code 0, no sensor was stuck.
+8. If a report comes with exit code 0, no sensor was stuck or suspect.
 9. A sensor that stays within a tenth of a degree for the whole of a long enough log is reported,
    and is never the reason that I'm told to use warmer air.
 10. I get the same report whether my logger marks an outage with zeros or with empty cells.
@@ -27,6 +27,7 @@ With `--skip`, the log in rules 1 to 10 and 17 is its kept rows.
 15. The plan never goes on sealing racks once my dial can gain nothing more from it.
 16. Without `--dial`, the plan isn't rounded, and the report doesn't mention a dial.
 17. Sealing earns nothing for a rack whose `exhaust - inlet` varies less than the supply does.
+18. A suspect inlet is reported, and is never the reason that I'm told to use warmer air.
 
 ## Other rules
 - Readings are rounded to hundredths of a degree, with halves going away from zero. A limit or a
@@ -51,8 +52,8 @@ With `--skip`, the log in rules 1 to 10 and 17 is its kept rows.
   at least 0.5 degrees and at least the supply's, and explains a quarter of the variance of
   `inlet - supply`. A share under 2% is no leak, and one over 90% is taken as 90%.
 - Overheating that's left once the leak is removed is blamed on the supply only as far as the supply
-  plus 2 degrees would cause it. With a stuck inlet or supply sensor, or a log too short to show
-  one, the cause is unclear.
+  plus 2 degrees would cause it. With a stuck inlet or supply sensor, a log too short to show one,
+  or a suspect inlet, the cause is unclear.
 - Racks that need the same supply are ranked by their overheating, and then in the order listed.
 - The plan stops at the first step that reaches the warmest setting that sealing, and the
   dial if there is one, can allow.

@@ -43,8 +43,9 @@ Here the supply would have to be 2.48 degrees colder today. With three racks sea
 | `--skip FILE` | | Periods whose rows are [set aside](#setting-aside-a-glitch-or-an-outage) |
 | `--dial LOWEST:HIGHEST:STEP` | | The [settings that your cooling unit has](#planning-for-your-dial) |
 
-It exits with 0 after a report, or with 1 if that report has a stuck sensor or no setting. Bad input
-gives 2 and no report. Output that can't be written gives 3, or 141 if a pipe's reader has gone.
+It exits with 0 after a report, or with 1 if that report has a stuck sensor, a suspect inlet or no
+setting. Bad input gives 2 and no report. Output that can't be written gives 3, or 141 if a pipe's
+reader has gone.
 
 ## Input
 The files are CSV, in degrees Celsius from -50 to 150. Give `-` as the log to read standard input.
@@ -60,7 +61,7 @@ The files are CSV, in degrees Celsius from -50 to 150. Give `-` as the log to re
 
 ## Reading the report
 - **Degree-min** is the time above the limit, weighted by how far above. A `?` after it means that
-  the inlet's sensor was stuck.
+  the inlet's sensor was stuck or suspect.
 - **Leak** is the share of the inlet air that's the rack's exhaust. It comes from a regression of
   `inlet - supply` on `exhaust - inlet`, so it needs a load that varies: the standard deviation of
   `exhaust - inlet` has to be at least 0.5 degrees, and at least the supply's. A `?` means that the
@@ -87,8 +88,15 @@ or less. So a healthy sensor that never moves by more than 0.10 is called stuck 
 A stuck exhaust sensor takes away that rack's credit for sealing. With a stuck inlet or supply
 sensor, or a log too short to show one, no setting is suggested for the hall.
 
+An inlet is **suspect** if its mean is more than 2.00 degrees below the supply's. Either sensor may
+be the wrong one, as when the return air is logged as the supply. It gets a `Suspect:` line, and has
+every effect of a stuck inlet. No inlet is suspect if it or the supply is stuck, or if the log is
+too short to tell.
+
 Every other reading is believed, so these faults can lead to a setting that's too warm:
 
+- A wrong sensor that's neither stuck nor suspect is believed, such as an inlet that reads 5 degrees
+  low at a rack that's 10 above the supply.
 - A dead sensor that flickers by more than 0.10, or for only part of the log, isn't found stuck.
 - Any wild reading but a zero is taken as true, and can look like a leak.
 - A sensor that's silent or frozen for less than `--stuck-after`, or in fewer than five rows, can
@@ -213,9 +221,13 @@ of them.
   staying within 0.10 for the whole log, if the log is long enough to show a frozen sensor. The
   stretch or the range that's found is a true one, and the printed report has a `Stuck:` line for
   each such sensor.
-- **Stuck sensors earn nothing.** A rack gets a maximum supply exactly when its inlet and the supply
-  aren't stuck, and the log is long enough to tell. There's a plan only if every rack has one.
-  With a stuck exhaust, or any leak that wasn't measured, sealing doesn't raise that maximum.
+- **Suspect inlets.** If an inlet and the supply aren't stuck, and the log is long enough to tell,
+  the inlet is found suspect exactly when its mean is more than 2.00 below the supply's. Otherwise
+  it never is. The printed report has a `Suspect:` line for each.
+- **Stuck and suspect sensors earn nothing.** A rack gets a maximum supply exactly when its inlet
+  and the supply aren't stuck, the log is long enough to tell, and the inlet isn't suspect. There's
+  a plan only if every rack has one. With a stuck exhaust, or any leak that wasn't measured, sealing
+  doesn't raise that maximum.
 - **Maximum supplies.** At a rack's maximum, sealed or not, its predicted inlet is under its limit
   by the margin at every moment, and a hundredth of a degree more would break that. The maximum is
   never above the limit, and for an unsealed rack it's below every supply temperature at which the
@@ -235,8 +247,8 @@ of them.
 - **A moving supply earns nothing.** If a rack's `exhaust - inlet` varies less than the supply does,
   its leak is unknown, and sealing doesn't raise its maximum supply.
 - **Exit codes.** Once the options are accepted, 0 and 1 come only after the whole report is
-  printed. Of the two, it's 0 exactly when no sensor was stuck, the log was long enough to tell, and
-  the dial, if there is one, goes low enough for every rack once it's sealed.
+  printed. Of the two, it's 0 exactly when no sensor was stuck or suspect, the log was long enough
+  to tell, and the dial, if there is one, goes low enough for every rack once it's sealed.
 
 Two rules for periods are proved on their own. That they're applied to each line of the log is only
 tested.
@@ -270,7 +282,8 @@ once. It's proved that the sweep then gets to the end of each part.
 - That a stuck stretch which is reported is the whole of the first one, and that racks which tie
   stay in the order listed.
 - Reading the options, the dial, the racks and the periods, and that bad input gives exit code 2.
-- All that's printed but the names of stuck sensors. That includes each setting and rise, the racks
-  to seal, and what limits the last step. Scripts check whole reports against a slow model in
-  Python, on generated halls with and without dials, and the totals, causes, leaks, maximums and
-  worst times of a swept month of 1,000 racks.
+- All that's printed but the names of stuck and suspect sensors. That includes each setting and
+  rise, the racks to seal, what limits the last step, and why an inlet is suspect or there's no
+  plan. Scripts check whole reports against a slow model in Python, on generated halls with and
+  without dials, and the totals, causes, leaks, maximums and worst times of a swept month of 1,000
+  racks.

@@ -6,6 +6,7 @@ import ./passes { Readings }
 import ./predict { Percent, Remainder }
 import ./rules
 import ./stuck { Fault, Run }
+import ./suspect { Suspicion }
 import ./temperature { Temperature }
 
 // Hundredths of a degree to keep between a predicted inlet and its limit.
@@ -26,6 +27,7 @@ pub data Diagnosis {
   worst_row: Size?,  // The row that sets `ceilings.now`.
   stuck_inlet: Fault?,
   stuck_exhaust: Fault?,
+  suspect_inlet: Suspicion?,
 }
 
 pub spec fn Diagnosis.gain(self) -> Gain {
@@ -40,12 +42,15 @@ pub fn diagnose(readings: Readings, limit: Temperature, policy: Policy) -> Diagn
   prove air.exhausts(moments) == readings.exhaust
   stuck_inlet = stuck.find(readings.inlet, policy.stuck_run)
   stuck_exhaust = stuck.find(readings.exhaust, policy.stuck_run)
-  can_predict = readings.inlet.size >= policy.stuck_run
+  can_compare = readings.inlet.size >= policy.stuck_run
     and stuck_inlet is none
     and stuck.find(readings.supply, policy.stuck_run) is none
+  sums = passes.regression_sums(readings)
+  suspect_inlet = if can_compare { suspect.find(sums) } else { none }
+  can_predict = can_compare and suspect_inlet is none
   can_fit = can_predict and stuck_exhaust is none
 
-  found: Leak = if can_fit { leak.fit(passes.regression_sums(readings)) } else { :unknown }
+  found: Leak = if can_fit { leak.fit(sums) } else { :unknown }
   gain = gain_of(found)
   excess = passes.total_excess(readings.inlet, limit)
   prove excess == moments.sum(at => at.excess(limit))
@@ -60,7 +65,16 @@ pub fn diagnose(readings: Readings, limit: Temperature, policy: Policy) -> Diagn
 
   ceilings = if can_predict { ceilings_of(readings, limit, gain, policy) } else { none }
   worst_row = if can_predict { predict.worst_row(readings) } else { none }
-  Diagnosis { excess, cause, leak: found, ceilings, worst_row, stuck_inlet, stuck_exhaust }
+  Diagnosis {
+    excess,
+    cause,
+    leak: found,
+    ceilings,
+    worst_row,
+    stuck_inlet,
+    stuck_exhaust,
+    suspect_inlet,
+  }
 }
 
 pub fn gain_of(found: Leak) -> Gain {

@@ -26,6 +26,7 @@ test "a leaking rack, worked by hand" {
     worst_row: 4,
     stuck_inlet: none,
     stuck_exhaust: none,
+    suspect_inlet: none,
   }
 }
 
@@ -70,4 +71,27 @@ test "a stuck exhaust earns nothing for sealing, whatever it reads" (reading: Te
 test "a log that's too short to show a stuck sensor gives no ceiling" {
   size = each(0..=5)
   expect (diagnosis_of(rack(18_00, 0, 100)[..size]).ceilings is none) == (size < 5)
+}
+
+test "an inlet is suspect once its mean is more than 2.00 below the supply's" {
+  var rows = rack(30_00, -2_00, 0)
+  expect diagnosis_of(rows).suspect_inlet is none and diagnosis_of(rows).ceilings is not none
+
+  rows[each(0, 59)].inlet -= 1
+  found = diagnosis_of(rows)
+  expect found.suspect_inlet == :too_cold and found.cause == :unclear and found.leak == :unknown
+  expect found.ceilings is none and found.worst_row is none
+}
+
+test "a short log, a stuck supply or a stuck inlet makes no inlet suspect" {
+  var rows = rack(18_00, -9_00, 0)
+  expect diagnosis_of(rows[..4]).suspect_inlet is none
+  expect diagnosis_of(rows[..5]).suspect_inlet == :too_cold
+
+  is_inlet = each(true, false)
+  for edit row in rows[55..] {
+    if is_inlet { row.inlet = 9_00 } else { row.supply = 18_00 }
+  }
+
+  expect diagnosis_of(rows).suspect_inlet is none
 }

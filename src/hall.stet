@@ -102,7 +102,7 @@ fn settings_for(ranked: [Finding], dial: Dial?) -> List<Int?>? {
   plan.settings(racks, dial)
 }
 
-// Whether a setting is suggested, and no sensor was stuck.
+// Whether a setting is suggested, and no sensor was stuck or suspect.
 pub fn Survey.is_sound(self) -> Bool {
   claim result == rules.is_all_clear(self)
 

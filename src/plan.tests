@@ -14,6 +14,7 @@ fn rack(ceilings: Ceilings?, excess: Int = 0) -> Diagnosis {
     worst_row: ceilings.map(_ => Size(0)),
     stuck_inlet: none,
     stuck_exhaust: none,
+    suspect_inlet: none,
   }
 }
 

@@ -7,38 +7,46 @@ import ./hall { Finding, Survey }
 import ./leak { Leak }
 import ./log { Extent, time_text }
 import ./stuck { Fault, Stretch }
+import ./suspect { Suspicion }
 import ./temperature { format }
 
 pub fn write(survey: Survey) -> Text {
-  claim names_stuck_sensors(result, survey)
+  claim names_bad_sensors(result, survey)
 
-  stuck = stuck_sensors(survey)
-  (before, gap) = (summary(survey), if stuck.is_empty() { "" } else { "\n" })
+  warnings = bad_sensors(survey)
+  (before, gap) = (summary(survey), if warnings.is_empty() { "" } else { "\n" })
   after = "\n{advice(survey)}\n{rack_table(survey)}"
-  proof framing_keeps_the_names(before + gap, stuck, after, survey)
-  before + gap + stuck + after
+  proof framing_keeps_the_names(before + gap, warnings, after, survey)
+  before + gap + warnings + after
 }
 
-// The text has a line for each sensor that the survey found stuck.
-spec fn names_stuck_sensors(text: [u8], survey: Survey) -> Bool {
-  names(text, "supply", survey.supply.stuck)
+// The text has a line for each sensor that the survey found stuck or suspect.
+spec fn names_bad_sensors(text: [u8], survey: Survey) -> Bool {
+  says(text, stuck_words("supply", survey.supply.stuck))
     and every finding in survey.ranked { names_for(text, finding) }
 }
 
 spec fn names_for(text: [u8], finding: Finding) -> Bool {
-  names(text, finding.rack.inlet_name(), finding.diagnosis.stuck_inlet)
-    and names(text, finding.rack.exhaust_name(), finding.diagnosis.stuck_exhaust)
+  Finding { rack, diagnosis } = finding
+  says(text, stuck_words(rack.inlet_name(), diagnosis.stuck_inlet))
+    and says(text, suspect_words(rack.inlet_name(), diagnosis.suspect_inlet))
+    and says(text, stuck_words(rack.exhaust_name(), diagnosis.stuck_exhaust))
 }
 
 spec fn stuck_words(sensor: [u8], found: Fault?) -> [u8] {
+  if found is none { return [] }
   "Stuck: ".bytes
     + sensor
     + if found is :frozen(_) { " stayed at ".bytes } else { " stayed between ".bytes }
 }
 
-spec fn names(text: [u8], sensor: [u8], found: Fault?) -> Bool {
+spec fn suspect_words(sensor: [u8], found: Suspicion?) -> [u8] {
+  if found is none { [] } else { "Suspect: ".bytes + sensor + " ".bytes }
+}
+
+spec fn says(text: [u8], words: [u8]) -> Bool {
   opaque
-  found is none or any at in 0..text.size { appears_at(text, stuck_words(sensor, found), at) }
+  words.size == 0 or any at in 0..text.size { appears_at(text, words, at) }
 }
 
 // Each reading stands for one interval. This rounds up, so that no overheating is shown as 0.00.
@@ -85,26 +93,19 @@ fn summary(survey: Survey) -> Text {
     """
 }
 
-fn stuck_sensors(survey: Survey) -> Text {
-  claim names_stuck_sensors(result, survey)
+fn bad_sensors(survey: Survey) -> Text {
+  claim names_bad_sensors(result, survey)
 
   var lines = stuck_line(survey.extent, "supply", survey.supply.stuck)
-  for done, Finding { rack, diagnosis } in survey.ranked {
-    inlet = stuck_line(survey.extent, "{rack.name}.inlet", diagnosis.stuck_inlet)
-    exhaust = stuck_line(survey.extent, "{rack.name}.exhaust", diagnosis.stuck_exhaust)
+  for done, finding in survey.ranked {
+    more = rack_lines(survey.extent, finding)
     spec earlier = lines
-    lines += inlet + exhaust
+    lines += more
     proof {
-      framing_keeps_a_name([], earlier, inlet + exhaust, "supply", survey.supply.stuck)
-      framing_keeps_a_name(
-        earlier + inlet,
-        exhaust,
-        [],
-        rack.exhaust_name(),
-        diagnosis.stuck_exhaust,
-      )
+      framing_keeps_words([], earlier, more, stuck_words("supply", survey.supply.stuck))
+      framing_keeps_a_rack(earlier, more, [], finding)
       prove every i in 0..done { names_for(lines, survey.ranked[i]) } by {
-        framing_keeps_a_rack([], earlier, inlet + exhaust, survey.ranked[i])
+        framing_keeps_a_rack([], earlier, more, survey.ranked[i])
       }
     }
   }
@@ -112,8 +113,39 @@ fn stuck_sensors(survey: Survey) -> Text {
   lines
 }
 
+fn rack_lines(extent: Extent, finding: Finding) -> Text {
+  claim names_for(result, finding)
+
+  Finding { rack, diagnosis } = finding
+  inlet = stuck_line(extent, "{rack.name}.inlet", diagnosis.stuck_inlet)
+  suspicion = suspect_line("{rack.name}.inlet", diagnosis.suspect_inlet)
+  exhaust = stuck_line(extent, "{rack.name}.exhaust", diagnosis.stuck_exhaust)
+  proof {
+    framing_keeps_words(
+      [],
+      inlet,
+      suspicion + exhaust,
+      stuck_words(rack.inlet_name(), diagnosis.stuck_inlet),
+    )
+    framing_keeps_words(
+      inlet,
+      suspicion,
+      exhaust,
+      suspect_words(rack.inlet_name(), diagnosis.suspect_inlet),
+    )
+    framing_keeps_words(
+      inlet + suspicion,
+      exhaust,
+      [],
+      stuck_words(rack.exhaust_name(), diagnosis.stuck_exhaust),
+    )
+  }
+
+  inlet + suspicion + exhaust
+}
+
 fn stuck_line(extent: Extent, sensor: Str, found: Fault?) -> Text {
-  claim names(result, sensor, found) by {
+  claim says(result, stuck_words(sensor, found)) by {
     prove found is none or appears_at(result, stuck_words(sensor, found), 0)
   }
 
@@ -125,6 +157,18 @@ fn stuck_line(extent: Extent, sensor: Str, found: Fault?) -> Text {
       range = "{format(lowest)} and {format(highest)}"
       "Stuck: {sensor} stayed between {range} {period(extent, 0, extent.rows)}\n"
     }
+  }
+}
+
+fn suspect_line(sensor: Str, found: Suspicion?) -> Text {
+  claim says(result, suspect_words(sensor, found)) by {
+    prove found is none or appears_at(result, suspect_words(sensor, found), 0)
+  }
+
+  suspicion = found else return ""
+  match suspicion {
+    :too_cold =>
+      "Suspect: {sensor} averages more than {format(suspect.max_shortfall)} C below the supply\n"
   }
 }
 
@@ -140,8 +184,11 @@ fn advice(survey: Survey) -> Text {
     run = survey.policy.stuck_run
     reason = if survey.extent.rows < run {
       "it takes {run} rows to rule out a stuck sensor, and the log has {survey.extent.rows}"
-    } else {
+    } else if survey.supply.stuck is not none
+        or survey.ranked.any(finding => finding.diagnosis.stuck_inlet is not none) {
       "inlets can't be predicted from a stuck supply or inlet sensor"
+    } else {
+      "check the supply sensor and each suspect inlet"
     }
 
     return "No supply setting is suggested: {reason}.\n"
@@ -200,7 +247,7 @@ fn rack_table(survey: Survey) -> Text {
   for Finding { rack, diagnosis } in survey.ranked {
     is_leaking = diagnosis.leak is :measured(_)
     rank += Int(is_leaking)
-    doubt = if diagnosis.stuck_inlet is none { "" } else { "?" }
+    doubt = if diagnosis.stuck_inlet is none and diagnosis.suspect_inlet is none { "" } else { "?" }
     rows.push([
       if is_leaking { "{rank}" } else { "-" },
       rack.name,

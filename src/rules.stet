@@ -12,6 +12,7 @@ import ./plan
 import ./predict { Percent, excess_from_supply, excess_without_leak, inlet_at, is_ceiling }
 import ./racks { Layout, Rack }
 import ./stuck { is_stuck, is_verdict }
+import ./suspect { suspicion_of }
 import ./temperature { Temperature }
 
 // A log's readings, with a column for each name in its header. The proofs start from here, so
@@ -94,15 +95,17 @@ pub spec fn is_trusted(sensor: [Temperature], run: Int) -> Bool {
 pub spec fn is_diagnosis(given: Diagnosis, moments: [Air], limit: Int, policy: Policy) -> Bool {
   opaque
   run = policy.stuck_run
-  can_predict = is_trusted(air.supplies(moments), run) and is_trusted(air.inlets(moments), run)
+  can_compare = is_trusted(air.supplies(moments), run) and is_trusted(air.inlets(moments), run)
+  can_predict = can_compare and suspicion_of(moments) is none
   can_fit = can_predict and not is_stuck(air.exhausts(moments), run)
   gain = given.gain()
 
   // The total is the plain sum.
   given.excess == moments.sum(at => at.excess(limit))
-    // Stuck sensors are found, and earn nothing.
+    // Stuck sensors and suspect inlets are found, and earn nothing.
     and is_verdict(given.stuck_inlet, air.inlets(moments), run)
     and is_verdict(given.stuck_exhaust, air.exhausts(moments), run)
+    and given.suspect_inlet == (if can_compare { suspicion_of(moments) } else { none })
     and (given.ceilings is not none) == can_predict
     and (given.worst_row is not none) == can_predict
     and (if can_fit { is_fit(given.leak, moments) } else { given.leak == :unknown })
@@ -236,6 +239,17 @@ pub proof fn flickering_sensors_earn_nothing(
   moments_have_the_series(log, rack, given.extent.rows)
 }
 
+// The report says why the rack's inlet can't be believed, and gives no advice that relies on it.
+spec fn is_disbelieved(given: Survey, found: Diagnosis) -> Bool {
+  found.ceilings is none
+    and found.leak == :unknown
+    and given.settings is none
+    and (found.suspect_inlet is not none
+      or found.stuck_inlet is not none
+      or given.supply.stuck is not none
+      or given.extent.rows < given.policy.stuck_run)
+}
+
 // An inlet whose mean is more than 2.00 below the supply's never leads to warmer air. This doesn't
 // go by how such an inlet is found.
 pub proof fn cold_inlets_earn_nothing(
@@ -249,16 +263,20 @@ pub proof fn cold_inlets_earn_nothing(
 
   spec (moments, found) = (log.moments(given.ranked[rank].rack), given.ranked[rank].diagnosis)
   claim if moments.sum(at => at.inlet) < moments.sum(at => at.supply) - 2_00 * moments.size {
-    found.ceilings is none and found.leak == :unknown and given.settings is none
+    is_disbelieved(given, found)
   }
+
+  moments_have_the_series(log, given.ranked[rank].rack, given.extent.rows)
+  lifts_add_up(moments)
 }
 
-// The log is long enough to show a stuck sensor, and has none.
+// The log is long enough to show a stuck sensor, and has none. Nor is any inlet suspect.
 pub spec fn has_working_sensors(log: Table, listed: [Rack], run: Int) -> Bool {
   every rack in listed {
     is_trusted(log.series("supply"), run)
       and is_trusted(log.series(rack.inlet_name()), run)
       and is_trusted(log.series(rack.exhaust_name()), run)
+      and suspicion_of(log.moments(rack)) is none
   }
 }
 
@@ -295,7 +313,8 @@ pub proof fn all_clear_means_working_sensors(
       and (finding.diagnosis.ceilings is not none and finding.diagnosis.stuck_exhaust is none)
         == (is_trusted(log.series("supply"), run)
           and is_trusted(log.series(finding.rack.inlet_name()), run)
-          and is_trusted(log.series(finding.rack.exhaust_name()), run))
+          and is_trusted(log.series(finding.rack.exhaust_name()), run)
+          and suspicion_of(log.moments(finding.rack)) is none)
   } by {
     moments_have_the_series(log, finding.rack, given.extent.rows)
   }

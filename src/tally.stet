@@ -19,6 +19,7 @@ import ./rules { Table }
 import ./runs { Runs }
 import ./strips { Lane, RowCount, Strip, Strips, Wiring, is_loaded, lanes, readings_in }
 import ./stuck { Run, is_verdict }
+import ./suspect
 import ./temperature { Temperature, are_extremes }
 import ./tiles { Tile }
 
@@ -429,14 +430,17 @@ fn Bank.diagnose(
     )
   }
 
-  can_predict = trusts_supply and stuck_inlet is none
+  sums = @regression.sums(lane)
+  can_compare = trusts_supply and stuck_inlet is none
+  suspect_inlet = if can_compare { suspect.find(sums) } else { none }
+  can_predict = can_compare and suspect_inlet is none
   can_fit = can_predict and stuck_exhaust is none
-  prove can_predict
+  prove can_compare
     == (rules.is_trusted(air.supplies(moments), policy.stuck_run)
       and rules.is_trusted(air.inlets(moments), policy.stuck_run))
   prove can_fit == (can_predict and not stuck.is_stuck(air.exhausts(moments), policy.stuck_run))
 
-  found: Leak = if can_fit { leak.fit(@regression.sums(lane)) } else { :unknown }
+  found: Leak = if can_fit { leak.fit(sums) } else { :unknown }
   prove if can_fit { rules.is_fit(found, moments) }
   gain = gain_of(found)
   if gain != 0 and not (try setup.brackets[rack]).has(gain) { return none }
@@ -473,5 +477,14 @@ fn Bank.diagnose(
   }
 
   worst_row = if can_predict { changes.peaks.row[lane] } else { none }
-  Diagnosis { excess, cause, leak: found, ceilings, worst_row, stuck_inlet, stuck_exhaust }
+  Diagnosis {
+    excess,
+    cause,
+    leak: found,
+    ceilings,
+    worst_row,
+    stuck_inlet,
+    stuck_exhaust,
+    suspect_inlet,
+  }
 }

@@ -49,6 +49,13 @@ def any_hall(rng):
         sensors[f"{name}.exhaust"] = [i + h for i, h in zip(inlet, heat)]
 
     sensors = {name: [each // step * step for each in series] for name, series in sensors.items()}
+    for _ in range(rng.choice([0, 0, 0, 0, 1, 2])):
+        # An inlet averages about 2.00 below the supply, or far less. One reading may tip it over.
+        below = rng.choice([2_00, 2_00, 9_00])
+        series = [s - below for s in rng.sample(sensors["supply"], rows)]
+        series[rng.choice([0, rows - 1, rng.randrange(rows)])] += rng.choice([-1, 0, 1])
+        sensors[f"{rng.choice(list(limits))}.inlet"] = series
+
     for _ in range(rng.choice([0, 0, 1, 2])):
         # A sensor flickers, more or less widely. One reading, in any row, may stray further.
         series, width = rng.choice(list(sensors.values())), rng.choice([1, 9, 10, 10, 11])
@@ -139,6 +146,21 @@ def stuck(hall, sensor):
     return None
 
 
+def can_compare(hall, name):
+    is_stuck = stuck(hall, "supply") or stuck(hall, f"{name}.inlet")
+    return len(hall.times) >= stuck_run(hall) and not is_stuck
+
+
+def suspicion(hall, name):
+    """Returns what's wrong with a suspect inlet, or None."""
+    supply, inlet = hall.sensors["supply"], hall.sensors[f"{name}.inlet"]
+    if not can_compare(hall, name):
+        return None
+    if Fraction(sum(supply), len(supply)) - Fraction(sum(inlet), len(inlet)) > 2_00:
+        return "averages more than 2.00 C below the supply"
+    return None
+
+
 def covariance(xs, ys):
     mean_x, mean_y = Fraction(sum(xs), len(xs)), Fraction(sum(ys), len(ys))
     return Fraction(sum(x * y for x, y in zip(xs, ys)), len(xs)) - mean_x * mean_y
@@ -163,7 +185,7 @@ def diagnose(hall, name):
     limit, sensors = hall.limits[name], ["supply", f"{name}.inlet", f"{name}.exhaust"]
     supply, inlet, exhaust = (hall.sensors[sensor] for sensor in sensors)
     excess = sum(max(i - limit, 0) for i in inlet)
-    if len(supply) < stuck_run(hall) or any(stuck(hall, sensor) for sensor in sensors[:2]):
+    if not can_compare(hall, name) or suspicion(hall, name):
         return Rack(name, excess, "unclear" if excess else "-", "?", math.inf, math.inf, "?")
 
     heats, lifts = [e - i for e, i in zip(exhaust, inlet)], [i - s for i, s in zip(inlet, supply)]
@@ -260,13 +282,17 @@ def report(logged):
             where, rows = found
             yield f"Stuck: {sensor} stayed {where}"
             yield f"from {time_of(hall, rows[0])} to {time_of(hall, rows[-1])}"
+        if sensor.endswith(".inlet") and (found := suspicion(hall, sensor.removesuffix(".inlet"))):
+            yield f"Suspect: {sensor} {found}"
 
     if len(supply) < stuck_run(hall):
         yield f"No supply setting is suggested: it takes {stuck_run(hall)} rows"
         yield f"to rule out a stuck sensor, and the log has {len(supply)}."
-    elif racks[-1].now == math.inf:
+    elif not all(can_compare(hall, rack.name) for rack in racks):
         yield "No supply setting is suggested:"
         yield "inlets can't be predicted from a stuck supply or inlet sensor."
+    elif any(suspicion(hall, rack.name) for rack in racks):
+        yield "No supply setting is suggested: check the supply sensor and each suspect inlet."
     else:
         yield from plan(hall, racks)
 
@@ -275,7 +301,8 @@ def report(logged):
     for rack in racks:
         is_leaking = rack.leak not in ("?", "<2%")
         yield f"{next(ranks) if is_leaking else '-'} {rack.name} {degrees(hall.limits[rack.name])}"
-        yield degree_minutes(rack.excess) + ("?" if stuck(hall, f"{rack.name}.inlet") else "")
+        is_doubted = stuck(hall, f"{rack.name}.inlet") or suspicion(hall, rack.name)
+        yield degree_minutes(rack.excess) + ("?" if is_doubted else "")
         yield f"{rack.cause} {rack.leak} {'?' if rack.now == math.inf else degrees(rack.now)}"
         yield degrees(rack.sealed) if is_leaking else "-"
         yield rack.worst

@@ -1,14 +1,12 @@
-// Text that names a stuck sensor still does once more is put around it.
+// Text that names a bad sensor still does once more is put around it.
 part of report
 
-proof fn framing_keeps_a_name(before: [u8], text: [u8], after: [u8], sensor: [u8], found: Fault?) {
-  require names(text, sensor, found)
-  claim names(before + text + after, sensor, found)
+proof fn framing_keeps_words(before: [u8], text: [u8], after: [u8], words: [u8]) {
+  require says(text, words)
+  claim says(before + text + after, words)
 
   prove every at in 0..text.size {
-    if appears_at(text, stuck_words(sensor, found), at) {
-      appears_at(before + text + after, stuck_words(sensor, found), before.size + at)
-    }
+    if appears_at(text, words, at) { appears_at(before + text + after, words, before.size + at) }
   }
 }
 
@@ -16,27 +14,18 @@ proof fn framing_keeps_a_rack(before: [u8], text: [u8], after: [u8], finding: Fi
   require names_for(text, finding)
   claim names_for(before + text + after, finding)
 
-  framing_keeps_a_name(
-    before,
-    text,
-    after,
-    finding.rack.inlet_name(),
-    finding.diagnosis.stuck_inlet,
-  )
-  framing_keeps_a_name(
-    before,
-    text,
-    after,
-    finding.rack.exhaust_name(),
-    finding.diagnosis.stuck_exhaust,
-  )
+  Finding { rack, diagnosis } = finding
+  (inlet, exhaust) = (rack.inlet_name(), rack.exhaust_name())
+  framing_keeps_words(before, text, after, stuck_words(inlet, diagnosis.stuck_inlet))
+  framing_keeps_words(before, text, after, suspect_words(inlet, diagnosis.suspect_inlet))
+  framing_keeps_words(before, text, after, stuck_words(exhaust, diagnosis.stuck_exhaust))
 }
 
 proof fn framing_keeps_the_names(before: [u8], text: [u8], after: [u8], survey: Survey) {
-  require names_stuck_sensors(text, survey)
-  claim names_stuck_sensors(before + text + after, survey)
+  require names_bad_sensors(text, survey)
+  claim names_bad_sensors(before + text + after, survey)
 
-  framing_keeps_a_name(before, text, after, "supply", survey.supply.stuck)
+  framing_keeps_words(before, text, after, stuck_words("supply", survey.supply.stuck))
   prove every finding in survey.ranked { names_for(before + text + after, finding) } by {
     framing_keeps_a_rack(before, text, after, finding)
   }

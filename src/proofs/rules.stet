@@ -54,6 +54,12 @@ proof fn moments_have_the_series(log: Table, rack: Rack, rows: Int) {
   claim air.exhausts(log.moments(rack)) == log.series(rack.exhaust_name())
 }
 
+proof fn lifts_add_up(moments: [Air]) {
+  claim moments.sum(at => at.lift()) == moments.sum(at => at.inlet) - moments.sum(at => at.supply)
+
+  if moments.size > 0 { lifts_add_up(moments[..moments.size - 1]) }
+}
+
 pub proof fn reordering_is_permutation(reordered: [Finding], items: [Finding], order: [Int]) {
   require is_permutation(order, range_list(0, items.size)), reordered.size == order.size
   require every rank, i in order { 0 <= i < items.size and reordered[rank] == items[i] }
