@@ -1135,3 +1135,14 @@ test "the example gets no plan from a supply that reads high or an inlet that re
     )
   })
 }
+
+test "the example's worst rack doesn't drop out of the plan when its inlet copies the supply"
+    with scenarios {
+  supplies = example_log.lines()[1..].map(line => "{line.split(',').list()[1]}")
+  input = example_with("A03.inlet", (row, _) => supplies[row])
+  with_tool(() => {
+    result = run_command("racks.csv -", input: input)
+    expect result.exit_code == 1 and result.stdout.contains(no_plan_for_suspects)
+    expect result.stdout.contains("\nSuspect: A03.inlet equals the supply in every row\n")
+  })
+}
