@@ -270,6 +270,22 @@ pub proof fn cold_inlets_earn_nothing(
   lifts_add_up(moments)
 }
 
+// Nor does an inlet whose column is the same as the supply's.
+pub proof fn copied_inlets_earn_nothing(
+  given: Survey,
+  log: Table,
+  listed: [Rack],
+  choices: Choices,
+  rank: Int,
+) {
+  require is_survey(given, log, listed, choices), 0 <= rank < given.ranked.size
+
+  spec (rack, found) = (given.ranked[rank].rack, given.ranked[rank].diagnosis)
+  claim if log.series(rack.inlet_name()) == log.series("supply") { is_disbelieved(given, found) }
+
+  moments_have_the_series(log, rack, given.extent.rows)
+}
+
 // The log is long enough to show a stuck sensor, and has none. Nor is any inlet suspect.
 pub spec fn has_working_sensors(log: Table, listed: [Rack], run: Int) -> Bool {
   every rack in listed {
