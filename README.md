@@ -88,15 +88,16 @@ or less. So a healthy sensor that never moves by more than 0.10 is called stuck 
 A stuck exhaust sensor takes away that rack's credit for sealing. With a stuck inlet or supply
 sensor, or a log too short to show one, no setting is suggested for the hall.
 
-An inlet is **suspect** if its mean is more than 2.00 degrees below the supply's. Either sensor may
-be the wrong one, as when the return air is logged as the supply. It gets a `Suspect:` line, and has
-every effect of a stuck inlet. No inlet is suspect if it or the supply is stuck, or if the log is
-too short to tell.
+An inlet is **suspect** if its mean is more than 2.00 degrees below the supply's, or if it equals
+the supply in every kept row, once empty cells and zeros are filled in. Either sensor may be the
+wrong one, as when the return air is logged as the supply. It gets a `Suspect:` line, and has every
+effect of a stuck inlet. No inlet is suspect if it or the supply is stuck, or if the log is too
+short to tell.
 
 Every other reading is believed, so these faults can lead to a setting that's too warm:
 
 - A wrong sensor that's neither stuck nor suspect is believed, such as an inlet that reads 5 degrees
-  low at a rack that's 10 above the supply.
+  low at a rack that's 10 above the supply, or a copy of the supply that differs in one row.
 - A dead sensor that flickers by more than 0.10, or for only part of the log, isn't found stuck.
 - Any wild reading but a zero is taken as true, and can look like a leak.
 - A sensor that's silent or frozen for less than `--stuck-after`, or in fewer than five rows, can
@@ -222,8 +223,9 @@ of them.
   stretch or the range that's found is a true one, and the printed report has a `Stuck:` line for
   each such sensor.
 - **Suspect inlets.** If an inlet and the supply aren't stuck, and the log is long enough to tell,
-  the inlet is found suspect exactly when its mean is more than 2.00 below the supply's. Otherwise
-  it never is. The printed report has a `Suspect:` line for each.
+  the inlet is found suspect exactly when its mean is more than 2.00 below the supply's, or it
+  equals the supply in every row. Otherwise it never is. The printed report has a `Suspect:` line
+  for each.
 - **Stuck and suspect sensors earn nothing.** A rack gets a maximum supply exactly when its inlet
   and the supply aren't stuck, the log is long enough to tell, and the inlet isn't suspect. There's
   a plan only if every rack has one. With a stuck exhaust, or any leak that wasn't measured, sealing

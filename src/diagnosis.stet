@@ -47,6 +47,7 @@ pub fn diagnose(readings: Readings, limit: Temperature, policy: Policy) -> Diagn
     and stuck.find(readings.supply, policy.stuck_run) is none
   sums = passes.regression_sums(readings)
   suspect_inlet = if can_compare { suspect.find(sums) } else { none }
+  proof if can_compare { suspect.sums_are_enough(sums, moments, suspect_inlet) }
   can_predict = can_compare and suspect_inlet is none
   can_fit = can_predict and stuck_exhaust is none
 

@@ -95,3 +95,12 @@ test "a short log, a stuck supply or a stuck inlet makes no inlet suspect" {
 
   expect diagnosis_of(rows).suspect_inlet is none
 }
+
+test "an inlet that matches the supply only on average isn't suspect" {
+  var rows = rack(18_00, 0, 0)
+  expect diagnosis_of(rows).suspect_inlet == :copies_supply
+
+  rows[0].inlet += 1
+  rows[each(1, 59)].inlet -= 1
+  expect diagnosis_of(rows).suspect_inlet is none
+}

@@ -169,6 +169,7 @@ fn suspect_line(sensor: Str, found: Suspicion?) -> Text {
   match suspicion {
     :too_cold =>
       "Suspect: {sensor} averages more than {format(suspect.max_shortfall)} C below the supply\n"
+    :copies_supply => "Suspect: {sensor} equals the supply in every row\n"
   }
 }
 

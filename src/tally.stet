@@ -433,6 +433,7 @@ fn Bank.diagnose(
   sums = @regression.sums(lane)
   can_compare = trusts_supply and stuck_inlet is none
   suspect_inlet = if can_compare { suspect.find(sums) } else { none }
+  proof if can_compare { suspect.sums_are_enough(sums, moments, suspect_inlet) }
   can_predict = can_compare and suspect_inlet is none
   can_fit = can_predict and stuck_exhaust is none
   prove can_compare

@@ -50,9 +50,11 @@ def any_hall(rng):
 
     sensors = {name: [each // step * step for each in series] for name, series in sensors.items()}
     for _ in range(rng.choice([0, 0, 0, 0, 1, 2])):
-        # An inlet averages about 2.00 below the supply, or far less. One reading may tip it over.
-        below = rng.choice([2_00, 2_00, 9_00])
-        series = [s - below for s in rng.sample(sensors["supply"], rows)]
+        # An inlet copies the supply, or averages 2.00 or more below it. One reading may be off.
+        below = rng.choice([0, 0, 2_00, 2_00, 9_00])
+        series = [s - below for s in sensors["supply"]]
+        if below:
+            rng.shuffle(series)
         series[rng.choice([0, rows - 1, rng.randrange(rows)])] += rng.choice([-1, 0, 1])
         sensors[f"{rng.choice(list(limits))}.inlet"] = series
 
@@ -158,7 +160,7 @@ def suspicion(hall, name):
         return None
     if Fraction(sum(supply), len(supply)) - Fraction(sum(inlet), len(inlet)) > 2_00:
         return "averages more than 2.00 C below the supply"
-    return None
+    return "equals the supply in every row" if inlet == supply else None
 
 
 def covariance(xs, ys):
