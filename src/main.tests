@@ -1253,3 +1253,27 @@ test "a suspect inlet goes by the kept rows, and a stuck one is the reason for n
     expect run_skipping("two.csv", log_text, skip) == CommandResult { exit_code: 1, stdout }
   })
 }
+
+// A's inlet has a glitch at 00:30, and another at 00:50.
+const two_glitches = """
+  time,supply,A.inlet,A.exhaust
+  2027-01-05T00:00:00Z,16.00,18.00,30.10
+  2027-01-05T00:10:00Z,16.20,18.40,31.40
+  2027-01-05T00:20:00Z,16.10,18.30,32.00
+  2027-01-05T00:30:00Z,15.90,45.00,33.20
+  2027-01-05T00:40:00Z,16.00,18.10,32.50
+  2027-01-05T00:50:00Z,16.30,45.00,31.00
+  2027-01-05T01:00:00Z,16.10,18.70,30.40
+  2027-01-05T01:10:00Z,16.20,18.20,30.90
+  2027-01-05T01:20:00Z,16.00,18.50,31.00
+
+  """
+
+test "a second --skip is refused" with scenarios {
+  with_tool(() => {
+    write_file("a.csv", "from,to\n2027-01-05T00:30:00Z,2027-01-05T00:30:00Z\n")
+    write_file("b.csv", "from,to\n2027-01-05T00:50:00Z,2027-01-05T00:50:00Z\n")
+    result = run_command("one.csv - --skip a.csv --skip b.csv", input: two_glitches)
+    expect result.exit_code == 2 and result.stdout == "" and result.stderr.contains("--skip")
+  })
+}
