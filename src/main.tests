@@ -1277,3 +1277,33 @@ test "a second --skip is refused" with scenarios {
     expect result.exit_code == 2 and result.stdout == "" and result.stderr.contains("--skip")
   })
 }
+
+type FileNumber = Int where 0 <= it < 3
+
+// Each period is one row of the example, and is listed in the file that has its number.
+test "every period on a command line is set aside, or the run is refused" (
+  files: [FileNumber; 3],
+  is_joined: [Bool; 3],
+) with scenarios {
+  with_tool(() => {
+    var words: List<Text> = ["racks.csv", "hall.csv"]
+    for file in 0..3 {
+      if not files.has(file) { continue }
+      var text = "from,to\n"
+      for i, listed_in in files {
+        time = "2027-01-05T1{i}:00:00Z"
+        if listed_in == file { text.add("{time},{time}\n") }
+      }
+
+      write_file("{file}.csv", text)
+      words.insert(2 * file % 3, "--skip{if is_joined[file] { "=" } else { " " }}{file}.csv")
+    }
+
+    result = run_command(words.join(" "))
+    if files.all(file => file == files[0]) {
+      expect result.exit_code == 0 and result.stdout.contains("only the other 141 rows.")
+    } else {
+      expect result.exit_code == 2 and result.stdout == "" and result.stderr.contains("--skip")
+    }
+  })
+}
