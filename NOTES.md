@@ -28,6 +28,7 @@ With `--skip`, the log in rules 1 to 10, 17 and 18 is its kept rows.
 16. Without `--dial`, the plan isn't rounded, and the report doesn't mention a dial.
 17. Sealing earns nothing for a rack whose `exhaust - inlet` varies less than the supply does.
 18. A suspect inlet is reported, and is never the reason that I'm told to use warmer air.
+19. Every period that I list is set aside, or the run is refused.
 
 ## Other rules
 - Readings are rounded to hundredths of a degree, with halves going away from zero. A limit or a

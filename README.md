@@ -169,6 +169,7 @@ short to show that its sensor is stuck.
 
 - **The periods** have the columns `from` and `to`, with times as in the log. Other columns are
   ignored. A period includes both ends. They can come in any order, overlap or cover no row.
+- **They go in one file.** A second `--skip` is refused.
 - **A row whose time is in a period is set aside,** wherever it stands. Only its time is read, so it
   can be damaged, repeated or missing. It still needs a readable time and a line ending.
 - **The report and the exit code come from the kept rows alone,** as if they followed one another.

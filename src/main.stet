@@ -41,6 +41,14 @@ fn Options.choices(self) -> Choices {
   Choices { stuck_after: @stuck_after, margin: @margin.units, sealed: @sealing, dial: @dial }
 }
 
+// `cli.read` keeps only the last of a repeated option. It can refuse repeats only of all options,
+// and if this one were a list, --help would say that it can be repeated.
+fn is_skip_repeated() -> Bool {
+  words = Env.args()
+  options_end = words.find_where(word => word == "--") else words.size
+  words[..options_end].count(word => word == "--skip" or word.starts_with("--skip=")) > 1
+}
+
 const exit_stuck_or_no_setting: u8 = 1
 const exit_bad_input: u8 = 2
 const exit_output_lost: u8 = 3
@@ -111,6 +119,10 @@ fn run(options: Options) -> u8 {
 
   // Code 2 comes with no report.
   claim if result == exit_bad_input { report.write never called }
+
+  if is_skip_repeated() {
+    return io.report(exit_bad_input, "hotrack: --skip can be given only once")
+  }
 
   listed = racks.parse(io.read_text(options.racks.path())) catch e {
     return match e {

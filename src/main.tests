@@ -1307,3 +1307,14 @@ test "every period on a command line is set aside, or the run is refused" (
     }
   })
 }
+
+test "other options may be repeated, and an operand isn't a second --skip" with scenarios {
+  with_tool(() => {
+    expect run_command("racks.csv hall.csv --margin 3 --margin 0.5")
+      == CommandResult { stdout: example_report }
+
+    write_file("skip.csv", "from,to\n")
+    write_file("--skip", example_log)
+    expect run_command("--skip skip.csv -- racks.csv --skip").exit_code == 0
+  })
+}
