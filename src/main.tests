@@ -1318,3 +1318,17 @@ test "other options may be repeated, and an operand isn't a second --skip" with 
     expect run_command("--skip skip.csv -- racks.csv --skip").exit_code == 0
   })
 }
+
+test "ditto marks that would swallow a period are refused" with scenarios {
+  skip = """
+    from,to,reason
+    2027-01-04T09:00:00Z,2027-01-04T09:00:00Z,a heat gun
+    2027-01-05T00:30:00Z,2027-01-05T00:30:00Z,"
+    2027-01-05T00:50:00Z,2027-01-05T00:50:00Z,"
+
+    """
+  with_tool(() => {
+    expect run_skipping("one.csv", two_glitches, skip)
+      == refused("skip.csv:3: a quoted cell has a line break in it, which could hide a period")
+  })
+}
