@@ -41,3 +41,34 @@ test "a time is set aside just if a listed period has it" (ends: List<(Second, S
       == ends.any(((a, b)) => 2 * min(a, b) <= halves <= 2 * max(a, b))
   }
 }
+
+table Note | cell: Str      | is_closed: Bool {
+  empty    | ""             | true
+  plain    | "heat gun"     | true
+  quoted   | `"a, ""b"" c"` | true
+  ditto    | `"`            | false
+  opening  | `"a`           | false
+  closing  | `19"`          | false
+}
+
+// The first line is the header.
+test "each line's period is read, or the file is refused" (
+  notes: [Note; 4],
+  has_lone_cr: [Bool; 4],
+  is_crlf: Bool,
+) {
+  is_note_first = each(true, false)
+  var text = ""
+  for i, note in notes {
+    times = if i == 0 { "from,to" } else { "{10 * i},{10 * i + 5}" }
+    text.add(if is_note_first { "{note.cell},{times}" } else { "{times},{note.cell}" })
+    text.add(if has_lone_cr[i] { "\r" } else if is_crlf { "\r\n" } else { "\n" })
+  }
+
+  found = parse(text) catch e {
+    expect e.line is not none and (has_lone_cr.has(true) or notes.any(note => not note.is_closed))
+    return
+  }
+
+  expect found == Periods.new([seconds(10, 15), seconds(20, 25), seconds(30, 35)])
+}
