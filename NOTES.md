@@ -1,7 +1,11 @@
 # Notes
 
 ## Open questions
-None.
+- Should a line break inside a cell be refused in the racks file, as it is in the periods? Ditto
+  marks in an extra column swallow a rack in the same way. A log that has that rack's sensors is
+  then refused, but one that leaves the rack out too isn't, despite rule 6. For now such cells are
+  accepted, since the ticket names only the periods, and a racks file may have real notes of several
+  lines.
 
 ## Rules that must always hold
 With `--skip`, the log in rules 1 to 10, 17 and 18 is its kept rows.
@@ -43,7 +47,8 @@ With `--skip`, the log in rules 1 to 10, 17 and 18 is its kept rows.
 - A row's time is whatever comes before its first comma, or the whole line if it has none.
 - Any period between the first two kept rows gets the log refused, even one that covers no row.
 - Each line of the `--skip` file needs as many cells as its header, since a stray comma could move
-  the times. Only `from` and `to` have to be named just once.
+  the times. Only `from` and `to` have to be named just once. A lone CR inside a quoted cell
+  counts as a line break, and the header's cells can't have one either.
 - A frozen stretch takes at least five equal readings, however sparse the log is. Repeats from empty
   cells and zeros count, so a silent sensor is stuck too. A log is long enough to judge its sensors
   if it has as many rows as such a stretch.

@@ -169,7 +169,8 @@ short to show that its sensor is stuck.
 
 - **The periods** have the columns `from` and `to`, with times as in the log. Other columns are
   ignored. A period includes both ends. They can come in any order, overlap or cover no row.
-- **They go in one file.** A second `--skip` is refused.
+- **They go in one file, one to a line.** A second `--skip` is refused. A cell may be in quotes, but
+  a line break inside one is refused, since two ditto marks (`"`) would swallow a period.
 - **A row whose time is in a period is set aside,** wherever it stands. Only its time is read, so it
   can be damaged, repeated or missing. It still needs a readable time and a line ending.
 - **The report and the exit code come from the kept rows alone,** as if they followed one another.
@@ -285,6 +286,7 @@ once. It's proved that the sweep then gets to the end of each part.
 - That a stuck stretch which is reported is the whole of the first one, and that racks which tie
   stay in the order listed.
 - Reading the options, the dial, the racks and the periods, and that bad input gives exit code 2.
+  That includes that every period that's listed is read, or the run is refused.
 - All that's printed but the names of stuck and suspect sensors. That includes each setting and
   rise, the racks to seal, what limits the last step, and why an inlet is suspect or there's no
   plan. Scripts check whole reports against a slow model in Python, on generated halls with and

@@ -1332,3 +1332,12 @@ test "ditto marks that would swallow a period are refused" with scenarios {
       == refused("skip.csv:3: a quoted cell has a line break in it, which could hide a period")
   })
 }
+
+test "a log with a rack that ditto marks swallowed is refused" with scenarios {
+  with_tool(() => {
+    write_file("two.csv", "rack,limit,owner\nA,27,\"\nB,27,\"\n")
+    expect run_on(two_racks()) == refused(
+      `standard input:1: the column "B.inlet" isn't the inlet or exhaust of a listed rack`
+    )
+  })
+}

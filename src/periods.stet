@@ -76,13 +76,18 @@ pub fn Periods.sets_aside(self, line: [u8]) -> Bool {
 pub fn parse(text: Str) -> Periods {
   var reader = csv.reader(text, ','), listed = List<Period>()
   {
-    names: List<Text> = if reader.next() { reader.row.map(name => name.trim()) } else { [] }
+    names: List<Text> = if next_line(edit reader) {
+      reader.row.map(name => name.trim())
+    } else {
+      []
+    }
+
     (some(from), some(to)) = (column(names, "from"), column(names, "to")) else fail Refusal {
       line: reader.line,
       message: "expected the columns from and to, once each",
     }
 
-    while reader.next() {
+    while next_line(edit reader) {
       (cells, line) = (reader.row, reader.line)
       if cells.size != names.size {
         fail Refusal { line, message: "expected {names.size} cells, but there are {cells.size}" }
@@ -95,6 +100,20 @@ pub fn parse(text: Str) -> Periods {
   }
 
   Periods.new(listed)
+}
+
+// Reads the next row, which has to be one line. CSV would take two stray quotes, such as ditto
+// marks, and all the lines between them as one cell.
+fn next_line(edit reader: csv.Reader) -> Bool {
+  if not reader.next() { return false }
+  if reader.row.any(cell => cell.has('\n') or cell.has('\r')) {
+    fail Refusal {
+      line: reader.line,
+      message: "a quoted cell has a line break in it, which could hide a period",
+    }
+  }
+
+  true
 }
 
 fn column(names: [Text], name: Str) -> Size? {

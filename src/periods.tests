@@ -8,7 +8,7 @@ fn refusal_of(text: Str) -> Text? {
 }
 
 test "periods are read as a spreadsheet saves them, whatever the other columns are" {
-  text = "\u{feff}note, to,note,from,\r\n\"a,\nb\", 90 ,,1970-01-01 00:01:00,x\r\n\r\n,5,,5,"
+  text = "\u{feff}note, to,note,from,\r\n\"a, b\", 90 ,,1970-01-01 00:01:00,x\r\n\r\n,5,,5,"
   expect parse(text) == Periods.new([seconds(60, 90), seconds(5, 5)])
 }
 
@@ -29,6 +29,15 @@ test "a bad period is refused with its line" {
   expect refusal_of("rack,from,to\n1,2,3,4\n") == "2: expected 3 cells, but there are 4"
   expect refusal_of("rack,from,to\n1,2\n") == "2: expected 3 cells, but there are 2"
   expect refusal_of("from,to\n\"1,2\n") is some(message) and message.starts_with("2: ")
+}
+
+test "a line break in any cell is refused, with the line where the cell starts" {
+  ending = each("\n", "\r\n", "\r")
+  message = "a quoted cell has a line break in it, which could hide a period"
+  expect refusal_of("from,to,note\n\n1,2,\"a{ending}b\"\n") == "3: {message}"
+  expect refusal_of("from,to\n\"1{ending}\",2\n") == "2: {message}"
+  expect refusal_of("from,to,\"{ending}1,2,\"\n") == "1: {message}"
+  expect refusal_of("\"from{ending}\",to\n") == "1: {message}"
 }
 
 type Second = Int where 0 <= it <= 30
