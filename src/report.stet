@@ -97,16 +97,13 @@ fn bad_sensors(survey: Survey) -> Text {
   claim names_bad_sensors(result, survey)
 
   var lines = stuck_line(survey.extent, "supply", survey.supply.stuck)
-  for done, finding in survey.ranked {
+  for finding in survey.ranked {
     more = rack_lines(survey.extent, finding)
     spec earlier = lines
     lines += more
     proof {
       framing_keeps_words([], earlier, more, stuck_words("supply", survey.supply.stuck))
       framing_keeps_a_rack(earlier, more, [], finding)
-      prove every i in 0..done { names_for(lines, survey.ranked[i]) } by {
-        framing_keeps_a_rack([], earlier, more, survey.ranked[i])
-      }
     }
   }
 
@@ -120,27 +117,8 @@ fn rack_lines(extent: Extent, finding: Finding) -> Text {
   inlet = stuck_line(extent, "{rack.name}.inlet", diagnosis.stuck_inlet)
   suspicion = suspect_line("{rack.name}.inlet", diagnosis.suspect_inlet)
   exhaust = stuck_line(extent, "{rack.name}.exhaust", diagnosis.stuck_exhaust)
-  proof {
-    framing_keeps_words(
-      [],
-      inlet,
-      suspicion + exhaust,
-      stuck_words(rack.inlet_name(), diagnosis.stuck_inlet),
-    )
-    framing_keeps_words(
-      inlet,
-      suspicion,
-      exhaust,
-      suspect_words(rack.inlet_name(), diagnosis.suspect_inlet),
-    )
-    framing_keeps_words(
-      inlet + suspicion,
-      exhaust,
-      [],
-      stuck_words(rack.exhaust_name(), diagnosis.stuck_exhaust),
-    )
-  }
-
+  spec words = stuck_words(rack.exhaust_name(), diagnosis.stuck_exhaust)
+  proof framing_keeps_words(inlet + suspicion, exhaust, [], words)
   inlet + suspicion + exhaust
 }
 
@@ -161,9 +139,7 @@ fn stuck_line(extent: Extent, sensor: Str, found: Fault?) -> Text {
 }
 
 fn suspect_line(sensor: Str, found: Suspicion?) -> Text {
-  claim says(result, suspect_words(sensor, found)) by {
-    prove found is none or appears_at(result, suspect_words(sensor, found), 0)
-  }
+  claim says(result, suspect_words(sensor, found))
 
   suspicion = found else return ""
   match suspicion {

@@ -14,6 +14,7 @@ proof fn framing_keeps_a_rack(before: [u8], text: [u8], after: [u8], finding: Fi
   require names_for(text, finding)
   claim names_for(before + text + after, finding)
 
+  // The same goes for each of the rack's three lines.
   Finding { rack, diagnosis } = finding
   (inlet, exhaust) = (rack.inlet_name(), rack.exhaust_name())
   framing_keeps_words(before, text, after, stuck_words(inlet, diagnosis.stuck_inlet))
@@ -26,7 +27,4 @@ proof fn framing_keeps_the_names(before: [u8], text: [u8], after: [u8], survey: 
   claim names_bad_sensors(before + text + after, survey)
 
   framing_keeps_words(before, text, after, stuck_words("supply", survey.supply.stuck))
-  prove every finding in survey.ranked { names_for(before + text + after, finding) } by {
-    framing_keeps_a_rack(before, text, after, finding)
-  }
 }
