@@ -27,7 +27,7 @@ Rack = namedtuple("Rack", "name excess cause leak now sealed worst")
 def any_hall(rng):
     rows = rng.choice([4, 29, 30, 100, 100, 200])
     base, step = rng.choice([-10_00, 18_00, 18_00, 26_00]), rng.choice([1, 1, 10])
-    wander = rng.choice([1_00, 2_00, 2_00, 6_00])
+    wander = rng.choice([1_00, 1_00, 1_00, 2_00, 6_00])
     supply = [base + rng.randrange(wander) for _ in range(rows)]
     limits, sensors = {}, {"supply": supply}
     for name in (f"R{rack}" for rack in range(rng.choice([1, 3, 8, 40]))):
@@ -36,7 +36,7 @@ def any_hall(rng):
             gain, offset = rng.choice([0, 0.02, 0.1, 0.5, 1, 3, 10]), rng.randrange(-2_00, 4_00)
             noise, swing = rng.choice([1, 20, 3_00]), rng.choice([10, 1_75, 6_00])
             heat = [3_00 + rng.randrange(swing) for _ in supply]
-            if rng.random() < 0.2:
+            if rng.random() < 0.1:
                 # The heat varies just as much as the supply, or one reading tips the balance.
                 heat = [3_00 + s - base for s in rng.sample(supply, rows)]
                 heat[rng.randrange(rows)] += rng.choice([-1, 0, 1])
@@ -346,7 +346,7 @@ def check(seed, has_periods, has_dial):
         assert (done.returncode, printed) == (exit_code, expected), (seed, done, expected)
 
 
-for seed in range(int(sys.argv[1]) if sys.argv[1:] else 200):
+for seed in range(int(sys.argv[1]) if sys.argv[1:] else 280):
     check(seed, has_periods=False, has_dial=False)
     check(seed, has_periods=True, has_dial=False)
     check(seed, has_periods=seed % 2 == 1, has_dial=True)
