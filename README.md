@@ -248,8 +248,8 @@ of them.
 - **Leaks and causes.** The sums that a leak is estimated from are exact. Given that leak, the cause
   follows the rule of two thirds, or is `unclear` if the rack has no maximum supply. **The estimate
   itself is only tested,** and every setting after sealing relies on it.
-- **A moving supply earns nothing.** If a rack's `exhaust - inlet` varies less than the supply does,
-  its leak is unknown, and sealing doesn't raise its maximum supply.
+- **A supply that moves more than the load.** If a rack's `exhaust - inlet` varies less than the
+  supply does, its leak is unknown, and sealing doesn't raise its maximum supply.
 - **Exit codes.** Once the options are accepted, 0 and 1 come only after the whole report is
   printed. Of the two, it's 0 exactly when no sensor was stuck or suspect, the log was long enough
   to tell, and the dial, if there is one, goes low enough for every rack once it's sealed.
