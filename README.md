@@ -50,7 +50,8 @@ reader has gone.
 ## Input
 The files are CSV, in degrees Celsius from -50 to 150. Give `-` as the log to read standard input.
 
-- **The racks** have the columns `rack` and `limit`.
+- **The racks** have the columns `rack` and `limit`. A quoted cell may have a line break, so two
+  ditto marks (`"`) can swallow a rack. That's noticed only if the log has that rack's sensors.
 - **The log** starts with `time`, and then has `supply` and each rack's `NAME.inlet` and
   `NAME.exhaust`, in any order, and nothing else. Times are RFC 3339 or Unix seconds, and have to be
   evenly spaced, apart from periods that are set aside. It has one supply sensor, so run each
