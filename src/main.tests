@@ -1,9 +1,9 @@
 // These tests run the real main on a simulated machine.
 import server/scenarios { CommandResult, run_command, start_command, write_file }
+import ./command/logs { example_log, four_racks, frozen, leaking, log_of, rewritten, two_racks }
 import ./temperature { format }
 
 const example_racks: Str = embed "../examples/racks.csv"
-const example_log: Str = embed "../examples/hall.csv"
 const example_report: Str = embed "../examples/report.txt"
 
 fn with_tool(scene: fn()) {
@@ -17,23 +17,17 @@ fn with_tool(scene: fn()) {
   scenarios.run(main, autostart: false, files: files, scene)
 }
 
-// Forty rows, a minute apart. Half of A's inlet air is exhaust, and B has no leak. From the tenth
-// row on, the sensor that's named reads 20.
-fn two_racks(stuck: Str = "") -> Text {
-  names = ["supply", "A.inlet", "A.exhaust", "B.inlet", "B.exhaust"]
-  var text = "time,{names.join(",")}\n"
-  for row in 0..40 {
-    supply = 18 + row % 2
-    heat = 8 + row % 4
-    text.add("{row * 60}")
-    for i, reading in [supply, supply + heat, supply + 2 * heat, supply + 1, supply + 1 + heat] {
-      text.add(",{if names[i] == stuck and row >= 10 { 20 } else { reading }}")
-    }
+// Writes listed.csv, which has the racks that the log's header names, each with a limit of 27.
+fn list_racks_of(log_text: Str) {
+  names = log_text.cut('\n').0.split(',').filter_map(name => name.strip_suffix(".inlet"))
+  write_file("listed.csv", "rack,limit\n{names.map(name => "{name},27\n").join("")}")
+}
 
-    text.add("\n")
-  }
-
-  text
+// Runs the tool on a log of racks whose limit is 27, which it reads from log.csv.
+fn run_saved(log_text: Str, options: Str) -> CommandResult {
+  list_racks_of(log_text)
+  write_file("log.csv", log_text)
+  run_command("listed.csv log.csv {options}")
 }
 
 fn run_on(input: Str, options: Str = "") -> CommandResult {
@@ -49,7 +43,7 @@ test "the example hall" with scenarios {
 test "a report that was worked by hand" with scenarios {
   // A's inlet cycles through 26, 28, 28 and 30. Its worst lift is 11, and sealing leaves 2.2.
   expected = """
-    Log: 2 racks, every 60s from 1970-01-01T00:00:00Z to 1970-01-01T00:39:00Z
+    Log: 2 racks, every 60s from 2027-01-05T00:00:00Z to 2027-01-05T00:39:00Z
     Supply air: 18.00 to 19.00 C
     Overheating: 50.00 degree-minutes, at 1 rack
 
@@ -62,8 +56,8 @@ test "a report that was worked by hand" with scenarios {
     A limits the last step.
 
     Rank  Rack  Limit  Degree-min  Cause    Leak  Max supply  If sealed              Worst at
-       1  A     27.00       50.00  exhaust   50%       15.50      24.30  1970-01-01T00:03:00Z
-       -  B     27.00        0.00  -         <2%       25.50          -  1970-01-01T00:00:00Z
+       1  A     27.00       50.00  exhaust   50%       15.50      24.30  2027-01-05T00:03:00Z
+       -  B     27.00        0.00  -         <2%       25.50          -  2027-01-05T00:00:00Z
 
     """
   with_tool(() => {
@@ -82,12 +76,12 @@ test "the margin and the quality of sealing move the setting" with scenarios {
 test "each stuck sensor is reported, and none leads to warmer air" with scenarios {
   sensor = each("supply", "A.inlet", "B.inlet", "A.exhaust")
   with_tool(() => {
-    result = run_on(two_racks(sensor))
+    result = run_on(frozen(two_racks(), sensor, 20_00, 10, 40))
     expect result.exit_code == 1 and result.stdout.count("Stuck: ") == 1
-    expect result.stdout.contains("Stuck: {sensor} stayed at 20.00 from 1970-01-01T00:")
+    expect result.stdout.contains("Stuck: {sensor} stayed at 20.00 from 2027-01-05T00:")
     expect not result.stdout.contains("+")
     if sensor == "A.exhaust" {
-      expect result.stdout.contains("from 1970-01-01T00:10:00Z to 1970-01-01T00:39:00Z\n")
+      expect result.stdout.contains("from 2027-01-05T00:10:00Z to 2027-01-05T00:39:00Z\n")
       expect result.stdout.contains("none       15.50  -3.50\n\n")
     } else {
       expect result.stdout.contains("No supply setting is suggested: inlets can't be predicted")
@@ -97,14 +91,14 @@ test "each stuck sensor is reported, and none leads to warmer air" with scenario
 
 test "a stuck inlet's total is marked as doubtful" with scenarios {
   with_tool(() => {
-    expect run_on(two_racks("A.inlet")).stdout.contains(" 11.00?  unclear")
+    expect run_on(frozen(two_racks(), "A.inlet", 20_00, 10, 40)).stdout.contains(" 11.00?  unclear")
   })
 }
 
 test "a sensor that goes silent counts as stuck" with scenarios {
   var input = two_racks()
   for row in 40..50 {
-    input.add("{row * 60},{18 + row % 2},{row},{row + 9},,{row}\n")
+    input.add("2027-01-05T00:{row}:00Z,{18 + row % 2},{row},{row + 9},,{row}\n")
   }
 
   with_tool(() => {
@@ -251,24 +245,10 @@ test "a short log can't show that a sensor only flickers" with scenarios {
   })
 }
 
-// The example hall's log, with a sensor's cells rewritten. Rows are counted from 0.
-fn example_with(sensor: Str, rewrite: fn(Int, Str) -> Text) -> Text {
-  lines = example_log.lines()
-  column = lines[0].split(',').list().find(sensor) else panic("the example has this sensor")
-  var text = "{lines[0]}\n"
-  for row, line in lines[1..] {
-    var cells: List<Text> = line.split(',').map(cell => "{cell}")
-    cells[column] = rewrite(row, cells[column])
-    text.add("{cells.join(",")}\n")
-  }
-
-  text
-}
-
 test "the example's worst rack doesn't drop out of the plan when its inlet flickers"
     with scenarios {
   (low, high) = each(("17.00", "17.01"), ("17.0", "17.1"))
-  input = example_with("A03.inlet", (row, _) => if row % 2 == 0 { low } else { high })
+  input = rewritten(example_log, "A03.inlet", (row, _) => if row % 2 == 0 { low } else { high })
   with_tool(() => {
     result = run_command("racks.csv -", input: input)
     expect result.exit_code == 1 and result.stdout.contains("No supply setting is suggested")
@@ -426,7 +406,7 @@ test "a zero in the first row is refused" with scenarios {
 }
 
 test "one zero for the example's supply doesn't spoil the advice" with scenarios {
-  input = example_with("supply", (row, cell) => if row == 1 { "0" } else { cell })
+  input = rewritten(example_log, "supply", (row, cell) => if row == 1 { "0" } else { cell })
   with_tool(() => {
     output = run_command("racks.csv -", input: input).stdout
     expect output.contains("Supply air: 15.64 to 16.36 C\n") and output.contains(" 13.88  -2.48\n")
@@ -455,7 +435,7 @@ test "bad input gets a message and no report" with scenarios {
     expect run_command("hall.csv racks.csv")
       == refused("hall.csv:1: expected the columns rack and limit")
     expect run_command("two.csv hall.csv") == refused("hall.csv:1: there's no column named A.inlet")
-    expect run_on("{two_racks()}2400,18,hot,30,19,30\n")
+    expect run_on("{two_racks()}2027-01-05T00:40:00Z,18,hot,30,19,30\n")
       == refused("standard input:42: A.inlet isn't a temperature from -50 to 150")
   })
 }
@@ -766,34 +746,6 @@ test "a bad list of periods gets a message and no report" with scenarios {
   })
 }
 
-// Writes racks.csv and log.csv, which has 30 rows. Each rack has a name, the percentage of its heat
-// that leaks back, and the hundredths of a degree that its inlet is warmer besides. The inlet
-// that's named is frozen from 01:40 to 02:40.
-fn write_hall(hall_racks: [(Str, Int, Int)], frozen: Str = "") {
-  var listed = "rack,limit\n", text = "time,supply"
-  for (name, _, _) in hall_racks {
-    listed.add("{name},27\n")
-    text.add(",{name}.inlet,{name}.exhaust")
-  }
-
-  for row in 0..30 {
-    (supply, heat) = ([16_00, 16_20, 16_40, 16_20][row % 4], 8_00 + row % 5 * 1_00)
-    text.add("\n{Moment.from_seconds(1_799_107_200) + 10m * row},{format(supply)}")
-    for (name, percent, offset) in hall_racks {
-      inlet = supply + heat * percent / 100 + offset
-      logged = if name == frozen and 10 <= row <= 16 { 22_80 } else { inlet }
-      text.add(",{format(logged)},{format(inlet + heat)}")
-    }
-  }
-
-  write_file("racks.csv", listed)
-  write_file("log.csv", "{text}\n")
-}
-
-fn write_four_racks() {
-  write_hall([("A", 100, 45), ("B", 75, 40), ("C", 50, 35), ("D", 25, 35)])
-}
-
 test "each setting is rounded down to the dial" with scenarios {
   stdout = """
     Log: 4 racks, every 600s from 2027-01-05T00:00:00Z to 2027-01-05T04:50:00Z
@@ -820,8 +772,7 @@ test "each setting is rounded down to the dial" with scenarios {
 
     """
   with_tool(() => {
-    write_four_racks()
-    expect run_command("racks.csv log.csv --dial 12:26:0.5") == CommandResult { stdout }
+    expect run_saved(four_racks(), "--dial 12:26:0.5") == CommandResult { stdout }
   })
 }
 
@@ -849,8 +800,7 @@ test "the plan ends once it reaches the top of the dial" with scenarios {
 
     """
   with_tool(() => {
-    write_four_racks()
-    expect run_command("racks.csv log.csv --dial 12:20:0.5") == CommandResult { stdout }
+    expect run_saved(four_racks(), "--dial 12:20:0.5") == CommandResult { stdout }
   })
 }
 
@@ -878,9 +828,9 @@ test "a step that gains nothing stays, unless it's after the last gain" with sce
        4  D     27.00        0.00  -         20%       23.15      25.46  2027-01-05T00:40:00Z
 
     """
+  log_text = leaking([("A", 100, 45), ("B", 100, 25), ("C", 50, 35), ("D", 25, 35)])
   with_tool(() => {
-    write_hall([("A", 100, 45), ("B", 100, 25), ("C", 50, 35), ("D", 25, 35)])
-    expect run_command("racks.csv log.csv --sealing 77 --dial 12:26:1") == CommandResult { stdout }
+    expect run_saved(log_text, "--sealing 77 --dial 12:26:1") == CommandResult { stdout }
   })
 }
 
@@ -905,9 +855,9 @@ test "a dial's steps count from its lowest setting" with scenarios {
        2  B     27.00        0.00  -         43%       16.50      25.50  2027-01-05T00:40:00Z
 
     """
+  log_text = leaking([("A", 100, 80), ("B", 75, 50)])
   with_tool(() => {
-    write_hall([("A", 100, 80), ("B", 75, 50)])
-    expect run_command("racks.csv log.csv --margin 1 --sealing 100 --dial 10.2:25.2:0.75")
+    expect run_saved(log_text, "--margin 1 --sealing 100 --dial 10.2:25.2:0.75")
       == CommandResult { stdout }
   })
 }
@@ -931,9 +881,9 @@ test "a dial may have just one setting" with scenarios {
        2  D     27.00        0.00  -       20%       23.15      25.55  2027-01-05T00:40:00Z
 
     """
+  log_text = leaking([("C", 50, 35), ("D", 25, 35)])
   with_tool(() => {
-    write_hall([("C", 50, 35), ("D", 25, 35)])
-    expect run_command("racks.csv log.csv --dial 18:18:1") == CommandResult { stdout }
+    expect run_saved(log_text, "--dial 18:18:1") == CommandResult { stdout }
   })
 }
 
@@ -952,18 +902,17 @@ test "a dial makes no difference to a report with no plan" with scenarios {
        -  B     27.00       0.00?  -           ?           ?          -                     ?
 
     """
+  log_text = frozen(leaking([("A", 100, 30), ("B", 75, 40)]), "B.inlet", 22_80, 10, 17)
   with_tool(() => {
-    write_hall([("A", 100, 30), ("B", 75, 40)], frozen: "B")
-    expect run_command("racks.csv log.csv --dial 12:26:0.5")
-      == CommandResult { exit_code: 1, stdout }
+    expect run_saved(log_text, "--dial 12:26:0.5") == CommandResult { exit_code: 1, stdout }
   })
 }
 
 test "a bad dial gets a message that names the option, and no report" with scenarios {
   text = each("12:22:0", "12:22:0.75", "-1:22:1", "12:22", "")
+  log_text = leaking([("A", 100, 30)])
   with_tool(() => {
-    write_hall([("A", 100, 30)])
-    result = run_command("racks.csv log.csv --dial {text}")
+    result = run_saved(log_text, "--dial {text}")
     expect result.exit_code == 2 and result.stdout == "" and result.stderr.contains("--dial")
   })
 }
@@ -981,8 +930,7 @@ test "a step that needs colder air than the dial can give has no setting" with s
     Each step includes
     """
   with_tool(() => {
-    write_four_racks()
-    result = run_command("racks.csv log.csv --dial 18:22:0.5")
+    result = run_saved(four_racks(), "--dial 18:22:0.5")
     expect result.exit_code == 0 and result.stdout.contains(advice)
   })
 }
@@ -996,29 +944,17 @@ test "there's no plan unless sealing can reach the dial's lowest setting" with s
     Rank
     """
   with_tool(() => {
-    write_four_racks()
-    too_warm = run_command("racks.csv log.csv --dial 23.66:25.66:1")
+    too_warm = run_saved(four_racks(), "--dial 23.66:25.66:1")
     expect too_warm.exit_code == 1 and too_warm.stdout.contains(advice)
 
-    just_enough = run_command("racks.csv log.csv --dial 23.65:25.65:1")
+    just_enough = run_saved(four_racks(), "--dial 23.65:25.65:1")
     expect just_enough.exit_code == 0
     expect just_enough.stdout.contains("4. seal D       23.65  +7.25\n\n")
   })
 }
 
-// A log with a row every ten minutes. `readings` gives each row's, in hundredths of a degree.
-fn log_of(names: Str, rows: Size, readings: fn(Int) -> List<Int>) -> Text {
-  var text = "time,{names}\n"
-  for row in 0..rows {
-    time = Moment.from_seconds(1_799_107_200) + 10m * row
-    text.add("{time},{readings(row).map(reading => format(reading)).join(",")}\n")
-  }
-
-  text
-}
-
 test "a plan that reaches the dial only after sealing exits with 0" with scenarios {
-  input = log_of("supply,A.inlet,A.exhaust,B.inlet,B.exhaust", 32, row => {
+  input = log_of(["A", "B"], 32, 10m, row => {
     (supply, heat) = (15_90 + row % 2 * 20, 8_00 + row / 2 % 2 * 4_00)
     leaky = supply + 3_00 + heat / 2
     [supply, leaky, leaky + heat, supply + 50, supply + 50 + heat]
@@ -1051,14 +987,15 @@ test "a plan that reaches the dial only after sealing exits with 0" with scenari
 
 test "a supply that cycles isn't blamed on a leak" with scenarios {
   // The rack has no leak and a steady load, and takes a few minutes to follow the supply.
-  var input = "time,supply,A.inlet,A.exhaust\n", inlet = 26.0, exhaust = 38.0
-  for minute in 0..120 {
+  var inlet = 26.0, exhaust = 38.0
+  input = log_of(["A"], 120, 1m, minute => {
     supply = if minute / 15 % 2 == 0 { 27.0 } else { 23.0 }
     inlet += (supply + 1.5 - inlet) / 3.0
     exhaust += (inlet + 12.0 - exhaust) / 5.0
-    cells = [supply, inlet, exhaust].map(reading => reading.to_fixed(2))
-    input.add("{Moment.from_seconds(1_799_107_200) + 1m * minute},{cells.join(",")}\n")
-  }
+    [supply, inlet, exhaust].map(
+      degrees => (degrees * 100.0).round().to_int() else panic("it's small")
+    )
+  })
 
   stdout = """
     Log: 1 rack, every 60s from 2027-01-05T00:00:00Z to 2027-01-05T01:59:00Z
@@ -1083,8 +1020,7 @@ test "a supply that cycles isn't blamed on a leak" with scenarios {
 
 test "a leak is measured if the heat varies just as much as the supply, and not if less"
     with scenarios {
-  names = ["A", "B", "C", "D"].map(rack => ",{rack}.inlet,{rack}.exhaust").join("")
-  input = log_of("supply{names}", 32, row => {
+  input = log_of(["A", "B", "C", "D"], 32, 10m, row => {
     (supply, busy) = (15_00 + row % 2 * 2_00, row / 2 % 2)
     (equal, less) = (9_00 + busy * 2_00, 9_01 + busy * 1_98)
     (a, b, tight) = (supply + 6_00 + busy * 1_00, supply + 5_00 + busy * 99, supply + 50)
@@ -1123,7 +1059,7 @@ const no_plan_for_suspects =
 test "the example gets no plan from a supply that reads high or an inlet that reads low"
     with scenarios {
   (sensor, error, suspect) = each(("supply", 10_00, "A01"), ("A03.inlet", -20_00, "A03"))
-  input = example_with(sensor, (_, cell) => {
+  input = rewritten(example_log, sensor, (_, cell) => {
     format((temperature.parse(cell) else panic("it's a reading")) + error)
   })
 
@@ -1139,7 +1075,7 @@ test "the example gets no plan from a supply that reads high or an inlet that re
 test "the example's worst rack doesn't drop out of the plan when its inlet copies the supply"
     with scenarios {
   supplies = example_log.lines()[1..].map(line => "{line.split(',').list()[1]}")
-  input = example_with("A03.inlet", (row, _) => supplies[row])
+  input = rewritten(example_log, "A03.inlet", (row, _) => supplies[row])
   with_tool(() => {
     result = run_command("racks.csv -", input: input)
     expect result.exit_code == 1 and result.stdout.contains(no_plan_for_suspects)
