@@ -1,38 +1,8 @@
 // These tests run the real main on a simulated machine.
 import server/scenarios { CommandResult, run_command, start_command, write_file }
 import ./command/logs { example_log, four_racks, frozen, leaking, log_of, rewritten, two_racks }
+import ./command/tool { example_report, refused, run_piped, run_saved, run_skipping, with_tool }
 import ./temperature { format }
-
-const example_racks: Str = embed "../examples/racks.csv"
-const example_report: Str = embed "../examples/report.txt"
-
-fn with_tool(scene: fn()) {
-  files = [
-    ("racks.csv", example_racks.bytes),
-    ("hall.csv", example_log.bytes),
-    ("one.csv", "rack,limit\nA,27\n".bytes),
-    ("two.csv", "rack,limit\nA,27\nB,27\n".bytes),
-    ("three.csv", "rack,limit\nA,27\nB,27\nC,27\n".bytes),
-  ]
-  scenarios.run(main, autostart: false, files: files, scene)
-}
-
-// Writes listed.csv, which has the racks that the log's header names, each with a limit of 27.
-fn list_racks_of(log_text: Str) {
-  names = log_text.cut('\n').0.split(',').filter_map(name => name.strip_suffix(".inlet"))
-  write_file("listed.csv", "rack,limit\n{names.map(name => "{name},27\n").join("")}")
-}
-
-// Runs the tool on a log of racks whose limit is 27, which it reads from log.csv.
-fn run_saved(log_text: Str, options: Str) -> CommandResult {
-  list_racks_of(log_text)
-  write_file("log.csv", log_text)
-  run_command("listed.csv log.csv {options}")
-}
-
-fn run_on(input: Str, options: Str = "") -> CommandResult {
-  run_command("two.csv - --stuck-after 10m {options}", input: input)
-}
 
 test "the example hall" with scenarios {
   with_tool(() => {
@@ -61,22 +31,22 @@ test "a report that was worked by hand" with scenarios {
 
     """
   with_tool(() => {
-    expect run_on(two_racks()) == CommandResult { stdout: expected }
+    expect run_piped(two_racks(), "--stuck-after 10m") == CommandResult { stdout: expected }
   })
 }
 
 test "the margin and the quality of sealing move the setting" with scenarios {
   with_tool(() => {
-    output = run_on(two_racks(), "--margin 0 --sealing 100").stdout
+    output = run_piped(two_racks(), "--stuck-after 10m --margin 0 --sealing 100").stdout
     expect output.contains("1. seal A       26.00  +7.00") and output.contains("B limits the last")
-    expect not run_on(two_racks(), "--sealing 0").stdout.contains("seal A")
+    expect not run_piped(two_racks(), "--stuck-after 10m --sealing 0").stdout.contains("seal A")
   })
 }
 
 test "each stuck sensor is reported, and none leads to warmer air" with scenarios {
   sensor = each("supply", "A.inlet", "B.inlet", "A.exhaust")
   with_tool(() => {
-    result = run_on(frozen(two_racks(), sensor, 20_00, 10, 40))
+    result = run_piped(frozen(two_racks(), sensor, 20_00, 10, 40), "--stuck-after 10m")
     expect result.exit_code == 1 and result.stdout.count("Stuck: ") == 1
     expect result.stdout.contains("Stuck: {sensor} stayed at 20.00 from 2027-01-05T00:")
     expect not result.stdout.contains("+")
@@ -91,7 +61,8 @@ test "each stuck sensor is reported, and none leads to warmer air" with scenario
 
 test "a stuck inlet's total is marked as doubtful" with scenarios {
   with_tool(() => {
-    expect run_on(frozen(two_racks(), "A.inlet", 20_00, 10, 40)).stdout.contains(" 11.00?  unclear")
+    expect run_piped(frozen(two_racks(), "A.inlet", 20_00, 10, 40), "--stuck-after 10m").stdout
+      .contains(" 11.00?  unclear")
   })
 }
 
@@ -102,7 +73,7 @@ test "a sensor that goes silent counts as stuck" with scenarios {
   }
 
   with_tool(() => {
-    result = run_on(input)
+    result = run_piped(input, "--stuck-after 10m")
     expect result.exit_code == 1 and result.stdout.contains("Stuck: B.inlet stayed at 20.00")
     expect result.stdout.contains(
       "Empty or zero cells: 10, each taken to repeat the reading above it\n\n"
@@ -112,7 +83,7 @@ test "a sensor that goes silent counts as stuck" with scenarios {
 
 test "a log that's shorter than the stuck window gets no setting" with scenarios {
   with_tool(() => {
-    result = run_command("two.csv -", input: two_racks())
+    result = run_piped(two_racks())
     expect result.exit_code == 1
     expect result.stdout.contains("it takes 61 rows to rule out a stuck sensor, and the log has 40")
   })
@@ -145,7 +116,7 @@ test "an inlet that only flickers is stuck" with scenarios {
 
     """
   with_tool(() => {
-    expect run_command("two.csv -", input: input) == CommandResult { exit_code: 1, stdout }
+    expect run_piped(input) == CommandResult { exit_code: 1, stdout }
   })
 }
 
@@ -181,7 +152,7 @@ test "a sensor that moves by 0.10 is stuck, and one that moves by 0.11 isn't" wi
 
     """
   with_tool(() => {
-    expect run_command("two.csv -", input: input) == CommandResult { exit_code: 1, stdout }
+    expect run_piped(input) == CommandResult { exit_code: 1, stdout }
   })
 }
 
@@ -214,7 +185,7 @@ test "a sensor that's stuck in both ways gets only the line for its stretch" wit
 
     """
   with_tool(() => {
-    expect run_command("one.csv -", input: input) == CommandResult { exit_code: 1, stdout }
+    expect run_piped(input) == CommandResult { exit_code: 1, stdout }
   })
 }
 
@@ -241,7 +212,7 @@ test "a short log can't show that a sensor only flickers" with scenarios {
 
     """
   with_tool(() => {
-    expect run_command("one.csv -", input: input) == CommandResult { exit_code: 1, stdout }
+    expect run_piped(input) == CommandResult { exit_code: 1, stdout }
   })
 }
 
@@ -316,9 +287,7 @@ test "zeros from an outage don't invent a leak" with scenarios {
        -  A     27.00        0.00  -         ?       18.20          -  2027-01-05T00:30:00Z
 
     """
-  with_tool(() => {
-    expect run_command("one.csv -", input: input) == CommandResult { stdout }
-  })
+  with_tool(() => { expect run_piped(input) == CommandResult { stdout } })
 }
 
 test "a zero repeats the reading above it in the totals, and 0.01 is a reading" with scenarios {
@@ -350,9 +319,7 @@ test "a zero repeats the reading above it in the totals, and 0.01 is a reading" 
        -  A     27.00       30.00  unclear     ?       14.40          -  2027-01-05T00:30:00Z
 
     """
-  with_tool(() => {
-    expect run_command("one.csv -", input: input) == CommandResult { stdout }
-  })
+  with_tool(() => { expect run_piped(input) == CommandResult { stdout } })
 }
 
 test "a long outage of zeros and empty cells is a stuck sensor" with scenarios {
@@ -383,7 +350,7 @@ test "a long outage of zeros and empty cells is a stuck sensor" with scenarios {
 
     """
   with_tool(() => {
-    expect run_command("one.csv -", input: input) == CommandResult { exit_code: 1, stdout }
+    expect run_piped(input) == CommandResult { exit_code: 1, stdout }
   })
 }
 
@@ -400,7 +367,7 @@ test "a zero in the first row is refused" with scenarios {
 
     """
   with_tool(() => {
-    expect run_command("one.csv -", input: input)
+    expect run_piped(input)
       == refused("standard input:2: A.exhaust is empty or zero, and has no earlier reading")
   })
 }
@@ -424,18 +391,17 @@ test "a limit, a margin or a time of 0 is no outage" with scenarios {
   })
 }
 
-fn refused(message: Str) -> CommandResult {
-  CommandResult { exit_code: 2, stderr: "hotrack: {message}\n" }
-}
-
 test "bad input gets a message and no report" with scenarios {
   with_tool(() => {
     expect run_command("x hall.csv") == refused(`"x": no such file or folder`)
     expect run_command("racks.csv x") == refused(`"x": no such file or folder`)
     expect run_command("hall.csv racks.csv")
       == refused("hall.csv:1: expected the columns rack and limit")
-    expect run_command("two.csv hall.csv") == refused("hall.csv:1: there's no column named A.inlet")
-    expect run_on("{two_racks()}2027-01-05T00:40:00Z,18,hot,30,19,30\n")
+
+    write_file("other.csv", "rack,limit\nA,27\nB,27\n")
+    expect run_command("other.csv hall.csv")
+      == refused("hall.csv:1: there's no column named A.inlet")
+    expect run_piped("{two_racks()}2027-01-05T00:40:00Z,18,hot,30,19,30\n")
       == refused("standard input:42: A.inlet isn't a temperature from -50 to 150")
   })
 }
@@ -462,7 +428,7 @@ test "blank lines change only the line numbers in a refusal" (blanks: [FewLines;
   log_text = two_racks()
   sound: List<List<Str>> = ["rack,limit\nA,27\nB,27".lines(), log_text.lines()]
   with_tool(() => {
-    expect run_spaced(sound, blanks, ending) == run_on(log_text)
+    expect run_spaced(sound, blanks, ending) == run_piped(log_text, "--stuck-after 10m")
     for file, name in ["r.csv", "l.csv"] {
       for line in 0..blanks.size {
         var damaged = copy sound
@@ -491,12 +457,6 @@ test "a reader that goes away ends the tool with 141" with scenarios {
     process.close_output()
     expect process.wait_for_exit(1m) == 141
   })
-}
-
-fn run_skipping(racks_file: Str, log_text: Str, skip: Str) -> CommandResult {
-  write_file("log.csv", log_text)
-  write_file("skip.csv", skip)
-  run_command("{racks_file} log.csv --skip skip.csv")
 }
 
 test "a list of no periods is still mentioned" with scenarios {
@@ -532,7 +492,7 @@ test "a list of no periods is still mentioned" with scenarios {
 
     """
   with_tool(() => {
-    expect run_skipping("three.csv", log_text, skip) == CommandResult { stdout }
+    expect run_skipping(log_text, skip) == CommandResult { stdout }
   })
 }
 
@@ -569,7 +529,7 @@ test "an empty cell after a glitch repeats the last kept reading" with scenarios
 
     """
   with_tool(() => {
-    expect run_skipping("one.csv", log_text, skip) == CommandResult { stdout }
+    expect run_skipping(log_text, skip) == CommandResult { stdout }
   })
 }
 
@@ -646,12 +606,12 @@ test "damaged rows that are set aside give the same report as missing ones" with
 
     """
   with_tool(() => {
-    expect run_skipping("two.csv", log_text, skip) == CommandResult { stdout }
+    expect run_skipping(log_text, skip) == CommandResult { stdout }
 
     // These are the rows from 01:40 to 03:10, and the one at 05:00.
     lines = log_text.lines()
     input = "{[lines[..11], lines[19..29], lines[30..]].map(part => part.join("\n")).join("\n")}\n"
-    expect run_command("two.csv - --skip skip.csv", input: input) == CommandResult { stdout }
+    expect run_piped(input, "--skip skip.csv") == CommandResult { stdout }
   })
 }
 
@@ -694,7 +654,7 @@ test "a frozen stretch carries on across a period" with scenarios {
 
     """
   with_tool(() => {
-    expect run_skipping("two.csv", log_text, skip) == CommandResult { exit_code: 1, stdout }
+    expect run_skipping(log_text, skip) == CommandResult { exit_code: 1, stdout }
   })
 }
 
@@ -711,7 +671,7 @@ test "a missing row that's just outside a period is refused" with scenarios {
     """
   skip = "from,to\n2027-01-05T00:30:00Z,2027-01-05T00:39:59Z\n"
   with_tool(() => {
-    expect run_skipping("one.csv", log_text, skip)
+    expect run_skipping(log_text, skip)
       == refused("log.csv:5: expected 2027-01-05T00:40:00Z, as rows are 600s apart")
   })
 }
@@ -726,7 +686,7 @@ test "a period between the first two kept rows is refused" with scenarios {
     """
   skip = "from,to\n2027-01-05T00:10:00Z,2027-01-05T00:10:00Z\n"
   with_tool(() => {
-    expect run_skipping("one.csv", log_text, skip) == refused(
+    expect run_skipping(log_text, skip) == refused(
       "log.csv:4: a period lies between the first two kept rows, which give the interval"
     )
   })
@@ -740,8 +700,7 @@ test "a bad list of periods gets a message and no report" with scenarios {
 
     """
   with_tool(() => {
-    expect run_skipping("racks.csv", example_log, backward)
-      == refused("skip.csv:3: to is before from")
+    expect run_skipping(example_log, backward) == refused("skip.csv:3: to is before from")
     expect run_command("racks.csv hall.csv --skip x") == refused(`"x": no such file or folder`)
   })
 }
@@ -981,7 +940,7 @@ test "a plan that reaches the dial only after sealing exits with 0" with scenari
 
     """
   with_tool(() => {
-    expect run_command("two.csv - --dial 18:24:0.5", input: input) == CommandResult { stdout }
+    expect run_piped(input, "--dial 18:24:0.5") == CommandResult { stdout }
   })
 }
 
@@ -1013,9 +972,7 @@ test "a supply that cycles isn't blamed on a leak" with scenarios {
        -  A     27.00       66.22  supply     ?       22.34          -  2027-01-05T00:15:00Z
 
     """
-  with_tool(() => {
-    expect run_command("one.csv -", input: input) == CommandResult { stdout }
-  })
+  with_tool(() => { expect run_piped(input) == CommandResult { stdout } })
 }
 
 test "a leak is measured if the heat varies just as much as the supply, and not if less"
@@ -1047,10 +1004,7 @@ test "a leak is measured if the heat varies just as much as the supply, and not 
        -  D     27.00        0.00  -         ?       26.00          -  2027-01-05T00:00:00Z
 
     """
-  with_tool(() => {
-    write_file("four.csv", "rack,limit\nA,27\nB,27\nC,27\nD,27\n")
-    expect run_command("four.csv -", input: input) == CommandResult { stdout }
-  })
+  with_tool(() => { expect run_piped(input) == CommandResult { stdout } })
 }
 
 const no_plan_for_suspects =
@@ -1114,7 +1068,7 @@ test "a suspect inlet is shown as a stuck one would be" with scenarios {
 
     """
   with_tool(() => {
-    expect run_command("three.csv -", input: input) == CommandResult { exit_code: 1, stdout }
+    expect run_piped(input) == CommandResult { exit_code: 1, stdout }
   })
 }
 
@@ -1148,9 +1102,7 @@ test "an inlet isn't suspect at exactly 2.00 below, or if one row differs" with 
        -  B     27.00        0.00  -         ?       26.49          -  2027-01-05T01:10:00Z
 
     """
-  with_tool(() => {
-    expect run_command("two.csv -", input: input) == CommandResult { stdout }
-  })
+  with_tool(() => { expect run_piped(input) == CommandResult { stdout } })
 }
 
 test "a suspect inlet goes by the kept rows, and a stuck one is the reason for no plan"
@@ -1186,7 +1138,7 @@ test "a suspect inlet goes by the kept rows, and a stuck one is the reason for n
 
     """
   with_tool(() => {
-    expect run_skipping("two.csv", log_text, skip) == CommandResult { exit_code: 1, stdout }
+    expect run_skipping(log_text, skip) == CommandResult { exit_code: 1, stdout }
   })
 }
 
@@ -1209,7 +1161,7 @@ test "a second --skip is refused" with scenarios {
   with_tool(() => {
     write_file("a.csv", "from,to\n2027-01-05T00:30:00Z,2027-01-05T00:30:00Z\n")
     write_file("b.csv", "from,to\n2027-01-05T00:50:00Z,2027-01-05T00:50:00Z\n")
-    result = run_command("one.csv - --skip a.csv --skip b.csv", input: two_glitches)
+    result = run_piped(two_glitches, "--skip a.csv --skip b.csv")
     expect result.exit_code == 2 and result.stdout == "" and result.stderr.contains("--skip")
   })
 }
@@ -1264,15 +1216,15 @@ test "ditto marks that would swallow a period are refused" with scenarios {
 
     """
   with_tool(() => {
-    expect run_skipping("one.csv", two_glitches, skip)
+    expect run_skipping(two_glitches, skip)
       == refused("skip.csv:3: a quoted cell has a line break in it, which could hide a period")
   })
 }
 
 test "a log with a rack that ditto marks swallowed is refused" with scenarios {
   with_tool(() => {
-    write_file("two.csv", "rack,limit,owner\nA,27,\"\nB,27,\"\n")
-    expect run_on(two_racks()) == refused(
+    write_file("ditto.csv", "rack,limit,owner\nA,27,\"\nB,27,\"\n")
+    expect run_command("ditto.csv -", input: two_racks()) == refused(
       `standard input:1: the column "B.inlet" isn't the inlet or exhaust of a listed rack`
     )
   })
