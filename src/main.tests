@@ -1,7 +1,9 @@
 // These tests run the real main on a simulated machine.
 import server/scenarios { CommandResult, run_command, start_command, write_file }
 import ./command/logs { example_log, four_racks, frozen, leaking, log_of, rewritten, two_racks }
-import ./command/tool { example_report, refused, run_piped, run_saved, run_skipping, with_tool }
+import ./command/tool {
+  closing_lines, example_report, refused, run_piped, run_saved, run_skipping, with_tool,
+}
 import ./temperature { format }
 
 test "the example hall" with scenarios {
@@ -21,9 +23,7 @@ test "a report that was worked by hand" with scenarios {
     none            15.50  -3.50
     1. seal A       24.30  +5.30
 
-    Each step includes those above it, and keeps every predicted inlet 0.50 C under its limit.
-    The rise is from the warmest logged supply. Sealing is taken to stop 80% of a leak.
-    A limits the last step.
+    {closing_lines("A")}
 
     Rank  Rack  Limit  Degree-min  Cause    Leak  Max supply  If sealed              Worst at
        1  A     27.00       50.00  exhaust   50%       15.50      24.30  2027-01-05T00:03:00Z
@@ -142,9 +142,7 @@ test "a sensor that moves by 0.10 is stuck, and one that moves by 0.11 isn't" wi
     Work  Max supply   Rise
     none       24.00  +7.70
 
-    Each step includes those above it, and keeps every predicted inlet 0.50 C under its limit.
-    The rise is from the warmest logged supply. Sealing is taken to stop 80% of a leak.
-    B limits the last step.
+    {closing_lines("B")}
 
     Rank  Rack  Limit  Degree-min  Cause  Leak  Max supply  If sealed              Worst at
        -  B     27.00        0.00  -         ?       24.00          -  2027-01-05T00:40:00Z
@@ -279,9 +277,7 @@ test "zeros from an outage don't invent a leak" with scenarios {
     Work  Max supply   Rise
     none       18.20  +2.00
 
-    Each step includes those above it, and keeps every predicted inlet 0.50 C under its limit.
-    The rise is from the warmest logged supply. Sealing is taken to stop 80% of a leak.
-    A limits the last step.
+    {closing_lines("A")}
 
     Rank  Rack  Limit  Degree-min  Cause  Leak  Max supply  If sealed              Worst at
        -  A     27.00        0.00  -         ?       18.20          -  2027-01-05T00:30:00Z
@@ -311,9 +307,7 @@ test "a zero repeats the reading above it in the totals, and 0.01 is a reading" 
     Work  Max supply   Rise
     none       14.40  -1.90
 
-    Each step includes those above it, and keeps every predicted inlet 0.50 C under its limit.
-    The rise is from the warmest logged supply. Sealing is taken to stop 80% of a leak.
-    A limits the last step.
+    {closing_lines("A")}
 
     Rank  Rack  Limit  Degree-min  Cause    Leak  Max supply  If sealed              Worst at
        -  A     27.00       30.00  unclear     ?       14.40          -  2027-01-05T00:30:00Z
@@ -481,9 +475,7 @@ test "a list of no periods is still mentioned" with scenarios {
     Work  Max supply   Rise
     none       21.50  +4.00
 
-    Each step includes those above it, and keeps every predicted inlet 0.50 C under its limit.
-    The rise is from the warmest logged supply. Sealing is taken to stop 80% of a leak.
-    A limits the last step.
+    {closing_lines("A")}
 
     Rank  Rack  Limit  Degree-min  Cause  Leak  Max supply  If sealed              Worst at
        -  A     27.00        0.00  -         ?       21.50          -  2027-01-05T00:20:00Z
@@ -520,9 +512,7 @@ test "an empty cell after a glitch repeats the last kept reading" with scenarios
     Work  Max supply   Rise
     none       14.80  -1.50
 
-    Each step includes those above it, and keeps every predicted inlet 0.50 C under its limit.
-    The rise is from the warmest logged supply. Sealing is taken to stop 80% of a leak.
-    A limits the last step.
+    {closing_lines("A")}
 
     Rank  Rack  Limit  Degree-min  Cause    Leak  Max supply  If sealed              Worst at
        -  A     27.00       10.00  unclear     ?       14.80          -  2027-01-05T00:40:00Z
@@ -596,9 +586,7 @@ test "damaged rows that are set aside give the same report as missing ones" with
     none            14.10  -2.10
     1. seal A       24.00  +7.80
 
-    Each step includes those above it, and keeps every predicted inlet 0.50 C under its limit.
-    The rise is from the warmest logged supply. Sealing is taken to stop 80% of a leak.
-    A limits the last step.
+    {closing_lines("A")}
 
     Rank  Rack  Limit  Degree-min  Cause    Leak  Max supply  If sealed              Worst at
        1  A     27.00       84.00  exhaust   43%       14.10      24.00  2027-01-05T05:20:00Z
@@ -719,9 +707,7 @@ test "each setting is rounded down to the dial" with scenarios {
     4. seal D       23.50  +7.10
 
     The dial runs from 12.00 to 26.00 C, in steps of 0.50.
-    Each step includes those above it, and keeps every predicted inlet 0.50 C under its limit.
-    The rise is from the warmest logged supply. Sealing is taken to stop 80% of a leak.
-    A limits the last step.
+    {closing_lines("A")}
 
     Rank  Rack  Limit  Degree-min  Cause    Leak  Max supply  If sealed              Worst at
        1  A     27.00      134.00  exhaust   50%       14.05      23.65  2027-01-05T00:40:00Z
@@ -747,9 +733,7 @@ test "the plan ends once it reaches the top of the dial" with scenarios {
     2. seal B       20.00  +3.60
 
     The dial runs from 12.00 to 20.00 C, in steps of 0.50.
-    Each step includes those above it, and keeps every predicted inlet 0.50 C under its limit.
-    The rise is from the warmest logged supply. Sealing is taken to stop 80% of a leak.
-    The dial limits the last step.
+    {closing_lines("The dial")}
 
     Rank  Rack  Limit  Degree-min  Cause    Leak  Max supply  If sealed              Worst at
        1  A     27.00      134.00  exhaust   50%       14.05      23.65  2027-01-05T00:40:00Z
@@ -776,9 +760,7 @@ test "a step that gains nothing stays, unless it's after the last gain" with sce
     3. seal C       23.00  +6.60
 
     The dial runs from 12.00 to 26.00 C, in steps of 1.00.
-    Each step includes those above it, and keeps every predicted inlet 0.50 C under its limit.
-    The rise is from the warmest logged supply. Sealing is taken to stop 77% of a leak.
-    A limits the last step.
+    {closing_lines("A", sealing: 77)}
 
     Rank  Rack  Limit  Degree-min  Cause    Leak  Max supply  If sealed              Worst at
        1  A     27.00      134.00  exhaust   50%       14.05      23.29  2027-01-05T00:40:00Z
@@ -805,9 +787,7 @@ test "a dial's steps count from its lowest setting" with scenarios {
     2. seal B       25.20  +8.80
 
     The dial runs from 10.20 to 25.20 C, in steps of 0.75.
-    Each step includes those above it, and keeps every predicted inlet 1.00 C under its limit.
-    The rise is from the warmest logged supply. Sealing is taken to stop 100% of a leak.
-    The dial limits the last step.
+    {closing_lines("The dial", margin: "1.00", sealing: 100)}
 
     Rank  Rack  Limit  Degree-min  Cause    Leak  Max supply  If sealed              Worst at
        1  A     27.00      180.00  exhaust   50%       13.20      25.20  2027-01-05T00:40:00Z
@@ -831,9 +811,7 @@ test "a dial may have just one setting" with scenarios {
     none       18.00  +1.60
 
     The dial runs from 18.00 to 18.00 C, in steps of 1.00.
-    Each step includes those above it, and keeps every predicted inlet 0.50 C under its limit.
-    The rise is from the warmest logged supply. Sealing is taken to stop 80% of a leak.
-    The dial limits the last step.
+    {closing_lines("The dial")}
 
     Rank  Rack  Limit  Degree-min  Cause  Leak  Max supply  If sealed              Worst at
        1  C     27.00        0.00  -       33%       20.15      24.95  2027-01-05T00:40:00Z
@@ -930,9 +908,7 @@ test "a plan that reaches the dial only after sealing exits with 0" with scenari
 
     A step marked - has no safe setting: it needs colder air than the dial can give.
     The dial runs from 18.00 to 24.00 C, in steps of 0.50.
-    Each step includes those above it, and keeps every predicted inlet 0.50 C under its limit.
-    The rise is from the warmest logged supply. Sealing is taken to stop 80% of a leak.
-    A limits the last step.
+    {closing_lines("A")}
 
     Rank  Rack  Limit  Degree-min  Cause  Leak  Max supply  If sealed              Worst at
        1  A     27.00        0.00  -       33%       17.50      22.30  2027-01-05T00:20:00Z
@@ -964,9 +940,7 @@ test "a supply that cycles isn't blamed on a leak" with scenarios {
     Work  Max supply   Rise
     none       22.34  -4.66
 
-    Each step includes those above it, and keeps every predicted inlet 0.50 C under its limit.
-    The rise is from the warmest logged supply. Sealing is taken to stop 80% of a leak.
-    A limits the last step.
+    {closing_lines("A")}
 
     Rank  Rack  Limit  Degree-min  Cause   Leak  Max supply  If sealed              Worst at
        -  A     27.00       66.22  supply     ?       22.34          -  2027-01-05T00:15:00Z
@@ -993,9 +967,7 @@ test "a leak is measured if the heat varies just as much as the supply, and not 
     none            19.50  +2.50
     1. seal A       20.51  +3.51
 
-    Each step includes those above it, and keeps every predicted inlet 0.50 C under its limit.
-    The rise is from the warmest logged supply. Sealing is taken to stop 80% of a leak.
-    B limits the last step.
+    {closing_lines("B")}
 
     Rank  Rack  Limit  Degree-min  Cause  Leak  Max supply  If sealed              Worst at
        1  A     27.00        0.00  -       33%       19.50      23.90  2027-01-05T00:20:00Z
@@ -1093,9 +1065,7 @@ test "an inlet isn't suspect at exactly 2.00 below, or if one row differs" with 
     Work  Max supply   Rise
     none       26.00  +9.70
 
-    Each step includes those above it, and keeps every predicted inlet 0.50 C under its limit.
-    The rise is from the warmest logged supply. Sealing is taken to stop 80% of a leak.
-    A limits the last step.
+    {closing_lines("A")}
 
     Rank  Rack  Limit  Degree-min  Cause  Leak  Max supply  If sealed              Worst at
        -  A     27.00        0.00  -         ?       26.00          -  2027-01-05T00:20:00Z

@@ -40,3 +40,12 @@ pub fn run_skipping(log: Str, periods: Str) -> CommandResult {
 pub fn refused(message: Str) -> CommandResult {
   CommandResult { exit_code: 2, stderr: "hotrack: {message}\n" }
 }
+
+// The lines that end a plan. `limiting` is the rack that limits its last step, or "The dial".
+pub fn closing_lines(limiting: Str, margin: Str = "0.50", sealing: Int = 80) -> Text {
+  """
+    Each step includes those above it, and keeps every predicted inlet {margin} C under its limit.
+    The rise is from the warmest logged supply. Sealing is taken to stop {sealing}% of a leak.
+    {limiting} limits the last step.
+    """
+}
