@@ -229,3 +229,28 @@ test "a plan that reaches the dial only after sealing exits with 0" with scenari
     expect run_piped(input, "--dial 18:24:0.5") == CommandResult { stdout }
   })
 }
+
+test "the rack that's out of the dial's reach is named, though it isn't ranked first"
+    with scenarios {
+  input = log_of(["A", "B"], 32, 10m, row => {
+    (supply, heat) = (15_90 + row % 2 * 20, 8_00 + row / 2 % 2 * 4_00)
+    (a, b) = (supply + 3_00 + heat / 2, supply + heat)
+    [supply, a, a + heat, b, b + heat]
+  })
+
+  stdout = """
+    Log: 2 racks, every 600s from 2027-01-05T00:00:00Z to 2027-01-05T05:10:00Z
+    Supply air: 15.90 to 16.10 C
+    Overheating: 160.00 degree-minutes, at 1 rack
+
+    No supply setting is suggested: even with sealing, A needs colder air than the dial can give.
+
+    Rank  Rack  Limit  Degree-min  Cause    Leak  Max supply  If sealed              Worst at
+       1  B     27.00      160.00  exhaust   50%       14.50      24.10  2027-01-05T00:20:00Z
+       2  A     27.00        0.00  -         33%       17.50      22.30  2027-01-05T00:20:00Z
+
+    """
+  with_tool(() => {
+    expect run_saved(input, "--dial 22.31:26.31:1") == CommandResult { exit_code: 1, stdout }
+  })
+}

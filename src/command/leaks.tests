@@ -1,7 +1,7 @@
 // Leaks, and what's told apart from them.
 import server/scenarios { CommandResult }
 import ./logs { log_of }
-import ./tool { closing_lines, run_piped, with_tool }
+import ./tool { closing_lines, run_piped, run_saved, with_tool }
 
 test "a supply that cycles isn't blamed on a leak" with scenarios {
   // The rack has no leak and a steady load, and takes a few minutes to follow the supply.
@@ -60,4 +60,30 @@ test "a leak is measured if the heat varies just as much as the supply, and not 
 
     """
   with_tool(() => { expect run_piped(input) == CommandResult { stdout } })
+}
+
+test "a leak is taken as 90% at most, and one in warm supply air shares the blame" with scenarios {
+  input = log_of(["A", "B"], 32, 10m, row => {
+    (supply, busy) = (27_90 + row % 2 * 20, row / 2 % 2)
+    (a, b) = (supply + 3_00 + busy * 1_00, supply + 10_00 + busy * 10_00)
+    [supply, a, a + 8_00 + busy * 4_00, b, b + 1_00 + busy * 1_00]
+  })
+
+  stdout = """
+    Log: 2 racks, every 600s from 2027-01-05T00:00:00Z to 2027-01-05T05:10:00Z
+    Supply air: 27.90 to 28.10 C
+    Overheating: 6560.00 degree-minutes, at 2 racks
+
+    Work       Max supply    Rise
+    none             6.50  -21.60
+    1. seal B       20.90   -7.20
+
+    {closing_lines("B")}
+
+    Rank  Rack  Limit  Degree-min  Cause    Leak  Max supply  If sealed              Worst at
+       1  B     27.00     5120.00  exhaust   90%        6.50      20.90  2027-01-05T00:20:00Z
+       2  A     27.00     1440.00  both      20%       22.50      24.90  2027-01-05T00:20:00Z
+
+    """
+  with_tool(() => { expect run_saved(input) == CommandResult { stdout } })
 }

@@ -1,7 +1,7 @@
 // Sensors that are frozen, silent or only flickering.
 import server/scenarios { CommandResult, run_command }
-import ./logs { example_log, frozen, rewritten, two_racks }
-import ./tool { closing_lines, run_piped, with_tool }
+import ./logs { example_log, frozen, log_of, rewritten, two_racks }
+import ./tool { closing_lines, run_piped, run_saved, with_tool }
 
 test "each stuck sensor is reported, and none leads to warmer air" with scenarios {
   sensor = each("supply", "A.inlet", "B.inlet", "A.exhaust")
@@ -184,5 +184,36 @@ test "the example's worst rack doesn't drop out of the plan when its inlet flick
     expect result.stdout.contains(
       "Stuck: A03.inlet stayed between 17.00 and {high.pad_end(5, '0')}"
     )
+  })
+}
+
+test "a rack with a stuck exhaust stays in the plan, and limits it as if unsealed" with scenarios {
+  sound = log_of(["A", "B"], 32, 10m, row => {
+    (supply, heat) = (15_90 + row % 2 * 20, 8_00 + row / 2 % 2 * 4_00)
+    (a, b) = (supply + heat, supply + heat / 2)
+    [supply, a, a + heat, b, b + heat]
+  })
+
+  input = frozen(sound, "B.exhaust", 33_00, 25, 32)
+  stdout = """
+    Log: 2 racks, every 600s from 2027-01-05T00:00:00Z to 2027-01-05T05:10:00Z
+    Supply air: 15.90 to 16.10 C
+    Overheating: 160.00 degree-minutes, at 1 rack
+
+    Stuck: B.exhaust stayed at 33.00 from 2027-01-05T04:10:00Z to 2027-01-05T05:10:00Z
+
+    Work       Max supply   Rise
+    none            14.50  -1.60
+    1. seal A       20.50  +4.40
+
+    {closing_lines("B")}
+
+    Rank  Rack  Limit  Degree-min  Cause    Leak  Max supply  If sealed              Worst at
+       1  A     27.00      160.00  exhaust   50%       14.50      24.10  2027-01-05T00:20:00Z
+       -  B     27.00        0.00  -           ?       20.50          -  2027-01-05T00:20:00Z
+
+    """
+  with_tool(() => {
+    expect run_saved(input) == CommandResult { exit_code: 1, stdout }
   })
 }

@@ -14,7 +14,7 @@ pub fn with_tool(scene: fn()) {
 
 // Writes listed.csv, which has the racks that the log's header names, each with a limit of 27.
 fn list_racks_of(log: Str) {
-  names = log.cut('\n').0.split(',').filter_map(name => name.strip_suffix(".inlet"))
+  names = log.lines()[0].split(',').filter_map(name => name.strip_suffix(".inlet"))
   write_file("listed.csv", "rack,limit\n{names.map(name => "{name},27\n").join("")}")
 }
 
