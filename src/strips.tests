@@ -1,6 +1,5 @@
-import io
 import system { FakeDisk }
-import ./periods
+import ./sources { with_source }
 import ./tiles { Reader }
 
 with Fs, Disk, FileInfo, FileControl = FakeDisk.new()
@@ -13,12 +12,11 @@ fn with_tile(use: fn(Tile)) {
     "{row + 1}{List.filled_by(sensors, sensor => ",{sensor}.0{row + 1}").join("")}\n"
   })
 
-  io.save("log.csv", "\n{rows.join("")}")
-  file = io.open("log.csv")
-  var input = file.reader(at: 1), reader = Reader.new(sensors, 1000)
-  source = tiles.open(file, edit input, sensors, periods.no_list) else panic("the log is sound")
-  reader.set_last_row(List.filled_by(sensors, sensor => Temperature(100 * sensor)))
-  _ = reader.read(source, source.start, source.end, use)
+  with_source("header\n{rows.join("")}", sensors, source => {
+    var reader = Reader.new(sensors, 1000)
+    reader.set_last_row(List.filled_by(sensors, sensor => Temperature(100 * sensor)))
+    _ = reader.read(source, source.start, source.end, use)
+  })
 }
 
 test "each rack gets its own sensors, in whatever order the columns are" {

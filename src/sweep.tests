@@ -3,6 +3,7 @@ import random
 import system { FakeDisk }
 import ./halls { Interrupted, Sample, any_sample, interrupted, zeros }
 import ./refusal { Refusal }
+import ./sources { with_source }
 
 const example_racks: Str = embed "../examples/racks.csv"
 const example_log: Str = embed "../examples/hall.csv"
@@ -202,30 +203,26 @@ test "an ordinary log takes one pass, even with short outages, or long ones that
   sizes = Sizes { min_part_bytes: 1000, min_part_rows: 0 }
   expect check_log(text, listed, choices, sizes, skip)?.ranked[0].diagnosis.cause == :exhaust
 
-  file = io.open("log.csv")
-  var input = file.reader()
-  layout = log.read_header(edit input, listed).layout
-  source = tiles.open(file, edit input, 3, skip) else panic("the log is sound")
-  brackets = sample.brackets(source, layout)
-  setup = Setup { layout, listed, policy: choices.policy(1m), brackets }
-  (pass, totals) = read_parts(source, setup, parts_of(source, sizes), sizes)
-  expect pass.is_seamless and totals.diagnoses(setup, pass.changes) is not none
+  layout = racks.layout(text.lines()[0], listed)
+  with_source(text, 3, skip, source => {
+    brackets = sample.brackets(source, layout)
+    setup = Setup { layout, listed, policy: choices.policy(1m), brackets }
+    (pass, totals) = read_parts(source, setup, parts_of(source, sizes), sizes)
+    expect pass.is_seamless and totals.diagnoses(setup, pass.changes) is not none
+  })
 }
 
 test "it gives up on a file that's cut short or blanked once it's open" {
   Sample { listed, log: text, choices } = any_sample(1, 1, 40)
-  io.save("log.csv", text)
-  file = io.open("log.csv")
-  var input = file.reader()
-  layout = log.read_header(edit input, listed).layout
-  source = tiles.open(file, edit input, 3, periods.no_list) else panic("the log is sound")
+  layout = racks.layout(text.lines()[0], listed)
+  with_source(text, 3, source => {
+    writer = io.open_to_write("log.csv")
+    if each(true, false) {
+      writer.resize(text.size - text.lines()[39].size)
+    } else {
+      writer.write_at(source.start, "\n".repeat(source.end - source.start))
+    }
 
-  writer = io.open_to_write("log.csv")
-  if each(true, false) {
-    writer.resize(text.size - text.lines()[39].size)
-  } else {
-    writer.write_at(source.start, "\n".repeat(source.end - source.start))
-  }
-
-  expect sweep(source, layout, listed, choices, small_sizes(1)) fails Damaged {}
+    expect sweep(source, layout, listed, choices, small_sizes(1)) fails Damaged {}
+  })
 }

@@ -4,6 +4,7 @@ import ./hall { Survey }
 import ./halls { Sample, any_sample }
 import ./log
 import ./periods
+import ./sources { open_source }
 import ./tiles { Reader }
 
 with Fs, Disk, FileInfo, FileControl = FakeDisk.new()
@@ -11,10 +12,7 @@ with Fs, Disk, FileInfo, FileControl = FakeDisk.new()
 // Tallies the saved log in two parts.
 fn tally_of(setup: Setup) -> (Tally, Changes) {
   file = io.open("log.csv")
-  var input = file.reader()
-  _ = input.read_line()
-  source = tiles.open(file, edit input, setup.layout.names.size, periods.no_list)
-    else panic("the log is sound")
+  source = open_source(file, setup.layout.names.size) else panic("the log is sound")
   var whole = Tally.new(setup), changes = Changes.new(setup)
   var reader = Reader.new(setup.layout.names.size, 4000)
   var strips = Strips {}

@@ -1,15 +1,9 @@
 import system { FakeDisk }
+import ./sources { open_source, with_source }
 
 with Fs, Disk, FileInfo, FileControl = FakeDisk.new()
 
-// The rows have three sensors.
-fn with_source(rows: Str, use: fn(Source?)) {
-  io.save("log.csv", "header\n{rows}")
-  file = io.open("log.csv")
-  var input = file.reader()
-  _ = input.read_line()
-  use(open(file, edit input, 3, periods.no_list))
-}
+const header = "time,supply,A.inlet,A.exhaust\n"
 
 fn rows_in(source: Source, edit reader: Reader, from: Size, to: Size) -> List<List<Temperature>> {
   var rows = List<List<Temperature>>()
@@ -23,8 +17,8 @@ fn rows_in(source: Source, edit reader: Reader, from: Size, to: Size) -> List<Li
 
 test "each row is read once, wherever the file is cut and however little is read at a time" {
   read_bytes = each(2, 7, 30, 1000)
-  with_source("0,18,21.5,31\n\n60,,22.5,32\r\n\r\n120,19,   23.5   ,\n180,,,\n\n", found => {
-    source = found else panic("the log is sound")
+  text = "{header}0,18,21.5,31\n\n60,,22.5,32\r\n\r\n120,19,   23.5   ,\n180,,,\n\n"
+  with_source(text, 3, source => {
     for cut in source.start..=source.end {
       var first = Reader.new(3, read_bytes), second = Reader.new(3, read_bytes)
       second.look_back(source, cut, 16)
@@ -42,8 +36,7 @@ test "each row is read once, wherever the file is cut and however little is read
 
 test "an empty cell repeats the reading in the tile before, and a silent sensor is listed" {
   rows = List.filled_by(100, i => "{i + 1},{i + 1},{if i == 10 { "7" } else { "" }},\n")
-  with_source("0,1,2,3\n{rows.join("")}", found => {
-    source = found else panic("the log is sound")
+  with_source("{header}0,1,2,3\n{rows.join("")}", 3, source => {
     var reader = Reader.new(3, 100)
     reader.set_last_row([1_00, 2_00, 3_00])
     expect reader.read(source, source.start + 1, source.end, _ => {})
@@ -53,8 +46,8 @@ test "an empty cell repeats the reading in the tile before, and a silent sensor 
 }
 
 test "zeros in the first rows don't change how wide the cells are expected to be" {
-  with_source("0,18.5,21.5,31.25\n1,-0.00,0.000,0\n", found => {
-    expect found?.shape == Shape.new([false, false, true])
+  with_source("{header}0,18.5,21.5,31.25\n1,-0.00,0.000,0\n", 3, source => {
+    expect source.shape == Shape.new([false, false, true])
   })
 }
 
@@ -70,8 +63,7 @@ test "every sensor with no reading is found, and none of the padding" (places: L
 test "a damaged or uneven row is noticed" {
   last =
     each("9,1,2,3\n", "8,1,2\n", "8,1,2,3,4\n", "8,1,x,3\n", "x,1,2,3\n", "8\n", "8,1,2,3", " \n")
-  with_source("{List.filled_by(8, i => "{i},1,2,3\n").join("")}{last}", found => {
-    source = found else panic("the first rows are sound")
+  with_source("{header}{List.filled_by(8, i => "{i},1,2,3\n").join("")}{last}", 3, source => {
     var reader = Reader.new(3, 16)
     expect reader.read(source, source.start, source.end, _ => {}) fails Damaged {}
   })
@@ -86,5 +78,7 @@ test "a log that starts badly isn't opened" {
     "1,1,2,3\n1,1,2,3\n",
     "0,1,2\n1,1,2\n",
   )
-  with_source(rows, found => { expect found is none })
+  io.save("log.csv", "{header}{rows}")
+  file = io.open("log.csv")
+  expect open_source(file, 3) is none
 }
