@@ -4,16 +4,15 @@
 The log repeats one day of readings, a minute apart. The defaults are 1,000 racks for 30 days, and
 `large.py RACKS DAYS` picks another size.
 """
-import os
 import random
-import subprocess
-import sys
-import time
 
-racks, days = map(int, sys.argv[1:]) if sys.argv[1:] else (1000, 30)
-LIMIT = 2700
+from harness import LIMIT_DEGREES, MINUTES_PER_DAY
+from harness import hall_size, rack_table, report_of, run, run_on_pipe, unix_time, write_hall
+
+racks, days = hall_size(1000, 30)
+rows = days * MINUTES_PER_DAY
+LIMIT = 100 * LIMIT_DEGREES
 MARGIN = 50
-MINUTES = 1440
 
 
 def degrees(hundredths):
@@ -21,7 +20,7 @@ def degrees(hundredths):
 
 
 rng = random.Random(1)
-supply = [rng.randrange(1700, 1800) for _ in range(MINUTES)]
+supply = [rng.randrange(1700, 1800) for _ in range(MINUTES_PER_DAY)]
 columns = [supply]
 expected, worst_at = {}, {}
 for rack in range(racks):
@@ -36,21 +35,12 @@ for rack in range(racks):
     leak = f"{percent}%" if percent else "<2%"
     expected[f"R{rack}"] = [degrees(excess), "exhaust" if excess else "-", leak, degrees(ceiling)]
 
-with open("racks.csv", "w") as out:
-    out.write("rack,limit\n" + "".join(f"{name},{degrees(LIMIT)}\n" for name in expected))
-
 # Dropping trailing zeros, as a spreadsheet does, gives the cells uneven widths.
 day = [",".join(f"{reading / 100:g}" for reading in row) for row in zip(*columns)]
-with open("log.csv", "w") as out:
-    out.write("time,supply" + "".join(f",{name}.inlet,{name}.exhaust" for name in expected) + "\n")
-    for minute in range(days * MINUTES):
-        out.write(f"{1_798_761_600 + 60 * minute},{day[minute % MINUTES]}\n")
+write_hall(racks, (f"{unix_time(row)},{day[row % MINUTES_PER_DAY]}" for row in range(rows)))
 
-start = time.monotonic()
-report = subprocess.check_output([os.environ["PROGRAM"], "racks.csv", "log.csv"], text=True)
-print(f"{os.path.getsize('log.csv') / 1e6:.0f} MB in {time.monotonic() - start:.2f} s")
-
-table = [line.split() for line in report.split("\n\n")[-1].splitlines()[1:]]
+report = report_of(run())
+table = rack_table(report)
 assert len(table) == racks
 for row in table:
     assert row[3:7] == expected[row[1]], (row, expected[row[1]])
@@ -59,33 +49,23 @@ for row in table:
 ceilings = [float(row[6]) for row in table]
 assert ceilings == sorted(ceilings)
 
-
-def run(log, **options):
-    done = subprocess.run([os.environ["PROGRAM"], "racks.csv", log], capture_output=True, **options)
-    return done.returncode, done.stdout.decode(), done.stderr.decode()
-
-
-def run_on_pipe():
-    with subprocess.Popen(["cat", "log.csv"], stdout=subprocess.PIPE) as cat:
-        return run("-", stdin=cat.stdout)
-
-
 # A file is swept, and a pipe is read into memory. The two have to agree.
-assert run_on_pipe() == (0, report, "")
+assert report_of(run_on_pipe()) == report
 with open("log.csv") as log:
-    assert run("-", stdin=log) == (0, report, "")
+    assert report_of(run(stdin=log)) == report
 
 # A sensor that falls silent makes the sweep read the file again.
+silent_rows = 3 * MINUTES_PER_DAY
 with open("log.csv", "a") as out:
-    for minute in range(days * MINUTES, (days + 3) * MINUTES):
-        out.write(f"{1_798_761_600 + 60 * minute},{day[minute % MINUTES].rpartition(',')[0]},\n")
+    for row in range(rows, rows + silent_rows):
+        out.write(f"{unix_time(row)},{day[row % MINUTES_PER_DAY].rpartition(',')[0]},\n")
 
-silent = run("log.csv")
-assert silent[0] == 1 and f"Stuck: R{racks - 1}.exhaust" in silent[1] and silent == run_on_pipe()
+silent = run()
+assert silent.code == 1 and f"Stuck: R{racks - 1}.exhaust" in silent.stdout
+assert silent == run_on_pipe()
 
 with open("log.csv", "a") as out:
     out.write("1,2,3")
 
-last_line = (days + 3) * MINUTES + 2
 message = "the last line has no line ending, so it may be cut short"
-assert run("log.csv") == (2, "", f"hotrack: log.csv:{last_line}: {message}\n")
+assert run() == (2, "", f"hotrack: log.csv:{rows + silent_rows + 2}: {message}\n")

@@ -4,15 +4,13 @@
 It has 200 periods, or its first half is set aside. The defaults are 1,000 racks for 7 days, and
 `skip.py 1000 365` is a year.
 """
-import os
 import random
-import subprocess
-import sys
-import time
 
-racks, days = map(int, sys.argv[1:]) if sys.argv[1:] else (1000, 7)
-START, MINUTES = 1_798_761_600, 1440
-rows = days * MINUTES
+from harness import MINUTES_PER_DAY, hall_size, report_of, run, run_on_pipe, unix_time, write_hall
+
+racks, days = hall_size(1000, 7)
+rows = days * MINUTES_PER_DAY
+SKIP = ["--skip", "skip.csv"]
 
 rng = random.Random(1)
 gains = [rng.uniform(0, 0.9) for _ in range(racks)]
@@ -28,46 +26,36 @@ def cells(has_gaps):
 
 
 # The first kept row, which starts a half day, can't have an empty cell.
-day = [cells(minute % (MINUTES // 2) > 0) for minute in range(MINUTES)]
+day = [cells(minute % (MINUTES_PER_DAY // 2) > 0) for minute in range(MINUTES_PER_DAY)]
 hot = ",18.00" + ",85.00" * (2 * racks)
-with open("racks.csv", "w") as out:
-    out.write("rack,limit\n" + "".join(f"R{rack},27\n" for rack in range(racks)))
 
 
 def write_log(aside, contents):
     """`contents` gives the rest of each line that's written for a row that's set aside."""
-    with open("log.csv", "w") as out:
-        out.write("time,supply" + "".join(f",R{i}.inlet,R{i}.exhaust" for i in range(racks)) + "\n")
-        for row in range(rows):
-            for rest in contents() if row in aside else [day[row % MINUTES]]:
-                out.write(f"{START + 60 * row}{rest}\n")
-
-
-def run(log, **options):
-    command = [os.environ["PROGRAM"], "racks.csv", log, "--skip", "skip.csv"]
-    start = time.monotonic()
-    report = subprocess.check_output(command, text=True, **options)
-    print(f"{os.path.getsize('log.csv') / 1e6:.0f} MB from {log} in {time.monotonic() - start:.2f} s")
-    return report
+    lines = (
+        f"{unix_time(row)}{rest}"
+        for row in range(rows)
+        for rest in (contents() if row in aside else [day[row % MINUTES_PER_DAY]])
+    )
+    write_hall(racks, lines)
 
 
 def check(periods):
     with open("skip.csv", "w") as out:
         out.write("from,to\n")
-        out.writelines(f"{START + 60 * first},{START + 60 * last}\n" for first, last in periods)
+        out.writelines(f"{unix_time(first)},{unix_time(last)}\n" for first, last in periods)
 
     aside = {row for first, last in periods for row in range(first, last + 1)}
     write_log(aside, lambda: [])
-    report = run("log.csv")
+    report = report_of(run(*SKIP))
     assert f"This report covers only the other {rows - len(aside):,} rows.\n" in report
 
     write_log(aside, lambda: [hot])
-    assert run("log.csv") == report
+    assert report_of(run(*SKIP)) == report
 
     write_log(aside, lambda: rng.choices(["", ",NaN" * racks, hot, hot * 2], k=rng.randrange(3)))
-    assert run("log.csv") == report
-    with subprocess.Popen(["cat", "log.csv"], stdout=subprocess.PIPE) as cat:
-        assert run("-", stdin=cat.stdout) == report
+    assert report_of(run(*SKIP)) == report
+    assert report_of(run_on_pipe(*SKIP)) == report
 
 
 starts = [rng.randrange(2, rows - rows // 200) for _ in range(200)]
