@@ -1,16 +1,10 @@
 // Parses a batch of a log's lines. Batches don't depend on each other, so each core can take one.
-import time
+import ./cells { no_reading, parse_cell }
 import ./periods { Periods }
 import ./refusal { Refusal }
 import ./scanner { Scanner }
 import ./temperature { Temperature }
-
-// The end of the year 9999. A larger count is probably in milliseconds.
-const max_unix_seconds = 253_402_300_799
-
-// No air in a hall is at 0 C, so that's a logger's mark for an outage. An empty cell is read as
-// this too, so no later code can treat the two differently. It calls both of them empty.
-pub const no_reading: Temperature = 0
+import ./timestamp
 
 // A row's time, and its line in the file.
 pub data Stamp { time: Moment, line: Int }
@@ -77,7 +71,7 @@ pub fn parse(text: [u8], first_line: Int, names: [Text], skip: Periods) -> Block
   var stamps = List<Stamp>(), scanner = Scanner.new(names.size)
   for index, (number, row) in rows {
     if not scanner.scan(row) { fail wrong_width(row, number, names) }
-    time = parse_time(scanner.cell(0)) else fail bad_time(number)
+    time = timestamp.parse(scanner.cell(0)) else fail timestamp.refusal(number)
     stamps.push(Stamp { time, line: number })
     for sensor, quick in scanner.readings() {
       at = sensor * rows.size + index
@@ -106,33 +100,4 @@ pub fn parse(text: [u8], first_line: Int, names: [Text], skip: Periods) -> Block
 fn wrong_width(row: [u8], line: Int, names: [Text]) -> Refusal {
   cells = row.count(byte => byte == ',') + 1
   Refusal { line, message: "expected {names.size + 1} cells, but there are {cells}" }
-}
-
-pub fn parse_time(cell: [u8]) -> Moment? {
-  text = bare(cell)
-  if text.parse_digits(10) is some(seconds) and seconds <= max_unix_seconds {
-    return Moment.from_seconds(Int(seconds))
-  }
-
-  time.parse(text) else time.parse(concat([text, "Z"]))
-}
-
-pub fn bad_time(line: Int) -> Refusal {
-  Refusal { line, message: "expected a time such as 2027-01-07T08:30:00Z, or in Unix seconds" }
-}
-
-// Returns `no_reading` for an empty cell, and none for one that isn't a temperature.
-pub fn parse_cell(cell: [u8]) -> Temperature? {
-  text = bare(cell)
-  if text.is_empty() { no_reading } else { temperature.parse(text) }
-}
-
-// A cell without the spaces or the quotes around it.
-pub fn bare(cell: [u8]) -> [u8] {
-  text = cell.trim()
-  if text.strip_prefix("\"") is some(rest) and rest.strip_suffix("\"") is some(inside) {
-    return inside
-  }
-
-  text
 }

@@ -14,11 +14,6 @@ test "rows become columns" {
   expect block.stamps.map(stamp => (stamp.time.seconds(), stamp.line)) == [(0, 2), (60, 4)]
 }
 
-test "a time may be written in several ways" {
-  cell = each("86400", "1970-01-02T00:00:00Z", "1970-01-02 00:00:00", "1970-01-02T01:00:00+01:00")
-  expect parse_time(cell) == Moment.from_seconds(86_400)
-}
-
 test "a time in milliseconds or in an unknown form is refused" {
   expect refusal_of("{each("1799310600000", "7/1/2027 08:30", "")},18,24\n")
     == "2: expected a time such as 2027-01-07T08:30:00Z, or in Unix seconds"

@@ -12,6 +12,7 @@ import ./refusal { Refusal }
 import ./rules { Table }
 import ./schedule { Schedule }
 import ./temperature { Temperature }
+import ./timestamp
 
 pub type Log {
   pub readonly layout: Layout,
@@ -153,13 +154,13 @@ fn Times.add_row(edit self, stamp: Stamp, skip: Periods) {
     (_, some(schedule)) => {
       (due, interval) = (schedule.time_of(@rows), schedule.interval)
       if time != due {
-        fail Refusal { line, message: "expected {time_text(due)}, as rows are {interval} apart" }
+        fail Refusal {
+          line,
+          message: "expected {timestamp.format(due)}, as rows are {interval} apart",
+        }
       }
     }
   }
 
   @rows += 1
 }
-
-// Leaves out the fraction of a second if there's none.
-pub fn time_text(time: Moment) -> Text { "{time}".replace(".000Z", "Z") }

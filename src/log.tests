@@ -18,7 +18,7 @@ fn refusal_of(text: Str, skip: Periods = periods.no_list) -> Text? {
 test "a series runs through all the blocks" {
   found = log_of("\u{feff}{header}60,18,21,31\n360,19,22,32\n\n660,20,23,33\n960,21,24,34\n")
   expect found.rows == 4 and found.schedule.interval == 5m
-  expect time_text(found.schedule.time_of(3)) == "1970-01-01T00:16:00Z"
+  expect timestamp.format(found.schedule.time_of(3)) == "1970-01-01T00:16:00Z"
   expect found.series(0) == [18_00, 19_00, 20_00, 21_00]
   expect found.series(2) == [31_00, 32_00, 33_00, 34_00]
 }

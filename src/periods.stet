@@ -1,7 +1,7 @@
 // The periods whose rows are set aside.
 import csv
-import ./block
 import ./refusal { Refusal }
+import ./timestamp
 
 // A period includes both ends.
 pub data Period { from: Moment, to: Moment } where from <= to
@@ -69,7 +69,7 @@ pub fn Periods.has(self, time: Moment) -> Bool {
 
 // Whether a line of a log starts with a time that's in a period, whatever else it holds.
 pub fn Periods.sets_aside(self, line: [u8]) -> Bool {
-  not @merged.is_empty() and block.parse_time(line.cut(',').0) is some(time) and @has(time)
+  not @merged.is_empty() and timestamp.parse(line.cut(',').0) is some(time) and @has(time)
 }
 
 // Reads a CSV file that has the columns `from` and `to`. The others may have any names at all.
@@ -121,8 +121,8 @@ fn column(names: [Text], name: Str) -> Size? {
 }
 
 fn parse_period(from_cell: Str, to_cell: Str, line: Int) -> Period {
-  from = block.parse_time(from_cell) else fail block.bad_time(line)
-  to = block.parse_time(to_cell) else fail block.bad_time(line)
+  from = timestamp.parse(from_cell) else fail timestamp.refusal(line)
+  to = timestamp.parse(to_cell) else fail timestamp.refusal(line)
   if to < from { fail Refusal { line, message: "to is before from" } }
   Period { from, to }
 }

@@ -5,10 +5,11 @@ import unicode
 import ./dial { Dial }
 import ./hall { Finding, Survey }
 import ./leak { Leak }
-import ./log { Extent, time_text }
+import ./log { Extent }
 import ./stuck { Fault, Stretch }
 import ./suspect { Suspicion }
 import ./temperature { format }
+import ./timestamp
 
 pub fn write(survey: Survey) -> Text {
   claim names_bad_sensors(result, survey)
@@ -154,7 +155,7 @@ fn period(extent: Extent, start: Size, end: Size) -> Text {
   "from {row_time(extent, start)} to {row_time(extent, end - 1)}"
 }
 
-fn row_time(extent: Extent, row: Size) -> Text { time_text(extent.schedule.time_of(row)) }
+fn row_time(extent: Extent, row: Size) -> Text { timestamp.format(extent.schedule.time_of(row)) }
 
 fn advice(survey: Survey) -> Text {
   settings = survey.settings else {

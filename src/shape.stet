@@ -5,7 +5,7 @@
 // split at its commas instead.
 import masks
 import cpu/simd512
-import ./block { no_reading }
+import ./cells { no_reading, parse_cell }
 import ./scanner
 import ./temperature { Temperature }
 
@@ -262,7 +262,7 @@ inline fn store(cell: [u8], sensor: Size, edit readings: [Temperature]) -> Bool 
   } else if cell.has('\n') {
     return false
   } else {
-    readings[sensor] = block.parse_cell(cell) else return false
+    readings[sensor] = parse_cell(cell) else return false
   }
 
   true

@@ -1,10 +1,12 @@
+import ./cells { bare }
+
 // A row's readings, with none for an empty cell.
 type Cells = List<Temperature?>
 
 fn plain_read(row: [u8], sensors: Size) -> Cells? {
   var cells = Cells()
   for cell in row.cut('\n').0.split(',') {
-    text = block.bare(cell)
+    text = bare(cell)
     cells.push(if text.is_empty() { none } else { some(try temperature.parse(text)) })
   }
 

@@ -3,12 +3,13 @@
 import io
 import masks
 import cpu/simd512
-import ./block { no_reading }
+import ./cells { bare, no_reading, parse_cell }
 import ./excerpt { Excerpt, Row }
 import ./periods { Periods }
 import ./schedule { Schedule }
 import ./shape { Shape }
 import ./temperature { Temperature }
+import ./timestamp
 
 pub const tile_rows = 32
 
@@ -45,18 +46,18 @@ pub fn open(file: io.File, edit input: io.Reader, sensors: Size, skip: Periods) 
       continue
     }
 
-    cells = line.split(',').map(cell => block.bare(cell))
+    cells = line.split(',').map(cell => bare(cell))
     if cells.size != sensors + 1 { return none }
     for sensor, cell in cells[1..] {
       // A logger's zero needn't be as wide as the sensor's readings.
-      if block.parse_cell(cell) != no_reading {
+      if parse_cell(cell) != no_reading {
         has_hundredths[sensor] |= cell.size > "21.5".size
       } else if times.is_empty() {
         return none
       }
     }
 
-    times.push(try block.parse_time(cells[0]))
+    times.push(try timestamp.parse(cells[0]))
     row_bytes = max(row_bytes, line.size + "\r\n".size)
   }
 
@@ -254,7 +255,7 @@ fn Reader.add_line(edit self, source: Source, start: Size, edit span: Span) -> S
   if @text[start] == '\r' and @text[start + 1] == '\n' { return start + 2 }
 
   comma = start + @text[start..].find_in_or_end(cell_ends)
-  time = block.parse_time(@text[start..comma]) else fail Damaged {}
+  time = timestamp.parse(@text[start..comma]) else fail Damaged {}
   if source.skip.has(time) { return comma + @text[comma..].find_or_end('\n') + 1 }
 
   if @text[comma] != ',' { fail Damaged {} }
