@@ -2,7 +2,8 @@
 import parallel
 import ./diagnosis { Ceilings, Diagnosis, Margin, Policy }
 import ./dial { Dial }
-import ./log { Extent, Log }
+import ./extent { Extent }
+import ./log { Log }
 import ./passes { Readings }
 import ./plan
 import ./predict { Percent }

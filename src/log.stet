@@ -5,6 +5,8 @@ import io
 import streams
 import system
 import ./block { Block, Stamp }
+import ./extent { Extent }
+import ./log_header { Header }
 import ./passes
 import ./periods { Periods }
 import ./racks { Layout, Rack }
@@ -39,9 +41,6 @@ pub spec fn Log.table(self) -> Table {
   }
 }
 
-// How much a log's kept rows cover. `periods` is how many were listed, if there was a list.
-pub data Extent { schedule: Schedule, rows: Size, empty_cells: Size, periods: Size? }
-
 pub fn Log.extent(self) -> Extent {
   empty_cells = @blocks.sum(part => part.empty_cells)
   Extent { schedule: @schedule, rows: @rows, empty_cells, periods: @periods }
@@ -71,7 +70,7 @@ pub fn read(
 ) -> Log {
   claim if succeeds { result.layout.is_for(listed) }
 
-  Header { layout, line: header_line } = read_header(edit input, listed)
+  Header { layout, line: header_line } = log_header.read(edit input, listed)
   lines = streams.LineReader.new_batching(system.no_limit, batch_bytes)
   (gathered, _) = cores.fold_stream(
     Source { input, header_line, lines },
@@ -94,24 +93,6 @@ pub fn read(
     periods: skip.count,
     blocks: take gathered.blocks,
   }
-}
-
-pub data Header { layout: Layout, line: Int }
-
-// The header is the first line that isn't blank.
-pub fn read_header(edit input: io.Reader, listed: [Rack]) -> Header {
-  claim if succeeds { result.layout.is_for(listed) }
-
-  var line = 0
-  while input.read_line() is some(header) {
-    line += 1
-    if header.is_empty() { continue }
-    header_text = header.utf8() else fail Refusal { line, message: "the header isn't UTF-8" }
-    layout = racks.layout(header_text, listed) catch e { fail Refusal { line, message: e.message } }
-    return Header { layout, line }
-  }
-
-  fail Refusal { message: "the log is empty" }
 }
 
 type Source { input: io.Reader, header_line: Int, lines: streams.LineReader }

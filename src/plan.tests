@@ -1,6 +1,6 @@
+import ./extent { Extent }
 import ./diagnosis { Policy }
 import ./hall { Supply, Survey }
-import ./log { Extent }
 import ./periods
 import ./racks { Rack }
 import ./schedule { Schedule }

@@ -3,9 +3,9 @@ part proofs/report
 
 import unicode
 import ./dial { Dial }
+import ./extent { Extent }
 import ./hall { Finding, Survey }
 import ./leak { Leak }
-import ./log { Extent }
 import ./stuck { Fault, Stretch }
 import ./suspect { Suspicion }
 import ./temperature { format }
@@ -87,7 +87,7 @@ fn summary(survey: Survey) -> Text {
   }
 
   """
-    Log: {racks}, every {extent.schedule.interval} {period(extent, 0, extent.rows)}
+    Log: {racks}, every {extent.schedule.interval} {time_range(extent, 0, extent.rows)}
     Supply air: {format(survey.supply.coldest)} to {format(survey.supply.warmest)} C
     Overheating: {total} degree-minutes, at {hot_racks.with_noun("rack", "racks")}
     {set_aside}{gaps}
@@ -131,10 +131,10 @@ fn stuck_line(extent: Extent, sensor: Str, found: Fault?) -> Text {
   fault = found else return ""
   match fault {
     :frozen(Stretch { start, end, reading }) =>
-      "Stuck: {sensor} stayed at {format(reading)} {period(extent, start, end)}\n"
+      "Stuck: {sensor} stayed at {format(reading)} {time_range(extent, start, end)}\n"
     :flickering(lowest, highest) => {
       range = "{format(lowest)} and {format(highest)}"
-      "Stuck: {sensor} stayed between {range} {period(extent, 0, extent.rows)}\n"
+      "Stuck: {sensor} stayed between {range} {time_range(extent, 0, extent.rows)}\n"
     }
   }
 }
@@ -151,7 +151,7 @@ fn suspect_line(sensor: Str, found: Suspicion?) -> Text {
 }
 
 // The times of the rows from `start` up to `end`.
-fn period(extent: Extent, start: Size, end: Size) -> Text {
+fn time_range(extent: Extent, start: Size, end: Size) -> Text {
   "from {row_time(extent, start)} to {row_time(extent, end - 1)}"
 }
 

@@ -8,9 +8,10 @@ part proofs/sweep
 import cores
 import io
 import ./excerpt { Row }
+import ./extent { Extent }
 import ./hall { Choices, Survey, Surveyed }
 import ./kept
-import ./log { Extent }
+import ./log_header
 import ./passes
 import ./periods { Periods }
 import ./racks { Layout, Rack }
@@ -43,7 +44,7 @@ pub fn survey(
   claim if succeeds and result is some(found) { found.keeps_the_rules(listed, choices) }
 
   var input = file.reader()
-  layout = log.read_header(edit input, listed).layout
+  layout = log_header.read(edit input, listed).layout
   var rows = file.reader(try kept.first(file, input.position(), skip, sizes.min_part_bytes))
   source = try tiles.open(file, edit rows, layout.names.size, skip)
   sweep(source, layout, listed, choices, sizes) catch Damaged(_) { none }

@@ -2,6 +2,7 @@
 import random
 import system { FakeDisk }
 import ./halls { Interrupted, Sample, any_sample, interrupted, zeros }
+import ./log
 import ./refusal { Refusal }
 import ./sources { with_source }
 
