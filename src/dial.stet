@@ -1,7 +1,6 @@
 // The supply temperatures that a cooling unit can be set to, in hundredths of a degree.
-import ./temperature { format }
+import ./temperature { Degrees, format }
 
-type Degrees = Decimal(2)
 pub type Hundredths = Int where 0 <= it <= temperature.hottest
 
 pub data Dial { lowest: Hundredths, highest: Hundredths, step: Hundredths }

@@ -11,8 +11,8 @@ import ./refusal { Refusal }
 import ./report
 import ./rules
 import ./sweep
+import ./temperature { Degrees }
 
-type Degrees = Decimal(2)
 type MarginDegrees = Degrees where 0 <= it <= 150
 type Window = Duration where it > 0s, "has to be more than 0"
 

@@ -1,7 +1,7 @@
 // Reads the list of racks, and finds their sensors in a log's header.
 import csv
 import ./refusal { Refusal }
-import ./temperature { Temperature }
+import ./temperature { Degrees, Temperature }
 
 pub data Rack { name: Text, limit: Temperature }
 
@@ -34,8 +34,6 @@ spec fn is_sensor(name: [u8], listed: [Rack]) -> Bool {
   name == "supply"
     or any rack in listed { name == rack.inlet_name() or name == rack.exhaust_name() }
 }
-
-type Degrees = Decimal(2)
 
 // Reads a CSV file that has the columns `rack` and `limit`.
 pub fn parse(text: Str) -> List<Rack> {
@@ -71,7 +69,6 @@ fn parse_rack(reader: csv.Reader) -> Rack {
     fail Refusal { line: reader.line, message: "a rack needs a printable name" }
   }
 
-  // A limit is never rounded, as a reading may be.
   if Degrees.read(limit) is some(degrees) and Temperature.of(degrees.units) is some(hundredths) {
     return Rack { name, limit: hundredths }
   }

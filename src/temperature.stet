@@ -6,6 +6,9 @@ pub const hottest = 150_00
 // The difference between any two temperatures fits in 16 bits too, so a vector holds 16 of either.
 pub type Temperature = i16 where coldest <= it <= hottest
 
+// A limit, a margin or a setting as the user writes it. Unlike a reading, it's never rounded.
+pub type Degrees = Decimal(2)
+
 // The lowest and the highest of the readings. With no readings, they're `hottest` and `coldest`.
 pub spec fn are_extremes(
   lowest: Temperature,

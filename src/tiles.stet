@@ -13,8 +13,9 @@ import ./timestamp
 
 pub const tile_rows = 32
 
-// A vector may be loaded from any sensor's position in a row.
-pub const spare_readings = 64
+// Padding follows each row of a tile. `find_empty` and the strips load 64 readings at a time, from
+// any sensor's position, and `Shape.read` writes a little past the last sensor.
+const row_padding = max(64, shape.spare_readings)
 
 // The log breaks a rule. This reader doesn't count lines, so it leaves the details to `log.read`.
 pub data Damaged {}
@@ -130,7 +131,7 @@ pub type Reader {
 pub fn Reader.new(sensors: Size, read_bytes: Size) -> Reader {
   claim result.sensors == sensors
 
-  stride = (sensors + spare_readings).round_up(32)
+  stride = (sensors + row_padding).round_up(32)
   Reader {
     sensors,
     text: List.filled(read_bytes + shape.spare_bytes, u8(0)),
@@ -278,7 +279,7 @@ const cell_ends = ascii_set(",\n")
 
 // Lists the sensors that have no reading in a row, in order. Padding follows the row.
 simd fn find_empty(row: [Temperature], sensors: Size, edit empty: List<Size>) {
-  require row.size >= sensors + spare_readings
+  require row.size >= sensors + row_padding
   claim every sensor in 0..sensors { empty.has(sensor) == (row[sensor] == no_reading) }
 
   simd512.enable()

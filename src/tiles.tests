@@ -52,7 +52,7 @@ test "zeros in the first rows don't change how wide the cells are expected to be
 }
 
 test "every sensor with no reading is found, and none of the padding" (places: List<u8>, size: u8) {
-  var row = List.filled(256 + spare_readings, Temperature(1)), empty: List<Size> = [7]
+  var row = List.filled(256 + row_padding, Temperature(1)), empty: List<Size> = [7]
   for place in places { row[place] = no_reading }
   row[size..].fill(no_reading)
   find_empty(row, size, edit empty)
