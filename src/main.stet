@@ -53,9 +53,26 @@ const exit_stuck_or_no_setting: u8 = 1
 const exit_bad_input: u8 = 2
 const exit_output_lost: u8 = 3
 
-fn refuse(file: Str, refusal: Refusal) -> u8 {
-  place = if refusal.line is some(line) { "{file}:{line}" } else { "{file}" }
-  io.report(exit_bad_input, "hotrack: {system.unquoted_line("{place}: {refusal.message}")}")
+// A refusal, and the name of the file that it's about.
+data RefusedFile { name: Text, refusal: Refusal }
+
+// Adds the file's name to any refusal from `read`.
+fn from_file<T: Owned>(name: Str, read: fn() -> T fails Refusal | io.Error) -> T {
+  read() catch Refusal(refusal) { fail RefusedFile { name, refusal } }
+}
+
+fn RefusedFile.message(self) -> Text {
+  place = if @refusal.line is some(line) { "{@name}:{line}" } else { "{@name}" }
+  "{place}: {@refusal.message}"
+}
+
+fn read_racks(file: cli.File) -> List<Rack> {
+  from_file("{file.path()}", () => racks.parse(io.read_text(file.path())))
+}
+
+fn read_periods(option: cli.File?) -> Periods {
+  file = option else return periods.no_list
+  from_file("{file.path()}", () => periods.parse(io.read_text(file.path())))
 }
 
 // A smaller file is quickly read into memory.
@@ -124,28 +141,16 @@ fn run(options: Options) -> u8 {
     return io.report(exit_bad_input, "hotrack: --skip can be given only once")
   }
 
-  listed = racks.parse(io.read_text(options.racks.path())) catch e {
-    return match e {
-      Refusal(refusal) => refuse("{options.racks.path()}", refusal)
-      io.Error(error) => io.report(exit_bad_input, "hotrack: {error}")
-    }
-  }
-
-  var skip = periods.no_list
-  if options.skip is some(file) {
-    skip = periods.parse(io.read_text(file.path())) catch e {
-      return match e {
-        Refusal(refusal) => refuse("{file.path()}", refusal)
-        io.Error(error) => io.report(exit_bad_input, "hotrack: {error}")
-      }
-    }
-  }
-
   choices = options.choices()
   log_name = if options.log.path() is some(path) { "{path}" } else { "standard input" }
-  found = survey_log(options.log.path(), listed, skip, choices) catch e {
+  (listed, found) = {
+    listed = read_racks(options.racks)
+    skip = read_periods(options.skip)
+    (listed, from_file(log_name, () => survey_log(options.log.path(), listed, skip, choices)))
+  } catch e {
     return match e {
-      Refusal(refusal) => refuse(log_name, refusal)
+      RefusedFile(file) =>
+        io.report(exit_bad_input, "hotrack: {system.unquoted_line(file.message())}")
       io.Error(error) => io.report(exit_bad_input, "hotrack: {error}")
     }
   }

@@ -1,5 +1,5 @@
-import ./extent { Extent }
 import ./diagnosis { Policy }
+import ./extent { Extent }
 import ./hall { Supply, Survey }
 import ./periods
 import ./racks { Rack }
