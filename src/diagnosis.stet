@@ -1,4 +1,4 @@
-// Puts the passes together for one rack, and decides which of their answers can be trusted.
+// What's found out about one rack, and how the passes find it from readings that are in memory.
 import ./air
 import ./dial { Dial }
 import ./leak { Gain, Leak }
@@ -8,6 +8,7 @@ import ./rules
 import ./stuck { Fault, Run }
 import ./suspect { Suspicion }
 import ./temperature { Temperature }
+import ./trust { Doubt, Evidence }
 
 // Hundredths of a degree to keep between a predicted inlet and its limit.
 pub type Margin = Int where 0 <= it <= temperature.hottest
@@ -28,6 +29,7 @@ pub data Diagnosis {
   stuck_inlet: Fault?,
   stuck_exhaust: Fault?,
   suspect_inlet: Suspicion?,
+  doubt: Doubt?,  // Why there are no ceilings.
 }
 
 pub spec fn Diagnosis.gain(self) -> Gain {
@@ -40,42 +42,27 @@ pub fn diagnose(readings: Readings, limit: Temperature, policy: Policy) -> Diagn
   spec moments = readings.moments()
   prove air.supplies(moments) == readings.supply and air.inlets(moments) == readings.inlet
   prove air.exhausts(moments) == readings.exhaust
-  stuck_inlet = stuck.find(readings.inlet, policy.stuck_run)
-  stuck_exhaust = stuck.find(readings.exhaust, policy.stuck_run)
-  can_compare = readings.inlet.size >= policy.stuck_run
-    and stuck_inlet is none
-    and stuck.find(readings.supply, policy.stuck_run) is none
-  sums = passes.regression_sums(readings)
-  suspect_inlet = if can_compare { suspect.find(sums) } else { none }
-  proof if can_compare { suspect.sums_are_enough(sums, moments, suspect_inlet) }
-  can_predict = can_compare and suspect_inlet is none
-  can_fit = can_predict and stuck_exhaust is none
-
-  found: Leak = if can_fit { leak.fit(sums) } else { :unknown }
-  gain = gain_of(found)
-  excess = passes.total_excess(readings.inlet, limit)
-  prove excess == moments.sum(at => at.excess(limit))
-  prove if can_fit { rules.is_fit(found, moments) }
-  cause: Cause? = if excess == 0 {
-    none
-  } else if can_predict {
-    cause_of(excess, predict.without_leak(readings, limit, gain))
-  } else {
-    :unclear
+  run = policy.stuck_run
+  evidence = Evidence {
+    excess: passes.total_excess(readings.inlet, limit),
+    sums: passes.regression_sums(readings),
+    stuck_supply: stuck.find(readings.supply, run),
+    stuck_inlet: stuck.find(readings.inlet, run),
+    stuck_exhaust: stuck.find(readings.exhaust, run),
   }
 
-  ceilings = if can_predict { ceilings_of(readings, limit, gain, policy) } else { none }
-  worst_row = if can_predict { predict.worst_row(readings) } else { none }
-  Diagnosis {
-    excess,
-    cause,
-    leak: found,
-    ceilings,
-    worst_row,
-    stuck_inlet,
-    stuck_exhaust,
-    suspect_inlet,
+  prove evidence.excess == moments.sum(at => at.excess(limit))
+  var found = trust.screen(evidence, run, proof_only(moments))
+  if found.doubt is not none { return found }
+
+  gain = gain_of(found.leak)
+  if found.excess != 0 {
+    found.cause = cause_of(found.excess, predict.without_leak(readings, limit, gain))
   }
+
+  found.ceilings = ceilings_of(readings, limit, gain, policy)
+  found.worst_row = predict.worst_row(readings)
+  found
 }
 
 pub fn gain_of(found: Leak) -> Gain {

@@ -27,6 +27,7 @@ test "a leaking rack, worked by hand" {
     stuck_inlet: none,
     stuck_exhaust: none,
     suspect_inlet: none,
+    doubt: none,
   }
 }
 

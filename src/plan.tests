@@ -15,6 +15,7 @@ fn rack(ceilings: Ceilings?, excess: Int = 0) -> Diagnosis {
     stuck_inlet: none,
     stuck_exhaust: none,
     suspect_inlet: none,
+    doubt: if ceilings is none { :short_log } else { none },
   }
 }
 

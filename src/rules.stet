@@ -106,6 +106,7 @@ pub spec fn is_diagnosis(given: Diagnosis, moments: [Air], limit: Int, policy: P
     and is_verdict(given.stuck_inlet, air.inlets(moments), run)
     and is_verdict(given.stuck_exhaust, air.exhausts(moments), run)
     and given.suspect_inlet == (if can_compare { suspicion_of(moments) } else { none })
+    and (given.doubt is none) == can_predict
     and (given.ceilings is not none) == can_predict
     and (given.worst_row is not none) == can_predict
     and (if can_fit { is_fit(given.leak, moments) } else { given.leak == :unknown })

@@ -6,22 +6,21 @@ part proofs/tally
 
 import ./air { Air }
 import ./contenders { Contenders, Sealing }
-import ./diagnosis { Cause, Ceilings, Diagnosis, Policy, gain_of }
+import ./diagnosis { Ceilings, Diagnosis, Policy, gain_of }
 import ./excerpt { Excerpt, Row, air_in, column, moments_in, reading, table_of }
 import ./hall { Supply }
-import ./leak { Bracket, Leak }
+import ./leak { Bracket }
 import ./overheating { Overheating }
 import ./peaks { Peaks }
-import ./predict
 import ./racks { Layout, Rack }
 import ./regression { Regression }
 import ./rules { Table }
 import ./runs { Runs }
 import ./strips { Lane, RowCount, Strip, Strips, Wiring, is_loaded, lanes, readings_in }
-import ./stuck { Run, is_verdict }
-import ./suspect
+import ./stuck { Fault, Run, is_verdict }
 import ./temperature { Temperature, are_extremes }
 import ./tiles { Tile }
+import ./trust { Evidence }
 
 // `brackets` says where each rack's gain is expected to be, or none if it should have no leak.
 pub data Setup { layout: read Layout, listed: [Rack], policy: Policy, brackets: [Bracket?] }
@@ -369,13 +368,12 @@ pub fn Tally.diagnoses(self, setup: Setup, changes: Changes) -> List<Diagnosis>?
     run,
     stuck_supply,
   )
-  trusts_supply = changes.rows >= run and stuck_supply is none
   var diagnoses = List<Diagnosis>()
   diagnoses.reserve(setup.listed.size)
   for rack in 0..setup.listed.size {
     (bank, bank_runs) = (@banks[rack / lanes], changes.banks[rack / lanes])
     proof table_has_the_moments(setup, changes.seen.rows, rack)
-    diagnoses.push(try bank.diagnose(setup, rack, bank_runs, trusts_supply, changes.seen))
+    diagnoses.push(try bank.diagnose(setup, rack, bank_runs, stuck_supply, changes.seen))
   }
 
   diagnoses
@@ -394,98 +392,43 @@ fn Bank.diagnose(
   setup: Setup,
   rack: Size,
   changes: BankChanges,
-  trusts_supply: Bool,
+  stuck_supply: Fault?,
   seen: ProofOnly<Excerpt>,
 ) -> Diagnosis? {
   require rack < setup.listed.size
   spec moments = setup.moments(rack, seen.rows)
   proved require @covers(setup, rack, moments) and changes.track(setup, rack, seen)
-  proved require trusts_supply
-    == rules.is_trusted(column(seen.rows, setup.layout.supply), setup.policy.stuck_run)
+  proved require is_verdict(stuck_supply, air.supplies(moments), setup.policy.stuck_run)
   claim if result is some(given) {
     rules.is_diagnosis(given, moments, setup.listed[rack].limit, setup.policy)
   }
 
   (lane, policy) = (rack % lanes, setup.policy)
-  stuck_inlet = changes.inlets.stuck(lane, policy.stuck_run)
-  stuck_exhaust = changes.exhausts.stuck(lane, policy.stuck_run)
-  proof {
-    sensors = setup.layout.racks[rack]
-    prove air.supplies(moments) == column(seen.rows, setup.layout.supply)
-    prove air.inlets(moments) == column(seen.rows, sensors.inlet)
-    prove air.exhausts(moments) == column(seen.rows, sensors.exhaust)
-    runs.findings_are_right(
-      changes.inlets,
-      lane,
-      air.inlets(moments),
-      policy.stuck_run,
-      stuck_inlet,
-    )
-    runs.findings_are_right(
-      changes.exhausts,
-      lane,
-      air.exhausts(moments),
-      policy.stuck_run,
-      stuck_exhaust,
-    )
+  evidence = Evidence {
+    excess: @overheating.excess(lane),
+    sums: @regression.sums(lane),
+    stuck_supply,
+    stuck_inlet: changes.inlets.stuck(lane, policy.stuck_run),
+    stuck_exhaust: changes.exhausts.stuck(lane, policy.stuck_run),
   }
 
-  sums = @regression.sums(lane)
-  can_compare = trusts_supply and stuck_inlet is none
-  suspect_inlet = if can_compare { suspect.find(sums) } else { none }
-  proof if can_compare { suspect.sums_are_enough(sums, moments, suspect_inlet) }
-  can_predict = can_compare and suspect_inlet is none
-  can_fit = can_predict and stuck_exhaust is none
-  prove can_compare
-    == (rules.is_trusted(air.supplies(moments), policy.stuck_run)
-      and rules.is_trusted(air.inlets(moments), policy.stuck_run))
-  prove can_fit == (can_predict and not stuck.is_stuck(air.exhausts(moments), policy.stuck_run))
+  proof evidence_is_right(evidence, self, changes, setup, rack, seen)
+  var found = trust.screen(evidence, policy.stuck_run, proof_only(moments))
+  if found.doubt is not none { return found }
 
-  found: Leak = if can_fit { leak.fit(sums) } else { :unknown }
-  prove if can_fit { rules.is_fit(found, moments) }
-  gain = gain_of(found)
+  gain = gain_of(found.leak)
   if gain != 0 and not (try setup.brackets[rack]).has(gain) { return none }
 
-  proof overheating.totals_are_right(
-    @overheating,
-    lane,
-    moments,
-    setup.listed[rack].limit,
-    setup.brackets[rack],
-    gain,
-  )
-  excess = @overheating.excess(lane)
-  cause: Cause? = if excess == 0 {
-    none
-  } else if can_predict {
-    try @overheating.cause(lane, gain)
-  } else {
-    :unclear
-  }
+  limit = setup.listed[rack].limit
+  proof overheating.totals_are_right(@overheating, lane, moments, limit, setup.brackets[rack], gain)
+  if found.excess != 0 { found.cause = try @overheating.cause(lane, gain) }
 
-  target = setup.listed[rack].limit - policy.margin
+  target = limit - policy.margin
   peak = Int(changes.peaks.lift[lane])
   left = if gain == 0 { peak } else { @contenders.peak_left(lane, peak, gain, policy.sealed) }
-  proof if can_predict {
-    contenders.peak_lift_gives_the_ceiling(moments, target, policy.sealed)
-    contenders.peaks_give_the_ceiling(moments, target, Sealing { gain, sealed: policy.sealed })
-  }
-
-  ceilings = if can_predict { Ceilings { now: target - peak, sealed: target - left } } else { none }
-  prove if ceilings is some(given) {
-    predict.is_ceiling(given.now, moments, target, 0, 0)
-      and predict.is_ceiling(given.sealed, moments, target, gain, policy.sealed)
-  }
-
-  worst_row = if can_predict { changes.peaks.row[lane] } else { none }
-  Diagnosis {
-    excess,
-    cause,
-    leak: found,
-    ceilings,
-    worst_row,
-    stuck_inlet,
-    stuck_exhaust,
-    suspect_inlet,
-  }
+  proof contenders.peak_lift_gives_the_ceiling(moments, target, policy.sealed)
+  proof contenders.peaks_give_the_ceiling(moments, target, Sealing { gain, sealed: policy.sealed })
+  found.ceilings = Ceilings { now: target - peak, sealed: target - left }
+  found.worst_row = changes.peaks.row[lane]
+  found
 }

@@ -256,3 +256,46 @@ proof fn table_has_the_moments(setup: Setup, rows: [Row], rack: Int) {
   (log, sensors) = (table_of(setup.layout.names, rows), setup.layout.racks[rack])
   rules.layout_finds_columns(log, rows.size, setup.layout, setup.listed)
 }
+
+proof fn evidence_is_right(
+  evidence: Evidence,
+  bank: Bank,
+  changes: BankChanges,
+  setup: Setup,
+  rack: Int,
+  seen: Excerpt,
+) {
+  require 0 <= rack < setup.listed.size
+
+  spec (lane, run, moments) = (rack % lanes, setup.policy.stuck_run, setup.moments(rack, seen.rows))
+
+  require bank.covers(setup, rack, moments), changes.track(setup, rack, seen)
+  require evidence.excess == bank.overheating.excess(lane),
+    evidence.sums == bank.regression.sums(lane)
+  require is_verdict(evidence.stuck_supply, air.supplies(moments), run)
+  require changes.inlets.finds(lane, run, evidence.stuck_inlet)
+  require changes.exhausts.finds(lane, run, evidence.stuck_exhaust)
+
+  claim evidence.is_of(moments, run)
+  claim evidence.excess == moments.sum(at => at.excess(setup.listed[rack].limit))
+
+  sensors = setup.layout.racks[rack]
+  prove air.inlets(moments) == column(seen.rows, sensors.inlet)
+  prove air.exhausts(moments) == column(seen.rows, sensors.exhaust)
+  runs.findings_are_right(changes.inlets, lane, air.inlets(moments), run, evidence.stuck_inlet)
+  runs.findings_are_right(
+    changes.exhausts,
+    lane,
+    air.exhausts(moments),
+    run,
+    evidence.stuck_exhaust,
+  )
+  overheating.totals_are_right(
+    bank.overheating,
+    lane,
+    moments,
+    setup.listed[rack].limit,
+    setup.brackets[rack],
+    0,
+  )
+}
