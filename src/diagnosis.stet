@@ -36,6 +36,11 @@ pub spec fn Diagnosis.gain(self) -> Gain {
   if @leak is :measured(gain) { gain } else { 0 }
 }
 
+// Whether the inlet's own readings are in doubt, and so is the excess that they add up to.
+pub fn Diagnosis.has_bad_inlet(self) -> Bool {
+  @stuck_inlet is not none or @suspect_inlet is not none
+}
+
 pub fn diagnose(readings: Readings, limit: Temperature, policy: Policy) -> Diagnosis {
   claim rules.is_diagnosis(result, readings.moments(), limit, policy)
 

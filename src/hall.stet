@@ -11,6 +11,7 @@ import ./racks { Rack }
 import ./rules { Table, ceilings_in, is_advice, is_ranked }
 import ./stuck { Fault }
 import ./temperature { Temperature }
+import ./trust { Doubt }
 
 pub data Choices { stuck_after: Duration, margin: Margin, sealed: Percent, dial: Dial? = none }
 
@@ -101,6 +102,12 @@ fn settings_for(ranked: [Finding], dial: Dial?) -> List<Int?>? {
   for finding in ranked { racks.push(try finding.diagnosis.ceilings) }
 
   plan.settings(racks, dial)
+}
+
+// Why there are no settings. Of the racks' doubts, it's the one that `Doubt` lists first.
+pub fn Survey.doubt(self) -> Doubt? {
+  doubts = @ranked.filter_map(finding => finding.diagnosis.doubt)
+  doubts.min_by(doubt => Int(doubt))
 }
 
 // Whether a setting is suggested, and no sensor was stuck or suspect.

@@ -2,6 +2,7 @@
 part proofs/report
 
 import unicode
+import ./diagnosis { Policy }
 import ./dial { Dial }
 import ./extent { Extent }
 import ./hall { Finding, Survey }
@@ -10,6 +11,7 @@ import ./stuck { Fault, Stretch }
 import ./suspect { Suspicion }
 import ./temperature { format }
 import ./timestamp
+import ./trust { Doubt }
 
 pub fn write(survey: Survey) -> Text {
   claim names_bad_sensors(result, survey)
@@ -158,26 +160,29 @@ fn time_range(extent: Extent, start: Size, end: Size) -> Text {
 fn row_time(extent: Extent, row: Size) -> Text { timestamp.format(extent.schedule.time_of(row)) }
 
 fn advice(survey: Survey) -> Text {
-  settings = survey.settings else {
-    run = survey.policy.stuck_run
-    reason = if survey.extent.rows < run {
-      "it takes {run} rows to rule out a stuck sensor, and the log has {survey.extent.rows}"
-    } else if survey.supply.stuck is not none
-        or survey.ranked.any(finding => finding.diagnosis.stuck_inlet is not none) {
-      "inlets can't be predicted from a stuck supply or inlet sensor"
-    } else {
-      "check the supply sensor and each suspect inlet"
-    }
+  if survey.doubt() is some(doubt) { return no_plan(doubt_text(survey, doubt)) }
 
-    return "No supply setting is suggested: {reason}.\n"
+  settings = survey.settings else panic("with no doubt, every rack has a ceiling")
+  some(some(last)) = settings.last() else return no_plan(
+    "even with sealing, {limiting_rack(survey)} needs colder air than the dial can give"
+  )
+
+  steps = plan_table(survey, settings)
+  "{steps}\n{dial_lines(survey.policy.dial, settings)}{closing_lines(survey, last)}"
+}
+
+fn no_plan(reason: Str) -> Text { "No supply setting is suggested: {reason}.\n" }
+
+fn doubt_text(survey: Survey, doubt: Doubt) -> Text {
+  (needed, rows) = (survey.policy.stuck_run, survey.extent.rows)
+  match doubt {
+    :short_log => "it takes {needed} rows to rule out a stuck sensor, and the log has {rows}"
+    :stuck_sensor => "inlets can't be predicted from a stuck supply or inlet sensor"
+    :suspect_inlet => "check the supply sensor and each suspect inlet"
   }
+}
 
-  limiting = limiting_rack(survey)
-  some(some(last)) = settings.last() else {
-    reason = "even with sealing, {limiting} needs colder air than the dial can give"
-    return "No supply setting is suggested: {reason}.\n"
-  }
-
+fn plan_table(survey: Survey, settings: [Int?]) -> Text {
   var rows: List<List<Text>> = [["Work", "Max supply", "Rise"]]
   for count, step in settings {
     work = if count == 0 { "none" } else { "{count}. seal {survey.ranked[count - 1].rack.name}" }
@@ -189,11 +194,16 @@ fn advice(survey: Survey) -> Text {
     }
   }
 
+  unicode.format_table(rows, [:left, :right, :right])
+}
+
+fn closing_lines(survey: Survey, last_setting: Int) -> Text {
+  Policy { margin, sealed, dial, .. } = survey.policy
+  limiting = if dial?.highest == last_setting { "The dial" } else { limiting_rack(survey) }
   """
-    {unicode.format_table(rows, [:left, :right, :right])}
-    {dial_lines(survey.policy.dial, settings)}Each step includes those above it, and keeps every predicted inlet {format(survey.policy.margin)} C under its limit.
-    The rise is from the warmest logged supply. Sealing is taken to stop {survey.policy.sealed}% of a leak.
-    {if survey.policy.dial?.highest == last { "The dial" } else { limiting }} limits the last step.
+    Each step includes those above it, and keeps every predicted inlet {format(margin)} C under its limit.
+    The rise is from the warmest logged supply. Sealing is taken to stop {sealed}% of a leak.
+    {limiting} limits the last step.
 
     """
 }
@@ -225,12 +235,12 @@ fn rack_table(survey: Survey) -> Text {
   for Finding { rack, diagnosis } in survey.ranked {
     is_leaking = diagnosis.leak is :measured(_)
     rank += Int(is_leaking)
-    doubt = if diagnosis.stuck_inlet is none and diagnosis.suspect_inlet is none { "" } else { "?" }
+    mark = if diagnosis.has_bad_inlet() { "?" } else { "" }
     rows.push([
       if is_leaking { "{rank}" } else { "-" },
       rack.name,
       format(rack.limit),
-      "{degree_minutes(diagnosis.excess, survey.extent.schedule.interval)}{doubt}",
+      "{degree_minutes(diagnosis.excess, survey.extent.schedule.interval)}{mark}",
       if diagnosis.cause is some(cause) { cause.name } else { "-" },
       leak_text(diagnosis.leak),
       if diagnosis.ceilings is some(ceilings) { format(ceilings.now) } else { "?" },
