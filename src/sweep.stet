@@ -18,7 +18,7 @@ import ./racks { Layout, Rack }
 import ./rules
 import ./sample
 import ./strips { Strips }
-import ./tally { Changes, Setup, Tally }
+import ./tally { History, Setup, Tally }
 import ./temperature { Temperature }
 import ./tiles { Cursor, Damaged, Reader, Source, Span }
 
@@ -65,10 +65,10 @@ fn sweep(
   for _ in 0..max_passes {
     setup = Setup { layout, listed, policy, brackets }
     (pass, totals) = read_parts(source, setup, parts, sizes)
-    if pass.is_seamless and totals.diagnoses(setup, pass.changes) is some(diagnoses) {
-      supply = totals.supply_air(setup, pass.changes)
+    if pass.is_seamless and totals.diagnoses(setup, pass.history) is some(diagnoses) {
+      supply = totals.supply_air(setup, pass.history)
       surveyed = Survey.new(pass.extent, policy, supply, listed, diagnoses)
-      spec readings = pass.changes.table(setup)
+      spec readings = pass.history.table(setup)
       proof {
         rules.layout_finds_columns(readings, pass.extent.rows, layout, listed)
         rules.parts_make_a_survey(surveyed, diagnoses, readings, listed, choices)
@@ -127,7 +127,7 @@ fn Counter.draw(edit self) -> Size {
 locked port Unread = Counter { draw }
 
 // What a part held, if `above` really was the row above it.
-type Findings { from: Size, to: Size, above: Row, last_row: Row, span: Span, changes: Changes }
+type Findings { from: Size, to: Size, above: Row, last_row: Row, span: Span, history: History }
 
 // The parts that a core read, and one tally of them all.
 type Share { tally: Tally, parts: List<Findings> = [] }
@@ -167,28 +167,28 @@ fn read_part(
   claim if succeeds { last Reader.next_tile returned false }
   claim if succeeds {
     result.are_sound(setup)
-      and totals.seen == old totals.seen + result.changes.seen.rows
+      and totals.seen == old totals.seen + result.history.seen.rows
       and totals.covers(setup, totals.seen)
   }
 
   above = copy reader.last_row()
   var cursor = Cursor.new(source, part.from, part.to)
-  var changes = Changes.new(setup), strips = Strips {}
+  var history = History.new(setup), strips = Strips {}
   while reader.next_tile(source, edit cursor) {
-    invariant reader.latest() == (changes.seen.rows.last() else above)
+    invariant reader.latest() == (history.seen.rows.last() else above)
 
-    totals.add(setup, reader.tile, edit changes, edit strips)
+    totals.add(setup, reader.tile, edit history, edit strips)
   }
 
   last_row = copy reader.last_row()
-  Findings { from: part.from, to: part.to, above, last_row, span: cursor.span, changes }
+  Findings { from: part.from, to: part.to, above, last_row, span: cursor.span, history }
 }
 
 // The parts so far. What was tallied only counts if each was seamless with the one before, but the
 // rows are the true ones either way.
 type Pass {
   extent: Extent,
-  changes: Changes,
+  history: History,
   is_seamless: Bool = true,
   rows_above: List<Row> = [],
   last_row: Row,
@@ -200,7 +200,7 @@ fn read_parts(source: Source, setup: Setup, parts: [Part], sizes: Sizes) -> (Pas
     pass.extent.schedule == source.schedule
       and pass.extent.rows >= 2
       and if pass.is_seamless {
-        pass.has(setup, pass.changes.seen.rows) and totals.covers(setup, pass.changes.seen.rows)
+        pass.has(setup, pass.history.seen.rows) and totals.covers(setup, pass.history.seen.rows)
       }
   }
 
@@ -259,7 +259,7 @@ fn joined(source: Source, setup: Setup, parts: [Findings]) -> Pass {
       empty_cells: 0,
       periods: source.skip.count,
     },
-    changes: Changes.new(setup),
+    history: History.new(setup),
     last_row: List.filled(setup.layout.names.size, Temperature(0)),
   }
 
@@ -275,7 +275,7 @@ fn joined(source: Source, setup: Setup, parts: [Findings]) -> Pass {
 fn Pass.append(edit self, setup: Setup, found: Findings, earlier: ProofOnly<List<Row>>) {
   proved require @has(setup, earlier) and found.are_sound(setup)
   claim @extent.schedule == old @extent.schedule
-  claim if succeeds { @has(setup, earlier + found.changes.seen.rows) }
+  claim if succeeds { @has(setup, earlier + found.history.seen.rows) }
 
   @rows_above.push(@last_row)
   first_row = found.span.first_row else return
@@ -291,5 +291,5 @@ fn Pass.append(edit self, setup: Setup, found: Findings, earlier: ProofOnly<List
   @extent.rows += found.span.rows
   if @extent.rows > passes.max_readings { fail Damaged {} }
   @extent.empty_cells += found.span.empty_cells
-  if @is_seamless { @changes.append(setup, found.changes) }
+  if @is_seamless { @history.append(setup, found.history) }
 }

@@ -209,7 +209,7 @@ test "an ordinary log takes one pass, even with short outages, or long ones that
     brackets = sample.brackets(source, layout)
     setup = Setup { layout, listed, policy: choices.policy(1m), brackets }
     (pass, totals) = read_parts(source, setup, parts_of(source, sizes), sizes)
-    expect pass.is_seamless and totals.diagnoses(setup, pass.changes) is not none
+    expect pass.is_seamless and totals.diagnoses(setup, pass.history) is not none
   })
 }
 

@@ -1,7 +1,8 @@
 // All that a hall's survey needs from its log. Its size doesn't grow with the rows.
 //
-// A `Tally` takes rows in any order, so a core keeps one for all that it reads. `Changes` needs
-// them in order, so each part of the log has its own.
+// A `Tally` takes rows in any order, so a core keeps one for all that it reads. A `History` has
+// what depends on their order, so each part of the log has its own: the runs of equal readings,
+// which show stuck sensors, and each rack's peak lift, with the first row that has it.
 part proofs/tally
 
 import ./air { Air }
@@ -72,40 +73,41 @@ fn Bank.new(setup: Setup, index: Size) -> Bank {
   }
 }
 
-type BankChanges {
+// The history of the racks in one bank.
+type BankHistory {
   inlets: Runs = Runs.new(),
   exhausts: Runs = Runs.new(),
   peaks: Peaks = Peaks.new(),
 }
   claim @inlets.is_valid() and @exhausts.is_valid()
 
-pub type Changes {
+pub type History {
   rows: Size = 0,
   supply: Runs = Runs.new(),
-  banks: List<BankChanges>,
+  banks: List<BankHistory>,
   pub readonly seen: ProofOnly<Excerpt> = proof_only(Excerpt {}),
 }
   claim @supply.is_valid() and @rows == @seen.rows.size
 
 // It has followed each sensor through all the rows that it has seen.
-pub spec fn Changes.follow(self, setup: Setup) -> Bool {
+pub spec fn History.follows(self, setup: Setup) -> Bool {
   tracks(@supply, 0, setup.layout.supply, @seen, setup.policy.stuck_run)
     and @banks.size == setup.listed.size.ceil_div(lanes)
-    and every rack in 0..setup.listed.size { @banks[rack / lanes].track(setup, rack, @seen) }
+    and every rack in 0..setup.listed.size { @banks[rack / lanes].tracks(setup, rack, @seen) }
 }
 
-pub fn Changes.new(setup: Setup) -> Changes {
-  claim result.seen.rows.size == 0 and result.follow(setup)
+pub fn History.new(setup: Setup) -> History {
+  claim result.seen.rows.size == 0 and result.follows(setup)
 
-  Changes { banks: List.filled(setup.listed.size.ceil_div(lanes), BankChanges {}) }
+  History { banks: List.filled(setup.listed.size.ceil_div(lanes), BankHistory {}) }
 }
 
 // `strips` is scratch space.
-pub fn Tally.add(edit self, setup: Setup, tile: Tile, edit changes: Changes, edit strips: Strips) {
+pub fn Tally.add(edit self, setup: Setup, tile: Tile, edit history: History, edit strips: Strips) {
   spec next = tile.excerpt(setup.layout.names.size)
-  proved require @covers(setup, @seen) and changes.follow(setup) and changes.seen.leads_to(next)
+  proved require @covers(setup, @seen) and history.follows(setup) and history.seen.leads_to(next)
   claim @seen == old @seen + next.rows and @covers(setup, @seen)
-  claim changes.seen == (old changes.seen).then(next) and changes.follow(setup)
+  claim history.seen == (old history.seen).then(next) and history.follows(setup)
 
   run = setup.policy.stuck_run
   strips.load_supply(tile, setup.layout.supply)
@@ -117,13 +119,13 @@ pub fn Tally.add(edit self, setup: Setup, tile: Tile, edit changes: Changes, edi
     setup.layout.supply,
     setup.layout.names.size,
   )
-  changes.supply.add(strips.supply, strips.rows, run)
+  history.supply.add(strips.supply, strips.rows, run)
   proof adding_tracks(
-    old changes.supply,
-    changes.supply,
+    old history.supply,
+    history.supply,
     0,
     setup.layout.supply,
-    changes.seen,
+    history.seen,
     next,
     strips.supply,
     strips.rows,
@@ -147,48 +149,50 @@ pub fn Tally.add(edit self, setup: Setup, tile: Tile, edit changes: Changes, edi
     }
 
     invariant every rack in 0..setup.listed.size {
-      changes.banks[rack / lanes].track(
+      history.banks[rack / lanes].tracks(
         setup,
         rack,
-        if rack / lanes < i { changes.seen.then(next) } else { changes.seen },
+        if rack / lanes < i { history.seen.then(next) } else { history.seen },
       )
     }
 
     edit bank = @banks[i]
-    edit runs = changes.banks[i]
-    spec (bank_before, runs_before) = (bank, runs)
+    edit bank_history = history.banks[i]
+    spec (bank_before, history_before) = (bank, bank_history)
     strips.load_racks(tile, bank.wiring)
     bank.add(strips)
-    runs.add(strips, run)
+    bank_history.add(strips, run)
     tile_peaks = Peaks.of(strips)
-    runs.peaks.append(tile_peaks)
+    bank_history.peaks.append(tile_peaks)
     prove every rack in 0..setup.listed.size {
       if rack / lanes == i {
         bank.covers(setup, rack, setup.moments(rack, @seen + next.rows))
-          and runs.track(setup, rack, changes.seen.then(next))
+          and bank_history.tracks(setup, rack, history.seen.then(next))
       }
     } by {
       prove bank_before.wiring.connects(rack % lanes, setup.layout.racks[rack])
       loaded_rack_shows(strips, setup, rack, tile)
       adding_covers(bank_before, bank, setup, rack, @seen, next.rows)
-      peaks_follow(runs_before.peaks, tile_peaks, runs.peaks, setup, rack, changes.seen, next)
+      peaks_follow(
+        history_before.peaks, tile_peaks, bank_history.peaks, setup, rack, history.seen, next,
+      )
       adding_tracks(
-        runs_before.inlets,
-        runs.inlets,
+        history_before.inlets,
+        bank_history.inlets,
         rack % lanes,
         setup.layout.racks[rack].inlet,
-        changes.seen,
+        history.seen,
         next,
         strips.inlet,
         strips.rows,
         run,
       )
       adding_tracks(
-        runs_before.exhausts,
-        runs.exhausts,
+        history_before.exhausts,
+        bank_history.exhausts,
         rack % lanes,
         setup.layout.racks[rack].exhaust,
-        changes.seen,
+        history.seen,
         next,
         strips.exhaust,
         strips.rows,
@@ -197,8 +201,8 @@ pub fn Tally.add(edit self, setup: Setup, tile: Tile, edit changes: Changes, edi
     }
   }
 
-  changes.rows += strips.rows
-  changes.seen = proof_only(changes.seen.then(next))
+  history.rows += strips.rows
+  history.seen = proof_only(history.seen.then(next))
   @seen = proof_only(@seen + next.rows)
 }
 
@@ -222,7 +226,7 @@ fn Bank.add(edit self, strips: Strips) {
   @overheating.add(strips)
 }
 
-fn BankChanges.add(edit self, strips: Strips, run: Run) {
+fn BankHistory.add(edit self, strips: Strips, run: Run) {
   claim @peaks == old @peaks
   claim every lane in 0..lanes {
     @inlets.extends(old @inlets, lane, strips.inlet, strips.rows, run)
@@ -267,9 +271,9 @@ fn Bank.merge(edit self, other: Bank) {
 }
 
 // Adds the part of the log that comes next.
-pub fn Changes.append(edit self, setup: Setup, later: Changes) {
-  proved require @follow(setup) and later.follow(setup) and @seen.leads_to(later.seen)
-  claim @seen == (old @seen).then(later.seen) and @follow(setup)
+pub fn History.append(edit self, setup: Setup, later: History) {
+  proved require @follows(setup) and later.follows(setup) and @seen.leads_to(later.seen)
+  claim @seen == (old @seen).then(later.seen) and @follows(setup)
 
   run = setup.policy.stuck_run
   @supply.append(later.supply, run)
@@ -285,7 +289,7 @@ pub fn Changes.append(edit self, setup: Setup, later: Changes) {
   )
   for i in 0..@banks.size {
     invariant every rack in 0..setup.listed.size {
-      @banks[rack / lanes].track(
+      @banks[rack / lanes].tracks(
         setup,
         rack,
         if rack / lanes < i { @seen.then(later.seen) } else { @seen },
@@ -298,7 +302,7 @@ pub fn Changes.append(edit self, setup: Setup, later: Changes) {
     bank.exhausts.append(later.banks[i].exhausts, run)
     bank.peaks.append(later.banks[i].peaks)
     prove every rack in 0..setup.listed.size {
-      if rack / lanes == i { bank.track(setup, rack, @seen.then(later.seen)) }
+      if rack / lanes == i { bank.tracks(setup, rack, @seen.then(later.seen)) }
     } by {
       (lane, sensors) = (rack % lanes, setup.layout.racks[rack])
       peaks_follow(before.peaks, later.banks[i].peaks, bank.peaks, setup, rack, @seen, later.seen)
@@ -329,51 +333,51 @@ pub fn Changes.append(edit self, setup: Setup, later: Changes) {
   @seen = proof_only(@seen.then(later.seen))
 }
 
-// The rest is for the tally and the changes of a whole log.
+// The rest is for the tally and the history of a whole log.
 
-pub spec fn Changes.table(self, setup: Setup) -> Table { table_of(setup.layout.names, @seen.rows) }
+pub spec fn History.table(self, setup: Setup) -> Table { table_of(setup.layout.names, @seen.rows) }
 
-// The tally and the changes are of the same rows, and the layout is that of the listed racks.
-pub spec fn Tally.matches(self, setup: Setup, changes: Changes) -> Bool {
-  setup.layout.is_for(setup.listed) and changes.follow(setup) and @covers(setup, changes.seen.rows)
+// The tally and the history are of the same rows, and the layout is that of the listed racks.
+pub spec fn Tally.matches(self, setup: Setup, history: History) -> Bool {
+  setup.layout.is_for(setup.listed) and history.follows(setup) and @covers(setup, history.seen.rows)
 }
 
-pub fn Tally.supply_air(self, setup: Setup, changes: Changes) -> Supply {
-  spec log = changes.table(setup)
-  proved require @matches(setup, changes) and changes.seen.rows.size > 0
+pub fn Tally.supply_air(self, setup: Setup, history: History) -> Supply {
+  spec log = history.table(setup)
+  proved require @matches(setup, history) and history.seen.rows.size > 0
   claim rules.is_supply(result, log.series("supply"), setup.policy.stuck_run)
 
-  stuck = changes.supply.stuck(0, setup.policy.stuck_run)
+  stuck = history.supply.stuck(0, setup.policy.stuck_run)
   proof {
-    readings = column(changes.seen.rows, setup.layout.supply)
-    rules.layout_finds_columns(log, changes.seen.rows.size, setup.layout, setup.listed)
-    runs.findings_are_right(changes.supply, 0, readings, setup.policy.stuck_run, stuck)
+    readings = column(history.seen.rows, setup.layout.supply)
+    rules.layout_finds_columns(log, history.seen.rows.size, setup.layout, setup.listed)
+    runs.findings_are_right(history.supply, 0, readings, setup.policy.stuck_run, stuck)
   }
 
   Supply { coldest: @coldest_supply, warmest: @warmest_supply, stuck }
 }
 
 // Returns what `diagnosis.diagnose` would for each rack, or none if the brackets don't settle that.
-pub fn Tally.diagnoses(self, setup: Setup, changes: Changes) -> List<Diagnosis>? {
-  spec log = changes.table(setup)
-  proved require @matches(setup, changes)
+pub fn Tally.diagnoses(self, setup: Setup, history: History) -> List<Diagnosis>? {
+  spec log = history.table(setup)
+  proved require @matches(setup, history)
   claim if result is some(all) { rules.are_diagnoses(all, log, setup.listed, setup.policy) }
 
   run = setup.policy.stuck_run
-  stuck_supply = changes.supply.stuck(0, run)
+  stuck_supply = history.supply.stuck(0, run)
   proof runs.findings_are_right(
-    changes.supply,
+    history.supply,
     0,
-    column(changes.seen.rows, setup.layout.supply),
+    column(history.seen.rows, setup.layout.supply),
     run,
     stuck_supply,
   )
   var diagnoses = List<Diagnosis>()
   diagnoses.reserve(setup.listed.size)
   for rack in 0..setup.listed.size {
-    (bank, bank_runs) = (@banks[rack / lanes], changes.banks[rack / lanes])
-    proof table_has_the_moments(setup, changes.seen.rows, rack)
-    diagnoses.push(try bank.diagnose(setup, rack, bank_runs, stuck_supply, changes.seen))
+    (bank, bank_history) = (@banks[rack / lanes], history.banks[rack / lanes])
+    proof table_has_the_moments(setup, history.seen.rows, rack)
+    diagnoses.push(try bank.diagnose(setup, rack, bank_history, stuck_supply, history.seen))
   }
 
   diagnoses
@@ -391,13 +395,13 @@ fn Bank.diagnose(
   self,
   setup: Setup,
   rack: Size,
-  changes: BankChanges,
+  history: BankHistory,
   stuck_supply: Fault?,
   seen: ProofOnly<Excerpt>,
 ) -> Diagnosis? {
   require rack < setup.listed.size
   spec moments = setup.moments(rack, seen.rows)
-  proved require @covers(setup, rack, moments) and changes.track(setup, rack, seen)
+  proved require @covers(setup, rack, moments) and history.tracks(setup, rack, seen)
   proved require is_verdict(stuck_supply, air.supplies(moments), setup.policy.stuck_run)
   claim if result is some(given) {
     rules.is_diagnosis(given, moments, setup.listed[rack].limit, setup.policy)
@@ -408,11 +412,11 @@ fn Bank.diagnose(
     excess: @overheating.excess(lane),
     sums: @regression.sums(lane),
     stuck_supply,
-    stuck_inlet: changes.inlets.stuck(lane, policy.stuck_run),
-    stuck_exhaust: changes.exhausts.stuck(lane, policy.stuck_run),
+    stuck_inlet: history.inlets.stuck(lane, policy.stuck_run),
+    stuck_exhaust: history.exhausts.stuck(lane, policy.stuck_run),
   }
 
-  proof evidence_is_right(evidence, self, changes, setup, rack, seen)
+  proof evidence_is_right(evidence, self, history, setup, rack, seen)
   var found = trust.screen(evidence, policy.stuck_run, proof_only(moments))
   if found.doubt is not none { return found }
 
@@ -424,11 +428,11 @@ fn Bank.diagnose(
   if found.excess != 0 { found.cause = try @overheating.cause(lane, gain) }
 
   target = limit - policy.margin
-  peak = Int(changes.peaks.lift[lane])
+  peak = Int(history.peaks.lift[lane])
   left = if gain == 0 { peak } else { @contenders.peak_left(lane, peak, gain, policy.sealed) }
   proof contenders.peak_lift_gives_the_ceiling(moments, target, policy.sealed)
   proof contenders.peaks_give_the_ceiling(moments, target, Sealing { gain, sealed: policy.sealed })
   found.ceilings = Ceilings { now: target - peak, sealed: target - left }
-  found.worst_row = changes.peaks.row[lane]
+  found.worst_row = history.peaks.row[lane]
   found
 }

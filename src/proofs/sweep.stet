@@ -1,13 +1,13 @@
 // Why the cores' tallies have the same rows as the parts, once those are put in order.
 part of sweep
 
-spec fn rows_in(parts: [Findings]) -> [Row] { parts.flat_map(found => found.changes.seen.rows) }
+spec fn rows_in(parts: [Findings]) -> [Row] { parts.flat_map(found => found.history.seen.rows) }
 
 // The span, the row above and the last row are those of the rows that were followed.
 spec fn Findings.are_sound(self, setup: Setup) -> Bool {
   opaque
-  seen = @changes.seen
-  @changes.follow(setup)
+  seen = @history.seen
+  @history.follows(setup)
     and @span.is_dated()
     and @span.rows == seen.rows.size
     and (seen.rows.size == 0 or (@above == seen.above and seen.rows.last() == @last_row))
@@ -23,14 +23,14 @@ spec fn Share.is_sound(self, setup: Setup) -> Bool {
 spec fn Pass.has(self, setup: Setup, rows: [Row]) -> Bool {
   @extent.rows == rows.size
     and if @is_seamless {
-      @changes.follow(setup)
-        and @changes.seen.rows == rows
+      @history.follows(setup)
+        and @history.seen.rows == rows
         and (rows.size == 0 or rows.last() == @last_row)
     }
 }
 
 proof fn counts_add_up(parts: [Findings], row: Row) {
-  claim rows_in(parts).count_of(row) == parts.sum(found => found.changes.seen.rows.count_of(row))
+  claim rows_in(parts).count_of(row) == parts.sum(found => found.history.seen.rows.count_of(row))
 
   if parts.size > 0 { counts_add_up(parts[..parts.size - 1], row) }
 }
@@ -45,6 +45,6 @@ proof fn sorting_keeps_the_rows(a: [Findings], b: [Findings]) {
   } by {
     counts_add_up(a, row)
     counts_add_up(b, row)
-    permutation_sum(a, b, found => found.changes.seen.rows.count_of(row))
+    permutation_sum(a, b, found => found.history.seen.rows.count_of(row))
   }
 }

@@ -45,7 +45,7 @@ spec fn Bank.joins(self, a: Bank, b: Bank, lane: Lane) -> Bool {
     and @contenders.joins(a.contenders, b.contenders, lane)
 }
 
-proof fn peaks_join(first: [Air], second: [Air]) {
+proof fn contenders_join(first: [Air], second: [Air]) {
   claim every sealing: Sealing {
     contenders.peak_of(first + second, sealing)
       == max(contenders.peak_of(first, sealing), contenders.peak_of(second, sealing))
@@ -67,7 +67,7 @@ proof fn adding_covers(
   prove setup.moments(rack, first + second)
     == setup.moments(rack, first) + setup.moments(rack, second)
 
-  peaks_join(setup.moments(rack, first), setup.moments(rack, second))
+  contenders_join(setup.moments(rack, first), setup.moments(rack, second))
 }
 
 proof fn merging_covers(
@@ -87,7 +87,7 @@ proof fn merging_covers(
   prove setup.moments(rack, first + second)
     == setup.moments(rack, first) + setup.moments(rack, second)
 
-  peaks_join(setup.moments(rack, first), setup.moments(rack, second))
+  contenders_join(setup.moments(rack, first), setup.moments(rack, second))
 }
 
 proof fn a_bank_ignores_order(bank: Bank, setup: Setup, rack: Int, a: [Air], b: [Air]) {
@@ -139,7 +139,7 @@ spec fn tracks(runs: Runs, lane: Lane, sensor: Int, seen: Excerpt, run: Int) -> 
     and (seen.rows.size == 0 or runs.above(lane) == reading(seen.above, sensor))
 }
 
-spec fn BankChanges.track(self, setup: Setup, rack: Int, seen: Excerpt) -> Bool {
+spec fn BankHistory.tracks(self, setup: Setup, rack: Int, seen: Excerpt) -> Bool {
   require 0 <= rack < setup.listed.size
 
   (sensors, run) = (setup.layout.racks[rack], setup.policy.stuck_run)
@@ -260,7 +260,7 @@ proof fn table_has_the_moments(setup: Setup, rows: [Row], rack: Int) {
 proof fn evidence_is_right(
   evidence: Evidence,
   bank: Bank,
-  changes: BankChanges,
+  history: BankHistory,
   setup: Setup,
   rack: Int,
   seen: Excerpt,
@@ -269,12 +269,12 @@ proof fn evidence_is_right(
 
   spec (lane, run, moments) = (rack % lanes, setup.policy.stuck_run, setup.moments(rack, seen.rows))
 
-  require bank.covers(setup, rack, moments), changes.track(setup, rack, seen)
+  require bank.covers(setup, rack, moments), history.tracks(setup, rack, seen)
   require evidence.excess == bank.overheating.excess(lane),
     evidence.sums == bank.regression.sums(lane)
   require is_verdict(evidence.stuck_supply, air.supplies(moments), run)
-  require changes.inlets.finds(lane, run, evidence.stuck_inlet)
-  require changes.exhausts.finds(lane, run, evidence.stuck_exhaust)
+  require history.inlets.finds(lane, run, evidence.stuck_inlet)
+  require history.exhausts.finds(lane, run, evidence.stuck_exhaust)
 
   claim evidence.is_of(moments, run)
   claim evidence.excess == moments.sum(at => at.excess(setup.listed[rack].limit))
@@ -282,9 +282,9 @@ proof fn evidence_is_right(
   sensors = setup.layout.racks[rack]
   prove air.inlets(moments) == column(seen.rows, sensors.inlet)
   prove air.exhausts(moments) == column(seen.rows, sensors.exhaust)
-  runs.findings_are_right(changes.inlets, lane, air.inlets(moments), run, evidence.stuck_inlet)
+  runs.findings_are_right(history.inlets, lane, air.inlets(moments), run, evidence.stuck_inlet)
   runs.findings_are_right(
-    changes.exhausts,
+    history.exhausts,
     lane,
     air.exhausts(moments),
     run,
