@@ -13,7 +13,7 @@ import ./hall { Supply }
 import ./leak { Bracket }
 import ./overheating { Overheating }
 import ./peaks { Peaks }
-import ./racks { Layout, Rack }
+import ./racks { Layout, Rack, Sensors }
 import ./regression { Regression }
 import ./rules { Table }
 import ./runs { Runs }
@@ -111,50 +111,16 @@ pub fn Tally.add(edit self, setup: Setup, tile: Tile, edit history: History, edi
 
   run = setup.policy.stuck_run
   strips.load_supply(tile, setup.layout.supply)
-  proof loaded_lane_shows(
-    strips.supply,
-    strips.rows,
-    0,
-    tile,
-    setup.layout.supply,
-    setup.layout.names.size,
-  )
   history.supply.add(strips.supply, strips.rows, run)
-  proof adding_tracks(
-    old history.supply,
-    history.supply,
-    0,
-    setup.layout.supply,
-    history.seen,
-    next,
-    strips.supply,
-    strips.rows,
-    run,
-  )
+  proof supply_is_tracked(old history.supply, history.supply, setup, history.seen, tile, strips)
 
   (coldest, warmest) = supply_extremes(strips)
-  proof extremes_join(
-    @coldest_supply, @warmest_supply, @seen, coldest, warmest, next.rows, setup.layout.supply,
-  )
-  @coldest_supply = min(@coldest_supply, coldest)
-  @warmest_supply = max(@warmest_supply, warmest)
+  @widen_supply(coldest, warmest)
+  proof extremes_join(old self, coldest, warmest, next.rows, setup.layout.supply)
 
   for i in 0..@banks.size {
-    invariant every rack in 0..setup.listed.size {
-      @banks[rack / lanes].covers(
-        setup,
-        rack,
-        setup.moments(rack, if rack / lanes < i { @seen + next.rows } else { @seen }),
-      )
-    }
-
-    invariant every rack in 0..setup.listed.size {
-      history.banks[rack / lanes].tracks(
-        setup,
-        rack,
-        if rack / lanes < i { history.seen.then(next) } else { history.seen },
-      )
-    }
+    invariant banks_cover(@banks, setup, i, @seen, next.rows)
+    invariant banks_track(history.banks, setup, i, history.seen, next)
 
     edit bank = @banks[i]
     edit bank_history = history.banks[i]
@@ -162,48 +128,21 @@ pub fn Tally.add(edit self, setup: Setup, tile: Tile, edit history: History, edi
     strips.load_racks(tile, bank.wiring)
     bank.add(strips)
     bank_history.add(strips, run)
-    tile_peaks = Peaks.of(strips)
-    bank_history.peaks.append(tile_peaks)
-    prove every rack in 0..setup.listed.size {
-      if rack / lanes == i {
-        bank.covers(setup, rack, setup.moments(rack, @seen + next.rows))
-          and bank_history.tracks(setup, rack, history.seen.then(next))
-      }
-    } by {
-      prove bank_before.wiring.connects(rack % lanes, setup.layout.racks[rack])
-      loaded_rack_shows(strips, setup, rack, tile)
-      adding_covers(bank_before, bank, setup, rack, @seen, next.rows)
-      peaks_follow(
-        history_before.peaks, tile_peaks, bank_history.peaks, setup, rack, history.seen, next,
-      )
-      adding_tracks(
-        history_before.inlets,
-        bank_history.inlets,
-        rack % lanes,
-        setup.layout.racks[rack].inlet,
-        history.seen,
-        next,
-        strips.inlet,
-        strips.rows,
-        run,
-      )
-      adding_tracks(
-        history_before.exhausts,
-        bank_history.exhausts,
-        rack % lanes,
-        setup.layout.racks[rack].exhaust,
-        history.seen,
-        next,
-        strips.exhaust,
-        strips.rows,
-        run,
-      )
+    proof {
+      loaded_bank_shows(strips, bank_before, setup, i, @seen, tile)
+      adding_covers_a_bank(bank_before, bank, setup, i, @seen, next, strips)
+      adding_tracks_a_bank(history_before, bank_history, setup, i, history.seen, next, strips)
     }
   }
 
   history.rows += strips.rows
   history.seen = proof_only(history.seen.then(next))
   @seen = proof_only(@seen + next.rows)
+}
+
+fn Tally.widen_supply(edit self, coldest: Temperature, warmest: Temperature) {
+  @coldest_supply = min(@coldest_supply, coldest)
+  @warmest_supply = max(@warmest_supply, warmest)
 }
 
 fn supply_extremes(strips: Strips) -> (Temperature, Temperature) {
@@ -227,36 +166,24 @@ fn Bank.add(edit self, strips: Strips) {
 }
 
 fn BankHistory.add(edit self, strips: Strips, run: Run) {
-  claim @peaks == old @peaks
-  claim every lane in 0..lanes {
-    @inlets.extends(old @inlets, lane, strips.inlet, strips.rows, run)
-      and @exhausts.extends(old @exhausts, lane, strips.exhaust, strips.rows, run)
-  }
+  claim every lane in 0..lanes { @extends(old self, lane, strips, run) }
 
   @inlets.add(strips.inlet, strips.rows, run)
   @exhausts.add(strips.exhaust, strips.rows, run)
+  @peaks.append(Peaks.of(strips))
 }
 
 pub fn Tally.merge(edit self, setup: Setup, other: Tally) {
   proved require @covers(setup, @seen) and other.covers(setup, other.seen)
   claim @seen == old @seen + other.seen and @covers(setup, @seen)
 
-  proof extremes_join(
-    @coldest_supply, @warmest_supply, @seen, other.coldest_supply, other.warmest_supply, other.seen,
-    setup.layout.supply,
-  )
-  @coldest_supply = min(@coldest_supply, other.coldest_supply)
-  @warmest_supply = max(@warmest_supply, other.warmest_supply)
+  (coldest, warmest) = (other.coldest_supply, other.warmest_supply)
+  @widen_supply(coldest, warmest)
+  proof extremes_join(old self, coldest, warmest, other.seen, setup.layout.supply)
   for i in 0..setup.listed.size.ceil_div(lanes) {
     spec before = @banks[i]
     @banks[i].merge(other.banks[i])
-    prove every rack in 0..setup.listed.size {
-      if rack / lanes == i {
-        @banks[i].covers(setup, rack, setup.moments(rack, @seen + other.seen))
-      }
-    } by {
-      merging_covers(before, other.banks[i], @banks[i], setup, rack, @seen, other.seen)
-    }
+    proof merging_covers_a_bank(before, other.banks[i], @banks[i], setup, i, @seen, other.seen)
   }
 
   @seen = proof_only(@seen + other.seen)
@@ -277,60 +204,26 @@ pub fn History.append(edit self, setup: Setup, later: History) {
 
   run = setup.policy.stuck_run
   @supply.append(later.supply, run)
-  proof appending_tracks(
-    old @supply,
-    later.supply,
-    @supply,
-    0,
-    setup.layout.supply,
-    @seen,
-    later.seen,
-    run,
-  )
+  spec sensor = setup.layout.supply
+  proof appending_tracks(old @supply, later.supply, @supply, 0, sensor, @seen, later.seen, run)
   for i in 0..@banks.size {
-    invariant every rack in 0..setup.listed.size {
-      @banks[rack / lanes].tracks(
-        setup,
-        rack,
-        if rack / lanes < i { @seen.then(later.seen) } else { @seen },
-      )
-    }
+    invariant banks_track(@banks, setup, i, @seen, later.seen)
 
-    edit bank = @banks[i]
-    spec before = bank
-    bank.inlets.append(later.banks[i].inlets, run)
-    bank.exhausts.append(later.banks[i].exhausts, run)
-    bank.peaks.append(later.banks[i].peaks)
-    prove every rack in 0..setup.listed.size {
-      if rack / lanes == i { bank.tracks(setup, rack, @seen.then(later.seen)) }
-    } by {
-      (lane, sensors) = (rack % lanes, setup.layout.racks[rack])
-      peaks_follow(before.peaks, later.banks[i].peaks, bank.peaks, setup, rack, @seen, later.seen)
-      appending_tracks(
-        before.inlets,
-        later.banks[i].inlets,
-        bank.inlets,
-        lane,
-        sensors.inlet,
-        @seen,
-        later.seen,
-        run,
-      )
-      appending_tracks(
-        before.exhausts,
-        later.banks[i].exhausts,
-        bank.exhausts,
-        lane,
-        sensors.exhaust,
-        @seen,
-        later.seen,
-        run,
-      )
-    }
+    spec before = @banks[i]
+    @banks[i].append(later.banks[i], run)
+    proof appending_tracks_a_bank(before, later.banks[i], @banks[i], setup, i, @seen, later.seen)
   }
 
   @rows += later.rows
   @seen = proof_only(@seen.then(later.seen))
+}
+
+fn BankHistory.append(edit self, later: BankHistory, run: Run) {
+  claim every lane in 0..lanes { @joins(old self, later, lane, run) }
+
+  @inlets.append(later.inlets, run)
+  @exhausts.append(later.exhausts, run)
+  @peaks.append(later.peaks)
 }
 
 // The rest is for the tally and the history of a whole log.
@@ -342,19 +235,23 @@ pub spec fn Tally.matches(self, setup: Setup, history: History) -> Bool {
   setup.layout.is_for(setup.listed) and history.follows(setup) and @covers(setup, history.seen.rows)
 }
 
+fn History.stuck_supply(self, setup: Setup) -> Fault? {
+  spec readings = column(@seen.rows, setup.layout.supply)
+  proved require @follows(setup)
+  claim is_verdict(result, readings, setup.policy.stuck_run)
+
+  found = @supply.stuck(0, setup.policy.stuck_run)
+  proof runs.findings_are_right(@supply, 0, readings, setup.policy.stuck_run, found)
+  found
+}
+
 pub fn Tally.supply_air(self, setup: Setup, history: History) -> Supply {
   spec log = history.table(setup)
   proved require @matches(setup, history) and history.seen.rows.size > 0
   claim rules.is_supply(result, log.series("supply"), setup.policy.stuck_run)
 
-  stuck = history.supply.stuck(0, setup.policy.stuck_run)
-  proof {
-    readings = column(history.seen.rows, setup.layout.supply)
-    rules.layout_finds_columns(log, history.seen.rows.size, setup.layout, setup.listed)
-    runs.findings_are_right(history.supply, 0, readings, setup.policy.stuck_run, stuck)
-  }
-
-  Supply { coldest: @coldest_supply, warmest: @warmest_supply, stuck }
+  proof rules.layout_finds_columns(log, history.seen.rows.size, setup.layout, setup.listed)
+  Supply { coldest: @coldest_supply, warmest: @warmest_supply, stuck: history.stuck_supply(setup) }
 }
 
 // Returns what `diagnosis.diagnose` would for each rack, or none if the brackets don't settle that.
@@ -363,15 +260,7 @@ pub fn Tally.diagnoses(self, setup: Setup, history: History) -> List<Diagnosis>?
   proved require @matches(setup, history)
   claim if result is some(all) { rules.are_diagnoses(all, log, setup.listed, setup.policy) }
 
-  run = setup.policy.stuck_run
-  stuck_supply = history.supply.stuck(0, run)
-  proof runs.findings_are_right(
-    history.supply,
-    0,
-    column(history.seen.rows, setup.layout.supply),
-    run,
-    stuck_supply,
-  )
+  stuck_supply = history.stuck_supply(setup)
   var diagnoses = List<Diagnosis>()
   diagnoses.reserve(setup.listed.size)
   for rack in 0..setup.listed.size {
