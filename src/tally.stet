@@ -3,7 +3,7 @@
 // A `Tally` takes rows in any order, so a core keeps one for all that it reads. A `History` has
 // what depends on their order, so each part of the log has its own: the runs of equal readings,
 // which show stuck sensors, and each rack's peak lift, with the first row that has it.
-part proofs/tally
+part proofs/history, proofs/loading, proofs/tally
 
 import ./air { Air }
 import ./contenders { Contenders, Sealing }
