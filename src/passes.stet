@@ -43,6 +43,20 @@ pub spec fn Sums.extends(self, before: Sums, moments: [Air]) -> Bool {
 
 pub spec fn Sums.are_of(self, moments: [Air]) -> Bool { @extends(Sums {}, moments) }
 
+pub fn Sums.of_row(supply: Temperature, inlet: Temperature, exhaust: Temperature) -> Sums {
+  (heat, lift) = (Int(exhaust - inlet), Int(inlet - supply))
+  Sums {
+    count: 1,
+    heat,
+    lift,
+    heat_squared: heat * heat,
+    lift_squared: lift * lift,
+    heat_by_lift: heat * lift,
+    supply,
+    supply_squared: Int(supply) * supply,
+  }
+}
+
 pub fn Sums.add(edit self, other: Sums) {
   @count += other.count
   @heat += other.heat
@@ -99,21 +113,13 @@ pub fn regression_sums(readings: Readings) -> Sums {
   for i in vectors_end..inlet.size {
     invariant sums.are_of(moments[..i])
 
-    heat = Int(exhaust[i] - inlet[i])
-    lift = Int(inlet[i] - supply[i])
-    sums.count += 1
-    sums.heat += heat
-    sums.lift += lift
-    sums.heat_squared += heat * heat
-    sums.lift_squared += lift * lift
-    sums.heat_by_lift += heat * lift
-    sums.supply += supply[i]
-    sums.supply_squared += Int(supply[i]) * supply[i]
+    sums.add(Sums.of_row(supply[i], inlet[i], exhaust[i]))
   }
 
   sums
 }
 
+// This repeats the terms of `Sums.of_row` for speed, as products of vectors that each have 16 rows.
 simd fn Sums.add_vectors(
   edit self,
   supply: [Temperature],
@@ -125,20 +131,10 @@ simd fn Sums.add_vectors(
   claim @extends(old self, air.of(supply, inlet, exhaust))
 
   spec moments = air.of(supply, inlet, exhaust)
-  var heats = LaneTotals {}, lifts = LaneTotals {}
-  var heat_squares = LaneTotals {}, lift_squares = LaneTotals {}, products = LaneTotals {}
-  var supplies = LaneTotals {}, supply_squares = LaneTotals {}
+  var sums = LaneSums {}
   ones = [i16(1); 16]
   for vector in 0..inlet.size / 16 {
-    spec done = moments[..vector * 16]
-
-    invariant heats.has(vector, done.sum(at => at.heat()))
-    invariant lifts.has(vector, done.sum(at => at.lift()))
-    invariant heat_squares.has(vector, done.sum(at => at.heat() * at.heat()))
-    invariant lift_squares.has(vector, done.sum(at => at.lift() * at.lift()))
-    invariant products.has(vector, done.sum(at => at.heat() * at.lift()))
-    invariant supplies.has(vector, done.sum(at => at.supply))
-    invariant supply_squares.has(vector, done.sum(at => at.supply * at.supply))
+    invariant sums.are_of(vector, moments[..vector * 16])
 
     first = vector * 16
     var heat = [i16(0); 16], lift = [i16(0); 16], supplied = [i16(0); 16]
@@ -158,23 +154,34 @@ simd fn Sums.add_vectors(
       dot_is_sum(supplied, supplied, 16, next, at => at.supply * at.supply)
     }
 
-    heats.add_products(heat, ones)
-    lifts.add_products(lift, ones)
-    heat_squares.add_products(heat, heat)
-    lift_squares.add_products(lift, lift)
-    products.add_products(heat, lift)
-    supplies.add_products(supplied, ones)
-    supply_squares.add_products(supplied, supplied)
+    sums.heat.add_products(heat, ones)
+    sums.lift.add_products(lift, ones)
+    sums.heat_squared.add_products(heat, heat)
+    sums.lift_squared.add_products(lift, lift)
+    sums.heat_by_lift.add_products(heat, lift)
+    sums.supply.add_products(supplied, ones)
+    sums.supply_squared.add_products(supplied, supplied)
   }
 
   @count += inlet.size
-  @heat += heats.total()
-  @lift += lifts.total()
-  @heat_squared += heat_squares.total()
-  @lift_squared += lift_squares.total()
-  @heat_by_lift += products.total()
-  @supply += supplies.total()
-  @supply_squared += supply_squares.total()
+  @heat += sums.heat.total()
+  @lift += sums.lift.total()
+  @heat_squared += sums.heat_squared.total()
+  @lift_squared += sums.lift_squared.total()
+  @heat_by_lift += sums.heat_by_lift.total()
+  @supply += sums.supply.total()
+  @supply_squared += sums.supply_squared.total()
+}
+
+// One block's sums, each spread over eight lanes.
+type LaneSums {
+  heat: LaneTotals = LaneTotals {},
+  lift: LaneTotals = LaneTotals {},
+  heat_squared: LaneTotals = LaneTotals {},
+  lift_squared: LaneTotals = LaneTotals {},
+  heat_by_lift: LaneTotals = LaneTotals {},
+  supply: LaneTotals = LaneTotals {},
+  supply_squared: LaneTotals = LaneTotals {},
 }
 
 // Totals that are too large for 32-bit lanes, kept without widening them. `wrapped` has each

@@ -12,6 +12,7 @@ import ./tiles { tile_rows }
 // An i32 can add up a tile's products, if every reading is from zero to this.
 const narrow_limit: i16 = (1 << 13) - 1
 
+// These are `Sums` with an array for each field, so that one vector adds to a sum in many lanes.
 pub type Regression {
   count: Size = 0,
   heat: [Int; lanes] = [0; lanes],
@@ -67,6 +68,7 @@ pub fn Regression.add(edit self, strips: Strips) {
   @count += strips.rows
 }
 
+// This repeats the terms of `Sums.of_row` for speed: each line adds to a vector of lanes at once.
 simd fn Regression.add_wide(edit self, strips: Strips) {
   claim @count == old @count
   claim every lane in 0..lanes { @extends(old self, lane, strips.moments(lane)) }
@@ -104,21 +106,14 @@ simd fn Regression.add_narrow(edit self, strips: Strips) -> Bool {
   }
 
   simd512.enable()
-  var heats = Narrow {}, lifts = Narrow {}
-  var heat_squares = Narrow {}, lift_squares = Narrow {}, products = Narrow {}
-  var supplies = Narrow {}, supply_squares = Narrow {}
+  var sums = NarrowSums {}
   var bits = [i16(0); lanes]
   for pair in 0..strips.rows / 2 {
     invariant every k in 0..lanes {
-      if is_narrow(bits[k]) {
-        totals_in(k, heats, lifts, heat_squares, lift_squares, products, supplies, supply_squares)
-          .are_of(strips.first(2 * pair, k))
-      }
+      if is_narrow(bits[k]) { sums.in_lane(k).are_of(strips.first(2 * pair, k)) }
     }
 
-    spec (top, bits_before) = (1 + 2 * pair, bits)
-    spec (a, b, c, d, e) = (heats, lifts, heat_squares, lift_squares, products)
-    spec (f, g) = (supplies, supply_squares)
+    spec (top, bits_before, before) = (1 + 2 * pair, bits, sums)
     var heat = [[i16(0); lanes]; 2], lift = [[i16(0); lanes]; 2], supply = [[i16(0); lanes]; 2]
     for i in 0..2 {
       row = 1 + 2 * pair + i
@@ -144,56 +139,35 @@ simd fn Regression.add_narrow(edit self, strips: Strips) -> Bool {
 
     for half in 0..2 {
       invariant every k in 0..lanes {
-        before = totals_in(k, a, b, c, d, e, f, g)
-        totals_in(k, heats, lifts, heat_squares, lift_squares, products, supplies, supply_squares)
-          == if half_of(k) < half {
-            before.with_pair(strips.at(top, k), strips.at(top + 1, k))
-          } else {
-            before
-          }
+        added = before.in_lane(k).with_pair(strips.at(top, k), strips.at(top + 1, k))
+        sums.in_lane(k) == if half_of(k) < half { added } else { before.in_lane(k) }
       }
 
       heat_pairs = paired(heat[0], heat[1], half)
       lift_pairs = paired(lift[0], lift[1], half)
       supply_pairs = paired(supply[0], supply[1], half)
-      heats.add_products(half, heat_pairs, [1; lanes])
-      lifts.add_products(half, lift_pairs, [1; lanes])
-      heat_squares.add_products(half, heat_pairs, heat_pairs)
-      lift_squares.add_products(half, lift_pairs, lift_pairs)
-      products.add_products(half, heat_pairs, lift_pairs)
-      supplies.add_products(half, supply_pairs, [1; lanes])
-      supply_squares.add_products(half, supply_pairs, supply_pairs)
+      sums.add_pairs(half, heat_pairs, lift_pairs, supply_pairs)
     }
 
     prove every k in 0..lanes {
-      if is_narrow(bits[k]) {
-        totals_in(k, heats, lifts, heat_squares, lift_squares, products, supplies, supply_squares)
-          .are_of(strips.first(top + 1, k))
-      }
+      if is_narrow(bits[k]) { sums.in_lane(k).are_of(strips.first(top + 1, k)) }
     } by {
-      narrow_pair_is_exact(
-        totals_in(k, a, b, c, d, e, f, g),
-        strips.first(top - 1, k),
-        strips.at(top, k),
-        strips.at(top + 1, k),
-      )
+      earlier = strips.first(top - 1, k)
+      narrow_pair_is_exact(before.in_lane(k), earlier, strips.at(top, k), strips.at(top + 1, k))
     }
   }
 
   if masks.bitmask_x32(k => (bits[k] & ~narrow_limit) != 0) != 0 { return false }
   prove every k in 0..lanes { is_narrow(bits[k]) }
-  prove every k in 0..lanes {
-    totals_in(k, heats, lifts, heat_squares, lift_squares, products, supplies, supply_squares)
-      .are_of(strips.moments(k))
-  }
+  prove every k in 0..lanes { sums.in_lane(k).are_of(strips.moments(k)) }
 
-  heats.add_to(edit @heat)
-  lifts.add_to(edit @lift)
-  heat_squares.add_to(edit @heat_squared)
-  lift_squares.add_to(edit @lift_squared)
-  products.add_to(edit @heat_by_lift)
-  supplies.add_to(edit @supply)
-  supply_squares.add_to(edit @supply_squared)
+  sums.heat.add_to(edit @heat)
+  sums.lift.add_to(edit @lift)
+  sums.heat_squared.add_to(edit @heat_squared)
+  sums.lift_squared.add_to(edit @lift_squared)
+  sums.heat_by_lift.add_to(edit @heat_by_lift)
+  sums.supply.add_to(edit @supply)
+  sums.supply_squared.add_to(edit @supply_squared)
   true
 }
 
@@ -224,6 +198,34 @@ inline fn take_row(
   for k in 0..lanes {
     bits[k] |= strips.supply[row][k] | strips.inlet[row][k] | strips.exhaust[row][k]
   }
+}
+
+// One tile's sums, in 32 bits.
+type NarrowSums {
+  heat: Narrow = Narrow {},
+  lift: Narrow = Narrow {},
+  heat_squared: Narrow = Narrow {},
+  lift_squared: Narrow = Narrow {},
+  heat_by_lift: Narrow = Narrow {},
+  supply: Narrow = Narrow {},
+  supply_squared: Narrow = Narrow {},
+}
+
+// Adds two rows to half of the lanes. The rows' values are side by side, as `paired` leaves them.
+inline fn NarrowSums.add_pairs(
+  edit self,
+  half: Half,
+  heat: [i16; lanes],
+  lift: [i16; lanes],
+  supply: [i16; lanes],
+) {
+  @heat.add_products(half, heat, [1; lanes])
+  @lift.add_products(half, lift, [1; lanes])
+  @heat_squared.add_products(half, heat, heat)
+  @lift_squared.add_products(half, lift, lift)
+  @heat_by_lift.add_products(half, heat, lift)
+  @supply.add_products(half, supply, [1; lanes])
+  @supply_squared.add_products(half, supply, supply)
 }
 
 // A total for each lane, in the order that `paired` leaves them.

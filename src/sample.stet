@@ -53,19 +53,8 @@ fn sums_at(source: Source, layout: Layout, share: [Int], spots: Size) -> List<Su
 }
 
 fn add_row(edit racks: [Sums], layout: Layout, row: [Temperature]) {
-  supply = Int(row[layout.supply])
+  supply = row[layout.supply]
   for i, sensors in layout.racks {
-    heat = Int(row[sensors.exhaust] - row[sensors.inlet])
-    lift = row[sensors.inlet] - supply
-    racks[i].add(Sums {
-      count: 1,
-      heat,
-      lift,
-      heat_squared: heat * heat,
-      lift_squared: lift * lift,
-      heat_by_lift: heat * lift,
-      supply,
-      supply_squared: supply * supply,
-    })
+    racks[i].add(Sums.of_row(supply, row[sensors.inlet], row[sensors.exhaust]))
   }
 }

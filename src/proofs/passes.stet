@@ -1,6 +1,17 @@
 // Why lanes that wrap still give exact regression sums.
 part of passes
 
+// Each sum has had this many vectors added, which held these moments.
+spec fn LaneSums.are_of(self, vectors: Int, moments: [Air]) -> Bool {
+  @heat.has(vectors, moments.sum(at => at.heat()))
+    and @lift.has(vectors, moments.sum(at => at.lift()))
+    and @heat_squared.has(vectors, moments.sum(at => at.heat() * at.heat()))
+    and @lift_squared.has(vectors, moments.sum(at => at.lift() * at.lift()))
+    and @heat_by_lift.has(vectors, moments.sum(at => at.heat() * at.lift()))
+    and @supply.has(vectors, moments.sum(at => at.supply))
+    and @supply_squared.has(vectors, moments.sum(at => at.supply * at.supply))
+}
+
 spec fn are_differences(values: [i16; 16]) -> Bool {
   every k in 0..16 { -200_00 <= values[k] <= 200_00 }
 }

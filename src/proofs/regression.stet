@@ -44,24 +44,15 @@ spec data Totals {
   supply_squared: i32,
 }
 
-spec fn totals_in(
-  lane: Lane,
-  heats: Narrow,
-  lifts: Narrow,
-  heat_squares: Narrow,
-  lift_squares: Narrow,
-  products: Narrow,
-  supplies: Narrow,
-  supply_squares: Narrow,
-) -> Totals {
+spec fn NarrowSums.in_lane(self, lane: Lane) -> Totals {
   Totals {
-    heat: heats.total(lane),
-    lift: lifts.total(lane),
-    heat_squared: heat_squares.total(lane),
-    lift_squared: lift_squares.total(lane),
-    heat_by_lift: products.total(lane),
-    supply: supplies.total(lane),
-    supply_squared: supply_squares.total(lane),
+    heat: @heat.total(lane),
+    lift: @lift.total(lane),
+    heat_squared: @heat_squared.total(lane),
+    lift_squared: @lift_squared.total(lane),
+    heat_by_lift: @heat_by_lift.total(lane),
+    supply: @supply.total(lane),
+    supply_squared: @supply_squared.total(lane),
   }
 }
 
