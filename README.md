@@ -1,7 +1,10 @@
 # hotrack
-Finds the few racks that make you chill a whole data hall. From a log of supply, inlet and exhaust
-temperatures, it totals each rack's overheating, tells recirculated exhaust from supply air that's
-too warm, ranks the racks for sealing, and says how warm the supply could then be.
+hotrack finds the few racks that make you chill a whole data hall. It reads a log of supply, inlet
+and exhaust temperatures, totals each rack's overheating, and tells recirculated exhaust from supply
+air that's too warm. Then it ranks the racks for sealing, and says how warm the supply could be.
+
+## An example
+Build it, and run it on a simulated hall of eight racks:
 
     stet build -o tmp/hotrack
     tmp/hotrack examples/racks.csv examples/hall.csv
@@ -33,104 +36,99 @@ Rank  Rack  Limit  Degree-min  Cause    Leak  Max supply  If sealed             
 ```
 
 Here the supply would have to be 2.48 degrees colder today. With three racks sealed, it could be
-7.20 warmer. The example's data is simulated.
+7.20 warmer. Read [the warnings](#what-can-lead-to-air-thats-too-warm) before you act on a report.
+
+## Running it on your hall
+It takes two CSV files, in degrees Celsius from -50 to 150. Give `-` as the log to read standard
+input.
+
+- **The racks file** has the columns `rack` and `limit`.
+- **The log** starts with `time`, and then has `supply` and each rack's `NAME.inlet` and
+  `NAME.exhaust`, in any order, and nothing else. Times are RFC 3339 or Unix seconds, and have to be
+  evenly spaced. There's one supply sensor, so run each cooling zone on its own.
+- **An empty cell repeats the reading above it, and so does a zero,** which is any reading that
+  rounds to 0.00. Loggers write those during an outage, so a true 0.00 is lost. The report counts
+  both together, and the first row can have neither.
 
 | Option | Default | Meaning |
 |-|-|-|
 | `--margin DEGREES` | 0.5 | How far under its limit to keep each predicted inlet |
 | `--sealing PERCENT` | 80 | How much of the leaked heat sealing stops |
-| `--stuck-after TIME` | 1h | A sensor that doesn't change for this long is stuck |
-| `--skip FILE` | | Periods whose rows are [set aside](#setting-aside-a-glitch-or-an-outage) |
+| `--stuck-after TIME` | 1h | How long a sensor has to be frozen to be [stuck](#stuck-and-suspect-sensors) |
 | `--dial LOWEST:HIGHEST:STEP` | | The [settings that your cooling unit has](#planning-for-your-dial) |
+| `--skip FILE` | | Periods whose rows are [set aside](#setting-aside-a-glitch-or-an-outage) |
 
 It exits with 0 after a report, or with 1 if that report has a stuck sensor, a suspect inlet or no
-setting. Bad input gives 2 and no report. Output that can't be written gives 3, or 141 if a pipe's
+plan. Bad input gives 2 and no report. Output that can't be written gives 3, or 141 if a pipe's
 reader has gone.
 
-## Input
-The files are CSV, in degrees Celsius from -50 to 150. Give `-` as the log to read standard input.
-
-- **The racks** have the columns `rack` and `limit`. A quoted cell may have a line break, so two
-  ditto marks (`"`) can swallow a rack. That's noticed only if the log has that rack's sensors.
-- **The log** starts with `time`, and then has `supply` and each rack's `NAME.inlet` and
-  `NAME.exhaust`, in any order, and nothing else. Times are RFC 3339 or Unix seconds, and have to be
-  evenly spaced, apart from periods that are set aside. It has one supply sensor, so run each
-  cooling zone on its own.
-- **An empty cell repeats the reading above it, and so does a zero,** which is any reading that
-  rounds to 0.00. Loggers write those during an outage, so a true 0.00 is lost. The report counts
-  both together, and the first row can have neither.
-
 ## Reading the report
-- **Degree-min** is the time above the limit, weighted by how far above. A `?` after it means that
-  the inlet's sensor was stuck or suspect.
+The first table is the plan. It seals one more rack at each step, and ends once more sealing
+wouldn't allow warmer air. The second table lists the racks, starting with those that need the
+coldest air. Those with a measured leak get a **Rank**.
+
+- **Degree-min** is the time above the limit, weighted by how far above, with one interval for each
+  row. A `?` after it means that the inlet is stuck or suspect.
+- **Cause** is whichever explains two thirds of the overheating: `exhaust`, `supply` or `both`. If
+  they don't, it's `unclear`, as when a hot rack's load is steady.
 - **Leak** is the share of the inlet air that's the rack's exhaust. It comes from a regression of
   `inlet - supply` on `exhaust - inlet`, so it needs a load that varies: the standard deviation of
   `exhaust - inlet` has to be at least 0.5 degrees, and at least the supply's. A `?` means that the
   log can't tell, and then sealing gets no credit.
-- **Cause** is whichever explains two thirds of the overheating: `exhaust`, `supply` or `both`. If
-  they don't, it's `unclear`, as with a steady load, or heat from a neighbor.
 - **Max supply** is the warmest supply that keeps the predicted inlet under its limit by the margin,
-  at every moment of the log. The racks that need the coldest air come first, and those with a
-  measured leak get a **Rank**.
+  at every moment of the log. **If sealed** is the same once the rack is sealed.
 - **Worst at** is the time of the row that sets **Max supply**: the one whose inlet is furthest
   above the supply, and the earliest of a tie. An inlet below the supply counts as level with it.
 
-A prediction replays the log, and assumes that inlets follow the supply degree for degree. It knows
-nothing of heavier loads or other fan speeds, so raise the supply in steps, and log again.
-
-**Log with a steady supply.** A real leak gets `?` when the supply moves more than the load, as
-after a large change of setting. A moving supply can still distort a leak that's measured.
-
-The supply, an inlet or an exhaust is **stuck** if it's frozen, giving the same reading for as long
-as `--stuck-after`, and in five rows at least. In a log with enough rows to show that, it's also
-stuck if it only flickers: its highest and lowest readings in the whole log are 0.10 degrees apart
-or less. So a healthy sensor that never moves by more than 0.10 is called stuck too.
-
-A stuck exhaust sensor takes away that rack's credit for sealing. With a stuck inlet or supply
-sensor, or a log too short to show one, no setting is suggested for the hall.
+### Stuck and suspect sensors
+A sensor is **stuck** if it's frozen, giving the same reading for as long as `--stuck-after`, and in
+five rows at least. In a log with enough rows to show that, it's also stuck if it only flickers,
+staying within 0.10 degrees for the whole log. That goes for a healthy sensor too.
 
 An inlet is **suspect** if its mean is more than 2.00 degrees below the supply's, or if it equals
-the supply in every kept row, once empty cells and zeros are filled in. Either sensor may be the
-wrong one, as when the return air is logged as the supply. It gets a `Suspect:` line, and has every
-effect of a stuck inlet. No inlet is suspect if it or the supply is stuck, or if the log is too
-short to tell.
+the supply in every row, once empty cells and zeros are filled in. Either sensor may be the wrong
+one, as when the return air is logged as the supply. No inlet is suspect if it or the supply is
+stuck, or if the log is too short to tell.
 
-Every other reading is believed, so these faults can lead to a setting that's too warm:
+Each gets a `Stuck:` or a `Suspect:` line. A stuck exhaust takes away its rack's credit for sealing.
+A rack gets no maximum supply, and any overheating is `unclear`, if its inlet is stuck or suspect,
+the supply is stuck, or the log is too short to tell. Then there's no plan for the hall.
 
-- A wrong sensor that's neither stuck nor suspect is believed, such as an inlet that reads 5 degrees
-  low at a rack that's 10 above the supply, or a copy of the supply that differs in one row.
-- A dead sensor that flickers by more than 0.10, or for only part of the log, isn't found stuck.
-- Any wild reading but a zero is taken as true, and can look like a leak.
-- A sensor that's silent or frozen for less than `--stuck-after`, or in fewer than five rows, can
-  hide a hot spell.
+## What can lead to air that's too warm
+- **The prediction knows only the log.** It replays it, and assumes that inlets follow the supply
+  degree for degree. It knows nothing of heavier loads or other fan speeds, so raise the supply in
+  steps, and log again.
+- **A leak can be misjudged,** and every setting after sealing relies on it.
+  - A neighbor's heat is called a leak if the two racks' loads move together.
+  - A moving supply can distort a leak, so log with a steady one. If it moves more than the load, as
+    after a large change of setting, even a real leak gets `?`.
+  - Any wild reading but a zero is taken as true, and can look like a leak.
+- **A sensor that's neither stuck nor suspect is believed.**
+  - It may be wrong, like an inlet that reads 5 degrees low at a rack that's 10 above the supply, or
+    a copy of the supply that differs in one row.
+  - It may be dead, and flicker by more than 0.10, or for only part of the log.
+  - It may hide a hot spell by being silent or frozen for less than `--stuck-after`, or in fewer
+    than five rows.
+- **The advice knows nothing of rows that are set aside.** A period may hold a real hot spell, or so
+  much of a frozen stretch that the rest is too short to show that its sensor is stuck.
+- **A log that's cut at the end of a line looks whole.** Check the times in the `Log:` line.
+- **Ditto marks (`"`) in the racks file can swallow a rack,** since a quoted cell there may have a
+  line break. That's noticed only if the log has that rack's sensors.
 
 ## Planning for your dial
 If your cooling unit can be set from 12 to 22 in half degrees, say so:
 
     tmp/hotrack examples/racks.csv examples/hall.csv --dial 12:22:0.5
 
-```text
-Work         Max supply   Rise
-none              13.50  -2.86
-1. seal A03       15.50  -0.86
-2. seal B01       19.00  +2.64
-3. seal B03       22.00  +5.64
+The plan's settings become 13.50, 15.50, 19.00 and 22.00. The rack table keeps its exact numbers.
 
-The dial runs from 12.00 to 22.00 C, in steps of 0.50.
-Each step includes those above it, and keeps every predicted inlet 0.50 C under its limit.
-The rise is from the warmest logged supply. Sealing is taken to stop 80% of a leak.
-The dial limits the last step.
-```
-
-- **The settings** are LOWEST, LOWEST plus STEP, and so on up to HIGHEST, which has to be one of
-  them. Each number is from 0 to 150, with two decimal places at most, and STEP is more than 0.
-- **The plan is rounded down to them,** and ends as soon as it reaches its last setting. Earlier
-  steps all stay, even if two have the same setting. The rack table keeps its exact numbers and its
-  ranks.
-- **The closing line** names the dial if the last setting is HIGHEST, and otherwise the same rack as
-  with no dial.
-- **A step that needs colder air than LOWEST** has `-` for its setting, since none is safe until
-  more racks are sealed. If no sealing would be enough, there's no plan, and the exit code is 1.
+- The dial's settings are LOWEST, LOWEST plus STEP, and so on up to HIGHEST, which has to be one of
+  them. Each number is from 0 to 150, and STEP is more than 0.
+- The plan is rounded down to them, and ends as soon as it reaches its last setting. Earlier steps
+  all stay, even if two have the same setting. The closing line names the dial if the last setting
+  is HIGHEST, and otherwise the same rack as with no dial.
+- A step that needs colder air than LOWEST has `-` for its setting, since none is safe until more
+  racks are sealed. The exit code can still be 0. If no sealing would be enough, there's no plan.
 
 ## Setting aside a glitch or an outage
 One bad row can set the supply for the whole hall. This gives the example a glitch at one inlet:
@@ -138,15 +136,8 @@ One bad row can set the supply for the whole hall. This gives the example a glit
     awk -F, -v OFS=, '/T09:10/ { $3 = 45 } 1' examples/hall.csv > tmp/glitch.csv
     tmp/hotrack examples/racks.csv tmp/glitch.csv
 
-```text
-Rank  Rack  Limit  Degree-min  Cause    Leak  Max supply  If sealed              Worst at
-   -  A01   27.00      180.00  unclear     ?       -2.67          -  2027-01-05T09:10:00Z
-   1  A03   27.00      450.20  exhaust   46%       13.88      23.56  2027-01-05T17:20:00Z
-```
-
-A01 now needs far colder air than any other rack, and **Worst at** says when. Look at the rows
-around that time, as with `grep 2027-01-05T09: tmp/glitch.csv`, and find out what happened. If it
-was a glitch, list it in a file such as examples/skip.csv:
+A01 now needs a supply of -2.67, and its **Worst at** is 09:10. Look at the rows around that time,
+and find out what happened. If it was a glitch, list it in a file such as examples/skip.csv:
 
 ```text
 from,to,reason
@@ -155,43 +146,27 @@ from,to,reason
 
     tmp/hotrack examples/racks.csv tmp/glitch.csv --skip examples/skip.csv
 
-The plan runs from 13.88 to 23.56 again, and the report says what it left out:
-
-```text
-Set aside: 1 period. This report covers only the other 143 rows.
-```
-
+The plan runs from 13.88 to 23.56 again, and the report says that it covers only the other 143 rows.
 If **Worst at** only moves to the row beside a period, the glitch may be longer than you listed. For
 an outage, a `Stuck:` line gives the times, starting from the last reading that the sensor gave.
 
-**Setting aside a real hot spell, or part of a frozen stretch, can lead to air that's too warm.**
-The advice knows nothing of the rows that are set aside, and what's left of a stretch may be too
-short to show that its sensor is stuck.
-
-- **The periods** have the columns `from` and `to`, with times as in the log. Other columns are
+- The periods have the columns `from` and `to`, with times as in the log, and other columns are
   ignored. A period includes both ends. They can come in any order, overlap or cover no row.
-- **They go in one file, one to a line.** A second `--skip` is refused. A cell may be in quotes, but
-  a line break inside one is refused, since two ditto marks (`"`) would swallow a period.
-- **A row whose time is in a period is set aside,** wherever it stands. Only its time is read, so it
-  can be damaged, repeated or missing. It still needs a readable time and a line ending.
-- **The report and the exit code come from the kept rows alone,** as if they followed one another.
-  Each stands for one interval, and the printed times are their true ones. An empty cell repeats the
-  last kept reading, so the first kept row can't have one. A frozen stretch carries on across a
-  period.
-- **The first two kept rows give the interval,** so no period can lie between them. Each later one
-  is due a whole number of intervals after the one before, at the first such time that's in no
-  period. Otherwise the log is refused.
+- They go in one file, one to a line. A second `--skip` is refused, and so is a line break inside a
+  quoted cell.
+- A row whose time is in a period is set aside wherever it stands, so it can be damaged, repeated or
+  missing. If it's there, it still needs a readable time and a line ending.
+- The report and the exit code come from the kept rows alone, as if they followed one another. So an
+  empty cell or a frozen stretch carries on across a period. The printed times are the true ones.
+- The first two kept rows give the interval, so no period can lie between them. Each later one is
+  due a whole number of intervals after the one before, at the first such time that's in no period.
+  Otherwise the log is refused.
 
 ## Speed
-A log is read in one of two ways, which give the same report.
-
-- **A file of 2 MB or more is swept,** and so is `- < file`. Each core reads its own parts and keeps
-  only totals, so the memory hardly grows with the rows.
-- **A pipe or a smaller file is read into memory,** at two bytes a reading. So is a file that the
-  sweep finds damaged, to say what's wrong with it.
-
-These times are for 1,000 racks at a reading a minute, on four cores with AVX-512, with the file in
-the system's cache. Half of a sweep's time goes to copying the file out of that cache.
+A file of 2 MB or more is *swept*, and so is `- < file`: each core reads its own parts and keeps
+only totals. A pipe or a smaller file is read into memory, and so is a file that a sweep finds
+damaged. Both ways give the same report. These times are for 1,000 racks at a reading a minute, on
+four cores with AVX-512, with the file in the system's cache.
 
 | Log | Time | Memory |
 |-|-|-|
@@ -201,44 +176,32 @@ the system's cache. Half of a sweep's time goes to copying the file out of that 
 | A year from a pipe | 5 s | 2.1 GB |
 
 A sweep is fastest when each sensor always writes two digits and the same one or two decimal places.
-It takes two or three times as long if trailing zeros are dropped or many cells are empty, five
-times if a tenth of them are zeros, and 15 times if every reading has three places. A few short
-outages make no difference. A period of months in the middle or at the end can add half to the time.
-
-It guesses each rack's leak from a sample of the rows, and checks the guess at the end. A wrong one
-never changes the report, but the file is read again. That also happens if a sensor is silent for
-hours, or a rack's cause is a close call.
+Dropped trailing zeros, or many empty cells or zeros, make it two to five times as slow, and three
+places 15 times. A period of months in the middle or at the end can add half. A sweep reads the file
+again if it guessed a leak wrongly from its sample of the rows, a sensor is silent for hours, or a
+rack's cause is a close call.
 
 ## What's proved
-The proofs start from the log's readings, once they've been read from its text, and end at the
-numbers that the report is printed from. Reading and printing are
-[only tested](#whats-only-tested), except where a rule says otherwise. The rules hold for any
-readings in the kept rows, whether the log is swept or read into memory. src/rules.stet states most
-of them.
+The proofs start from the readings of the kept rows, and end at the numbers that the report is
+printed from. They hold for any readings, whether the log is swept or read into memory.
+src/rules.stet states most of these rules.
 
 - **Racks.** Each listed rack is judged once, by its own limit and by the columns that have its
   name. A header is refused if one of those is missing, or if it has any other sensor.
 - **Totals.** A rack's overheating equals the plain sum of how far each reading is above its limit.
   Turning that into degree-minutes rounds up, by less than a hundredth.
-- **Stuck sensors.** A sensor is found stuck exactly when it's frozen or it only flickers. Frozen
-  means the same reading for as long as `--stuck-after`, and in five rows at least. Flickering means
-  staying within 0.10 for the whole log, if the log is long enough to show a frozen sensor. The
-  stretch or the range that's found is a true one, and the printed report has a `Stuck:` line for
-  each such sensor.
-- **Suspect inlets.** If an inlet and the supply aren't stuck, and the log is long enough to tell,
-  the inlet is found suspect exactly when its mean is more than 2.00 below the supply's, or it
-  equals the supply in every row. Otherwise it never is. The printed report has a `Suspect:` line
-  for each.
-- **Stuck and suspect sensors earn nothing.** A rack gets a maximum supply exactly when its inlet
-  and the supply aren't stuck, the log is long enough to tell, and the inlet isn't suspect. There's
-  a plan only if every rack has one. With a stuck exhaust, or any leak that wasn't measured, sealing
-  doesn't raise that maximum.
+- **Sensors.** A sensor is found stuck or suspect exactly as
+  [described above](#stuck-and-suspect-sensors), and the printed report has a line for it. The
+  stretch or the range that's found is a true one. A rack's maximum supply is withheld in exactly
+  the cases given there, and then so is the plan.
 - **Maximum supplies.** At a rack's maximum, sealed or not, its predicted inlet is under its limit
-  by the margin at every moment, and a hundredth of a degree more would break that. The maximum is
-  never above the limit, and for an unsealed rack it's below every supply temperature at which the
-  rack really overheated. No predicted inlet is colder than the supply.
-- **Worst moments.** Each rack that has a maximum supply has a worst row. It's the first row that
-  would break the margin if the supply were a hundredth of a degree over the unsealed maximum.
+  by the margin at every moment, and a hundredth of a degree more would break that. Each rack with
+  a maximum has a worst row, which is the first that would break it unsealed. The maximum is never
+  above the limit, and unsealed it's below every supply at which the rack really overheated.
+- **Leaks and causes.** The sums that a leak is estimated from are exact. The leak is unknown if the
+  exhaust is stuck, or if `exhaust - inlet` varies less than the supply. Sealing raises no maximum
+  unless a leak was measured, and never makes a predicted inlet colder than the supply. Given the
+  leak, the cause follows the rule of two thirds, or is `unclear` if the rack has no maximum.
 - **The plan.** The racks are in order of the supply that they need, and then of their overheating.
   Once a step's racks are sealed, its setting keeps every predicted inlet under its limit by the
   margin. No other choice of as many racks would allow a warmer setting, and the plan ends at the
@@ -246,50 +209,33 @@ of them.
   unless one of them would need colder air than the dial can give even when it's sealed.
 - **The dial.** Every setting in the plan is one that the dial has, and only those count as warmer
   in the rule above. A step has no setting only if none of them is safe.
-- **Leaks and causes.** The sums that a leak is estimated from are exact. Given that leak, the cause
-  follows the rule of two thirds, or is `unclear` if the rack has no maximum supply. **The estimate
-  itself is only tested,** and every setting after sealing relies on it.
-- **A supply that moves more than the load.** If a rack's `exhaust - inlet` varies less than the
-  supply does, its leak is unknown, and sealing doesn't raise its maximum supply.
+- **Periods.** A time is set aside exactly when a listed period has it, and each later row is due as
+  described above. The first two kept times are refused exactly when the second isn't later than
+  the first, or a period lies between them. Applying this to each line of the log is only tested.
 - **Exit codes.** Once the options are accepted, 0 and 1 come only after the whole report is
   printed. Of the two, it's 0 exactly when no sensor was stuck or suspect, the log was long enough
   to tell, and the dial, if there is one, goes low enough for every rack once it's sealed.
 
-Two rules for periods are proved on their own. That they're applied to each line of the log is only
-tested.
-
-- A time is set aside exactly when a listed period has it, in any order and with any overlap.
-- Given the first two kept times, each later row is due at the first time that's a whole number of
-  intervals after the row before, and in no period. The first two are refused exactly when the
-  second isn't later than the first, or a period lies between them.
-
-The proofs assume that Stet's way of sharing work among cores gives what a plain loop would.
-
-**Checked on every run:** that the parts of a sweep cover the file from its first kept row on, each
-once. It's proved that the sweep then gets to the end of each part.
+The proofs assume that Stet's way of sharing work among cores gives what a plain loop would. Every
+run checks that the parts of a sweep cover the file from its first kept row on, each once, and it's
+proved that the sweep then gets to the end of each part.
 
 ## What's only tested
-- Turning text into readings, which includes empty cells and zeros, and refusing a log that's
-  damaged or unevenly spaced. The SIMD scanners are compared with the plain parser, and a sweep with
-  a log in memory, on generated halls and damaged logs. So are logs that mark the same outages with
-  zeros and with empty cells.
-- That every kept row of the text is counted, whether the log is swept or read into memory.
-- That rows which are set aside make no difference, and that each printed time is a kept row's true
-  time. Generated logs with periods, whose rows are damaged, repeated, misplaced or missing, are
-  compared with the same kept rows in an unbroken log, and with the slow model.
-- That a sound log gets a report, and that an ordinary one is swept in one pass.
-- The formula that estimates a leak from its sums, and its other thresholds. That includes
-  measuring one where `exhaust - inlet` varies just as much as the supply.
-- Two numbers that the proofs take from the code: the five rows that it takes to be frozen, and the
-  2 degrees by which supply air may warm on its way to a rack.
-- That the predictions are right: the advice is followed in simulated halls, but hasn't met a real
-  one.
-- That a stuck stretch which is reported is the whole of the first one, and that racks which tie
-  stay in the order listed.
-- Reading the options, the dial, the racks and the periods, and that bad input gives exit code 2.
-  That includes that every period that's listed is read, or the run is refused.
-- All that's printed but the names of stuck and suspect sensors. That includes each setting and
-  rise, the racks to seal, what limits the last step, and why an inlet is suspect or there's no
-  plan. Scripts check whole reports against a slow model in Python, on generated halls with and
-  without dials, and the totals, causes, leaks, maximums and worst times of a swept month of 1,000
-  racks.
+- **Reading** the options, the dial, the racks, the periods and the log is only tested. That
+  includes filling in empty cells and zeros, counting every kept row and no other, reading every
+  listed period, giving a sound log a report, and refusing bad input with exit code 2.
+- **Printing** is only tested, but for the names of stuck and suspect sensors. That includes each
+  setting, rise and time, the racks to seal, what limits the last step, and why an inlet is suspect
+  or there's no plan.
+- **The formula that estimates a leak** from its sums is only tested, and so are its other
+  thresholds.
+- **The predictions** have been followed in simulated halls, but haven't met a real one.
+- **Two numbers** are only tested, since the proofs take them from the code: the five rows that it
+  takes to be frozen, and the 2 degrees by which supply air may warm on its way to a rack.
+- **Three details** are only tested: a reported stretch is the whole of the first one, racks that
+  tie stay in the order listed, and an ordinary log is swept in one pass.
+
+The tests compare the SIMD scanners with a plain parser, and a sweep with a log in memory, on
+generated halls with damage, outages and periods. The scripts in test/ check whole reports against a
+slow model in Python, and the racks' numbers for a swept month of 1,000 racks. Run `stet prove` and
+`stet test --scripts` to check it all.
