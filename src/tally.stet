@@ -179,7 +179,6 @@ pub fn Tally.merge(edit self, setup: Setup, other: Tally) {
 
   (coldest, warmest) = (other.coldest_supply, other.warmest_supply)
   @widen_supply(coldest, warmest)
-  proof extremes_join(old self, coldest, warmest, other.seen, setup.layout.supply)
   for i in 0..setup.listed.size.ceil_div(lanes) {
     spec before = @banks[i]
     @banks[i].merge(other.banks[i])

@@ -150,7 +150,6 @@ proof fn supply_is_tracked(
   claim shows(loaded.supply, loaded.rows, 0, sensor, next)
   claim tracks(after, 0, sensor, seen.then(next), run)
 
-  loaded_lane_shows(loaded.supply, loaded.rows, 0, tile, sensor, setup.layout.names.size)
   adding_tracks(before, after, 0, sensor, seen, next, loaded.supply, loaded.rows, run)
 }
 

@@ -80,7 +80,6 @@ proof fn loaded_bank_shows(
   prove every rack in 0..setup.listed.size {
     if rack / lanes == bank { rack_shows(loaded, setup, rack, next) }
   } by {
-    prove wired.wiring.connects(rack % lanes, setup.layout.racks[rack])
     loaded_rack_shows(loaded, setup, rack, tile)
   }
 }

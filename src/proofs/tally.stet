@@ -224,6 +224,7 @@ proof fn evidence_is_right(
   claim evidence.is_of(moments, run)
   claim evidence.excess == moments.sum(at => at.excess(setup.listed[rack].limit))
 
+  // The same goes for the inlet and the exhaust.
   sensors = setup.layout.racks[rack]
   prove air.inlets(moments) == column(seen.rows, sensors.inlet)
   prove air.exhausts(moments) == column(seen.rows, sensors.exhaust)
